@@ -1,0 +1,21 @@
+// What teachers write in the guide. A form shows the message that follows each `where`.
+import unicode
+
+pub type Topic = Text
+  where not it.is_blank() and it.char_count() <= 40, "Enter a topic of up to 40 characters."
+
+pub type Title = Text
+  where not it.is_blank() and it.char_count() <= 80, "Enter a name of up to 80 characters."
+
+pub type Method = Text
+  where not it.is_blank() and it.char_count() <= 600, "Say what they do, in up to 600 characters."
+
+pub type Remark = Text where it.char_count() <= 600, "Keep this to 600 characters."
+
+// `method` is what a student who has this misunderstanding does, and `advice` is how to help them.
+pub data Description { name: Title, topic: Topic, method: Method, advice: Remark = "" }
+
+pub data Misunderstanding { description: Description }
+
+// Names that differ only in their capitals or their spacing have the same key.
+pub fn name_key(name: Str) -> Text { unicode.name_key(unicode.words(name).join(" ")) }
