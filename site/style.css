@@ -11,6 +11,8 @@
 /* Parts that several screens share */
 .titled { display: grid; gap: .125rem }
 .titled small { color: var(--muted-foreground); font-weight: normal }
+.with-aside { display: grid; gap: 2rem; align-items: start; grid-template-columns: minmax(0, 1fr) }
+@media (width >= 68rem) { .with-aside { grid-template-columns: minmax(0, 3fr) minmax(0, 2fr) } }
 dialog.editor { width: 36rem }
 
 /* Signing in */

@@ -1,21 +1,39 @@
 // A user's own account.
+import widgets/toasts
 import ../../src/account
 import ./layout { Field, Shell }
 
 view AccountScreen() at "/account" in Shell {
-  var is_changed = false
+  live name = await Server.account.my_name()
 
   <title>"Your account"</title>
   <h1>"Your account"</h1>
+  <div class="columns">
+    <form
+      class="card"
+      on.submit={
+        await Server.account.rename(form)
+        toasts.show("Your name has been changed.", kind: :success)
+      }
+    >
+      <h2>"Name"</h2>
+      <Field label="Your name" name="name" value={@name} required autocomplete="name"/>
+      <button>"Change name"</button>
+    </form>
+    <PasswordForm/>
+  </div>
+}
+
+view PasswordForm() {
   <form
     class="card"
     on.submit={
-      @is_changed = false
       await Server.account.change_password(form)
       form.reset()
-      @is_changed = true
+      toasts.show("Your password has been changed.", kind: :success)
     }
   >
+    <h2>"Password"</h2>
     <Field
       label="Current password"
       name="old_password"
@@ -30,9 +48,6 @@ view AccountScreen() at "/account" in Shell {
       required
       autocomplete="new-password"
     />
-    <button class="primary">"Change password"</button>
-    <p role="status">
-      if @is_changed { "Your password has been changed." }
-    </p>
+    <button>"Change password"</button>
   </form>
 }

@@ -3,6 +3,7 @@ import avatar { Avatar }
 import icons { Icon }
 import router
 import widgets/menus
+import widgets/toasts
 import ../../src/account
 import ./sign_in { SignInAgain }
 
@@ -24,7 +25,7 @@ pub view Porch(children: view()) in Layout { <main class="flow narrow">children(
 // Goes around the screens that need an account.
 pub view Shell(children: view()) in Layout {
   live name = await Server.account.my_name()
-  live is_staff = await Server.account.is_staff()
+  live is_head = await Server.account.is_head()
 
   // Shows what colleagues have done meanwhile.
   task live { await Server.follow_changes() }
@@ -37,10 +38,11 @@ pub view Shell(children: view()) in Layout {
           <Icon name={icons.lightbulb}/>"Catalog"
         </NavLink>
       </nav>
-      <AccountMenu name={@name} manages_people={@is_staff}/>
+      <AccountMenu name={@name} manages_people={@is_head}/>
     </header>
     <main class="flow">children()</main>
   </div>
+  <toasts.ToastList/>
 }
 
 // `sections` has the first segment of each address that the link stands for.
