@@ -1,0 +1,122 @@
+// Decides when two answers are the same one. Each is reduced to a key, and the keys are compared.
+import ./numbers
+
+pub table Matching | label: Str   | hint: Str {
+  by_value         | "By value"   | "1/2, 2/4 and 0.5 are the same answer, and so are 2x + 6 and 6 + 2x."
+  as_written       | "As written" | "For when the form matters, as in “simplify” or “write as a decimal”."
+}
+
+pub fn same(first: Str, second: Str, matching: Matching) -> Bool {
+  key(first, matching) == key(second, matching)
+}
+
+pub fn is_blank(answer: Str) -> Bool { tidy(answer).is_empty() }
+
+// One term of a sum. `rest` is what follows its number, such as x^2 or cm. Whatever can't be read
+// as a number is all `rest`.
+pub data Term { rest: Text, is_negative: Bool = false, amount: numbers.Fraction = numbers.one }
+
+pub fn key(answer: Str, matching: Matching) -> List<Term> {
+  text = tidy(answer)
+  if matching is :as_written { return [Term { rest: text }] }
+  split_terms(text.trim_prefix("x=")).map(term => read_term(term)).sorted_by(term => {
+    (term.rest[..], term.is_negative, term.amount.top, term.amount.bottom)
+  })
+}
+
+// ## Tidying
+
+// Evens out capitals, symbols and spaces. A space stays between two digits, as 1 1/2 isn't 11/2.
+fn tidy(answer: Str) -> Text {
+  var plain = "", previous = ' '
+  for c in answer.lower_ascii().chars {
+    if superscript(c) is some(raised) {
+      if superscript(previous) is none { plain.add("^") }
+      plain.add(raised)
+    } else if plain_spelling(c) is some(spelling) {
+      plain.add(spelling)
+    } else {
+      plain.push_char(c)
+    }
+
+    previous = c
+  }
+
+  var tidied = ""
+  for word in plain.words() {
+    if tidied.bytes.last()?.is_digit() == true and word[0].is_digit() { tidied.add(" ") }
+    tidied.add(word)
+  }
+
+  tidied
+}
+
+table plain_spelling(c: Char) -> Str? {
+  '−' or '–' or '—'                    => "-"
+  '×' or '·' or '⋅'                    => "*"
+  '÷' or '\u{2044}'                    => "/"
+  '≤'                                  => "<="
+  '≥'                                  => ">="
+  'π'                                  => "pi"
+  '√'                                  => "sqrt"
+  '½'                                  => " 1/2"
+  '⅓'                                  => " 1/3"
+  '⅔'                                  => " 2/3"
+  '¼'                                  => " 1/4"
+  '¾'                                  => " 3/4"
+  '\u{a0}' or '\u{2009}' or '\u{202f}' => " "
+  _                                    => none
+}
+
+fn superscript(c: Char) -> Str? {
+  position = try "⁰¹²³⁴⁵⁶⁷⁸⁹⁻".char_list().find(c)
+  "0123456789-".slice(position, position + 1)
+}
+
+// ## Terms
+
+// With one of these an answer is a relation, a list or the like, whose order matters.
+const not_in_a_sum = ascii_set("=<>;:|")
+
+const operators = ascii_set("+-*/^")
+const decimal_characters = ascii_set("0123456789.,")
+
+// Cuts a sum before each + or - that's outside brackets and doesn't follow an operator.
+fn split_terms(text: Str) -> List<Str> {
+  if text.bytes.any(byte => not_in_a_sum.has(byte)) or is_list(text) { return [text] }
+  var terms = List<Str>(), start = 0, depth = 0
+  for at, byte in text.bytes {
+    match byte {
+      '(' | '[' | '{' => depth += 1
+      ')' | ']' | '}' => depth -= 1
+      '+' | '-' if depth == 0 and at > 0 and not operators.has(text[at - 1]) => {
+        terms.push(text[start..at])
+        start = at
+      }
+      else => {}
+    }
+  }
+
+  terms.push(text[start..])
+  terms
+}
+
+fn is_list(text: Str) -> Bool { text.has(',') and numbers.read(unsigned(text)) is none }
+
+fn unsigned(term: Str) -> Str { term.strip_prefix("-") else term.trim_prefix("+") }
+
+fn read_term(term: Str) -> Term {
+  body = unsigned(term).trim_prefix("$").trim_prefix("£").trim_prefix("€")
+  is_negative = term.starts_with("-")
+  if numbers.read(body) is some(amount) {
+    return Term { rest: "", is_negative: is_negative and amount.top != 0, amount }
+  }
+
+  // In 2.50x the number is a factor, but in 2^3 or 2/x it isn't.
+  end = body.bytes.skip(0, decimal_characters)
+  if body.get(end) is some('a'..='z') and numbers.read_decimal(body[..end]) is some(amount) {
+    return Term { rest: body[end..], is_negative, amount }
+  }
+
+  Term { rest: body, is_negative }
+}

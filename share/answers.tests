@@ -1,0 +1,75 @@
+test "spacing, capitals and the choice of symbol never matter" {
+  (first, second) = each(
+    (" 2X + 6 ", "2x+6"),
+    ("−3", "-3"),
+    ("x¹²", "x^12"),
+    ("10⁻²", "10^-2"),
+    ("3 × 4", "3*4"),
+    ("1½", "1  1/2"),
+    ("x ≤ 4", "x<=4"),
+    ("9π", "9 pi"),
+  )
+  expect same(first, second, each(:by_value, :as_written))
+}
+
+test "other forms of a value are the same answer, unless it's compared as written" {
+  (first, second) = each(
+    ("1/2", "0.5"),
+    ("2/4", ".50"),
+    ("50%", "1/2"),
+    ("1 1/2", "3/2"),
+    ("-1 1/2", "-1.5"),
+    ("1,200", "1200"),
+    ("-1,200.50", "-1200.5"),
+    ("+7", "007"),
+    ("-0", "0"),
+    ("$4.50", "4.5"),
+    ("x = 5", "5"),
+    ("2x + 6", "6 + 2x"),
+    ("x^2 - 9", "-9 + 1x²"),
+    ("12.0 cm", "12cm"),
+  )
+  expect same(first, second, :by_value)
+  expect not same(first, second, :as_written)
+}
+
+test "answers that only look alike are different" {
+  (first, second) = each(
+    ("1 1/2", "11/2"),
+    ("-3", "3"),
+    ("0.33", "1/3"),
+    ("5%", "5"),
+    ("2,5", "25"),
+    ("x - 3", "3 - x"),
+    ("x < 3 - y", "-y + x < 3"),
+    ("(1, -2)", "(-2, 1)"),
+    ("1, 2 - 3", "-3 + 1, 2"),
+    ("2(x + 3)", "2x + 3"),
+    ("2^-1", "-1 + 2^"),
+    ("y = 3", "x = 3"),
+    ("12 cm", "12 cm²"),
+    ("1/0", "2/0"),
+    ("99999999999999999998", "99999999999999999999"),
+    ("0.0000000000000000001", "0"),
+  )
+  expect not same(first, second, each(:by_value, :as_written))
+}
+
+test "two fractions are the same just when they cross-multiply" (a: u8, b: u8, c: u8, d: u8) {
+  if b == 0 or d == 0 { return }
+  expect same("{a}/{b}", "{c}/{d}", :by_value) == (Int(a) * d == Int(c) * b)
+  expect same("{a}/{b}", "{Int(a) * d}/{Int(b) * d}", :by_value)
+}
+
+test "any text has a key, which spaces around it don't change" (text: Text, matching: Matching) {
+  expect same(text, " {text} ", matching)
+}
+
+const symbols: [Str] = [
+  "0", "9", "999999999", ".", ",", "/", " ", "-", "+", "%", "(", ")", "x", "²", "½", "£", "=",
+]
+
+test "any jumble of math symbols has a key" (choices: List<u8>) {
+  expect not key(choices.map(choice => symbols[choice % symbols.size]).join(""), :by_value)
+    .is_empty()
+}
