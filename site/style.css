@@ -13,6 +13,9 @@
 .titled small { color: var(--muted-foreground); font-weight: normal }
 .with-aside { display: grid; gap: 2rem; align-items: start; grid-template-columns: minmax(0, 1fr) }
 @media (width >= 68rem) { .with-aside { grid-template-columns: minmax(0, 3fr) minmax(0, 2fr) } }
+.back { display: inline-flex; align-items: center; gap: .375rem; width: fit-content; color: var(--muted-foreground); text-decoration: none }
+.eyebrow { font: 600 .75rem var(--font-sans); letter-spacing: .06em; text-transform: uppercase; color: var(--muted-foreground) }
+.prose { white-space: pre-line; overflow-wrap: anywhere }
 dialog.editor { width: 36rem }
 
 /* Signing in */

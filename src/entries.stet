@@ -12,10 +12,15 @@ pub type Method = Text
 
 pub type Remark = Text where it.char_count() <= 600, "Keep this to 600 characters."
 
+pub type Status = waiting | approved | sent_back
+
+// Every entry has one of these. Its author stays the same, whoever changes it.
+pub data Review { author_id: Text, status: Status, changed_at: Moment }
+
 // `method` is what a student who has this misunderstanding does, and `advice` is how to help them.
 pub data Description { name: Title, topic: Topic, method: Method, advice: Remark = "" }
 
-pub data Misunderstanding { description: Description }
+pub data Misunderstanding { description: Description, review: Review }
 
 // Names that differ only in their capitals or their spacing have the same key.
 pub fn name_key(name: Str) -> Text { unicode.name_key(unicode.words(name).join(" ")) }

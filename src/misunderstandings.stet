@@ -1,26 +1,81 @@
 // The department's catalog of misunderstandings.
-import calls
+import calls { Edit, Seen }
 import fields
-import server/backend { Tx, User }
-import ./entries { Description, Misunderstanding }
+import server/backend { Now, Tx, User }
+import ./access
+import ./entries { Description, Misunderstanding, Status }
+import ./reviews { Standing }
 import ./state { State }
 
-pub data MisunderstandingRow { key id: Text, name: Text, topic: Text, method: Text }
+pub data MisunderstandingRow { key id: Text, name: Text, topic: Text, method: Text, status: Status }
 
 pub MisunderstandingRow is fields.Fields
 
+// All that a decision to delete one depends on.
+pub data ShownMisunderstanding { id: Text, description: Description }
+
+pub data MisunderstandingPage { misunderstanding: ShownMisunderstanding, standing: Standing }
+
 export query list(_user: User, db: State) -> List<MisunderstandingRow> {
   db.misunderstandings.all().map(row => {
-    Description { name, topic, method, .. } = row.value().description
-    MisunderstandingRow { id: row.key(), name, topic, method }
+    Misunderstanding { description, review } = row.value()
+    Description { name, topic, method, .. } = description
+    MisunderstandingRow { id: row.key(), name, topic, method, status: review.status }
   })
 }
 
-export mutation add(_user: User, edit db: State, edit tx: Tx, description: Description) -> Text {
+export query page(user: User, db: State, id: Text) -> MisunderstandingPage {
+  saved = access.misunderstanding(db, user, id)
+  MisunderstandingPage {
+    misunderstanding: shown(id, saved),
+    standing: reviews.standing(db, user, saved.review),
+  }
+}
+
+fn shown(id: Str, saved: Misunderstanding) -> ShownMisunderstanding {
+  ShownMisunderstanding { id, description: saved.description }
+}
+
+export mutation add(
+  user: User,
+  now: Now,
+  edit db: State,
+  edit tx: Tx,
+  description: Description,
+) -> Text {
   id = tx.new_id()
   check_name_is_free(db, id, description.name)
-  db.misunderstandings.insert(id, Misunderstanding { description })
+  db.misunderstandings.insert(id, Misunderstanding {
+    description,
+    review: reviews.of_addition(user, now),
+  })
+
   id
+}
+
+export mutation update(
+  user: User,
+  now: Now,
+  edit db: State,
+  id: Text,
+  change: Edit<Description>,
+) -> Description {
+  saved = access.misunderstanding_to_change(db, user, id)
+  description = change.over(saved.description)
+  check_name_is_free(db, id, description.name)
+  if reviews.needs_saving(saved.review, is_changed: description != saved.description) {
+    review = reviews.after_change(user, now, saved.review)
+    db.misunderstandings.put(id, Misunderstanding { description, review })
+  }
+
+  description
+}
+
+export mutation delete(user: User, edit db: State, seen: Seen<ShownMisunderstanding>) {
+  id = seen.value.id
+  saved = access.misunderstanding_to_change(db, user, id)
+  seen.check_unchanged(shown(id, saved))
+  db.misunderstandings.remove(id)
 }
 
 // Rankings and warnings show only the name, so two that share one couldn't be told apart.

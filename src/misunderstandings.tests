@@ -1,6 +1,6 @@
 import test_tabs { css }
 import server/scenarios { anonymous, kill, start }
-import ./account { joined }
+import ./account { joined, signed_in }
 import ./main { play }
 
 pub fn description(name: Str) -> Description {
@@ -15,7 +15,14 @@ test "a teacher adds a misunderstanding, and a colleague sees it" with scenarios
     ann.type("Topic", "Fractions")
     ann.type("What the student does", "Adds the tops, and then the bottoms.")
     ann.click("Add")
-    expect bo.open_tab("/misunderstandings").texts(css("tbody strong")) == ["Adds across"]
+    expect ann.has_text(css("main"), "waiting for a department head")
+
+    tab = bo.open_tab("/misunderstandings")
+    expect tab.texts(css("tbody a")) == ["Adds across"]
+      and tab.texts(css("tbody .badge")) == ["Waiting"]
+    tab.click("Adds across")
+    expect tab.is_visible("Adds the tops, and then the bottoms.")
+    expect not tab.is_visible("Edit") and not tab.is_visible("Delete")
   })
 }
 
@@ -38,5 +45,42 @@ test "an addition that's sent again after a crash is saved once" with scenarios 
     _ = same_call.send(Server.misunderstandings.add(description("Adds across")))
     expect ann.send(Server.misunderstandings.list()).size == 1
     expect anonymous().send(Server.misunderstandings.list()) fails e and e.kind is :signed_out
+  })
+}
+
+test "its author edits a misunderstanding, and then deletes it" with scenarios, test_tabs {
+  play(() => {
+    ann = joined("ann")
+    tab = ann.open_tab(
+      "/misunderstandings/{ann.send(Server.misunderstandings.add(description("Ads")))}"
+    )
+    tab.click("Edit")
+    tab.type("Name", " ")
+    tab.click("Save")
+    expect tab.is_visible("Enter a name of up to 80 characters.")
+    tab.type("Name", "Adds across")
+    tab.click("Save")
+    expect tab.texts(css("h1")) == ["Adds across"]
+
+    tab.click("Delete")
+    tab.click("Delete it")
+    expect tab.address() == "/misunderstandings" and tab.is_visible("Nobody has added one yet.")
+  })
+}
+
+test "only its author or a head can change or delete a misunderstanding" with scenarios {
+  play(() => {
+    (ann, bo, head) = (joined("ann"), joined("bo"), signed_in("admin"))
+    id = ann.send(Server.misunderstandings.add(description("Adds across")))
+    seen = bo.send(Server.misunderstandings.page(id)).misunderstanding
+    renaming = Server.misunderstandings.update(id, Edit.of(seen.description, description("Other")))
+    expect bo.send(renaming) fails e and e.kind is :forbidden
+    expect bo.send(Server.misunderstandings.delete(Seen.of(seen))) fails e and e.kind is :forbidden
+
+    _ = head.send(renaming)
+    standing = ann.send(Server.misunderstandings.page(id)).standing
+    expect standing.author == "ann" and standing.status is :waiting
+    expect ann.send(Server.misunderstandings.delete(Seen.of(seen))) fails e
+      and e.code == "changed_elsewhere"
   })
 }

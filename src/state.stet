@@ -5,6 +5,7 @@ import server/saved_state
 import server/store
 import ./entries { Misunderstanding }
 import ./roles { Role }
+import ./rules { respects_approval, respects_author }
 
 // A form shows the message that follows each `where`.
 pub type UserName = Text
@@ -47,13 +48,23 @@ pub State is saved_state.Stored {
   // This runs after every change, whichever mutation, job or sign-up made it. If a rule is broken,
   // nothing is saved. To add a rule, copy one of these, and test it in state.tests.
   fn rules(before: State, after: State, edit tx: saved_state.Tx) {
-    // A new table won't compile until it's listed here. Give it a rule, or write `name: _`.
-    State { names, misunderstandings: _ } = after
+    // A new table won't compile until it's listed here.
+    State { names, misunderstandings } = after
+    is_head = roles.is_head(tx.role)
 
     only_own_name = names.all_changes(before.names, (member_id, _, _) => member_id == tx.user_id)
-    tx.guard_rule(
-      "only a head can set someone else's name",
-      only_own_name or roles.is_head(tx.role),
-    )
+    tx.guard_rule("only a head can set someone else's name", only_own_name or is_head)
+
+    by_authors = misunderstandings.all_changes(before.misunderstandings, (_, was, now) => {
+      respects_author(was?.review.author_id, now?.review.author_id, tx.user_id, is_head)
+    })
+
+    tx.guard_rule("an entry stays its author's, and only they or a head can change it", by_authors)
+
+    all_wait = misunderstandings.all_changes(before.misunderstandings, (_, _, now) => {
+      respects_approval(now?.review, is_head)
+    })
+
+    tx.guard_rule("whatever a teacher adds or changes waits for a head", all_wait)
   }
 }

@@ -1,17 +1,76 @@
 // These tests break each rule in `State.rules` on purpose. The mutations never do, so nothing else
 // would notice if a rule were weakened or removed. The same works for a rule that you add.
 
-// Returns whether the rules let `user_id` make this edit.
+const head = Role.head.rank
+
+// Ann has an approved entry of each kind.
+fn sample_state() -> State {
+  var sample = State {}
+  sample.misunderstandings.insert("across", misunderstanding("Adds across", by("ann", :approved)))
+  sample
+}
+
+fn by(author_id: Str, status: entries.Status) -> entries.Review {
+  entries.Review { author_id, status, changed_at: Moment.epoch() }
+}
+
+fn misunderstanding(name: Str, review: entries.Review) -> Misunderstanding {
+  description = entries.Description { name, topic: "Fractions", method: "Something." }
+  Misunderstanding { description, review }
+}
+
+// Returns whether the rules let `user_id` make this edit to the sample.
 fn is_allowed(user_id: Str, role: Int = 0, make_edit: fn(edit State)) -> Bool {
-  before = State {}
+  before = sample_state()
   var after = copy before, tx = saved_state.fake_tx(user_id, Moment.epoch(), role)
   make_edit(edit after)
   saved_state.run_rules(before, after, edit tx)
-  tx.broken_rule is none  // It's an Error, whose text() is the rule's message, or else its name.
+  tx.broken_rule is none
+}
+
+type Kind = misunderstanding
+
+fn add(edit db: State, kind: Kind, review: entries.Review) {
+  match kind {
+    :misunderstanding => db.misunderstandings.put("new", misunderstanding("New", review))
+  }
+}
+
+fn change(edit db: State, kind: Kind, review: entries.Review) {
+  match kind {
+    :misunderstanding => db.misunderstandings.put("across", misunderstanding("Changed", review))
+  }
+}
+
+fn remove(edit db: State, kind: Kind) {
+  match kind {
+    :misunderstanding => db.misunderstandings.remove("across")
+  }
 }
 
 test "only a head can set someone else's name" {
-  expect is_allowed("ann", current => current.names.put("ann", "Ann"))
-  expect not is_allowed("bo", current => current.names.put("ann", "Ann"))
-  expect is_allowed("bo", Role.head.rank, current => current.names.put("ann", "Ann"))
+  expect is_allowed("ann", db => db.names.put("ann", "Ann"))
+  expect not is_allowed("bo", db => db.names.put("ann", "Ann"))
+  expect is_allowed("bo", head, db => db.names.put("ann", "Ann"))
+}
+
+test "an entry stays its author's, and only they or a head can change it" (kind: Kind) {
+  expect is_allowed("bo", db => add(edit db, kind, by("bo", :waiting)))
+  expect not is_allowed("bo", each(0, head), db => add(edit db, kind, by("ann", :waiting)))
+
+  expect is_allowed("ann", db => change(edit db, kind, by("ann", :waiting)))
+  expect is_allowed("bo", head, db => change(edit db, kind, by("ann", :waiting)))
+  expect not is_allowed("bo", db => change(edit db, kind, by("ann", :waiting)))
+  expect not is_allowed("bo", each(0, head), db => change(edit db, kind, by("bo", :waiting)))
+
+  expect is_allowed("ann", db => remove(edit db, kind))
+  expect is_allowed("bo", head, db => remove(edit db, kind))
+  expect not is_allowed("bo", db => remove(edit db, kind))
+}
+
+test "whatever a teacher adds or changes waits for a head" (kind: Kind) {
+  expect not is_allowed("ann", db => add(edit db, kind, by("ann", :approved)))
+  expect not is_allowed("ann", db => change(edit db, kind, by("ann", :approved)))
+  expect is_allowed("bo", head, db => add(edit db, kind, by("bo", :approved)))
+  expect is_allowed("bo", head, db => change(edit db, kind, by("ann", :approved)))
 }

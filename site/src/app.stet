@@ -5,6 +5,7 @@ import site
 import ./layout { Porch }
 import ./account_screen
 import ./catalog_screen
+import ./misunderstanding_screen
 import ./people_screen
 import ./reset_screens
 import ./sign_in { SignInForm }

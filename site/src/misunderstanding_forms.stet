@@ -1,9 +1,11 @@
 // The dialogs that add a misunderstanding and edit one.
 import editing { Draft }
+import router
 import widgets/dialog
 import ../../src/entries { Description }
-import ../../src/misunderstandings
+import ../../src/misunderstandings { MisunderstandingPage }
 import ./layout { Field, LongField }
+import ./standing { ReapprovalHint }
 
 pub view NewMisunderstanding(on.close) {
   var draft = Draft<Description>.blank()
@@ -14,14 +16,37 @@ pub view NewMisunderstanding(on.close) {
       edits={edit @draft}
       key={1}
       on.submit={
-        _ = await Server.misunderstandings.add(form)
-        on.close()
+        id = await Server.misunderstandings.add(form)
+        router.push("/misunderstandings/{id}")
       }
     >
       <DescriptionFields draft={edit @draft}/>
       <footer>
         <button type="button" on.click={on.close()}>"Cancel"</button>
         <button class="primary">"Add"</button>
+      </footer>
+    </form>
+  </dialog.AlertDialog>
+}
+
+pub view EditMisunderstanding(page: MisunderstandingPage, on.close) {
+  var draft = Draft.of(page.misunderstanding.description)
+
+  <dialog.AlertDialog class="editor" aria-label="Edit misunderstanding" on.close={on.close()}>
+    <h2>"Edit misunderstanding"</h2>
+    <form
+      edits={edit @draft}
+      key={page.misunderstanding.id}
+      on.submit={
+        await Server.misunderstandings.update(page.misunderstanding.id, form)
+        on.close()
+      }
+    >
+      <DescriptionFields draft={edit @draft}/>
+      <ReapprovalHint standing={page.standing}/>
+      <footer>
+        <button type="button" on.click={on.close()}>"Cancel"</button>
+        <button class="primary">"Save"</button>
       </footer>
     </form>
   </dialog.AlertDialog>

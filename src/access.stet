@@ -1,0 +1,43 @@
+// Who may do what. Everyone in the department may read the whole guide, and a mutation gets the row
+// that it changes from here.
+import calls
+import server/backend { User }
+import ./entries { Misunderstanding, Status }
+import ./roles
+import ./state { State }
+
+pub fn is_head(user: User) -> Bool { roles.is_head(user.role) }
+
+// The screens ask this too, so they offer only what the server would allow.
+pub fn may_change(user: User, author_id: Str) -> Bool { user.id == author_id or is_head(user) }
+
+fn check_may_change(user: User, author_id: Str) {
+  if not may_change(user, author_id) {
+    fail calls.forbidden("Only its author or a department head can change that.")
+  }
+}
+
+// ## Approval
+
+// A head's own additions need nobody else's approval.
+pub fn status_of_addition(user: User) -> Status {
+  if is_head(user) { :approved } else { :waiting }
+}
+
+// A head who corrects an entry that's waiting still has to approve it.
+pub fn status_after_change(user: User, before: Status) -> Status {
+  if is_head(user) and before is :approved { :approved } else { :waiting }
+}
+
+// ## Rows
+
+pub fn misunderstanding(db: State, _user: User, id: Str) -> Misunderstanding {
+  db.misunderstandings.get(id)
+    else fail calls.not_found("That misunderstanding isn't in the guide any more.")
+}
+
+pub fn misunderstanding_to_change(db: State, user: User, id: Str) -> Misunderstanding {
+  saved = misunderstanding(db, user, id)
+  check_may_change(user, saved.review.author_id)
+  saved
+}

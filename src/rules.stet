@@ -1,0 +1,12 @@
+// What the rules in state.stet ask of a row that has changed. Each gets the row as it was and as it
+// is, which is none before it's added and after it's removed.
+import ./entries { Review }
+
+pub fn respects_author(was: Text?, now: Text?, user_id: Str, is_head: Bool) -> Bool {
+  author_id = was else return now is none or now == user_id
+  (author_id == user_id or is_head) and (now is none or now == author_id)
+}
+
+pub fn respects_approval(now: Review?, is_head: Bool) -> Bool {
+  is_head or now is none or now?.status == :waiting
+}
