@@ -2,7 +2,7 @@
 // that it changes from here.
 import calls
 import server/backend { User }
-import ./entries { Misunderstanding, Status }
+import ./entries { Misunderstanding, Question, Status }
 import ./roles
 import ./state { State }
 
@@ -38,6 +38,16 @@ pub fn misunderstanding(db: State, _user: User, id: Str) -> Misunderstanding {
 
 pub fn misunderstanding_to_change(db: State, user: User, id: Str) -> Misunderstanding {
   saved = misunderstanding(db, user, id)
+  check_may_change(user, saved.review.author_id)
+  saved
+}
+
+pub fn question(db: State, _user: User, id: Str) -> Question {
+  db.questions.get(id) else fail calls.not_found("That question isn't in the guide any more.")
+}
+
+pub fn question_to_change(db: State, user: User, id: Str) -> Question {
+  saved = question(db, user, id)
   check_may_change(user, saved.review.author_id)
   saved
 }

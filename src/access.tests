@@ -14,6 +14,8 @@ test "each route keeps users apart" with scenarios {
     :shared("/_calls/account/join"),
     :shared("/_calls/reset/*"),
     :shared("/_calls/misunderstandings/*"),
+    :shared("/_calls/questions/*"),
+    :shared("/_calls/topics/list"),
   ])
 }
 

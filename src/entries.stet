@@ -1,5 +1,6 @@
 // What teachers write in the guide. A form shows the message that follows each `where`.
 import unicode
+import ../share/wording { Wording }
 
 pub type Topic = Text
   where not it.is_blank() and it.char_count() <= 40, "Enter a topic of up to 40 characters."
@@ -21,6 +22,16 @@ pub data Review { author_id: Text, status: Status, changed_at: Moment }
 pub data Description { name: Title, topic: Topic, method: Method, advice: Remark = "" }
 
 pub data Misunderstanding { description: Description, review: Review }
+
+// `earlier` has each wording that the question had before this one, oldest first.
+pub data Question { topic: Topic, wording: Wording, earlier: List<Wording> = [], review: Review }
+
+// Versions count from 1. A number is never used again, even if a change is undone.
+pub fn Question.version(self) -> Int { @earlier.size + 1 }
+
+pub fn Question.reword(edit self, take wording: Wording) {
+  if wording != @wording { @earlier.push(replace(edit @wording, wording)) }
+}
 
 // Names that differ only in their capitals or their spacing have the same key.
 pub fn name_key(name: Str) -> Text { unicode.name_key(unicode.words(name).join(" ")) }

@@ -12,7 +12,7 @@ test "a teacher adds a misunderstanding, and a colleague sees it" with scenarios
     (ann, bo) = (joined("ann").open_tab("/misunderstandings"), joined("bo"))
     ann.click("Add a misunderstanding")
     ann.type("Name", "Adds across")
-    ann.type("Topic", "Fractions")
+    ann.type(css("#topic"), "Fractions")
     ann.type("What the student does", "Adds the tops, and then the bottoms.")
     ann.click("Add")
     expect ann.has_text(css("main"), "waiting for a department head")

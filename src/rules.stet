@@ -1,6 +1,6 @@
 // What the rules in state.stet ask of a row that has changed. Each gets the row as it was and as it
 // is, which is none before it's added and after it's removed.
-import ./entries { Review }
+import ./entries { Question, Review }
 
 pub fn respects_author(was: Text?, now: Text?, user_id: Str, is_head: Bool) -> Bool {
   author_id = was else return now is none or now == user_id
@@ -9,4 +9,12 @@ pub fn respects_author(was: Text?, now: Text?, user_id: Str, is_head: Bool) -> B
 
 pub fn respects_approval(now: Review?, is_head: Bool) -> Bool {
   is_head or now is none or now?.status == :waiting
+}
+
+// A new wording is a new version, and the earlier ones stay as they were.
+pub fn keeps_history(was: Question?, now: Question?) -> Bool {
+  before = was else return true
+  after = now else return true
+  if after.wording == before.wording { return after.earlier == before.earlier }
+  after.earlier == before.earlier + [before.wording]
 }

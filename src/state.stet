@@ -3,9 +3,9 @@
 import server/members
 import server/saved_state
 import server/store
-import ./entries { Misunderstanding }
+import ./entries { Misunderstanding, Question }
 import ./roles { Role }
-import ./rules { respects_approval, respects_author }
+import ./rules { keeps_history, respects_approval, respects_author }
 
 // A form shows the message that follows each `where`.
 pub type UserName = Text
@@ -16,6 +16,7 @@ pub type State {
   pub names: store.Table<Text, UserName> = store.Table(),
   pub misunderstandings: store.Table<Text, Misunderstanding, store.InMemory, ByName> =
     store.Table(),
+  pub questions: store.Table<Text, Question> = store.Table(),
 }
 
 pub State is store.Tables
@@ -49,7 +50,7 @@ pub State is saved_state.Stored {
   // nothing is saved. To add a rule, copy one of these, and test it in state.tests.
   fn rules(before: State, after: State, edit tx: saved_state.Tx) {
     // A new table won't compile until it's listed here.
-    State { names, misunderstandings } = after
+    State { names, misunderstandings, questions } = after
     is_head = roles.is_head(tx.role)
 
     only_own_name = names.all_changes(before.names, (member_id, _, _) => member_id == tx.user_id)
@@ -58,13 +59,23 @@ pub State is saved_state.Stored {
     by_authors = misunderstandings.all_changes(before.misunderstandings, (_, was, now) => {
       respects_author(was?.review.author_id, now?.review.author_id, tx.user_id, is_head)
     })
+      and questions.all_changes(before.questions, (_, was, now) => {
+        respects_author(was?.review.author_id, now?.review.author_id, tx.user_id, is_head)
+      })
 
     tx.guard_rule("an entry stays its author's, and only they or a head can change it", by_authors)
 
     all_wait = misunderstandings.all_changes(before.misunderstandings, (_, _, now) => {
       respects_approval(now?.review, is_head)
     })
+      and questions.all_changes(
+        before.questions,
+        (_, _, now) => respects_approval(now?.review, is_head),
+      )
 
     tx.guard_rule("whatever a teacher adds or changes waits for a head", all_wait)
+
+    is_versioned = questions.all_changes(before.questions, (_, was, now) => keeps_history(was, now))
+    tx.guard_rule("a question that's changed gets a new version", is_versioned)
   }
 }

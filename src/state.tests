@@ -1,5 +1,6 @@
 // These tests break each rule in `State.rules` on purpose. The mutations never do, so nothing else
 // would notice if a rule were weakened or removed. The same works for a rule that you add.
+import ../share/wording { Wording }
 
 const head = Role.head.rank
 
@@ -7,6 +8,7 @@ const head = Role.head.rank
 fn sample_state() -> State {
   var sample = State {}
   sample.misunderstandings.insert("across", misunderstanding("Adds across", by("ann", :approved)))
+  sample.questions.insert("sum", question("Fractions", by("ann", :approved)))
   sample
 }
 
@@ -19,6 +21,10 @@ fn misunderstanding(name: Str, review: entries.Review) -> Misunderstanding {
   Misunderstanding { description, review }
 }
 
+fn question(topic: Str, review: entries.Review) -> Question {
+  Question { topic, wording: Wording { prompt: "1/2 + 1/3", right_answer: "5/6" }, review }
+}
+
 // Returns whether the rules let `user_id` make this edit to the sample.
 fn is_allowed(user_id: Str, role: Int = 0, make_edit: fn(edit State)) -> Bool {
   before = sample_state()
@@ -28,23 +34,26 @@ fn is_allowed(user_id: Str, role: Int = 0, make_edit: fn(edit State)) -> Bool {
   tx.broken_rule is none
 }
 
-type Kind = misunderstanding
+type Kind = misunderstanding | question
 
 fn add(edit db: State, kind: Kind, review: entries.Review) {
   match kind {
     :misunderstanding => db.misunderstandings.put("new", misunderstanding("New", review))
+    :question => db.questions.put("new", question("New", review))
   }
 }
 
 fn change(edit db: State, kind: Kind, review: entries.Review) {
   match kind {
     :misunderstanding => db.misunderstandings.put("across", misunderstanding("Changed", review))
+    :question => db.questions.put("sum", question("Changed", review))
   }
 }
 
 fn remove(edit db: State, kind: Kind) {
   match kind {
     :misunderstanding => db.misunderstandings.remove("across")
+    :question => db.questions.remove("sum")
   }
 }
 
@@ -73,4 +82,17 @@ test "whatever a teacher adds or changes waits for a head" (kind: Kind) {
   expect not is_allowed("ann", db => change(edit db, kind, by("ann", :approved)))
   expect is_allowed("bo", head, db => add(edit db, kind, by("bo", :approved)))
   expect is_allowed("bo", head, db => change(edit db, kind, by("ann", :approved)))
+}
+
+fn may_edit_question(change: fn(edit Question)) -> Bool {
+  is_allowed("bo", head, db => { _ = db.questions.update("sum", change) })
+}
+
+test "a question that's changed gets a new version" {
+  other = Wording { prompt: "1/2 + 1/4", right_answer: "3/4" }
+  expect may_edit_question(row => row.reword(other))
+  expect not may_edit_question(row => row.wording.prompt = "1/2 + 1/4")
+  expect not may_edit_question(row => row.wording.right_answer = "3/4")
+  expect not may_edit_question(row => row.wording.matching = :as_written)
+  expect not may_edit_question(row => row.earlier.push(other))
 }

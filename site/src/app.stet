@@ -7,6 +7,8 @@ import ./account_screen
 import ./catalog_screen
 import ./misunderstanding_screen
 import ./people_screen
+import ./question_screen
+import ./questions_screen
 import ./reset_screens
 import ./sign_in { SignInForm }
 

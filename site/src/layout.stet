@@ -35,6 +35,9 @@ pub view Shell(children: view()) in Layout {
     <header>
       <a class="brand" href="/"><Icon name={icons.equal_not}/>"Wrong Answer Guide"</a>
       <nav>
+        <NavLink href="/questions" sections={["questions"]}>
+          <Icon name={icons.square_radical}/>"Questions"
+        </NavLink>
         <NavLink href="/misunderstandings" sections={["misunderstandings"]}>
           <Icon name={icons.lightbulb}/>"Catalog"
         </NavLink>

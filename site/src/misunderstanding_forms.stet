@@ -6,6 +6,7 @@ import ../../src/entries { Description }
 import ../../src/misunderstandings { MisunderstandingPage }
 import ./layout { Field, LongField }
 import ./standing { ReapprovalHint }
+import ./topic_field { TopicField }
 
 pub view NewMisunderstanding(on.close) {
   var draft = Draft<Description>.blank()
@@ -54,7 +55,7 @@ pub view EditMisunderstanding(page: MisunderstandingPage, on.close) {
 
 view DescriptionFields(edit draft: Draft<Description>) {
   <Field label="Name" value={edit @draft.name} placeholder="Adds across" required autofocus/>
-  <Field label="Topic" value={edit @draft.topic} required/>
+  <TopicField topic={edit @draft.topic}/>
   <LongField
     label="What the student does"
     value={edit @draft.method}

@@ -1,0 +1,88 @@
+// The dialogs that add a question and edit one.
+import editing { Draft }
+import router
+import widgets/dialog
+import ../../share/answers { Matching }
+import ../../src/questions { QuestionDetails, QuestionPage }
+import ./layout { Field, LongField }
+import ./standing { ReapprovalHint }
+import ./topic_field { TopicField }
+
+pub view NewQuestion(on.close) {
+  var draft = Draft<QuestionDetails>.blank()
+
+  <dialog.AlertDialog class="editor" aria-label="New question" on.close={on.close()}>
+    <h2>"New question"</h2>
+    <form
+      edits={edit @draft}
+      key={1}
+      on.submit={
+        id = await Server.questions.add(form)
+        router.push("/questions/{id}")
+      }
+    >
+      <QuestionFields draft={edit @draft}/>
+      <footer>
+        <button type="button" on.click={on.close()}>"Cancel"</button>
+        <button class="primary">"Add"</button>
+      </footer>
+    </form>
+  </dialog.AlertDialog>
+}
+
+pub view EditQuestion(page: QuestionPage, on.close) {
+  var draft = Draft.of(page.question.details)
+
+  <dialog.AlertDialog class="editor" aria-label="Edit question" on.close={on.close()}>
+    <h2>"Edit question"</h2>
+    <form
+      edits={edit @draft}
+      key={page.question.id}
+      on.submit={
+        await Server.questions.update(page.question.id, form)
+        on.close()
+      }
+    >
+      <QuestionFields draft={edit @draft}/>
+      <ReapprovalHint standing={page.standing}/>
+      <footer>
+        <button type="button" on.click={on.close()}>"Cancel"</button>
+        <button class="primary">"Save"</button>
+      </footer>
+    </form>
+  </dialog.AlertDialog>
+}
+
+view QuestionFields(edit draft: Draft<QuestionDetails>) {
+  <LongField
+    label="Question"
+    value={edit @draft.wording.prompt}
+    placeholder="1/2 + 1/3"
+    required
+    autofocus
+  />
+  <div class="columns">
+    <Field
+      label="Right answer"
+      value={edit @draft.wording.right_answer}
+      placeholder="5/6"
+      required
+      autocomplete="off"
+    />
+    <TopicField topic={edit @draft.topic}/>
+  </div>
+  <fieldset class="choices">
+    <legend>"Compare answers"</legend>
+    for matching in Matching.all {
+      <label>
+        <input
+          type="radio"
+          aria-label={matching.label}
+          value={matching}
+          checked={edit @draft.wording.matching}
+        />
+        <span class="titled">{matching.label} <small>{matching.hint}</small></span>
+      </label>
+    }
+  </fieldset>
+}

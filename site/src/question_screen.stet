@@ -1,0 +1,57 @@
+// One question.
+import calls
+import icons { Icon }
+import router
+import widgets/dialog
+import ../../src/questions { QuestionPage }
+import ./layout { Shell }
+import ./question_forms { EditQuestion }
+import ./standing { Byline, StandingNotice }
+
+view QuestionScreen(id: Text) at "/questions/{id}" in Shell {
+  live page = await Server.questions.page(id)
+  live wording = @page.question.details.wording
+
+  <title>{@wording.prompt}</title>
+  <a class="back" href="/questions"><Icon name={icons.arrow_left}/>"Questions"</a>
+  <header>
+    <hgroup>
+      <h1>{@wording.prompt}</h1>
+      <p>"{@page.question.details.topic} · " <Byline standing={@page.standing}/></p>
+    </hgroup>
+    if @page.standing.may_change { <ChangeButtons page={@page}/> }
+  </header>
+  <StandingNotice standing={@page.standing}/>
+  <p class="row right-answer">
+    "Right answer"
+    <span class="answer right">{@wording.right_answer}</span>
+    <small class="muted">"Answers are compared {@wording.matching.label.lower_ascii()}."</small>
+  </p>
+}
+
+view ChangeButtons(page: QuestionPage) {
+  live decision = calls.deciding_on(page.question)
+  var is_editing = false
+
+  <div class="row">
+    <button on.click={@is_editing = true}><Icon name={icons.pencil}/>"Edit"</button>
+    <button
+      class="ghost"
+      on.click={
+        if await dialog.confirm(
+          "Delete this question?",
+          accept: "Delete it",
+          is_destructive: true,
+        ) {
+          await Server.questions.delete(@decision.seen)
+          router.push("/questions")
+        }
+      }
+    >
+      "Delete"
+    </button>
+  </div>
+  if @is_editing {
+    <EditQuestion page={page} on.close={@is_editing = false}/>
+  }
+}

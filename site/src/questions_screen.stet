@@ -1,0 +1,40 @@
+// The list of every question.
+import icons { Icon }
+import extra/data_table { DataTable }
+import ../../src/questions
+import ./layout { Shell }
+import ./question_forms { NewQuestion }
+import ./standing { StatusBadge, status_options }
+
+view QuestionsScreen() at "/questions" in Shell {
+  live rows = await Server.questions.list()
+  live columns = [
+    data_table.column("prompt", "Question", cell_class: "wrap"),
+    data_table.column("right_answer", "Right answer", sortable: false),
+    data_table.column("topic", "Topic", filter: true),
+    data_table.column("status", "Status", options: status_options()),
+  ]
+  live table = data_table.table(@rows, row => row.id, @columns, default_sort: "topic")
+  var is_adding = false
+
+  <title>"Questions"</title>
+  <header>
+    <hgroup>
+      <h1>"Questions"</h1>
+      <p>"Short questions, with the wrong answer that each misunderstanding leads to."</p>
+    </hgroup>
+    <button class="primary" on.click={@is_adding = true}>
+      <Icon name={icons.plus}/>"Add a question"
+    </button>
+  </header>
+  <DataTable table={@table} label="Questions" empty="Nobody has added one yet.">
+    view cell(row, field) {
+      match field {
+        "prompt" => <a class="row-link" href="/questions/{row.id}">{row.prompt}</a>
+        "status" => <StatusBadge status={row.status}/>
+        else => "{@table.cell_text(row, field)}"
+      }
+    }
+  </DataTable>
+  if @is_adding { <NewQuestion on.close={@is_adding = false}/> }
+}

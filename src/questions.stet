@@ -1,0 +1,81 @@
+// The questions that teachers share.
+import calls { Edit, Seen }
+import fields
+import server/backend { Now, Tx, User }
+import ../share/wording { Wording }
+import ./access
+import ./entries { Question, Status, Topic }
+import ./reviews { Standing }
+import ./state { State }
+
+// What a question's form has.
+pub data QuestionDetails { topic: Topic, wording: Wording }
+
+pub data QuestionRow { key id: Text, prompt: Text, right_answer: Text, topic: Text, status: Status }
+
+pub QuestionRow is fields.Fields
+
+// All that a decision to delete one depends on.
+pub data ShownQuestion { id: Text, version: Int, details: QuestionDetails }
+
+pub data QuestionPage { question: ShownQuestion, standing: Standing }
+
+export query list(_user: User, db: State) -> List<QuestionRow> {
+  db.questions.all().map(row => {
+    Question { topic, wording, review, .. } = row.value()
+    Wording { prompt, right_answer, .. } = wording
+    QuestionRow { id: row.key(), prompt, right_answer, topic, status: review.status }
+  })
+}
+
+export query page(user: User, db: State, id: Text) -> QuestionPage {
+  saved = access.question(db, user, id)
+  QuestionPage { question: shown(id, saved), standing: reviews.standing(db, user, saved.review) }
+}
+
+pub fn details_of(saved: Question) -> QuestionDetails {
+  QuestionDetails { topic: saved.topic, wording: saved.wording }
+}
+
+fn shown(id: Str, saved: Question) -> ShownQuestion {
+  ShownQuestion { id, version: saved.version(), details: details_of(saved) }
+}
+
+export mutation add(
+  user: User,
+  now: Now,
+  edit db: State,
+  edit tx: Tx,
+  details: QuestionDetails,
+) -> Text {
+  id = tx.new_id()
+  QuestionDetails { topic, wording } = details
+  db.questions.insert(id, Question { topic, wording, review: reviews.of_addition(user, now) })
+  id
+}
+
+export mutation update(
+  user: User,
+  now: Now,
+  edit db: State,
+  id: Text,
+  change: Edit<QuestionDetails>,
+) -> QuestionDetails {
+  var question = access.question_to_change(db, user, id)
+  details = change.over(details_of(question))
+  if reviews.needs_saving(question.review, is_changed: details != details_of(question)) {
+    question.topic = details.topic
+    question.reword(details.wording)
+    question.review = reviews.after_change(user, now, question.review)
+    db.questions.put(id, question)
+  }
+
+  details
+}
+
+export mutation delete(user: User, edit db: State, seen: Seen<ShownQuestion>) {
+  id = seen.value.id
+  saved = access.question_to_change(db, user, id)
+  seen.check_unchanged(shown(id, saved))
+  db.questions.remove(id)
+}
