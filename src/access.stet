@@ -2,7 +2,7 @@
 // that it changes from here.
 import calls
 import server/backend { User }
-import ./entries { Misunderstanding, Question, Status }
+import ./entries { Misunderstanding, Question, Status, WrongAnswer }
 import ./roles
 import ./state { State }
 
@@ -48,6 +48,12 @@ pub fn question(db: State, _user: User, id: Str) -> Question {
 
 pub fn question_to_change(db: State, user: User, id: Str) -> Question {
   saved = question(db, user, id)
+  check_may_change(user, saved.review.author_id)
+  saved
+}
+
+pub fn wrong_answer_to_change(db: State, user: User, id: Str) -> WrongAnswer {
+  saved = db.wrong_answers.get(id) else fail calls.not_found("That wrong answer has been deleted.")
   check_may_change(user, saved.review.author_id)
   saved
 }

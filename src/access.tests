@@ -16,6 +16,7 @@ test "each route keeps users apart" with scenarios {
     :shared("/_calls/misunderstandings/*"),
     :shared("/_calls/questions/*"),
     :shared("/_calls/topics/list"),
+    :shared("/_calls/wrong_answers/*"),
   ])
 }
 

@@ -1,6 +1,6 @@
 // What teachers write in the guide. A form shows the message that follows each `where`.
 import unicode
-import ../share/wording { Wording }
+import ../share/wording { Answer, Wording }
 
 pub type Topic = Text
   where not it.is_blank() and it.char_count() <= 40, "Enter a topic of up to 40 characters."
@@ -32,6 +32,18 @@ pub fn Question.version(self) -> Int { @earlier.size + 1 }
 pub fn Question.reword(edit self, take wording: Wording) {
   if wording != @wording { @earlier.push(replace(edit @wording, wording)) }
 }
+
+// What a student who has a misunderstanding would write.
+pub data Attempt { answer: Answer, working: Remark = "" }
+
+// What a wrong answer is recorded for.
+pub data Slot { question_id: Text, version: Int, misunderstanding_id: Text }
+
+pub fn Slot.key(self) -> (Text, Int, Text) { (@question_id, @version, @misunderstanding_id) }
+
+pub fn Slot.is_set_aside(self, question: Question) -> Bool { @version != question.version() }
+
+pub data WrongAnswer { slot: Slot, attempt: Attempt, review: Review }
 
 // Names that differ only in their capitals or their spacing have the same key.
 pub fn name_key(name: Str) -> Text { unicode.name_key(unicode.words(name).join(" ")) }

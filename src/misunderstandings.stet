@@ -6,13 +6,14 @@ import ./access
 import ./entries { Description, Misunderstanding, Status }
 import ./reviews { Standing }
 import ./state { State }
+import ./wrong_answers
 
 pub data MisunderstandingRow { key id: Text, name: Text, topic: Text, method: Text, status: Status }
 
 pub MisunderstandingRow is fields.Fields
 
 // All that a decision to delete one depends on.
-pub data ShownMisunderstanding { id: Text, description: Description }
+pub data ShownMisunderstanding { id: Text, description: Description, answer_count: Int }
 
 pub data MisunderstandingPage { misunderstanding: ShownMisunderstanding, standing: Standing }
 
@@ -27,13 +28,14 @@ export query list(_user: User, db: State) -> List<MisunderstandingRow> {
 export query page(user: User, db: State, id: Text) -> MisunderstandingPage {
   saved = access.misunderstanding(db, user, id)
   MisunderstandingPage {
-    misunderstanding: shown(id, saved),
+    misunderstanding: shown(db, id, saved),
     standing: reviews.standing(db, user, saved.review),
   }
 }
 
-fn shown(id: Str, saved: Misunderstanding) -> ShownMisunderstanding {
-  ShownMisunderstanding { id, description: saved.description }
+fn shown(db: State, id: Str, saved: Misunderstanding) -> ShownMisunderstanding {
+  answer_count = db.wrong_answers.count_by(it => it.misunderstanding, id)
+  ShownMisunderstanding { id, description: saved.description, answer_count }
 }
 
 export mutation add(
@@ -74,7 +76,9 @@ export mutation update(
 export mutation delete(user: User, edit db: State, seen: Seen<ShownMisunderstanding>) {
   id = seen.value.id
   saved = access.misunderstanding_to_change(db, user, id)
-  seen.check_unchanged(shown(id, saved))
+  seen.check_unchanged(shown(db, id, saved))
+  answer_ids = db.wrong_answers.all_with_key(it => it.misunderstanding, id).keys()
+  wrong_answers.delete_all(edit db, user, answer_ids)
   db.misunderstandings.remove(id)
 }
 

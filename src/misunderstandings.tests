@@ -1,10 +1,14 @@
 import test_tabs { css }
-import server/scenarios { anonymous, kill, start }
+import server/scenarios { TestClient, anonymous, kill, start }
 import ./account { joined, signed_in }
 import ./main { play }
 
 pub fn description(name: Str) -> Description {
   Description { name, topic: "Fractions", method: "How a student works it out." }
+}
+
+pub fn add_misunderstanding(teacher: TestClient, name: Str) -> Text {
+  teacher.send(Server.misunderstandings.add(description(name)))
 }
 
 test "a teacher adds a misunderstanding, and a colleague sees it" with scenarios, test_tabs {

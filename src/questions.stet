@@ -7,6 +7,7 @@ import ./access
 import ./entries { Question, Status, Topic }
 import ./reviews { Standing }
 import ./state { State }
+import ./wrong_answers { ListedAnswer }
 
 // What a question's form has.
 pub data QuestionDetails { topic: Topic, wording: Wording }
@@ -16,9 +17,9 @@ pub data QuestionRow { key id: Text, prompt: Text, right_answer: Text, topic: Te
 pub QuestionRow is fields.Fields
 
 // All that a decision to delete one depends on.
-pub data ShownQuestion { id: Text, version: Int, details: QuestionDetails }
+pub data ShownQuestion { id: Text, version: Int, details: QuestionDetails, answer_count: Int }
 
-pub data QuestionPage { question: ShownQuestion, standing: Standing }
+pub data QuestionPage { question: ShownQuestion, standing: Standing, answers: List<ListedAnswer> }
 
 export query list(_user: User, db: State) -> List<QuestionRow> {
   db.questions.all().map(row => {
@@ -30,15 +31,20 @@ export query list(_user: User, db: State) -> List<QuestionRow> {
 
 export query page(user: User, db: State, id: Text) -> QuestionPage {
   saved = access.question(db, user, id)
-  QuestionPage { question: shown(id, saved), standing: reviews.standing(db, user, saved.review) }
+  QuestionPage {
+    question: shown(db, id, saved),
+    standing: reviews.standing(db, user, saved.review),
+    answers: wrong_answers.for_question(db, user, id),
+  }
 }
 
 pub fn details_of(saved: Question) -> QuestionDetails {
   QuestionDetails { topic: saved.topic, wording: saved.wording }
 }
 
-fn shown(id: Str, saved: Question) -> ShownQuestion {
-  ShownQuestion { id, version: saved.version(), details: details_of(saved) }
+fn shown(db: State, id: Str, saved: Question) -> ShownQuestion {
+  answer_count = db.wrong_answers.count_by(it => it.question, id)
+  ShownQuestion { id, version: saved.version(), details: details_of(saved), answer_count }
 }
 
 export mutation add(
@@ -76,6 +82,8 @@ export mutation update(
 export mutation delete(user: User, edit db: State, seen: Seen<ShownQuestion>) {
   id = seen.value.id
   saved = access.question_to_change(db, user, id)
-  seen.check_unchanged(shown(id, saved))
+  seen.check_unchanged(shown(db, id, saved))
+  answer_ids = db.wrong_answers.all_with_key(it => it.question, id).keys()
+  wrong_answers.delete_all(edit db, user, answer_ids)
   db.questions.remove(id)
 }

@@ -3,7 +3,7 @@
 import server/members
 import server/saved_state
 import server/store
-import ./entries { Misunderstanding, Question }
+import ./entries { Misunderstanding, Question, WrongAnswer }
 import ./roles { Role }
 import ./rules { keeps_history, respects_approval, respects_author }
 
@@ -17,6 +17,7 @@ pub type State {
   pub misunderstandings: store.Table<Text, Misunderstanding, store.InMemory, ByName> =
     store.Table(),
   pub questions: store.Table<Text, Question> = store.Table(),
+  pub wrong_answers: store.Table<Text, WrongAnswer, store.InMemory, BySlot> = store.Table(),
 }
 
 pub State is store.Tables
@@ -26,6 +27,22 @@ pub data ByName { name: store.Index<Text> }
 pub ByName is store.Indexes<Text, Misunderstanding> {
   fn add_keys(edit self, _id: Text, row: Misunderstanding) {
     @name.add_unique(entries.name_key(row.description.name))
+  }
+}
+
+pub data BySlot {
+  question: store.Index<Text>,
+  misunderstanding: store.Index<Text>,
+  slot: store.Index<(Text, Int, Text)>,
+}
+
+pub BySlot is store.Indexes<Text, WrongAnswer> {
+  fn add_keys(edit self, _id: Text, row: WrongAnswer) {
+    @question.add(row.slot.question_id)
+    @misunderstanding.add(row.slot.misunderstanding_id)
+
+    // One that was sent back doesn't keep a colleague from recording a better one.
+    if row.review.status is not :sent_back { @slot.add_unique(row.slot.key()) }
   }
 }
 
@@ -50,7 +67,7 @@ pub State is saved_state.Stored {
   // nothing is saved. To add a rule, copy one of these, and test it in state.tests.
   fn rules(before: State, after: State, edit tx: saved_state.Tx) {
     // A new table won't compile until it's listed here.
-    State { names, misunderstandings, questions } = after
+    State { names, misunderstandings, questions, wrong_answers } = after
     is_head = roles.is_head(tx.role)
 
     only_own_name = names.all_changes(before.names, (member_id, _, _) => member_id == tx.user_id)
@@ -60,6 +77,9 @@ pub State is saved_state.Stored {
       respects_author(was?.review.author_id, now?.review.author_id, tx.user_id, is_head)
     })
       and questions.all_changes(before.questions, (_, was, now) => {
+        respects_author(was?.review.author_id, now?.review.author_id, tx.user_id, is_head)
+      })
+      and wrong_answers.all_changes(before.wrong_answers, (_, was, now) => {
         respects_author(was?.review.author_id, now?.review.author_id, tx.user_id, is_head)
       })
 
@@ -72,10 +92,49 @@ pub State is saved_state.Stored {
         before.questions,
         (_, _, now) => respects_approval(now?.review, is_head),
       )
+      and wrong_answers.all_changes(
+        before.wrong_answers,
+        (_, _, now) => respects_approval(now?.review, is_head),
+      )
 
     tx.guard_rule("whatever a teacher adds or changes waits for a head", all_wait)
 
     is_versioned = questions.all_changes(before.questions, (_, was, now) => keeps_history(was, now))
     tx.guard_rule("a question that's changed gets a new version", is_versioned)
+
+    stay_put = wrong_answers.all_changes(before.wrong_answers, (_, was, now) => {
+      was is none or now is none or was?.slot == now?.slot
+    })
+
+    tx.guard_rule("a wrong answer stays with the version that it was recorded for", stay_put)
+  }
+
+  // These are about all the rows, so a release also tests them on those that it starts with.
+  fn invariants(before: State, after: State, edit checks: saved_state.Checks) {
+    State { misunderstandings, questions, wrong_answers, .. } = after
+
+    slots_exist = wrong_answers.all_new_values(
+      before.wrong_answers,
+      row => row.slot,
+      slot => {
+        misunderstandings.has(slot.misunderstanding_id)
+          and questions.get(slot.question_id) is some(question)
+          and 1 <= slot.version <= question.version()
+      },
+    )
+
+    checks.guard_rule(
+      "a wrong answer is for a misunderstanding and a version that exist",
+      slots_exist,
+    )
+
+    none_left_behind = questions.all_changes(before.questions, (id, _, now) => {
+      now is not none or wrong_answers.count_by(it => it.question, id) == 0
+    })
+      and misunderstandings.all_changes(before.misunderstandings, (id, _, now) => {
+        now is not none or wrong_answers.count_by(it => it.misunderstanding, id) == 0
+      })
+
+    checks.guard_rule("what's deleted takes its wrong answers with it", none_left_behind)
   }
 }

@@ -9,6 +9,9 @@ fn sample_state() -> State {
   var sample = State {}
   sample.misunderstandings.insert("across", misunderstanding("Adds across", by("ann", :approved)))
   sample.questions.insert("sum", question("Fractions", by("ann", :approved)))
+  sample.misunderstandings.insert("keeps", misunderstanding("Keeps one", by("ann", :approved)))
+  sample.questions.insert("half", question("Fractions", by("ann", :approved)))
+  sample.wrong_answers.insert("2/5", wrong_answer("keeps", "2/5", by("ann", :approved)))
   sample
 }
 
@@ -25,6 +28,11 @@ fn question(topic: Str, review: entries.Review) -> Question {
   Question { topic, wording: Wording { prompt: "1/2 + 1/3", right_answer: "5/6" }, review }
 }
 
+fn wrong_answer(misunderstanding_id: Str, answer: Str, review: entries.Review) -> WrongAnswer {
+  slot = entries.Slot { question_id: "half", version: 1, misunderstanding_id }
+  WrongAnswer { slot, attempt: entries.Attempt { answer }, review }
+}
+
 // Returns whether the rules let `user_id` make this edit to the sample.
 fn is_allowed(user_id: Str, role: Int = 0, make_edit: fn(edit State)) -> Bool {
   before = sample_state()
@@ -34,12 +42,13 @@ fn is_allowed(user_id: Str, role: Int = 0, make_edit: fn(edit State)) -> Bool {
   tx.broken_rule is none
 }
 
-type Kind = misunderstanding | question
+type Kind = misunderstanding | question | wrong_answer
 
 fn add(edit db: State, kind: Kind, review: entries.Review) {
   match kind {
     :misunderstanding => db.misunderstandings.put("new", misunderstanding("New", review))
     :question => db.questions.put("new", question("New", review))
+    :wrong_answer => db.wrong_answers.put("new", wrong_answer("across", "1", review))
   }
 }
 
@@ -47,6 +56,7 @@ fn change(edit db: State, kind: Kind, review: entries.Review) {
   match kind {
     :misunderstanding => db.misunderstandings.put("across", misunderstanding("Changed", review))
     :question => db.questions.put("sum", question("Changed", review))
+    :wrong_answer => db.wrong_answers.put("2/5", wrong_answer("keeps", "2", review))
   }
 }
 
@@ -54,6 +64,7 @@ fn remove(edit db: State, kind: Kind) {
   match kind {
     :misunderstanding => db.misunderstandings.remove("across")
     :question => db.questions.remove("sum")
+    :wrong_answer => db.wrong_answers.remove("2/5")
   }
 }
 
@@ -95,4 +106,31 @@ test "a question that's changed gets a new version" {
   expect not may_edit_question(row => row.wording.right_answer = "3/4")
   expect not may_edit_question(row => row.wording.matching = :as_written)
   expect not may_edit_question(row => row.earlier.push(other))
+}
+
+test "a wrong answer stays with the version that it was recorded for" {
+  expect not is_allowed("bo", head, db => {
+    _ = db.questions.update("half", row => row.reword(Wording {
+      prompt: "1 + 1",
+      right_answer: "2",
+    }))
+
+    _ = db.wrong_answers.update("2/5", row => row.slot.version = 2)
+  })
+}
+
+test "a wrong answer is for a misunderstanding and a version that exist" {
+  var row = wrong_answer("across", "1", by("bo", :approved))
+  match each(0, 1, 2) {
+    0 => row.slot.version = 2
+    1 => row.slot.question_id = "gone"
+    else => row.slot.misunderstanding_id = "gone"
+  }
+
+  expect not is_allowed("bo", head, db => db.wrong_answers.put("new", row))
+}
+
+test "what's deleted takes its wrong answers with it" {
+  expect not is_allowed("ann", db => db.questions.remove("half"))
+  expect not is_allowed("ann", db => db.misunderstandings.remove("keeps"))
 }

@@ -1,0 +1,147 @@
+import calls { ExportCall }
+import tasks
+import server/scenarios { TestClient, kill, start }
+import ./account { joined, signed_in }
+import ./main { play }
+import ./misunderstandings { add_misunderstanding }
+import ./questions { add_question, change_question, page_of }
+
+pub fn recording(
+  question_id: Str,
+  misunderstanding_id: Str,
+  answer: Str,
+  version: Int = 1,
+) -> ExportCall<Recorded> {
+  Server.wrong_answers.record(question_id, version, misunderstanding_id, Attempt { answer })
+}
+
+// Adds 1/2 + 1/3 and "Adds across", and returns their ids.
+pub fn add_sum_and_across(teacher: TestClient) -> (Text, Text) {
+  (add_question(teacher, "1/2 + 1/3", "5/6"), add_misunderstanding(teacher, "Adds across"))
+}
+
+// Gives each of a question's wrong answers, and whether it has been set aside.
+fn answers_to(teacher: TestClient, question_id: Str) -> List<(Text, Bool)> {
+  page_of(teacher, question_id).answers.map(it => (Text(it.shown.attempt.answer), it.is_set_aside))
+}
+
+test "changing a question sets aside its wrong answers, and undoing that doesn't restore them"
+    with scenarios {
+  play(() => {
+    head = signed_in("admin")
+    (sum, across) = add_sum_and_across(head)
+    expect head.send(recording(sum, across, "2/5")) == :approved
+    change_question(head, sum, details => details.topic = "Number")
+    expect answers_to(head, sum) == [("2/5", false)]
+
+    change_question(head, sum, details => details.wording.prompt = "1/2 + 1/4")
+    expect answers_to(head, sum) == [("2/5", true)]
+    expect page_of(head, sum).answers[0].asked.prompt == "1/2 + 1/3"
+
+    change_question(head, sum, details => details.wording.prompt = "1/2 + 1/3")
+    kill()
+    start([])
+    expect answers_to(head, sum) == [("2/5", true)]
+  })
+}
+
+test "a wrong answer for the old question is set aside, and leaves room for the new one's"
+    with scenarios {
+  play(() => {
+    (head, ann) = (signed_in("admin"), joined("ann"))
+    (sum, across) = add_sum_and_across(head)
+    change_question(head, sum, details => details.wording.prompt = "1/2 + 1/4")
+    expect each(copy ann, copy head).send(recording(sum, across, "2/5", version: 1)) == :set_aside
+    expect ann.send(recording(sum, across, "2/6", version: 2)) == :waiting
+    expect answers_to(ann, sum) == [("2/5", true), ("2/6", false)]
+  })
+}
+
+test "nothing can be recorded ahead of time, for a version that doesn't exist" with scenarios {
+  play(() => {
+    head = signed_in("admin")
+    (sum, across) = add_sum_and_across(head)
+    for version in [0, 2] {
+      expect head.send(recording(sum, across, "2/5", version: version)) fails e
+        and e.kind is :invalid
+    }
+  })
+}
+
+test "an edit from a screen that shows the old question is refused" with scenarios {
+  play(() => {
+    head = signed_in("admin")
+    (sum, across) = add_sum_and_across(head)
+    _ = head.send(recording(sum, across, "2/5"))
+    shown = copy page_of(head, sum).answers[0].shown
+    change_question(head, sum, details => details.wording.prompt = "1/2 + 1/4")
+    change = Edit.of(shown.attempt, Attempt { answer: "2/6" })
+    expect head.send(Server.wrong_answers.update(shown.id, change)) fails e
+      and e.message.contains("this answer has been set aside")
+  })
+}
+
+test "a wrong answer that races a change to its question ends up set aside" with scenarios {
+  play(() => {
+    simulate(only: [], () => {
+      (head, ann) = (signed_in("admin"), joined("ann"))
+      (sum, across) = add_sum_and_across(head)
+      _ = tasks.map_index(2, i => {
+        if i == 0 {
+          _ = ann.send(recording(sum, across, "2/5"))
+        } else {
+          change_question(head, sum, details => details.wording.prompt = "1/2 + 1/4")
+        }
+      })
+
+      expect answers_to(ann, sum) == [("2/5", true)]
+    })
+  })
+}
+
+test "of three teachers who record the same thing at once, two are told that it's there"
+    with scenarios {
+  play(() => {
+    simulate(only: [], () => {
+      (sum, across) = add_sum_and_across(signed_in("admin"))
+      teachers = ["ann", "bo", "cy"].map(name => joined(name))
+      replies = tasks.map_index(3, i => teachers[i].post_call(recording(sum, across, "2/5")))
+      expect replies.count(reply => reply.status() == 200) == 1
+      expect replies.count(reply => reply.contains("has already recorded 2/5")) == 2
+    })
+  })
+}
+
+test "only its author or a head can change or delete a wrong answer" with scenarios {
+  play(() => {
+    (ann, bo) = (joined("ann"), joined("bo"))
+    (sum, across) = add_sum_and_across(bo)
+    _ = ann.send(recording(sum, across, "2/5"))
+    shown = copy page_of(bo, sum).answers[0].shown
+    change = Edit.of(shown.attempt, Attempt { answer: "2/6" })
+    expect bo.send(Server.wrong_answers.update(shown.id, change)) fails e and e.kind is :forbidden
+    expect bo.send(Server.wrong_answers.delete(Seen.of(shown))) fails e and e.kind is :forbidden
+    ann.send(Server.wrong_answers.delete(Seen.of(shown)))
+    expect answers_to(ann, sum).is_empty()
+  })
+}
+
+test "only a head can delete what a colleague's wrong answers would go with" with scenarios {
+  play(() => {
+    (head, ann, bo) = (signed_in("admin"), joined("ann"), joined("bo"))
+    (sum, across) = add_sum_and_across(ann)
+    unaware = Server.questions.delete(Seen.of(page_of(head, sum).question))
+    _ = bo.send(recording(sum, across, "2/5"))
+    expect head.send(unaware) fails e and e.code == "changed_elsewhere"
+
+    shown = ann.send(Server.misunderstandings.page(across)).misunderstanding
+    deleting = Server.misunderstandings.delete(Seen.of(shown))
+    for call in [Server.questions.delete(Seen.of(page_of(ann, sum).question)), copy deleting] {
+      expect ann.send(call) fails e and e.message.contains("A colleague has recorded")
+    }
+
+    head.send(deleting)
+    expect answers_to(ann, sum).is_empty()
+    expect bo.send(recording(sum, across, "2/5")) fails e and e.kind is :not_found
+  })
+}
