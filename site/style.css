@@ -6,6 +6,9 @@
 :root {
   --font-serif: "Iowan Old Style", "Palatino Linotype", Charter, Georgia, "DejaVu Serif", serif;
   --font-heading: var(--font-serif);
+  --wrong: light-dark(#b3261e, #ff9d94);
+  --right: light-dark(#1b6b3a, #7fd8a0);
+  --caution: light-dark(#8a5200, #f2c063);
 }
 
 /* Parts that several screens share */

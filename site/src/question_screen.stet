@@ -7,6 +7,7 @@ import ../../src/questions { QuestionPage }
 import ./layout { Shell }
 import ./question_forms { EditQuestion }
 import ./standing { Byline, StandingNotice }
+import ./typeset { AnswerChip, Math }
 
 view QuestionScreen(id: Text) at "/questions/{id}" in Shell {
   live page = await Server.questions.page(id)
@@ -16,7 +17,7 @@ view QuestionScreen(id: Text) at "/questions/{id}" in Shell {
   <a class="back" href="/questions"><Icon name={icons.arrow_left}/>"Questions"</a>
   <header>
     <hgroup>
-      <h1>{@wording.prompt}</h1>
+      <h1><Math text={@wording.prompt}/></h1>
       <p>"{@page.question.details.topic} · " <Byline standing={@page.standing}/></p>
     </hgroup>
     if @page.standing.may_change { <ChangeButtons page={@page}/> }
@@ -24,7 +25,7 @@ view QuestionScreen(id: Text) at "/questions/{id}" in Shell {
   <StandingNotice standing={@page.standing}/>
   <p class="row right-answer">
     "Right answer"
-    <span class="answer right">{@wording.right_answer}</span>
+    <AnswerChip text={@wording.right_answer} is_right={true}/>
     <small class="muted">"Answers are compared {@wording.matching.label.lower_ascii()}."</small>
   </p>
 }

@@ -5,6 +5,7 @@ import ../../src/questions
 import ./layout { Shell }
 import ./question_forms { NewQuestion }
 import ./standing { StatusBadge, status_options }
+import ./typeset { AnswerChip, Math }
 
 view QuestionsScreen() at "/questions" in Shell {
   live rows = await Server.questions.list()
@@ -30,7 +31,8 @@ view QuestionsScreen() at "/questions" in Shell {
   <DataTable table={@table} label="Questions" empty="Nobody has added one yet.">
     view cell(row, field) {
       match field {
-        "prompt" => <a class="row-link" href="/questions/{row.id}">{row.prompt}</a>
+        "prompt" => <a class="row-link" href="/questions/{row.id}"><Math text={row.prompt}/></a>
+        "right_answer" => <AnswerChip text={row.right_answer} is_right={true}/>
         "status" => <StatusBadge status={row.status}/>
         else => "{@table.cell_text(row, field)}"
       }

@@ -1,0 +1,24 @@
+test "fractions are stacked, and powers are raised" {
+  expect pieces("Is 1 3/4 − (1/2) big?")
+    == [:plain("Is 1 "), :fraction("3", "4"), :plain(" − ("), :fraction("1", "2"), :plain(") big?")]
+  expect pieces("x^12 + 2^-1.")
+    == [:plain("x"), :power("12"), :plain(" + 2"), :power("-1"), :plain(".")]
+}
+
+test "what could be misread is left as it was typed" {
+  text =
+    each("1/2x", "1.5/2", "1/2.5", "1/1,000", "1/2/3", "x2/3", "km/h", "2^0.5", "2^n", "1/", "^")
+  expect pieces(text) == [:plain(text)]
+}
+
+test "no character is lost or added" (choices: List<u8>) {
+  symbols: [Str] = ["1", "/", "^", "-", " ", ".", "×", "x"]
+  text = choices.map(choice => symbols[choice % symbols.size]).join("")
+  typed = pieces(text).map(piece => match piece {
+    :plain(words) => copy words
+    :fraction(top, bottom) => "{top}/{bottom}"
+    :power(exponent) => "^{exponent}"
+  })
+
+  expect typed.join("") == text
+}
