@@ -2,8 +2,8 @@
 import calls
 import icons { Icon }
 import router
-import widgets/dialog
 import ../../src/misunderstandings { MisunderstandingPage }
+import ./deleting { confirm_delete }
 import ./layout { Shell }
 import ./misunderstanding_forms { EditMisunderstanding }
 import ./standing { Byline, StandingNotice }
@@ -46,7 +46,7 @@ view ChangeButtons(page: MisunderstandingPage) {
       class="ghost"
       on.click={
         question = "Delete “{page.misunderstanding.description.name}”?"
-        if await dialog.confirm(question, accept: "Delete it", is_destructive: true) {
+        if await confirm_delete(question, page.misunderstanding.answer_count) {
           await Server.misunderstandings.delete(@decision.seen)
           router.push("/misunderstandings")
         }

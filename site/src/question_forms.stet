@@ -32,6 +32,8 @@ pub view NewQuestion(on.close) {
 
 pub view EditQuestion(page: QuestionPage, on.close) {
   var draft = Draft.of(page.question.details)
+  live is_reworded = @draft.wording.value() != page.question.details.wording
+  live answer_count = page.answers.count(answer => not answer.is_set_aside)
 
   <dialog.AlertDialog class="editor" aria-label="Edit question" on.close={on.close()}>
     <h2>"Edit question"</h2>
@@ -44,6 +46,11 @@ pub view EditQuestion(page: QuestionPage, on.close) {
       }
     >
       <QuestionFields draft={edit @draft}/>
+      if @is_reworded and @answer_count > 0 {
+        <p class="alert warning" role="status">
+          "Saving this sets aside its {@answer_count.with_noun("wrong answer", "wrong answers")}. You can then check each one again."
+        </p>
+      }
       <ReapprovalHint standing={page.standing}/>
       <footer>
         <button type="button" on.click={on.close()}>"Cancel"</button>

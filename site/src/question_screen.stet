@@ -1,9 +1,10 @@
-// One question.
+// One question, with its wrong answers.
 import calls
 import icons { Icon }
 import router
-import widgets/dialog
 import ../../src/questions { QuestionPage }
+import ./answer_lists { SetAsideAnswers, WrongAnswers }
+import ./deleting { confirm_delete }
 import ./layout { Shell }
 import ./question_forms { EditQuestion }
 import ./standing { Byline, StandingNotice }
@@ -28,6 +29,8 @@ view QuestionScreen(id: Text) at "/questions/{id}" in Shell {
     <AnswerChip text={@wording.right_answer} is_right={true}/>
     <small class="muted">"Answers are compared {@wording.matching.label.lower_ascii()}."</small>
   </p>
+  <WrongAnswers page={@page}/>
+  <SetAsideAnswers page={@page}/>
 }
 
 view ChangeButtons(page: QuestionPage) {
@@ -39,11 +42,7 @@ view ChangeButtons(page: QuestionPage) {
     <button
       class="ghost"
       on.click={
-        if await dialog.confirm(
-          "Delete this question?",
-          accept: "Delete it",
-          is_destructive: true,
-        ) {
+        if await confirm_delete("Delete this question?", page.question.answer_count) {
           await Server.questions.delete(@decision.seen)
           router.push("/questions")
         }

@@ -1,0 +1,149 @@
+// The dialogs that record a wrong answer and edit one.
+import editing { Draft }
+import text_search
+import widgets/combobox { Option, SearchableSelect }
+import widgets/dialog
+import widgets/toasts
+import ../../share/wording { Wording }
+import ../../src/misunderstandings
+import ../../src/questions { QuestionPage }
+import ../../src/wrong_answers { ListedAnswer, Recorded }
+import ./layout { Field, LongField }
+import ./standing { ReapprovalHint }
+import ./typeset { AnswerChip, Math }
+
+// `recheck` is an answer that was set aside, which the form then starts from.
+pub view RecordAnswer(page: QuestionPage, recheck: ListedAnswer? = none, on.close) {
+  // The page follows other people's changes. This doesn't, so that an answer is recorded for the
+  // question that it was worked out from.
+  var asked = copy page.question
+
+  <dialog.AlertDialog class="editor" aria-label="Record a wrong answer" on.close={on.close()}>
+    <h2>"Record a wrong answer"</h2>
+    <Asked wording={@asked.details.wording}/>
+    if page.question.version != @asked.version {
+      <div class="alert warning" role="alert">
+        <div class="stack">
+          <p>
+            "This question has just been changed, so an answer to the one above will be set aside."
+          </p>
+          <button class="small" on.click={@asked = copy page.question}>
+            "Show the new question"
+          </button>
+        </div>
+      </div>
+    }
+    <form
+      key={@asked.version}
+      on.submit={
+        announce(await Server.wrong_answers.record(@asked.id, @asked.version, form))
+        await on.close()
+      }
+    >
+      <MisunderstandingField page={page} recheck={recheck}/>
+      <Field
+        label="The answer that it gives"
+        name="answer"
+        value={recheck?.shown.attempt.answer else ""}
+        required
+        autocomplete="off"
+      />
+      <LongField
+        label="The student's working (optional)"
+        name="working"
+        value={recheck?.shown.attempt.working else ""}
+      />
+      <footer>
+        <button type="button" on.click={on.close()}>"Cancel"</button>
+        <button class="primary">"Record"</button>
+      </footer>
+    </form>
+  </dialog.AlertDialog>
+}
+
+fn announce(outcome: Recorded) {
+  match outcome {
+    :approved => toasts.show("Recorded.", kind: :success)
+    :waiting => toasts.show("Recorded. It counts once a head approves it.", kind: :success)
+    :set_aside => toasts.show(
+      "The question changed while you were working, so your answer was set aside. Check it against the new question.",
+      kind: :warning,
+      duration: 0s,
+    )
+  }
+}
+
+view Asked(wording: Wording) {
+  <p class="asked">
+    <Math text={wording.prompt}/> <AnswerChip text={wording.right_answer} is_right={true}/>
+  </p>
+}
+
+// Offers the misunderstandings that have no answer yet, beginning with the question's own topic.
+view MisunderstandingField(page: QuestionPage, recheck: ListedAnswer?) {
+  var search = ""
+  live catalog = Server.misunderstandings.list()
+  live options = @catalog.map(rows => {
+    rows
+      .filter(row => not has_answer_for(page, row.id) and text_search.contains(row.name, @search))
+      .sorted_by(row => (row.topic != page.question.details.topic, row.name[..]))
+      .map(row => Option { value: row.id, label: row.name })
+  })
+
+  <div class="field">
+    <label for="misunderstanding">"Misunderstanding"</label>
+    <SearchableSelect
+      id="misunderstanding"
+      name="misunderstanding_id"
+      options={@options}
+      initial={recheck.map(it => Option {
+        value: it.misunderstanding_id,
+        label: it.misunderstanding_name,
+      })}
+      placeholder="Search the catalog"
+      no_options="No match. Add it to the catalog first."
+      required
+      on.search={@search = value}
+    />
+  </div>
+}
+
+pub fn has_answer_for(page: QuestionPage, misunderstanding_id: Str) -> Bool {
+  page.answers.any(it => it.misunderstanding_id == misunderstanding_id and is_in_play(it))
+}
+
+// Whether an answer counts, or will once it's approved.
+pub fn is_in_play(answer: ListedAnswer) -> Bool {
+  not answer.is_set_aside and answer.standing.status is not :sent_back
+}
+
+pub view EditAnswer(answer: ListedAnswer, on.close) {
+  var draft = Draft.of(answer.shown.attempt)
+
+  <dialog.AlertDialog class="editor" aria-label="Edit wrong answer" on.close={on.close()}>
+    <h2>{answer.misunderstanding_name}</h2>
+    <Asked wording={answer.asked}/>
+    <form
+      edits={edit @draft}
+      key={answer.shown.id}
+      on.submit={
+        await Server.wrong_answers.update(answer.shown.id, form)
+        on.close()
+      }
+    >
+      <Field
+        label="The answer that it gives"
+        value={edit @draft.answer}
+        required
+        autofocus
+        autocomplete="off"
+      />
+      <LongField label="The student's working (optional)" value={edit @draft.working}/>
+      <ReapprovalHint standing={answer.standing}/>
+      <footer>
+        <button type="button" on.click={on.close()}>"Cancel"</button>
+        <button class="primary">"Save"</button>
+      </footer>
+    </form>
+  </dialog.AlertDialog>
+}

@@ -1,0 +1,141 @@
+// A question's wrong answers, and those that have been set aside.
+import calls
+import icons { Icon }
+import widgets/dialog
+import ../../src/questions { QuestionPage }
+import ../../src/wrong_answers { ListedAnswer }
+import ./answer_forms { EditAnswer, RecordAnswer, has_answer_for }
+import ./standing { Byline, StatusBadge }
+import ./typeset { AnswerChip, Math }
+
+pub view WrongAnswers(page: QuestionPage) {
+  live current = page.answers.filter(answer => not answer.is_set_aside)
+  var is_recording = false
+
+  // The dialog is drawn here and not in its row, which moves if the question is changed.
+  var editing_id: Text? = none
+
+  <section class="current">
+    <header>
+      <h2>"Wrong answers"</h2>
+      <button class="primary" on.click={@is_recording = true}>
+        <Icon name={icons.plus}/>"Record a wrong answer"
+      </button>
+    </header>
+    if @current.is_empty() {
+      <p class="empty">
+        "None yet. Pick a misunderstanding, and work the question as that student would."
+      </p>
+    }
+    <ul class="list answers" tabindex="-1">
+      for answer in @current key answer.shown.id {
+        <CurrentRow answer={answer} on.edit={@editing_id = copy answer.shown.id}/>
+      }
+    </ul>
+  </section>
+  if @is_recording {
+    <RecordAnswer page={page} on.close={@is_recording = false}/>
+  }
+  if page.answers.first_where(answer => answer.shown.id == @editing_id) is some(answer) {
+    <EditAnswer answer={answer} on.close={@editing_id = none}/>
+  }
+}
+
+view CurrentRow(answer: ListedAnswer, on.edit) {
+  live attempt = answer.shown.attempt
+
+  <li>
+    <AnswerChip text={@attempt.answer} is_right={answer.asked.is_right(@attempt.answer)}/>
+    <div class="titled">
+      <a href="/misunderstandings/{answer.misunderstanding_id}">{answer.misunderstanding_name}</a>
+      if not @attempt.working.is_blank() { <Math text={@attempt.working}/> }
+      <small><Byline standing={answer.standing}/></small>
+    </div>
+    if answer.standing.status is not :approved {
+      <StatusBadge status={answer.standing.status}/>
+    } else if answer.misunderstanding_status is not :approved {
+      <span class="badge warning">"Its misunderstanding isn't approved"</span>
+    }
+    if answer.standing.may_change {
+      <button
+        class="ghost icon"
+        aria-label="Edit the answer for {answer.misunderstanding_name}"
+        on.click={on.edit()}
+      >
+        <Icon name={icons.pencil}/>
+      </button>
+      <DeleteButton answer={answer}/>
+    }
+  </li>
+}
+
+pub view SetAsideAnswers(page: QuestionPage) {
+  live set_aside = page.answers.filter(answer => answer.is_set_aside).reversed()
+  var rechecking: ListedAnswer? = none
+
+  if not @set_aside.is_empty() {
+    <section class="set-aside">
+      <hgroup>
+        <h2>"Set aside"</h2>
+        <p>"These were worked out before the question changed, so they aren't used in grading."</p>
+      </hgroup>
+      <ul class="list answers" tabindex="-1">
+        for answer in @set_aside key answer.shown.id {
+          <SetAsideRow
+            answer={answer}
+            is_replaced={has_answer_for(page, answer.misunderstanding_id)}
+            on.recheck={@rechecking = copy answer}
+          />
+        }
+      </ul>
+    </section>
+  }
+  if @rechecking is not none {
+    <RecordAnswer page={page} recheck={@rechecking} on.close={@rechecking = none}/>
+  }
+}
+
+view SetAsideRow(answer: ListedAnswer, is_replaced: Bool, on.recheck) {
+  <li>
+    <AnswerChip text={answer.shown.attempt.answer}/>
+    <div class="titled">
+      <a href="/misunderstandings/{answer.misunderstanding_id}">{answer.misunderstanding_name}</a>
+      <small>
+        "Was for " <Math text={answer.asked.prompt}/>
+        " (right answer " <Math text={answer.asked.right_answer}/> ")"
+      </small>
+    </div>
+    if is_replaced {
+      <span class="badge">"Replaced"</span>
+    } else {
+      <button
+        class="small"
+        aria-label="Check {answer.misunderstanding_name} again"
+        on.click={on.recheck()}
+      >
+        "Check again"
+      </button>
+    }
+    if answer.standing.may_change { <DeleteButton answer={answer}/> }
+  </li>
+}
+
+view DeleteButton(answer: ListedAnswer) {
+  live decision = calls.deciding_on(answer.shown)
+
+  <button
+    class="ghost icon"
+    aria-label="Delete {answer.shown.attempt.answer} for {answer.misunderstanding_name}"
+    on.click={
+      if await dialog.confirm(
+        "Delete this wrong answer?",
+        accept: "Delete it",
+        is_destructive: true,
+      ) {
+        await Server.wrong_answers.delete(@decision.seen)
+      }
+    }
+  >
+    <Icon name={icons.trash_2}/>
+  </button>
+}

@@ -1,0 +1,116 @@
+// Recording wrong answers through the page.
+import test_tabs { BrowserTab, css }
+import server/scenarios { becomes_true, wait }
+import ./account { joined, signed_in }
+import ./main { play }
+import ./questions { change_question, page_of }
+import ./wrong_answers { add_sum_and_across, recording }
+
+with scenarios, test_tabs
+
+pub fn fill_in_answer(tab: BrowserTab, misunderstanding: Str, answer: Str) {
+  tab.click("Record a wrong answer")
+  tab.type(css("#misunderstanding"), misunderstanding)
+  tab.type("The answer that it gives", answer)
+}
+
+test "a teacher records a wrong answer, corrects it and deletes it" {
+  play(() => {
+    (sum, _) = add_sum_and_across(signed_in("admin"))
+    tab = joined("ann").open_tab("/questions/{sum}")
+    fill_in_answer(tab, "Adds across", "2/6")
+    tab.click("Record")
+    expect tab.is_visible("Recorded. It counts once a head approves it.")
+    expect tab.texts(css(".current .badge")) == ["Waiting"]
+    expect joined("bo").open_tab("/questions/{sum}").count(css(".current li button")) == 0
+
+    tab.click("Edit the answer for Adds across")
+    tab.type("The answer that it gives", "2/5")
+    tab.click("Save")
+    expect tab.texts(css(".current .answer")) == ["2/5"]
+    tab.click("Delete 2/5 for Adds across")
+    tab.click("Delete it")
+    expect tab.count(css(".current li")) == 0
+  })
+}
+
+test "a wrong answer is recorded once, whatever the network does" {
+  play(() => {
+    head = signed_in("admin")
+    (sum, _) = add_sum_and_across(head)
+    tab = head.open_tab("/questions/{sum}")
+    fill_in_answer(tab, "Adds across", "2/5")
+    tab.set_network(each(:lost_request(1), :lost_reply(1), :repeat(5s)))
+    tab.click("Record")
+    wait(45s)
+    expect tab.texts(css(".current .answer")) == ["2/5"] and tab.count(css("dialog")) == 0
+  })
+}
+
+test "an editor is told what a change sets aside, and can then check each answer again" {
+  play(() => {
+    head = signed_in("admin")
+    (sum, across) = add_sum_and_across(head)
+    _ = head.send(recording(sum, across, "2/5"))
+    tab = head.open_tab("/questions/{sum}")
+    tab.click("Edit")
+    expect not tab.has_text(css("dialog"), "sets aside")
+    tab.type("Question", "1/2 + 1/4")
+    expect tab.has_text(css("dialog"), "Saving this sets aside its 1 wrong answer")
+    tab.click("Save")
+    expect tab.count(css(".current li")) == 0 and tab.texts(css(".set-aside .answer")) == ["2/5"]
+    expect tab.texts(css(".set-aside small")) == ["Was for 1/2 + 1/3 (right answer 5/6)"]
+
+    tab.click("Check Adds across again")
+    expect tab.value("The answer that it gives") == "2/5"
+    tab.type("The answer that it gives", "2/6")
+    tab.click("Record")
+    expect tab.texts(css(".current .answer")) == ["2/6"] and tab.is_visible("Replaced")
+  })
+}
+
+test "an answer from a form that shows the old question is set aside, and its sender is told" {
+  play(() => {
+    head = signed_in("admin")
+    (sum, _) = add_sum_and_across(head)
+    tab = joined("ann").open_tab("/questions/{sum}")
+    fill_in_answer(tab, "Adds across", "2/5")
+
+    // Either her request is overtaken, or her page hears of the change and she sends it anyway.
+    is_overtaken = each(true, false)
+    if is_overtaken {
+      tab.set_network(:late_request(3s))
+      tab.click("Record")
+    }
+
+    change_question(head, sum, details => details.wording.prompt = "1/2 + 1/4")
+    if not is_overtaken {
+      expect becomes_true(15s, () => tab.is_visible("Show the new question"))
+      expect tab.texts(css(".asked > .math")) == ["1/2 + 1/3"]
+      tab.click("Record")
+    }
+
+    wait(15s)
+    expect tab.has_text(css("body"), "so your answer was set aside")
+    expect tab.count(css(".current li")) == 0 and tab.texts(css(".set-aside .answer")) == ["2/5"]
+  })
+}
+
+test "a teacher who moves on to the new question starts with a blank answer" {
+  play(() => {
+    head = signed_in("admin")
+    (sum, _) = add_sum_and_across(head)
+    tab = joined("ann").open_tab("/questions/{sum}")
+    fill_in_answer(tab, "Adds across", "2/5")
+    change_question(head, sum, details => details.wording.prompt = "1/2 + 1/4")
+    expect becomes_true(15s, () => tab.is_visible("Show the new question"))
+    tab.click("Show the new question")
+    expect tab.texts(css(".asked > .math")) == ["1/2 + 1/4"]
+    expect tab.value("The answer that it gives") == ""
+
+    tab.type(css("#misunderstanding"), "Adds across")
+    tab.type("The answer that it gives", "2/6")
+    tab.click("Record")
+    expect not page_of(head, sum).answers[0].is_set_aside
+  })
+}
