@@ -2,7 +2,8 @@
 // that it changes from here.
 import calls
 import server/backend { User }
-import ./entries { Misunderstanding, Question, Status, WrongAnswer }
+import server/private_rows
+import ./entries { Misunderstanding, Question, Review, Status, WrongAnswer }
 import ./roles
 import ./state { State }
 
@@ -27,6 +28,21 @@ pub fn status_of_addition(user: User) -> Status {
 // A head who corrects an entry that's waiting still has to approve it.
 pub fn status_after_change(user: User, before: Status) -> Status {
   if is_head(user) and before is :approved { :approved } else { :waiting }
+}
+
+pub fn is_in_queue(user: User, review: Review) -> Bool {
+  review.author_id == user.id or (is_head(user) and review.status is :waiting)
+}
+
+// Returns why an entry was last sent back. This is the only way to read that.
+pub fn feedback(db: State, user: User, entry_id: Str) -> Text? {
+  claim if result is not none {
+    db.feedback.row(entry_id)?.owner == user.id or user.role >= roles.Role.head.rank
+  }
+
+  stored = try db.feedback.get(entry_id)
+  if stored.owner != user.id and not is_head(user) { return none }
+  Text(try stored.read(private_rows.read_as(stored.owner)))
 }
 
 // ## Rows

@@ -2,8 +2,10 @@ import server/access_test { Customer }
 import server/scenarios { anonymous }
 import server/two_worlds
 import ./account { joined, signed_in }
+import ./approvals { sending_back, waiting }
 import ./main { play }
 import ./people { invited }
+import ./questions { add_question }
 
 // This fails if a user can see or change what's another's, or use what's only for staff. It finds
 // each export by itself, so keep it when you replace the example. If the app is meant to share
@@ -36,6 +38,21 @@ test "only a head can tell what a teacher's email address is" with scenarios {
   })
 }
 
+test "a colleague can't tell why an entry was sent back" with scenarios {
+  set_time_limit(5m)
+  two_worlds.run(play, worlds => {
+    (head, ann, bo) = (signed_in("admin"), joined("ann"), joined("bo"))
+    _ = add_question(ann, "1/2 + 1/3", "6/5")
+    submission = copy waiting(head)[0]
+    _ = worlds.secretly_either(
+      owner: head,
+      outsiders: [bo, anonymous()],
+      () => head.post_call(sending_back(submission, "It's upside down.")),
+      () => head.post_call(sending_back(submission, "We have this one.")),
+    )
+  })
+}
+
 // This is called for each of two users, on one server. If the test can't make an export work, it
 // prints a line to add here, and a release waits for that.
 fn set_up_users(name: Str) -> Customer {
@@ -45,7 +62,7 @@ fn set_up_users(name: Str) -> Customer {
   Customer {
     people: [teacher],
     staff: [head],
-    staff_only: ["/_calls/people/*"],
+    staff_only: ["/_calls/people/*", "/_calls/approvals/approve", "/_calls/approvals/send_back"],
     refused: [(leaver, only_for_the_department), (anonymous(), only_for_the_department)],
   }
 }

@@ -13,6 +13,10 @@ pub type Method = Text
 
 pub type Remark = Text where it.char_count() <= 600, "Keep this to 600 characters."
 
+// Why a head sent an entry back.
+pub type Feedback = Text
+  where not it.is_blank() and it.char_count() <= 600, "Say what to fix, in up to 600 characters."
+
 pub type Status = waiting | approved | sent_back
 
 // Every entry has one of these. Its author stays the same, whoever changes it.

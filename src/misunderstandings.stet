@@ -29,7 +29,7 @@ export query page(user: User, db: State, id: Text) -> MisunderstandingPage {
   saved = access.misunderstanding(db, user, id)
   MisunderstandingPage {
     misunderstanding: shown(db, id, saved),
-    standing: reviews.standing(db, user, saved.review),
+    standing: reviews.standing(db, user, id, saved.review),
   }
 }
 
@@ -80,6 +80,7 @@ export mutation delete(user: User, edit db: State, seen: Seen<ShownMisunderstand
   answer_ids = db.wrong_answers.all_with_key(it => it.misunderstanding, id).keys()
   wrong_answers.delete_all(edit db, user, answer_ids)
   db.misunderstandings.remove(id)
+  db.feedback.remove(id)
 }
 
 // Rankings and warnings show only the name, so two that share one couldn't be told apart.

@@ -33,7 +33,7 @@ export query page(user: User, db: State, id: Text) -> QuestionPage {
   saved = access.question(db, user, id)
   QuestionPage {
     question: shown(db, id, saved),
-    standing: reviews.standing(db, user, saved.review),
+    standing: reviews.standing(db, user, id, saved.review),
     answers: wrong_answers.for_question(db, user, id),
   }
 }
@@ -86,4 +86,5 @@ export mutation delete(user: User, edit db: State, seen: Seen<ShownQuestion>) {
   answer_ids = db.wrong_answers.all_with_key(it => it.question, id).keys()
   wrong_answers.delete_all(edit db, user, answer_ids)
   db.questions.remove(id)
+  db.feedback.remove(id)
 }

@@ -6,14 +6,21 @@ import ./entries { Review, Status }
 import ./state { State }
 
 // What a screen shows of a Review.
-pub data Standing { status: Status, author: Text, changed_at: Moment, may_change: Bool }
+pub data Standing {
+  status: Status,
+  author: Text,
+  changed_at: Moment,
+  may_change: Bool,
+  feedback: Text?,
+}
 
-pub fn standing(db: State, user: User, review: Review) -> Standing {
+pub fn standing(db: State, user: User, entry_id: Str, review: Review) -> Standing {
   Standing {
     status: review.status,
     author: account.name_of(db, review.author_id),
     changed_at: review.changed_at,
     may_change: access.may_change(user, review.author_id),
+    feedback: if review.status is :sent_back { access.feedback(db, user, entry_id) } else { none },
   }
 }
 

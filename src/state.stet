@@ -1,9 +1,10 @@
 // What the server saves, and the rules that it follows. Rows are held in memory, and each change is
 // synced to a log on disk before the reply is sent.
 import server/members
+import server/private_rows { Private }
 import server/saved_state
 import server/store
-import ./entries { Misunderstanding, Question, WrongAnswer }
+import ./entries { Feedback, Misunderstanding, Question, WrongAnswer }
 import ./roles { Role }
 import ./rules { keeps_history, respects_approval, respects_author }
 
@@ -18,6 +19,9 @@ pub type State {
     store.Table(),
   pub questions: store.Table<Text, Question> = store.Table(),
   pub wrong_answers: store.Table<Text, WrongAnswer, store.InMemory, BySlot> = store.Table(),
+
+  // By the id of the entry that was sent back. Each belongs to that entry's author.
+  pub feedback: store.Table<Text, Private<Feedback>> = store.Table(),
 }
 
 pub State is store.Tables
@@ -67,7 +71,7 @@ pub State is saved_state.Stored {
   // nothing is saved. To add a rule, copy one of these, and test it in state.tests.
   fn rules(before: State, after: State, edit tx: saved_state.Tx) {
     // A new table won't compile until it's listed here.
-    State { names, misunderstandings, questions, wrong_answers } = after
+    State { names, misunderstandings, questions, wrong_answers, feedback } = after
     is_head = roles.is_head(tx.role)
 
     only_own_name = names.all_changes(before.names, (member_id, _, _) => member_id == tx.user_id)
@@ -107,6 +111,9 @@ pub State is saved_state.Stored {
     })
 
     tx.guard_rule("a wrong answer stays with the version that it was recorded for", stay_put)
+
+    only_removed = feedback.all_changes(before.feedback, (_, _, now) => now is none)
+    tx.guard_rule("only a head writes feedback", only_removed or is_head)
   }
 
   // These are about all the rows, so a release also tests them on those that it starts with.

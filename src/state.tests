@@ -134,3 +134,8 @@ test "what's deleted takes its wrong answers with it" {
   expect not is_allowed("ann", db => db.questions.remove("half"))
   expect not is_allowed("ann", db => db.misunderstandings.remove("keeps"))
 }
+
+test "only a head writes feedback" {
+  expect is_allowed("bo", head, db => db.feedback.put("sum", Private("ann", "Too easy.")))
+  expect not is_allowed("bo", db => db.feedback.put("sum", Private("ann", "Too easy.")))
+}

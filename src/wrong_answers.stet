@@ -38,7 +38,7 @@ fn listed(db: State, user: User, id: Str, saved: WrongAnswer) -> ListedAnswer {
     misunderstanding_status: misunderstanding.review.status,
     asked: question.earlier.get(saved.slot.version - 1) else question.wording,
     is_set_aside: saved.slot.is_set_aside(question),
-    standing: reviews.standing(db, user, saved.review),
+    standing: reviews.standing(db, user, id, saved.review),
   }
 }
 
@@ -97,7 +97,7 @@ export mutation delete(user: User, edit db: State, seen: Seen<ShownAnswer>) {
   id = seen.value.id
   saved = access.wrong_answer_to_change(db, user, id)
   seen.check_unchanged(ShownAnswer { id, attempt: saved.attempt })
-  db.wrong_answers.remove(id)
+  remove(edit db, id)
 }
 
 // For the wrong answers of a question or a misunderstanding that's being deleted.
@@ -110,8 +110,13 @@ pub fn delete_all(edit db: State, user: User, ids: [Text]) {
       )
     }
 
-    db.wrong_answers.remove(id)
+    remove(edit db, id)
   }
+}
+
+fn remove(edit db: State, id: Str) {
+  db.wrong_answers.remove(id)
+  db.feedback.remove(id)
 }
 
 fn check_slot_is_free(db: State, id: Str, slot: Slot) {

@@ -1,0 +1,73 @@
+// The three kinds of entry as the head sees them, so that one queue can hold them all.
+import server/backend { User }
+import ../share/wording { Wording }
+import ./access
+import ./entries { Attempt, Description, Review, Status, WrongAnswer }
+import ./questions { QuestionDetails }
+import ./state { State }
+
+// All that a decision to approve an entry depends on.
+pub data Submission { id: Text, content: Content }
+
+pub type Content =
+  | question(QuestionDetails)
+  | misunderstanding(Description)
+  | wrong_answer(WorkedAnswer)
+
+// A wrong answer, with what's needed to check it. `asked` is the question as it is now.
+pub data WorkedAnswer {
+  question_id: Text,
+  asked: Wording,
+  misunderstanding: Description,
+  attempt: Attempt,
+}
+
+// Returns the entry with this id, whatever its kind. A wrong answer that has been set aside is no
+// longer up for approval, so that gives none too.
+pub fn find(db: State, user: User, id: Str) -> (Submission, Review)? {
+  if db.questions.get(id) is some(saved) {
+    return (Submission { id, content: :question(questions.details_of(saved)) }, saved.review)
+  }
+
+  if db.misunderstandings.get(id) is some(saved) {
+    return (Submission { id, content: :misunderstanding(saved.description) }, saved.review)
+  }
+
+  saved = try db.wrong_answers.get(id)
+  (Submission { id, content: :wrong_answer(try worked(db, user, saved)) }, saved.review)
+}
+
+fn worked(db: State, user: User, saved: WrongAnswer) -> WorkedAnswer? {
+  question = access.question(db, user, saved.slot.question_id)
+  if saved.slot.is_set_aside(question) { return none }
+  WorkedAnswer {
+    question_id: saved.slot.question_id,
+    asked: question.wording,
+    misunderstanding: access.misunderstanding(db, user, saved.slot.misunderstanding_id).description,
+    attempt: saved.attempt,
+  }
+}
+
+// Returns the entries that have this status, beginning with the one that has had it longest.
+pub fn with_status(db: State, user: User, status: Status) -> List<(Submission, Review)> {
+  var ids = List<Text>()
+  for row in db.questions.all() {
+    if row.value().review.status == status { ids.push(row.key()) }
+  }
+
+  for row in db.misunderstandings.all() {
+    if row.value().review.status == status { ids.push(row.key()) }
+  }
+
+  for row in db.wrong_answers.all() {
+    if row.value().review.status == status { ids.push(row.key()) }
+  }
+
+  ids.filter_map(id => find(db, user, id)).sorted_by(((_, review)) => review.changed_at)
+}
+
+pub fn set_status(edit db: State, id: Str, status: Status) {
+  _ = db.questions.update(id, row => row.review.status = status)
+  _ = db.misunderstandings.update(id, row => row.review.status = status)
+  _ = db.wrong_answers.update(id, row => row.review.status = status)
+}
