@@ -19,7 +19,19 @@
 .back { display: inline-flex; align-items: center; gap: .375rem; width: fit-content; color: var(--muted-foreground); text-decoration: none }
 .eyebrow { font: 600 .75rem var(--font-sans); letter-spacing: .06em; text-transform: uppercase; color: var(--muted-foreground) }
 .prose { white-space: pre-line; overflow-wrap: anywhere }
+.cards { display: grid; gap: 1rem; grid-template-columns: repeat(auto-fill, minmax(min(100%, 22rem), 1fr)); margin: 0; padding: 0; list-style: none }
+.cards > .card { align-content: start; margin: 0 }
+.cards h3 a { color: inherit; text-decoration: none }
+.cards h3 a:hover { text-decoration: underline }
+.facts { display: grid; grid-template-columns: auto minmax(0, 1fr); gap: .5rem 1rem; align-items: baseline; margin: 0 }
+.facts dt { color: var(--muted-foreground); font-size: .875rem; font-weight: normal }
+.facts dd { margin: 0 }
+nav .count { margin-inline-start: auto; padding-inline: .45rem; border-radius: 1rem; background: var(--primary); color: var(--primary-foreground); font-size: .75rem }
+
+/* Forms */
 dialog.editor { width: 36rem }
+.field { display: grid; gap: .375rem; align-content: start }
+.asked { display: flex; gap: 1rem; align-items: center; justify-content: space-between; padding: .75rem 1rem; border-radius: var(--radius); background: var(--muted); font-size: 1.1rem }
 
 /* Signing in */
 .sign-in { width: 100%; max-width: 24rem; margin-inline: auto }

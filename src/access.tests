@@ -59,6 +59,8 @@ fn set_up_users(name: Str) -> Customer {
   (teacher, head) = (joined(name), signed_in("admin"))
   (leaver, leaver_id) = invited("left-{name}", :head)
   head.send(Server.people.set_disabled(leaver_id, true))
+  _ = add_question(teacher, "How tall is {name}?", "2 m")
+  head.send(sending_back(waiting(teacher)[0], "Ask {name}."))
   Customer {
     people: [teacher],
     staff: [head],

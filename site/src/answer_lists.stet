@@ -50,6 +50,9 @@ view CurrentRow(answer: ListedAnswer, on.edit) {
       <a href="/misunderstandings/{answer.misunderstanding_id}">{answer.misunderstanding_name}</a>
       if not @attempt.working.is_blank() { <Math text={@attempt.working}/> }
       <small><Byline standing={answer.standing}/></small>
+      if answer.standing.feedback is some(reason) {
+        <p class="danger prose">"Sent back: {reason}"</p>
+      }
     </div>
     if answer.standing.status is not :approved {
       <StatusBadge status={answer.standing.status}/>

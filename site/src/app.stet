@@ -4,6 +4,7 @@ import calls { CallError }
 import site
 import ./layout { Porch }
 import ./account_screen
+import ./approvals_screen
 import ./catalog_screen
 import ./misunderstanding_screen
 import ./people_screen

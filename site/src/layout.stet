@@ -6,6 +6,7 @@ import widgets/dialog
 import widgets/menus
 import widgets/toasts
 import ../../src/account
+import ../../src/approvals
 import ./sign_in { SignInAgain }
 
 // Goes around every screen, including the sign-in form.
@@ -27,6 +28,7 @@ pub view Porch(children: view()) in Layout { <main class="flow narrow">children(
 pub view Shell(children: view()) in Layout {
   live name = await Server.account.my_name()
   live is_head = await Server.account.is_head()
+  live to_do = await Server.approvals.to_do_count()
 
   // Shows what colleagues have done meanwhile.
   task live { await Server.follow_changes() }
@@ -40,6 +42,10 @@ pub view Shell(children: view()) in Layout {
         </NavLink>
         <NavLink href="/misunderstandings" sections={["misunderstandings"]}>
           <Icon name={icons.lightbulb}/>"Catalog"
+        </NavLink>
+        <NavLink href="/approvals" sections={["approvals"]}>
+          <Icon name={icons.stamp}/>"Approvals"
+          if @to_do > 0 { <span class="count">{@to_do}</span> }
         </NavLink>
       </nav>
       <AccountMenu name={@name} manages_people={@is_head}/>

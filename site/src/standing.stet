@@ -38,7 +38,13 @@ pub view StandingNotice(standing: Standing) {
     :waiting => <p class="alert warning">
       "This is waiting for a department head, and isn't used in grading yet."
     </p>
-    :sent_back => <p class="alert danger">"A department head sent this back."</p>
+    :sent_back => <p class="alert danger prose">
+      if standing.feedback is some(reason) {
+        "Sent back: {reason}"
+      } else {
+        "A department head sent this back."
+      }
+    </p>
   }
 }
 

@@ -1,0 +1,63 @@
+// Approving and sending back through the page.
+import test_tabs { css }
+import server/scenarios { becomes_true }
+import ./account { joined, signed_in }
+import ./main { play }
+import ./questions { add_question, change_question, page_of }
+import ./wrong_answers { add_sum_and_across, recording }
+
+with scenarios, test_tabs
+
+test "a head sees each addition in full, and works through the queue" {
+  play(() => {
+    ann = joined("ann")
+    (sum, across) = add_sum_and_across(ann)
+    _ = ann.send(recording(sum, across, "2/5"))
+    (hers, queue) = (ann.open_tab("/approvals"), signed_in("admin").open_tab("/approvals"))
+    expect hers.count(css(".waiting li")) == 3 and hers.count(css(".waiting button")) == 0
+    expect hers.count(css("nav .count")) == 0 and queue.texts(css("nav .count")) == ["3"]
+    expect queue.texts(css(".waiting h3")) == ["1/2 + 1/3", "Adds across", "1/2 + 1/3"]
+    expect queue.texts(css(".waiting .answer")) == ["5/6", "5/6", "2/5"]
+
+    queue.click("Approve 1/2 + 1/3")
+    queue.click("Approve Adds across")
+    expect queue.texts(css("nav .count")) == ["1"]
+    queue.click("Approve 2/5 for Adds across")
+    expect queue.is_visible("Nothing is waiting.")
+    expect becomes_true(15s, () => hers.is_visible("Nothing is waiting."))
+  })
+}
+
+test "a teacher reads why a question was sent back, fixes it and hands it in again" {
+  play(() => {
+    ann = joined("ann")
+    _ = add_question(ann, "1/2 + 1/3", "6/5")
+    queue = signed_in("admin").open_tab("/approvals")
+    queue.click("Send back 1/2 + 1/3")
+    queue.type("What should be fixed?", "It's upside down.")
+    queue.click("Send it back")
+    expect queue.is_visible("Nothing is waiting.")
+
+    tab = ann.open_tab("/approvals")
+    expect tab.is_visible("It's upside down.") and tab.texts(css("nav .count")) == ["1"]
+    tab.click("Open it to edit")
+    expect tab.has_text(css(".alert"), "It's upside down.")
+    tab.click("Edit")
+    tab.type("Right answer", "5/6")
+    tab.click("Save")
+    expect becomes_true(15s, () => queue.texts(css(".waiting .answer")) == ["5/6"])
+  })
+}
+
+test "Approve is stopped once if the entry changes while the head is looking at it" {
+  play(() => {
+    ann = joined("ann")
+    sum = add_question(ann, "1/2 + 1/3", "5/6")
+    queue = signed_in("admin").open_tab("/approvals")
+    change_question(ann, sum, details => details.wording.right_answer = "7")
+    expect becomes_true(15s, () => queue.texts(css(".waiting .answer")) == ["7"])
+    queue.click("Approve 1/2 + 1/3")
+    expect queue.has_text(css("body"), "has changed since")
+    expect page_of(ann, sum).standing.status is :waiting
+  })
+}
