@@ -15,6 +15,7 @@ test "each route keeps users apart" with scenarios {
   access_test.run(play, set_up_users, [
     :shared("/_calls/account/join"),
     :shared("/_calls/reset/*"),
+    :shared("/_calls/approved/whole_guide"),
     :shared("/_calls/misunderstandings/*"),
     :shared("/_calls/questions/*"),
     :shared("/_calls/topics/list"),

@@ -4,6 +4,7 @@ import server/http
 import ./account
 import ./account_mail
 import ./approvals
+import ./approved
 import ./misunderstandings
 import ./people
 import ./questions
@@ -23,6 +24,7 @@ pub fn config() -> http.Config {
 pub fn add(edit router: backend.Router) {
   account.add_routes(edit router)
   approvals.add_routes(edit router)
+  approved.add_routes(edit router)
   misunderstandings.add_routes(edit router)
   people.add_routes(edit router)
   questions.add_routes(edit router)

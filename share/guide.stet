@@ -1,0 +1,43 @@
+// The part of the guide that counts, which is all that grading and the warnings are given. It has
+// nothing that's waiting, sent back or set aside.
+import ./wording { Wording }
+
+pub data Guide { questions: List<Question>, misunderstandings: Map<Text, Misunderstanding> }
+
+pub data Misunderstanding { name: Text, method: Text, advice: Text }
+
+pub data Question {
+  key id: Text,
+  version: Int,
+  topic: Text,
+  wording: Wording,
+  predictions: List<Prediction>,
+}
+
+// The answer that a misunderstanding gives to a question. By bad luck, it may be the right one.
+pub data Prediction { misunderstanding_id: Text, answer: Text, working: Text = "" }
+
+pub fn Guide.question(self, id: Str) -> read Question? {
+  @questions.first_where(question => question.id == id)
+}
+
+pub fn Guide.name_of(self, misunderstanding_id: Str) -> Text {
+  @misunderstandings.get(misunderstanding_id)?.name
+    else panic("a prediction's misunderstanding is in the guide")
+}
+
+pub fn Question.prediction_for(self, misunderstanding_id: Str) -> read Prediction? {
+  @predictions.first_where(prediction => prediction.misunderstanding_id == misunderstanding_id)
+}
+
+// The ids of the misunderstandings that have an answer recorded for any of these questions.
+pub fn misunderstandings_in(questions: [Question]) -> List<Text> {
+  var ids = List<Text>()
+  for question in questions {
+    for prediction in question.predictions {
+      if not ids.has(prediction.misunderstanding_id) { ids.push(prediction.misunderstanding_id) }
+    }
+  }
+
+  ids
+}

@@ -1,0 +1,48 @@
+import server/scenarios { TestClient }
+import ./account { joined, signed_in }
+import ./approvals { approve_all, sending_back, waiting }
+import ./main { play }
+import ./misunderstandings { add_misunderstanding }
+import ./questions { add_question, change_question }
+import ./wrong_answers { add_sum_and_across, recording }
+
+with scenarios
+
+fn counted_answers(teacher: TestClient) -> List<Text> {
+  whole = teacher.send(Server.approved.whole_guide())
+  whole.questions.flat_map(question => question.predictions.map(it => copy it.answer))
+}
+
+test "a wrong answer counts once it, its question and its misunderstanding are all approved" {
+  play(() => {
+    (head, ann) = (signed_in("admin"), joined("ann"))
+    waits = each(0..3)
+    authors = [0, 1, 2].map(part => if part == waits { copy ann } else { copy head })
+    sum = add_question(authors[0], "1/2 + 1/3", "5/6")
+    across = add_misunderstanding(authors[1], "Adds across")
+    _ = authors[2].send(recording(sum, across, "2/5"))
+    expect counted_answers(ann).is_empty()
+
+    if each(true, false) {
+      approve_all(head)
+      expect counted_answers(ann) == ["2/5"]
+    } else {
+      head.send(sending_back(waiting(head)[0], "No."))
+      expect counted_answers(ann).is_empty()
+    }
+  })
+}
+
+test "what's set aside doesn't count, even if a head recorded it" {
+  play(() => {
+    head = signed_in("admin")
+    (sum, across) = add_sum_and_across(head)
+    _ = head.send(recording(sum, across, "2/5"))
+    change_question(head, sum, details => details.wording.prompt = "1/2 + 1/4")
+    _ = head.send(recording(sum, add_misunderstanding(head, "Keeps the tops"), "2/6", version: 1))
+    expect counted_answers(head).is_empty()
+
+    _ = head.send(recording(sum, across, "2/6", version: 2))
+    expect counted_answers(head) == ["2/6"]
+  })
+}
