@@ -1,6 +1,7 @@
 // Works out which misunderstandings explain a paper.
 import ./answers
 import ./guide { Question }
+import ./wording { Wording }
 
 // What a student wrote for one question. `number` is the question's on the paper.
 pub data Response { number: Int, question: Question, given: Text }
@@ -28,10 +29,28 @@ pub fn Response.goes_against(self, misunderstanding_id: Str) -> Bool {
   @matches(misunderstanding_id) == false and @verdict() is not :blank
 }
 
+// What it means for a misunderstanding to explain an answer. Only claims use these two.
+spec fn is_evidence(response: Response, misunderstanding_id: Str) -> Bool {
+  Wording { right_answer, matching, .. } = response.question.wording
+  not answers.is_blank(response.given)
+    and not answers.same(response.given, right_answer, matching)
+    and response.question.prediction_for(misunderstanding_id) is some(prediction)
+    and answers.same(response.given, prediction.answer, matching)
+}
+
+spec fn evidence(paper: [Response], misunderstanding_id: Str) -> [Int] {
+  range_list(0, paper.size).filter(position => is_evidence(paper[position], misunderstanding_id))
+}
+
 // The positions of the answers that a misunderstanding explains.
 fn explained_by(paper: [Response], misunderstanding_id: Str) -> List<Int> {
+  claim result == evidence(paper, misunderstanding_id)
+
   var positions = List<Int>()
   for position, response in paper {
+    invariant positions
+      == range_list(0, position).filter(it => is_evidence(paper[it], misunderstanding_id))
+
     if response.is_explained_by(misunderstanding_id) { positions.push(position) }
   }
 
@@ -44,8 +63,42 @@ pub data Finding { explained: List<Int>, misunderstanding_ids: List<Text> }
 
 // Ranks the candidates that explain anything, beginning with those that explain the most.
 pub fn rank(paper: [Response], candidates: [Text]) -> List<Finding> {
+  // A right answer is never held against a student.
+  claim every finding in result {
+    every position in finding.explained {
+      paper.get(position) is some(response)
+        and not answers.same(
+          response.given, response.question.wording.right_answer,
+          response.question.wording.matching,
+        )
+    }
+  }
+
+  // Each misunderstanding is shown with just the answers that it explains, and none is missed.
+  claim every finding in result {
+    not finding.explained.is_empty()
+      and not finding.misunderstanding_ids.is_empty()
+      and every id in finding.misunderstanding_ids { finding.explained == evidence(paper, id) }
+  }
+
+  claim every id in candidates {
+    evidence(paper, id).is_empty() or any finding in result { finding.misunderstanding_ids.has(id) }
+  }
+
+  // Those that explain the same answers are in one finding, so neither is above the other.
+  claim every i, first in result {
+    every j, second in result { i == j or first.explained != second.explained }
+  }
+
+  claim every i in 1..result.size { result[i - 1].explained.size >= result[i].explained.size }
+
   var findings = List<Finding>()
-  for id in candidates {
+  for done, id in candidates {
+    invariant every earlier in candidates[..done] {
+      evidence(paper, earlier).is_empty()
+        or any finding in findings { finding.misunderstanding_ids.has(earlier) }
+    }
+
     explained = explained_by(paper, id)
     if explained.is_empty() { continue }
     if findings.find_where(finding => finding.explained == explained) is some(at) {
