@@ -18,6 +18,7 @@ test "each route keeps users apart" with scenarios {
     :shared("/_calls/approved/whole_guide"),
     :shared("/_calls/misunderstandings/*"),
     :shared("/_calls/questions/*"),
+    :shared("/_calls/starter_set/may_load"),
     :shared("/_calls/topics/list"),
     :shared("/_calls/wrong_answers/*"),
   ])
@@ -65,7 +66,10 @@ fn set_up_users(name: Str) -> Customer {
   Customer {
     people: [teacher],
     staff: [head],
-    staff_only: ["/_calls/people/*", "/_calls/approvals/approve", "/_calls/approvals/send_back"],
+    staff_only: [
+      "/_calls/people/*", "/_calls/approvals/approve", "/_calls/approvals/send_back",
+      "/_calls/starter_set/load",
+    ],
     refused: [(leaver, only_for_the_department), (anonymous(), only_for_the_department)],
   }
 }

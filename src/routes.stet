@@ -9,6 +9,7 @@ import ./misunderstandings
 import ./people
 import ./questions
 import ./reset
+import ./starter_set
 import ./state { database }
 import ./topics
 import ./wrong_answers
@@ -29,6 +30,7 @@ pub fn add(edit router: backend.Router) {
   people.add_routes(edit router)
   questions.add_routes(edit router)
   reset.add_routes(edit router)
+  starter_set.add_routes(edit router)
   topics.add_routes(edit router)
   wrong_answers.add_routes(edit router)
   backend.add_sign_out(edit router, database)

@@ -40,7 +40,3 @@ view CatalogScreen() at "/misunderstandings" in Shell {
   </DataTable>
   if @is_adding { <NewMisunderstanding on.close={@is_adding = false}/> }
 }
-
-view Home() at "/" in Shell {
-  <h1>"The Wrong Answer Guide"</h1>
-}
