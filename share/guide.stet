@@ -21,6 +21,19 @@ pub fn Guide.question(self, id: Str) -> read Question? {
   @questions.first_where(question => question.id == id)
 }
 
+pub fn Guide.topics(self) -> List<Text> {
+  var names = List<Text>()
+  for question in @questions {
+    if not names.has(question.topic) { names.push(question.topic) }
+  }
+
+  names.sorted()
+}
+
+pub fn Guide.questions_in(self, topic: Str) -> List<Question> {
+  @questions.filter(question => question.topic == topic)
+}
+
 pub fn Guide.name_of(self, misunderstanding_id: Str) -> Text {
   @misunderstandings.get(misunderstanding_id)?.name
     else panic("a prediction's misunderstanding is in the guide")

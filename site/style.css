@@ -27,6 +27,12 @@
 .facts dt { color: var(--muted-foreground); font-size: .875rem; font-weight: normal }
 .facts dd { margin: 0 }
 nav .count { margin-inline-start: auto; padding-inline: .45rem; border-radius: 1rem; background: var(--primary); color: var(--primary-foreground); font-size: .75rem }
+.gives { display: grid; gap: .375rem; margin: 0; padding: 0; list-style: none }
+.gives li { display: flex; gap: .625rem; align-items: center; margin: 0 }
+.gives a { color: inherit; text-decoration: none }
+.gives a:hover { text-decoration: underline }
+.suggestion { display: grid; gap: .5rem; padding: .75rem 1rem; border-radius: var(--radius); background: color-mix(in srgb, var(--primary) 7%, transparent) }
+.suggestion p { margin: 0 }
 
 /* Forms */
 dialog.editor { width: 36rem }

@@ -13,6 +13,7 @@ import ./question_screen
 import ./questions_screen
 import ./reset_screens
 import ./sign_in { SignInForm }
+import ./warnings_screen
 
 // The page's settings, which an ordinary app leaves as they are.
 const config = site.Config {}

@@ -44,6 +44,9 @@ pub view Shell(children: view()) in Layout {
         <NavLink href="/misunderstandings" sections={["misunderstandings"]}>
           <Icon name={icons.lightbulb}/>"Catalog"
         </NavLink>
+        <NavLink href="/warnings" sections={["warnings"]}>
+          <Icon name={icons.triangle_alert}/>"Warnings"
+        </NavLink>
         <NavLink href="/approvals" sections={["approvals"]}>
           <Icon name={icons.stamp}/>"Approvals"
           if @to_do > 0 { <span class="count">{@to_do}</span> }
