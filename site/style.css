@@ -31,6 +31,9 @@ nav .count { margin-inline-start: auto; padding-inline: .45rem; border-radius: 1
 .gives li { display: flex; gap: .625rem; align-items: center; margin: 0 }
 .gives a { color: inherit; text-decoration: none }
 .gives a:hover { text-decoration: underline }
+.caution { display: flex; gap: .4rem; align-items: start; margin: 0; color: var(--caution); font-size: .875rem }
+.caution svg { flex: none; margin-top: .15em }
+.badges { display: inline-flex; flex-wrap: wrap; gap: .25rem }
 .suggestion { display: grid; gap: .5rem; padding: .75rem 1rem; border-radius: var(--radius); background: color-mix(in srgb, var(--primary) 7%, transparent) }
 .suggestion p { margin: 0 }
 

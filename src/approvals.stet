@@ -2,13 +2,15 @@
 import calls { Seen }
 import server/backend { Staff, User }
 import server/private_rows { Private }
+import ../share/warnings { Concern }
 import ./access
+import ./concerns
 import ./entries { Feedback, Review, Status }
 import ./reviews { Standing }
 import ./state { State }
 import ./submissions { Submission }
 
-pub data QueueItem { submission: Submission, standing: Standing }
+pub data QueueItem { submission: Submission, standing: Standing, concern: Concern? }
 
 // A head gets everyone's entries that are waiting. Otherwise these are just the user's own.
 pub data Queue { may_decide: Bool, waiting: List<QueueItem>, sent_back: List<QueueItem> }
@@ -31,7 +33,11 @@ fn items(db: State, user: User, status: Status) -> List<QueueItem> {
   submissions.with_status(db, user, status)
     .filter(((_, review)) => access.is_in_queue(user, review))
     .map(((submission, review)) => {
-      QueueItem { submission, standing: reviews.standing(db, user, submission.id, review) }
+      QueueItem {
+        submission,
+        standing: reviews.standing(db, user, submission.id, review),
+        concern: concerns.about(db, submission.id),
+      }
     })
 }
 

@@ -4,7 +4,8 @@ import fields
 import server/backend { Now, Tx, User }
 import ../share/wording { Wording }
 import ./access
-import ./entries { Question, Status, Topic }
+import ./concerns
+import ./entries { Question, Status, Topic, WrongAnswer }
 import ./reviews { Standing }
 import ./state { State }
 import ./wrong_answers { ListedAnswer }
@@ -12,7 +13,18 @@ import ./wrong_answers { ListedAnswer }
 // What a question's form has.
 pub data QuestionDetails { topic: Topic, wording: Wording }
 
-pub data QuestionRow { key id: Text, prompt: Text, right_answer: Text, topic: Text, status: Status }
+// Which warnings a question has.
+pub type Weakness = sound | lucky | clash | both
+
+pub data QuestionRow {
+  key id: Text,
+  prompt: Text,
+  right_answer: Text,
+  topic: Text,
+  status: Status,
+  answer_count: Int,
+  warning: Weakness,
+}
 
 pub QuestionRow is fields.Fields
 
@@ -23,10 +35,28 @@ pub data QuestionPage { question: ShownQuestion, standing: Standing, answers: Li
 
 export query list(_user: User, db: State) -> List<QuestionRow> {
   db.questions.all().map(row => {
-    Question { topic, wording, review, .. } = row.value()
-    Wording { prompt, right_answer, .. } = wording
-    QuestionRow { id: row.key(), prompt, right_answer, topic, status: review.status }
+    (id, saved) = (row.key(), row.value())
+    answers = concerns.in_play(db, id, saved)
+    QuestionRow {
+      id,
+      prompt: saved.wording.prompt,
+      right_answer: saved.wording.right_answer,
+      topic: saved.topic,
+      status: saved.review.status,
+      answer_count: answers.size,
+      warning: weakness(db, saved, answers),
+    }
   })
+}
+
+fn weakness(db: State, question: Question, answers: [WrongAnswer]) -> Weakness {
+  found = answers.filter_map(answer => concerns.among(db, question, answer, answers))
+  match (found.has(:gives_right_answer), found.any(concern => concern is :same_as(_))) {
+    (false, false) => :sound
+    (true, false) => :lucky
+    (false, true) => :clash
+    (true, true) => :both
+  }
 }
 
 export query page(user: User, db: State, id: Text) -> QuestionPage {

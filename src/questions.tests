@@ -37,7 +37,8 @@ test "a teacher adds a question, under a topic that's in use" with scenarios, te
 
     tab.visit("/questions")
     expect tab.texts(css("tbody td")) == [
-      "1/2 + 1/3", "5/6", "Fractions", "Approved", "Simplify 6/8", "3/4", "Fractions", "Waiting",
+      "1/2 + 1/3", "5/6", "Fractions", "0", "", "Approved", "Simplify 6/8", "3/4", "Fractions", "0",
+      "", "Waiting",
     ]
   })
 }

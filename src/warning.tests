@@ -3,7 +3,10 @@ import test_tabs { css }
 import server/scenarios
 import ./account { joined }
 import ./main { play }
-import ./starter_set { stocked }
+import ./misunderstandings { add_misunderstanding }
+import ./questions { change_question }
+import ./recording { fill_in_answer }
+import ./starter_set { id_of, stocked }
 
 with scenarios, test_tabs
 
@@ -39,5 +42,48 @@ test "an empty guide has no warnings" {
   play(() => {
     tab = joined("ann").open_tab("/warnings")
     expect tab.is_visible("No two methods give the same wrong answer to a question.")
+  })
+}
+
+test "a teacher is warned as she types, and so is the head who approves it" {
+  play(() => {
+    (head, ann) = (stocked(), joined("ann"))
+    _ = add_misunderstanding(head, "Guesses")
+    tab = ann.open_tab("/questions/{id_of(ann, "1/2 + 1/3")}")
+    fill_in_answer(tab, "Guesses", "9")
+    expect tab.count(css(".caution")) == 0
+    tab.type("The answer that it gives", "10/12")
+    expect tab.texts(css(".caution"))
+      == ["This method gives the right answer, so the question can't catch it."]
+
+    tab.type("The answer that it gives", "0.4")
+    same_as_across = "The question can't tell this from “Adds across”."
+    expect tab.texts(css(".caution")) == [same_as_across]
+    tab.click("Record")
+    expect tab.texts(css(".caution"))
+      == ["The question can't tell this from “Guesses”.", same_as_across]
+    expect head.open_tab("/approvals").texts(css(".caution")) == [same_as_across]
+  })
+}
+
+test "the list of questions has each one's count of wrong answers, and its warnings" {
+  play(() => {
+    head = stocked()
+    change_question(head, id_of(head, "2/3 + 1/6"), details => details.wording.prompt = "2/3 + 1/9")
+    tab = head.open_tab("/questions")
+    tab.type(css("input[type=search]"), "Fractions")
+    expect tab.texts(css("tbody td:nth-child(4)")) == ["3", "0", "3", "2", "1", "3", "1"]
+    expect tab.texts(css("tbody td:nth-child(5)"))
+      == ["Same wrong answer", "", "Right by luck", "", "Right by luck", "", ""]
+  })
+}
+
+test "a misunderstanding's screen has the answer that it gives to each question" {
+  play(() => {
+    tab = stocked().open_tab("/misunderstandings")
+    tab.click("Keeps the larger denominator")
+    expect tab.texts(css(".answers a")) == ["1/2 + 1/4", "2/3 + 1/6", "2/7 + 3/7", "1/2 + 1/3"]
+    expect tab.texts(css(".answers .answer")) == ["2/4", "3/6", "5/7", "2/3"]
+    expect tab.texts(css(".answers .answer.right")) == ["5/7"] and tab.count(css(".caution")) == 3
   })
 }

@@ -2,9 +2,11 @@
 // the question, so a change to that sets them all aside without touching them.
 import calls { Edit, Seen }
 import server/backend { Now, Tx, User }
+import ../share/warnings { Concern }
 import ../share/wording { Wording }
 import ./access
 import ./account
+import ./concerns
 import ./entries { Attempt, Question, Slot, Status, WrongAnswer }
 import ./reviews { Standing }
 import ./state { State }
@@ -20,6 +22,7 @@ pub data ListedAnswer {
   misunderstanding_status: Status,
   asked: Wording,
   is_set_aside: Bool,
+  concern: Concern?,
   standing: Standing,
 }
 
@@ -38,6 +41,7 @@ fn listed(db: State, user: User, id: Str, saved: WrongAnswer) -> ListedAnswer {
     misunderstanding_status: misunderstanding.review.status,
     asked: question.earlier.get(saved.slot.version - 1) else question.wording,
     is_set_aside: saved.slot.is_set_aside(question),
+    concern: concerns.about(db, id),
     standing: reviews.standing(db, user, id, saved.review),
   }
 }

@@ -4,10 +4,12 @@ import text_search
 import widgets/combobox { Option, SearchableSelect }
 import widgets/dialog
 import widgets/toasts
+import ../../share/warnings { Rival }
 import ../../share/wording { Wording }
 import ../../src/misunderstandings
 import ../../src/questions { QuestionPage }
 import ../../src/wrong_answers { ListedAnswer, Recorded }
+import ./concern { ConcernNote }
 import ./layout { Field, LongField }
 import ./standing { ReapprovalHint }
 import ./typeset { AnswerChip, Math }
@@ -17,6 +19,10 @@ pub view RecordAnswer(page: QuestionPage, recheck: ListedAnswer? = none, on.clos
   // The page follows other people's changes. This doesn't, so that an answer is recorded for the
   // question that it was worked out from.
   var asked = copy page.question
+  var typed: Text? = none
+  live answer = @typed else recheck?.shown.attempt.answer else ""
+  live rivals = page.answers.filter(is_in_play)
+    .map(it => Rival { name: it.misunderstanding_name, answer: it.shown.attempt.answer })
 
   <dialog.AlertDialog class="editor" aria-label="Record a wrong answer" on.close={on.close()}>
     <h2>"Record a wrong answer"</h2>
@@ -27,12 +33,13 @@ pub view RecordAnswer(page: QuestionPage, recheck: ListedAnswer? = none, on.clos
           <p>
             "This question has just been changed, so an answer to the one above will be set aside."
           </p>
-          <button class="small" on.click={@asked = copy page.question}>
+          <button class="small" on.click={(@asked, @typed) = (copy page.question, none)}>
             "Show the new question"
           </button>
         </div>
       </div>
     }
+    // allow(unchecked-edit): this adds an answer, and the one that it starts from stays as it is.
     <form
       key={@asked.version}
       on.submit={
@@ -47,7 +54,11 @@ pub view RecordAnswer(page: QuestionPage, recheck: ListedAnswer? = none, on.clos
         value={recheck?.shown.attempt.answer else ""}
         required
         autocomplete="off"
+        on.input={@typed = value}
       />
+      if page.question.version == @asked.version {
+        <ConcernNote concern={warnings.concern(@asked.details.wording, @answer, @rivals)}/>
+      }
       <LongField
         label="The student's working (optional)"
         name="working"

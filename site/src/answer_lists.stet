@@ -5,6 +5,7 @@ import widgets/dialog
 import ../../src/questions { QuestionPage }
 import ../../src/wrong_answers { ListedAnswer }
 import ./answer_forms { EditAnswer, RecordAnswer, has_answer_for }
+import ./concern { ConcernNote }
 import ./standing { Byline, StatusBadge }
 import ./typeset { AnswerChip, Math }
 
@@ -50,6 +51,7 @@ view CurrentRow(answer: ListedAnswer, on.edit) {
       <a href="/misunderstandings/{answer.misunderstanding_id}">{answer.misunderstanding_name}</a>
       if not @attempt.working.is_blank() { <Math text={@attempt.working}/> }
       <small><Byline standing={answer.standing}/></small>
+      <ConcernNote concern={answer.concern}/>
       if answer.standing.feedback is some(reason) {
         <p class="danger prose">"Sent back: {reason}"</p>
       }

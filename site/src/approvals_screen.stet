@@ -4,6 +4,7 @@ import icons { Icon }
 import widgets/dialog
 import ../../src/approvals { QueueItem }
 import ../../src/submissions { Submission }
+import ./concern { ConcernNote }
 import ./layout { LongField, Shell }
 import ./standing { Byline }
 import ./submission { SubmissionBody, kind_of, link_to, title_of }
@@ -53,6 +54,7 @@ view QueueCard(item: QueueItem, children: view()) {
       <small class="muted end"><Byline standing={item.standing}/></small>
     </p>
     <SubmissionBody submission={item.submission}/>
+    <ConcernNote concern={item.concern}/>
     children()
   </li>
 }

@@ -2,14 +2,17 @@
 import calls
 import icons { Icon }
 import router
+import ../../src/approved
 import ../../src/misunderstandings { MisunderstandingPage }
 import ./deleting { confirm_delete }
 import ./layout { Shell }
 import ./misunderstanding_forms { EditMisunderstanding }
+import ./sightings { Sightings }
 import ./standing { Byline, StandingNotice }
 
 view MisunderstandingScreen(id: Text) at "/misunderstandings/{id}" in Shell {
   live page = await Server.misunderstandings.page(id)
+  live guide = await Server.approved.whole_guide()
   live description = @page.misunderstanding.description
 
   <title>{@description.name}</title>
@@ -34,6 +37,7 @@ view MisunderstandingScreen(id: Text) at "/misunderstandings/{id}" in Shell {
       </div>
     }
   </div>
+  <Sightings guide={@guide} id={id}/>
 }
 
 view ChangeButtons(page: MisunderstandingPage) {

@@ -1,7 +1,7 @@
 // The list of every question.
 import icons { Icon }
 import extra/data_table { DataTable }
-import ../../src/questions
+import ../../src/questions { Weakness }
 import ./layout { Shell }
 import ./question_forms { NewQuestion }
 import ./standing { StatusBadge, status_options }
@@ -13,6 +13,8 @@ view QuestionsScreen() at "/questions" in Shell {
     data_table.column("prompt", "Question", cell_class: "wrap"),
     data_table.column("right_answer", "Right answer", sortable: false),
     data_table.column("topic", "Topic", filter: true),
+    data_table.column("answer_count", "Wrong answers"),
+    data_table.column("warning", "Warnings", searchable: false),
     data_table.column("status", "Status", options: status_options()),
   ]
   live table = data_table.table(@rows, row => row.id, @columns, default_sort: "topic")
@@ -33,10 +35,18 @@ view QuestionsScreen() at "/questions" in Shell {
       match field {
         "prompt" => <a class="row-link" href="/questions/{row.id}"><Math text={row.prompt}/></a>
         "right_answer" => <AnswerChip text={row.right_answer} is_right={true}/>
+        "warning" => <WarningBadges weakness={row.warning}/>
         "status" => <StatusBadge status={row.status}/>
         else => "{@table.cell_text(row, field)}"
       }
     }
   </DataTable>
   if @is_adding { <NewQuestion on.close={@is_adding = false}/> }
+}
+
+view WarningBadges(weakness: Weakness) {
+  <span class="badges">
+    if weakness is :clash | :both { <span class="badge warning">"Same wrong answer"</span> }
+    if weakness is :lucky | :both { <span class="badge warning">"Right by luck"</span> }
+  </span>
 }

@@ -1,0 +1,47 @@
+// The approved questions that a misunderstanding has an answer for.
+import ../../share/guide { Guide, Question }
+import ../../share/warnings { Rival }
+import ./concern { ConcernNote }
+import ./predictions { QuestionLink }
+import ./typeset { AnswerChip, Math }
+
+pub view Sightings(guide: Guide, id: Str) {
+  live questions = guide.questions.filter(question => question.prediction_for(id) is not none)
+
+  <section>
+    <h2>"How it shows"</h2>
+    if @questions.is_empty() {
+      <p class="empty">"It has no approved answers yet. Open a question to record one."</p>
+    }
+    <ul class="list answers">
+      for question in @questions {
+        prediction = question.prediction_for(id) else continue
+        <li>
+          <AnswerChip
+            text={prediction.answer}
+            is_right={question.wording.is_right(prediction.answer)}
+          />
+          <div class="titled">
+            <QuestionLink question={question}/>
+            if not prediction.working.is_blank() {
+              <small><Math text={prediction.working}/></small>
+            }
+            <ConcernNote
+              concern={warnings.concern(
+                question.wording,
+                prediction.answer,
+                rivals(guide, question, id),
+              )}
+            />
+          </div>
+          <small class="muted">"Right answer " <Math text={question.wording.right_answer}/></small>
+        </li>
+      }
+    </ul>
+  </section>
+}
+
+fn rivals(guide: Guide, question: Question, id: Str) -> List<Rival> {
+  others = question.predictions.filter(it => it.misunderstanding_id != id)
+  others.map(it => Rival { name: guide.name_of(it.misunderstanding_id), answer: it.answer })
+}
