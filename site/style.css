@@ -33,6 +33,7 @@ nav .count { margin-inline-start: auto; padding-inline: .45rem; border-radius: 1
 .gives a:hover { text-decoration: underline }
 .caution { display: flex; gap: .4rem; align-items: start; margin: 0; color: var(--caution); font-size: .875rem }
 .caution svg { flex: none; margin-top: .15em }
+.question-number { min-width: 1.25rem; color: var(--muted-foreground); font-variant-numeric: tabular-nums; font-size: .875rem; font-weight: 600 }
 .badges { display: inline-flex; flex-wrap: wrap; gap: .25rem }
 .suggestion { display: grid; gap: .5rem; padding: .75rem 1rem; border-radius: var(--radius); background: color-mix(in srgb, var(--primary) 7%, transparent) }
 .suggestion p { margin: 0 }

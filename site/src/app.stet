@@ -6,6 +6,7 @@ import ./layout { Porch }
 import ./account_screen
 import ./approvals_screen
 import ./catalog_screen
+import ./grade_screens
 import ./home_screen
 import ./misunderstanding_screen
 import ./people_screen

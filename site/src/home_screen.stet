@@ -1,5 +1,6 @@
 // The first screen, where a teacher picks what to grade.
 import icons { Icon }
+import ../../share/guide { Guide }
 import ../../src/approved
 import ../../src/starter_set
 import ./layout { Shell }
@@ -14,7 +15,26 @@ view HomeScreen() at "/" in Shell {
       <p>"Type one student's answers, and see which misunderstandings explain them."</p>
     </hgroup>
   </header>
-  if @guide.questions.is_empty() { <GettingStarted/> }
+  if @guide.questions.is_empty() { <GettingStarted/> } else { <Topics guide={@guide}/> }
+}
+
+view Topics(guide: Guide) {
+  <section>
+    <hgroup>
+      <h2>"By topic"</h2>
+      <p>"Each has all of a topic's questions. Fill in the ones that the student was asked."</p>
+    </hgroup>
+    <ul class="topics">
+      for topic in guide.topics() {
+        <li>
+          <a class="card titled" href="/grade?topic={topic}" aria-label="Grade {topic}">
+            <strong>{topic}</strong>
+            <small>{guide.questions_in(topic).size.with_noun("question", "questions")}</small>
+          </a>
+        </li>
+      }
+    </ul>
+  </section>
 }
 
 view GettingStarted() {

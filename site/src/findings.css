@@ -1,0 +1,16 @@
+.findings { display: grid; gap: .75rem; margin: 0; padding: 0; list-style: none }
+.findings:empty { display: none }
+.findings > li { --gap: .875rem; margin: 0 }
+.leading { border-color: var(--primary) }
+
+.score { display: flex; gap: .625rem; align-items: center }
+.place { display: grid; flex: none; place-items: center; width: 1.75rem; height: 1.75rem; border-radius: 50%; background: var(--muted); font-weight: 600 }
+.leading .place { background: var(--primary); color: var(--primary-foreground) }
+.explains { font-size: .875rem; font-weight: 600 }
+meter { flex: 0 1 5rem; min-width: 2rem; margin-inline-start: auto }
+
+.suspect { display: grid; gap: .25rem }
+.suspect + .suspect { padding-top: .875rem; border-top: 1px dashed var(--border) }
+.suspect :is(h3, p) { margin: 0 }
+.fit, details { font-size: .875rem }
+.fit { color: var(--muted-foreground) }

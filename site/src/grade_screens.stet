@@ -1,0 +1,23 @@
+// The screens for grading, which differ only in where their questions come from.
+import icons { Icon }
+import ../../src/approved
+import ./grader { Grader }
+import ./layout { Shell }
+
+view GradeTopic(topic: Text = "") at "/grade" in Shell {
+  live guide = await Server.approved.whole_guide()
+  live question_ids = @guide.questions_in(topic).map(question => copy question.id)
+
+  <Heading title={topic}/>
+  if @question_ids.is_empty() {
+    <p class="empty">"This topic has no approved questions."</p>
+  } else {
+    <Grader key={topic} guide={@guide} question_ids={@question_ids}/>
+  }
+}
+
+view Heading(title: Str) {
+  <title>"Grading {title}"</title>
+  <a class="back" href="/"><Icon name={icons.arrow_left}/>"Grade something else"</a>
+  <h1>{title}</h1>
+}

@@ -1,0 +1,99 @@
+// Grading through the page, with the starter set. Its fractions are, in order:
+// 1/2 + 1/4, 2/3 + 1/6, 2/7 + 3/7, 3/4 ÷ 1/2, Simplify 16/64, 1/2 + 1/3 and Simplify 12/24.
+import test_tabs { BrowserTab, css }
+import server/scenarios { becomes_true, wait }
+import ./main { play }
+import ./questions { change_question }
+import ./starter_set { id_of, stocked }
+
+with scenarios, test_tabs
+
+const fractions = "/grade?topic=Fractions"
+
+pub fn type_paper(tab: BrowserTab, answers: [Str]) {
+  for i, answer in answers { tab.type("Answer {i + 1}", answer) }
+}
+
+test "the misunderstandings are ranked by how many answers they explain" {
+  play(() => {
+    tab = stocked().open_tab("/")
+    tab.click("Grade Fractions")
+    type_paper(tab, ["1/3", "3/9", "5/7", "3/8", "1/4", "2/5", "7"])
+    expect tab.texts(css(".verdict"))
+      == ["wrong", "wrong", "right", "wrong", "right", "wrong", "wrong"]
+    expect tab.texts(css(".findings h3")) == ["Adds across", "Forgets to invert"]
+    expect tab.texts(css(".place")) == ["1", "2"]
+    expect tab.texts(css(".explains"))
+      == ["Explains 3 of 5 wrong answers", "Explains 1 of 5 wrong answers"]
+    expect tab.texts(css(".fit"))
+      == ["Fits answers 1, 2 and 6, but not answer 3.", "Fits answer 4."]
+    expect tab.has_text(css(".unexplained"), "Nothing in the guide explains answer 7.")
+    expect not tab.is_visible("Tied")
+  })
+}
+
+test "right answers that faulty methods also give are no evidence" {
+  play(() => {
+    tab = stocked().open_tab(fractions)
+    type_paper(tab, ["", "", "10/14", "", "1/4"])
+    expect tab.count(css(".findings li")) == 0 and tab.has_text(css("aside"), "Nothing to explain.")
+  })
+}
+
+test "a tie is shown as one, with a question that then breaks it" {
+  play(() => {
+    tab = stocked().open_tab(fractions)
+    type_paper(tab, ["0.5", "1/2", "5/7"])
+    expect tab.texts(css(".findings h3"))
+      == ["Changes only the denominators", "Keeps the larger denominator"]
+    expect tab.texts(css(".place")) == ["1"] and tab.is_visible("Tied")
+    expect tab.texts(css(".suggestion p")) == ["To tell them apart, ask 1/2 + 1/3"]
+
+    tab.type("Answer 6", "2/3")
+    expect tab.texts(css(".findings h3"))
+      == ["Keeps the larger denominator", "Changes only the denominators"]
+    expect tab.texts(css(".place")) == ["1", "2"] and not tab.is_visible("Tied")
+  })
+}
+
+test "Enter goes down the paper, and on to a blank one" {
+  play(() => {
+    tab = stocked().open_tab("/grade?topic=Powers")
+    expect tab.is_focused("Answer 1")
+    tab.type("Answer 1", "8")
+    tab.press("enter")
+    expect tab.is_focused("Answer 2")
+    tab.press("enter")
+    expect tab.is_focused("Next paper") and tab.value("Answer 1") == "8"
+    tab.press("enter")
+    expect tab.is_focused("Answer 1") and tab.value("Answer 1") == ""
+  })
+}
+
+test "a paper is graded without the server, and nothing of it is left on the device" {
+  play(() => {
+    tab = stocked().open_tab(fractions)
+    tab.set_network(:offline)
+    type_paper(tab, ["2/6", "Priya"])
+    expect tab.texts(css(".findings h3")) == ["Adds across"]
+    tab.set_network(:ok)
+    wait(1m)
+    tab.reload()
+    expect tab.value("Answer 2") == "" and not tab.screen().contains("Priya")
+    for area in [test_tabs.TabStorageArea.local, :session, :device, :tab, :unsent] {
+      expect tab.stored_keys(area).is_empty()
+    }
+  })
+}
+
+test "if a question is changed during grading, its old answers stop counting at once" {
+  play(() => {
+    head = stocked()
+    tab = head.open_tab(fractions)
+    type_paper(tab, ["2/6", "3/9"])
+    change_question(head, id_of(head, "1/2 + 1/4"), details => details.wording.prompt = "1/4 + 1/2")
+    expect becomes_true(15s, () => tab.value("Answer 1") == "")
+    tab.type("Answer 1", "2/6")
+    expect tab.texts(css(".fit")) == ["Fits answer 2."]
+  })
+}
