@@ -14,3 +14,5 @@ meter { flex: 0 1 5rem; min-width: 2rem; margin-inline-start: auto }
 .suspect :is(h3, p) { margin: 0 }
 .fit, details { font-size: .875rem }
 .fit { color: var(--muted-foreground) }
+details { border: 0; padding: 0 }
+summary { justify-content: start; width: fit-content; min-height: 0; padding-block: .125rem; color: var(--primary-text) }

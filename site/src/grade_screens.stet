@@ -19,5 +19,5 @@ view GradeTopic(topic: Text = "") at "/grade" in Shell {
 view Heading(title: Str) {
   <title>"Grading {title}"</title>
   <a class="back" href="/"><Icon name={icons.arrow_left}/>"Grade something else"</a>
-  <h1>{title}</h1>
+  <header><h1>{title}</h1></header>
 }

@@ -1,6 +1,14 @@
-.paper { display: grid; margin: 0; padding: 0; list-style: none }
-.paper > li { display: grid; grid-template-columns: auto minmax(0, 1fr) minmax(6rem, 9rem) 1.25rem; gap: .75rem; align-items: center; margin: 0; padding-block: .625rem; border-bottom: 1px solid var(--border) }
-.paper > li:first-child { padding-top: 0 }
+.grader { --tracks: 1.25rem minmax(0, 1fr) minmax(5rem, 7rem) 1.25rem }
+@media (width >= 48rem) { .grader { --tracks: 1.25rem minmax(0, 1fr) 6rem 7.5rem 1.25rem } }
+@media (width >= 68rem) { .grader { grid-template-columns: minmax(0, 6fr) minmax(0, 5fr) } }
+
+.headings, .paper > li { grid-template-columns: var(--tracks); gap: .75rem; align-items: center }
+@media (width >= 48rem) { .headings { display: grid; margin-bottom: -.5rem } }
+.headings > :first-child { grid-column: 1 / 3 }
+.key { position: relative; color: var(--muted-foreground) }
+
+.paper { margin: 0; padding: 0; list-style: none; font-size: 1rem }
+.paper > li { display: grid; min-height: 3.5rem; margin: 0; padding-block: .5rem; border-bottom: 1px solid var(--border) }
 .paper p { grid-column: 2 / -1; margin: 0 }
 .paper input { width: 100%; min-width: 0; font-family: var(--font-serif); font-size: 1.05rem }
 .given-right { color: var(--right) }

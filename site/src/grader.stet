@@ -22,6 +22,11 @@ pub view Grader(guide: Guide, question_ids: [Text]) {
 
   <div class="with-aside grader" data-never-store="">
     <div class="card stack">
+      <div class="headings eyebrow wide-only" aria-hidden="true">
+        <span>"Question"</span>
+        <span>"Key"</span>
+        <span>"They wrote"</span>
+      </div>
       <ol class="paper">
         for i, id in question_ids key id {
           <li>
@@ -78,10 +83,11 @@ fn responses(guide: Guide, question_ids: [Text], given: Map<(Text, Int), Text>) 
 view AnswerLine(response: Response, on.type: Text, on.done) {
   live verdict = response.verdict()
 
-  <div class="titled">
-    <Math text={response.question.wording.prompt}/>
-    <small>"Right answer " <Math text={response.question.wording.right_answer}/></small>
-  </div>
+  <Math text={response.question.wording.prompt}/>
+  <span class="key wide-only">
+    <span class="sr-only">"Right answer "</span>
+    <Math text={response.question.wording.right_answer}/>
+  </span>
   <input
     id="answer-{response.number}"
     class="given-{@verdict.name}"
