@@ -3,7 +3,7 @@
 import calls
 import server/backend { User }
 import server/private_rows
-import ./entries { Misunderstanding, Question, Review, Status, WrongAnswer }
+import ./entries { Misunderstanding, Question, Quiz, Review, Status, WrongAnswer }
 import ./roles
 import ./state { State }
 
@@ -71,5 +71,15 @@ pub fn question_to_change(db: State, user: User, id: Str) -> Question {
 pub fn wrong_answer_to_change(db: State, user: User, id: Str) -> WrongAnswer {
   saved = db.wrong_answers.get(id) else fail calls.not_found("That wrong answer has been deleted.")
   check_may_change(user, saved.review.author_id)
+  saved
+}
+
+pub fn quiz(db: State, _user: User, id: Str) -> Quiz {
+  db.quizzes.get(id) else fail calls.not_found("That quiz has been deleted.")
+}
+
+pub fn quiz_to_change(db: State, user: User, id: Str) -> Quiz {
+  saved = quiz(db, user, id)
+  check_may_change(user, saved.author_id)
   saved
 }

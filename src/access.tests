@@ -19,6 +19,7 @@ test "each route keeps users apart" with scenarios {
     :shared("/_calls/approved/whole_guide"),
     :shared("/_calls/misunderstandings/*"),
     :shared("/_calls/questions/*"),
+    :shared("/_calls/quizzes/*"),
     :shared("/_calls/starter_set/may_load"),
     :shared("/_calls/topics/list"),
     :shared("/_calls/wrong_answers/*"),

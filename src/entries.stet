@@ -49,5 +49,9 @@ pub fn Slot.is_set_aside(self, question: Question) -> Bool { @version != questio
 
 pub data WrongAnswer { slot: Slot, attempt: Attempt, review: Review }
 
+pub type QuizQuestions = List<Text> where 1 <= it.size <= 40 and Set.of(it).size == it.size
+
+pub data Quiz { title: Title, question_ids: QuizQuestions, author_id: Text }
+
 // Names that differ only in their capitals or their spacing have the same key.
 pub fn name_key(name: Str) -> Text { unicode.name_key(unicode.words(name).join(" ")) }

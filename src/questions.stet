@@ -6,6 +6,7 @@ import ../share/wording { Wording }
 import ./access
 import ./concerns
 import ./entries { Question, Status, Topic, WrongAnswer }
+import ./quizzes
 import ./reviews { Standing }
 import ./state { State }
 import ./wrong_answers { ListedAnswer }
@@ -113,6 +114,7 @@ export mutation delete(user: User, edit db: State, seen: Seen<ShownQuestion>) {
   id = seen.value.id
   saved = access.question_to_change(db, user, id)
   seen.check_unchanged(shown(db, id, saved))
+  quizzes.check_unused(db, id)
   answer_ids = db.wrong_answers.all_with_key(it => it.question, id).keys()
   wrong_answers.delete_all(edit db, user, answer_ids)
   db.questions.remove(id)

@@ -8,6 +8,7 @@ import ./approved
 import ./misunderstandings
 import ./people
 import ./questions
+import ./quizzes
 import ./reset
 import ./starter_set
 import ./state { database }
@@ -29,6 +30,7 @@ pub fn add(edit router: backend.Router) {
   misunderstandings.add_routes(edit router)
   people.add_routes(edit router)
   questions.add_routes(edit router)
+  quizzes.add_routes(edit router)
   reset.add_routes(edit router)
   starter_set.add_routes(edit router)
   topics.add_routes(edit router)

@@ -4,7 +4,7 @@ import server/members
 import server/private_rows { Private }
 import server/saved_state
 import server/store
-import ./entries { Feedback, Misunderstanding, Question, WrongAnswer }
+import ./entries { Feedback, Misunderstanding, Question, Quiz, WrongAnswer }
 import ./roles { Role }
 import ./rules { keeps_history, respects_approval, respects_author }
 
@@ -19,6 +19,7 @@ pub type State {
     store.Table(),
   pub questions: store.Table<Text, Question> = store.Table(),
   pub wrong_answers: store.Table<Text, WrongAnswer, store.InMemory, BySlot> = store.Table(),
+  pub quizzes: store.Table<Text, Quiz, store.InMemory, ByQuestion> = store.Table(),
 
   // By the id of the entry that was sent back. Each belongs to that entry's author.
   pub feedback: store.Table<Text, Private<Feedback>> = store.Table(),
@@ -50,6 +51,14 @@ pub BySlot is store.Indexes<Text, WrongAnswer> {
   }
 }
 
+pub data ByQuestion { question: store.Index<Text> }
+
+pub ByQuestion is store.Indexes<Text, Quiz> {
+  fn add_keys(edit self, _id: Text, quiz: Quiz) {
+    for id in quiz.question_ids { @question.add(id) }
+  }
+}
+
 pub const database = saved_state.Database<State>.new()
 
 // Users sign in with an email address that they've shown is theirs. Their session is in a cookie.
@@ -71,7 +80,7 @@ pub State is saved_state.Stored {
   // nothing is saved. To add a rule, copy one of these, and test it in state.tests.
   fn rules(before: State, after: State, edit tx: saved_state.Tx) {
     // A new table won't compile until it's listed here.
-    State { names, misunderstandings, questions, wrong_answers, feedback } = after
+    State { names, misunderstandings, questions, wrong_answers, quizzes, feedback } = after
     is_head = roles.is_head(tx.role)
 
     only_own_name = names.all_changes(before.names, (member_id, _, _) => member_id == tx.user_id)
@@ -85,6 +94,9 @@ pub State is saved_state.Stored {
       })
       and wrong_answers.all_changes(before.wrong_answers, (_, was, now) => {
         respects_author(was?.review.author_id, now?.review.author_id, tx.user_id, is_head)
+      })
+      and quizzes.all_changes(before.quizzes, (_, was, now) => {
+        respects_author(was?.author_id, now?.author_id, tx.user_id, is_head)
       })
 
     tx.guard_rule("an entry stays its author's, and only they or a head can change it", by_authors)
@@ -118,7 +130,7 @@ pub State is saved_state.Stored {
 
   // These are about all the rows, so a release also tests them on those that it starts with.
   fn invariants(before: State, after: State, edit checks: saved_state.Checks) {
-    State { misunderstandings, questions, wrong_answers, .. } = after
+    State { misunderstandings, questions, wrong_answers, quizzes, .. } = after
 
     slots_exist = wrong_answers.all_new_values(
       before.wrong_answers,
@@ -143,5 +155,16 @@ pub State is saved_state.Stored {
       })
 
     checks.guard_rule("what's deleted takes its wrong answers with it", none_left_behind)
+
+    quizzes_are_whole = quizzes.all_new_values(
+      before.quizzes,
+      quiz => quiz.question_ids,
+      ids => ids.all(id => questions.has(id)),
+    )
+      and questions.all_changes(before.questions, (id, _, now) => {
+        now is not none or quizzes.count_by(it => it.question, id) == 0
+      })
+
+    checks.guard_rule("a quiz's questions exist", quizzes_are_whole)
   }
 }

@@ -12,6 +12,8 @@ fn sample_state() -> State {
   sample.misunderstandings.insert("keeps", misunderstanding("Keeps one", by("ann", :approved)))
   sample.questions.insert("half", question("Fractions", by("ann", :approved)))
   sample.wrong_answers.insert("2/5", wrong_answer("keeps", "2/5", by("ann", :approved)))
+  sample.questions.insert("quizzed", question("Fractions", by("ann", :approved)))
+  sample.quizzes.insert("monday", quiz("ann", "quizzed"))
   sample
 }
 
@@ -138,4 +140,20 @@ test "what's deleted takes its wrong answers with it" {
 test "only a head writes feedback" {
   expect is_allowed("bo", head, db => db.feedback.put("sum", Private("ann", "Too easy.")))
   expect not is_allowed("bo", db => db.feedback.put("sum", Private("ann", "Too easy.")))
+}
+
+fn quiz(author_id: Str, question_id: Str) -> Quiz {
+  Quiz { title: "Monday", question_ids: [question_id], author_id }
+}
+
+test "a quiz is its author's, as an entry is" {
+  expect is_allowed("bo", db => db.quizzes.put("new", quiz("bo", "sum")))
+  expect not is_allowed("bo", db => db.quizzes.put("new", quiz("ann", "sum")))
+  expect not is_allowed("bo", db => db.quizzes.put("monday", quiz("ann", "sum")))
+  expect not is_allowed("bo", db => db.quizzes.remove("monday"))
+}
+
+test "a quiz's questions exist" {
+  expect not is_allowed("bo", db => db.quizzes.put("new", quiz("bo", "gone")))
+  expect not is_allowed("ann", db => db.questions.remove("quizzed"))
 }
