@@ -11,6 +11,9 @@
   --caution: light-dark(#8a5200, #f2c063);
 }
 
+.brand { line-height: 1.15 }
+.account-menu { padding-inline: .5rem }
+
 /* Parts that several screens share */
 .titled { display: grid; gap: .125rem }
 .titled small { color: var(--muted-foreground); font-weight: normal }
@@ -22,11 +25,23 @@
 .cards { display: grid; gap: 1rem; grid-template-columns: repeat(auto-fill, minmax(min(100%, 22rem), 1fr)); margin: 0; padding: 0; list-style: none }
 .cards > .card { align-content: start; margin: 0 }
 .cards h3 a { color: inherit; text-decoration: none }
-.cards h3 a:hover { text-decoration: underline }
+.cards h3 a:hover { color: var(--primary-text) }
 .facts { display: grid; grid-template-columns: auto minmax(0, 1fr); gap: .5rem 1rem; align-items: baseline; margin: 0 }
 .facts dt { color: var(--muted-foreground); font-size: .875rem; font-weight: normal }
 .facts dd { margin: 0 }
+nav a { position: relative }
 nav .count { margin-inline-start: auto; padding-inline: .45rem; border-radius: 1rem; background: var(--primary); color: var(--primary-foreground); font-size: .75rem }
+@media (width < 48rem) { nav .count { position: absolute; top: .125rem; inset-inline-start: 55% } }
+
+/* Answers and warnings */
+.answers > li { gap: .5rem 1rem }
+.answers > li > .answer { flex: none; min-width: 5.5rem; max-width: 12rem }
+.answers a { width: fit-content; font-weight: 600; text-decoration: none }
+
+/* An underline would make + look like ±. */
+a:has(.math) { text-decoration: none }
+a:has(.math):hover { color: var(--primary-text) }
+
 .gives { display: grid; gap: .375rem; margin: 0; padding: 0; list-style: none }
 .gives li { display: flex; gap: .625rem; align-items: center; margin: 0 }
 .gives a { color: inherit; text-decoration: none }
@@ -41,7 +56,8 @@ nav .count { margin-inline-start: auto; padding-inline: .45rem; border-radius: 1
 /* Forms */
 dialog.editor { width: 36rem }
 .field { display: grid; gap: .375rem; align-content: start }
-.asked { display: flex; gap: 1rem; align-items: center; justify-content: space-between; padding: .75rem 1rem; border-radius: var(--radius); background: var(--muted); font-size: 1.1rem }
+.field input { width: 100% }
+.asked { color: var(--foreground); display: flex; gap: 1rem; align-items: center; justify-content: space-between; padding: .75rem 1rem; border-radius: var(--radius); background: var(--muted); font-size: 1.1rem }
 
 /* Signing in */
 .sign-in { width: 100%; max-width: 24rem; margin-inline: auto }

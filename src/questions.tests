@@ -24,8 +24,8 @@ test "a teacher adds a question, under a topic that's in use" with scenarios, te
     _ = add_question(signed_in("admin"), "1/2 + 1/3", "5/6")
     tab = joined("ann").open_tab("/questions")
     tab.click("Add a question")
-    tab.type(css("textarea"), "Simplify 6/8")
-    tab.type(css("input[placeholder='5/6']"), "3/4")
+    tab.type("Question", "Simplify 6/8")
+    tab.type("Right answer", "3/4")
     tab.click("As written")
     tab.click("Add")
     expect tab.is_visible("Enter a topic of up to 40 characters.")

@@ -60,7 +60,7 @@ pub view RecordAnswer(page: QuestionPage, recheck: ListedAnswer? = none, on.clos
         <ConcernNote concern={warnings.concern(@asked.details.wording, @answer, @rivals)}/>
       }
       <LongField
-        label="The student's working (optional)"
+        label="How it gets there (optional)"
         name="working"
         value={recheck?.shown.attempt.working else ""}
       />
@@ -114,6 +114,7 @@ view MisunderstandingField(page: QuestionPage, recheck: ListedAnswer?) {
       placeholder="Search the catalog"
       no_options="No match. Add it to the catalog first."
       required
+      autofocus={recheck is none}
       on.search={@search = value}
     />
   </div>
@@ -149,7 +150,7 @@ pub view EditAnswer(answer: ListedAnswer, on.close) {
         autofocus
         autocomplete="off"
       />
-      <LongField label="The student's working (optional)" value={edit @draft.working}/>
+      <LongField label="How it gets there (optional)" value={edit @draft.working}/>
       <ReapprovalHint standing={answer.standing}/>
       <footer>
         <button type="button" on.click={on.close()}>"Cancel"</button>

@@ -54,12 +54,12 @@ pub view EditMisunderstanding(page: MisunderstandingPage, on.close) {
 }
 
 view DescriptionFields(edit draft: Draft<Description>) {
-  <Field label="Name" value={edit @draft.name} placeholder="Adds across" required autofocus/>
+  <Field label="Name" value={edit @draft.name} placeholder="e.g. Adds across" required autofocus/>
   <TopicField topic={edit @draft.topic}/>
   <LongField
     label="What the student does"
     value={edit @draft.method}
-    placeholder="Adds the numerators, and then adds the denominators."
+    placeholder="e.g. Adds the numerators, and then adds the denominators."
     required
   />
   <LongField label="How to help (optional)" value={edit @draft.advice}/>

@@ -64,7 +64,7 @@ view QuestionFields(edit draft: Draft<QuestionDetails>) {
   <LongField
     label="Question"
     value={edit @draft.wording.prompt}
-    placeholder="1/2 + 1/3"
+    placeholder="e.g. 1/2 + 1/3"
     required
     autofocus
   />
@@ -72,7 +72,7 @@ view QuestionFields(edit draft: Draft<QuestionDetails>) {
     <Field
       label="Right answer"
       value={edit @draft.wording.right_answer}
-      placeholder="5/6"
+      placeholder="e.g. 5/6"
       required
       autocomplete="off"
     />

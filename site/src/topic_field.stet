@@ -17,7 +17,7 @@ pub view TopicField(edit topic: Draft<Topic>) {
       text={@topic.text()}
       options={@matches}
       no_options=""
-      placeholder="Fractions"
+      placeholder="e.g. Fractions"
       on.input={editing.enter(edit @topic, value)}
       on.pick={editing.enter(edit @topic, value)}
     >

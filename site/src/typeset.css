@@ -4,6 +4,7 @@
 .fraction { display: inline-block; width: min-content; margin-inline: .1em; vertical-align: middle; font-size: .85em; line-height: 1.2; text-align: center; overflow-wrap: normal }
 .fraction > :not(.sign) { display: inline-block; width: 100%; padding-inline: .2em; vertical-align: top }
 .fraction > :first-child { border-bottom: 1px solid }
+sup { font-size: .7em; line-height: 0 }
 .sign { font-size: 0; line-height: 0 }
 
 .answer {
