@@ -21,6 +21,11 @@ pub fn Guide.question(self, id: Str) -> read Question? {
   @questions.first_where(question => question.id == id)
 }
 
+// Leaves out any that isn't in the guide.
+pub fn Guide.questions_with(self, ids: [Text]) -> List<Question> {
+  ids.filter_map(id => copy @question(id))
+}
+
 pub fn Guide.topics(self) -> List<Text> {
   var names = List<Text>()
   for question in @questions {

@@ -6,6 +6,7 @@ import ./approvals { sending_back, waiting }
 import ./main { play }
 import ./people { invited }
 import ./questions { add_question }
+import ./quizzes { add_quiz }
 import ./starter_set
 
 // This fails if a user can see or change what's another's, or use what's only for staff. It finds
@@ -39,7 +40,7 @@ test "only a head can tell what a teacher's email address is" with scenarios {
       () => admin.post_call(Server.people.invite("Ann", "ann@example.com", :teacher)),
       () => admin.post_call(Server.people.invite("Ann", "amy@example.com", :teacher)),
     )
-    try_loading([bo, anonymous()])
+    try_the_rest([bo, anonymous()])
   })
 }
 
@@ -55,13 +56,16 @@ test "a colleague can't tell why an entry was sent back" with scenarios {
       () => head.post_call(sending_back(submission, "It's upside down.")),
       () => head.post_call(sending_back(submission, "We have this one.")),
     )
-    try_loading([bo, anonymous()])
+    try_the_rest([bo, anonymous()])
   })
 }
 
 // `two_worlds` makes up every other call by itself.
-fn try_loading(outsiders: [TestClient]) {
-  for outsider in outsiders { expect outsider.send(Server.starter_set.load()) fails _ }
+fn try_the_rest(outsiders: [TestClient]) {
+  for outsider in outsiders {
+    expect outsider.send(Server.starter_set.load()) fails _
+    expect add_quiz(outsider, "Monday", ["none"]) fails _
+  }
 }
 
 // This is called for each of two users, on one server. If the test can't make an export work, it

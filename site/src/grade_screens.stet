@@ -1,8 +1,17 @@
 // The screens for grading, which differ only in where their questions come from.
 import icons { Icon }
 import ../../src/approved
+import ../../src/quizzes
 import ./grader { Grader }
 import ./layout { Shell }
+
+view GradeQuiz(id: Text) at "/grade/{id}" in Shell {
+  live listed = await Server.quizzes.one(id)
+  live guide = await Server.approved.whole_guide()
+
+  <Heading title={@listed.quiz.details.title}/>
+  <Grader guide={@guide} question_ids={@listed.quiz.details.question_ids}/>
+}
 
 view GradeTopic(topic: Text = "") at "/grade" in Shell {
   live guide = await Server.approved.whole_guide()

@@ -9,7 +9,7 @@
 
 .paper { margin: 0; padding: 0; list-style: none; font-size: 1rem }
 .paper > li { display: grid; min-height: 3.5rem; margin: 0; padding-block: .5rem; border-bottom: 1px solid var(--border) }
-.paper p { grid-column: 2 / -1; margin: 0 }
+.paper :global(.left-out) { grid-column: 2 / -1; margin: 0 }
 .paper input { width: 100%; min-width: 0; font-family: var(--font-serif); font-size: 1.05rem }
 .given-right { color: var(--right) }
 .given-wrong { color: var(--wrong) }

@@ -3,6 +3,7 @@ import icons { Icon }
 import ../../share/diagnosis { Response }
 import ../../share/guide { Guide, misunderstandings_in }
 import ./findings { Findings }
+import ./predictions { LeftOut }
 import ./typeset { Math }
 
 // `question_ids` are in the paper's order. One that isn't in the guide just now keeps its number.
@@ -38,10 +39,7 @@ pub view Grader(guide: Guide, question_ids: [Text]) {
                 on.done={focus_after(i + 1)}
               />
             } else {
-              <p class="muted">
-                <a href="/questions/{id}">"This question"</a>
-                " has been changed, and is left out until a head approves it."
-              </p>
+              <LeftOut id={id}/>
             }
           </li>
         }

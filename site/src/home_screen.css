@@ -3,3 +3,6 @@
 .topics a { height: 100%; padding: .875rem 1rem; color: inherit; text-decoration: none; align-content: start; overflow-wrap: anywhere }
 .topics a:hover { border-color: var(--primary) }
 .getting-started { max-width: 42rem }
+.quizzes { grid-template-columns: repeat(auto-fill, minmax(min(100%, 19rem), 1fr)) }
+.quizzes > .card { display: grid; gap: 1rem; align-content: space-between }
+.quizzes h3 { margin: 0; font: 600 1.15rem var(--font-heading); overflow-wrap: anywhere }

@@ -1,12 +1,15 @@
 // The first screen, where a teacher picks what to grade.
 import icons { Icon }
 import ../../share/guide { Guide }
+import ../../share/quiz_check
 import ../../src/approved
+import ../../src/quizzes { ListedQuiz }
 import ../../src/starter_set
 import ./layout { Shell }
 
 view HomeScreen() at "/" in Shell {
   live guide = await Server.approved.whole_guide()
+  live listed = await Server.quizzes.list()
 
   <title>"Grade a paper"</title>
   <header>
@@ -15,7 +18,55 @@ view HomeScreen() at "/" in Shell {
       <p>"Type one student's answers, and see which misunderstandings explain them."</p>
     </hgroup>
   </header>
-  if @guide.questions.is_empty() { <GettingStarted/> } else { <Topics guide={@guide}/> }
+  if @guide.questions.is_empty() {
+    <GettingStarted/>
+  } else {
+    <Quizzes guide={@guide} listed={@listed}/>
+    <Topics guide={@guide}/>
+  }
+}
+
+view Quizzes(guide: Guide, listed: [ListedQuiz]) {
+  <section>
+    <header>
+      <h2>"Quizzes"</h2>
+    </header>
+    if listed.is_empty() {
+      <p class="empty">
+        "Put questions together as a quiz, to check what it can show before you give it."
+      </p>
+    }
+    <ul class="cards quizzes">
+      for each_quiz in listed key each_quiz.quiz.id { <QuizCard guide={guide} listed={each_quiz}/> }
+    </ul>
+  </section>
+}
+
+view QuizCard(guide: Guide, listed: ListedQuiz) {
+  live details = listed.quiz.details
+  live problem_count = quiz_check.check(guide.questions_with(@details.question_ids)).problem_count()
+
+  <li class="card">
+    <div class="titled">
+      <h3><a href="/quizzes/{listed.quiz.id}">{@details.title}</a></h3>
+      <small>
+        "{@details.question_ids.size.with_noun("question", "questions")} · {listed.author}"
+      </small>
+    </div>
+    <div class="row">
+      <a class="button primary" href="/grade/{listed.quiz.id}" aria-label="Grade {@details.title}">
+        "Grade"
+      </a>
+      <a class="button ghost" href="/quizzes/{listed.quiz.id}" aria-label="Open {@details.title}">
+        "Open"
+      </a>
+      if @problem_count > 0 {
+        <span class="badge warning end">
+          {@problem_count.with_noun("blind spot", "blind spots")}
+        </span>
+      }
+    </div>
+  </li>
 }
 
 view Topics(guide: Guide) {

@@ -37,7 +37,9 @@ pub view Shell(children: view()) in Layout {
     <header>
       <a class="brand" href="/"><Icon name={icons.equal_not}/>"Wrong Answer Guide"</a>
       <nav>
-        <NavLink href="/" sections={["", "grade"]}><Icon name={icons.pen_line}/>"Grade"</NavLink>
+        <NavLink href="/" sections={["", "grade", "quizzes"]}>
+          <Icon name={icons.pen_line}/>"Grade"
+        </NavLink>
         <NavLink href="/questions" sections={["questions"]}>
           <Icon name={icons.square_radical}/>"Questions"
         </NavLink>

@@ -7,6 +7,14 @@ pub view QuestionLink(question: Question) {
   <a href="/questions/{question.id}"><Math text={question.wording.prompt}/></a>
 }
 
+// Takes the place of a quiz's question that isn't in the approved guide just now.
+pub view LeftOut(id: Str) {
+  <p class="muted left-out">
+    <a href="/questions/{id}">"This question"</a>
+    " has been changed, and is left out until a head approves it."
+  </p>
+}
+
 pub view MisunderstandingLink(guide: Guide, id: Str) {
   <a href="/misunderstandings/{id}">{guide.name_of(id)}</a>
 }

@@ -1,0 +1,76 @@
+// Quizzes through the page, with the starter set.
+import test_tabs { css }
+import server/scenarios { TestClient }
+import ./account { joined }
+import ./approvals { approve_all }
+import ./grading { type_paper }
+import ./main { play }
+import ./questions { add_question, change_question }
+import ./quizzes { add_quiz }
+import ./starter_set { id_of, stocked }
+
+with scenarios, test_tabs
+
+fn quiz_of(teacher: TestClient, prompts: [Str]) -> Text {
+  add_quiz(teacher, "Monday", prompts.map(prompt => id_of(teacher, prompt)))
+}
+
+test "a quiz says what it misses and confuses, and which questions would mend that" {
+  play(() => {
+    (_, ann) = (stocked(), joined("ann"))
+    _ = quiz_of(ann, ["2^4", "1/2 + 1/4", "2 + 3 × 4", "2/7 + 3/7"])
+    tab = ann.open_tab("/")
+    expect tab.texts(css(".quizzes > li:first-child small")) == ["4 questions · ann"]
+    expect tab.texts(css(".quizzes > li:first-child .badge")) == ["3 blind spots"]
+
+    tab.click("Monday")
+    expect tab.texts(css(".prompt a")) == ["2^4", "1/2 + 1/4", "2 + 3 × 4", "2/7 + 3/7"]
+    expect tab.is_visible("It catches 6 misunderstandings.")
+    expect tab.texts(css(".problem p")) == [
+      "It can't tell Changes only the denominators from Keeps the larger denominator.",
+      "To mend that, add 1/2 + 1/3",
+      "It can't tell Works from left to right from Always adds first.",
+      "No question in the guide mends that yet.",
+      "It misses Swaps base and exponent, which gives the right answer here.",
+      "To mend that, add 3^2",
+    ]
+  })
+}
+
+test "the students' copy has the questions, and none of the answers" {
+  play(() => {
+    head = stocked()
+    tab = head.open_tab("/quizzes/{quiz_of(head, ["2^4", "0.7 + 0.5"])}")
+    expect tab.texts(css(".quiz .answer")) == ["16", "8", "16", "1.2", "0.12"]
+    tab.set_printing(true)
+    expect tab.texts(css("main")) == ["Monday 1 2^4 2 0.7 + 0.5"]
+  })
+}
+
+test "a question that's waiting again keeps its number on the paper, and doesn't count" {
+  play(() => {
+    (head, ann) = (stocked(), joined("ann"))
+    hers = add_question(ann, "1 + 1", "2")
+    approve_all(head)
+    tab = ann.open_tab("/quizzes/{quiz_of(ann, ["3^2", "1 + 1", "2^4"])}")
+    change_question(ann, hers, details => details.wording.right_answer = "3")
+    tab.click("Grade papers")
+    type_paper(tab, ["6"])
+    tab.press("enter")
+    expect tab.is_focused("Answer 3") and not tab.is_visible("Answer 2")
+    tab.type("Answer 3", "8")
+    expect tab.texts(css(".fit")) == ["Fits answers 1 and 3."]
+  })
+}
+
+test "only its author is offered a quiz's Delete" {
+  play(() => {
+    (_, ann) = (stocked(), joined("ann"))
+    address = "/quizzes/{quiz_of(ann, ["2^4"])}"
+    expect not joined("bo").open_tab(address).is_visible("Delete")
+    tab = ann.open_tab(address)
+    tab.click("Delete")
+    tab.click("Delete it")
+    expect tab.address() == "/" and not tab.is_visible("Monday")
+  })
+}
