@@ -40,7 +40,7 @@ test "only a head can tell what a teacher's email address is" with scenarios {
       () => admin.post_call(Server.people.invite("Ann", "ann@example.com", :teacher)),
       () => admin.post_call(Server.people.invite("Ann", "amy@example.com", :teacher)),
     )
-    try_the_rest([bo, anonymous()])
+    try_the_rest(admin, bo)
   })
 }
 
@@ -56,15 +56,17 @@ test "a colleague can't tell why an entry was sent back" with scenarios {
       () => head.post_call(sending_back(submission, "It's upside down.")),
       () => head.post_call(sending_back(submission, "We have this one.")),
     )
-    try_the_rest([bo, anonymous()])
+    try_the_rest(head, bo)
   })
 }
 
 // `two_worlds` makes up every other call by itself.
-fn try_the_rest(outsiders: [TestClient]) {
-  for outsider in outsiders {
-    expect outsider.send(Server.starter_set.load()) fails _
-    expect add_quiz(outsider, "Monday", ["none"]) fails _
+fn try_the_rest(head: TestClient, outsider: TestClient) {
+  question_id = add_question(head, "1 + 1", "2")
+  _ = add_quiz(outsider, "Monday", [question_id])
+  expect add_quiz(anonymous(), "Monday", [question_id]) fails e and e.kind is :signed_out
+  for client in [copy outsider, anonymous()] {
+    expect client.send(Server.starter_set.load()) fails _
   }
 }
 

@@ -1,5 +1,5 @@
 // Quizzes through the page, with the starter set.
-import test_tabs { css }
+import test_tabs { BrowserTab, css }
 import server/scenarios { TestClient }
 import ./account { joined }
 import ./approvals { approve_all }
@@ -63,14 +63,53 @@ test "a question that's waiting again keeps its number on the paper, and doesn't
   })
 }
 
-test "only its author is offered a quiz's Delete" {
+test "only its author is offered a quiz's Edit and Delete" {
   play(() => {
     (_, ann) = (stocked(), joined("ann"))
     address = "/quizzes/{quiz_of(ann, ["2^4"])}"
-    expect not joined("bo").open_tab(address).is_visible("Delete")
+    other = joined("bo").open_tab(address)
+    expect not other.is_visible("Edit") and not other.is_visible("Delete")
     tab = ann.open_tab(address)
     tab.click("Delete")
     tab.click("Delete it")
     expect tab.address() == "/" and not tab.is_visible("Monday")
+  })
+}
+
+fn pick(tab: BrowserTab, search: Str) {
+  tab.type(css("#picker"), search)
+  tab.press("enter")
+}
+
+test "a teacher builds a quiz, and mends it with the question that's suggested" {
+  play(() => {
+    (_, tab) = (stocked(), joined("ann").open_tab("/"))
+    tab.click("New quiz")
+    tab.type("Title", "Monday")
+    tab.click("Save quiz")
+    expect tab.is_visible("Choose from 1 to 40 questions, each only once.")
+
+    pick(tab, "1/2 + 1/4")
+    pick(tab, "decimals")
+    pick(tab, "no such question")
+    expect tab.address() == "/quizzes/new" and tab.count(css(".problem")) == 1
+    tab.click("Add 1/2 + 1/3")
+    expect tab.count(css(".problem")) == 0 and tab.is_visible("It catches 4 misunderstandings.")
+    tab.click("Save quiz")
+    expect tab.texts(css(".prompt a")) == ["1/2 + 1/4", "0.7 + 0.5", "1/2 + 1/3"]
+  })
+}
+
+test "a teacher takes a question off a quiz, and reorders the rest" {
+  play(() => {
+    head = stocked()
+    tab = head.open_tab("/quizzes/{quiz_of(head, ["2^4", "3^2", "0.7 + 0.5"])}")
+    tab.click("Edit")
+    tab.click("Remove 3^2")
+    tab.press_in("Move 2^4", "space")
+    tab.press("down")
+    tab.press("space")
+    tab.click("Save quiz")
+    expect tab.texts(css(".prompt a")) == ["0.7 + 0.5", "2^4"]
   })
 }

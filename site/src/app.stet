@@ -12,6 +12,7 @@ import ./misunderstanding_screen
 import ./people_screen
 import ./question_screen
 import ./questions_screen
+import ./quiz_editor
 import ./quiz_screen
 import ./reset_screens
 import ./sign_in { SignInForm }

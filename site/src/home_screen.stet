@@ -30,6 +30,7 @@ view Quizzes(guide: Guide, listed: [ListedQuiz]) {
   <section>
     <header>
       <h2>"Quizzes"</h2>
+      <a class="button" href="/quizzes/new"><Icon name={icons.plus}/>"New quiz"</a>
     </header>
     if listed.is_empty() {
       <p class="empty">

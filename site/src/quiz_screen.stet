@@ -82,4 +82,5 @@ view ChangeButtons(quiz: ShownQuiz) {
   >
     "Delete"
   </button>
+  <a class="button ghost" href="/quizzes/{quiz.id}/edit">"Edit"</a>
 }
