@@ -97,3 +97,35 @@ test "if a question is changed during grading, its old answers stop counting at 
     expect tab.texts(css(".fit")) == ["Fits answer 2."]
   })
 }
+
+test "the pile's count has what came first on each paper, and a tie stays a tie" {
+  play(() => {
+    tab = stocked().open_tab(fractions)
+    papers: [[Str]] = [["2/4"], ["2/6", "3/9", "", "3/8"], ["3/4"], [], ["1/3"]]
+    for paper in papers {
+      type_paper(tab, paper)
+      tab.click("Next paper")
+    }
+
+    expect tab.is_visible("4 papers so far")
+    expect tab.texts(css(".tally li span"))
+      == ["Adds across", "Changes only the denominators or Keeps the larger denominator"]
+    expect tab.texts(css(".tally li strong")) == ["2", "1"]
+    if each(true, false) { tab.click("Start a new count") } else { tab.reload() }
+    expect tab.count(css(".tally")) == 0
+  })
+}
+
+test "a teacher can look something up and come back to the paper" {
+  play(() => {
+    tab = stocked().open_tab(fractions)
+    type_paper(tab, ["2/6"])
+    tab.click("Adds across")
+    expect tab.texts(css("h1")) == ["Adds across"]
+    tab.back()
+    expect tab.value("Answer 1") == "2/6" and tab.texts(css(".findings h3")) == ["Adds across"]
+    tab.click("Grade something else")
+    tab.click("Grade Powers")
+    expect tab.value("Answer 1") == ""
+  })
+}

@@ -10,7 +10,7 @@ view GradeQuiz(id: Text) at "/grade/{id}" in Shell {
   live guide = await Server.approved.whole_guide()
 
   <Heading title={@listed.quiz.details.title}/>
-  <Grader guide={@guide} question_ids={@listed.quiz.details.question_ids}/>
+  <Grader name="quiz {id}" guide={@guide} question_ids={@listed.quiz.details.question_ids}/>
 }
 
 view GradeTopic(topic: Text = "") at "/grade" in Shell {
@@ -21,7 +21,7 @@ view GradeTopic(topic: Text = "") at "/grade" in Shell {
   if @question_ids.is_empty() {
     <p class="empty">"This topic has no approved questions."</p>
   } else {
-    <Grader key={topic} guide={@guide} question_ids={@question_ids}/>
+    <Grader name="topic {topic}" guide={@guide} question_ids={@question_ids}/>
   }
 }
 

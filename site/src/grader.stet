@@ -1,62 +1,44 @@
-// Where a teacher types one paper's answers. They stay in this view's vars, and go nowhere else.
+// Where a teacher types one paper's answers. They stay in this page's memory, and go nowhere else.
 import icons { Icon }
 import ../../share/diagnosis { Response }
 import ../../share/guide { Guide, misunderstandings_in }
 import ./findings { Findings }
+import ./pile { Pile, Tally }
 import ./predictions { LeftOut }
 import ./typeset { Math }
 
+// By the quiz or the topic that's being graded.
+var piles = Map<Text, Pile>()
+
 // `question_ids` are in the paper's order. One that isn't in the guide just now keeps its number.
-pub view Grader(guide: Guide, question_ids: [Text]) {
-  // By question and version, so that an answer doesn't carry over to a question that has changed.
-  var given = Map<(Text, Int), Text>()
-  live paper = responses(guide, question_ids, @given)
+pub view Grader(name: Text, guide: Guide, question_ids: [Text]) {
+  live pile = @piles.get(name) else Pile {}
+  live paper = @pile.open_paper(guide, question_ids)
   live candidates = misunderstandings_in(@paper.map(response => copy response.question))
   live findings = diagnosis.rank(@paper, @candidates)
 
-  fn focus_after(number: Int) {
-    match @paper.first_where(response => response.number > number) {
-      some(next) => Window.focus("answer-{next.number}")
-      none => Window.focus("next-paper")
-    }
+  fn next_paper() {
+    var next = copy @pile
+    if @paper.any(response => response.verdict() is not :blank) { next.finish_paper(guide, @findings) }
+    next.given.clear()
+    @piles[name] = next
+    focus_after(@paper, 0)
   }
 
   <div class="with-aside grader" data-never-store="">
-    <div class="card stack">
-      <div class="headings eyebrow wide-only" aria-hidden="true">
-        <span>"Question"</span>
-        <span>"Key"</span>
-        <span>"They wrote"</span>
+    <div class="stack">
+      <div class="card stack">
+        <Paper question_ids={question_ids} paper={@paper} on.type={@piles.get_or_insert(name, Pile {}).write(value)}/>
+        <div class="row">
+          <small class="muted">"Nothing that you type here is saved or sent."</small>
+          <button id="next-paper" class="primary end" on.click={next_paper()}>
+            "Next paper" <Icon name={icons.arrow_right}/>
+          </button>
+        </div>
       </div>
-      <ol class="paper">
-        for i, id in question_ids key id {
-          <li>
-            <span class="question-number">{i + 1}</span>
-            if @paper.first_where(response => response.number == i + 1) is some(response) {
-              <AnswerLine
-                response={response}
-                on.type={@given[(id, response.question.version)] = value}
-                on.done={focus_after(i + 1)}
-              />
-            } else {
-              <LeftOut id={id}/>
-            }
-          </li>
-        }
-      </ol>
-      <div class="row">
-        <small class="muted">"Nothing that you type here is saved or sent."</small>
-        <button
-          id="next-paper"
-          class="primary end"
-          on.click={
-            @given = Map()
-            focus_after(0)
-          }
-        >
-          "Next paper" <Icon name={icons.arrow_right}/>
-        </button>
-      </div>
+      if @pile.finished > 0 {
+        <Tally pile={@pile} on.clear={@piles[name] = Pile { given: @pile.given }}/>
+      }
     </div>
     <aside class="stack" aria-label="Diagnosis">
       <Findings guide={guide} paper={@paper} findings={@findings}/>
@@ -64,18 +46,35 @@ pub view Grader(guide: Guide, question_ids: [Text]) {
   </div>
 }
 
-fn responses(guide: Guide, question_ids: [Text], given: Map<(Text, Int), Text>) -> List<Response> {
-  var paper = List<Response>()
-  for i, id in question_ids {
-    question = guide.question(id) else continue
-    paper.push(Response {
-      number: i + 1,
-      question,
-      given: given.get((id, question.version)) else "",
-    })
-  }
+view Paper(question_ids: [Text], paper: [Response], on.type: Response) {
+  <div class="headings eyebrow wide-only" aria-hidden="true">
+    <span>"Question"</span>
+    <span>"Key"</span>
+    <span>"They wrote"</span>
+  </div>
+  <ol class="paper">
+    for i, id in question_ids key id {
+      <li>
+        <span class="question-number">{i + 1}</span>
+        if paper.first_where(response => response.number == i + 1) is some(response) {
+          <AnswerLine
+            response={response}
+            on.type={on.type(Response { ..response, given: value })}
+            on.done={focus_after(paper, i + 1)}
+          />
+        } else {
+          <LeftOut id={id}/>
+        }
+      </li>
+    }
+  </ol>
+}
 
-  paper
+fn focus_after(paper: [Response], number: Int) {
+  match paper.first_where(response => response.number > number) {
+    some(next) => Window.focus("answer-{next.number}")
+    none => Window.focus("next-paper")
+  }
 }
 
 view AnswerLine(response: Response, on.type: Text, on.done) {
