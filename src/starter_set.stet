@@ -1,11 +1,12 @@
-// Lets a head fill an empty guide with sample_data.stet, as their own entries.
+// Lets a head fill an empty guide with the samples, as their own entries.
 import calls
 import server/backend { Now, Staff, Tx, User }
 import ../share/wording { Wording }
 import ./access
-import ./entries { Attempt, Description, Misunderstanding, Question, Review, Slot, WrongAnswer }
+import ./entries { Attempt, Misunderstanding, Question, Quiz, Review, Slot, WrongAnswer }
 import ./reviews
-import ./sample_data { Mistake, Sample, samples }
+import ./sample_mistakes { Mistake, describe }
+import ./sample_questions { Sample, sample_quizzes, samples }
 import ./state { State }
 
 export query may_load(user: User, db: State) -> Bool { access.is_head(user) and is_empty(db) }
@@ -25,21 +26,20 @@ export mutation load(head: Staff, now: Now, edit db: State, edit tx: Tx) {
     mistake_ids.push(add_mistake(edit db, edit tx, mistake, review))
   }
 
+  var ids_by_prompt = Map<Text, Text>()
   for sample in samples {
-    _ = add_sample(edit db, edit tx, sample, mistake_ids, review)
+    ids_by_prompt[sample.prompt] = add_sample(edit db, edit tx, sample, mistake_ids, review)
+  }
+
+  for (title, prompts) in sample_quizzes {
+    question_ids = prompts.map(prompt => copy ids_by_prompt[prompt])
+    db.quizzes.insert(tx.new_id(), Quiz { title, question_ids, author_id: head.id })
   }
 }
 
 fn add_mistake(edit db: State, edit tx: Tx, mistake: Mistake, review: Review) -> Text {
   id = tx.new_id()
-  description = Description {
-    name: mistake.title,
-    topic: mistake.topic,
-    method: mistake.method,
-    advice: mistake.advice,
-  }
-
-  db.misunderstandings.insert(id, Misunderstanding { description, review })
+  db.misunderstandings.insert(id, Misunderstanding { description: describe(mistake), review })
   id
 }
 

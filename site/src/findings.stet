@@ -32,9 +32,7 @@ pub view Findings(guide: Guide, paper: [Response], findings: [Finding]) {
         "Nothing in the guide explains {numbered(@unexplained)}. If you can see what they did, add it to "
         for i, response in @unexplained key response.number {
           if i > 0 { " or " }
-          <a href="/questions/{response.question.id}">
-            "question {response.number}"
-          </a>
+          <a href="/questions/{response.question.id}">"question {response.number}"</a>
         }
         "."
       </span>

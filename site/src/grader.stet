@@ -19,7 +19,10 @@ pub view Grader(name: Text, guide: Guide, question_ids: [Text]) {
 
   fn next_paper() {
     var next = copy @pile
-    if @paper.any(response => response.verdict() is not :blank) { next.finish_paper(guide, @findings) }
+    if @paper.any(response => response.verdict() is not :blank) {
+      next.finish_paper(guide, @findings)
+    }
+
     next.given.clear()
     @piles[name] = next
     focus_after(@paper, 0)
@@ -28,7 +31,11 @@ pub view Grader(name: Text, guide: Guide, question_ids: [Text]) {
   <div class="with-aside grader" data-never-store="">
     <div class="stack">
       <div class="card stack">
-        <Paper question_ids={question_ids} paper={@paper} on.type={@piles.get_or_insert(name, Pile {}).write(value)}/>
+        <Paper
+          question_ids={question_ids}
+          paper={@paper}
+          on.type={@piles.get_or_insert(name, Pile {}).write(value)}
+        />
         <div class="row">
           <small class="muted">"Nothing that you type here is saved or sent."</small>
           <button id="next-paper" class="primary end" on.click={next_paper()}>

@@ -4,7 +4,8 @@ import ../../share/diagnosis { Finding, Response }
 import ../../share/guide { Guide }
 
 pub data Pile {
-  // The open paper's answers, by question and version. One doesn't carry over if a question changes.
+  // The open paper's answers, by question and version. One doesn't carry over if a question
+  // changes.
   given: Map<(Text, Int), Text> = Map(),
   finished: Int = 0,
 
@@ -37,14 +38,18 @@ pub fn Pile.finish_paper(edit self, guide: Guide, findings: [Finding]) {
 }
 
 pub view Tally(pile: Pile, on.clear) {
-  live rows = pile.tally.map((names, count) => (names.join(" or "), count)).sorted_by(((names, count)) => (-count, names[..]))
+  live rows = pile.tally
+    .map((names, count) => (names.join(" or "), count))
+    .sorted_by(((names, count)) => (-count, names[..]))
 
   <div class="card stack tally">
     <div class="row">
       <h2>"{pile.finished.with_noun("paper", "papers")} so far"</h2>
       <button class="ghost small end" on.click={on.clear()}>"Start a new count"</button>
     </div>
-    if @rows.is_empty() { <p class="muted">"None has pointed to a misunderstanding in the guide."</p> }
+    if @rows.is_empty() {
+      <p class="muted">"None has pointed to a misunderstanding in the guide."</p>
+    }
     <ul>
       for (names, count) in @rows key names {
         <li>
@@ -54,6 +59,8 @@ pub view Tally(pile: Pile, on.clear) {
         </li>
       }
     </ul>
-    <small class="muted">"This counts what came first on each paper. It's gone when you close or reload the page."</small>
+    <small class="muted">
+      "This counts what came first on each paper. It's gone when you close or reload the page."
+    </small>
   </div>
 }
