@@ -6,6 +6,7 @@ import ./access
 import ./entries { Description, Misunderstanding, Status }
 import ./reviews { Standing }
 import ./state { State }
+import ./topics
 import ./wrong_answers
 
 pub data MisunderstandingRow { key id: Text, name: Text, topic: Text, method: Text, status: Status }
@@ -38,15 +39,9 @@ fn shown(db: State, id: Str, saved: Misunderstanding) -> ShownMisunderstanding {
   ShownMisunderstanding { id, description: saved.description, answer_count }
 }
 
-export mutation add(
-  user: User,
-  now: Now,
-  edit db: State,
-  edit tx: Tx,
-  description: Description,
-) -> Text {
+export mutation add(user: User, now: Now, edit db: State, edit tx: Tx, typed: Description) -> Text {
   id = tx.new_id()
-  check_name_is_free(db, id, description.name)
+  description = filed(db, id, typed)
   db.misunderstandings.insert(id, Misunderstanding {
     description,
     review: reviews.of_addition(user, now),
@@ -63,8 +58,7 @@ export mutation update(
   change: Edit<Description>,
 ) -> Description {
   saved = access.misunderstanding_to_change(db, user, id)
-  description = change.over(saved.description)
-  check_name_is_free(db, id, description.name)
+  description = filed(db, id, change.over(saved.description))
   if reviews.needs_saving(saved.review, is_changed: description != saved.description) {
     review = reviews.after_change(user, now, saved.review)
     db.misunderstandings.put(id, Misunderstanding { description, review })
@@ -81,6 +75,11 @@ export mutation delete(user: User, edit db: State, seen: Seen<ShownMisunderstand
   wrong_answers.delete_all(edit db, user, answer_ids)
   db.misunderstandings.remove(id)
   db.feedback.remove(id)
+}
+
+fn filed(db: State, id: Str, typed: Description) -> Description {
+  check_name_is_free(db, id, typed.name)
+  Description { ..typed, topic: topics.spelling(db, id, typed.topic) }
 }
 
 // Rankings and warnings show only the name, so two that share one couldn't be told apart.

@@ -9,6 +9,7 @@ import ./entries { Question, Status, Topic, WrongAnswer }
 import ./quizzes
 import ./reviews { Standing }
 import ./state { State }
+import ./topics
 import ./wrong_answers { ListedAnswer }
 
 // What a question's form has.
@@ -86,7 +87,7 @@ export mutation add(
   details: QuestionDetails,
 ) -> Text {
   id = tx.new_id()
-  QuestionDetails { topic, wording } = details
+  QuestionDetails { topic, wording } = filed(db, id, details)
   db.questions.insert(id, Question { topic, wording, review: reviews.of_addition(user, now) })
   id
 }
@@ -99,7 +100,7 @@ export mutation update(
   change: Edit<QuestionDetails>,
 ) -> QuestionDetails {
   var question = access.question_to_change(db, user, id)
-  details = change.over(details_of(question))
+  details = filed(db, id, change.over(details_of(question)))
   if reviews.needs_saving(question.review, is_changed: details != details_of(question)) {
     question.topic = details.topic
     question.reword(details.wording)
@@ -108,6 +109,10 @@ export mutation update(
   }
 
   details
+}
+
+fn filed(db: State, id: Str, typed: QuestionDetails) -> QuestionDetails {
+  QuestionDetails { ..typed, topic: topics.spelling(db, id, typed.topic) }
 }
 
 export mutation delete(user: User, edit db: State, seen: Seen<ShownQuestion>) {

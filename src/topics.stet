@@ -4,12 +4,22 @@ import ./entries { Topic, name_key }
 import ./state { State }
 
 export query list(_user: User, db: State) -> List<Text> {
-  var in_use = Map<Text, Text>()
-  for row in db.questions.all() { note(edit in_use, row.value().topic) }
-  for row in db.misunderstandings.all() { note(edit in_use, row.value().description.topic) }
-  in_use.keys().sorted().map(key => copy in_use[key])
+  in_use(db).values().map(topic => Text(topic)).sorted()
 }
 
-fn note(edit in_use: Map<Text, Text>, topic: Topic) {
-  _ = in_use.get_or_insert(name_key(topic), topic)
+// Returns the topic as other entries spell it, so that "fractions " doesn't start a new one.
+pub fn spelling(db: State, entry_id: Str, typed: Topic) -> Topic {
+  in_use(db, leaving_out: entry_id).get(name_key(typed)) else (Topic.of(typed.trim()) else typed)
+}
+
+// By their keys.
+fn in_use(db: State, leaving_out: Str = "") -> Map<Text, Topic> {
+  var filed = db.questions.all().map(row => (row.key(), row.value().topic))
+  filed.append(db.misunderstandings.all().map(row => (row.key(), row.value().description.topic)))
+  var topics = Map<Text, Topic>()
+  for (id, topic) in filed {
+    if id != leaving_out { topics[name_key(topic)] = topic }
+  }
+
+  topics
 }
