@@ -1,5 +1,5 @@
 // Joining, signing in, and a user's own account.
-import calls
+import calls { Edit }
 import server/backend { Password, Session, User }
 import ../share/joining { anyone_may_join }
 import ./account_mail
@@ -10,12 +10,18 @@ pub type UserName = state.UserName
 
 pub fn name_of(db: State, user_id: Str) -> Text { db.names.get(user_id) else "" }
 
-export query my_name(user: User, db: State) -> Text { name_of(db, user.id) }
+export query my_name(user: User, db: State) -> UserName {
+  db.names.get(user.id) else fail calls.not_found()
+}
 
 export query is_head(user: User) -> Bool { roles.is_head(user.role) }
 
 // People choose how they're shown. The first head starts out as "Department head".
-export mutation rename(user: User, edit db: State, name: UserName) { db.names.put(user.id, name) }
+export mutation rename(user: User, edit db: State, change: Edit<UserName>) -> UserName {
+  name = change.over(db.names.get(user.id) else fail calls.not_found())
+  db.names.put(user.id, name)
+  name
+}
 
 // The page calls this twice: the first call mails a code, and the second brings it. Without that, a
 // stranger could take someone's address, and be given their records by staff who go by it. The
