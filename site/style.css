@@ -16,11 +16,13 @@
 
 /* Parts that several screens share */
 .titled { display: grid; gap: .125rem }
+.titled > .row-link { font-weight: 600 }
 .titled small { color: var(--muted-foreground); font-weight: normal }
 .with-aside { display: grid; gap: 2rem; align-items: start; grid-template-columns: minmax(0, 1fr) }
 @media (width >= 68rem) { .with-aside { grid-template-columns: minmax(0, 3fr) minmax(0, 2fr) } }
 .back { display: inline-flex; align-items: center; gap: .375rem; width: fit-content; color: var(--muted-foreground); text-decoration: none }
 .eyebrow { font: 600 .75rem var(--font-sans); letter-spacing: .06em; text-transform: uppercase; color: var(--muted-foreground) }
+.list > li { column-gap: .75rem }
 .prose { white-space: pre-line; overflow-wrap: anywhere }
 .cards { display: grid; gap: 1rem; grid-template-columns: repeat(auto-fill, minmax(min(100%, 22rem), 1fr)); margin: 0; padding: 0; list-style: none }
 .cards > .card { align-content: start; margin: 0 }
@@ -35,7 +37,9 @@ nav .count { margin-inline-start: auto; padding-inline: .45rem; border-radius: 1
 
 /* Answers and warnings */
 .answers > li { gap: .5rem 1rem }
-.answers > li > .answer { flex: none; min-width: 5.5rem; max-width: 12rem }
+.answers > li > .answer { flex: none; max-width: 12rem }
+@media (width >= 48rem) { .answers > li > span.answer { min-width: 5.5rem } }
+.set-aside .answer { --ink: var(--muted-foreground); border-style: dashed }
 .answers a { width: fit-content; font-weight: 600; text-decoration: none }
 
 /* An underline would make + look like ±. */
@@ -44,11 +48,13 @@ a:has(.math):hover { color: var(--primary-text) }
 
 .gives { display: grid; gap: .375rem; margin: 0; padding: 0; list-style: none }
 .gives li { display: flex; gap: .625rem; align-items: center; margin: 0 }
+.gives li .answer { flex: none; min-width: 3.25rem; max-width: 60% }
 .gives a { color: inherit; text-decoration: none }
 .gives a:hover { text-decoration: underline }
 .caution { display: flex; gap: .4rem; align-items: start; margin: 0; color: var(--caution); font-size: .875rem }
 .caution svg { flex: none; margin-top: .15em }
 .question-number { min-width: 1.25rem; color: var(--muted-foreground); font-variant-numeric: tabular-nums; font-size: .875rem; font-weight: 600 }
+@media (width < 48rem) { td:has(.badges:empty) { display: none } }
 .badges { display: inline-flex; flex-wrap: wrap; gap: .25rem }
 .suggestion { display: grid; gap: .5rem; padding: .75rem 1rem; border-radius: var(--radius); background: color-mix(in srgb, var(--primary) 7%, transparent) }
 .suggestion p { margin: 0 }
@@ -57,6 +63,7 @@ a:has(.math):hover { color: var(--primary-text) }
 dialog.editor { width: 36rem }
 .field { display: grid; gap: .375rem; align-content: start }
 .field input { width: 100% }
+[role=option]:has(.fraction) { padding-block: .375rem }
 .asked { color: var(--foreground); display: flex; gap: 1rem; align-items: center; justify-content: space-between; padding: .75rem 1rem; border-radius: var(--radius); background: var(--muted); font-size: 1.1rem }
 
 /* Signing in */

@@ -22,7 +22,6 @@ fn id_of(staff: TestClient, name: Str) -> Text {
 test "a head invites another head, demotes them, and disables them" with scenarios, test_tabs {
   play(() => {
     (office, since) = (signed_in("admin").open_tab("/account"), checkpoint())
-    office.click("Account")
     office.click("People")
     office.type("Their name", "ann")
     office.type("Their email", "ann@example.com")

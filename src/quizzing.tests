@@ -15,7 +15,7 @@ fn quiz_of(teacher: TestClient, prompts: [Str]) -> Text {
   add_quiz(teacher, "Monday", prompts.map(prompt => id_of(teacher, prompt)))
 }
 
-test "a quiz says what it misses and confuses, and which questions would mend that" {
+test "a quiz says what it misses and confuses, and which questions would fix that" {
   play(() => {
     (_, ann) = (stocked(), joined("ann"))
     _ = quiz_of(ann, ["2^4", "1/2 + 1/4", "2 + 3 × 4", "2/7 + 3/7"])
@@ -28,11 +28,11 @@ test "a quiz says what it misses and confuses, and which questions would mend th
     expect tab.is_visible("It catches 6 misunderstandings.")
     expect tab.texts(css(".problem p")) == [
       "It can't tell Changes only the denominators from Keeps the larger denominator.",
-      "To mend that, add 1/2 + 1/3",
+      "To fix that, add 1/2 + 1/3",
       "It can't tell Works from left to right from Always adds first.",
-      "No question in the guide mends that yet.",
+      "No question in the guide fixes that yet.",
       "It misses Swaps base and exponent, which gives the right answer here.",
-      "To mend that, add 3^2",
+      "To fix that, add 3^2",
     ]
   })
 }
@@ -81,7 +81,7 @@ fn pick(tab: BrowserTab, search: Str) {
   tab.press("enter")
 }
 
-test "a teacher builds a quiz, and mends it with the question that's suggested" {
+test "a teacher builds a quiz, and fixes it with the question that's suggested" {
   play(() => {
     (_, tab) = (stocked(), joined("ann").open_tab("/"))
     tab.click("New quiz")

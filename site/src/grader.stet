@@ -29,27 +29,25 @@ pub view Grader(name: Text, guide: Guide, question_ids: [Text]) {
   }
 
   <div class="with-aside grader" data-never-store="">
-    <div class="stack">
-      <div class="card stack">
-        <Paper
-          question_ids={question_ids}
-          paper={@paper}
-          on.type={@piles.get_or_insert(name, Pile {}).write(value)}
-        />
-        <div class="row">
-          <small class="muted">"Nothing that you type here is saved or sent."</small>
-          <button id="next-paper" class="primary end" on.click={next_paper()}>
-            "Next paper" <Icon name={icons.arrow_right}/>
-          </button>
-        </div>
+    <div class="card stack">
+      <Paper
+        question_ids={question_ids}
+        paper={@paper}
+        on.type={@piles.get_or_insert(name, Pile {}).write(value)}
+      />
+      <div class="row">
+        <small class="muted">"Nothing that you type here is saved or sent."</small>
+        <button id="next-paper" class="primary end" on.click={next_paper()}>
+          "Next paper" <Icon name={icons.arrow_right}/>
+        </button>
       </div>
-      if @pile.finished > 0 {
-        <Tally pile={@pile} on.clear={@piles[name] = Pile { given: @pile.given }}/>
-      }
     </div>
     <aside class="stack" aria-label="Diagnosis">
       <Findings guide={guide} paper={@paper} findings={@findings}/>
     </aside>
+    if @pile.finished > 0 {
+      <Tally pile={@pile} on.clear={@piles[name] = Pile { given: @pile.given }}/>
+    }
   </div>
 }
 
@@ -91,6 +89,7 @@ view AnswerLine(response: Response, on.type: Text, on.done) {
   <span class="key wide-only">
     <span class="sr-only">"Right answer "</span>
     <Math text={response.question.wording.right_answer}/>
+    if response.question.wording.matching is :as_written { <small>"as written"</small> }
   </span>
   <input
     id="answer-{response.number}"

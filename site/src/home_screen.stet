@@ -6,6 +6,7 @@ import ../../src/approved
 import ../../src/quizzes { ListedQuiz }
 import ../../src/starter_set
 import ./layout { Shell }
+import ./typeset { Math }
 
 view HomeScreen() at "/" in Shell {
   live guide = await Server.approved.whole_guide()
@@ -45,7 +46,8 @@ view Quizzes(guide: Guide, listed: [ListedQuiz]) {
 
 view QuizCard(guide: Guide, listed: ListedQuiz) {
   live details = listed.quiz.details
-  live problem_count = quiz_check.check(guide.questions_with(@details.question_ids)).problem_count()
+  live questions = guide.questions_with(@details.question_ids)
+  live problem_count = quiz_check.check(@questions).problem_count()
 
   <li class="card">
     <div class="titled">
@@ -54,6 +56,11 @@ view QuizCard(guide: Guide, listed: ListedQuiz) {
         "{@details.question_ids.size.with_noun("question", "questions")} · {listed.author}"
       </small>
     </div>
+    <ul class="preview">
+      for question in @questions[..min(3, @questions.size)] {
+        <li><Math text={question.wording.prompt}/></li>
+      }
+    </ul>
     <div class="row">
       <a class="button primary" href="/grade/{listed.quiz.id}" aria-label="Grade {@details.title}">
         "Grade"

@@ -53,6 +53,11 @@ pub view Shell(children: view()) in Layout {
           <Icon name={icons.stamp}/>"Approvals"
           if @to_do > 0 { <span class="count">{@to_do}</span> }
         </NavLink>
+        if @is_head {
+          <NavLink href="/people" sections={["people"]} class="wide-only">
+            <Icon name={icons.users}/>"People"
+          </NavLink>
+        }
       </nav>
       <AccountMenu name={@name} manages_people={@is_head}/>
     </header>

@@ -1,4 +1,4 @@
-// Says what a quiz can't show, and which questions would mend that.
+// Says what a quiz can't show, and which questions would fix that.
 import icons { Icon }
 import ../../share/guide { Guide, Question }
 import ../../share/quiz_check
@@ -46,11 +46,11 @@ view Problem(better: Question?, button: view(Question), children: view()) {
     <div class="suggestion">
       if better is some(question) {
         <div class="row">
-          <p>"To mend that, add " <QuestionLink question={question}/></p>
+          <p>"To fix that, add " <QuestionLink question={question}/></p>
           button(question)
         </div>
       } else {
-        <p>"No question in the guide mends that yet."</p>
+        <p>"No question in the guide fixes that yet."</p>
       }
     </div>
   </div>

@@ -3,4 +3,3 @@ h1 { font-size: clamp(2rem, 5vw, 2.75rem); line-height: 1.1 }
 p { font-size: 1.1rem }
 figure { display: flex; gap: 1.25rem; align-items: center; margin: 1rem 0 0 }
 figcaption { flex: none; color: inherit; font-size: 1.6rem }
-figure ul { padding-inline-start: 1.25rem; border-inline-start: 2px solid var(--wrong) }
