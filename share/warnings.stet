@@ -12,8 +12,29 @@ pub fn lucky(question: Question) -> List<Prediction> {
 pub data Clash { answer: Text, misunderstanding_ids: List<Text> }
 
 pub fn clashes(question: Question) -> List<Clash> {
+  // Each wrong answer that several methods give is warned of, with all who give it.
+  claim every prediction in question.predictions {
+    if is_shared_and_wrong(question, prediction.answer) {
+      any clash in result { question.wording.are_same(clash.answer, prediction.answer) }
+    }
+  }
+
+  claim every clash in result {
+    is_shared_and_wrong(question, clash.answer) and every prediction in question.predictions {
+      if question.wording.are_same(prediction.answer, clash.answer) {
+        clash.misunderstanding_ids.has(prediction.misunderstanding_id)
+      }
+    }
+  }
+
   var found = List<Clash>()
-  for prediction in question.predictions {
+  for done, prediction in question.predictions {
+    invariant every earlier in question.predictions[..done] {
+      if is_shared_and_wrong(question, earlier.answer) {
+        any clash in found { question.wording.are_same(clash.answer, earlier.answer) }
+      }
+    }
+
     if question.wording.is_right(prediction.answer) { continue }
     if found.any(clash => question.wording.are_same(clash.answer, prediction.answer)) { continue }
     misunderstanding_ids = givers_of(question, prediction.answer)
@@ -23,6 +44,11 @@ pub fn clashes(question: Question) -> List<Clash> {
   }
 
   found
+}
+
+spec fn is_shared_and_wrong(question: Question, answer: Str) -> Bool {
+  not question.wording.is_right(answer)
+    and question.predictions.count(it => question.wording.are_same(it.answer, answer)) > 1
 }
 
 fn givers_of(question: Question, answer: Str) -> List<Text> {

@@ -17,6 +17,20 @@ export query whole_guide(_user: User, db: State) -> Guide {
 }
 
 fn questions(db: State) -> List<guide.Question> {
+  // Nothing that's waiting, sent back or set aside is given to grading.
+  claim every listed in result {
+    db.questions.row(listed.id) is some(saved)
+      and saved.review.status is :approved
+      and listed.wording == saved.wording
+      and every given in listed.predictions {
+        any (_, answer) in db.wrong_answers.entries() {
+          counts(db, answer, listed.id, saved)
+            and given.misunderstanding_id == answer.slot.misunderstanding_id
+            and given.answer == answer.attempt.answer
+        }
+      }
+  }
+
   approved = db.questions.all().to_list().filter(((_, saved)) => saved.review.status is :approved)
   approved.map(((id, saved)) => guide.Question {
     id,
@@ -29,11 +43,30 @@ fn questions(db: State) -> List<guide.Question> {
 
 // Returns the wrong answers that count for a question.
 fn counted(db: State, id: Str, question: Question) -> List<WrongAnswer> {
+  claim every answer in result {
+    counts(db, answer, id, question)
+      and any (_, row) in db.wrong_answers.entries() { row == answer }
+  }
+
+  claim every answer_id: Text {
+    if db.wrong_answers.row(answer_id) is some(answer) and counts(db, answer, id, question) {
+      result.has(answer)
+    }
+  }
+
   db.wrong_answers.all_with_key(it => it.question, id).values().filter(answer => {
     answer.review.status is :approved
       and not answer.slot.is_set_aside(question)
       and db.misunderstandings.get(answer.slot.misunderstanding_id)?.review.status == :approved
   })
+}
+
+// What it means for a wrong answer to count for a question. Only claims use this.
+spec fn counts(db: State, answer: WrongAnswer, question_id: Str, question: Question) -> Bool {
+  answer.slot.question_id == question_id
+    and answer.slot.version == question.earlier.size + 1
+    and answer.review.status is :approved
+    and db.misunderstandings.row(answer.slot.misunderstanding_id)?.review.status == :approved
 }
 
 fn prediction(saved: WrongAnswer) -> Prediction {

@@ -7,9 +7,7 @@ pub fn respects_author(was: Text?, now: Text?, user_id: Str, is_head: Bool) -> B
   (author_id == user_id or is_head) and (now is none or now == author_id)
 }
 
-pub fn respects_approval(now: Review?, is_head: Bool) -> Bool {
-  is_head or now is none or now?.status == :waiting
-}
+pub fn waits(now: Review?) -> Bool { now is none or now?.status == :waiting }
 
 // A new wording is a new version, and the earlier ones stay as they were.
 pub fn keeps_history(was: Question?, now: Question?) -> Bool {

@@ -4,7 +4,6 @@ import server/backend { Now, Staff, Tx, User }
 import ../share/wording { Wording }
 import ./access
 import ./entries { Attempt, Misunderstanding, Question, Quiz, Review, Slot, WrongAnswer }
-import ./reviews
 import ./sample_mistakes { Mistake, describe }
 import ./sample_questions { Sample, sample_quizzes, samples }
 import ./state { State }
@@ -15,12 +14,12 @@ fn is_empty(db: State) -> Bool {
   db.questions.size() == 0 and db.misunderstandings.size() == 0
 }
 
-export mutation load(head: Staff, now: Now, edit db: State, edit tx: Tx) {
+export mutation load(_: Staff, now: Now, edit db: State, edit tx: Tx) {
   if not is_empty(db) {
     fail calls.invalid("The starter set can only be loaded into an empty guide.")
   }
 
-  review = reviews.of_addition(User.of_staff(head), now)
+  review = Review { author_id: tx.user_id, status: :approved, changed_at: now }
   var mistake_ids = List<Text>()
   for mistake in Mistake.all {
     mistake_ids.push(add_mistake(edit db, edit tx, mistake, review))
@@ -33,7 +32,7 @@ export mutation load(head: Staff, now: Now, edit db: State, edit tx: Tx) {
 
   for (title, prompts) in sample_quizzes {
     question_ids = prompts.map(prompt => copy ids_by_prompt[prompt])
-    db.quizzes.insert(tx.new_id(), Quiz { title, question_ids, author_id: head.id })
+    db.quizzes.insert(tx.new_id(), Quiz { title, question_ids, author_id: tx.user_id })
   }
 }
 

@@ -6,7 +6,7 @@ import server/saved_state
 import server/store
 import ./entries { Feedback, Misunderstanding, Question, Quiz, WrongAnswer }
 import ./roles { Role }
-import ./rules { keeps_history, respects_approval, respects_author }
+import ./rules { keeps_history, respects_author, waits }
 
 // A form shows the message that follows each `where`.
 pub type UserName = Text
@@ -76,59 +76,69 @@ pub State is saved_state.Stored {
   keeps_jobs = true
   staff_role = Role.head.rank  // The lowest rank for an export that takes `Staff`.
 
-  // This runs after every change, whichever mutation, job or sign-up made it. If a rule is broken,
-  // nothing is saved. To add a rule, copy one of these, and test it in state.tests.
+  // This runs after every change. If a rule is broken, nothing is saved, and each is also proved
+  // for every mutation. state.tests shows that they refuse what they should.
   fn rules(before: State, after: State, edit tx: saved_state.Tx) {
     // A new table won't compile until it's listed here.
     State { names, misunderstandings, questions, wrong_answers, quizzes, feedback } = after
     is_head = roles.is_head(tx.role)
 
     only_own_name = names.all_changes(before.names, (member_id, _, _) => member_id == tx.user_id)
-    tx.guard_rule("only a head can set someone else's name", only_own_name or is_head)
+    kept_names = tx.keeps_rule("only a head can set someone else's name", only_own_name or is_head)
+    proved require kept_names
 
-    by_authors = misunderstandings.all_changes(before.misunderstandings, (_, was, now) => {
+    own_misunderstandings = misunderstandings.all_changes(
+      before.misunderstandings,
+      (_, was, now) => {
+        respects_author(was?.review.author_id, now?.review.author_id, tx.user_id, is_head)
+      },
+    )
+    own_questions = questions.all_changes(before.questions, (_, was, now) => {
       respects_author(was?.review.author_id, now?.review.author_id, tx.user_id, is_head)
     })
-      and questions.all_changes(before.questions, (_, was, now) => {
-        respects_author(was?.review.author_id, now?.review.author_id, tx.user_id, is_head)
-      })
-      and wrong_answers.all_changes(before.wrong_answers, (_, was, now) => {
-        respects_author(was?.review.author_id, now?.review.author_id, tx.user_id, is_head)
-      })
-      and quizzes.all_changes(before.quizzes, (_, was, now) => {
-        respects_author(was?.author_id, now?.author_id, tx.user_id, is_head)
-      })
 
-    tx.guard_rule("an entry stays its author's, and only they or a head can change it", by_authors)
-
-    all_wait = misunderstandings.all_changes(before.misunderstandings, (_, _, now) => {
-      respects_approval(now?.review, is_head)
+    own_answers = wrong_answers.all_changes(before.wrong_answers, (_, was, now) => {
+      respects_author(was?.review.author_id, now?.review.author_id, tx.user_id, is_head)
     })
-      and questions.all_changes(
-        before.questions,
-        (_, _, now) => respects_approval(now?.review, is_head),
-      )
-      and wrong_answers.all_changes(
-        before.wrong_answers,
-        (_, _, now) => respects_approval(now?.review, is_head),
-      )
 
-    tx.guard_rule("whatever a teacher adds or changes waits for a head", all_wait)
+    own_quizzes = quizzes.all_changes(before.quizzes, (_, was, now) => {
+      respects_author(was?.author_id, now?.author_id, tx.user_id, is_head)
+    })
+
+    kept_authors = tx.keeps_rule(
+      "an entry stays its author's, and only they or a head can change it",
+      own_misunderstandings and own_questions and own_answers and own_quizzes,
+    )
+    proved require kept_authors
+
+    all_wait = misunderstandings.all_changes(
+      before.misunderstandings,
+      (_, _, now) => waits(now?.review),
+    )
+      and questions.all_changes(before.questions, (_, _, now) => waits(now?.review))
+      and wrong_answers.all_changes(before.wrong_answers, (_, _, now) => waits(now?.review))
+    kept_approval =
+      tx.keeps_rule("whatever a teacher adds or changes waits for a head", all_wait or is_head)
+    proved require kept_approval
 
     is_versioned = questions.all_changes(before.questions, (_, was, now) => keeps_history(was, now))
-    tx.guard_rule("a question that's changed gets a new version", is_versioned)
+    kept_versions = tx.keeps_rule("a question that's changed gets a new version", is_versioned)
+    proved require kept_versions
 
     stay_put = wrong_answers.all_changes(before.wrong_answers, (_, was, now) => {
       was is none or now is none or was?.slot == now?.slot
     })
 
-    tx.guard_rule("a wrong answer stays with the version that it was recorded for", stay_put)
+    kept_slots =
+      tx.keeps_rule("a wrong answer stays with the version that it was recorded for", stay_put)
+    proved require kept_slots
 
     only_removed = feedback.all_changes(before.feedback, (_, _, now) => now is none)
-    tx.guard_rule("only a head writes feedback", only_removed or is_head)
+    kept_feedback = tx.keeps_rule("only a head writes feedback", only_removed or is_head)
+    proved require kept_feedback
   }
 
-  // These are about all the rows, so a release also tests them on those that it starts with.
+  // These are checked after every change too, and on all the rows that a release starts with.
   fn invariants(before: State, after: State, edit checks: saved_state.Checks) {
     State { misunderstandings, questions, wrong_answers, quizzes, .. } = after
 
@@ -141,30 +151,35 @@ pub State is saved_state.Stored {
           and 1 <= slot.version <= question.version()
       },
     )
-
     checks.guard_rule(
       "a wrong answer is for a misunderstanding and a version that exist",
       slots_exist,
     )
 
-    none_left_behind = questions.all_changes(before.questions, (id, _, now) => {
+    questions_cleared = questions.all_changes(before.questions, (id, _, now) => {
       now is not none or wrong_answers.count_by(it => it.question, id) == 0
     })
-      and misunderstandings.all_changes(before.misunderstandings, (id, _, now) => {
+
+    misunderstandings_cleared = misunderstandings.all_changes(
+      before.misunderstandings,
+      (id, _, now) => {
         now is not none or wrong_answers.count_by(it => it.misunderstanding, id) == 0
-      })
+      },
+    )
+    checks.guard_rule(
+      "what's deleted takes its wrong answers with it",
+      questions_cleared and misunderstandings_cleared,
+    )
 
-    checks.guard_rule("what's deleted takes its wrong answers with it", none_left_behind)
-
-    quizzes_are_whole = quizzes.all_new_values(
+    chosen_exist = quizzes.all_new_values(
       before.quizzes,
       quiz => quiz.question_ids,
       ids => ids.all(id => questions.has(id)),
     )
-      and questions.all_changes(before.questions, (id, _, now) => {
-        now is not none or quizzes.count_by(it => it.question, id) == 0
-      })
+    chosen_stay = questions.all_changes(before.questions, (id, _, now) => {
+      now is not none or quizzes.count_by(it => it.question, id) == 0
+    })
 
-    checks.guard_rule("a quiz's questions exist", quizzes_are_whole)
+    checks.guard_rule("a quiz's questions exist", chosen_exist and chosen_stay)
   }
 }

@@ -6,11 +6,7 @@ import ../../share/warnings
 import ./predictions { MisunderstandingLink, QuestionLink }
 
 // `button` is drawn beside each question that's suggested.
-pub view QuizReport(
-  guide: Guide,
-  question_ids: [Text],
-  button: view(Question) = view(question) {},
-) {
+pub view QuizReport(guide: Guide, question_ids: [Text], button: view(Question) = view(_) {}) {
   live found = quiz_check.check(guide.questions_with(question_ids))
 
   <h2>"What it can show"</h2>
@@ -40,7 +36,7 @@ pub view QuizReport(
   }
 }
 
-view Problem(better: Question?, button: view(Question), children: view()) {
+view Problem(better: read Question?, button: view(Question), children: view()) {
   <div class="card stack problem">
     <p class="caution"><Icon name={icons.triangle_alert}/><span>children()</span></p>
     <div class="suggestion">
