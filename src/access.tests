@@ -1,17 +1,19 @@
 import server/access_test { Customer }
+import server/request_search
 import server/scenarios { TestClient, anonymous }
 import server/two_worlds
 import ./account { joined, signed_in }
 import ./approvals { sending_back, waiting }
 import ./main { play }
+import ./misunderstandings { add_misunderstanding }
 import ./people { invited }
 import ./questions { add_question }
 import ./quizzes { add_quiz }
 import ./starter_set
+import ./wrong_answers { recording }
 
 // This fails if a user can see or change what's another's, or use what's only for staff. It finds
-// each export by itself, so keep it when you replace the example. If the app is meant to share
-// something, list that here.
+// each export by itself, and the list has those that the whole department shares.
 test "each route keeps users apart" with scenarios {
   set_time_limit(5m)
   access_test.run(play, set_up_users, [
@@ -60,6 +62,11 @@ test "a colleague can't tell why an entry was sent back" with scenarios {
   })
 }
 
+test "no request breaks a rule or gets a 500" (seed: request_search.Seed) with scenarios {
+  set_time_limit(5m)
+  request_search.run(play, seed, set_up_users)
+}
+
 // `two_worlds` makes up every other call by itself.
 fn try_the_rest(head: TestClient, outsider: TestClient) {
   question_id = add_question(head, "1 + 1", "2")
@@ -78,6 +85,10 @@ fn set_up_users(name: Str) -> Customer {
   head.send(Server.people.set_disabled(leaver_id, true))
   _ = add_question(teacher, "How tall is {name}?", "2 m")
   head.send(sending_back(waiting(teacher)[0], "Ask {name}."))
+  (question_id, method_id) =
+    (add_question(head, "{name} + 1", "2"), add_misunderstanding(teacher, "{name}'s way"))
+  _ = teacher.send(recording(question_id, method_id, "3"))
+  _ = add_quiz(teacher, "{name}'s quiz", [question_id])
   Customer {
     people: [teacher],
     staff: [head],

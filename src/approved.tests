@@ -1,9 +1,10 @@
+import calls { Edit }
 import server/scenarios { TestClient }
 import ./account { joined, signed_in }
 import ./approvals { approve_all, sending_back, waiting }
 import ./main { play }
 import ./misunderstandings { add_misunderstanding }
-import ./questions { add_question, change_question }
+import ./questions { add_question, change_question, page_of }
 import ./wrong_answers { add_sum_and_across, recording }
 
 with scenarios
@@ -44,5 +45,20 @@ test "what's set aside doesn't count, even if a head recorded it" {
 
     _ = head.send(recording(sum, across, "2/6", version: 2))
     expect counted_answers(head) == ["2/6"]
+  })
+}
+
+test "after a crash, a question's old answers count only if it's still the old question" {
+  play(() => {
+    head = signed_in("admin")
+    (sum, across) = add_sum_and_across(head)
+    _ = head.send(recording(sum, across, "2/5"))
+    was = page_of(head, sum).question.details
+    var now = copy was
+    now.wording.prompt = "1/2 + 1/4"
+    _ = simulate(() => head.post_call(Server.questions.update(sum, Edit.of(was, now))))
+
+    is_changed = page_of(head, sum).question.details == now
+    expect counted_answers(head).size == if is_changed { 0 } else { 1 }
   })
 }
