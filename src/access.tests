@@ -1,13 +1,15 @@
+import calls { Edit, Seen }
 import server/access_test { Customer }
 import server/request_search
 import server/scenarios { TestClient, anonymous }
 import server/two_worlds
 import ./account { joined, signed_in }
 import ./approvals { sending_back, waiting }
+import ./entries { Attempt }
 import ./main { play }
 import ./misunderstandings { add_misunderstanding }
 import ./people { invited }
-import ./questions { add_question }
+import ./questions { add_question, page_of }
 import ./quizzes { add_quiz }
 import ./starter_set
 import ./wrong_answers { recording }
@@ -64,7 +66,11 @@ test "a colleague can't tell why an entry was sent back" with scenarios {
 
 test "no request breaks a rule or gets a 500" (seed: request_search.Seed) with scenarios {
   set_time_limit(5m)
-  request_search.run(play, seed, set_up_users)
+  request_search.run(play, seed, set_up_users, except: [
+    "POST /_calls/account/join",        // It's refused, since everyone is invited.
+    "POST /_calls/reset/set_password",  // It needs a mailed code.
+    "POST /_calls/starter_set/load",    // It needs an empty guide.
+  ])
 }
 
 // `two_worlds` makes up every other call by itself.
@@ -83,12 +89,7 @@ fn set_up_users(name: Str) -> Customer {
   (teacher, head) = (joined(name), signed_in("admin"))
   (leaver, leaver_id) = invited("left-{name}", :head)
   head.send(Server.people.set_disabled(leaver_id, true))
-  _ = add_question(teacher, "How tall is {name}?", "2 m")
-  head.send(sending_back(waiting(teacher)[0], "Ask {name}."))
-  (question_id, method_id) =
-    (add_question(head, "{name} + 1", "2"), add_misunderstanding(teacher, "{name}'s way"))
-  _ = teacher.send(recording(question_id, method_id, "3"))
-  _ = add_quiz(teacher, "{name}'s quiz", [question_id])
+  write_entries(name, teacher, head)
   Customer {
     people: [teacher],
     staff: [head],
@@ -98,6 +99,26 @@ fn set_up_users(name: Str) -> Customer {
     ],
     refused: [(leaver, only_for_the_department), (anonymous(), only_for_the_department)],
   }
+}
+
+// Gives the tests a row of each kind, and an example of each call that they can't make up.
+fn write_entries(name: Str, teacher: TestClient, head: TestClient) {
+  _ = add_question(teacher, "How tall is {name}?", "2 m")
+  head.send(sending_back(waiting(teacher)[0], "Ask {name}."))
+
+  question_id = add_question(head, "{name} + 1", "2")
+  _ = add_quiz(teacher, "{name}'s quiz", [question_id])
+  _ = teacher.send(recording(question_id, add_misunderstanding(teacher, "{name}'s way"), "3"))
+  shown = copy page_of(teacher, question_id).answers[0].shown
+  change = Edit.of(shown.attempt, Attempt { answer: "4" })
+  _ = teacher.send(Server.wrong_answers.update(shown.id, change))
+
+  teacher.send(Server.wrong_answers.delete(Seen.of(page_of(teacher, question_id).answers[0].shown)))
+  _ = teacher.send(recording(question_id, add_misunderstanding(teacher, "{name}'s other way"), "5"))
+  head.send(Server.approvals.approve(Seen.of(waiting(teacher)[0])))
+
+  spare = page_of(teacher, add_question(teacher, "{name} + 2", "3")).question
+  teacher.send(Server.questions.delete(Seen.of(spare)))
 }
 
 const only_for_the_department = """

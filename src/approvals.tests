@@ -71,10 +71,10 @@ test "a head can't approve what has changed since they saw it" {
 
 test "of two heads who decide at once, the second is told" {
   play(() => {
+    (first, (second, _), ann) = (signed_in("admin"), invited("cy", :head), joined("ann"))
+    sum = add_question(ann, "1/2 + 1/3", "5/6")
+    seen = copy waiting(first)[0]
     simulate(only: [], () => {
-      (first, (second, _), ann) = (signed_in("admin"), invited("cy", :head), joined("ann"))
-      sum = add_question(ann, "1/2 + 1/3", "5/6")
-      seen = copy waiting(first)[0]
       replies = tasks.map_index(2, i => {
         if i == 0 {
           first.post_call(approval(seen))

@@ -1,7 +1,7 @@
 // Grading through the page, with the starter set. Its fractions are, in order:
 // 1/2 + 1/4, 2/3 + 1/6, 2/7 + 3/7, 3/4 ÷ 1/2, Simplify 16/64, 1/2 + 1/3 and Simplify 12/24.
 import test_tabs { BrowserTab, css }
-import server/scenarios { becomes_true, wait }
+import server/scenarios { becomes_true, checkpoint, wait }
 import ./main { play }
 import ./questions { change_question }
 import ./starter_set { id_of, stocked }
@@ -127,5 +127,18 @@ test "a teacher can look something up and come back to the paper" {
     tab.click("Grade something else")
     tab.click("Grade Powers")
     expect tab.value("Answer 1") == ""
+  })
+}
+
+test "grading a pile of papers changes nothing on the server" {
+  play(() => {
+    tab = stocked().open_tab(fractions)
+    since = checkpoint()
+    type_paper(tab, ["2/6", "Priya"])
+    tab.click("Next paper")
+    wait(1m)
+
+    // The server logs every mutation that it's sent.
+    expect since.log_lines().is_empty()
   })
 }

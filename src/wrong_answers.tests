@@ -83,9 +83,9 @@ test "an edit from a screen that shows the old question is refused" with scenari
 
 test "a wrong answer that races a change to its question ends up set aside" with scenarios {
   play(() => {
+    (head, ann) = (signed_in("admin"), joined("ann"))
+    (sum, across) = add_sum_and_across(head)
     simulate(only: [], () => {
-      (head, ann) = (signed_in("admin"), joined("ann"))
-      (sum, across) = add_sum_and_across(head)
       _ = tasks.map_index(2, i => {
         if i == 0 {
           _ = ann.send(recording(sum, across, "2/5"))
@@ -102,9 +102,9 @@ test "a wrong answer that races a change to its question ends up set aside" with
 test "of three teachers who record the same thing at once, two are told that it's there"
     with scenarios {
   play(() => {
+    (sum, across) = add_sum_and_across(signed_in("admin"))
+    teachers = ["ann", "bo", "cy"].map(name => joined(name))
     simulate(only: [], () => {
-      (sum, across) = add_sum_and_across(signed_in("admin"))
-      teachers = ["ann", "bo", "cy"].map(name => joined(name))
       replies = tasks.map_index(3, i => teachers[i].post_call(recording(sum, across, "2/5")))
       expect replies.count(reply => reply.status() == 200) == 1
       expect replies.count(reply => reply.contains("has already recorded 2/5")) == 2

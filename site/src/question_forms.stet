@@ -78,7 +78,7 @@ view QuestionFields(edit draft: Draft<QuestionDetails>) {
     />
     <TopicField topic={edit @draft.topic}/>
   </div>
-  <fieldset class="choices">
+  <fieldset>
     <legend>"Compare answers"</legend>
     for matching in Matching.all {
       <label>

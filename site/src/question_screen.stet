@@ -24,7 +24,7 @@ view QuestionScreen(id: Text) at "/questions/{id}" in Shell {
     if @page.standing.may_change { <ChangeButtons page={@page}/> }
   </header>
   <StandingNotice standing={@page.standing}/>
-  <p class="row right-answer">
+  <p class="row">
     "Right answer"
     <AnswerChip text={@wording.right_answer} is_right={true}/>
     <small class="muted">"Answers are compared {@wording.matching.label.lower_ascii()}."</small>
