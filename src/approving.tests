@@ -2,6 +2,7 @@
 import test_tabs { css }
 import server/scenarios { becomes_true }
 import ./account { joined, signed_in }
+import ./approvals { approve_all }
 import ./main { play }
 import ./questions { add_question, change_question, page_of }
 import ./wrong_answers { add_sum_and_across, recording }
@@ -59,5 +60,18 @@ test "Approve is stopped once if the entry changes while the head is looking at 
     queue.click("Approve 1/2 + 1/3")
     expect queue.has_text(css("body"), "has changed since")
     expect page_of(ann, sum).standing.status is :waiting
+  })
+}
+
+test "a teacher is told that a change will need approval again, and a head isn't" {
+  play(() => {
+    (head, ann) = (signed_in("admin"), joined("ann"))
+    sum = add_question(ann, "1/2 + 1/3", "5/6")
+    approve_all(head)
+    for (editor, is_told) in [(ann, true), (head, false)] {
+      tab = editor.open_tab("/questions/{sum}")
+      tab.click("Edit")
+      expect tab.has_text(css("dialog"), "until a head approves it again") == is_told
+    }
   })
 }

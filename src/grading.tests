@@ -29,6 +29,8 @@ test "the misunderstandings are ranked by how many answers they explain" {
       == ["Fits answers 1, 2 and 6, but not answer 3.", "Fits answer 4."]
     expect tab.has_text(css(".unexplained"), "Nothing in the guide explains answer 7.")
     expect not tab.is_visible("Tied")
+    bar = css(".leading meter")
+    expect tab.attribute(bar, "value") == "3" and tab.attribute(bar, "max") == "5"
   })
 }
 
@@ -48,6 +50,8 @@ test "a tie is shown as one, with a question that then breaks it" {
       == ["Changes only the denominators", "Keeps the larger denominator"]
     expect tab.texts(css(".place")) == ["1"] and tab.is_visible("Tied")
     expect tab.texts(css(".suggestion p")) == ["To tell them apart, ask 1/2 + 1/3"]
+    tab.type("Answer 6", "5/6")
+    expect tab.has_text(css(".suggestion"), "No other question")
 
     tab.type("Answer 6", "2/3")
     expect tab.texts(css(".findings h3"))
@@ -133,6 +137,7 @@ test "a teacher can look something up and come back to the paper" {
 test "grading a pile of papers changes nothing on the server" {
   play(() => {
     tab = stocked().open_tab(fractions)
+    wait(1m)  // The log is written a little late, and still has the set-up to come.
     since = checkpoint()
     type_paper(tab, ["2/6", "Priya"])
     tab.click("Next paper")

@@ -66,6 +66,13 @@ test "an editor is told what a change sets aside, and can then check each answer
     tab.type("The answer that it gives", "2/6")
     tab.click("Record")
     expect tab.texts(css(".current .answer")) == ["2/6"] and tab.is_visible("Replaced")
+
+    tab.click("Edit")
+    tab.type("Question", "1/2 + 1/5")
+    expect tab.has_text(css("dialog"), "sets aside its 1 wrong answer.")
+    tab.click("Cancel")
+    tab.click("Delete")
+    expect tab.is_visible("That also deletes the 2 wrong answers recorded for it.")
   })
 }
 

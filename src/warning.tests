@@ -2,6 +2,7 @@
 import test_tabs { css }
 import server/scenarios
 import ./account { joined }
+import ./approvals { sending_back, waiting }
 import ./main { play }
 import ./misunderstandings { add_misunderstanding }
 import ./questions { change_question }
@@ -63,6 +64,9 @@ test "a teacher is warned as she types, and so is the head who approves it" {
     expect tab.texts(css(".caution"))
       == ["The question can't tell this from “Guesses”.", same_as_across]
     expect head.open_tab("/approvals").texts(css(".caution")) == [same_as_across]
+
+    head.send(sending_back(waiting(head)[0], "That isn't a method."))
+    expect ann.open_tab(tab.address()).texts(css(".caution")) == [same_as_across]
   })
 }
 
