@@ -82,11 +82,14 @@ test "a paper is graded without the server, and nothing of it is left on the dev
     expect tab.texts(css(".findings h3")) == ["Adds across"]
     tab.set_network(:ok)
     wait(1m)
-    tab.reload()
-    expect tab.value("Answer 2") == "" and not tab.screen().contains("Priya")
+    tab.hide()  // A page stores its typing when it's hidden, in case the tab is discarded.
     for area in [test_tabs.TabStorageArea.local, :session, :device, :tab, :unsent] {
       expect tab.stored_keys(area).is_empty()
     }
+
+    tab.show()
+    tab.reload()
+    expect tab.value("Answer 2") == "" and not tab.screen().contains("Priya")
   })
 }
 
