@@ -33,3 +33,29 @@
 **Warnings**
 - The guide warns whenever a misunderstanding gives a question's right answer.
 - The guide warns whenever two misunderstandings give the same wrong answer to a question.
+
+## Other rules that a user would notice
+**Comparing answers**
+- Capitals, spaces and the choice of symbol (− or -, ² or ^2, ½ or 1/2) never matter, except that 1 1/2 isn't 11/2.
+- "By value" also treats equal fractions, decimals, mixed numbers and percentages as one answer, and ignores the order of a sum's terms, a currency sign and a leading "x =". It does no arithmetic or algebra, so 2 × 3 isn't 6. A comma only marks thousands.
+- "As written" does none of that, so 2/4 is wrong if the right answer is 1/2.
+
+**Entries**
+- A head's own additions are approved at once. A head's correction leaves an approved entry approved, and any other waiting.
+- Everyone in the department can see an entry that's waiting or sent back, marked as such. Saving one that was sent back hands it in again.
+- A wrong answer counts once it, its question and its misunderstanding are all approved.
+- A misunderstanding has one answer for each version of a question, not counting any that was sent back. A second is refused, even from a screen that shows the old question.
+- An answer that has been set aside can't be edited or approved. Any teacher can check it again, which records a new one.
+- No two misunderstandings have the same name. A topic that differs from another only in capitals or spacing is filed with it.
+- Deleting a question or a misunderstanding deletes its wrong answers. If a colleague recorded any of those, only a head can do it.
+
+**Grading and warnings**
+- A blank answer is skipped. An answer that doesn't fit a misunderstanding is pointed out, but doesn't lower its rank.
+- A question tells two misunderstandings apart only if it gives them two different wrong answers.
+- A question's screen, the list of questions and the head's queue also warn of answers that are waiting. The other screens use only what's approved.
+- "Next paper" counts what came first on that paper, with a tie counted as a tie. The count and the open paper last until the page is reloaded or closed.
+
+**Quizzes**
+- A quiz has 1 to 40 approved questions, needs no approval, and can be used by the whole department.
+- A quiz always has each question as it is now. One that's waiting to be approved again keeps its number, but is left out of grading.
+- A question can't be deleted while it's on a quiz.
