@@ -20,10 +20,11 @@ Proved:
 - **No mutation** can change a question's wording without making a new version, or move a wrong answer to another version.
 - **No mutation** lets a teacher leave an entry that they've added or changed as approved, or lets anyone but its author or a head change or delete an entry or a quiz.
 - **Each wrong answer that several methods share** is found for the Warnings screen, with all who give it.
-- **Only its author or a head** can read why an entry was sent back.
+- **Why an entry was sent back** can be read only by a head and by the teacher whom it's addressed to.
 
 The first and the fifth take for granted which answers are the same. That comparison is only tested, and so are:
 - that a late answer is saved under the version that its sender saw, and that a head approves only what they saw;
+- that the reason for sending an entry back is addressed to its author;
 - that a paper is neither sent nor stored, and that visitors and people who have left are refused;
 - the other warnings, the suggested questions, the check of a quiz, and all that the screens pass to the ranking or show.
 

@@ -45,6 +45,13 @@ pub fn Guide.name_of(self, misunderstanding_id: Str) -> Text {
 }
 
 pub fn Question.prediction_for(self, misunderstanding_id: Str) -> read Prediction? {
+  // The ranking and its claims both call this, so only this claim would notice a mistake in it.
+  claim if result is some(found) {
+    found.misunderstanding_id == misunderstanding_id and @predictions.has(found)
+  } else {
+    every prediction in @predictions { prediction.misunderstanding_id != misunderstanding_id }
+  }
+
   @predictions.first_where(prediction => prediction.misunderstanding_id == misunderstanding_id)
 }
 

@@ -8,6 +8,9 @@ pub table Role | rank: Int | label: Str {
 
 pub fn is_head(rank: Int) -> Bool { rank >= Role.head.rank }
 
+// The rules and the code both call is_head, so only this claim would notice a mistake in it.
+claim every role: Role { is_head(role.rank) == (role is :head) }
+
 pub fn with_rank(rank: Int) -> Role {
   if is_head(rank) { :head } else { :teacher }
 }
