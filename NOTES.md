@@ -1,11 +1,7 @@
 # Notes
 
 ## Open questions about the spec
-- **Does a teacher's change need approval, as an addition does?** We say yes, or anything could be slipped in by editing. Until the head approves it, the changed entry is left out of grading.
-- **Is moving a question to another topic a change?** We say it only refiles the question, so its wrong answers stay. Any edit to its words, its right answer or how answers are compared sets them aside, even one that fixes a typo.
-- **Does rewording a misunderstanding set aside its wrong answers?** The spec only says that of questions, so they stay.
-- **Are two misunderstandings tied if they explain equally many answers, but different ones?** They share a place in the ranking. Only those that explain the very same answers are shown together as "Tied", since the paper can't tell those apart.
-- **Is 0.5 the same answer as 1/2?** That depends on the question, so its author chooses (see "Comparing answers").
+None.
 
 ## Rules that must always hold
 **Who may do what**
@@ -35,6 +31,13 @@
 - The guide warns whenever two misunderstandings give the same wrong answer to a question.
 
 ## Other rules that a user would notice
+**Settled by the owner**
+- A teacher's change needs approval, as an addition does. Until the head approves it, the changed entry is left out of grading.
+- Moving a question to another topic only refiles it, so its wrong answers stay. Any edit to its words, its right answer or how answers are compared sets them aside, even one that fixes a typo.
+- Rewording a misunderstanding doesn't set aside its wrong answers.
+- Misunderstandings that explain equally many answers, but different ones, share a place in the ranking. Only those that explain the very same answers are shown together as "Tied".
+- Whether 0.5 is the same answer as 1/2 depends on the question, so its author chooses.
+
 **Comparing answers**
 - Capitals, spaces and the choice of symbol (− or -, ² or ^2, ½ or 1/2) never matter, except that 1 1/2 isn't 11/2.
 - "By value" also treats equal fractions, decimals, mixed numbers and percentages as one answer, and ignores the order of a sum's terms, a currency sign and a leading "x =". It does no arithmetic or algebra, so 2 × 3 isn't 6. A comma only marks thousands.
