@@ -33,6 +33,54 @@ test "other forms of a value are the same answer, unless it's compared as writte
   expect not same(first, second, :as_written)
 }
 
+test "a minus may be before a fraction, on its top or on its bottom" {
+  answer = each("3/-4", "6/−8", "-(3/4)", "(-3)/4", "3/(-4)", "(-0.75)", "-(-3)/-4", "(-75)%")
+  expect same(answer, "-3/4", :by_value)
+  expect not same(answer, "-3/4", :as_written) and not same(answer, "3/4", :by_value)
+}
+
+test "brackets round a number don't change it, wherever it stands" {
+  (first, second) = each(
+    ("((3))", "3"),
+    ("(+3)/(+4)", "3/4"),
+    ("-(1 1/2)", "-1.5"),
+    ("1 1/(2)", "1.5"),
+    ("(-1,200)/(4)", "-300"),
+    ("($4.50)", "4.5"),
+    ("x + (-3)", "x - 3"),
+    ("x + -3/4", "3/-4 + x"),
+    ("(-3)x^2", "-3x^2"),
+    ("10^(-3)", "10⁻³"),
+    ("(3)^2", "3^2"),
+    ("sqrt(3)/(2)", "√3/2"),
+  )
+  expect same(first, second, :by_value)
+  expect not same(first, second, :as_written)
+}
+
+test "brackets and signs that mean something aren't dropped" {
+  (first, second) = each(
+    ("(-3)^2", "-3^2"),
+    ("(-3)**2", "-3**2"),
+    ("(-1)ⁿ", "-1ⁿ"),
+    ("(1/2)^2", "1/2^2"),
+    ("2^(1/2)", "2^1/2"),
+    ("2(3)", "23"),
+    ("2(3)", "6"),
+    ("(2)3", "23"),
+    ("(2)(3)", "23"),
+    ("2(-3)", "2 - 3"),
+    ("2(1/2)", "2 1/2"),
+    ("0.(3)", "0.3"),
+    ("(3/4) ÷ (1/2)", "1 1/2"),
+    ("-(x + 3)", "-x + 3"),
+    ("3/-0", "0"),
+    ("(1, 200)", "1200"),
+    ("x = +-3", "-3"),
+  )
+  expect not same(first, second, :by_value)
+}
+
 test "answers that only look alike are different" {
   (first, second) = each(
     ("1 1/2", "11/2"),

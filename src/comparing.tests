@@ -1,0 +1,94 @@
+// Answers that are written in other ways, on each screen that compares them.
+import test_tabs { BrowserTab, css }
+import server/scenarios { TestClient }
+import ./account { joined, signed_in }
+import ./approvals { approve_all }
+import ./main { play }
+import ./misunderstandings { add_misunderstanding }
+import ./questions { add_question }
+import ./quizzes { add_quiz }
+import ./recording { fill_in_answer }
+import ./wrong_answers
+
+with scenarios, test_tabs
+
+// Adds a question, and a new misunderstanding for each name and answer. Returns the question's id.
+fn ask(head: TestClient, prompt: Str, right_answer: Str, gives: [(Str, Str)]) -> Text {
+  id = add_question(head, prompt, right_answer)
+  for (name, answer) in gives {
+    _ = head.send(wrong_answers.recording(id, add_misunderstanding(head, name), answer))
+  }
+
+  id
+}
+
+fn ask_slope(head: TestClient) -> Text {
+  gives: [(Str, Str)] = [("Run over rise", "-4/3"), ("Mixes the order", "3/4")]
+  ask(head, "Slope through (1, 5) and (5, 2)", "-3/4", gives)
+}
+
+fn open_paper(teacher: TestClient) -> BrowserTab { teacher.open_tab("/grade?topic=Fractions") }
+
+// Types the first answer, and returns its mark and then the misunderstandings that are ranked.
+fn graded(tab: BrowserTab, answer: Str) -> List<Text> {
+  tab.type("Answer 1", answer)
+  tab.texts(css(".verdict")) + tab.texts(css(".findings h3"))
+}
+
+test "a slope is marked and explained by its value, wherever its minus is" {
+  play(() => {
+    head = signed_in("admin")
+    _ = ask_slope(head)
+    tab = open_paper(head)
+    for answer in ["3/-4", "6/−8", "-(3/4)", "(-3)/4", "3/(-4)", "(-0.75)"] {
+      expect graded(tab, answer) == ["right"] and tab.has_text(css("aside"), "Nothing to explain.")
+    }
+
+    expect graded(tab, "4/-3") == ["wrong", "Run over rise"]
+    expect graded(tab, "-3/-4") == ["wrong", "Mixes the order"]
+    expect graded(tab, "3/-0") == ["wrong"]
+    expect tab.has_text(css(".unexplained"), "Nothing in the guide explains answer 1.")
+  })
+}
+
+test "a method that gives the right slope in another form is lucky, and is never ranked" {
+  play(() => {
+    (head, ann) = (signed_in("admin"), joined("ann"))
+    slope = ask_slope(head)
+    _ = add_misunderstanding(head, "Takes the smaller y from the larger")
+    tab = ann.open_tab("/questions/{slope}")
+    fill_in_answer(tab, "Takes the smaller y from the larger", "3/-4")
+    lucky = "This method gives the right answer, so the question can't catch it."
+    expect tab.texts(css(".caution")) == [lucky]
+    tab.click("Record")
+    expect head.open_tab("/approvals").texts(css(".caution")) == [lucky]
+
+    approve_all(head)
+    tab.visit("/warnings")
+    expect tab.texts(css("[role=tab]")) == ["Same wrong answer (0)", "Right by luck (1)"]
+    expect graded(open_paper(ann), "3/-4") == ["right"]
+    tab.visit("/quizzes/{add_quiz(ann, "Monday", [slope])}")
+    expect tab.texts(css(".problem p")) == [
+      "It misses Takes the smaller y from the larger, which gives the right answer here.",
+      "No question in the guide fixes that yet.",
+    ]
+  })
+}
+
+test "methods that give one wrong slope in two forms are warned of, and tied" {
+  play(() => {
+    head = signed_in("admin")
+    slope = ask_slope(head)
+    _ = head.send(
+      wrong_answers.recording(slope, add_misunderstanding(head, "Counts backwards"), "-3/-4")
+    )
+    tab = head.open_tab("/warnings")
+    expect tab.texts(css("[role=tab]")) == ["Same wrong answer (1)", "Right by luck (0)"]
+    expect tab.texts(css(".gives a")).sorted() == ["Counts backwards", "Mixes the order"]
+    expect tab.has_text(css(".suggestion"), "No other question")
+
+    paper = open_paper(head)
+    expect graded(paper, "0.75") == ["wrong", "Counts backwards", "Mixes the order"]
+    expect paper.texts(css(".place")) == ["1"] and paper.is_visible("Tied")
+  })
+}
