@@ -1,0 +1,140 @@
+// Checks "By value" against what answers are worth, which is worked out here without its help.
+import ./answers
+
+fn same(first: Str, second: Str) -> Bool { answers.same(first, second, :by_value) }
+
+// ## Each way of writing a number
+
+type Wrap = minus | brackets | plus_in_brackets
+type Wraps = List<Wrap> where it.size <= 3
+type Form = fraction | mixed | decimal | percentage
+type Top = Int where 0 <= it <= 12
+type Bottom = Int where 1 <= it <= 8
+
+// The number top/bottom, and the signs and brackets that go round it and round each of its parts.
+data Written {
+  top: Top,
+  bottom: Bottom,
+  form: Form,
+  round_all: Wraps,
+  round_top: Wraps,
+  round_bottom: Wraps,
+}
+
+fn wrapped(text: Str, wraps: [Wrap]) -> Text {
+  var written = Text(text)
+  for wrap in wraps {
+    written = match wrap {
+      :minus => "-{written}"
+      :brackets => "({written})"
+      :plus_in_brackets => "(+{written})"
+    }
+  }
+
+  written
+}
+
+fn Written.text(self) -> Text {
+  is_exact = 1000 % @bottom == 0
+  thousandths = 1000 * @top / @bottom
+  unsigned = match @form {
+    :mixed => "{@top / @bottom} {@top % @bottom}/{@bottom}"
+    :decimal if is_exact => "{thousandths / 1000}.{(thousandths % 1000).zero_pad(3)}"
+    :percentage if is_exact => "{thousandths / 10}.{thousandths % 10}%"
+    else => return wrapped(
+      "{wrapped("{@top}", @round_top)}/{wrapped("{@bottom}", @round_bottom)}",
+      @round_all,
+    )
+  }
+
+  wrapped(wrapped(wrapped(unsigned, @round_top), @round_bottom), @round_all)
+}
+
+// In 840ths, since each Bottom goes into 840.
+fn Written.value(self) -> Int {
+  minuses = (@round_all + @round_top + @round_bottom).count(wrap => wrap is :minus)
+  840 / @bottom * if minuses % 2 == 0 { @top } else { -@top }
+}
+
+test "two numbers are the same answer just when they're equal" (first: Written, second: Written) {
+  expect same(first.text(), second.text()) == (first.value() == second.value())
+  expect same(first.text(), "{first.value()}/840")
+  expect same(first.text(), "{-first.value()}/840") == (first.value() == 0)
+}
+
+// ## No two values are confused
+
+// Works out a formula as a calculator would, where x is 1.7 and 1/2x is half of that.
+type Calculator { rest: Str }
+
+fn Calculator.eat(edit self, symbol: Str) -> Bool {
+  @rest = @rest.strip_prefix(symbol) else return false
+  true
+}
+
+fn Calculator.sum(edit self) -> F64? {
+  var total = try @product()
+  while @rest.get(0) is some('+' | '-') { total += try @product() }
+  total
+}
+
+fn Calculator.product(edit self) -> F64? {
+  var total = try @factor()
+  loop {
+    if @eat("/") {
+      total /= try @factor()
+    } else if @eat("*") or @rest.get(0) is some('(' | 'x' | '0'..='9') {
+      total *= try @factor()
+    } else {
+      return total
+    }
+  }
+}
+
+fn Calculator.factor(edit self) -> F64? {
+  if @eat("-") { return -(try @factor()) }
+  if @eat("+") { return @factor() }
+  base = try @atom()
+  if @eat("^") { base.pow(try @factor()) } else { base }
+}
+
+fn Calculator.atom(edit self) -> F64? {
+  if @eat("x") { return 1.7 }
+  if @eat("(") {
+    inside = try @sum()
+    return if @eat(")") { inside } else { none }
+  }
+
+  end = @rest.bytes.skip(0, ascii_set("0123456789"))
+  number = try @rest[..end].to_float()
+  @rest = @rest[end..]
+  number
+}
+
+fn worth(formula: Str) -> F64? {
+  var calculator = Calculator { rest: formula }
+  value = try calculator.sum()
+  if calculator.rest.is_empty() and value.is_finite() { value } else { none }
+}
+
+const pieces: [Str] = ["1", "2", "x", "+", "-", "*", "/", "^", "(", ")", "(2)", "(-2)", "(1/2)"]
+
+// All that can be typed with up to that many pieces.
+fn jumbles(most_pieces: Int) -> List<Text> {
+  if most_pieces == 0 { return [""] }
+  var found: List<Text> = [""]
+  for start in jumbles(most_pieces - 1) {
+    for piece in pieces { found.push("{start}{piece}") }
+  }
+
+  found
+}
+
+test "short formulas that are taken for the same answer are worth the same" {
+  var first_with = Map<List<answers.Term>, Text>()
+  for formula in jumbles(4) {
+    value = worth(formula) else continue
+    earlier = copy first_with.get_or_insert(answers.key(formula, :by_value), formula)
+    expect worth(earlier) is some(other) and (value - other).abs() <= value.abs() * 1e-12
+  }
+}
