@@ -1,7 +1,8 @@
 # Notes
 
 ## Open questions about the spec
-None.
+- **Is (1,200) a number in brackets, or a point?** We say a point, so it isn't 1200. Spaces never matter, so it has to be the same answer as (1, 200).
+- **Is "+-" a plus and then a minus, or a way to type ±?** We say ± at the start, so +-3 isn't -3, and plus a negative number elsewhere, so 2x + -3 is 2x - 3.
 
 ## Rules that must always hold
 **Who may do what**
@@ -16,10 +17,13 @@ None.
 - A head never approves something other than what was on their screen.
 
 **Grading**
-- A correct answer never counts as evidence of a misunderstanding.
+- A correct answer never counts as evidence of a misunderstanding, in any form that its question accepts.
 - Misunderstandings are ranked by how many of the paper's answers they explain, and by nothing else.
 - Misunderstandings that explain the same answers are shown as tied.
 - No student's name, answers or marks are kept. What's typed from a paper isn't sent to the server or stored on the device.
+
+**Comparing answers**
+- Two numbers of different value are never taken for the same answer.
 
 **Changing a question**
 - Changing a question sets aside all of its recorded wrong answers, and changing it back doesn't restore them.
@@ -41,6 +45,7 @@ None.
 **Comparing answers**
 - Capitals, spaces and the choice of symbol (− or -, ² or ^2, ½ or 1/2) never matter, except that 1 1/2 isn't 11/2.
 - "By value" also treats equal fractions, decimals, mixed numbers and percentages as one answer, and ignores the order of a sum's terms, a currency sign and a leading "x =". It does no arithmetic or algebra, so 2 × 3 isn't 6. A comma only marks thousands.
+- By value, a fraction's minus may be before it, on its top, on its bottom or on both. Brackets round a number, or round a fraction's top or bottom, don't change it. But (-3)^2 isn't -3^2, and 2(3) isn't 23.
 - "As written" does none of that, so 2/4 is wrong if the right answer is 1/2.
 
 **Entries**

@@ -14,14 +14,12 @@ pub fn is_blank(answer: Str) -> Bool { tidy(answer).is_empty() }
 
 // One term of a sum. `rest` is what follows its number, such as x^2 or cm. Whatever can't be read
 // as a number is all `rest`.
-pub data Term { rest: Text, is_negative: Bool = false, amount: numbers.Fraction = numbers.one }
+pub data Term { rest: Text, amount: numbers.Fraction = numbers.one }
 
 pub fn key(answer: Str, matching: Matching) -> List<Term> {
   text = tidy(answer)
   if matching is :as_written { return [Term { rest: text }] }
-  split_terms(text.trim_prefix("x=")).map(term => read_term(term)).sorted_by(term => {
-    (term.rest[..], term.is_negative, term.amount.top, term.amount.bottom)
-  })
+  read_sum(text.trim_prefix("x="))
 }
 
 // ## Tidying
@@ -81,6 +79,15 @@ const not_in_a_sum = ascii_set("=<>;:|")
 const operators = ascii_set("+-*/^")
 const decimal_characters = ascii_set("0123456789.,")
 
+fn read_sum(text: Str) -> List<Term> {
+  // These only look like numbers: (1,200) is a point, and +-3 is how ±3 is typed.
+  is_point = text.starts_with("(") and text.has(',') and text.bytes.find(')') == text.size - 1
+  if is_point or text.starts_with("+-") { return [Term { rest: text }] }
+
+  terms = split_terms(text).map(term => read_term(term))
+  terms.sorted_by(term => (term.rest[..], term.amount.top, term.amount.bottom))
+}
+
 // Cuts a sum before each + or - that's outside brackets and doesn't follow an operator.
 fn split_terms(text: Str) -> List<Str> {
   if text.bytes.any(byte => not_in_a_sum.has(byte)) or is_list(text) { return [text] }
@@ -101,22 +108,49 @@ fn split_terms(text: Str) -> List<Str> {
   terms
 }
 
-fn is_list(text: Str) -> Bool { text.has(',') and numbers.read(unsigned(text)) is none }
+fn is_list(text: Str) -> Bool { text.has(',') and numbers.read(text) is none }
 
-fn unsigned(term: Str) -> Str { term.strip_prefix("-") else term.trim_prefix("+") }
+fn read_term(text: Str) -> Term {
+  term = without_spare_brackets(text)
+  if numbers.read(term) is some(amount) { return Term { rest: "", amount } }
 
-fn read_term(term: Str) -> Term {
-  body = unsigned(term).trim_prefix("$").trim_prefix("£").trim_prefix("€")
-  is_negative = term.starts_with("-")
-  if numbers.read(body) is some(amount) {
-    return Term { rest: "", is_negative: is_negative and amount.top != 0, amount }
-  }
+  body = numbers.without_currency(term.strip_prefix("-") else term.trim_prefix("+"))
+  sign = if term.starts_with("-") { "-" } else { "" }
 
   // In 2.50x the number is a factor, but in 2^3 or 2/x it isn't.
   end = body.bytes.skip(0, decimal_characters)
-  if body.get(end) is some('a'..='z') and numbers.read_decimal(body[..end]) is some(amount) {
-    return Term { rest: body[end..], is_negative, amount }
+  if body.get(end) is some('a'..='z') and numbers.read("{sign}{body[..end]}") is some(amount) {
+    return Term { rest: body[end..], amount }
   }
 
-  Term { rest: body, is_negative }
+  Term { rest: body, amount: if term.starts_with("-") { numbers.minus_one } else { numbers.one } }
+}
+
+// ## Brackets
+
+// Turns (-3)/(4) into -3/4, and 10^(-2) into 10^-2.
+fn without_spare_brackets(term: Str) -> Text {
+  var kept = "", rest = term
+  while rest.cut(')') is (up_to_bracket, some(after)) {
+    kept.add(up_to_bracket)
+    if kept.cut_last('(') is (before, some(inside)) and are_spare(before, inside, after) {
+      kept = "{before}{inside}"
+    } else {
+      kept.add(")")
+    }
+
+    rest = after
+  }
+
+  kept + rest
+}
+
+// Brackets round a number are needed where it would run into its neighbor, as in 2(3) or (2)3, and
+// where they keep its minus under a power, as in (-3)^2.
+fn are_spare(before: Str, inside: Str, after: Str) -> Bool {
+  number = numbers.read_signed_decimal(inside) else return false
+  if number.top < 0 and (after.starts_with("^") or after.starts_with("**")) { return false }
+  (before.bytes.last() is none | some('+' | '-' | '*' | '/' | '^' | '(')
+      or before.ends_with("sqrt"))
+    and after.get(0) is none | some('+' | '-' | '*' | '/' | '^' | '(' | ')' | 'a'..='z')
 }

@@ -1,24 +1,48 @@
 // Reads the numbers that people write by hand, exactly.
 
-// A fraction in its lowest terms, so two are == when they have the same value.
+// A fraction in its lowest terms, with any minus on top, so two are == when they have the same value.
 pub data Fraction { top: Int, bottom: Int }
 
 pub const one = Fraction { top: 1, bottom: 1 }
+pub const minus_one = Fraction { top: -1, bottom: 1 }
 
-// Reads 12, 1,200, 0.75, .75, 3/4, 1 3/4 or 75%, with no sign. It's none for anything else, and for
-// a number that's too long to work with.
+// Reads 12, 1,200, 0.75, .75, 3/4, 3/-4, 1 3/4 or 75%, with any signs before it and brackets round
+// it. It's none for anything else, and for a number that's too long to work with.
 pub fn read(text: Str) -> Fraction? {
-  if text.strip_suffix("%") is some(percent) {
-    return divided(try read_plain(percent), Fraction { top: 100, bottom: 1 })
-  }
+  (sign, body) = unwrapped(text)
+  percent = body.strip_suffix("%") else return divided(try read_plain(body), sign)
+  divided(try read_signed(percent, read_plain), Fraction { top: sign.top * 100, bottom: 1 })
+}
 
-  read_plain(text)
+fn read_signed(text: Str, read_body: fn(Str) -> Fraction?) -> Fraction? {
+  (sign, body) = unwrapped(text)
+  divided(try read_body(body), sign)
+}
+
+pub fn read_signed_decimal(text: Str) -> Fraction? { read_signed(text, read_decimal) }
+
+// Takes off the signs, currency and outer brackets. Returns 1 or -1, and what was inside.
+fn unwrapped(text: Str) -> (Fraction, Str) {
+  var is_negative = false, body = text
+  loop {
+    body = without_currency(body)
+    match body.get(0) {
+      some('-') => (is_negative, body) = (not is_negative, body[1..])
+      some('+') => body = body[1..]
+      some('(') if body.ends_with(")") => body = body[1..body.size - 1]
+      else => return (if is_negative { minus_one } else { one }, body)
+    }
+  }
+}
+
+pub fn without_currency(text: Str) -> Str {
+  text.trim_prefix("$").trim_prefix("£").trim_prefix("€")
 }
 
 fn read_plain(text: Str) -> Fraction? {
   (before_slash, some(after_slash)) = text.cut('/') else return read_decimal(text)
   (whole, some(top)) = before_slash.cut(' ')
-    else return divided(try read_decimal(before_slash), try read_decimal(after_slash))
+    else return divided(try read_decimal(before_slash), try read_signed_decimal(after_slash))
 
   bottom = try read_digits(after_slash)
   whole_part = try (try read_digits(whole)).checked_mul(bottom)
@@ -43,12 +67,12 @@ fn without_commas(whole: Str) -> Text? {
 fn read_digits(text: Str) -> Int? { text.parse_digits(10) }
 
 fn divided(dividend: Fraction, divisor: Fraction) -> Fraction? {
-  top = try dividend.top.checked_mul(divisor.bottom)
-  reduced(top, try dividend.bottom.checked_mul(divisor.top))
+  top = try dividend.top.checked_mul(divisor.bottom * divisor.top.sign())
+  reduced(top, try dividend.bottom.checked_mul(divisor.top.abs()))
 }
 
 fn reduced(top: Int, bottom: Int) -> Fraction? {
-  if top < 0 or bottom <= 0 { return none }
+  if top == Int.min_value() or bottom <= 0 { return none }
   factor = top.gcd(bottom)
   Fraction { top: top / factor, bottom: bottom / factor }
 }
