@@ -81,6 +81,37 @@ test "brackets and signs that mean something aren't dropped" {
   expect not same(first, second, :by_value)
 }
 
+test "a fraction before letters counts as the equal decimal does" {
+  (first, second) = each(
+    ("1 1/2 cups", "1.5 cups"),
+    ("1½ cups", "1.5 cups"),
+    ("3/2 cups", "1.5 cups"),
+    ("1/2x", "0.5x"),
+    ("(1/2)x", "0.5x"),
+    ("3 + 1/-2x²", "-(1/2)x^2 + 3"),
+    ("$1 1/2 each", "1.50 each"),
+    ("1/2θ", "0.5θ"),
+    ("22 1/2°", "22.5°"),
+  )
+  expect same(first, second, :by_value)
+  expect not same(first, second, :as_written)
+}
+
+test "a fraction is only a factor where it comes straight before the letters" {
+  (first, second) = each(
+    ("11/2 cups", "1.5 cups"),
+    ("1 1/2 pints", "1.5 cups"),
+    ("1/(2x)", "0.5x"),
+    ("1/(2x)", "1/2x"),
+    ("1/2^x", "0.5^x"),
+    ("(1/2)ⁿ", "1/2ⁿ"),
+    ("x^1/2y", "x^0.5y"),
+    ("1/0x", "2/0x"),
+    ("2 or 1/-2", "-2 or 1/2"),
+  )
+  expect not same(first, second, :by_value)
+}
+
 test "answers that only look alike are different" {
   (first, second) = each(
     ("1 1/2", "11/2"),

@@ -92,3 +92,14 @@ test "methods that give one wrong slope in two forms are warned of, and tied" {
     expect paper.texts(css(".place")) == ["1"] and paper.is_visible("Tied")
   })
 }
+
+test "a quantity is marked and explained by its value" {
+  play(() => {
+    head = signed_in("admin")
+    _ = ask(head, "Double 3/4 cup", "1.5 cups", [("Doubles both", "6/8 cups")])
+    tab = open_paper(head)
+    for answer in ["1 1/2 cups", "1½ cups", "3/2 cups"] { expect graded(tab, answer) == ["right"] }
+    for answer in ["11/2 cups", "1 1/2 pints"] { expect graded(tab, answer) == ["wrong"] }
+    expect graded(tab, "0.75 cups") == ["wrong", "Doubles both"]
+  })
+}
