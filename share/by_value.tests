@@ -62,6 +62,33 @@ test "two numbers are the same answer just when they're equal" (first: Written, 
   expect same(first.text(), "{-first.value()}/840") == (first.value() == 0)
 }
 
+// ## Before letters
+
+type Letters = x | x_squared | cups | theta
+
+table spelled(letters: Letters) -> Str {
+  :x         => "x"
+  :x_squared => "x²"
+  :cups      => " cups"
+  :theta     => "θ"
+}
+
+data Multiple { number: Written, letters: Letters }
+
+fn Multiple.text(self) -> Text { "{@number.text()}{spelled(@letters)}" }
+
+fn Multiple.plain_text(self) -> Text { "{@number.value()}/840{spelled(@letters)}" }
+
+test "a number is worth the same before letters as it is alone" (
+  first: Multiple,
+  second: Multiple,
+) {
+  is_equal = first.number.value() == second.number.value() and first.letters == second.letters
+  expect same(first.text(), second.text()) == is_equal
+  expect same(first.text(), first.plain_text())
+  expect not same(first.text(), first.number.text())
+}
+
 // ## No two values are confused
 
 // Works out a formula as a calculator would, where x is 1.7 and 1/2x is half of that.
