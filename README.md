@@ -6,6 +6,11 @@ A math department's catalog of common misunderstandings. Teachers share short qu
 - **Warnings.** See where a faulty method gives the right answer, or two give the same wrong one, and which question to ask instead.
 - **Quizzes.** Put questions together, see what the set misses or confuses, and print it for students.
 
+## Comparing answers
+Each question is compared "As written" or "By value", as its author chooses. By value, 3/-4 is -0.75, and 1 1/2 cups is 1.5 cups.
+
+**1/2x is half of x,** like (1/2)x and 0.5x. For the other meaning, write 1/(2x).
+
 ## Starting it
     ADMIN_EMAIL=you@example.com ADMIN_PASSWORD=a-long-password stet run --watch
 

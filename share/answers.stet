@@ -1,4 +1,5 @@
 // Decides when two answers are the same one. Each is reduced to a key, and the keys are compared.
+import unicode
 import ./numbers
 
 pub table Matching | label: Str   | hint: Str {
@@ -77,7 +78,6 @@ fn superscript(c: Char) -> Str? {
 const not_in_a_sum = ascii_set("=<>;:|")
 
 const operators = ascii_set("+-*/^")
-const decimal_characters = ascii_set("0123456789.,")
 
 fn read_sum(text: Str) -> List<Term> {
   // These only look like numbers: (1,200) is a point, and +-3 is how ±3 is typed.
@@ -112,19 +112,17 @@ fn is_list(text: Str) -> Bool { text.has(',') and numbers.read(text) is none }
 
 fn read_term(text: Str) -> Term {
   term = without_spare_brackets(text)
-  if numbers.read(term) is some(amount) { return Term { rest: "", amount } }
 
-  body = numbers.without_currency(term.strip_prefix("-") else term.trim_prefix("+"))
-  sign = if term.starts_with("-") { "-" } else { "" }
+  // In 2.50x or 1/2x the number is a factor, but in 2^x or 2/x it isn't.
+  (start, rest) = unicode.split_prefix_where(term, c => not is_letter(c))
+  if numbers.read(start) is some(amount) { return Term { rest, amount } }
 
-  // In 2.50x the number is a factor, but in 2^3 or 2/x it isn't.
-  end = body.bytes.skip(0, decimal_characters)
-  if body.get(end) is some('a'..='z') and numbers.read("{sign}{body[..end]}") is some(amount) {
-    return Term { rest: body[end..], amount }
-  }
-
-  Term { rest: body, amount: if term.starts_with("-") { numbers.minus_one } else { numbers.one } }
+  amount = if term.starts_with("-") { numbers.minus_one } else { numbers.one }
+  Term { rest: numbers.without_currency(term.strip_prefix("-") else term.trim_prefix("+")), amount }
 }
+
+// What a unit or a variable can begin with. Not every letter will do, since ⁿ is a power.
+fn is_letter(c: Char) -> Bool { c is 'a'..='z' | 'Α'..='ω' | 'µ' | '°' }
 
 // ## Brackets
 

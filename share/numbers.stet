@@ -49,7 +49,7 @@ fn read_plain(text: Str) -> Fraction? {
   reduced(try whole_part.checked_add(try read_digits(top)), bottom)
 }
 
-pub fn read_decimal(text: Str) -> Fraction? {
+fn read_decimal(text: Str) -> Fraction? {
   (whole, after_point) = text.cut('.')
   places = after_point else ""
   if places.size > max_places { return none }
