@@ -112,6 +112,11 @@ test "a fraction is only a factor where it comes straight before the letters" {
   expect not same(first, second, :by_value)
 }
 
+test "a missing number isn't 1" {
+  (first, second) = each(("-", "-1"), ("", "1"), ("$", "1"), ("x =", "1"), ("x +", "x + 1"))
+  expect not same(first, second, :by_value)
+}
+
 test "answers that only look alike are different" {
   (first, second) = each(
     ("1 1/2", "11/2"),

@@ -103,3 +103,15 @@ test "a quantity is marked and explained by its value" {
     expect graded(tab, "0.75 cups") == ["wrong", "Doubles both"]
   })
 }
+
+test "a dash isn't right for -1, and an empty form doesn't warn that it gives 1" {
+  play(() => {
+    head = signed_in("admin")
+    _ = ask(head, "2 - 3", "-1", [("Takes the smaller from the larger", "1")])
+    tab = open_paper(head)
+    expect graded(tab, "-") == ["wrong"]
+    tab.visit("/questions/{add_question(head, "3 - 2", "1")}")
+    tab.click("Record a wrong answer")
+    expect tab.is_visible("The answer that it gives") and tab.count(css(".caution")) == 0
+  })
+}
