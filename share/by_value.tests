@@ -157,11 +157,13 @@ fn jumbles(most_pieces: Int) -> List<Text> {
   found
 }
 
-test "short formulas that are taken for the same answer are worth the same" {
+test "short answers that are taken for the same are worth the same, or neither has a value" {
   var first_with = Map<List<answers.Term>, Text>()
   for formula in jumbles(4) {
-    value = worth(formula) else continue
     earlier = copy first_with.get_or_insert(answers.key(formula, :by_value), formula)
-    expect worth(earlier) is some(other) and (value - other).abs() <= value.abs() * 1e-12
+    match (worth(formula), worth(earlier)) {
+      (some(value), some(other)) => expect (value - other).abs() <= value.abs() * 1e-12
+      (value, other) => expect (formula, value) == (formula, other)
+    }
   }
 }
