@@ -14,8 +14,8 @@ pub fn same(first: Str, second: Str, matching: Matching) -> Bool {
 pub fn is_blank(answer: Str) -> Bool { tidy(answer).is_empty() }
 
 // One term of a sum. `rest` is what follows its number, such as x^2 or cm. Whatever can't be read
-// as a number is all `rest`.
-pub data Term { rest: Text, amount: numbers.Fraction = numbers.one }
+// as a number is all `rest`, even if that's empty, so only a plain number has none.
+pub data Term { rest: Text?, amount: numbers.Fraction = numbers.one }
 
 pub fn key(answer: Str, matching: Matching) -> List<Term> {
   text = tidy(answer)
@@ -85,7 +85,9 @@ fn read_sum(text: Str) -> List<Term> {
   if is_point or text.starts_with("+-") { return [Term { rest: text }] }
 
   terms = split_terms(text).map(term => read_term(term))
-  terms.sorted_by(term => (term.rest[..], term.amount.top, term.amount.bottom))
+  terms.sorted_by(
+    term => (term.rest is none, term.rest else "", term.amount.top, term.amount.bottom)
+  )
 }
 
 // Cuts a sum before each + or - that's outside brackets and doesn't follow an operator.
@@ -115,7 +117,9 @@ fn read_term(text: Str) -> Term {
 
   // In 2.50x or 1/2x the number is a factor, but in 2^x or 2/x it isn't.
   (start, rest) = unicode.split_prefix_where(term, c => not is_letter(c))
-  if numbers.read(start) is some(amount) { return Term { rest, amount } }
+  if numbers.read(start) is some(amount) {
+    return Term { rest: if rest.is_empty() { none } else { rest }, amount }
+  }
 
   amount = if term.starts_with("-") { numbers.minus_one } else { numbers.one }
   Term { rest: numbers.without_currency(term.strip_prefix("-") else term.trim_prefix("+")), amount }
