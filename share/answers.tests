@@ -117,6 +117,11 @@ test "a missing number isn't 1" {
   expect not same(first, second, :by_value)
 }
 
+test "a comma after a leading zero doesn't mark thousands" {
+  (first, second) = each(("0,500", "500"), ("x = 0, 100", "100"), ("0,250 kg", "250 kg"))
+  expect not same(first, second, :by_value)
+}
+
 test "answers that only look alike are different" {
   (first, second) = each(
     ("1 1/2", "11/2"),
