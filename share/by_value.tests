@@ -62,6 +62,11 @@ test "two numbers are the same answer just when they're equal" (first: Written, 
   expect same(first.text(), "{-first.value()}/840") == (first.value() == 0)
 }
 
+test "a list of two numbers isn't the same answer as either" (first: Top, second: u16) {
+  list = "{first}, {second}"
+  expect not same(list, "{first}") and not same(list, "{second}")
+}
+
 // ## Before letters
 
 type Letters = x | x_squared | cups | theta
