@@ -58,10 +58,11 @@ fn read_decimal(text: Str) -> Fraction? {
 
 const max_places = 18  // The largest power of ten that fits in an Int.
 
-// Commas only count as separators if they mark off thousands, since 2,5 may be a list.
+// Commas only count as separators if they mark off thousands, since 2,5 or 0,500 may be a list.
 fn without_commas(whole: Str) -> Text? {
   digits = whole.replace(",", "")
-  if whole.has(',') and digits.with_commas() != whole { none } else { digits }
+  if not whole.has(',') { return digits }
+  if digits.with_commas() == whole and not whole.starts_with("0") { digits } else { none }
 }
 
 fn read_digits(text: Str) -> Int? { text.parse_digits(10) }
