@@ -112,6 +112,47 @@ test "a fraction is only a factor where it comes straight before the letters" {
   expect not same(first, second, :by_value)
 }
 
+test "equations and inequalities are compared side by side" {
+  (first, second) = each(
+    ("y = 1 + 2x", "y = 2x + 1"),
+    ("y = 3 + 0.5x", "y = 0.5x + 3"),
+    ("y = 1/2x + 3", "y = 0.5x + 3"),
+    ("y = 3 + (1/2)x", "y = 0.5x + 3"),
+    ("y = 500 + 1,200x", "y = 1,200x + 500"),
+    ("x > -0.5", "x > -1/2"),
+    ("x > 1/-2", "x > -1/2"),
+    ("-1/2 < 1 + x ≤ 1½", "-0.5 < x + 1 <= 1.5"),
+    ("|x - 1| < 1/2", "|x - 1| < 0.5"),
+    ("f(x) = 1 + x", "f(x) = x + 1"),
+    ("x = 3/-4", "-0.75"),
+    ("1x = 5", "x = 5"),
+  )
+  expect same(first, second, :by_value)
+  expect not same(first, second, :as_written)
+}
+
+test "the signs have to match, sides aren't swapped, and no term moves across" {
+  (first, second) = each(
+    ("y = 3x + 0.5", "y = 0.5x + 3"),
+    ("y = 1/(2x) + 3", "y = 0.5x + 3"),
+    ("x = 0.5y + 3", "y = 0.5x + 3"),
+    ("0.5x + 3", "y = 0.5x + 3"),
+    ("x < -0.5", "x > -1/2"),
+    ("x ≥ -0.5", "x > -1/2"),
+    ("x > -0.5", "-0.5"),
+    ("1 < x ≤ 2", "1 ≤ x < 2"),
+    ("x < 1 = 4", "x ≤ 4"),
+    ("x >", "x > 1"),
+    ("x ≠ 3", "x = 3"),
+    ("3 < x", "x > 3"),
+    ("5 = x", "x = 5"),
+    ("y - 1 = 2x", "y = 2x + 1"),
+    ("p = (1, 200)", "p = 1200"),
+    ("y = +-3", "y = -3"),
+  )
+  expect not same(first, second, :by_value)
+}
+
 test "a missing number isn't 1" {
   (first, second) = each(("-", "-1"), ("", "1"), ("$", "1"), ("x =", "1"), ("x +", "x + 1"))
   expect not same(first, second, :by_value)

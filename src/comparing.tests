@@ -115,3 +115,29 @@ test "a dash isn't right for -1, and an empty form doesn't warn that it gives 1"
     expect tab.is_visible("The answer that it gives") and tab.count(css(".caution")) == 0
   })
 }
+
+test "a line's equation is marked and explained side by side" {
+  play(() => {
+    head = signed_in("admin")
+    gives: [(Str, Str)] = [("Swaps slope and intercept", "y = 1/2 + 3x")]
+    _ = ask(head, "The line through (0, 3) and (2, 4)", "y = 0.5x + 3", gives)
+    tab = open_paper(head)
+    for answer in ["y = 3 + 0.5x", "y = 1/2x + 3", "y = 3 + (1/2)x"] {
+      expect graded(tab, answer) == ["right"]
+    }
+
+    expect graded(tab, "y = 3x + 0.5") == ["wrong", "Swaps slope and intercept"]
+    for answer in ["y = 1/(2x) + 3", "x = 0.5y + 3"] { expect graded(tab, answer) == ["wrong"] }
+  })
+}
+
+test "an inequality is marked by its sign and its value" {
+  play(() => {
+    head = signed_in("admin")
+    _ = ask(head, "Solve -2x < 1", "x > -1/2", [("Keeps the sign", "x < 1/-2")])
+    tab = open_paper(head)
+    for answer in ["x > -0.5", "x > 1/-2"] { expect graded(tab, answer) == ["right"] }
+    expect graded(tab, "x < -0.5") == ["wrong", "Keeps the sign"]
+    expect graded(tab, "x ≥ -0.5") == ["wrong"]
+  })
+}
