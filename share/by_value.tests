@@ -94,6 +94,56 @@ test "a number is worth the same before letters as it is alone" (
   expect not same(first.text(), first.number.text())
 }
 
+// ## Equations and inequalities
+
+table Sign | symbol: Str {
+  equal    | "="
+  less     | "<"
+  greater  | ">"
+  at_most  | "≤"
+  at_least | "≥"
+}
+
+type Multiples = List<Multiple> where it.size <= 2
+
+// `thousands` adds a term such as 3,000y.
+data Side { multiples: Multiples, constant: Written, thousands: Bottom? }
+
+fn Side.text(self) -> Text {
+  var terms = @multiples.map(multiple => multiple.text()) + [@constant.text()]
+  if @thousands is some(count) { terms.push("{count},000y") }
+  terms.join(" + ")
+}
+
+// Has each number in one form, and the terms in one order, which is seldom that of `text`.
+fn Side.plain_text(self) -> Text {
+  var terms = @multiples.map(multiple => multiple.plain_text()) + ["{@constant.value()}/840"]
+  if @thousands is some(count) { terms.push("{count}000y") }
+  terms.sorted().join(" + ")
+}
+
+test "relations are the same just when they have the same signs, and the same sides in each place" (
+  left: Side,
+  middle: Side,
+  right: Side,
+  first: Sign,
+  second: Sign,
+) {
+  (a, b, c) = (left.plain_text(), middle.plain_text(), right.plain_text())
+  pair = "{left.text()} {first.symbol} {middle.text()}"
+  expect same(pair, "{a} {first.symbol} {b}")
+  expect same(pair, "{a} {second.symbol} {b}") == (first == second)
+  expect same(pair, "{b} {first.symbol} {a}") == (a == b)
+  expect same(pair, "{a} {first.symbol} {c}") == (b == c)
+  expect not same("{pair} + z", "z + {pair}") and not same("{pair} + z", "-z + {pair}")
+
+  chain = "{pair} {second.symbol} {right.text()}"
+  expect same(chain, "{a} {first.symbol} {b} {second.symbol} {c}")
+  expect same(chain, "{a} {second.symbol} {b} {first.symbol} {c}") == (first == second)
+  expect not same(chain, pair)
+  expect same("x = {left.text()}", a) and not same("y = {left.text()}", a)
+}
+
 // ## No two values are confused
 
 // Works out a formula as a calculator would, where x is 1.7 and 1/2x is half of that.
