@@ -7,7 +7,7 @@ A math department's catalog of common misunderstandings. Teachers share short qu
 - **Quizzes.** Put questions together, see what the set misses or confuses, and print it for students.
 
 ## Comparing answers
-Each question is compared "As written" or "By value", as its author chooses. By value, 3/-4 is -0.75, and 1 1/2 cups is 1.5 cups.
+Each question is compared "As written" or "By value", as its author chooses. By value, 3/-4 is -0.75, 1 1/2 cups is 1.5 cups, and y = 1 + 2x is y = 2x + 1.
 
 **1/2x is half of x,** like (1/2)x and 0.5x. For the other meaning, write 1/(2x).
 

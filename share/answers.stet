@@ -17,10 +17,23 @@ pub fn is_blank(answer: Str) -> Bool { tidy(answer).is_empty() }
 // as a number is all `rest`, even if that's empty, so only a plain number has none.
 pub data Term { rest: Text?, amount: numbers.Fraction = numbers.one }
 
-pub fn key(answer: Str, matching: Matching) -> List<Term> {
+// The sums that stand between an answer's =, < and >, in order. Most answers have one, and no
+// signs. ≤ is two signs, with an empty side between them.
+pub data Key { sides: List<List<Term>>, signs: List<u8> = [] }
+
+const relation_signs = ascii_set("=<>")
+
+pub fn key(answer: Str, matching: Matching) -> Key {
   text = tidy(answer)
-  if matching is :as_written { return [Term { rest: text }] }
-  read_sum(text.trim_prefix("x="))
+  if matching is :as_written { return Key { sides: [[Term { rest: text }]] } }
+
+  sides = text.split_in(relation_signs).map(side => read_sum(side))
+  signs = text.bytes.filter(byte => relation_signs.has(byte))
+  if signs.first() == '=' and sides[0] == [Term { rest: "x" }] {
+    return Key { sides: sides[1..], signs: signs[1..] }
+  }
+
+  Key { sides, signs }
 }
 
 // ## Tidying
@@ -74,8 +87,8 @@ fn superscript(c: Char) -> Str? {
 
 // ## Terms
 
-// With one of these an answer is a relation, a list or the like, whose order matters.
-const not_in_a_sum = ascii_set("=<>;:|")
+// With one of these an answer is a ratio, a list or the like, whose order matters.
+const not_in_a_sum = ascii_set(";:|")
 
 const operators = ascii_set("+-*/^")
 
@@ -110,7 +123,12 @@ fn split_terms(text: Str) -> List<Str> {
   terms
 }
 
-fn is_list(text: Str) -> Bool { text.has(',') and numbers.read(text) is none }
+// Whether it has a comma that doesn't mark thousands.
+fn is_list(text: Str) -> Bool {
+  if not text.has(',') { return false }
+  runs = unicode.split_where(text, c => c is not '0'..='9' | '.' | ',')
+  runs.any(run => run.has(',') and numbers.read(run) is none)
+}
 
 fn read_term(text: Str) -> Term {
   term = without_spare_brackets(text)

@@ -200,6 +200,6 @@ const symbols: [Str] = [
 ]
 
 test "any jumble of math symbols has a key" (choices: List<u8>) {
-  expect not key(choices.map(choice => symbols[choice % symbols.size]).join(""), :by_value)
-    .is_empty()
+  found = key(choices.map(choice => symbols[choice % symbols.size]).join(""), :by_value)
+  expect found.sides.size == found.signs.size + 1 and found.sides.all(side => not side.is_empty())
 }

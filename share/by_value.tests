@@ -213,7 +213,7 @@ fn jumbles(most_pieces: Int) -> List<Text> {
 }
 
 test "short answers that are taken for the same are worth the same, or neither has a value" {
-  var first_with = Map<List<answers.Term>, Text>()
+  var first_with = Map<answers.Key, Text>()
   for formula in jumbles(4) {
     earlier = copy first_with.get_or_insert(answers.key(formula, :by_value), formula)
     match (worth(formula), worth(earlier)) {
