@@ -2,7 +2,7 @@
 
 ## Open questions about the spec
 - **Is (1,200) a number in brackets, or a point?** We say a point, so it isn't 1200. Spaces never matter, so it has to be the same answer as (1, 200).
-- **Is "+-" a plus and then a minus, or a way to type ±?** We say ± at the start, so +-3 isn't -3, and plus a negative number elsewhere, so 2x + -3 is 2x - 3.
+- **Is "+-" a plus and then a minus, or a way to type ±?** We say ± where it stands alone, so +-3 isn't -3, and plus a negative number in a sum, so 2x + -3 is 2x - 3. That makes 1 +- 2√3 the same as 1 - 2√3, so type ± there.
 
 ## Rules that must always hold
 **Who may do what**

@@ -90,14 +90,20 @@ fn superscript(c: Char) -> Str? {
 // With one of these an answer is a ratio, a list or the like, whose order matters.
 const not_in_a_sum = ascii_set(";:|")
 
-const operators = ascii_set("+-*/^")
+// Whether a number has to come next, so that a - there is its sign.
+fn awaits_number(text: Str) -> Bool {
+  text.bytes.last() is none | some('+' | '-' | '*' | '/' | '^' | '(')
+    or numbers.currencies.any(currency => text.ends_with(currency))
+}
 
 fn read_sum(text: Str) -> List<Term> {
-  // These only look like numbers: (1,200) is a point, and +-3 is how ±3 is typed.
-  is_point = text.starts_with("(") and text.has(',') and text.bytes.find(')') == text.size - 1
-  if is_point or text.starts_with("+-") { return [Term { rest: text }] }
+  parts = split_terms(text)
 
-  terms = split_terms(text).map(term => read_term(term))
+  // These only look like numbers: (1,200) is a point, and +-3 alone is how ±3 is typed.
+  is_point = text.starts_with("(") and text.has(',') and text.bytes.find(')') == text.size - 1
+  if is_point or (parts.size == 1 and text.starts_with("+-")) { return [Term { rest: text }] }
+
+  terms = parts.map(part => read_term(part))
   terms.sorted_by(
     term => (term.rest is none, term.rest else "", term.amount.top, term.amount.bottom)
   )
@@ -111,7 +117,7 @@ fn split_terms(text: Str) -> List<Str> {
     match byte {
       '(' | '[' | '{' => depth += 1
       ')' | ']' | '}' => depth -= 1
-      '+' | '-' if depth == 0 and at > 0 and not operators.has(text[at - 1]) => {
+      '+' | '-' if depth == 0 and not awaits_number(text[..at]) => {
         terms.push(text[start..at])
         start = at
       }
@@ -170,7 +176,6 @@ fn without_spare_brackets(term: Str) -> Text {
 fn are_spare(before: Str, inside: Str, after: Str) -> Bool {
   number = numbers.read_signed_decimal(inside) else return false
   if number.top < 0 and (after.starts_with("^") or after.starts_with("**")) { return false }
-  (before.bytes.last() is none | some('+' | '-' | '*' | '/' | '^' | '(')
-      or before.ends_with("sqrt"))
+  (awaits_number(before) or before.ends_with("sqrt"))
     and after.get(0) is none | some('+' | '-' | '*' | '/' | '^' | '(' | ')' | 'a'..='z')
 }

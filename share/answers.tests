@@ -26,6 +26,7 @@ test "other forms of a value are the same answer, unless it's compared as writte
     ("$4.50", "4.5"),
     ("x = 5", "5"),
     ("2x + 6", "6 + 2x"),
+    ("+-√2 + 1", "1 +- √2"),
     ("x^2 - 9", "-9 + 1x²"),
     ("12.0 cm", "12cm"),
   )
@@ -47,6 +48,8 @@ test "brackets round a number don't change it, wherever it stands" {
     ("1 1/(2)", "1.5"),
     ("(-1,200)/(4)", "-300"),
     ("($4.50)", "4.5"),
+    ("$(-5)", "$-5"),
+    ("£(200)(1.05)^t", "(200)(1.05)^t"),
     ("x + (-3)", "x - 3"),
     ("x + -3/4", "3/-4 + x"),
     ("(-3)x^2", "-3x^2"),

@@ -35,8 +35,14 @@ fn unwrapped(text: Str) -> (Fraction, Str) {
   }
 }
 
+pub const currencies: [Str] = ["$", "£", "€"]
+
 pub fn without_currency(text: Str) -> Str {
-  text.trim_prefix("$").trim_prefix("£").trim_prefix("€")
+  for currency in currencies {
+    if text.strip_prefix(currency) is some(amount) { return amount }
+  }
+
+  text
 }
 
 fn read_plain(text: Str) -> Fraction? {
