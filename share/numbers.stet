@@ -1,6 +1,6 @@
 // Reads the numbers that people write by hand, exactly.
 
-// A fraction in its lowest terms, with any minus on top, so two are == when they have the same value.
+// A fraction in its lowest terms, with any minus on top, so two are == when their values are equal.
 pub data Fraction { top: Int, bottom: Int }
 
 pub const one = Fraction { top: 1, bottom: 1 }
@@ -8,21 +8,12 @@ pub const minus_one = Fraction { top: -1, bottom: 1 }
 
 // Reads 12, 1,200, 0.75, .75, 3/4, 3/-4, 1 3/4 or 75%, with any signs before it and brackets round
 // it. It's none for anything else, and for a number that's too long to work with.
-pub fn read(text: Str) -> Fraction? {
-  (sign, body) = unwrapped(text)
-  percent = body.strip_suffix("%") else return divided(try read_plain(body), sign)
-  divided(try read_signed(percent, read_plain), Fraction { top: sign.top * 100, bottom: 1 })
-}
-
-fn read_signed(text: Str, read_body: fn(Str) -> Fraction?) -> Fraction? {
-  (sign, body) = unwrapped(text)
-  divided(try read_body(body), sign)
-}
+pub fn read(text: Str) -> Fraction? { read_signed(text, read_unsigned) }
 
 pub fn read_signed_decimal(text: Str) -> Fraction? { read_signed(text, read_decimal) }
 
-// Takes off the signs, currency and outer brackets. Returns 1 or -1, and what was inside.
-fn unwrapped(text: Str) -> (Fraction, Str) {
+// Takes off the signs, currency and outer brackets, and has `read_body` read what's left.
+fn read_signed(text: Str, read_body: fn(Str) -> Fraction?) -> Fraction? {
   var is_negative = false, body = text
   loop {
     body = without_currency(body)
@@ -30,9 +21,12 @@ fn unwrapped(text: Str) -> (Fraction, Str) {
       some('-') => (is_negative, body) = (not is_negative, body[1..])
       some('+') => body = body[1..]
       some('(') if body.ends_with(")") => body = body[1..body.size - 1]
-      else => return (if is_negative { minus_one } else { one }, body)
+      else => break
     }
   }
+
+  number = try read_body(body)
+  if is_negative { Fraction { ..number, top: -number.top } } else { number }
 }
 
 pub const currencies: [Str] = ["$", "£", "€"]
@@ -43,6 +37,11 @@ pub fn without_currency(text: Str) -> Str {
   }
 
   text
+}
+
+fn read_unsigned(text: Str) -> Fraction? {
+  percent = text.strip_suffix("%") else return read_plain(text)
+  divided(try read_signed(percent, read_plain), Fraction { top: 100, bottom: 1 })
 }
 
 fn read_plain(text: Str) -> Fraction? {
@@ -74,11 +73,18 @@ fn without_commas(whole: Str) -> Text? {
 fn read_digits(text: Str) -> Int? { text.parse_digits(10) }
 
 fn divided(dividend: Fraction, divisor: Fraction) -> Fraction? {
+  claim if result is some(quotient) {
+    divisor.top != 0
+      and quotient.top * dividend.bottom * divisor.top == quotient.bottom * dividend.top * divisor.bottom
+  }
+
   top = try dividend.top.checked_mul(divisor.bottom * divisor.top.sign())
   reduced(top, try dividend.bottom.checked_mul(divisor.top.abs()))
 }
 
 fn reduced(top: Int, bottom: Int) -> Fraction? {
+  claim if result is some(lowest) { lowest.bottom > 0 and lowest.top * bottom == top * lowest.bottom }
+
   if top == Int.min_value() or bottom <= 0 { return none }
   factor = top.gcd(bottom)
   Fraction { top: top / factor, bottom: bottom / factor }
