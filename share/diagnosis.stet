@@ -45,6 +45,9 @@ spec fn evidence(paper: [Response], misunderstanding_id: Str) -> [Int] {
 // The positions of the answers that a misunderstanding explains.
 fn explained_by(paper: [Response], misunderstanding_id: Str) -> List<Int> {
   claim result == evidence(paper, misunderstanding_id)
+  claim every position in result {
+    paper.get(position) is some(response) and response.verdict() is :wrong
+  }
 
   var positions = List<Int>()
   for position, response in paper {

@@ -75,7 +75,8 @@ fn read_digits(text: Str) -> Int? { text.parse_digits(10) }
 fn divided(dividend: Fraction, divisor: Fraction) -> Fraction? {
   claim if result is some(quotient) {
     divisor.top != 0
-      and quotient.top * dividend.bottom * divisor.top == quotient.bottom * dividend.top * divisor.bottom
+      and quotient.top * dividend.bottom * divisor.top
+        == quotient.bottom * dividend.top * divisor.bottom
   }
 
   top = try dividend.top.checked_mul(divisor.bottom * divisor.top.sign())
@@ -83,7 +84,9 @@ fn divided(dividend: Fraction, divisor: Fraction) -> Fraction? {
 }
 
 fn reduced(top: Int, bottom: Int) -> Fraction? {
-  claim if result is some(lowest) { lowest.bottom > 0 and lowest.top * bottom == top * lowest.bottom }
+  claim if result is some(lowest) {
+    lowest.bottom > 0 and lowest.top * bottom == top * lowest.bottom
+  }
 
   if top == Int.min_value() or bottom <= 0 { return none }
   factor = top.gcd(bottom)
