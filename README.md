@@ -11,6 +11,14 @@ Each question is compared "As written" or "By value", as its author chooses. By 
 
 **1/2x is half of x,** like (1/2)x and 0.5x. For the other meaning, write 1/(2x).
 
+"By value" does no arithmetic or algebra, so it doesn't recognize these equal answers:
+- **Anything to work out or rearrange:** 2 × 3 and 6, 2(x + 3) and 2x + 6, xy and yx, or 1.5 m and 150 cm.
+- **Swapped sides or moved terms:** 3 < x and x > 3, or y - 1 = 2x and y = 2x + 1.
+- **Letters in a fraction or in brackets:** x/2 and 0.5x, x/-2 and -x/2, or (2x) and 2x.
+- **Another form of a number that's neither a term nor in front of one's letters,** as in a point, a power or a product: (1/2, 3) and (0.5, 3), x^(1/2) and x^0.5, or 1/2(x + 1) and 0.5(x + 1).
+- **Another order in a list or beside |:** "2, 3" and "3, 2", or |x| + 1 and 1 + |x|.
+- **Other forms of a very long number,** from about 18 digits.
+
 ## Starting it
     ADMIN_EMAIL=you@example.com ADMIN_PASSWORD=a-long-password stet run --watch
 
@@ -26,8 +34,9 @@ Proved:
 - **No mutation** lets a teacher leave an entry that they've added or changed as approved, or lets anyone but its author or a head change or delete an entry or a quiz.
 - **Each wrong answer that several methods share** is found for the Warnings screen, with all who give it.
 - **Why an entry was sent back** can be read only by a head and by the teacher whom it's addressed to.
+- **Dividing a fraction's top by its bottom,** and putting it in its lowest terms, never give a number of another value. Reading those parts and their signs from what was typed is only tested.
 
-The first and the fifth take for granted which answers are the same. That comparison is only tested, and so are:
+The first and the fifth take for granted which answers are the same. That comparison is only tested, on drawn numbers, quantities and equations whose values are known, and against a calculator on every short formula from a small set of symbols. These are only tested too:
 - that a late answer is saved under the version that its sender saw, and that a head approves only what they saw;
 - that the reason for sending an entry back is addressed to its author;
 - that a paper is neither sent nor stored, and that visitors and people who have left are refused;

@@ -156,6 +156,25 @@ test "the signs have to match, sides aren't swapped, and no term moves across" {
   expect not same(first, second, :by_value)
 }
 
+test "README.md is right about the equal answers that aren't recognized" {
+  (first, second) = each(
+    ("2 × 3", "6"),
+    ("2(x + 3)", "2x + 6"),
+    ("xy", "yx"),
+    ("1.5 m", "150 cm"),
+    ("x/2", "0.5x"),
+    ("x/-2", "-x/2"),
+    ("(2x)", "2x"),
+    ("(1/2, 3)", "(0.5, 3)"),
+    ("x^(1/2)", "x^0.5"),
+    ("1/2(x + 1)", "0.5(x + 1)"),
+    ("2, 3", "3, 2"),
+    ("|x| + 1", "1 + |x|"),
+    ("0.5000000000000000000", "0.5"),
+  )
+  expect not same(first, second, :by_value)
+}
+
 test "a missing number isn't 1" {
   (first, second) = each(("-", "-1"), ("", "1"), ("$", "1"), ("x =", "1"), ("x +", "x + 1"))
   expect not same(first, second, :by_value)
@@ -201,6 +220,16 @@ test "any text has a key, which spaces around it don't change" (text: Text, matc
 const symbols: [Str] = [
   "0", "9", "999999999", ".", ",", "/", " ", "-", "+", "%", "(", ")", "x", "²", "½", "£", "=",
 ]
+
+test "the longest answers, and the largest numbers, are read" {
+  (first, second) = each(
+    ("{"(".repeat(29)}-3{")".repeat(29)}", "-3"),
+    ("3/{"-".repeat(57)}4", "-0.75"),
+    ("{"1/2x<".repeat(11)}1 1/2", "{".5x<".repeat(11)}1.5"),
+    ("9223372036854775807/-1", "-9,223,372,036,854,775,807"),
+  )
+  expect same(first, second, :by_value)
+}
 
 test "any jumble of math symbols has a key" (choices: List<u8>) {
   found = key(choices.map(choice => symbols[choice % symbols.size]).join(""), :by_value)
