@@ -4,6 +4,7 @@ import test_tabs { BrowserTab, css }
 import server/scenarios { becomes_true, checkpoint, wait }
 import ./main { play }
 import ./questions { change_question }
+import ./quizzes { add_quiz }
 import ./starter_set { id_of, stocked }
 
 with scenarios, test_tabs
@@ -82,15 +83,39 @@ test "a paper is graded without the server, and nothing of it is left on the dev
     expect tab.texts(css(".findings h3")) == ["Adds across"]
     tab.set_network(:ok)
     wait(1m)
-    tab.hide()  // A page stores its typing when it's hidden, in case the tab is discarded.
-    for area in [test_tabs.TabStorageArea.local, :session, :device, :tab, :unsent] {
-      expect tab.stored_keys(area).is_empty()
-    }
-
-    tab.show()
+    expect left_on_device(tab).is_empty()
     tab.reload()
     expect tab.value("Answer 2") == "" and not tab.screen().contains("Priya")
   })
+}
+
+// Today the page wouldn't store these fields even without the mark, so the test above can't see it
+// go. But it would as soon as they were put in a form.
+test "each field of a paper is marked never to be stored" {
+  play(() => {
+    head = stocked()
+    quiz_id = add_quiz(head, "Monday", [id_of(head, "2^4"), id_of(head, "3^2")])
+    tab = head.open_tab(each("/grade?topic=Powers", "/grade/{quiz_id}"))
+    expect tab.count(css("input, textarea, select")) == 2
+    expect tab.count(css("[data-never-store] input[autocomplete=off][spellcheck=false]")) == 2
+  })
+}
+
+test "typing that isn't marked does show up on the device" {
+  play(() => {
+    tab = stocked().open_tab("/quizzes/new")
+    tab.type("Title", "Priya")
+    expect left_on_device(tab).any(stored => stored.contains("Priya"))
+  })
+}
+
+fn left_on_device(tab: BrowserTab) -> List<Text> {
+  tab.hide()  // A page stores its typing when it's hidden, in case the tab is discarded.
+  stored = test_tabs.TabStorageArea.all.flat_map(
+    area => tab.stored_keys(area).map(key => "{key} {tab.stored(area, key) else ""}")
+  )
+  tab.show()
+  stored
 }
 
 test "if a question is changed during grading, its old answers stop counting at once" {

@@ -11,7 +11,9 @@ import ./typeset { Math }
 var piles = Map<Text, Pile>()
 
 // `question_ids` are in the paper's order. One that isn't in the guide just now keeps its number.
-pub view Grader(name: Text, guide: Guide, question_ids: [Text]) {
+// With `uses`, check refuses any call to the server, storage or the address, here or in the views
+// that this draws. That leaves what the page stores by itself, which data-never-store turns off.
+pub view Grader(name: Text, guide: Guide, question_ids: [Text]) uses Window.focus {
   live pile = @piles.get(name) else Pile {}
   live paper = @pile.open_paper(guide, question_ids)
   live candidates = misunderstandings_in(@paper.map(response => copy response.question))
