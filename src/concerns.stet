@@ -5,12 +5,32 @@ import ./state { State }
 
 // Returns the wrong answers to a question that count, or will once they're approved.
 pub fn in_play(db: State, question_id: Str, question: Question) -> List<WrongAnswer> {
+  claim every answer in result {
+    is_in_play(answer, question_id, question)
+      and any (_, row) in db.wrong_answers.entries() { row == answer }
+  }
+
+  claim every (_, row) in db.wrong_answers.entries() {
+    if is_in_play(row, question_id, question) { result.has(row) }
+  }
+
   recorded = db.wrong_answers.all_with_key(it => it.question, question_id).values()
   recorded.filter(it => not it.slot.is_set_aside(question) and it.review.status is not :sent_back)
 }
 
 // It's none if there's nothing to warn of, or if no wrong answer has this id.
 pub fn about(db: State, id: Str) -> Concern? {
+  claim if db.wrong_answers.row(id) is some(saved)
+      and db.questions.row(saved.slot.question_id) is some(asked)
+      and saved.slot.version == asked.earlier.size + 1 {
+    (result is some(:gives_right_answer)) == is_lucky(asked, saved)
+      and (result is some(:same_as(_))) == any (_, other) in db.wrong_answers.entries() {
+        is_in_play(other, saved.slot.question_id, asked) and clash(asked, saved, other)
+      }
+  } else {
+    result is none
+  }
+
   answer = try db.wrong_answers.get(id)
   question = try db.questions.get(answer.slot.question_id)
   if answer.slot.is_set_aside(question) { return none }
@@ -18,10 +38,67 @@ pub fn about(db: State, id: Str) -> Concern? {
 }
 
 pub fn among(db: State, question: Question, answer: WrongAnswer, all: [WrongAnswer]) -> Concern? {
+  claim (result is some(:gives_right_answer)) == is_lucky(question, answer)
+  claim (result is some(:same_as(_))) == any other in all { clash(question, answer, other) }
+
+  // It names each misunderstanding that gives the same wrong answer, and no other.
+  claim if result is some(:same_as(names)) {
+    every other in all {
+      if clash(question, answer, other) { names.has(name_for(db, other)) }
+    }
+  }
+
+  claim if result is some(:same_as(names)) {
+    every name in names {
+      any other in all {
+        clash(question, answer, other) and name == name_for(db, other)
+      }
+    }
+  }
+
   rivals = all.filter(other => other.slot != answer.slot).map(other => Rival {
     name: db.misunderstandings.get(other.slot.misunderstanding_id)?.description.name else "",
     answer: other.attempt.answer,
   })
 
+  prove every other in all {
+    if other.slot != answer.slot {
+      any rival in rivals {
+        rival.name == name_for(db, other) and rival.answer == other.attempt.answer
+      }
+    }
+  }
+
+  prove every rival in rivals {
+    any other in all {
+      other.slot != answer.slot
+        and rival.name == name_for(db, other)
+        and rival.answer == other.attempt.answer
+    }
+  }
+
   warnings.concern(question.wording, answer.attempt.answer, rivals)
+}
+
+// ## What's warned of
+// Only claims use these.
+
+pub spec fn is_in_play(answer: WrongAnswer, question_id: Str, question: Question) -> Bool {
+  answer.slot.question_id == question_id
+    and answer.slot.version == question.earlier.size + 1
+    and answer.review.status is :waiting | :approved
+}
+
+pub spec fn is_lucky(question: Question, answer: WrongAnswer) -> Bool {
+  warnings.is_correct(question.wording, answer.attempt.answer)
+}
+
+pub spec fn clash(question: Question, answer: WrongAnswer, other: WrongAnswer) -> Bool {
+  other.slot != answer.slot
+    and not is_lucky(question, answer)
+    and warnings.are_one_answer(question.wording, other.attempt.answer, answer.attempt.answer)
+}
+
+spec fn name_for(db: State, answer: WrongAnswer) -> Text {
+  db.misunderstandings.row(answer.slot.misunderstanding_id)?.description.name else ""
 }

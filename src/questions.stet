@@ -36,6 +36,14 @@ pub data ShownQuestion { id: Text, version: Int, details: QuestionDetails, answe
 pub data QuestionPage { question: ShownQuestion, standing: Standing, answers: List<ListedAnswer> }
 
 export query list(_user: User, db: State) -> List<QuestionRow> {
+  // Each question's warning is about its own answers that are in play.
+  claim if succeeds {
+    every listed in result {
+      db.questions.row(listed.id) is some(question)
+        and listed.warning == weakness(db, question, concerns.in_play(db, listed.id, question))
+    }
+  }
+
   db.questions.all().map(row => {
     (id, saved) = (row.key(), row.value())
     answers = concerns.in_play(db, id, saved)
@@ -52,6 +60,11 @@ export query list(_user: User, db: State) -> List<QuestionRow> {
 }
 
 fn weakness(db: State, question: Question, answers: [WrongAnswer]) -> Weakness {
+  claim (result is :lucky | :both) == any answer in answers { concerns.is_lucky(question, answer) }
+  claim (result is :clash | :both) == any answer in answers {
+    any other in answers { concerns.clash(question, answer, other) }
+  }
+
   found = answers.filter_map(answer => concerns.among(db, question, answer, answers))
   match (found.has(:gives_right_answer), found.any(concern => concern is :same_as(_))) {
     (false, false) => :sound
