@@ -5,6 +5,17 @@ import ./entries { Description, Question, WrongAnswer }
 import ./state { State }
 
 export query whole_guide(_user: User, db: State) -> Guide {
+  claim succeeds and result.questions == questions(db)
+
+  // It has each approved misunderstanding, under its own name, and no other.
+  claim succeeds and every id: Text {
+    if db.misunderstandings.row(id) is some(entry) and entry.review.status is :approved {
+      result.misunderstandings.get(id)?.name == entry.description.name
+    } else {
+      not result.misunderstandings.has(id)
+    }
+  }
+
   var misunderstandings = Map<Text, guide.Misunderstanding>()
   for row in db.misunderstandings.all() {
     saved = row.value()
@@ -22,6 +33,8 @@ fn questions(db: State) -> List<guide.Question> {
     db.questions.row(listed.id) is some(saved)
       and saved.review.status is :approved
       and listed.wording == saved.wording
+      and listed.version == saved.earlier.size + 1
+      and listed.topic == saved.topic
       and every given in listed.predictions {
         any (_, answer) in db.wrong_answers.entries() {
           counts(db, answer, listed.id, saved)
@@ -29,6 +42,29 @@ fn questions(db: State) -> List<guide.Question> {
             and given.answer == answer.attempt.answer
         }
       }
+  }
+
+  // And nothing else is kept from it.
+  claim every (id, saved) in db.questions.entries() {
+    if saved.review.status is :approved {
+      any listed in result { listed.id == id }
+    }
+  }
+
+  claim every listed in result {
+    every (_, answer) in db.wrong_answers.entries() {
+      if db.questions.row(listed.id) is some(saved) and counts(db, answer, listed.id, saved) {
+        any given in listed.predictions {
+          given.misunderstanding_id == answer.slot.misunderstanding_id
+            and given.answer == answer.attempt.answer
+        }
+      }
+    }
+  }
+
+  // No question comes twice, which would count its answer twice.
+  claim every i, first in result {
+    every j, second in result { i == j or first.id != second.id }
   }
 
   approved = db.questions.all().to_list().filter(((_, saved)) => saved.review.status is :approved)
