@@ -1,6 +1,6 @@
 // Works out which misunderstandings explain a paper.
 import ./answers
-import ./guide { Question }
+import ./guide { Question, misunderstandings_in }
 import ./wording { Wording }
 
 // What a student wrote for one question. `number` is the question's on the paper.
@@ -62,10 +62,10 @@ fn explained_by(paper: [Response], misunderstanding_id: Str) -> List<Int> {
 
 // Some of a paper's answers, by their positions, and each misunderstanding that explains exactly
 // those. If there are several, they're tied.
-pub data Finding { explained: List<Int>, misunderstanding_ids: List<Text> }
+pub data Finding { explained: List<Int>, misunderstanding_ids: List<Text>, place: Int = 1 }
 
-// Ranks the candidates that explain anything, beginning with those that explain the most.
-pub fn rank(paper: [Response], candidates: [Text]) -> List<Finding> {
+// Ranks the misunderstandings that explain anything, beginning with those that explain the most.
+pub fn rank(paper: [Response]) -> List<Finding> {
   // A right answer is never held against a student.
   claim every finding in result {
     every position in finding.explained {
@@ -77,16 +77,7 @@ pub fn rank(paper: [Response], candidates: [Text]) -> List<Finding> {
     }
   }
 
-  // Each misunderstanding is shown with just the answers that it explains, and none is missed.
-  claim every finding in result {
-    not finding.explained.is_empty()
-      and not finding.misunderstanding_ids.is_empty()
-      and every id in finding.misunderstanding_ids { finding.explained == evidence(paper, id) }
-  }
-
-  claim every id in candidates {
-    evidence(paper, id).is_empty() or any finding in result { finding.misunderstanding_ids.has(id) }
-  }
+  claim has_just_the_evidence(paper, result)
 
   // Those that explain the same answers are in one finding, so neither is above the other.
   claim every i, first in result {
@@ -94,12 +85,66 @@ pub fn rank(paper: [Response], candidates: [Text]) -> List<Finding> {
   }
 
   claim every i in 1..result.size { result[i - 1].explained.size >= result[i].explained.size }
+  claim has_right_places(result)
+
+  var findings = grouped(paper)
+  findings.sort_by(finding => -finding.explained.size)
+  give_places(edit findings)
+  findings
+}
+
+// Each misunderstanding is shown once, with just the answers that it explains, and none is missed.
+spec fn has_just_the_evidence(paper: [Response], findings: [Finding]) -> Bool {
+  every finding in findings { is_true_of(paper, finding) } and every id: Text {
+    evidence(paper, id).is_empty()
+      or any finding in findings { finding.misunderstanding_ids.has(id) }
+  }
+}
+
+spec fn is_true_of(paper: [Response], finding: Finding) -> Bool {
+  not finding.explained.is_empty()
+    and not finding.misunderstanding_ids.is_empty()
+    and every i, id in finding.misunderstanding_ids {
+      finding.explained == evidence(paper, id) and not finding.misunderstanding_ids[..i].has(id)
+    }
+}
+
+// Places count from 1 with no gaps, and go by how many answers are explained and by nothing else.
+spec fn has_right_places(findings: [Finding]) -> Bool {
+  (findings.is_empty() or findings[0].place == 1)
+    and every i in 1..findings.size { findings[i].place <= findings[i - 1].place + 1 }
+    and every first in findings {
+      every second in findings {
+        (first.place < second.place) == (first.explained.size > second.explained.size)
+      }
+    }
+}
+
+fn grouped(paper: [Response]) -> List<Finding> {
+  claim has_just_the_evidence(paper, result)
+  claim every i, first in result {
+    every j, second in result { i == j or first.explained != second.explained }
+  }
+
+  questions = paper.map(response => copy response.question)
+  candidates = misunderstandings_in(questions)
+  prove every id: Text { evidence(paper, id).is_empty() or candidates.has(id) } by {
+    if evidence(paper, id).first() is some(position) {
+      prove is_evidence(paper[position], id)
+      prove questions[position] == paper[position].question
+    }
+  }
 
   var findings = List<Finding>()
   for done, id in candidates {
     invariant every earlier in candidates[..done] {
       evidence(paper, earlier).is_empty()
         or any finding in findings { finding.misunderstanding_ids.has(earlier) }
+    }
+
+    invariant every finding in findings {
+      is_true_of(paper, finding)
+        and every listed in finding.misunderstanding_ids { candidates[..done].has(listed) }
     }
 
     explained = explained_by(paper, id)
@@ -111,14 +156,23 @@ pub fn rank(paper: [Response], candidates: [Text]) -> List<Finding> {
     }
   }
 
-  findings.sort_by(finding => -finding.explained.size)
   findings
 }
 
-// Counts from 1. Findings that explain equally many answers share a place.
-pub fn place(findings: [Finding], finding: Finding) -> Int {
-  sizes_above = findings.map(it => it.explained.size).filter(size => size > finding.explained.size)
-  Set.of(sizes_above).size + 1
+fn give_places(edit findings: List<Finding>) {
+  proved require every i in 1..findings.size {
+    findings[i - 1].explained.size >= findings[i].explained.size
+  }
+
+  claim has_right_places(findings)
+  claim findings.size == (old findings).size
+  claim every i, was in old findings { findings[i] == Finding { ..was, place: findings[i].place } }
+
+  var place = 1
+  for at in 0..findings.size {
+    if at > 0 and findings[at].explained.size < findings[at - 1].explained.size { place += 1 }
+    findings[at].place = place
+  }
 }
 
 // The wrong answers that no finding explains.

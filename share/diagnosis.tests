@@ -1,4 +1,4 @@
-import ./guide { misunderstandings_in, question }
+import ./guide { question }
 
 // "lucky" gives the right answer to the first two, and "across" and "twin" always agree.
 fn paper(given: [Str]) -> List<Response> {
@@ -12,11 +12,9 @@ fn paper(given: [Str]) -> List<Response> {
 
 // Gives each finding's place, its misunderstandings and the positions that they explain.
 fn ranking(given: [Str]) -> List<Text> {
-  responses = paper(given)
-  findings = rank(responses, misunderstandings_in(responses.map(it => copy it.question)))
-  findings.map(finding => {
+  rank(paper(given)).map(finding => {
     positions = finding.explained.map(position => "{position}").join(",")
-    "{place(findings, finding)} {finding.misunderstanding_ids.join("=")} {positions}"
+    "{finding.place} {finding.misunderstanding_ids.join("=")} {positions}"
   })
 }
 
@@ -43,7 +41,7 @@ test "those that explain equally many, but not the same ones, only share a place
 
 test "a wrong answer that nothing gives is left unexplained" {
   responses = paper(["2/5", "99", "7"])
-  expect unexplained(responses, rank(responses, ["across"])).map(it => it.number) == [2]
+  expect unexplained(responses, rank(responses)).map(it => it.number) == [2]
 }
 
 test "an answer goes against a misunderstanding that would have given another" {
@@ -76,13 +74,15 @@ test "the ranking matches a plain count" (lines: List<Line>) {
     })
   }
 
-  findings = rank(responses, ids)
+  findings = rank(responses)
   for i, id in ids {
     shown = findings.filter(finding => finding.misunderstanding_ids.has(id))
     expect shown.size == if expected[i].is_empty() { 0 } else { 1 }
     for finding in shown {
       expect finding.explained == expected[i]
       expect finding.misunderstanding_ids.size == expected.count(other => other == expected[i])
+      larger = expected.map(other => other.size).filter(size => size > expected[i].size)
+      expect finding.place == Set.of(larger).size + 1
     }
   }
 

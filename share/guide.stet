@@ -57,6 +57,12 @@ pub fn Question.prediction_for(self, misunderstanding_id: Str) -> read Predictio
 
 // The ids of the misunderstandings that have an answer recorded for any of these questions.
 pub fn misunderstandings_in(questions: [Question]) -> List<Text> {
+  claim every question in questions {
+    every prediction in question.predictions { result.has(prediction.misunderstanding_id) }
+  }
+
+  claim every i, id in result { not result[..i].has(id) }
+
   var ids = List<Text>()
   for question in questions {
     for prediction in question.predictions {

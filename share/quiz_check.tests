@@ -37,6 +37,7 @@ test "if the check passes, a student who has one misunderstanding gets just it o
 
   found = check(paper.map(response => copy response.question))
   if found.problem_count() == 0 and lines.any(line => line.a is not none) {
-    expect diagnosis.rank(paper, ["b", "a"])[0].misunderstanding_ids == ["a"]
+    on_top = diagnosis.rank(paper).filter(finding => finding.place == 1)
+    expect on_top.map(finding => copy finding.misunderstanding_ids) == [["a"]]
   }
 }

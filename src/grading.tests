@@ -61,6 +61,22 @@ test "a tie is shown as one, with a question that then breaks it" {
   })
 }
 
+test "those that explain equally many share a place, and the next place isn't skipped" {
+  play(() => {
+    tab = stocked().open_tab(fractions)
+    type_paper(tab, ["2/4", "3/6", "5/14", "3/8", "", "2/5"])
+    expect tab.texts(css(".place")) == ["1", "1", "2"]
+    expect tab.texts(css(".leading h3"))
+      == ["Adds across", "Changes only the denominators", "Keeps the larger denominator"]
+    expect tab.texts(css("li:not(.leading) h3")) == ["Forgets to invert"]
+    expect tab.count(css(".findings .badge")) == 1
+
+    tab.click("Next paper")
+    expect tab.texts(css(".tally li span"))
+      == ["Adds across", "Changes only the denominators or Keeps the larger denominator"]
+  })
+}
+
 test "Enter goes down the paper, and on to a blank one" {
   play(() => {
     tab = stocked().open_tab("/grade?topic=Powers")

@@ -19,9 +19,8 @@ pub view Findings(guide: Guide, paper: [Response], findings: [Finding]) {
   }
   <ol class="findings">
     for finding in findings key finding.explained {
-      place = diagnosis.place(findings, finding)
-      <li class="card stack" class.leading={place == 1}>
-        <Score place={place} finding={finding} wrong_count={@wrong_count}/>
+      <li class="card stack" class.leading={finding.place == 1}>
+        <Score finding={finding} wrong_count={@wrong_count}/>
         <Evidence guide={guide} paper={paper} finding={finding}/>
       </li>
     }
@@ -40,9 +39,9 @@ pub view Findings(guide: Guide, paper: [Response], findings: [Finding]) {
   }
 }
 
-view Score(place: Int, finding: Finding, wrong_count: Int) {
+view Score(finding: Finding, wrong_count: Int) {
   <div class="score">
-    <span class="place" aria-label="Place {place}">{place}</span>
+    <span class="place" aria-label="Place {finding.place}">{finding.place}</span>
     <span class="explains">
       "Explains {finding.explained.size} of {wrong_count.with_noun("wrong answer", "wrong answers")}"
     </span>

@@ -1,7 +1,7 @@
 // Where a teacher types one paper's answers. They stay in this page's memory, and go nowhere else.
 import icons { Icon }
 import ../../share/diagnosis { Response }
-import ../../share/guide { Guide, misunderstandings_in }
+import ../../share/guide { Guide }
 import ./findings { Findings }
 import ./pile { Pile, Tally }
 import ./predictions { LeftOut }
@@ -16,8 +16,7 @@ var piles = Map<Text, Pile>()
 pub view Grader(name: Text, guide: Guide, question_ids: [Text]) uses Window.focus {
   live pile = @piles.get(name) else Pile {}
   live paper = @pile.open_paper(guide, question_ids)
-  live candidates = misunderstandings_in(@paper.map(response => copy response.question))
-  live findings = diagnosis.rank(@paper, @candidates)
+  live findings = diagnosis.rank(@paper)
 
   fn next_paper() {
     var next = copy @pile

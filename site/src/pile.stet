@@ -31,7 +31,7 @@ pub fn Pile.open_paper(self, guide: Guide, question_ids: [Text]) -> List<Respons
 pub fn Pile.finish_paper(edit self, guide: Guide, findings: [Finding]) {
   @finished += 1
   for finding in findings {
-    if diagnosis.place(findings, finding) > 1 { continue }
+    if finding.place > 1 { continue }
     names = finding.misunderstanding_ids.map(id => guide.name_of(id)).sorted()
     @tally.get_or_insert(names, 0) += 1
   }
