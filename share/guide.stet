@@ -18,6 +18,12 @@ pub data Question {
 pub data Prediction { misunderstanding_id: Text, answer: Text, working: Text = "" }
 
 pub fn Guide.question(self, id: Str) -> read Question? {
+  claim if result is some(found) {
+    found.id == id and @questions.has(found)
+  } else {
+    every question in @questions { question.id != id }
+  }
+
   @questions.first_where(question => question.id == id)
 }
 

@@ -2,9 +2,10 @@
 import icons { Icon }
 import ../../share/diagnosis { Response }
 import ../../share/guide { Guide }
+import ../../share/pile { Pile }
 import ./findings { Findings }
-import ./pile { Pile, Tally }
 import ./predictions { LeftOut }
+import ./tally { Tally }
 import ./typeset { Math }
 
 // By the quiz or the topic that's being graded.

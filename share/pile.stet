@@ -1,7 +1,7 @@
 // The papers that a teacher is going through. This lasts until the page is reloaded or closed, so
 // they can look something up and come back.
-import ../../share/diagnosis { Finding, Response }
-import ../../share/guide { Guide }
+import ./diagnosis { Finding, Response }
+import ./guide { Guide, Question }
 
 pub data Pile {
   // The open paper's answers, by question and version. One doesn't carry over if a question
@@ -14,10 +14,36 @@ pub data Pile {
 }
 
 pub fn Pile.write(edit self, response: Response) {
+  claim @typed_for(response.question) == response.given
+  claim every other: Question {
+    (other.id, other.version) == (response.question.id, response.question.version)
+      or @typed_for(other) == (old self).typed_for(other)
+  }
+
   @given[(response.question.id, response.question.version)] = response.given
 }
 
+spec fn Pile.typed_for(self, question: Question) -> Text {
+  @given.get((question.id, question.version)) else ""
+}
+
 pub fn Pile.open_paper(self, guide: Guide, question_ids: [Text]) -> List<Response> {
+  // Each line has the guide's question for its number, whole, and what was typed for that version.
+  claim every response in result {
+    question_ids.get(response.number - 1) == response.question.id
+      and guide.questions.has(response.question)
+      and response.given == @typed_for(response.question)
+  }
+
+  // No question that's in the guide is left off the paper, or is on it twice.
+  claim every at, id in question_ids {
+    if any question in guide.questions { question.id == id } {
+      any response in result { response.number == at + 1 }
+    }
+  }
+
+  claim every at in 1..result.size { result[at - 1].number < result[at].number }
+
   var paper = List<Response>()
   for i, id in question_ids {
     question = guide.question(id) else continue
@@ -35,32 +61,4 @@ pub fn Pile.finish_paper(edit self, guide: Guide, findings: [Finding]) {
     names = finding.misunderstanding_ids.map(id => guide.name_of(id)).sorted()
     @tally.get_or_insert(names, 0) += 1
   }
-}
-
-pub view Tally(pile: Pile, on.clear) {
-  live rows = pile.tally
-    .map((names, count) => (names.join(" or "), count))
-    .sorted_by(((names, count)) => (-count, names[..]))
-
-  <div class="card stack tally">
-    <div class="row">
-      <h2>"{pile.finished.with_noun("paper", "papers")} so far"</h2>
-      <button class="ghost small end" on.click={on.clear()}>"Start a new count"</button>
-    </div>
-    if @rows.is_empty() {
-      <p class="muted">"None has pointed to a misunderstanding in the guide."</p>
-    }
-    <ul>
-      for (names, count) in @rows key names {
-        <li>
-          <span>{names}</span>
-          <meter aria-hidden="true" max={pile.finished} value={count}></meter>
-          <strong class="number">{count}</strong>
-        </li>
-      }
-    </ul>
-    <small class="muted">
-      "This counts what came first on each paper. It's gone when you close or reload the page."
-    </small>
-  </div>
 }
