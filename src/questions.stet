@@ -75,6 +75,14 @@ fn weakness(db: State, question: Question, answers: [WrongAnswer]) -> Weakness {
 }
 
 export query page(user: User, db: State, id: Text) -> QuestionPage {
+  // An answer is sent with this version, so it has to be that of the wording beside it.
+  claim if succeeds {
+    db.questions.row(id) is some(asked)
+      and result.question.id == id
+      and result.question.version == asked.earlier.size + 1
+      and result.question.details.wording == asked.wording
+  }
+
   saved = access.question(db, user, id)
   QuestionPage {
     question: shown(db, id, saved),

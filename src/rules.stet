@@ -1,6 +1,6 @@
 // What the rules in state.stet ask of a row that has changed. Each gets the row as it was and as it
 // is, which is none before it's added and after it's removed.
-import ./entries { Question, Review }
+import ./entries { Question, Review, Slot }
 
 pub fn respects_author(was: Text?, now: Text?, user_id: Str, is_head: Bool) -> Bool {
   author_id = was else return now is none or now == user_id
@@ -15,4 +15,13 @@ pub fn keeps_history(was: Question?, now: Question?) -> Bool {
   after = now else return true
   if after.wording == before.wording { return after.earlier == before.earlier }
   after.earlier == before.earlier + [before.wording]
+}
+
+// Under that rule, a change of wording sets aside each answer that the question had, and no later
+// change brings one back, not even to the old wording.
+pub proof fn set_aside_for_good(was: Question, now: Question, slot: Slot) {
+  require keeps_history(was, now) and slot.version <= was.version()
+
+  claim slot.version <= now.version()
+  claim slot.is_set_aside(now) == (slot.is_set_aside(was) or now.wording != was.wording)
 }

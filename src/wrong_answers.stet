@@ -59,6 +59,38 @@ export mutation record(
   misunderstanding_id: Text,
   attempt: Attempt,
 ) -> Recorded {
+  spec sent_for = Slot { question_id, version, misunderstanding_id }
+  spec latest = if (old db).questions.row(question_id) is some(asked) {
+    asked.earlier.size + 1
+  } else {
+    0
+  }
+
+  // The answer is saved under the version that its sender saw, and no other answer is touched.
+  claim if succeeds {
+    any (new_id, saved) in db.wrong_answers.entries() {
+      saved.slot == sent_for
+        and saved.attempt == attempt
+        and (old db).wrong_answers.row(new_id) is none
+        and db.wrong_answers.differs_only_at((old db).wrong_answers, new_id)
+    }
+  }
+
+  // They're told that it's set aside just if the question has moved on.
+  claim identical(db.questions, (old db).questions)
+  claim if succeeds {
+    version <= latest and (result is :set_aside) == (version < latest)
+  }
+
+  // Being late is no reason to refuse it.
+  claim if 1 <= version <= latest
+      and (old db).misunderstandings.row(misunderstanding_id) is not none
+      and every (_, other) in (old db).wrong_answers.entries() {
+        other.slot != sent_for or other.review.status is :sent_back
+      } {
+    succeeds
+  }
+
   question = access.question(db, user, question_id)
   _ = access.misunderstanding(db, user, misunderstanding_id)
   if not 1 <= version <= question.version() {
