@@ -42,13 +42,24 @@ fn items(db: State, user: User, status: Status) -> List<QueueItem> {
 }
 
 export mutation approve(head: Staff, edit db: State, seen: Seen<Submission>) {
+  // A head approves just what was on their screen, and nothing else changes.
+  claim if succeeds { is_decision(old db, db, seen.value, :approved) }
+
   _ = check_is_waiting(db, User.of_staff(head), seen)
-  submissions.set_status(edit db, seen.value.id, :approved)
+  submissions.set_status(edit db, seen.value, :approved)
 }
 
 export mutation send_back(head: Staff, edit db: State, seen: Seen<Submission>, reason: Feedback) {
+  claim if succeeds { is_decision(old db, db, seen.value, :sent_back) }
+
+  // The reason is addressed to the entry's author.
+  claim if succeeds {
+    review_of(db, seen.value) is some(decided)
+      and db.feedback.row(seen.value.id)?.owner == decided.author_id
+  }
+
   review = check_is_waiting(db, User.of_staff(head), seen)
-  submissions.set_status(edit db, seen.value.id, :sent_back)
+  submissions.set_status(edit db, seen.value, :sent_back)
   db.feedback.put(seen.value.id, Private(review.author_id, reason))
 }
 
@@ -63,4 +74,53 @@ fn check_is_waiting(db: State, user: User, seen: Seen<Submission>) -> Review {
   }
 
   review
+}
+
+// ## What a decision does
+// Only claims use these.
+
+// The entry was waiting, and as it was shown. It now has this status, and no other entry has
+// changed.
+spec fn is_decision(before: State, after: State, shown: Submission, status: Status) -> Bool {
+  is_as_shown(before, shown)
+    and is_as_shown(after, shown)
+    and review_of(before, shown)?.status == :waiting
+    and review_of(after, shown)?.status == status
+    and match shown.content {
+      :question(_) => after.questions.differs_only_at(before.questions, shown.id)
+        and identical(after.misunderstandings, before.misunderstandings)
+        and identical(after.wrong_answers, before.wrong_answers)
+      :misunderstanding(_) => after.misunderstandings.differs_only_at(
+        before.misunderstandings, shown.id,
+      )
+        and identical(after.questions, before.questions)
+        and identical(after.wrong_answers, before.wrong_answers)
+      :wrong_answer(_) => after.wrong_answers.differs_only_at(before.wrong_answers, shown.id)
+        and identical(after.questions, before.questions)
+        and identical(after.misunderstandings, before.misunderstandings)
+    }
+}
+
+spec fn is_as_shown(db: State, shown: Submission) -> Bool {
+  match shown.content {
+    :question(details) => db.questions.row(shown.id) is some(saved)
+      and saved.topic == details.topic
+      and saved.wording == details.wording
+    :misunderstanding(description) => db.misunderstandings.row(shown.id)?.description == description
+    :wrong_answer(worked) => db.wrong_answers.row(shown.id) is some(saved)
+      and saved.attempt == worked.attempt
+      and db.misunderstandings.row(saved.slot.misunderstanding_id)?.description
+        == worked.misunderstanding
+      and db.questions.row(saved.slot.question_id) is some(question)
+      and question.wording == worked.asked
+      and saved.slot.version == question.earlier.size + 1
+  }
+}
+
+spec fn review_of(db: State, shown: Submission) -> Review? {
+  match shown.content {
+    :question(_) => db.questions.row(shown.id)?.review
+    :misunderstanding(_) => db.misunderstandings.row(shown.id)?.review
+    :wrong_answer(_) => db.wrong_answers.row(shown.id)?.review
+  }
 }

@@ -66,8 +66,11 @@ pub fn with_status(db: State, user: User, status: Status) -> List<(Submission, R
   ids.filter_map(id => find(db, user, id)).sorted_by(((_, review)) => review.changed_at)
 }
 
-pub fn set_status(edit db: State, id: Str, status: Status) {
-  _ = db.questions.update(id, row => row.review.status = status)
-  _ = db.misunderstandings.update(id, row => row.review.status = status)
-  _ = db.wrong_answers.update(id, row => row.review.status = status)
+pub fn set_status(edit db: State, submission: Submission, status: Status) {
+  id = submission.id
+  _ = match submission.content {
+    :question(_) => db.questions.update(id, row => row.review.status = status)
+    :misunderstanding(_) => db.misunderstandings.update(id, row => row.review.status = status)
+    :wrong_answer(_) => db.wrong_answers.update(id, row => row.review.status = status)
+  }
 }
