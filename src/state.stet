@@ -133,6 +133,16 @@ pub State is saved_state.Stored {
       tx.keeps_rule("a wrong answer stays with the version that it was recorded for", stay_put)
     proved require kept_slots
 
+    only_current = wrong_answers.all_changes(before.wrong_answers, (_, was, now) => {
+      now is none or not (was is some(answer) and before.has_set_aside(answer))
+    })
+
+    kept_set_aside = tx.keeps_rule(
+      "a wrong answer that has been set aside can't be edited or approved",
+      only_current,
+    )
+    proved require kept_set_aside
+
     only_removed = feedback.all_changes(before.feedback, (_, _, now) => now is none)
     kept_feedback = tx.keeps_rule("only a head writes feedback", only_removed or is_head)
     proved require kept_feedback
@@ -182,4 +192,8 @@ pub State is saved_state.Stored {
 
     checks.guard_rule("a quiz's questions exist", chosen_exist and chosen_stay)
   }
+}
+
+fn State.has_set_aside(self, answer: WrongAnswer) -> Bool {
+  @questions.get(answer.slot.question_id) is some(question) and answer.slot.is_set_aside(question)
 }

@@ -4,7 +4,7 @@ import ../share/wording { Wording }
 
 const head = Role.head.rank
 
-// Ann has an approved entry of each kind.
+// Ann has an approved entry of each kind, and a wrong answer that was set aside while it waited.
 fn sample_state() -> State {
   var sample = State {}
   sample.misunderstandings.insert("across", misunderstanding("Adds across", by("ann", :approved)))
@@ -14,6 +14,8 @@ fn sample_state() -> State {
   sample.wrong_answers.insert("2/5", wrong_answer("keeps", "2/5", by("ann", :approved)))
   sample.questions.insert("quizzed", question("Fractions", by("ann", :approved)))
   sample.quizzes.insert("monday", quiz("ann", "quizzed"))
+  sample.questions.insert("reworded", reworded_question())
+  sample.wrong_answers.insert("set aside", set_aside_answer())
   sample
 }
 
@@ -33,6 +35,18 @@ fn question(topic: Str, review: entries.Review) -> Question {
 fn wrong_answer(misunderstanding_id: Str, answer: Str, review: entries.Review) -> WrongAnswer {
   slot = entries.Slot { question_id: "half", version: 1, misunderstanding_id }
   WrongAnswer { slot, attempt: entries.Attempt { answer }, review }
+}
+
+fn reworded_question() -> Question {
+  var row = question("Fractions", by("ann", :approved))
+  row.reword(Wording { prompt: "1/2 + 1/4", right_answer: "3/4" })
+  row
+}
+
+fn set_aside_answer() -> WrongAnswer {
+  var row = wrong_answer("keeps", "2/5", by("ann", :waiting))
+  row.slot.question_id = "reworded"
+  row
 }
 
 // Returns whether the rules let `user_id` make this edit to the sample.
@@ -119,6 +133,13 @@ test "a wrong answer stays with the version that it was recorded for" {
 
     _ = db.wrong_answers.update("2/5", row => row.slot.version = 2)
   })
+}
+
+test "a wrong answer that has been set aside can't be edited or approved, but can be deleted" {
+  var row = set_aside_answer()
+  if each(true, false) { row.attempt.answer = "2/6" } else { row.review.status = :approved }
+  expect not is_allowed("bo", head, db => db.wrong_answers.put("set aside", row))
+  expect is_allowed("ann", db => db.wrong_answers.remove("set aside"))
 }
 
 test "a wrong answer is for a misunderstanding and a version that exist" {
