@@ -38,51 +38,89 @@ pub fn key(answer: Str, matching: Matching) -> Key {
 
 // ## Tidying
 
-// Evens out capitals, symbols and spaces. A space stays between two digits, as 1 1/2 isn't 11/2.
-fn tidy(answer: Str) -> Text {
-  var plain = "", previous = ' '
-  for c in answer.lower_ascii().chars {
-    if superscript(c) is some(raised) {
-      if superscript(previous) is none { plain.add("^") }
+// Evens out capitals, symbols and spaces.
+fn tidy(answer: Str) -> Text { without_spare_spaces(respelled(answer)) }
+
+// A power and a fraction's symbol get a space after them, so that no digit runs into them.
+fn respelled(answer: Str) -> Text {
+  var plain = "", was_raised = false
+  for typed in answer.chars {
+    if superscript(typed) is some(raised) {
+      if not was_raised { plain.add("^") }
       plain.add(raised)
-    } else if plain_spelling(c) is some(spelling) {
-      plain.add(spelling)
-    } else {
-      plain.push_char(c)
+      was_raised = true
+      continue
     }
 
-    previous = c
+    if was_raised { plain.add(" ") }
+    was_raised = false
+    c = unicode.fold_char(typed)
+    if plain_spelling(c) is some(spelling) { plain.add(spelling) } else { plain.push_char(c) }
   }
 
-  var tidied = ""
-  for word in plain.words() {
-    if tidied.bytes.last()?.is_digit() == true and word[0].is_digit() { tidied.add(" ") }
-    tidied.add(word)
+  plain
+}
+
+// A space stays between two digits, as 1 1/2 isn't 11/2.
+fn without_spare_spaces(text: Str) -> Text {
+  var kept = "", is_after_space = false
+  for c in text.chars {
+    if not c.is_space() {
+      if is_after_space and c is '0'..='9' and kept.bytes.last() is some('0'..='9') {
+        kept.add(" ")
+      }
+
+      kept.push_char(c)
+    }
+
+    is_after_space = c.is_space()
   }
 
-  tidied
+  kept
 }
 
 table plain_spelling(c: Char) -> Str? {
-  '−' or '–' or '—'                    => "-"
-  '×' or '·' or '⋅'                    => "*"
-  '÷' or '\u{2044}'                    => "/"
-  '≤'                                  => "<="
-  '≥'                                  => ">="
-  'π'                                  => "pi"
-  '√'                                  => "sqrt"
-  '½'                                  => " 1/2"
-  '⅓'                                  => " 1/3"
-  '⅔'                                  => " 2/3"
-  '¼'                                  => " 1/4"
-  '¾'                                  => " 3/4"
-  '\u{a0}' or '\u{2009}' or '\u{202f}' => " "
-  _                                    => none
+  '−' or '–' or '—' => "-"
+  '×' or '·' or '⋅' => "*"
+  '÷' or '\u{2044}' => "/"
+  '≤'               => "<="
+  '≥'               => ">="
+  'π'               => "pi"
+  '√'               => "sqrt"
+  '½'               => " 1/2 "
+  '⅓'               => " 1/3 "
+  '⅔'               => " 2/3 "
+  '¼'               => " 1/4 "
+  '¾'               => " 3/4 "
+  '⅕'               => " 1/5 "
+  '⅖'               => " 2/5 "
+  '⅗'               => " 3/5 "
+  '⅘'               => " 4/5 "
+  '⅙'               => " 1/6 "
+  '⅚'               => " 5/6 "
+  '⅐'               => " 1/7 "
+  '⅛'               => " 1/8 "
+  '⅜'               => " 3/8 "
+  '⅝'               => " 5/8 "
+  '⅞'               => " 7/8 "
+  '⅑'               => " 1/9 "
+  '⅒'               => " 1/10 "
+  _                 => none
 }
 
-fn superscript(c: Char) -> Str? {
-  position = try "⁰¹²³⁴⁵⁶⁷⁸⁹⁻".char_list().find(c)
-  "0123456789-".slice(position, position + 1)
+table superscript(c: Char) -> Str? {
+  '⁰' => "0"
+  '¹' => "1"
+  '²' => "2"
+  '³' => "3"
+  '⁴' => "4"
+  '⁵' => "5"
+  '⁶' => "6"
+  '⁷' => "7"
+  '⁸' => "8"
+  '⁹' => "9"
+  '⁻' => "-"
+  _   => none
 }
 
 // ## Terms

@@ -8,8 +8,37 @@ test "spacing, capitals and the choice of symbol never matter" {
     ("1½", "1  1/2"),
     ("x ≤ 4", "x<=4"),
     ("9π", "9 pi"),
+    ("Área", "área"),
+    ("2Π", "2pi"),
+    ("5 µm", "5 μm"),
+    ("2x\u{2003}+\u{3000}6", "2x+6"),
+    ("1\u{2007}1/2", "1\u{a0}1/2"),
+    ("2²3", "2² 3"),
+    ("⅜", "3/8"),
+    ("1⅚", "1 5/6"),
   )
   expect same(first, second, each(:by_value, :as_written))
+}
+
+test "each fraction that has a symbol of its own is read as Unicode spells it" {
+  for symbol in "¼½¾⅐⅑⅒⅓⅔⅕⅖⅗⅘⅙⅚⅛⅜⅝⅞".chars {
+    expect same("2{symbol}", "2 {unicode.nfkd("{symbol}")}", :as_written)
+  }
+}
+
+test "each raised digit is read as Unicode spells it" {
+  for symbol in "⁰¹²³⁴⁵⁶⁷⁸⁹⁻".chars {
+    expect same("x{symbol}", "x^{unicode.nfkd("{symbol}")}", :as_written)
+  }
+}
+
+test "a digit doesn't join the power or the fraction's symbol before it" {
+  (first, second) = each(("2²3", "2²³"), ("2²3", "2^23"), ("½5", "1/25"), ("½5", "0.04"))
+  expect not same(first, second, each(:by_value, :as_written))
+}
+
+test "an answer that's only spaces is blank, whichever they are" {
+  expect is_blank(each("", " \t", "\u{a0}", "\u{2003}\u{3000}")) and not is_blank(each("0", " - "))
 }
 
 test "other forms of a value are the same answer, unless it's compared as written" {
