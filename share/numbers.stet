@@ -1,7 +1,22 @@
 // Reads the numbers that people write by hand, exactly.
+part proofs/lowest_terms
 
 // A fraction in its lowest terms, with any minus on top, so two are == when their values are equal.
-pub data Fraction { top: Int, bottom: Int }
+pub type Fraction { pub readonly top: Int, pub readonly bottom: Int }
+  claim @bottom > 0 and @top > Int.min_value() and share_no_factor(@top, @bottom)
+
+spec fn share_no_factor(top: Int, bottom: Int) -> Bool {
+  every factor in 2..=bottom { top % factor != 0 or bottom % factor != 0 }
+}
+
+pub proof fn is_one_fraction_per_value(first: Fraction, second: Fraction) {
+  claim (first == second) == (first.top * second.bottom == second.top * first.bottom)
+
+  if first.top * second.bottom == second.top * first.bottom {
+    has_least_bottom(first.top, first.bottom, second.top, second.bottom)
+    has_least_bottom(second.top, second.bottom, first.top, first.bottom)
+  }
+}
 
 pub const one = Fraction { top: 1, bottom: 1 }
 pub const minus_one = Fraction { top: -1, bottom: 1 }
@@ -90,5 +105,6 @@ fn reduced(top: Int, bottom: Int) -> Fraction? {
 
   if top == Int.min_value() or bottom <= 0 { return none }
   factor = top.gcd(bottom)
+  proof leaves_no_factor(top, bottom, factor)
   Fraction { top: top / factor, bottom: bottom / factor }
 }
