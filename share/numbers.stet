@@ -1,5 +1,8 @@
 // Reads the numbers that people write by hand, exactly.
+import ./worth { Ratio, has_minus, starts_number }
+
 part proofs/lowest_terms
+part proofs/reading
 
 // A fraction in its lowest terms, with any minus on top, so two are == when their values are equal.
 pub type Fraction { pub readonly top: Int, pub readonly bottom: Int }
@@ -23,30 +26,62 @@ pub const minus_one = Fraction { top: -1, bottom: 1 }
 
 // Reads 12, 1,200, 0.75, .75, 3/4, 3/-4, 1 3/4 or 75%, with any signs before it and brackets round
 // it. It's none for anything else, and for a number that's too long to work with.
-pub fn read(text: Str) -> Fraction? { read_signed(text, read_unsigned) }
+pub fn read(text: Str) -> Fraction? {
+  claim is_true_to(result, worth.of(text))
 
-pub fn read_signed_decimal(text: Str) -> Fraction? { read_signed(text, read_decimal) }
+  read_signed(text, read_unsigned)
+}
+
+// If the text was a plain number, and it was read, it was read as what it's worth.
+pub spec fn is_true_to(found: Fraction?, value: Ratio?) -> Bool {
+  if found is some(number) and value is some(ratio) {
+    ratio.bottom != 0 and number.top * ratio.bottom == ratio.top * number.bottom
+  } else {
+    true
+  }
+}
+
+pub fn read_signed_decimal(text: Str) -> Fraction? {
+  claim is_true_to(result, worth.signed_decimal(text))
+
+  read_signed(text, read_decimal)
+}
 
 // Takes off the signs, currency and outer brackets, and has `read_body` read what's left.
 fn read_signed(text: Str, read_body: fn(Str) -> Fraction?) -> Fraction? {
+  (is_negative, body) = unwrapped(text)
+  number = try read_body(body)
+  if is_negative { Fraction { ..number, top: -number.top } } else { number }
+}
+
+fn unwrapped(text: Str) -> (Bool, Str) {
+  claim if starts_number(text) { result == (false, text) }
+  claim if has_minus(text) and starts_number(text.bytes[1..]) {
+    result.0 and result.1.bytes == text.bytes[1..]
+  }
+
   var is_negative = false, body = text
   loop {
+    invariant if starts_number(text) { not is_negative and body == text }
+    invariant if has_minus(text) and starts_number(text.bytes[1..]) {
+      body.bytes == if is_negative { text.bytes[1..] } else { text.bytes }
+    }
+
     body = without_currency(body)
     match body.get(0) {
       some('-') => (is_negative, body) = (not is_negative, body[1..])
       some('+') => body = body[1..]
       some('(') if body.ends_with(")") => body = body[1..body.size - 1]
-      else => break
+      else => return (is_negative, body)
     }
   }
-
-  number = try read_body(body)
-  if is_negative { Fraction { ..number, top: -number.top } } else { number }
 }
 
 pub const currencies: [Str] = ["$", "£", "€"]
 
 pub fn without_currency(text: Str) -> Str {
+  claim if starts_number(text) or has_minus(text) { result == text }
+
   for currency in currencies {
     if text.strip_prefix(currency) is some(amount) { return amount }
   }
@@ -55,21 +90,40 @@ pub fn without_currency(text: Str) -> Str {
 }
 
 fn read_unsigned(text: Str) -> Fraction? {
+  claim is_true_to(result, worth.unsigned(text))
+
   percent = text.strip_suffix("%") else return read_plain(text)
   divided(try read_signed(percent, read_plain), Fraction { top: 100, bottom: 1 })
 }
 
 fn read_plain(text: Str) -> Fraction? {
-  (before_slash, some(after_slash)) = text.cut('/') else return read_decimal(text)
-  (whole, some(top)) = before_slash.cut(' ')
-    else return divided(try read_decimal(before_slash), try read_signed_decimal(after_slash))
+  claim is_true_to(result, worth.fraction(text))
 
-  bottom = try read_digits(after_slash)
-  whole_part = try (try read_digits(whole)).checked_mul(bottom)
-  reduced(try whole_part.checked_add(try read_digits(top)), bottom)
+  (before_slash, some(after_slash)) = text.cut('/') else return read_decimal(text)
+  (whole, some(top)) = before_slash.cut(' ') else return read_quotient(before_slash, after_slash)
+  read_mixed(whole, top, after_slash)
+}
+
+fn read_quotient(top: Str, bottom: Str) -> Fraction? {
+  claim is_true_to(result, worth.quotient(worth.decimal(top), worth.signed_decimal(bottom)))
+
+  (dividend, divisor) = (try read_decimal(top), try read_signed_decimal(bottom))
+  quotient = try divided(dividend, divisor)
+  proof divides_true(dividend, divisor, quotient, worth.decimal(top), worth.signed_decimal(bottom))
+  quotient
+}
+
+fn read_mixed(whole: Str, top: Str, bottom: Str) -> Fraction? {
+  claim is_true_to(result, worth.mixed(whole, top, bottom))
+
+  parts = try read_digits(bottom)
+  whole_parts = try (try read_digits(whole)).checked_mul(parts)
+  reduced(try whole_parts.checked_add(try read_digits(top)), parts)
 }
 
 fn read_decimal(text: Str) -> Fraction? {
+  claim is_true_to(result, worth.decimal(text))
+
   (whole, after_point) = text.cut('.')
   places = after_point else ""
   if places.size > max_places { return none }
@@ -80,6 +134,9 @@ const max_places = 18  // The largest power of ten that fits in an Int.
 
 // Commas only count as separators if they mark off thousands, since 2,5 or 0,500 may be a list.
 fn without_commas(whole: Str) -> Text? {
+  claim if result is some(kept) { kept.bytes == whole.bytes.filter(byte => byte != ',') }
+
+  proof replace_drops_commas(whole)
   digits = whole.replace(",", "")
   if not whole.has(',') { return digits }
   if digits.with_commas() == whole and not whole.starts_with("0") { digits } else { none }
