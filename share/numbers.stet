@@ -1,5 +1,5 @@
 // Reads the numbers that people write by hand, exactly.
-import ./worth { Ratio, has_minus, starts_number }
+import ./worth { Ratio, has_minus, is_short, starts_number }
 
 part proofs/lowest_terms
 part proofs/reading
@@ -28,6 +28,7 @@ pub const minus_one = Fraction { top: -1, bottom: 1 }
 // it. It's none for anything else, and for a number that's too long to work with.
 pub fn read(text: Str) -> Fraction? {
   claim is_true_to(result, worth.of(text))
+  claim if worth.of(text) is not none and is_short(text) { result is not none }
 
   read_signed(text, read_unsigned)
 }
@@ -41,9 +42,18 @@ pub spec fn is_true_to(found: Fraction?, value: Ratio?) -> Bool {
   }
 }
 
+// It was read, and neither of its parts is over 10 to that power.
+spec fn fits(found: Fraction?, digits: Int) -> Bool {
+  found is some(number)
+    and number.top.abs() <= 10.power(digits)
+    and number.bottom <= 10.power(digits)
+}
+
 pub fn read_signed_decimal(text: Str) -> Fraction? {
   claim is_true_to(result, worth.signed_decimal(text))
+  claim if worth.signed_decimal(text) is not none and is_short(text) { fits(result, text.size) }
 
+  proof powers_multiply(1, max(text.size - 1, 0))
   read_signed(text, read_decimal)
 }
 
@@ -91,31 +101,44 @@ pub fn without_currency(text: Str) -> Str {
 
 fn read_unsigned(text: Str) -> Fraction? {
   claim is_true_to(result, worth.unsigned(text))
+  claim if worth.unsigned(text) is not none and is_short(text) { result is not none }
 
   percent = text.strip_suffix("%") else return read_plain(text)
+  proof powers_multiply(percent.size, 0)
   divided(try read_signed(percent, read_plain), Fraction { top: 100, bottom: 1 })
 }
 
 fn read_plain(text: Str) -> Fraction? {
   claim is_true_to(result, worth.fraction(text))
+  claim if worth.fraction(text) is not none and is_short(text) { fits(result, text.size) }
 
   (before_slash, some(after_slash)) = text.cut('/') else return read_decimal(text)
+  proof powers_multiply(before_slash.size + after_slash.size, 1)
   (whole, some(top)) = before_slash.cut(' ') else return read_quotient(before_slash, after_slash)
+  proof powers_multiply(whole.size + top.size + after_slash.size, 2)
   read_mixed(whole, top, after_slash)
 }
 
 fn read_quotient(top: Str, bottom: Str) -> Fraction? {
-  claim is_true_to(result, worth.quotient(worth.decimal(top), worth.signed_decimal(bottom)))
+  spec value = worth.quotient(worth.decimal(top), worth.signed_decimal(bottom))
+  claim is_true_to(result, value)
+  claim if value is not none and is_short(top.bytes + bottom.bytes) {
+    fits(result, top.size + bottom.size)
+  }
 
   (dividend, divisor) = (try read_decimal(top), try read_signed_decimal(bottom))
+  proof products_fit(dividend, divisor, top.size, bottom.size)
   quotient = try divided(dividend, divisor)
   proof divides_true(dividend, divisor, quotient, worth.decimal(top), worth.signed_decimal(bottom))
   quotient
 }
 
 fn read_mixed(whole: Str, top: Str, bottom: Str) -> Fraction? {
+  spec size = whole.size + top.size + bottom.size
   claim is_true_to(result, worth.mixed(whole, top, bottom))
+  claim if worth.mixed(whole, top, bottom) is not none and size <= 16 { fits(result, size) }
 
+  proof mixed_fits(whole, top, bottom)
   parts = try read_digits(bottom)
   whole_parts = try (try read_digits(whole)).checked_mul(parts)
   reduced(try whole_parts.checked_add(try read_digits(top)), parts)
@@ -123,9 +146,12 @@ fn read_mixed(whole: Str, top: Str, bottom: Str) -> Fraction? {
 
 fn read_decimal(text: Str) -> Fraction? {
   claim is_true_to(result, worth.decimal(text))
+  claim if worth.decimal(text) is not none and is_short(text) { fits(result, text.size) }
 
   (whole, after_point) = text.cut('.')
   places = after_point else ""
+  proof digits_fit(whole.bytes + places.bytes, text.size)
+  proof powers_multiply(places.size, text.size - places.size)
   if places.size > max_places { return none }
   reduced(try read_digits("{try without_commas(whole)}{places}"), 10.pow(places.size))
 }
@@ -135,6 +161,7 @@ const max_places = 18  // The largest power of ten that fits in an Int.
 // Commas only count as separators if they mark off thousands, since 2,5 or 0,500 may be a list.
 fn without_commas(whole: Str) -> Text? {
   claim if result is some(kept) { kept.bytes == whole.bytes.filter(byte => byte != ',') }
+  claim if not whole.has(',') { result == whole }
 
   proof replace_drops_commas(whole)
   digits = whole.replace(",", "")
@@ -151,6 +178,12 @@ fn divided(dividend: Fraction, divisor: Fraction) -> Fraction? {
         == quotient.bottom * dividend.top * divisor.bottom
   }
 
+  spec most_top = dividend.top.abs() * divisor.bottom
+  spec most_bottom = dividend.bottom * divisor.top.abs()
+  claim if most_top <= Int.max_value() and 0 < most_bottom <= Int.max_value() {
+    result is some(small) and small.top.abs() <= most_top and small.bottom <= most_bottom
+  }
+
   top = try dividend.top.checked_mul(divisor.bottom * divisor.top.sign())
   reduced(top, try dividend.bottom.checked_mul(divisor.top.abs()))
 }
@@ -158,6 +191,10 @@ fn divided(dividend: Fraction, divisor: Fraction) -> Fraction? {
 fn reduced(top: Int, bottom: Int) -> Fraction? {
   claim if result is some(lowest) {
     lowest.bottom > 0 and lowest.top * bottom == top * lowest.bottom
+  }
+
+  claim if top > Int.min_value() and bottom > 0 {
+    result is some(small) and small.top.abs() <= top.abs() and small.bottom <= bottom
   }
 
   if top == Int.min_value() or bottom <= 0 { return none }

@@ -78,3 +78,6 @@ pub spec fn are_digits(text: [u8]) -> Bool {
 pub spec fn value(digits: [u8]) -> Int { value_of_digits(digits, 10) }
 
 pub spec fn starts_number(text: [u8]) -> Bool { text.size > 0 and text[0] is '0'..='9' | '.' }
+
+// One of these is always read. So are most that are longer, or have commas, but that isn't proved.
+pub spec fn is_short(text: [u8]) -> Bool { text.size <= 16 and not text.has(',') }

@@ -34,3 +34,56 @@ proof fn divides_true(
     prove scale != 0
   }
 }
+
+proof fn powers_multiply(first: Int, second: Int) {
+  require first >= 0 and second >= 0
+
+  claim 10.power(first + second) == 10.power(first) * 10.power(second)
+  claim 10.power(first) <= 10.power(first + second)
+  claim if first + second <= 16 { 10.power(first + second) <= 10_000_000_000_000_000 }
+
+  power_of_sum(10, first, second)
+  if first + second <= 16 { power_of_sum(10, first + second, 16 - first - second) }
+}
+
+proof fn digits_fit(digits: [u8], most: Int) {
+  claim if digits.size <= most and every byte in digits { byte is '0'..='9' } {
+    worth.value(digits) < 10.power(most)
+  }
+
+  if 0 < digits.size <= most { digits_fit(digits[..digits.size - 1], most - 1) }
+}
+
+proof fn mixed_fits(whole: [u8], top: [u8], bottom: [u8]) {
+  spec size = whole.size + top.size + bottom.size
+  claim if worth.mixed(whole, top, bottom) is some(ratio) and size <= 16 {
+    ratio.top <= 10.power(size)
+      and ratio.bottom <= 10.power(size)
+      and worth.value(whole) <= ratio.top
+      and 10.power(size) <= 10_000_000_000_000_000
+  }
+
+  if worth.mixed(whole, top, bottom) is not none {
+    digits_fit(whole, whole.size)
+    digits_fit(top, top.size)
+    digits_fit(bottom, bottom.size)
+    digits_fit(bottom, size)
+    powers_multiply(whole.size, bottom.size)
+    powers_multiply(whole.size + bottom.size, top.size)
+    prove worth.value(whole) * worth.value(bottom) < 10.power(whole.size + bottom.size)
+  }
+}
+
+proof fn products_fit(first: Fraction, second: Fraction, first_size: Int, second_size: Int) {
+  require first_size >= 0 and second_size >= 0
+
+  spec most = 10.power(first_size + second_size)
+  claim if fits(first, first_size)
+      and fits(second, second_size)
+      and first_size + second_size <= 16 {
+    first.top.abs() * second.bottom <= most
+      and first.bottom * second.top.abs() <= most <= Int.max_value()
+  }
+
+  powers_multiply(first_size, second_size)
+}
