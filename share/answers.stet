@@ -1,6 +1,9 @@
 // Decides when two answers are the same one. Each is reduced to a key, and the keys are compared.
 import unicode
 import ./numbers
+import ./worth { is_bare }
+
+part proofs/plain_numbers
 
 pub table Matching | label: Str   | hint: Str {
   by_value         | "By value"   | "1/2, 2/4 and 0.5 are the same answer, and so are 2x + 6 and 6 + 2x."
@@ -24,6 +27,13 @@ pub data Key { sides: List<List<Term>>, signs: List<u8> = [] }
 const relation_signs = ascii_set("=<>")
 
 pub fn key(answer: Str, matching: Matching) -> Key {
+  // Whatever is typed, grading goes on.
+  claim never panics
+  claim terminates
+  claim if is_plain(answer) and matching is :by_value {
+    result == Key { sides: [[term_of_number(answer)]] }
+  }
+
   text = tidy(answer)
   if matching is :as_written { return Key { sides: [[Term { rest: text }]] } }
 
@@ -36,6 +46,52 @@ pub fn key(answer: Str, matching: Matching) -> Key {
   Key { sides, signs }
 }
 
+// ## What's proved
+
+// So it doesn't matter which of several answers that are the same is the one that's compared.
+pub proof fn sameness_carries_over(first: Str, second: Str, third: Str, matching: Matching) {
+  claim same(first, first, matching)
+  claim if same(first, second, matching) {
+    same(first, third, matching) == same(third, second, matching)
+  }
+}
+
+// Two numbers of different value are never taken for the same answer, however long they are.
+pub proof fn unequal_numbers_differ(first: Str, second: Str, matching: Matching) {
+  require worth.of(first) is some(one)
+    and worth.of(second) is some(other)
+    and not worth.are_equal(one, other)
+
+  claim not same(first, second, matching)
+
+  readings_agree(first, second)
+}
+
+pub proof fn equal_numbers_match(first: Str, second: Str) {
+  require worth.of(first) is some(one)
+    and worth.of(second) is some(other)
+    and worth.are_equal(one, other)
+  require worth.is_short(first) and worth.is_short(second)
+
+  // Reading is proved to end and not to panic, so this only leaves out running out of memory.
+  require numbers.read(first) returns _ and numbers.read(second) returns _
+
+  claim same(first, second, :by_value)
+
+  readings_agree(first, second)
+  prove numbers.read(first) is not none and numbers.read(first) == numbers.read(second)
+}
+
+// So 2/4 isn't 1/2, and no number is skipped as a blank.
+pub proof fn numbers_stay_as_written(first: Str, second: Str) {
+  require worth.of(first) is not none and worth.of(second) is not none
+
+  claim same(first, second, :as_written) == (first == second)
+  claim not is_blank(first)
+
+  readings_agree(first, second)
+}
+
 // ## Tidying
 
 // Evens out capitals, symbols and spaces.
@@ -43,8 +99,12 @@ fn tidy(answer: Str) -> Text { without_spare_spaces(respelled(answer)) }
 
 // A power and a fraction's symbol get a space after them, so that no digit runs into them.
 fn respelled(answer: Str) -> Text {
+  claim if is_bare(answer) { result == answer }
+
   var plain = "", was_raised = false
   for typed in answer.chars {
+    invariant if is_bare(answer) { not was_raised and plain.bytes + _rest.bytes == answer.bytes }
+
     if superscript(typed) is some(raised) {
       if not was_raised { plain.add("^") }
       plain.add(raised)
@@ -63,8 +123,14 @@ fn respelled(answer: Str) -> Text {
 
 // A space stays between two digits, as 1 1/2 isn't 11/2.
 fn without_spare_spaces(text: Str) -> Text {
+  claim if is_bare(text) { result == text }
+
   var kept = "", is_after_space = false
   for c in text.chars {
+    invariant if is_bare(text) {
+      kept.bytes + (if is_after_space { " " } else { "" }).bytes + _rest.bytes == text.bytes
+    }
+
     if not c.is_space() {
       if is_after_space and c is '0'..='9' and kept.bytes.last() is some('0'..='9') {
         kept.add(" ")
@@ -135,6 +201,8 @@ fn awaits_number(text: Str) -> Bool {
 }
 
 fn read_sum(text: Str) -> List<Term> {
+  claim if is_plain(text) { result == [term_of_number(text)] }
+
   parts = split_terms(text)
 
   // These only look like numbers: (1,200) is a point, and +-3 alone is how ±3 is typed.
@@ -149,9 +217,13 @@ fn read_sum(text: Str) -> List<Term> {
 
 // Cuts a sum before each + or - that's outside brackets and doesn't follow an operator.
 fn split_terms(text: Str) -> List<Str> {
+  claim if is_bare(text) { result.size == 1 and result[0] == text }
+
   if text.bytes.any(byte => not_in_a_sum.has(byte)) or is_list(text) { return [text] }
   var terms = List<Str>(), start = 0, depth = 0
   for at, byte in text.bytes {
+    invariant if is_bare(text) { terms.is_empty() and start == 0 }
+
     match byte {
       '(' | '[' | '{' => depth += 1
       ')' | ']' | '}' => depth -= 1
@@ -175,6 +247,8 @@ fn is_list(text: Str) -> Bool {
 }
 
 fn read_term(text: Str) -> Term {
+  claim if is_plain(text) { result == term_of_number(text) }
+
   term = without_spare_brackets(text)
 
   // In 2.50x or 1/2x the number is a factor, but in 2^x or 2/x it isn't.
@@ -194,6 +268,8 @@ fn is_letter(c: Char) -> Bool { c is 'a'..='z' | 'Α'..='ω' | 'µ' | '°' }
 
 // Turns (-3)/(4) into -3/4, and 10^(-2) into 10^-2.
 fn without_spare_brackets(term: Str) -> Text {
+  claim if not term.has(')') { result == term }
+
   var kept = "", rest = term
   while rest.cut(')') is (up_to_bracket, some(after)) {
     kept.add(up_to_bracket)

@@ -28,6 +28,8 @@ pub const minus_one = Fraction { top: -1, bottom: 1 }
 // it. It's none for anything else, and for a number that's too long to work with.
 pub fn read(text: Str) -> Fraction? {
   claim is_true_to(result, worth.of(text))
+  claim never panics
+  claim terminates
   claim if worth.of(text) is not none and is_short(text) { result is not none }
 
   read_signed(text, read_unsigned)

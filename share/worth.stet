@@ -1,6 +1,7 @@
 // What a plain number is worth: 12, 1,200, 0.75, .75, 3/4, 3/-4, 1 3/4 or 75%, with or without a
 // minus. This is the standard that claims hold the comparison to. Its numbers have no limit and
 // aren't reduced, and it shares no code with numbers.stet.
+part proofs/bare
 
 pub spec data Ratio { top: Int, bottom: Int }
 
@@ -11,6 +12,18 @@ pub spec fn are_equal(first: Ratio, second: Ratio) -> Bool {
 // It's none if the text isn't a plain number.
 pub spec fn of(text: [u8]) -> Ratio? {
   if has_minus(text) { negated(unsigned(text[1..])) } else { unsigned(text) }
+}
+
+// The claims that use `of` would say nothing if it were always none, or gave the wrong values.
+pub proof fn examples() {
+  claim is_worth("12", 12, 1) and is_worth("-1,200.50", -2401, 2) and is_worth(".75", 3, 4)
+  claim is_worth("6/8", 3, 4) and is_worth("3/-4", -3, 4) and is_worth("-3/-4", 3, 4)
+  claim is_worth("1 3/4", 7, 4) and is_worth("-1 3/4", -7, 4) and is_worth("12.5%", 1, 8)
+  claim of("") is none and of("1/0") is none and of("2,5") is none and of("0,500") is none
+}
+
+spec fn is_worth(text: [u8], top: Int, bottom: Int) -> Bool {
+  of(text) is some(ratio) and ratio.bottom != 0 and are_equal(ratio, Ratio { top, bottom })
 }
 
 pub spec fn has_minus(text: [u8]) -> Bool { text.size > 0 and text[0] == '-' }
@@ -81,3 +94,30 @@ pub spec fn starts_number(text: [u8]) -> Bool { text.size > 0 and text[0] is '0'
 
 // One of these is always read. So are most that are longer, or have commas, but that isn't proved.
 pub spec fn is_short(text: [u8]) -> Bool { text.size <= 16 and not text.has(',') }
+
+// ## What a plain number looks like
+
+// It has only digits, . , / and %, a minus at its start or after a /, and a space between digits.
+pub spec fn is_bare(text: [u8]) -> Bool {
+  every at in 0..text.size { is_bare_at(text, at) }
+}
+
+pub spec fn is_bare_at(text: [u8], at: Int) -> Bool {
+  require 0 <= at < text.size
+
+  match text[at] {
+    '0'..='9' | '.' | ',' | '/' | '%' => true
+    '-' => at == 0 or text[at - 1] == '/'
+    ' ' => 0 < at < text.size - 1 and text[at - 1] is '0'..='9' and text[at + 1] is '0'..='9'
+    else => false
+  }
+}
+
+pub proof fn plain_numbers_are_bare(text: [u8]) {
+  claim if of(text) is not none {
+    is_bare(text) and (starts_number(text) or has_minus(text) and starts_number(text[1..]))
+  }
+
+  unsigned_is_bare(text)
+  if has_minus(text) { unsigned_is_bare(text[1..]) }
+}

@@ -1,0 +1,46 @@
+// Follows a plain number to its key.
+part of answers
+
+spec fn is_plain(text: [u8]) -> Bool {
+  is_bare(text)
+    and (worth.starts_number(text) or (worth.has_minus(text) and worth.starts_number(text[1..])))
+}
+
+// One that's too long to read keeps its digits, so it's only the same as itself.
+spec fn term_of_number(text: Str) -> Term {
+  if numbers.read(text) is some(amount) { return Term { rest: none, amount } }
+  if text.strip_prefix("-") is some(digits) {
+    Term { rest: digits, amount: numbers.minus_one }
+  } else {
+    Term { rest: text }
+  }
+}
+
+proof fn compares_alike(a: numbers.Fraction, b: numbers.Fraction, x: worth.Ratio, y: worth.Ratio) {
+  require numbers.is_true_to(a, x) and numbers.is_true_to(b, y)
+
+  claim (a.top * b.bottom == b.top * a.bottom) == worth.are_equal(x, y)
+
+  prove (a.top * b.bottom - b.top * a.bottom) * (x.bottom * y.bottom)
+    == (x.top * y.bottom - y.top * x.bottom) * (a.bottom * b.bottom)
+  prove x.bottom * y.bottom != 0 and a.bottom * b.bottom != 0
+}
+
+proof fn readings_agree(first: Str, second: Str) {
+  require worth.of(first) is not none and worth.of(second) is not none
+
+  claim is_plain(first) and is_plain(second)
+  claim if numbers.read(first) is some(a)
+      and numbers.read(second) is some(b)
+      and worth.of(first) is some(x)
+      and worth.of(second) is some(y) {
+    (a == b) == worth.are_equal(x, y)
+  }
+
+  worth.plain_numbers_are_bare(first)
+  worth.plain_numbers_are_bare(second)
+  if numbers.read(first) is some(a) and numbers.read(second) is some(b) {
+    numbers.is_one_fraction_per_value(a, b)
+    if worth.of(first) is some(x) and worth.of(second) is some(y) { compares_alike(a, b, x, y) }
+  }
+}
