@@ -56,6 +56,28 @@ pub proof fn sameness_carries_over(first: Str, second: Str, third: Str, matching
   }
 }
 
+// As written, two answers in ASCII can only be the same if they differ just in capitals and spaces.
+pub proof fn written_answers_keep_their_characters(first: Str, second: Str) {
+  require is_ascii(first) and is_ascii(second) and same(first, second, :as_written)
+
+  claim visible(first.lower_ascii()) == visible(second.lower_ascii())
+}
+
+// Nothing but spaces is skipped as a blank.
+pub proof fn only_spaces_are_blank(answer: Str) {
+  require is_ascii(answer)
+
+  claim is_blank(answer) == every byte in answer.bytes { is_space(byte) }
+}
+
+spec fn is_ascii(text: [u8]) -> Bool {
+  every byte in text { byte < 128 }
+}
+
+spec fn visible(text: [u8]) -> [u8] { text.filter(byte => not is_space(byte)) }
+
+spec fn is_space(byte: u8) -> Bool { byte is ' ' | 9..=13 }
+
 // Two numbers of different value are never taken for the same answer, however long they are.
 pub proof fn unequal_numbers_differ(first: Str, second: Str, matching: Matching) {
   require worth.of(first) is some(one)
@@ -95,15 +117,27 @@ pub proof fn numbers_stay_as_written(first: Str, second: Str) {
 // ## Tidying
 
 // Evens out capitals, symbols and spaces.
-fn tidy(answer: Str) -> Text { without_spare_spaces(respelled(answer)) }
+fn tidy(answer: Str) -> Text {
+  claim if is_bare(answer) { result == answer }
+
+  prove if is_bare(answer) {
+    is_ascii(answer) and answer.bytes.lower_ascii() == answer.bytes
+  }
+
+  without_spare_spaces(respelled(answer))
+}
 
 // A power and a fraction's symbol get a space after them, so that no digit runs into them.
 fn respelled(answer: Str) -> Text {
-  claim if is_bare(answer) { result == answer }
+  claim if is_ascii(answer) { result == answer.lower_ascii() }
 
   var plain = "", was_raised = false
   for typed in answer.chars {
-    invariant if is_bare(answer) { not was_raised and plain.bytes + _rest.bytes == answer.bytes }
+    invariant if is_ascii(answer) {
+      not was_raised
+        and is_ascii(_rest)
+        and plain.bytes + _rest.bytes.lower_ascii() == answer.bytes.lower_ascii()
+    }
 
     if superscript(typed) is some(raised) {
       if not was_raised { plain.add("^") }
@@ -124,9 +158,18 @@ fn respelled(answer: Str) -> Text {
 // A space stays between two digits, as 1 1/2 isn't 11/2.
 fn without_spare_spaces(text: Str) -> Text {
   claim if is_bare(text) { result == text }
+  claim if is_ascii(text) {
+    visible(result) == visible(text) and result.is_empty() == visible(text).is_empty()
+  }
 
   var kept = "", is_after_space = false
   for c in text.chars {
+    invariant if is_ascii(text) {
+      is_ascii(_rest)
+        and visible(kept) + visible(_rest) == visible(text)
+        and kept.is_empty() == visible(kept).is_empty()
+    }
+
     invariant if is_bare(text) {
       kept.bytes + (if is_after_space { " " } else { "" }).bytes + _rest.bytes == text.bytes
     }

@@ -9,6 +9,12 @@ pub data Response { number: Int, question: Question, given: Text }
 pub type Verdict = blank | right | wrong
 
 pub fn Response.verdict(self) -> Verdict {
+  spec wording = @question.wording
+  claim (result is :blank) == answers.is_blank(@given)
+  claim (result is :wrong)
+    == not (answers.is_blank(@given)
+      or answers.same(@given, wording.right_answer, wording.matching))
+
   if answers.is_blank(@given) { return :blank }
   if @question.wording.is_right(@given) { :right } else { :wrong }
 }
