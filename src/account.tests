@@ -1,7 +1,7 @@
 // Scenes get their users from `joined` and `signed_in`, and from people.tests.
 import test_tabs { BrowserTab, css, open_tab }
 import server/scenarios {
-  Checkpoint, Reply, TestClient, anonymous, as_user, becomes_true, checkpoint, last_as_reply,
+  Checkpoint, Reply, TestClient, anonymous, as_user, becomes_true, checkpoint, last_as_reply, wait,
 }
 import ./main { play }
 import ./people { invited }
@@ -62,6 +62,16 @@ test "nobody joins without the code that was mailed to their address" with scena
     refusal = if anyone_may_join { "That code is wrong" } else { "You need an invitation" }
     expect post_join("bo", code).contains(refusal)
     expect anonymous().send(Server.account.sign_in("bo@example.com", "a-password")) fails _
+  })
+}
+
+// The helpers and the test above follow `anyone_may_join`, so only this would notice it change.
+test "a student can't sign up" with scenarios {
+  play(() => {
+    since = checkpoint()
+    expect post_join("priya", each(none, some("123456"))).contains("You need an invitation")
+    wait(1m)
+    expect since.outgoing_calls("MAIL priya@example.com").is_empty()
   })
 }
 

@@ -7,10 +7,13 @@ import ./state { State }
 export query whole_guide(_user: User, db: State) -> Guide {
   claim succeeds and result.questions == questions(db)
 
-  // It has each approved misunderstanding, under its own name, and no other.
+  // It has each approved misunderstanding, as it's described, and no other.
   claim succeeds and every id: Text {
     if db.misunderstandings.row(id) is some(entry) and entry.review.status is :approved {
-      result.misunderstandings.get(id)?.name == entry.description.name
+      result.misunderstandings.get(id) is some(listed)
+        and listed.name == entry.description.name
+        and listed.method == entry.description.method
+        and listed.advice == entry.description.advice
     } else {
       not result.misunderstandings.has(id)
     }

@@ -1,6 +1,7 @@
 import test_tabs { css }
 import server/scenarios { TestClient, anonymous, kill, start }
 import ./account { joined, signed_in }
+import ./approvals { approve_all }
 import ./main { play }
 
 pub fn description(name: Str) -> Description {
@@ -69,6 +70,25 @@ test "its author edits a misunderstanding, and then deletes it" with scenarios, 
     tab.click("Delete")
     tab.click("Delete it")
     expect tab.address() == "/misunderstandings" and tab.is_visible("Nobody has added one yet.")
+  })
+}
+
+test "a teacher's change to any part of a misunderstanding is saved, and waits for a head"
+    with scenarios {
+  play(() => {
+    ann = joined("ann")
+    id = add_misunderstanding(ann, "Adds across")
+    approve_all(signed_in("admin"))
+    was = description("Adds across")
+    now = each(
+      Description { ..was, name: "Adds straight across" },
+      Description { ..was, topic: "Number" },
+      Description { ..was, method: "Adds the tops." },
+      Description { ..was, advice: "Estimate first." },
+    )
+    _ = ann.send(Server.misunderstandings.update(id, Edit.of(was, now)))
+    page = ann.send(Server.misunderstandings.page(id))
+    expect page.misunderstanding.description == now and page.standing.status is :waiting
   })
 }
 

@@ -120,6 +120,13 @@ export mutation update(
   id: Text,
   change: Edit<QuestionDetails>,
 ) -> QuestionDetails {
+  // The wording that was typed is saved, so State.rules then gives a new one a new version.
+  claim if succeeds {
+    (old db).questions.row(id) is some(was)
+      and change.over(details_of(was)) returns typed
+      and db.questions.row(id)?.wording == typed.wording
+  }
+
   var question = access.question_to_change(db, user, id)
   details = filed(db, id, change.over(details_of(question)))
   if reviews.needs_saving(question.review, is_changed: details != details_of(question)) {

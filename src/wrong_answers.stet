@@ -82,12 +82,15 @@ export mutation record(
     version <= latest and (result is :set_aside) == (version < latest)
   }
 
-  // Being late is no reason to refuse it.
+  // A misunderstanding has one answer for each version, and being late is no reason to refuse it.
+  spec is_free = every (_, other) in (old db).wrong_answers.entries() {
+    other.slot != sent_for or other.review.status is :sent_back
+  }
+
+  claim if succeeds { is_free }
   claim if 1 <= version <= latest
       and (old db).misunderstandings.row(misunderstanding_id) is not none
-      and every (_, other) in (old db).wrong_answers.entries() {
-        other.slot != sent_for or other.review.status is :sent_back
-      } {
+      and is_free {
     succeeds
   }
 

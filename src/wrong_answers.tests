@@ -57,6 +57,40 @@ test "a wrong answer for the old question is set aside, and leaves room for the 
   })
 }
 
+test "each answer that's set aside is shown with the question that it was recorded for"
+    with scenarios {
+  play(() => {
+    head = signed_in("admin")
+    (sum, across) = add_sum_and_across(head)
+    for i, next in ["1/2 + 1/4", "1/2 + 1/5", "1/2 + 1/6"] {
+      _ = head.send(recording(sum, across, "{i}", version: i + 1))
+      change_question(head, sum, details => {
+        details.wording.prompt = next
+        details.topic = "Topic {i}"
+      })
+    }
+
+    expect answers_to(head, sum) == [("0", true), ("1", true), ("2", true)]
+    expect page_of(head, sum).answers.map(it => Text(it.asked.prompt))
+      == ["1/2 + 1/3", "1/2 + 1/4", "1/2 + 1/5"]
+  })
+}
+
+test "a misunderstanding gets no second answer, whether its first is waiting, approved or set aside"
+    with scenarios {
+  play(() => {
+    (head, ann) = (signed_in("admin"), joined("ann"))
+    (sum, across) = add_sum_and_across(head)
+    _ = each(copy ann, copy head).send(recording(sum, across, "2/5"))
+    if each(false, true) {
+      change_question(head, sum, details => details.wording.prompt = "1/2 + 1/4")
+    }
+
+    expect head.send(recording(sum, across, "2/6")) fails e
+      and e.message.contains("has already recorded 2/5")
+  })
+}
+
 test "nothing can be recorded ahead of time, for a version that doesn't exist" with scenarios {
   play(() => {
     head = signed_in("admin")
