@@ -3,9 +3,11 @@ import test_tabs { css }
 import server/scenarios { becomes_true }
 import ./account { joined, signed_in }
 import ./approvals { approve_all }
+import ./entries { Attempt, Description }
 import ./main { play }
 import ./questions { add_question, change_question, page_of }
 import ./wrong_answers { add_sum_and_across, recording }
+import ./misunderstandings
 
 with scenarios, test_tabs
 
@@ -26,6 +28,33 @@ test "a head sees each addition in full, and works through the queue" {
     queue.click("Approve 2/5 for Adds across")
     expect queue.is_visible("Nothing is waiting.")
     expect becomes_true(15s, () => hers.is_visible("Nothing is waiting."))
+  })
+}
+
+// The server proves that a head approves what their page was sent. This is that they can see it.
+test "every part of an entry is on the head's screen" {
+  play(() => {
+    ann = joined("ann")
+    sum = add_question(ann, "1/2 + 1/3", "5/6")
+    change_question(ann, sum, details => details.wording.matching = :as_written)
+    across = ann.send(Server.misunderstandings.add(Description {
+      name: "Adds across",
+      topic: "Number",
+      method: "Adds tops and bottoms.",
+      advice: "Estimate first.",
+    }))
+
+    _ = ann.send(Server.wrong_answers.record(sum, 2, across, Attempt {
+      answer: "2/5",
+      working: "1 + 1 over 2 + 3",
+    }))
+
+    queue = signed_in("admin").open_tab("/approvals")
+    expect queue.texts(css(".waiting h3")) == ["1/2 + 1/3", "Adds across", "1/2 + 1/3"]
+    facts = [1, 2, 3].map(card => queue.texts(css(".waiting li:nth-child({card}) dd")))
+    expect facts[0] == ["5/6", "As written", "Fractions"]
+    expect facts[1] == ["Adds tops and bottoms.", "Estimate first.", "Number"]
+    expect facts[2] == ["5/6", "Adds across Adds tops and bottoms.", "2/5", "1 + 1 over 2 + 3"]
   })
 }
 

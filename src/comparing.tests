@@ -13,7 +13,7 @@ import ./wrong_answers
 with scenarios, test_tabs
 
 // Adds a question, and a new misunderstanding for each name and answer. Returns the question's id.
-fn ask(head: TestClient, prompt: Str, right_answer: Str, gives: [(Str, Str)]) -> Text {
+pub fn ask(head: TestClient, prompt: Str, right_answer: Str, gives: [(Str, Str)]) -> Text {
   id = add_question(head, prompt, right_answer)
   for (name, answer) in gives {
     _ = head.send(wrong_answers.recording(id, add_misunderstanding(head, name), answer))

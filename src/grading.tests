@@ -2,10 +2,13 @@
 // 1/2 + 1/4, 2/3 + 1/6, 2/7 + 3/7, 3/4 ÷ 1/2, Simplify 16/64, 1/2 + 1/3 and Simplify 12/24.
 import test_tabs { BrowserTab, css }
 import server/scenarios { becomes_true, checkpoint, wait }
+import ./account { signed_in }
 import ./main { play }
-import ./questions { change_question }
+import ./misunderstandings { add_misunderstanding }
+import ./questions { add_question, change_question }
 import ./quizzes { add_quiz }
 import ./starter_set { id_of, stocked }
+import ./wrong_answers { recording }
 
 with scenarios, test_tabs
 
@@ -74,6 +77,44 @@ test "those that explain equally many share a place, and the next place isn't sk
     tab.click("Next paper")
     expect tab.texts(css(".tally li span"))
       == ["Adds across", "Changes only the denominators or Keeps the larger denominator"]
+  })
+}
+
+test "a tie of three is shown in full, even below the first place" {
+  play(() => {
+    head = signed_in("admin")
+    questions = ["1 - 1", "2 - 2", "3 - 3"].map(prompt => add_question(head, prompt, "0"))
+    gives: [(Str, [Str])] = [
+      ("Last", ["8", "8", "3"]),
+      ("Tied C", ["1", "2", "7"]),
+      ("Tied A", ["1", "2", "8"]),
+      ("Most", ["1", "2", "3"]),
+      ("Tied B", ["1", "2", "0"]),
+    ]
+    for (name, answers) in gives {
+      id = add_misunderstanding(head, name)
+      for i, answer in answers { _ = head.send(recording(questions[i], id, answer)) }
+    }
+
+    tab = head.open_tab(fractions)
+    type_paper(tab, ["1", "2", "3"])
+    expect tab.texts(css(".findings h3")) == ["Most", "Tied A", "Tied B", "Tied C", "Last"]
+    expect tab.texts(css(".score")) == [
+      "1 Explains 3 of 3 wrong answers",
+      "2 Explains 2 of 3 wrong answers Tied",
+      "3 Explains 1 of 3 wrong answers",
+    ]
+  })
+}
+
+test "a misunderstanding is ranked with what the student does, and how to help" {
+  play(() => {
+    tab = stocked().open_tab(fractions)
+    type_paper(tab, ["2/6"])
+    expect tab.texts(css(".suspect > p:not(.fit)"))
+      == ["Adds the numerators, and then adds the denominators."]
+    tab.click("How to help")
+    expect tab.has_text(css(".suspect details"), "Estimate first.")
   })
 }
 

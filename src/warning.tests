@@ -1,13 +1,15 @@
 // The warnings, as the page shows them.
 import test_tabs { css }
 import server/scenarios
-import ./account { joined }
+import ./account { joined, signed_in }
 import ./approvals { sending_back, waiting }
+import ./comparing { ask }
 import ./main { play }
 import ./misunderstandings { add_misunderstanding }
 import ./questions { change_question }
 import ./recording { fill_in_answer }
 import ./starter_set { id_of, stocked }
+import ./wrong_answers
 
 with scenarios, test_tabs
 
@@ -36,6 +38,38 @@ test "each method that's right by luck is listed, with a question that catches i
     expect tab.texts(css("[role=tab]")) == ["Same wrong answer (0)", "Right by luck (1)"]
     expect tab.texts(css(".gives a")) == ["Swaps base and exponent"]
     expect tab.texts(css(".suggestion p")) == ["To catch it, ask 3^2"]
+  })
+}
+
+test "a question can have both warnings, and three methods can share an answer" {
+  play(() => {
+    head = signed_in("admin")
+    _ = ask(head, "1 + 1", "2", [
+      ("A", "11"), ("Lucky", "2.0"), ("B", "11"), ("Alone", "1"), ("C", "11"),
+    ])
+    expect head.open_tab("/questions").texts(css("tbody .badges .badge"))
+      == ["Same wrong answer", "Right by luck"]
+
+    tab = head.open_tab("/warnings")
+    expect tab.texts(css(".card > .gives a")) == ["A", "B", "C"]
+    tab.click("Right by luck (1)")
+    expect tab.texts(css(".card > .gives a")) == ["Lucky"]
+  })
+}
+
+test "as she types, a teacher is warned of an answer that's waiting, but not one that's out of play" {
+  play(() => {
+    (head, ann) = (signed_in("admin"), joined("ann"))
+    id = ask(head, "1 + 1", "2", [("Set aside", "7")])
+    change_question(head, id, details => details.wording.prompt = "1 plus 1")
+    for name in ["Sent back", "Waiting"] {
+      _ = ann.send(wrong_answers.recording(id, add_misunderstanding(head, name), "7", version: 2))
+    }
+
+    head.send(sending_back(waiting(head)[0], "No."))
+    tab = ann.open_tab("/questions/{id}")
+    fill_in_answer(tab, "Sent back", "7")
+    expect tab.texts(css("dialog .caution")) == ["The question can't tell this from “Waiting”."]
   })
 }
 
