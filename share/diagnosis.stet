@@ -134,12 +134,9 @@ fn grouped(paper: [Response]) -> List<Finding> {
 
   questions = paper.map(response => copy response.question)
   candidates = misunderstandings_in(questions)
-  prove every id: Text { evidence(paper, id).is_empty() or candidates.has(id) } by {
-    if evidence(paper, id).first() is some(position) {
-      prove is_evidence(paper[position], id)
-      prove questions[position] == paper[position].question
-    }
-  }
+
+  // No other misunderstanding can explain anything.
+  prove every id: Text { evidence(paper, id).is_empty() or candidates.has(id) }
 
   var findings = List<Finding>()
   for done, id in candidates {

@@ -26,7 +26,6 @@ pub proof fn no_confusion_goes_unwarned(response: Response, first_id: Text, seco
       and response.question.prediction_for(second_id) is some(second) {
     spec giving = warnings.giving(response.question, first.answer)
     prove giving.has(first) and giving.has(second)
-    prove giving.size > 1
   }
 }
 

@@ -74,7 +74,6 @@ fn unwrapped(text: Str) -> (Bool, Str) {
 
   var is_negative = false, body = text
   loop {
-    invariant if starts_number(text) { not is_negative and body == text }
     invariant if has_minus(text) and starts_number(text.bytes[1..]) {
       body.bytes == if is_negative { text.bytes[1..] } else { text.bytes }
     }
@@ -115,9 +114,7 @@ fn read_plain(text: Str) -> Fraction? {
   claim if worth.fraction(text) is not none and is_short(text) { fits(result, text.size) }
 
   (before_slash, some(after_slash)) = text.cut('/') else return read_decimal(text)
-  proof powers_multiply(before_slash.size + after_slash.size, 1)
   (whole, some(top)) = before_slash.cut(' ') else return read_quotient(before_slash, after_slash)
-  proof powers_multiply(whole.size + top.size + after_slash.size, 2)
   read_mixed(whole, top, after_slash)
 }
 

@@ -119,5 +119,4 @@ pub proof fn plain_numbers_are_bare(text: [u8]) {
   }
 
   unsigned_is_bare(text)
-  if has_minus(text) { unsigned_is_bare(text[1..]) }
 }

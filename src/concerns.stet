@@ -61,14 +61,6 @@ pub fn among(db: State, question: Question, answer: WrongAnswer, all: [WrongAnsw
     answer: other.attempt.answer,
   })
 
-  prove every other in all {
-    if other.slot != answer.slot {
-      any rival in rivals {
-        rival.name == name_for(db, other) and rival.answer == other.attempt.answer
-      }
-    }
-  }
-
   prove every rival in rivals {
     any other in all {
       other.slot != answer.slot

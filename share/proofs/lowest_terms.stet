@@ -16,10 +16,9 @@ proof fn leaves_no_factor(top: Int, bottom: Int, greatest: Int) {
     top / greatest % factor != 0 or bottom / greatest % factor != 0
   } by {
     if top / greatest % factor == 0 and bottom / greatest % factor == 0 {
-      prove top == (top / greatest / factor) * (factor * greatest)
-      prove bottom == (bottom / greatest / factor) * (factor * greatest)
-      divides_multiple(top / greatest / factor, factor * greatest)
       divides_multiple(bottom / greatest / factor, factor * greatest)
+
+      // A factor that was left would make a common factor that's greater than the greatest.
       prove greatest < factor * greatest <= bottom
       prove greatest % (factor * greatest) == 0
     }
@@ -67,9 +66,9 @@ proof fn has_least_bottom(top: Int, bottom: Int, other_top: Int, other_bottom: I
   claim bottom <= other_bottom
 
   found = euclid(top, bottom)
-  divides_multiple(found.top_times, found.factor)
-  divides_multiple(found.bottom_times, found.factor)
   prove top % found.factor == 0 and bottom % found.factor == 0
+
+  // So top * x + bottom * y is 1, and multiplying that by other_bottom gives a multiple of bottom.
   prove found.factor == 1
   prove other_bottom == bottom * (other_top * found.x + other_bottom * found.y)
 }

@@ -20,10 +20,6 @@ proof fn compares_alike(a: numbers.Fraction, b: numbers.Fraction, x: worth.Ratio
   require numbers.is_true_to(a, x) and numbers.is_true_to(b, y)
 
   claim (a.top * b.bottom == b.top * a.bottom) == worth.are_equal(x, y)
-
-  prove (a.top * b.bottom - b.top * a.bottom) * (x.bottom * y.bottom)
-    == (x.top * y.bottom - y.top * x.bottom) * (a.bottom * b.bottom)
-  prove x.bottom * y.bottom != 0 and a.bottom * b.bottom != 0
 }
 
 proof fn readings_agree(first: Str, second: Str) {

@@ -67,10 +67,8 @@ proof fn mixed_fits(whole: [u8], top: [u8], bottom: [u8]) {
     digits_fit(whole, whole.size)
     digits_fit(top, top.size)
     digits_fit(bottom, bottom.size)
-    digits_fit(bottom, size)
     powers_multiply(whole.size, bottom.size)
     powers_multiply(whole.size + bottom.size, top.size)
-    prove worth.value(whole) * worth.value(bottom) < 10.power(whole.size + bottom.size)
   }
 }
 
