@@ -27,28 +27,53 @@ Open http://127.0.0.1:8081 and sign in with those, as the department head. The f
 `stet test` runs the tests, which need Node 22.15 or later and Chromium, and `stet prove` checks the proofs.
 
 ## What's proved and what's tested
-Proved:
-- **The ranking** never counts a right answer as evidence. It credits each misunderstanding that it's given with just the answers that it explains, puts those that explain more first, and puts those that explain the same answers in one tie.
-- **Grading is given** only approved questions, and only wrong answers that are approved, are for an approved misunderstanding, and were recorded for the question's current version.
-- **No mutation** can change a question's wording without making a new version, or move a wrong answer to another version.
-- **No mutation** lets a teacher leave an entry that they've added or changed as approved, or lets anyone but its author or a head change or delete an entry or a quiz.
-- **Each wrong answer that several methods share** is found for the Warnings screen, with all who give it.
-- **Why an entry was sent back** can be read only by a head and by the teacher whom it's addressed to.
-- **Dividing a fraction's top by its bottom,** and putting it in its lowest terms, never give a number of another value. Reading those parts and their signs from what was typed is only tested.
+### Proved
+**Comparing answers.** A *plain number* is one such as 12, 1,200, 0.75, 3/4, 3/-4, 1 3/4 or 75%, with or without a minus. It's typed in ASCII, with no brackets, currency or spare spaces.
+- Two plain numbers of different value are never the same answer, however long they are. By value, two of equal value always are, if each has up to 16 characters and no comma. As written, each is the same only as itself.
+- As written, two answers in ASCII are never the same if they differ in more than capitals and spaces. An answer in ASCII is skipped as blank just if it's all spaces.
+- Answers that are the same as one answer are the same as each other. No text makes the comparison panic or run forever.
 
-The first and the fifth take for granted which answers are the same. That comparison is only tested, on drawn numbers, quantities and equations whose values are known, and against a calculator on every short formula from a small set of symbols. These are only tested too:
-- that a late answer is saved under the version that its sender saw, and that a head approves only what they saw;
-- that the reason for sending an entry back is addressed to its author;
-- that a paper is neither sent nor stored, and that visitors and people who have left are refused;
-- the other warnings, the suggested questions, the check of a quiz, and all that the screens pass to the ranking or show.
+The rest of the comparison is only tested: brackets, currency, units, sums, equations and symbols such as ½. The proofs of grading and the warnings take its word for which answers are the same.
 
-The server checks on every change that no wrong answer or quiz refers to something that has been deleted.
+**Grading**
+- The server sends every approved question and misunderstanding, and every wrong answer that counts, and nothing else. One counts if it, its question and its misunderstanding are approved, and it's for the question's current version.
+- The paper that's ranked has each of its questions that's in the guide, under its own number, with what was typed for that version.
+- The ranking never counts a right answer as evidence. It lists each misunderstanding that explains anything once, with just the answers that it explains, and ties those that explain the same ones.
+- Places count from 1 with no gaps, and go only by how many answers are explained.
+
+**Warnings**
+- A method is warned of as giving the right answer just if it does. A wrong answer is warned of as shared just if several methods give it, and the warning names those and no others.
+- The warning that the server works out for a recorded answer, and for each question that it lists, goes by the answers that are waiting too, and by none that's set aside or was sent back.
+- If a student writes a method's recorded answer, and it isn't blank, grading credits that method or the question has a warning of it. If grading can put one answer down to two methods, a warning names both.
+- A question counts as telling two methods apart just if it gives them two different wrong answers.
+
+**Changing a question**
+- No mutation can change a question's wording without making a new version, or move a wrong answer to another version. A new version sets aside all the earlier answers for good, and no mutation can edit or approve one of those.
+- A wrong answer is saved under the version that it's sent with, and the reply says that it's set aside just if that isn't the latest. It's never refused for being late, and always refused if that version has one for its misunderstanding that wasn't sent back.
+- A question's screen is sent the current version with that version's wording. That its form sends back the version that it shows is only tested.
+
+**Approval**
+- No mutation lets a teacher leave an entry that they've added or changed as approved, or lets anyone but its author or a head change or delete an entry or a quiz.
+- Approving or sending back works only if the entry is waiting and is just as the head's page had it, and changes no other entry. That the page shows all of it, and that a fair decision is accepted, are only tested.
+- The reason for sending an entry back is addressed to its author, and only they and the heads can read it.
+
+The server's proofs take Stet's store at its word. Those about mutations don't cover rows that another release saved.
+
+### Checked
+- The compiler refuses any call from the grading form or its ranking to the server, the device's storage or the address. What a page stores by itself is turned off by a mark, `data-never-store`, which is only tested.
+- The server checks on every change that no wrong answer or quiz refers to something that has been deleted, and that a misunderstanding has one answer for each version of a question, not counting any that was sent back.
+
+### Only tested
+- The rest of the comparison: on drawn numbers, quantities and equations whose values are known, and against a calculator on every short formula from a small set of symbols.
+- All that the screens show, and the lines that join the proved parts: which questions a screen grades or lists, which warning goes beside which answer, and which other answers are compared as a teacher types one, or on a misunderstanding's screen.
+- Which question is suggested, the check of a quiz, the count of papers, and the answers that are said not to fit or not to be explained.
+- That students can't sign up, and that visitors and people who have left are refused.
 
 Every grading screen loads all of the approved guide. With 1,000 questions and 5,000 wrong answers that was 700 KB before compression, and the ranking followed a keystroke in about 20 ms.
 
 ## Finding your way
 NOTES.md has the rules, and the open questions about SPEC.md.
-- share/ has the pure logic: comparing answers, the ranking and the warnings. Start with share/diagnosis.stet.
+- share/ has the pure logic: comparing answers, the ranking and the warnings. Start with share/diagnosis.stet. share/worth.stet says what a plain number is worth, share/harms.stet has the proofs that set the warnings beside grading, and share/proofs/ has lemmas.
 - src/ is the server. src/entries.stet has what's saved, src/state.stet the rules for changing it, and src/access.stet who may do what.
 - site/ is the page, which starts in site/src/app.stet.
 
