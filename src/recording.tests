@@ -103,6 +103,22 @@ test "an answer from a form that shows the old question is set aside, and its se
   })
 }
 
+test "a late answer is set aside even if a colleague had answered the old question" {
+  play(() => {
+    head = signed_in("admin")
+    (sum, across) = add_sum_and_across(head)
+    tab = joined("ann").open_tab("/questions/{sum}")
+    fill_in_answer(tab, "Adds across", "2/6")
+    _ = head.send(recording(sum, across, "2/5"))
+    change_question(head, sum, details => details.wording.prompt = "1/2 + 1/4")
+    expect becomes_true(15s, () => tab.is_visible("Show the new question"))
+    tab.click("Record")
+    expect tab.has_text(css("body"), "so your answer was set aside")
+    expect tab.count(css(".current li")) == 0
+    expect tab.texts(css(".set-aside .answer")) == ["2/6", "2/5"]
+  })
+}
+
 test "a teacher who moves on to the new question starts with a blank answer" {
   play(() => {
     head = signed_in("admin")
