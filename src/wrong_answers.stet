@@ -82,17 +82,14 @@ export mutation record(
     version <= latest and (result is :set_aside) == (version < latest)
   }
 
-  // A misunderstanding has one answer for each version, and being late is no reason to refuse it.
-  spec is_free = every (_, other) in (old db).wrong_answers.entries() {
+  // A late answer is always kept. One for the question as it is now is kept just if it's the first.
+  spec is_first = every (_, other) in (old db).wrong_answers.entries() {
     other.slot != sent_for or other.review.status is :sent_back
   }
 
-  claim if succeeds { is_free }
-  claim if 1 <= version <= latest
-      and (old db).misunderstandings.row(misunderstanding_id) is not none
-      and is_free {
-    succeeds
-  }
+  claim succeeds
+    == ((old db).misunderstandings.row(misunderstanding_id) is not none
+      and (1 <= version < latest or (1 <= version == latest and is_first)))
 
   question = access.question(db, user, question_id)
   _ = access.misunderstanding(db, user, misunderstanding_id)
