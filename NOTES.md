@@ -54,7 +54,7 @@
 - A head's own additions are approved at once. A head's correction leaves an approved entry approved, and any other waiting.
 - Everyone in the department can see an entry that's waiting or sent back, marked as such. Saving one that was sent back hands it in again.
 - A wrong answer counts once it, its question and its misunderstanding are all approved.
-- A misunderstanding has one answer for each version of a question, not counting any that was sent back. A second is refused, even from a screen that shows the old question.
+- A misunderstanding has one answer to a question as it is now, not counting any that was sent back or set aside. A second is refused.
 - An answer that has been set aside can't be edited or approved. Any teacher can check it again, which records a new one.
 - No two misunderstandings have the same name. A topic that differs from another only in capitals or spacing is filed with it.
 - Deleting a question or a misunderstanding deletes its wrong answers. If a colleague recorded any of those, only a head can do it.

@@ -49,7 +49,7 @@ The rest of the comparison is only tested: brackets, currency, units, sums, equa
 
 **Changing a question**
 - No mutation can change a question's wording without making a new version, or move a wrong answer to another version. A new version sets aside all the earlier answers for good, and no mutation can edit or approve one of those.
-- A wrong answer is saved under the version that it's sent with, and the reply says that it's set aside just if that isn't the latest. It's never refused for being late, and always refused if that version has one for its misunderstanding that wasn't sent back.
+- A wrong answer is saved under the version that it's sent with, and the reply says that it's set aside just if that isn't the latest. A late one is always kept, if its question and its misunderstanding still exist. One for the latest version is refused just if that has one for its misunderstanding that wasn't sent back.
 - A question's screen is sent the current version with that version's wording. That its form sends back the version that it shows is only tested.
 
 **Approval**
@@ -61,7 +61,7 @@ The server's proofs take Stet's store at its word. Those about mutations don't c
 
 ### Checked
 - The compiler refuses any call from the grading form or its ranking to the server, the device's storage or the address. What a page stores by itself is turned off by a mark, `data-never-store`, which is only tested.
-- The server checks on every change that no wrong answer or quiz refers to something that has been deleted, and that a misunderstanding has one answer for each version of a question, not counting any that was sent back.
+- The server checks on every change that no wrong answer or quiz refers to something that has been deleted, and that a misunderstanding has one answer to a question as it is now, not counting any that was sent back.
 
 ### Only tested
 - The rest of the comparison: on drawn numbers, quantities and equations whose values are known, and against a calculator on every short formula from a small set of symbols.

@@ -47,7 +47,7 @@ pub BySlot is store.Indexes<Text, WrongAnswer> {
     @misunderstanding.add(row.slot.misunderstanding_id)
 
     // One that was sent back doesn't keep a colleague from recording a better one.
-    if row.review.status is not :sent_back { @slot.add_unique(row.slot.key()) }
+    if row.review.status is not :sent_back { @slot.add(row.slot.key()) }
   }
 }
 
@@ -164,6 +164,17 @@ pub State is saved_state.Stored {
     checks.guard_rule(
       "a wrong answer is for a misunderstanding and a version that exist",
       slots_exist,
+    )
+
+    // Late answers may share a slot. They're set aside for good, so they never compete.
+    only_one_counts = wrong_answers.all_changes(before.wrong_answers, (_, _, now) => {
+      answer = now else return true
+      after.has_set_aside(answer) or wrong_answers.count_by(it => it.slot, answer.slot.key()) <= 1
+    })
+
+    checks.guard_rule(
+      "a misunderstanding has one answer to a question as it is now",
+      only_one_counts,
     )
 
     questions_cleared = questions.all_changes(before.questions, (id, _, now) => {

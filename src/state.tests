@@ -153,6 +153,14 @@ test "a wrong answer is for a misunderstanding and a version that exist" {
   expect not is_allowed("bo", head, db => db.wrong_answers.put("new", row))
 }
 
+test "a misunderstanding has one answer to a question as it is now" {
+  second = wrong_answer("keeps", "1", by("bo", each(:waiting, :approved)))
+  expect not is_allowed("bo", head, db => db.wrong_answers.put("new", second))
+  sent_back = wrong_answer("keeps", "1", by("bo", :sent_back))
+  expect is_allowed("bo", head, db => db.wrong_answers.put("new", sent_back))
+  expect is_allowed("ann", db => db.wrong_answers.put("new", set_aside_answer()))
+}
+
 test "what's deleted takes its wrong answers with it" {
   expect not is_allowed("ann", db => db.questions.remove("half"))
   expect not is_allowed("ann", db => db.misunderstandings.remove("keeps"))

@@ -98,7 +98,7 @@ export mutation record(
   }
 
   (id, slot) = (tx.new_id(), Slot { question_id, version, misunderstanding_id })
-  check_slot_is_free(db, id, slot)
+  if not slot.is_set_aside(question) { check_slot_is_free(db, id, slot) }
   review = reviews.of_addition(user, now)
   db.wrong_answers.insert(id, WrongAnswer { slot, attempt, review })
   if slot.is_set_aside(question) { return :set_aside }
@@ -156,8 +156,8 @@ fn remove(edit db: State, id: Str) {
 }
 
 fn check_slot_is_free(db: State, id: Str, slot: Slot) {
-  (holder_id, holder) = db.wrong_answers.find(it => it.slot, slot.key()) else return
-  if holder_id == id { return }
+  holders = db.wrong_answers.all_with_key(it => it.slot, slot.key()).to_list()
+  (_, holder) = holders.first_where(((holder_id, _)) => holder_id != id) else return
   author = account.name_of(db, holder.review.author_id)
   fail calls.invalid(
     "{author} has already recorded {holder.attempt.answer} for that misunderstanding."

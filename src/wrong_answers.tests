@@ -76,18 +76,20 @@ test "each answer that's set aside is shown with the question that it was record
   })
 }
 
-test "a misunderstanding gets no second answer, whether its first is waiting, approved or set aside"
+test "a misunderstanding gets no second answer, unless that's late and so is set aside"
     with scenarios {
   play(() => {
     (head, ann) = (signed_in("admin"), joined("ann"))
     (sum, across) = add_sum_and_across(head)
     _ = each(copy ann, copy head).send(recording(sum, across, "2/5"))
-    if each(false, true) {
-      change_question(head, sum, details => details.wording.prompt = "1/2 + 1/4")
-    }
-
     expect head.send(recording(sum, across, "2/6")) fails e
       and e.message.contains("has already recorded 2/5")
+
+    change_question(head, sum, details => details.wording.prompt = "1/2 + 1/4")
+    expect head.send(recording(sum, across, "2/6")) == :set_aside
+    kill()
+    start([])
+    expect answers_to(ann, sum) == [("2/5", true), ("2/6", true)]
   })
 }
 
