@@ -113,3 +113,16 @@ test "a teacher takes a question off a quiz, and reorders the rest" {
     expect tab.texts(css(".prompt a")) == ["0.7 + 0.5", "2^4"]
   })
 }
+
+test "a teacher looks up a misunderstanding that the check names, and her quiz is still there" {
+  play(() => {
+    (_, tab) = (stocked(), joined("ann").open_tab("/quizzes/new"))
+    tab.type("Title", "Monday")
+    pick(tab, "1/2 + 1/4")
+    pick(tab, "decimals")
+    tab.click("Keeps the larger denominator")
+    tab.back()
+    expect tab.texts(css(".chosen .math")) == ["1/2 + 1/4", "0.7 + 0.5"]
+    expect tab.value("Title") == "Monday"
+  })
+}
