@@ -126,3 +126,54 @@ test "a teacher looks up a misunderstanding that the check names, and her quiz i
     expect tab.value("Title") == "Monday"
   })
 }
+
+type Change = add | remove | move | retitle
+type Leaving = link_and_back | reload | cancel
+
+fn make(tab: BrowserTab, change: Change) {
+  match change {
+    :add => pick(tab, "decimals")
+    :remove => tab.click("Remove 2^4")
+    :retitle => tab.type("Title", "Tuesday")
+    :move => {
+      tab.press_in("Move 2^4", "space")
+      tab.press("down")
+      tab.press("space")
+    }
+  }
+}
+
+fn in_editor(tab: BrowserTab) -> List<Text> {
+  [tab.value("Title")] + tab.texts(css(".chosen .math"))
+}
+
+test "only Cancel throws away what has been done in the quiz editor" {
+  set_time_limit(2m)
+  (is_new, change, leaving) = (each(true, false), each(Change.all), each(Leaving.all))
+  play(() => {
+    head = stocked()
+    address = if is_new { "/quizzes/new" } else { "/quizzes/{quiz_of(head, ["2^4", "3^2"])}/edit" }
+    tab = head.open_tab(address)
+    at_first = in_editor(tab)
+    if is_new {
+      for prompt in ["2^4", "3^2"] { pick(tab, prompt) }
+    }
+
+    make(tab, change)
+    made = in_editor(tab)
+    expect made != at_first
+    match leaving {
+      :link_and_back => {
+        tab.click("Warnings")
+        tab.back()
+      }
+      :reload => tab.reload()
+      :cancel => {
+        tab.click("Cancel")
+        tab.visit(address)
+      }
+    }
+
+    expect in_editor(tab) == if leaving is :cancel { at_first } else { made }
+  })
+}
