@@ -69,3 +69,4 @@
 - A quiz has 1 to 40 approved questions, needs no approval, and can be used by the whole department.
 - A quiz always has each question as it is now. One that's waiting to be approved again keeps its number, but is left out of grading.
 - A question can't be deleted while it's on a quiz.
+- A quiz that's being made or edited is kept on the device until it's saved or canceled.

@@ -97,6 +97,8 @@ test "a teacher builds a quiz, and fixes it with the question that's suggested" 
     expect tab.count(css(".problem")) == 0 and tab.is_visible("It catches 4 misunderstandings.")
     tab.click("Save quiz")
     expect tab.texts(css(".prompt a")) == ["1/2 + 1/4", "0.7 + 0.5", "1/2 + 1/3"]
+    tab.visit("/quizzes/new")
+    expect in_editor(tab) == [""]
   })
 }
 

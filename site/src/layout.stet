@@ -1,5 +1,6 @@
 // The frames around the screens.
 import avatar { Avatar }
+import drafts
 import icons { Icon }
 import router
 import widgets/dialog
@@ -61,7 +62,7 @@ pub view Shell(children: view()) in Layout {
       </nav>
       <AccountMenu name={@name} manages_people={@is_head}/>
     </header>
-    <main class="flow">children()</main>
+    <main class="flow"><drafts.UnsavedDrafts/> children()</main>
   </div>
   <dialog.ConfirmDialog/>
   <toasts.ToastList/>

@@ -1,4 +1,5 @@
 // Making a quiz and changing one, with its check kept up to date beside it.
+import drafts
 import editing { Draft }
 import icons { Icon }
 import router
@@ -29,6 +30,7 @@ view NewQuiz() at "/quizzes/new" in Shell {
         router.push("/quizzes/{id}")
       }
     >
+      <drafts.Autosave name="quiz"/>
       <QuizFields guide={@guide} draft={edit @draft} on.cancel={router.push("/")}/>
     </form>
     <LiveReport guide={@guide} draft={edit @draft}/>
@@ -52,6 +54,7 @@ view EditQuiz(id: Text) at "/quizzes/{id}/edit" in Shell {
         router.push("/quizzes/{id}")
       }
     >
+      <drafts.Autosave name="quiz"/>
       <QuizFields guide={@guide} draft={edit @draft} on.cancel={router.push("/quizzes/{id}")}/>
     </form>
     <LiveReport guide={@guide} draft={edit @draft}/>
@@ -105,7 +108,7 @@ view QuizFields(guide: Guide, edit draft: Draft<QuizDetails>, on.cancel) {
     }
   </Sortable>
   <footer>
-    <button type="button" on.click={on.cancel()}>"Cancel"</button>
+    <button type="button" on.click={form.reset(); on.cancel()}>"Cancel"</button>
     <button class="primary">"Save quiz"</button>
   </footer>
 }
