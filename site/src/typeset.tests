@@ -11,6 +11,12 @@ test "what could be misread is left as it was typed" {
   expect pieces(text) == [:plain(text)]
 }
 
+test "a power isn't run into another, or taken from a fraction's bottom" {
+  expect pieces("2^3^2") == [:plain("2^3"), :power("2")]
+  text = each("2^3²", "x²^3", "2^3!", "3/4²", "3/4 ^ 2", "3/4**2", "3/4!", "9^ 1/2", "√ 1/4")
+  expect pieces(text) == [:plain(text)]
+}
+
 test "no character is lost or added" (choices: List<u8>) {
   symbols: [Str] = ["1", "/", "^", "-", " ", ".", "×", "x"]
   text = choices.map(choice => symbols[choice % symbols.size]).join("")
