@@ -1,5 +1,6 @@
 // Checks "By value" against what answers are worth, which is worked out here without its help.
 import ./answers
+import ./calculator { jumbles, worth }
 
 fn same(first: Str, second: Str) -> Bool { answers.same(first, second, :by_value) }
 
@@ -146,75 +147,11 @@ test "relations are the same just when they have the same signs, and the same si
 
 // ## No two values are confused
 
-// Works out a formula as a calculator would, where x is 1.7 and 1/2x is half of that.
-type Calculator { rest: Str }
-
-fn Calculator.eat(edit self, symbol: Str) -> Bool {
-  @rest = @rest.strip_prefix(symbol) else return false
-  true
-}
-
-fn Calculator.sum(edit self) -> F64? {
-  var total = try @product()
-  while @rest.get(0) is some('+' | '-') { total += try @product() }
-  total
-}
-
-fn Calculator.product(edit self) -> F64? {
-  var total = try @factor()
-  loop {
-    if @eat("/") {
-      total /= try @factor()
-    } else if @eat("*") or @rest.get(0) is some('(' | 'x' | '0'..='9') {
-      total *= try @factor()
-    } else {
-      return total
-    }
-  }
-}
-
-fn Calculator.factor(edit self) -> F64? {
-  if @eat("-") { return -(try @factor()) }
-  if @eat("+") { return @factor() }
-  base = try @atom()
-  if @eat("^") { base.pow(try @factor()) } else { base }
-}
-
-fn Calculator.atom(edit self) -> F64? {
-  if @eat("x") { return 1.7 }
-  if @eat("(") {
-    inside = try @sum()
-    return if @eat(")") { inside } else { none }
-  }
-
-  end = @rest.bytes.skip(0, ascii_set("0123456789"))
-  number = try @rest[..end].to_float()
-  @rest = @rest[end..]
-  number
-}
-
-fn worth(formula: Str) -> F64? {
-  var calculator = Calculator { rest: formula }
-  value = try calculator.sum()
-  if calculator.rest.is_empty() and value.is_finite() { value } else { none }
-}
-
 const pieces: [Str] = ["1", "2", "x", "+", "-", "*", "/", "^", "(", ")", "(2)", "(-2)", "(1/2)"]
-
-// All that can be typed with up to that many pieces.
-fn jumbles(most_pieces: Int) -> List<Text> {
-  if most_pieces == 0 { return [""] }
-  var found: List<Text> = [""]
-  for start in jumbles(most_pieces - 1) {
-    for piece in pieces { found.push("{start}{piece}") }
-  }
-
-  found
-}
 
 test "short answers that are taken for the same are worth the same, or neither has a value" {
   var first_with = Map<answers.Key, Text>()
-  for formula in jumbles(4) {
+  for formula in jumbles(pieces, 4) {
     earlier = copy first_with.get_or_insert(answers.key(formula, :by_value), formula)
     match (worth(formula), worth(earlier)) {
       (some(value), some(other)) => expect (value - other).abs() <= value.abs() * 1e-12

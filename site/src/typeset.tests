@@ -1,3 +1,5 @@
+import ../../share/calculator { jumbles, worth }
+
 test "fractions are stacked, and powers are raised" {
   expect pieces("Is 1 3/4 − (1/2) big?")
     == [:plain("Is 1 "), :fraction("3", "4"), :plain(" − ("), :fraction("1", "2"), :plain(") big?")]
@@ -27,4 +29,27 @@ test "no character is lost or added" (choices: List<u8>) {
   })
 
   expect typed.join("") == text
+}
+
+// What a reader sees, to whom a stacked fraction is one number.
+fn as_shown(text: Str) -> Text {
+  shown = pieces(text).map(piece => match piece {
+    :plain(words) => copy words
+    :fraction(top, bottom) => "({top}/{bottom})"
+    :power(exponent) => exponent.replace("-", "⁻").replace("2", "²").replace("3", "³")
+  })
+
+  shown.join("")
+}
+
+fn is_misread(typed: Str) -> Bool {
+  value = worth(typed) else return false
+  shown = worth(as_shown(typed)) else return true
+  (value - shown).abs() > value.abs() * 1e-12
+}
+
+test "every short formula is worth the same as it's shown as it was typed" {
+  formulas = jumbles(["2", "3/2", "x", "^", "²", "+", "-", " "], 5)
+  misread = formulas.filter(typed => is_misread(typed))
+  expect misread == []
 }
