@@ -1,4 +1,5 @@
 // Sets math that was typed on one line, with 3/4 stacked and the 2 of x^2 raised.
+import unicode
 
 type Piece = plain(Text) | fraction(top: Text, bottom: Text) | power(Text)
 
@@ -49,9 +50,8 @@ fn pieces(text: Str) -> List<Piece> {
 // These two return a piece that begins at `at`, and where it ends.
 fn fraction_at(text: Str, at: Int) -> (Piece, Int)? {
   if at > 0 and text[at - 1] is not ' ' | '(' | '-' | '+' | '=' { return none }
-  if text.bytes[..at].ends_with("^-") { return none }
   slash = text.bytes.skip(at, digits)
-  if slash == at or text.get(slash) != '/' { return none }
+  if slash == at or text.get(slash) != '/' or takes_next_number(text[..at]) { return none }
   end = text.bytes.skip(slash + 1, digits)
   if end == slash + 1 or goes_on(text, end) or text.get(end) is some(next) and binding.has(next) {
     return none
@@ -65,10 +65,24 @@ fn power_at(text: Str, at: Int) -> (Piece, Int)? {
   first_digit = if text.get(at + 1) == '-' { at + 2 } else { at + 1 }
   end = text.bytes.skip(first_digit, digits)
   if end == first_digit or goes_on(text, end) { return none }
+  if not unicode.split_suffix_where(text[..at].trim(), is_raised).1.is_empty() { return none }
   (:power(text[at + 1..end]), end)
 }
 
-// Whether the number that seems to end here has more digits, after a point or a comma.
+// Whether the number that seems to end here has more digits after a point or a comma, or has a
+// power or a ! of its own, as the 3 does in 2^3^2 and 1/3².
 fn goes_on(text: Str, end: Int) -> Bool {
-  text.get(end) is some('.' | ',') and text.get(end + 1) is some('0'..='9')
+  rest = text[end..].trim()
+  (text.get(end) is some('.' | ',') and text.get(end + 1) is some('0'..='9'))
+    or ["^", "**", "!"].any(sign => rest.starts_with(sign))
+    or not unicode.split_prefix_where(rest, is_raised).0.is_empty()
 }
+
+// A power or a root takes only the number after it, so 9^-1/2 has no fraction in it.
+fn takes_next_number(before: Str) -> Bool {
+  operator = unicode.trim_where(before, c => c is ' ' | '+' | '-')
+  ["^", "**", "√"].any(sign => operator.ends_with(sign))
+}
+
+// Unicode's raised digits, signs and letters.
+fn is_raised(c: Char) -> Bool { c is '¹' | '²' | '³' | '⁰'..='ⁿ' | 'ʰ'..='ˤ' | 'ᴬ'..='ᶿ' }
