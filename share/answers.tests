@@ -37,6 +37,14 @@ test "a digit doesn't join the power or the fraction's symbol before it" {
   expect not same(first, second, each(:by_value, :as_written))
 }
 
+test "all that's raised together is one exponent" {
+  matching = each(Matching.by_value, :as_written)
+  expect not same("2⁵⁻²", "2⁵ - 2", matching) and not same("2²ⁿ", "2²n", matching)
+  (raised, typed) =
+    each(("x⁵⁻²", "x^(5 - 2)"), ("2ⁿ⁺¹", "2^(n + 1)"), ("2ⁿ", "2^n"), ("e⁻ˣ", "e^-x"))
+  expect same(raised, typed, matching)
+}
+
 test "an answer that's only spaces is blank, whichever they are" {
   expect is_blank(each("", " \t", "\u{a0}", "\u{2003}\u{3000}")) and not is_blank(each("0", " - "))
 }
