@@ -126,28 +126,33 @@ fn tidy(answer: Str) -> Text {
 fn respelled(answer: Str) -> Text {
   claim if is_ascii(answer) { result == answer.lower_ascii() }
 
-  var plain = "", was_raised = false
+  var plain = "", exponent = ""
   for typed in answer.chars {
     invariant if is_ascii(answer) {
-      not was_raised
+      exponent.is_empty()
         and is_ascii(_rest)
         and plain.bytes + _rest.bytes.lower_ascii() == answer.bytes.lower_ascii()
     }
 
     if superscript(typed) is some(raised) {
-      if not was_raised { plain.add("^") }
-      plain.add(raised)
-      was_raised = true
+      exponent.add(raised)
       continue
     }
 
-    if was_raised { plain.add(" ") }
-    was_raised = false
+    plain.add(as_power(replace(edit exponent, "")))
     c = unicode.fold_char(typed)
     if plain_spelling(c) is some(spelling) { plain.add(spelling) } else { plain.push_char(c) }
   }
 
-  plain
+  plain + as_power(exponent)
+}
+
+// What's raised together is one exponent, which needs brackets unless it's one number or letter.
+fn as_power(exponent: Str) -> Text {
+  if exponent.is_empty() { return "" }
+  unsigned = exponent.trim_prefix("-")
+  is_number = not unsigned.is_empty() and unsigned.bytes.all(byte => byte.is_digit())
+  if is_number or unsigned is "n" | "x" { "^{exponent} " } else { "^({exponent})" }
 }
 
 // A space stays between two digits, as 1 1/2 isn't 11/2.
@@ -223,7 +228,10 @@ table superscript(c: Char) -> Str? {
   '⁷' => "7"
   '⁸' => "8"
   '⁹' => "9"
+  '⁺' => "+"
   '⁻' => "-"
+  'ⁿ' => "n"
+  'ˣ' => "x"
   _   => none
 }
 
@@ -297,7 +305,7 @@ fn read_term(text: Str) -> Term {
   Term { rest: numbers.without_currency(term.strip_prefix("-") else term.trim_prefix("+")), amount }
 }
 
-// What a unit or a variable can begin with. Not every letter will do, since ⁿ is a power.
+// What a unit or a variable can begin with. Not every letter will do, since ᵏ is a power.
 fn is_letter(c: Char) -> Bool { c is 'a'..='z' | 'Α'..='ω' | 'µ' | '°' }
 
 // ## Brackets

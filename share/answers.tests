@@ -27,8 +27,9 @@ test "each fraction that has a symbol of its own is read as Unicode spells it" {
 }
 
 test "each raised digit is read as Unicode spells it" {
-  for symbol in "⁰¹²³⁴⁵⁶⁷⁸⁹⁻".chars {
+  for symbol in "⁰¹²³⁴⁵⁶⁷⁸⁹ⁿˣ".chars {
     expect same("x{symbol}", "x^{unicode.nfkd("{symbol}")}", :as_written)
+    expect same("x⁻{symbol}", "x^-{unicode.nfkd("{symbol}")}", :as_written)
   }
 }
 
