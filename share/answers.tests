@@ -194,6 +194,13 @@ test "the signs have to match, sides aren't swapped, and no term moves across" {
   expect not same(first, second, :by_value)
 }
 
+test "no term moves across ≠ or ≈, and ≠ and ⩽ are signs like the others" {
+  expect not same("y ≠ x + 1", "1 + y ≠ x", :by_value)
+    and not same("y ≈ x - 1", "-1 + y ≈ x", :by_value)
+  (first, second) = each(("x ≠ 1/2", "x ≠ 0.5"), ("x ≠ 3", "x <> 3"), ("y ⩽ x + 1", "y ≤ 1 + x"))
+  expect same(first, second, :by_value)
+}
+
 test "README.md is right about the equal answers that aren't recognized" {
   (first, second) = each(
     ("2 × 3", "6"),
