@@ -1,4 +1,5 @@
 // Checks "By value" against what answers are worth, which is worked out here without its help.
+import unicode
 import ./answers
 import ./calculator { jumbles, worth }
 
@@ -143,6 +144,15 @@ test "relations are the same just when they have the same signs, and the same si
   expect same(chain, "{a} {second.symbol} {b} {first.symbol} {c}") == (first == second)
   expect not same(chain, pair)
   expect same("x = {left.text()}", a) and not same("y = {left.text()}", a)
+}
+
+test "no term moves across any of Unicode's math symbols, unless it's one of arithmetic" {
+  symbols = List
+    .filled_by(0x2c00, code => code)
+    .filter_map(code => Char.of(code))
+    .filter(symbol => unicode.category(symbol) is :math_symbol)
+  crossed = symbols.filter(symbol => same("2y {symbol} 3x + 1", "1 + 2y {symbol} 3x"))
+  expect crossed.map(symbol => "{symbol}").join("") == "+±×÷\u{2044}⁺⁻∆−∓√∛∜∞⋅"
 }
 
 // ## No two values are confused
