@@ -16,7 +16,7 @@ Each question is compared "As written" or "By value", as its author chooses. By 
 - **Swapped sides or moved terms:** 3 < x and x > 3, or y - 1 = 2x and y = 2x + 1.
 - **Letters in a fraction or in brackets:** x/2 and 0.5x, x/-2 and -x/2, or (2x) and 2x.
 - **Another form of a number that's neither a term nor in front of one's letters,** as in a point, a power or a product: (1/2, 3) and (0.5, 3), x^(1/2) and x^0.5, or 1/2(x + 1) and 0.5(x + 1).
-- **Another order in a list or beside |:** "2, 3" and "3, 2", or |x| + 1 and 1 + |x|.
+- **Another order in a list, or beside a symbol such as | or ≈:** "2, 3" and "3, 2", or |x| + 1 and 1 + |x|.
 - **Other forms of a very long number,** from about 18 digits.
 
 ## Starting it

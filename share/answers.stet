@@ -21,7 +21,7 @@ pub fn is_blank(answer: Str) -> Bool { tidy(answer).is_empty() }
 pub data Term { rest: Text?, amount: numbers.Fraction = numbers.one }
 
 // The sums that stand between an answer's =, < and >, in order. Most answers have one, and no
-// signs. ≤ is two signs, with an empty side between them.
+// signs. ≤ and ≠ are each two signs, with an empty side between them.
 pub data Key { sides: List<List<Term>>, signs: List<u8> = [] }
 
 const relation_signs = ascii_set("=<>")
@@ -192,8 +192,9 @@ table plain_spelling(c: Char) -> Str? {
   '−' or '–' or '—' => "-"
   '×' or '·' or '⋅' => "*"
   '÷' or '\u{2044}' => "/"
-  '≤'               => "<="
-  '≥'               => ">="
+  '≤' or '⩽' or '≦' => "<="
+  '≥' or '⩾' or '≧' => ">="
+  '≠'               => "<>"
   'π'               => "pi"
   '√'               => "sqrt"
   '½'               => " 1/2 "
@@ -237,8 +238,13 @@ table superscript(c: Char) -> Str? {
 
 // ## Terms
 
-// With one of these an answer is a ratio, a list or the like, whose order matters.
-const not_in_a_sum = ascii_set(";:|")
+// With one of these an answer is a ratio, a list or the like, whose order matters. That goes for
+// any math symbol that isn't known to belong in a sum, such as | or ≈.
+table ends_a_sum(c: Char) -> Bool {
+  ';' or ':' or '|' or '~' => true
+  '+' or '±' or '∓' or '∛' or '∜' or '∞' or '∆' => false
+  _                        => c > '\u{7f}' and unicode.category(c) is :math_symbol
+}
 
 // Whether a number has to come next, so that a - there is its sign.
 fn awaits_number(text: Str) -> Bool {
@@ -265,7 +271,7 @@ fn read_sum(text: Str) -> List<Term> {
 fn split_terms(text: Str) -> List<Str> {
   claim if is_bare(text) { result.size == 1 and result[0] == text }
 
-  if text.bytes.any(byte => not_in_a_sum.has(byte)) or is_list(text) { return [text] }
+  if text.chars.any(c => ends_a_sum(c)) or is_list(text) { return [text] }
   var terms = List<Str>(), start = 0, depth = 0
   for at, byte in text.bytes {
     match byte {

@@ -104,6 +104,7 @@ table Sign | symbol: Str {
   greater  | ">"
   at_most  | "≤"
   at_least | "≥"
+  unequal  | "≠"
 }
 
 type Multiples = List<Multiple> where it.size <= 2
