@@ -122,6 +122,10 @@ test "brackets and signs that mean something aren't dropped" {
   expect not same(first, second, :by_value)
 }
 
+test "a minus after a root is its number's" {
+  expect same("√-4", "√(-4)", :by_value) and not same("2√-4 + 3√-9", "2√-9 + 3√-4", :by_value)
+}
+
 test "a fraction before letters counts as the equal decimal does" {
   (first, second) = each(
     ("1 1/2 cups", "1.5 cups"),
