@@ -159,11 +159,12 @@ test "no term moves across any of Unicode's math symbols, unless it's one of ari
 // ## No two values are confused
 
 const bracketed: [Str] = ["1", "2", "x", "+", "-", "*", "/", "^", "(", ")", "(2)", "(-2)", "(1/2)"]
+const rooted: [Str] = ["2", "3", "x", "+", "-", "/", "√", "(2)", "(-2)"]
 const raised: [Str] = ["2", "3", "x", "+", "-", "/", "²", "³", "ˣ", "⁺", "⁻"]
 
 test "short answers that are taken for the same are worth the same, or neither has a value" {
   var first_with = Map<answers.Key, Text>()
-  for formula in each(jumbles(bracketed, 4), jumbles(raised, 4)) {
+  for formula in each(jumbles(bracketed, 4), jumbles(raised, 4), jumbles(rooted, 5)) {
     earlier = copy first_with.get_or_insert(answers.key(formula, :by_value), formula)
     match (worth(formula), worth(earlier)) {
       (some(value), some(other)) => expect (value - other).abs() <= value.abs() * 1e-12

@@ -20,7 +20,7 @@ fn Calculator.product(edit self) -> F64? {
   loop {
     if @eat("/") {
       total /= try @factor()
-    } else if @eat("*") or @rest.get(0) is some('(' | 'x' | '0'..='9') {
+    } else if @eat("*") or @rest.get(0) is some('(' | 'x' | '0'..='9') or @rest.starts_with("√") {
       total *= try @factor()
     } else {
       return total
@@ -31,8 +31,14 @@ fn Calculator.product(edit self) -> F64? {
 fn Calculator.factor(edit self) -> F64? {
   if @eat("-") { return -(try @factor()) }
   if @eat("+") { return @factor() }
+  if @eat("√") { return root(try @factor()) }
   base = try @atom()
   if @eat("^") { base.pow(try @factor()) } else { base }
+}
+
+// A negative number's root gets a value of its own, so that it can be told from others.
+fn root(number: F64) -> F64 {
+  if number < 0.0 { 0.37 * (-number).sqrt() } else { number.sqrt() }
 }
 
 fn Calculator.atom(edit self) -> F64? {
@@ -85,4 +91,5 @@ pub fn jumbles(pieces: [Str], most_pieces: Int) -> List<Text> {
 test "the calculator is right" {
   expect worth("2^3^2") == 512.0 and worth("3/4²") == 0.1875 and worth("2 ^ 1/2") == 1.0
   expect worth("2⁵⁻²") == 8.0 and worth("(1 + 2)(-3)") == -9.0 and worth("2 +") is none
+  expect worth("2√9 - 1") == 5.0 and worth("√4/2") == 1.0
 }
