@@ -249,6 +249,7 @@ table ends_a_sum(c: Char) -> Bool {
 // Whether a number has to come next, so that a - there is its sign.
 fn awaits_number(text: Str) -> Bool {
   text.bytes.last() is none | some('+' | '-' | '*' | '/' | '^' | '(')
+    or text.ends_with("sqrt")
     or numbers.currencies.any(currency => text.ends_with(currency))
 }
 
@@ -340,6 +341,6 @@ fn without_spare_brackets(term: Str) -> Text {
 fn are_spare(before: Str, inside: Str, after: Str) -> Bool {
   number = numbers.read_signed_decimal(inside) else return false
   if number.top < 0 and (after.starts_with("^") or after.starts_with("**")) { return false }
-  (awaits_number(before) or before.ends_with("sqrt"))
+  awaits_number(before)
     and after.get(0) is none | some('+' | '-' | '*' | '/' | '^' | '(' | ')' | 'a'..='z')
 }
