@@ -141,3 +141,15 @@ test "an inequality is marked by its sign and its value" {
     expect graded(tab, "x ≥ -0.5") == ["wrong"]
   })
 }
+
+test "both roots, typed without ±, aren't held against the student" {
+  play(() => {
+    head = signed_in("admin")
+    _ = ask(head, "Solve x^2 - 2x = 11", "1 ± 2√3", [("Keeps one root", "1 - 2√3")])
+    _ = ask(head, "Solve 4x^2 = 1", "x = ±1/2", [])
+    tab = open_paper(head)
+    expect graded(tab, "1 +- 2√3") == ["wrong", "blank"]
+    tab.type("Answer 2", each("+-1/2", "+/-1/2", "±0.5"))
+    expect graded(tab, "1 +/- 2sqrt3") == ["right", "right"]
+  })
+}
