@@ -96,6 +96,25 @@ test "a number is worth the same before letters as it is alone" (
   expect not same(first.text(), first.number.text())
 }
 
+// ## Plus or minus
+
+test "a number after ± is worth what it is alone, and isn't taken for one of its signs" (
+  first: Written,
+  second: Written,
+) {
+  both = "{each("±", "+/-", "+-")}{first.text()}"
+  expect same(both, "±{first.value()}/840")
+    and not same(both, each(first.text(), "-{first.text()}"))
+  if first.value().abs() != second.value().abs() { expect not same(both, "±{second.text()}") }
+}
+
+test "two roots are never taken for one, however ± is typed" (middle: Written, half: Written) {
+  (start, root) = (middle.text(), "{half.text()}√3")
+  one = "{start} {each("+", "-")} {half.value().abs()}/840√3"
+  expect not same("{start} {each("±", "+/-", "+-")} {root}", one)
+  expect same("{start} +/- {root}", "{middle.value()}/840 ± {half.value()}/840√3")
+}
+
 // ## Equations and inequalities
 
 table Sign | symbol: Str {
