@@ -18,7 +18,10 @@ pub fn is_blank(answer: Str) -> Bool { tidy(answer).is_empty() }
 
 // One term of a sum. `rest` is what follows its number, such as x^2 or cm. Whatever can't be read
 // as a number is all `rest`, even if that's empty, so only a plain number has none.
-pub data Term { rest: Text?, amount: numbers.Fraction = numbers.one }
+pub data Term { rest: Text?, amount: numbers.Fraction = numbers.one, sign: Sign = :known }
+
+// `both` is ±. And 1 +- 2√3 is `unclear`, as it's typed for both 1 ± 2√3 and 1 + -2√3.
+pub type Sign = known | both | unclear
 
 // The sums that stand between an answer's =, < and >, in order. Most answers have one, and no
 // signs. ≤ and ≠ are each two signs, with an empty side between them.
@@ -195,6 +198,7 @@ table plain_spelling(c: Char) -> Str? {
   '≤' or '⩽' or '≦' => "<="
   '≥' or '⩾' or '≧' => ">="
   '≠'               => "<>"
+  '±'               => "+/-"
   'π'               => "pi"
   '√'               => "sqrt"
   '½'               => " 1/2 "
@@ -241,9 +245,9 @@ table superscript(c: Char) -> Str? {
 // With one of these an answer is a ratio, a list or the like, whose order matters. That goes for
 // any math symbol that isn't known to belong in a sum, such as | or ≈.
 table ends_a_sum(c: Char) -> Bool {
-  ';' or ':' or '|' or '~' => true
-  '+' or '±' or '∓' or '∛' or '∜' or '∞' or '∆' => false
-  _                        => c > '\u{7f}' and unicode.category(c) is :math_symbol
+  ';' or ':' or '|' or '~'               => true
+  '+' or '∓' or '∛' or '∜' or '∞' or '∆' => false
+  _                                      => c > '\u{7f}' and unicode.category(c) is :math_symbol
 }
 
 // Whether a number has to come next, so that a - there is its sign.
@@ -256,16 +260,33 @@ fn awaits_number(text: Str) -> Bool {
 fn read_sum(text: Str) -> List<Term> {
   claim if is_plain(text) { result == [term_of_number(text)] }
 
-  parts = split_terms(text)
-
-  // These only look like numbers: (1,200) is a point, and +-3 alone is how ±3 is typed.
+  // (1,200) only looks like a number.
   is_point = text.starts_with("(") and text.has(',') and text.bytes.find(')') == text.size - 1
-  if is_point or (parts.size == 1 and text.starts_with("+-")) { return [Term { rest: text }] }
+  if is_point { return [Term { rest: text }] }
 
-  terms = parts.map(part => read_term(part))
+  parts = split_terms(text)
+  terms = parts.map(part => read_with_sign(part, parts.size == 1))
   terms.sorted_by(
-    term => (term.rest is none, term.rest else "", term.amount.top, term.amount.bottom)
+    term => (
+      term.rest is none,
+      term.rest else "",
+      term.amount.top,
+      term.amount.bottom,
+      Int(term.sign),
+    )
   )
+}
+
+// +-3 alone is how ±3 is typed, but 2x + -3 is 2x - 3.
+fn read_with_sign(text: Str, is_alone: Bool) -> Term {
+  claim if is_plain(text) { result == term_of_number(text) }
+
+  if text.strip_prefix("+/-") is some(term) { return Term { ..read_term(term), sign: :both } }
+  if text.strip_prefix("+-") is some(term) and (is_alone or term.contains("sqrt")) {
+    return Term { ..read_term(term), sign: if is_alone { :both } else { :unclear } }
+  }
+
+  read_term(text)
 }
 
 // Cuts a sum before each + or - that's outside brackets and doesn't follow an operator.

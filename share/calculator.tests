@@ -10,9 +10,16 @@ fn Calculator.eat(edit self, symbol: Str) -> Bool {
 }
 
 fn Calculator.sum(edit self) -> F64? {
-  var total = try @product()
-  while @rest.get(0) is some('+' | '-') { total += try @product() }
+  var total = try @term()
+  while @rest.get(0) is some('+' | '-') { total += try @term() }
   total
+}
+
+// ± gets a value of its own, so that it can be told from + and -.
+const both_signs = 0.61
+
+fn Calculator.term(edit self) -> F64? {
+  if @eat("+/-") { both_signs * (try @product()) } else { @product() }
 }
 
 fn Calculator.product(edit self) -> F64? {
@@ -56,6 +63,13 @@ fn Calculator.atom(edit self) -> F64? {
 
 pub fn worth(formula: Str) -> F64? {
   line = on_one_line(formula)
+  if line.strip_prefix("+-") is some(term) {
+    var alone = Calculator { rest: term }
+    if alone.product() is some(size) and alone.rest.is_empty() and size.is_finite() {
+      return both_signs * size
+    }
+  }
+
   var calculator = Calculator { rest: line.trim() }
   value = try calculator.sum()
   if calculator.rest.is_empty() and value.is_finite() { value } else { none }
