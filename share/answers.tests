@@ -126,6 +126,12 @@ test "a minus after a root is its number's" {
   expect same("√-4", "√(-4)", :by_value) and not same("2√-4 + 3√-9", "2√-9 + 3√-4", :by_value)
 }
 
+test "a term's signs count the same whether or not it has a number" {
+  (first, second) =
+    each(("3 + -x", "-x + 3"), ("3 - -x", "3 + x"), ("2 + -(x + 1)", "-(x + 1) + 2"))
+  expect same(first, second, :by_value)
+}
+
 test "a fraction before letters counts as the equal decimal does" {
   (first, second) = each(
     ("1 1/2 cups", "1.5 cups"),
