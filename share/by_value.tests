@@ -96,6 +96,20 @@ test "a number is worth the same before letters as it is alone" (
   expect not same(first.text(), first.number.text())
 }
 
+type Minuses = List<Bool> where 1 <= it.size <= 3
+
+test "a term with no number is negative just if it has an odd count of minuses" (
+  constant: Written,
+  minuses: Minuses,
+) {
+  signs = minuses.map(is_minus => if is_minus { "-" } else { "+" }).join(" ")
+  (sign, opposite) = if minuses.count(it => it) % 2 == 1 { ("-", "") } else { ("", "-") }
+  term = each("x", "xy²", "π", "(x + 1)", "2^x")
+  sum = "{constant.text()} {signs} {term}"
+  expect same(sum, "{sign}{term} + {constant.text()}")
+  expect not same(sum, "{opposite}{term} + {constant.text()}")
+}
+
 // ## Plus or minus
 
 test "a number after ± is worth what it is alone, and isn't taken for one of its signs" (
