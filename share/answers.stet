@@ -329,8 +329,10 @@ fn read_term(text: Str) -> Term {
     return Term { rest: if rest.is_empty() { none } else { rest }, amount }
   }
 
-  amount = if term.starts_with("-") { numbers.minus_one } else { numbers.one }
-  Term { rest: numbers.without_currency(term.strip_prefix("-") else term.trim_prefix("+")), amount }
+  (signs, unsigned) = unicode.split_prefix_where(term, c => c is '+' | '-')
+  is_negative = signs.bytes.count(sign => sign == '-') % 2 == 1
+  amount = if is_negative { numbers.minus_one } else { numbers.one }
+  Term { rest: numbers.without_currency(unsigned), amount }
 }
 
 // What a unit or a variable can begin with. Not every letter will do, since ᵏ is a power.
