@@ -153,3 +153,13 @@ test "both roots, typed without ±, aren't held against the student" {
     expect graded(tab, "1 +/- 2sqrt3") == ["right", "right"]
   })
 }
+
+test "a right answer that was pasted from a document is the same as one that's typed" {
+  play(() => {
+    head = signed_in("admin")
+    pasted = each("2𝑥 − 6", "2x \u{2011} 6", "2x - 6\u{200b}")
+    _ = ask(head, "Expand 2(x - 3)", pasted, [("Doubles each digit", "2x - 6")])
+    expect graded(open_paper(head), "2x - 6") == ["right"]
+    expect head.open_tab("/warnings").is_visible("Right by luck (1)")
+  })
+}
