@@ -33,6 +33,33 @@ test "each raised digit is read as Unicode spells it" {
   }
 }
 
+fn chars_from(first: Int, last: Int) -> List<Char> {
+  List.filled_by(last - first + 1, at => first + at).filter_map(code => Char.of(code))
+}
+
+test "a letter, a digit or a sign in a math font or at full width is the plain one" {
+  for styled in chars_from(0x1d400, 0x1d7ff) + chars_from(0xff01, 0xff5e) + ['ℎ'] {
+    expect same("2{styled}", "2{unicode.nfkc("{styled}")}", :as_written)
+  }
+}
+
+test "an invisible character changes nothing, wherever it is" {
+  (start, end) = each(("", "1/2"), ("1", "2"), ("1 ", "1/2"), ("x¹", "²"), ("3", ""))
+  for invisible in chars_from(0, 0xffff).filter(c => unicode.is_default_ignorable(c)) {
+    expect same("{start}{invisible}{end}", "{start}{end}", :as_written)
+  }
+}
+
+test "each hyphen and dash is a minus, and each slash, dot and ring is the usual one" {
+  (lookalikes, usual) = each(
+    ("\u{2010}\u{2011}\u{2012}–—−", "-"),
+    ("\u{2044}\u{2215}", "/"),
+    ("·⋅∙∗", "*"),
+    ("º˚", "°"),
+  )
+  for symbol in lookalikes.chars { expect same("4{symbol}2", "4{usual}2", :as_written) }
+}
+
 test "a digit doesn't join the power or the fraction's symbol before it" {
   (first, second) = each(("2²3", "2²³"), ("2²3", "2^23"), ("½5", "1/25"), ("½5", "0.04"))
   expect not same(first, second, each(:by_value, :as_written))
