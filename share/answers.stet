@@ -137,17 +137,24 @@ fn respelled(answer: Str) -> Text {
         and plain.bytes + _rest.bytes.lower_ascii() == answer.bytes.lower_ascii()
     }
 
+    if typed > '\u{7f}' and unicode.is_default_ignorable(typed) { continue }
     if superscript(typed) is some(raised) {
       exponent.add(raised)
       continue
     }
 
     plain.add(as_power(replace(edit exponent, "")))
-    c = unicode.fold_char(typed)
+    c = unicode.fold_char(unstyled(typed))
     if plain_spelling(c) is some(spelling) { plain.add(spelling) } else { plain.push_char(c) }
   }
 
   plain + as_power(exponent)
+}
+
+// An equation editor copies x as 𝑥, and some keyboards type it at full width.
+fn unstyled(c: Char) -> Char {
+  if c is not 'ℎ' | '\u{1d400}'..='\u{1d7ff}' | '\u{ff01}'..='\u{ff5e}' { return c }
+  unicode.nfkc("{c}").chars.first() else c
 }
 
 // What's raised together is one exponent, which needs brackets unless it's one number or letter.
@@ -192,34 +199,35 @@ fn without_spare_spaces(text: Str) -> Text {
 }
 
 table plain_spelling(c: Char) -> Str? {
-  '−' or '–' or '—' => "-"
-  '×' or '·' or '⋅' => "*"
-  '÷' or '\u{2044}' => "/"
-  '≤' or '⩽' or '≦' => "<="
-  '≥' or '⩾' or '≧' => ">="
-  '≠'               => "<>"
-  '±'               => "+/-"
-  'π'               => "pi"
-  '√'               => "sqrt"
-  '½'               => " 1/2 "
-  '⅓'               => " 1/3 "
-  '⅔'               => " 2/3 "
-  '¼'               => " 1/4 "
-  '¾'               => " 3/4 "
-  '⅕'               => " 1/5 "
-  '⅖'               => " 2/5 "
-  '⅗'               => " 3/5 "
-  '⅘'               => " 4/5 "
-  '⅙'               => " 1/6 "
-  '⅚'               => " 5/6 "
-  '⅐'               => " 1/7 "
-  '⅛'               => " 1/8 "
-  '⅜'               => " 3/8 "
-  '⅝'               => " 5/8 "
-  '⅞'               => " 7/8 "
-  '⅑'               => " 1/9 "
-  '⅒'               => " 1/10 "
-  _                 => none
+  '−' or '\u{2010}'..='—'         => "-"
+  '×' or '·' or '⋅' or '∙' or '∗' => "*"
+  '÷' or '\u{2044}' or '\u{2215}' => "/"
+  'º' or '˚'                      => "°"
+  '≤' or '⩽' or '≦'               => "<="
+  '≥' or '⩾' or '≧'               => ">="
+  '≠'                             => "<>"
+  '±'                             => "+/-"
+  'π'                             => "pi"
+  '√'                             => "sqrt"
+  '½'                             => " 1/2 "
+  '⅓'                             => " 1/3 "
+  '⅔'                             => " 2/3 "
+  '¼'                             => " 1/4 "
+  '¾'                             => " 3/4 "
+  '⅕'                             => " 1/5 "
+  '⅖'                             => " 2/5 "
+  '⅗'                             => " 3/5 "
+  '⅘'                             => " 4/5 "
+  '⅙'                             => " 1/6 "
+  '⅚'                             => " 5/6 "
+  '⅐'                             => " 1/7 "
+  '⅛'                             => " 1/8 "
+  '⅜'                             => " 3/8 "
+  '⅝'                             => " 5/8 "
+  '⅞'                             => " 7/8 "
+  '⅑'                             => " 1/9 "
+  '⅒'                             => " 1/10 "
+  _                               => none
 }
 
 table superscript(c: Char) -> Str? {

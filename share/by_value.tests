@@ -186,7 +186,7 @@ test "no term moves across any of Unicode's math symbols, unless it's one of ari
     .filter_map(code => Char.of(code))
     .filter(symbol => unicode.category(symbol) is :math_symbol)
   crossed = symbols.filter(symbol => same("2y {symbol} 3x + 1", "1 + 2y {symbol} 3x"))
-  expect crossed.map(symbol => "{symbol}").join("") == "+±×÷\u{2044}⁺⁻∆−∓√∛∜∞⋅"
+  expect crossed.map(symbol => "{symbol}").join("") == "+±×÷\u{2044}⁺⁻∆−∓\u{2215}∗∙√∛∜∞⋅"
 }
 
 // ## No two values are confused
