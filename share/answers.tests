@@ -89,6 +89,7 @@ test "other forms of a value are the same answer, unless it's compared as writte
     ("+7", "007"),
     ("-0", "0"),
     ("$4.50", "4.5"),
+    ("4.50 €", "€4.5"),
     ("x = 5", "5"),
     ("2x + 6", "6 + 2x"),
     ("+-√2 + 1", "1 +- √2"),
