@@ -69,6 +69,17 @@ test "a list of two numbers isn't the same answer as either" (first: Top, second
   expect not same(list, "{first}") and not same(list, "{second}")
 }
 
+test "a currency sign changes nothing, before its number or after" (
+  first: Written,
+  second: Written,
+) {
+  currency = each("$", "£", "€")
+  price = each("{currency}{first.text()}", "{first.text()} {currency}")
+  expect same(price, second.text()) == (first.value() == second.value())
+  expect same("{price} - 2x", "-2x + {first.text()}")
+    and same("{price} each", "{first.text()} each")
+}
+
 // ## Before letters
 
 type Letters = x | x_squared | cups | theta
