@@ -44,7 +44,7 @@
 
 **Comparing answers**
 - Capitals in any alphabet, spaces, invisible characters, math fonts (𝑥 or x) and the choice of symbol (− or -, ² or ^2, ½ or 1/2, ± or +/-) never matter, except for a space between two digits: 1 1/2 isn't 11/2, and 1 000 isn't 1000. A digit doesn't join the symbol before it, so 2²3 isn't 2²³. All that's raised together is one exponent, so 2ⁿ⁺¹ is 2^(n + 1).
-- "By value" also treats equal fractions, decimals, mixed numbers and percentages as one answer, and ignores the order of a sum's terms, a currency sign and a leading "x =". It does no arithmetic or algebra, so 2 × 3 isn't 6. A comma only marks thousands, so 0,500 is neither 0.5 nor 500.
+- "By value" also treats equal fractions, decimals, mixed numbers and percentages as one answer, and ignores the order of a sum's terms, a currency sign ($, £ or €) and a leading "x =". It does no arithmetic or algebra, so 2 × 3 isn't 6. A comma only marks thousands, so 0,500 is neither 0.5 nor 500.
 - By value, a fraction's minus may be before it, on its top, on its bottom or on both. Brackets round a number, or round a fraction's top or bottom, don't change it. But (-3)^2 isn't -3^2, and 2(3) isn't 23.
 - By value, a number before letters or a degree sign may be in any of those forms, so 1 1/2 cups is 1.5 cups. README.md has the rule for 1/2x.
 - By value, two equations or inequalities are the same answer if they have the same signs (=, <, >, ≤, ≥, ≠) in the same order, and the same sides in each place. ≠ can be typed as <>. Sides aren't swapped, and no term moves across, nor across any other such symbol, as in y ≈ x + 1.

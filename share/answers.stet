@@ -260,9 +260,18 @@ table ends_a_sum(c: Char) -> Bool {
 
 // Whether a number has to come next, so that a - there is its sign.
 fn awaits_number(text: Str) -> Bool {
-  text.bytes.last() is none | some('+' | '-' | '*' | '/' | '^' | '(')
-    or text.ends_with("sqrt")
-    or numbers.currencies.any(currency => text.ends_with(currency))
+  before = without_last_currency(text)
+  before.bytes.last() is none | some('+' | '-' | '*' | '/' | '^' | '(') or before.ends_with("sqrt")
+}
+
+fn without_last_currency(text: Str) -> Str {
+  claim if is_bare(text) { result == text }
+
+  for currency in numbers.currencies {
+    if text.strip_suffix(currency) is some(amount) { return amount }
+  }
+
+  text
 }
 
 fn read_sum(text: Str) -> List<Term> {
@@ -333,7 +342,7 @@ fn read_term(text: Str) -> Term {
 
   // In 2.50x or 1/2x the number is a factor, but in 2^x or 2/x it isn't.
   (start, rest) = unicode.split_prefix_where(term, c => not is_letter(c))
-  if numbers.read(start) is some(amount) {
+  if numbers.read(without_last_currency(start)) is some(amount) {
     return Term { rest: if rest.is_empty() { none } else { rest }, amount }
   }
 
