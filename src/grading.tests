@@ -1,14 +1,15 @@
 // Grading through the page, with the starter set. Its fractions are, in order:
 // 1/2 + 1/4, 2/3 + 1/6, 2/7 + 3/7, 3/4 ÷ 1/2, Simplify 16/64, 1/2 + 1/3 and Simplify 12/24.
+import calls { Edit, Seen }
 import test_tabs { BrowserTab, css }
 import server/scenarios { becomes_true, checkpoint, wait }
 import ./account { signed_in }
 import ./main { play }
-import ./misunderstandings { add_misunderstanding }
+import ./misunderstandings { add_misunderstanding, description }
 import ./questions { add_question, change_question }
 import ./quizzes { add_quiz }
 import ./starter_set { id_of, stocked }
-import ./wrong_answers { recording }
+import ./wrong_answers { add_sum_and_across, recording }
 
 with scenarios, test_tabs
 
@@ -202,6 +203,29 @@ test "the pile's count has what came first on each paper, and a tie stays a tie"
     expect tab.texts(css(".tally li strong")) == ["2", "1"]
     if each(true, false) { tab.click("Start a new count") } else { tab.reload() }
     expect tab.count(css(".tally")) == 0
+  })
+}
+
+test "a misunderstanding that's renamed or deleted partway through a pile keeps its count" {
+  play(() => {
+    head = signed_in("admin")
+    (sum, across) = add_sum_and_across(head)
+    _ = head.send(recording(sum, across, "2/5"))
+    tab = head.open_tab(fractions)
+    type_paper(tab, ["2/5"])
+    tab.click("Next paper")
+
+    type_paper(tab, ["2/5"])
+    renaming = Edit.of(description("Adds across"), description("Adds straight across"))
+    _ = head.send(Server.misunderstandings.update(across, renaming))
+    expect becomes_true(15s, () => tab.texts(css(".findings h3")) == ["Adds straight across"])
+    tab.click("Next paper")
+    expect tab.texts(css(".tally li")) == ["Adds straight across 2"]
+
+    shown = head.send(Server.misunderstandings.page(across)).misunderstanding
+    head.send(Server.misunderstandings.delete(Seen.of(shown)))
+    wait(15s)
+    expect tab.texts(css(".tally li")) == ["Adds straight across 2"]
   })
 }
 
