@@ -9,8 +9,12 @@ pub data Pile {
   given: Map<(Text, Int), Text> = Map(),
   finished: Int = 0,
 
-  // How many finished papers had these misunderstandings in first place. A tie is counted as a tie.
+  // How many finished papers had the misunderstandings with these ids in first place. A tie is
+  // counted as a tie.
   tally: Map<List<Text>, Int> = Map(),
+
+  // What each was called when it was last counted, since it may have left the guide.
+  names: Map<Text, Text> = Map(),
 }
 
 pub fn Pile.write(edit self, response: Response) {
@@ -58,7 +62,7 @@ pub fn Pile.finish_paper(edit self, guide: Guide, findings: [Finding]) {
   @finished += 1
   for finding in findings {
     if finding.place > 1 { continue }
-    names = finding.misunderstanding_ids.map(id => guide.name_of(id)).sorted()
-    @tally.get_or_insert(names, 0) += 1
+    for id in finding.misunderstanding_ids { @names[id] = guide.name_of(id) }
+    @tally.get_or_insert(finding.misunderstanding_ids.sorted(), 0) += 1
   }
 }

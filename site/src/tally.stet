@@ -3,8 +3,8 @@ import ../../share/pile { Pile }
 
 pub view Tally(pile: Pile, on.clear) {
   live rows = pile.tally
-    .map((names, count) => (names.join(" or "), count))
-    .sorted_by(((names, count)) => (-count, names[..]))
+    .map((ids, count) => (copy ids, ids.map(id => copy pile.names[id]).sorted().join(" or "), count))
+    .sorted_by(((_, names, count)) => (-count, names[..]))
 
   <div class="card stack tally">
     <div class="row">
@@ -15,7 +15,7 @@ pub view Tally(pile: Pile, on.clear) {
       <p class="muted">"None has pointed to a misunderstanding in the guide."</p>
     }
     <ul>
-      for (names, count) in @rows key names {
+      for (ids, names, count) in @rows key ids {
         <li>
           <span>{names}</span>
           <meter aria-hidden="true" max={pile.finished} value={count}></meter>
