@@ -1,6 +1,6 @@
 // The warnings, as the page shows them.
 import test_tabs { css }
-import server/scenarios
+import server/scenarios { becomes_true }
 import ./account { joined, signed_in }
 import ./approvals { sending_back, waiting }
 import ./comparing { ask }
@@ -70,6 +70,22 @@ test "as she types, a teacher is warned of an answer that's waiting, but not one
     tab = ann.open_tab("/questions/{id}")
     fill_in_answer(tab, "Sent back", "7")
     expect tab.texts(css("dialog .caution")) == ["The question can't tell this from “Waiting”."]
+  })
+}
+
+test "the list stays marked as one topic's, however that topic loses its questions" {
+  play(() => {
+    head = stocked()
+    tab = head.open_tab("/warnings?topic=Powers")
+    for prompt in ["2^4", "3^2"] {
+      change_question(head, id_of(head, prompt), details => details.topic = "Indices")
+    }
+
+    if each(true, false) { tab.reload() }
+    expect becomes_true(15s, () => tab.is_visible("Right by luck (0)"))
+    expect tab.value("Topic") == "Powers"
+    tab.type("Topic", "All topics")
+    expect tab.is_visible("Right by luck (5)")
   })
 }
 
