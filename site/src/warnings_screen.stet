@@ -16,6 +16,13 @@ view WarningsScreen(edit show: Kind = :clashes, edit topic: Text = "") at "/warn
     @guide.questions_in(@topic)
   }
 
+  // The chosen topic stays on offer if it loses its questions, so that the filter never looks off.
+  live topics = if @questions.is_empty() and not @topic.is_empty() {
+    @guide.topics() + [@topic]
+  } else {
+    @guide.topics()
+  }
+
   live clashes = @questions.flat_map(
     question => warnings.clashes(question).map(clash => (copy question, copy clash))
   )
@@ -31,7 +38,7 @@ view WarningsScreen(edit show: Kind = :clashes, edit topic: Text = "") at "/warn
     </hgroup>
     <select aria-label="Topic" value={edit @topic}>
       <option value="">"All topics"</option>
-      for name in @guide.topics() { <option value={name}>{name}</option> }
+      for name in @topics { <option value={name}>{name}</option> }
     </select>
   </header>
   <tabs.Tabs
