@@ -1,0 +1,60 @@
+#!/bin/sh
+# A teacher hands in 2,000 wrong answers for one question. The head has to be able to open a screen
+# all the same, if only to disable them, and every screen waits for the count of what's to do.
+DATA=$PWD/data SMTP=log STET_BEHIND_PROXY=none ADMIN_EMAIL=head@example.com \
+  ADMIN_PASSWORD=a-password "$PROGRAM" > server.log 2>&1 &
+server=$!
+trap 'kill $server' EXIT
+
+node --input-type=module <<'END'
+import assert from "node:assert"
+import { readFileSync } from "node:fs"
+import { setTimeout as sleep } from "node:timers/promises"
+
+async function logged(pattern) {
+  for (let tries = 0; tries < 600; tries++) {
+    const found = readFileSync("server.log", "utf8").match(pattern)
+    if (found) return found[1]
+    await sleep(100)
+  }
+  assert.fail(`the server didn't log ${pattern}`)
+}
+
+function client() {
+  let cookie = ""
+  return async (name, args = {}) => {
+    const headers = { "content-type": "application/json", cookie }
+    const body = JSON.stringify(args)
+    const reply = await fetch(`${process.env.URL}/_calls/${name}`, { method: "POST", headers, body })
+    assert.equal(reply.status, 200, `${name} got ${reply.status}`)
+    cookie = reply.headers.getSetCookie().map(it => it.split(";")[0]).join("; ") || cookie
+    return reply.json()
+  }
+}
+
+const [head, ann, password, count] = [client(), client(), "a-password", 2000]
+await logged(/^ready (\d+)/m)
+await head("account/sign_in", { email: "head@example.com", password })
+await head("people/invite", { name: "Ann", email: "ann@example.com", role: "teacher" })
+await ann("reset/set_password", { code: await logged(/reset#([0-9a-z]+)/), password })
+await ann("account/sign_in", { email: "ann@example.com", password })
+
+const wording = { prompt: "1 + 1", right_answer: "2", matching: "by_value" }
+const question_id = await ann("questions/add", { details: { topic: "Sums", wording } })
+await Promise.all(Array.from({ length: 20 }, async (_, first) => {
+  for (let i = first; i < count; i += 20) {
+    const typed = { name: `Method ${i}`, topic: "Sums", method: "Guesses.", advice: "" }
+    const misunderstanding_id = await ann("misunderstandings/add", { typed })
+    const attempt = { answer: `${i}${"+x".repeat(28)}`, working: "" }
+    await ann("wrong_answers/record", { question_id, version: 1, misunderstanding_id, attempt })
+  }
+}))
+
+// These take a few milliseconds, so the limit leaves plenty of room for a busy machine.
+const start = performance.now()
+assert.equal(await head("approvals/to_do_count"), 1 + 2 * count)
+assert.equal((await head("people/list")).length, 2)
+assert.deepEqual((await head("approved/whole_guide")).questions, [])
+const seconds = (performance.now() - start) / 1000
+assert.ok(seconds < 5, `the head waited ${seconds.toFixed(1)} s`)
+END
