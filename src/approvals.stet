@@ -2,6 +2,7 @@
 import calls { Seen }
 import server/backend { Staff, User }
 import server/private_rows { Private }
+import ../share/answers
 import ../share/warnings { Concern }
 import ./access
 import ./concerns
@@ -25,6 +26,9 @@ export query queue(user: User, db: State) -> Queue {
 
 // How many entries the user has to act on.
 export query to_do_count(user: User, db: State) -> Int {
+  // Every screen waits for this, and comparing a question's answers takes the square of their count.
+  claim never uses answers.key
+
   to_decide = if access.is_head(user) { items(db, user, :waiting).size } else { 0 }
   to_decide + items(db, user, :sent_back).size
 }
