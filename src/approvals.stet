@@ -26,23 +26,26 @@ export query queue(user: User, db: State) -> Queue {
 
 // How many entries the user has to act on.
 export query to_do_count(user: User, db: State) -> Int {
-  // Every screen waits for this, and comparing a question's answers takes the square of their count.
+  // Every screen waits for this, and comparing a question's many answers can take seconds.
   claim never uses answers.key
 
-  to_decide = if access.is_head(user) { items(db, user, :waiting).size } else { 0 }
-  to_decide + items(db, user, :sent_back).size
+  to_decide = if access.is_head(user) { queued(db, user, :waiting).size } else { 0 }
+  to_decide + queued(db, user, :sent_back).size
+}
+
+fn queued(db: State, user: User, status: Status) -> List<(Submission, Review)> {
+  submissions.with_status(db, user, status)
+    .filter(((_, review)) => access.is_in_queue(user, review))
 }
 
 fn items(db: State, user: User, status: Status) -> List<QueueItem> {
-  submissions.with_status(db, user, status)
-    .filter(((_, review)) => access.is_in_queue(user, review))
-    .map(((submission, review)) => {
-      QueueItem {
-        submission,
-        standing: reviews.standing(db, user, submission.id, review),
-        concern: concerns.about(db, submission.id),
-      }
-    })
+  queued(db, user, status).map(((submission, review)) => {
+    QueueItem {
+      submission,
+      standing: reviews.standing(db, user, submission.id, review),
+      concern: concerns.about(db, submission.id),
+    }
+  })
 }
 
 export mutation approve(head: Staff, edit db: State, seen: Seen<Submission>) {
