@@ -346,10 +346,29 @@ fn read_term(text: Str) -> Term {
     return Term { rest: if rest.is_empty() { none } else { rest }, amount }
   }
 
-  (signs, unsigned) = unicode.split_prefix_where(term, c => c is '+' | '-')
-  is_negative = signs.bytes.count(sign => sign == '-') % 2 == 1
+  (is_negative, unsigned) = without_signs(term)
   amount = if is_negative { numbers.minus_one } else { numbers.one }
   Term { rest: numbers.without_currency(unsigned), amount }
+}
+
+// Takes off the signs at its start, and says whether they make it negative.
+fn without_signs(term: Str) -> (Bool, Str) {
+  claim if worth.starts_number(term) { result == (false, term) }
+  claim if worth.has_minus(term) and worth.starts_number(term.bytes[1..]) {
+    result.0 and result.1.bytes == term.bytes[1..]
+  }
+
+  var is_negative = false, rest = term
+  while rest.get(0) is some('+' | '-') {
+    invariant if worth.has_minus(term) and worth.starts_number(term.bytes[1..]) {
+      rest.bytes == if is_negative { term.bytes[1..] } else { term.bytes }
+    }
+
+    if rest[0] == '-' { is_negative = not is_negative }
+    rest = rest[1..]
+  }
+
+  (is_negative, rest)
 }
 
 // What a unit or a variable can begin with. Not every letter will do, since ᵏ is a power.
