@@ -108,7 +108,15 @@ view QuizFields(guide: Guide, edit draft: Draft<QuizDetails>, on.cancel) {
     }
   </Sortable>
   <footer>
-    <button type="button" on.click={form.reset(); on.cancel()}>"Cancel"</button>
+    <button
+      type="button"
+      on.click={
+        form.reset()
+        on.cancel()
+      }
+    >
+      "Cancel"
+    </button>
     <button class="primary">"Save quiz"</button>
   </footer>
 }

@@ -3,7 +3,7 @@ import ../../share/pile { Pile }
 
 pub view Tally(pile: Pile, on.clear) {
   live rows = pile.tally
-    .map((ids, count) => (copy ids, ids.map(id => copy pile.names[id]).sorted().join(" or "), count))
+    .map((ids, count) => (copy ids, label(pile, ids), count))
     .sorted_by(((_, names, count)) => (-count, names[..]))
 
   <div class="card stack tally">
@@ -27,4 +27,8 @@ pub view Tally(pile: Pile, on.clear) {
       "This counts what came first on each paper. It's gone when you close or reload the page."
     </small>
   </div>
+}
+
+fn label(pile: Pile, ids: [Text]) -> Text {
+  ids.map(id => copy pile.names[id]).sorted().join(" or ")
 }
