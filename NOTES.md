@@ -1,8 +1,14 @@
 # Notes
 
 ## Open questions about the spec
-- **Is (1,200) a number in brackets, or a point?** We say a point, so it isn't 1200. Spaces never matter, so it has to be the same answer as (1, 200).
+- **Is (1,200) a number in brackets, or a point?** We say a point, so it isn't 1200. Spaces never matter, so it has to be the same answer as (1, 200). For the same reason, the list 30, 150 is the number 30,150.
 - **Is "+-" a plus and then a minus, or a way to type ±?** By value, we say ± where it stands alone, and plus a negative in a sum, so 2x + -3 is 2x - 3. Before a root it's neither, so 1 +- 2√3 gets a cross for both 1 ± 2√3 and 1 - 2√3. That leaves a harm: 2 +- 3i is 2 - 3i, so a correct 2 ± 3i that's typed so can count as evidence. +/- is always ±. The alternative is that "+-" is ± and "+ -" isn't, which makes a space matter and 2x+-3 wrong.
+- **May a teacher take approved work out of grading without a head?** Today they can. Rewording their own question sets aside colleagues' approved answers at once, and for good, even if the head then sends the change back. Deleting their own approved entry needs no approval either. The alternative is to keep the approved entry in use until a head accepts the change or the deletion.
+- **Should capitals matter in a formula?** We say no, so πr² - πR² gets a tick for πR² - πr². The alternative is to tell them apart wherever the right answer has both.
+- **Is 1 000 a thousand?** We say no, so it gets a cross for 1000. The alternative is to read a space before three digits as a comma, unless they're a fraction's top.
+- **Should an equal answer that "By value" doesn't recognize be kept from counting as evidence?** README.md lists them. If the right answer is x/2 and a method is recorded as giving 0.5x, there's no warning, and a correct 0.5x counts against the student. The alternative is to let a question list several right answers.
+- **Should a question have a limit on its wrong answers?** It has none. The time to compare them grows as the square: 0.2 s for 200 long ones, and 20 s for 2,000, even while they're waiting. That holds up the question's screen, the list of questions and the head's queue. The alternative is a limit, such as 50.
+- **Who decides how a topic is spelled?** The first entry under it does, even one that's sent back, and nobody can correct its capitals while another entry uses it. The alternative is to let a head's spelling win.
 
 ## Rules that must always hold
 **Who may do what**
@@ -43,7 +49,7 @@
 - Whether 0.5 is the same answer as 1/2 depends on the question, so its author chooses.
 
 **Comparing answers**
-- Capitals in any alphabet, spaces, invisible characters, math fonts (𝑥 or x) and the choice of symbol (− or -, ² or ^2, ½ or 1/2, ± or +/-) never matter, except for a space between two digits: 1 1/2 isn't 11/2, and 1 000 isn't 1000. A digit doesn't join the symbol before it, so 2²3 isn't 2²³. All that's raised together is one exponent, so 2ⁿ⁺¹ is 2^(n + 1).
+- Capitals in any alphabet, spaces, invisible characters, math fonts (𝑥 or x) and the choice of symbol (− or -, ² or ^2, ½ or 1/2, ± or +/-) never matter, except for a space between two digits: 1 1/2 isn't 11/2, and 1 000 isn't 1000. A digit doesn't join the symbol before it, so 2²3 isn't 2²³. All that's raised together is one exponent, so 2ⁿ⁺¹ is 2^(n + 1). But ½ is just 1/2, so 9^½ is 9^1/2 and not 9^(1/2).
 - "By value" also treats equal fractions, decimals, mixed numbers and percentages as one answer, and ignores the order of a sum's terms, a currency sign ($, £ or €) and a leading "x =". It does no arithmetic or algebra, so 2 × 3 isn't 6. A comma only marks thousands, so 0,500 is neither 0.5 nor 500.
 - By value, a fraction's minus may be before it, on its top, on its bottom or on both. Brackets round a number, or round a fraction's top or bottom, don't change it. But (-3)^2 isn't -3^2, and 2(3) isn't 23.
 - By value, a number before letters or a degree sign may be in any of those forms, so 1 1/2 cups is 1.5 cups. README.md has the rule for 1/2x.
@@ -63,7 +69,7 @@
 - A blank answer is skipped. An answer that doesn't fit a misunderstanding is pointed out, but doesn't lower its rank.
 - A question tells two misunderstandings apart only if it gives them two different wrong answers.
 - A question's screen, the list of questions and the head's queue also warn of answers that are waiting. The other screens use only what's approved.
-- "Next paper" counts what came first on that paper, with a tie counted as a tie. The count and the open paper last until the page is reloaded or closed.
+- "Next paper" counts what came first on that paper, with a tie counted as a tie. A misunderstanding that's renamed keeps its count. The count and the open paper last until the page is reloaded or closed.
 
 **Quizzes**
 - A quiz has 1 to 40 approved questions, needs no approval, and can be used by the whole department.

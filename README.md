@@ -2,21 +2,22 @@
 
 A math department's catalog of common misunderstandings. Teachers share short questions, and record the wrong answer that each misunderstanding would give. A department head approves what they add.
 
-- **Grade.** Type one paper's answers, and see the misunderstandings ranked by how many they explain. A tie comes with a question that would break it. This happens in the browser, and nothing about a student is saved.
+- **Grade.** Type one paper's answers, and see the misunderstandings ranked by how many they explain. A tie comes with the question that tells the most of them apart, if the guide has one. This happens in the browser, and nothing about a student is saved.
 - **Warnings.** See where a faulty method gives the right answer, or two give the same wrong one, and which question to ask instead.
 - **Quizzes.** Put questions together, see what the set misses or confuses, and print it for students.
 
 ## Comparing answers
 Each question is compared "As written" or "By value", as its author chooses. By value, 3/-4 is -0.75, 1 1/2 cups is 1.5 cups, and y = 1 + 2x is y = 2x + 1.
 
-**1/2x is half of x,** like (1/2)x and 0.5x. For the other meaning, write 1/(2x).
+**1/2x is half of x,** like (1/2)x and 0.5x. For the other meaning, write 1/(2x). **Type ± as +/-, and ≠ as <>.**
 
 "By value" does no arithmetic or algebra, so it doesn't recognize these equal answers:
-- **Anything to work out or rearrange:** 2 × 3 and 6, 2(x + 3) and 2x + 6, xy and yx, or 1.5 m and 150 cm.
+- **Anything to work out or rearrange:** 2 × 3 and 6, 2(x + 3) and 2x + 6, xy and yx, 2(x + 3) and 2(3 + x), or 1.5 m and 150 cm.
 - **Swapped sides or moved terms:** 3 < x and x > 3, or y - 1 = 2x and y = 2x + 1.
 - **Letters in a fraction or in brackets:** x/2 and 0.5x, x/-2 and -x/2, or (2x) and 2x.
 - **Another form of a number that's neither a term nor in front of one's letters,** as in a point, a power or a product: (1/2, 3) and (0.5, 3), x^(1/2) and x^0.5, or 1/2(x + 1) and 0.5(x + 1).
 - **Another order in a list, or beside a symbol such as | or ≈:** "2, 3" and "3, 2", or |x| + 1 and 1 + |x|.
+- **Other spellings:** ln 2 and ln(2), x != 3 and x ≠ 3, 1 +- √2 and 1 ± √2, 1 + -√2 and 1 - √2, 1 000 and 1000, or 2ᵏ and 2^k. Of the raised letters, only ⁿ and ˣ are read.
 - **Other forms of a very long number,** from about 18 digits.
 
 ## Starting it
@@ -49,7 +50,7 @@ The rest of the comparison is only tested: brackets, currency, units, sums, equa
 
 **Changing a question**
 - No mutation can change a question's wording without making a new version, or move a wrong answer to another version. A new version sets aside all the earlier answers for good, and no mutation can edit or approve one of those.
-- A wrong answer is saved under the version that it's sent with, and the reply says that it's set aside just if that isn't the latest. A late one is always kept, if its question and its misunderstanding still exist. One for the latest version is refused just if that has one for its misunderstanding that wasn't sent back.
+- A wrong answer is saved under the version that it's sent with, and the reply says that it's set aside just if that isn't the latest. While its question and its misunderstanding exist, a late one is always kept, and one for the latest version is refused just if that has one for its misunderstanding that wasn't sent back.
 - A question's screen is sent the current version with that version's wording. That its form sends back the version that it shows is only tested.
 
 **Approval**
@@ -61,10 +62,12 @@ The server's proofs take Stet's store at its word. Those about mutations don't c
 
 ### Checked
 - The compiler refuses any call from the grading form or its ranking to the server, the device's storage or the address. What a page stores by itself is turned off by a mark, `data-never-store`, which is only tested.
+- The compiler refuses any comparing of answers in the count beside Approvals, which every screen waits for.
 - The server checks on every change that no wrong answer or quiz refers to something that has been deleted, and that a misunderstanding has one answer to a question as it is now, not counting any that was sent back.
 
 ### Only tested
 - The rest of the comparison: on drawn numbers, quantities and equations whose values are known, and against a calculator on every short formula from a small set of symbols.
+- That stacking fractions and raising powers doesn't change what a formula is worth, against the same calculator.
 - All that the screens show, and the lines that join the proved parts: which questions a screen grades or lists, which warning goes beside which answer, and which other answers are compared as a teacher types one, or on a misunderstanding's screen.
 - Which question is suggested, the check of a quiz, the count of papers, and the answers that are said not to fit or not to be explained.
 - That students can't sign up, and that visitors and people who have left are refused.

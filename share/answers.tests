@@ -254,6 +254,13 @@ test "README.md is right about the equal answers that aren't recognized" {
     ("2, 3", "3, 2"),
     ("|x| + 1", "1 + |x|"),
     ("0.5000000000000000000", "0.5"),
+    ("2(x + 3)", "2(3 + x)"),
+    ("ln 2", "ln(2)"),
+    ("x != 3", "x ≠ 3"),
+    ("1 +- √2", "1 ± √2"),
+    ("1 + -√2", "1 - √2"),
+    ("1 000", "1000"),
+    ("2ᵏ", "2^k"),
   )
   expect not same(first, second, :by_value)
 }
