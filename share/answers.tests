@@ -160,6 +160,35 @@ test "a term's signs count the same whether or not it has a number" {
   expect same(first, second, :by_value)
 }
 
+test "by value, +- is ± and not a minus" {
+  (typed, both, minus) = each(
+    ("1 +- 2√3", "1 ± 2√3", "1 - 2√3"),
+    ("1 +- √2", "1 ± √2", "1 - √2"),
+    ("(-1 +- √5)/2", "(-1 ± √5)/2", "(-1 - √5)/2"),
+    ("y = +-2x + 1", "y = ±2x + 1", "y = -2x + 1"),
+    ("+-1/2", "±0.5", "-0.5"),
+    ("2x+-3", "2x ± 3", "2x - 3"),
+  )
+  expect same(typed, both, :by_value) and not same(typed, minus, :by_value)
+}
+
+test "by value, a plus that's apart from its minus adds a negative" {
+  (typed, both, minus) = each(
+    ("1 + -2√3", "1 ± 2√3", "1 - 2√3"),
+    ("1 + -√2", "1 ± √2", "1 - √2"),
+    ("2x + -3", "2x ± 3", "2x - 3"),
+    ("2x + (-3)", "2x ± 3", "2x - 3"),
+    ("+ -3", "±3", "-3"),
+  )
+  expect same(typed, minus, :by_value) and not same(typed, both, :by_value)
+  expect not same("(-1 + -√5)/2", "(-1 ± √5)/2", :by_value)
+}
+
+test "as written, +- isn't ±, and a space inside it doesn't matter" {
+  expect same("2 +/- 3i", "2 ± 3i", :as_written) and not same("2 +- 3i", "2 ± 3i", :as_written)
+  expect same("2x+-3", "2x + -3", :as_written)
+}
+
 test "a fraction before letters counts as the equal decimal does" {
   (first, second) = each(
     ("1 1/2 cups", "1.5 cups"),
@@ -257,8 +286,6 @@ test "README.md is right about the equal answers that aren't recognized" {
     ("2(x + 3)", "2(3 + x)"),
     ("ln 2", "ln(2)"),
     ("x != 3", "x ≠ 3"),
-    ("1 +- √2", "1 ± √2"),
-    ("1 + -√2", "1 - √2"),
     ("1 000", "1000"),
     ("2ᵏ", "2^k"),
   )

@@ -148,9 +148,47 @@ test "both roots, typed without ±, aren't held against the student" {
     _ = ask(head, "Solve x^2 - 2x = 11", "1 ± 2√3", [("Keeps one root", "1 - 2√3")])
     _ = ask(head, "Solve 4x^2 = 1", "x = ±1/2", [])
     tab = open_paper(head)
-    expect graded(tab, "1 +- 2√3") == ["wrong", "blank"]
+    expect graded(tab, "1 +- 2√3") == ["right", "blank"]
+    expect graded(tab, "1 + -2√3") == ["wrong", "blank", "Keeps one root"]
     tab.type("Answer 2", each("+-1/2", "+/-1/2", "±0.5"))
     expect graded(tab, "1 +/- 2sqrt3") == ["right", "right"]
+  })
+}
+
+fn ask_roots(head: TestClient) -> Text {
+  ask(head, "Solve x^2 - 4x + 13 = 0", "2 ± 3i", [("Keeps one root", "2 - 3i")])
+}
+
+test "+- is marked as both roots, and + - as one" {
+  play(() => {
+    head = signed_in("admin")
+    _ = ask_roots(head)
+    tab = open_paper(head)
+    for answer in ["2 +- 3i", "2+-3i", "2 +− 3i", "2 +/- 3i", "x = 2 +- 3i"] {
+      expect graded(tab, answer) == ["right"] and tab.has_text(css("aside"), "Nothing to explain.")
+    }
+
+    for answer in ["2 + -3i", "2 - 3i"] {
+      expect graded(tab, answer) == ["wrong", "Keeps one root"]
+    }
+  })
+}
+
+test "a method that gives both roots with +- is lucky, and isn't confused with keeping one" {
+  play(() => {
+    (head, ann) = (signed_in("admin"), joined("ann"))
+    roots = ask_roots(head)
+    _ = add_misunderstanding(head, "Swaps the signs")
+    tab = ann.open_tab("/questions/{roots}")
+    fill_in_answer(tab, "Swaps the signs", "2 +- 3i")
+    lucky = "This method gives the right answer, so the question can't catch it."
+    expect tab.texts(css(".caution")) == [lucky]
+    tab.click("Record")
+    expect head.open_tab("/approvals").texts(css(".caution")) == [lucky]
+
+    approve_all(head)
+    tab.visit("/warnings")
+    expect tab.texts(css("[role=tab]")) == ["Same wrong answer (0)", "Right by luck (1)"]
   })
 }
 
