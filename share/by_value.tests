@@ -23,12 +23,14 @@ data Written {
   round_bottom: Wraps,
 }
 
+// A plus is kept apart from a minus, since +- is ±.
 fn wrapped(text: Str, wraps: [Wrap]) -> Text {
   var written = Text(text)
   for wrap in wraps {
     written = match wrap {
       :minus => "-{written}"
       :brackets => "({written})"
+      :plus_in_brackets if written.starts_with("-") => "(+ {written})"
       :plus_in_brackets => "(+{written})"
     }
   }
@@ -115,7 +117,7 @@ test "a term with no number is negative just if it has an odd count of minuses" 
 ) {
   signs = minuses.map(is_minus => if is_minus { "-" } else { "+" }).join(" ")
   (sign, opposite) = if minuses.count(it => it) % 2 == 1 { ("-", "") } else { ("", "-") }
-  term = each("x", "xy²", "π", "(x + 1)", "2^x")
+  term = each("x", "xy²", "π", "(x + 1)", "2^x", "√2")
   sum = "{constant.text()} {signs} {term}"
   expect same(sum, "{sign}{term} + {constant.text()}")
   expect not same(sum, "{opposite}{term} + {constant.text()}")
@@ -138,6 +140,34 @@ test "two roots are never taken for one, however ± is typed" (middle: Written, 
   one = "{start} {each("+", "-")} {half.value().abs()}/840√3"
   expect not same("{start} {each("±", "+/-", "+-")} {root}", one)
   expect same("{start} +/- {root}", "{middle.value()}/840 ± {half.value()}/840√3")
+}
+
+// All that can stand on either side of a sign, from up to two of these pieces.
+fn surroundings() -> List<(Text, Text)> {
+  parts = jumbles(["2", "1/2", "x", "√3", "√", "(", ")", "+", "-", "/", "^", "=", ",", "$"], 2)
+  parts.flat_map(start => parts.map(end => (copy start, copy end)))
+}
+
+test "each way of typing ± is the same answer, wherever it stands" {
+  both = each("+/-", "+-", " +- ", "+−", "＋－", "+\u{200b}-")
+  misread = surroundings().filter(((start, end)) => not same("{start}{both}{end}", "{start}±{end}"))
+  expect misread.first() == none
+}
+
+test "both signs are never taken for just one, wherever they stand" {
+  (both, one) = (each("±", "+/-", "+-"), each(" + ", " - ", " + -", " +\u{a0}-"))
+  confused =
+    surroundings().filter(((start, end)) => same("{start}{both}{end}", "{start}{one}{end}"))
+  expect confused.first() == none
+}
+
+test "a plus that's apart from its minus subtracts the term, whatever that is" (
+  constant: Written,
+  number: Written,
+) {
+  start = each("", "y = ", "{constant.text()} ")
+  term = each("", number.text()) + each("x", "i", "√3", "√(x + 1)")
+  expect same("{start}+{each(" ", "  ", "\u{a0}")}-{term}", "{start}-{term}")
 }
 
 // ## Equations and inequalities
@@ -204,11 +234,17 @@ test "no term moves across any of Unicode's math symbols, unless it's one of ari
 
 const bracketed: [Str] = ["1", "2", "x", "+", "-", "*", "/", "^", "(", ")", "(2)", "(-2)", "(1/2)"]
 const rooted: [Str] = ["2", "3", "x", "+", "-", "/", "√", "(2)", "(-2)"]
+const spaced: [Str] = ["2", "x", "√3", "+", "-", "+ ", "+/-"]
 const raised: [Str] = ["2", "3", "x", "+", "-", "/", "²", "³", "ˣ", "⁺", "⁻"]
 
 test "short answers that are taken for the same are worth the same, or neither has a value" {
   var first_with = Map<answers.Key, Text>()
-  for formula in each(jumbles(bracketed, 4), jumbles(raised, 4), jumbles(rooted, 5)) {
+  for formula in each(
+    jumbles(bracketed, 4),
+    jumbles(raised, 4),
+    jumbles(rooted, 5),
+    jumbles(spaced, 5),
+  ) {
     earlier = copy first_with.get_or_insert(answers.key(formula, :by_value), formula)
     match (worth(formula), worth(earlier)) {
       (some(value), some(other)) => expect (value - other).abs() <= value.abs() * 1e-12

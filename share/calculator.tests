@@ -15,11 +15,11 @@ fn Calculator.sum(edit self) -> F64? {
   total
 }
 
-// ± gets a value of its own, so that it can be told from + and -.
+// ± gets a value of its own, so that it can be told from + and -. It can only begin a term.
 const both_signs = 0.61
 
 fn Calculator.term(edit self) -> F64? {
-  if @eat("+/-") { both_signs * (try @product()) } else { @product() }
+  if @eat("+/-") or @eat("+-") { both_signs * (try @product()) } else { @product() }
 }
 
 fn Calculator.product(edit self) -> F64? {
@@ -36,6 +36,7 @@ fn Calculator.product(edit self) -> F64? {
 }
 
 fn Calculator.factor(edit self) -> F64? {
+  if @rest.starts_with("+-") { return none }
   if @eat("-") { return -(try @factor()) }
   if @eat("+") { return @factor() }
   if @eat("√") { return root(try @factor()) }
@@ -62,15 +63,7 @@ fn Calculator.atom(edit self) -> F64? {
 }
 
 pub fn worth(formula: Str) -> F64? {
-  line = on_one_line(formula)
-  if line.strip_prefix("+-") is some(term) {
-    var alone = Calculator { rest: term }
-    if alone.product() is some(size) and alone.rest.is_empty() and size.is_finite() {
-      return both_signs * size
-    }
-  }
-
-  var calculator = Calculator { rest: line.trim() }
+  var calculator = Calculator { rest: on_one_line(formula).trim() }
   value = try calculator.sum()
   if calculator.rest.is_empty() and value.is_finite() { value } else { none }
 }
@@ -106,4 +99,5 @@ test "the calculator is right" {
   expect worth("2^3^2") == 512.0 and worth("3/4²") == 0.1875 and worth("2 ^ 1/2") == 1.0
   expect worth("2⁵⁻²") == 8.0 and worth("(1 + 2)(-3)") == -9.0 and worth("2 +") is none
   expect worth("2√9 - 1") == 5.0 and worth("√4/2") == 1.0
+  expect worth("1 + -2") == -1.0 and worth("1+-2") == 1.0 + both_signs * 2.0
 }

@@ -49,7 +49,7 @@ fn is_misread(typed: Str) -> Bool {
 }
 
 test "every short formula is worth the same as it's shown as it was typed" {
-  formulas = jumbles(["2", "3/2", "x", "^", "²", "√", "+", "-", " "], 5)
+  formulas = jumbles(["2", "3/2", "x", "^", "²", "√", "+", "-", "+ -", " "], 5)
   misread = formulas.filter(typed => is_misread(typed))
   expect misread == []
 }
