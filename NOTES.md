@@ -2,7 +2,6 @@
 
 ## Open questions about the spec
 - **Is (1,200) a number in brackets, or a point?** We say a point, so it isn't 1200. Spaces never matter, so it has to be the same answer as (1, 200). For the same reason, the list 30, 150 is the number 30,150.
-- **Is "+-" a plus and then a minus, or a way to type ±?** By value, we say ± where it stands alone, and plus a negative in a sum, so 2x + -3 is 2x - 3. Before a root it's neither, so 1 +- 2√3 gets a cross for both 1 ± 2√3 and 1 - 2√3. That leaves a harm: 2 +- 3i is 2 - 3i, so a correct 2 ± 3i that's typed so can count as evidence. +/- is always ±. The alternative is that "+-" is ± and "+ -" isn't, which makes a space matter and 2x+-3 wrong.
 - **May a teacher take approved work out of grading without a head?** Today they can. Rewording their own question sets aside colleagues' approved answers at once, and for good, even if the head then sends the change back. Deleting their own approved entry needs no approval either. The alternative is to keep the approved entry in use until a head accepts the change or the deletion.
 - **Should capitals matter in a formula?** We say no, so πr² - πR² gets a tick for πR² - πr². The alternative is to tell them apart wherever the right answer has both.
 - **Is 1 000 a thousand?** We say no, so it gets a cross for 1000. The alternative is to read a space before three digits as a comma, unless they're a fraction's top.
@@ -23,13 +22,14 @@
 - A head never approves something other than what was on their screen.
 
 **Grading**
-- A correct answer never counts as evidence of a misunderstanding, in any form that its question accepts.
+- A correct answer never counts as evidence of a misunderstanding, in any form that its question accepts. By value, that includes ±, +/- and +-.
 - Misunderstandings are ranked by how many of the paper's answers they explain, and by nothing else.
 - Misunderstandings that explain the same answers are shown as tied.
 - No student's name, answers or marks are kept. What's typed from a paper isn't sent to the server or stored on the device.
 
 **Comparing answers**
 - Two numbers of different value are never taken for the same answer.
+- By value, an answer with both signs, typed as ±, +/- or +-, is never taken for the answer with just one of them.
 
 **Changing a question**
 - Changing a question sets aside all of its recorded wrong answers, and changing it back doesn't restore them.
@@ -47,9 +47,10 @@
 - Rewording a misunderstanding doesn't set aside its wrong answers.
 - Misunderstandings that explain equally many answers, but different ones, share a place in the ranking. Only those that explain the very same answers are shown together as "Tied".
 - Whether 0.5 is the same answer as 1/2 depends on the question, so its author chooses.
+- By value, a plus with a minus directly after it is ±, wherever it stands. With a space between them it's plus a negative.
 
 **Comparing answers**
-- Capitals in any alphabet, spaces, invisible characters, math fonts (𝑥 or x) and the choice of symbol (− or -, ² or ^2, ½ or 1/2, ± or +/-) never matter, except for a space between two digits: 1 1/2 isn't 11/2, and 1 000 isn't 1000. A digit doesn't join the symbol before it, so 2²3 isn't 2²³. All that's raised together is one exponent, so 2ⁿ⁺¹ is 2^(n + 1). But ½ is just 1/2, so 9^½ is 9^1/2 and not 9^(1/2).
+- Capitals in any alphabet, spaces, invisible characters, math fonts (𝑥 or x) and the choice of symbol (− or -, ² or ^2, ½ or 1/2, ± or +/-) never matter, except for a space between two digits (1 1/2 isn't 11/2) or, by value, between a plus and a minus. A digit doesn't join the symbol before it, so 2²3 isn't 2²³. All that's raised together is one exponent, so 2ⁿ⁺¹ is 2^(n + 1). But ½ is just 1/2, so 9^½ is 9^1/2 and not 9^(1/2).
 - "By value" also treats equal fractions, decimals, mixed numbers and percentages as one answer, and ignores the order of a sum's terms, a currency sign ($, £ or €) and a leading "x =". It does no arithmetic or algebra, so 2 × 3 isn't 6. A comma only marks thousands, so 0,500 is neither 0.5 nor 500.
 - By value, a fraction's minus may be before it, on its top, on its bottom or on both. Brackets round a number, or round a fraction's top or bottom, don't change it. But (-3)^2 isn't -3^2, and 2(3) isn't 23.
 - By value, a number before letters or a degree sign may be in any of those forms, so 1 1/2 cups is 1.5 cups. README.md has the rule for 1/2x.

@@ -11,13 +11,15 @@ Each question is compared "As written" or "By value", as its author chooses. By 
 
 **1/2x is half of x,** like (1/2)x and 0.5x. For the other meaning, write 1/(2x). **Type ± as +/-, and ≠ as <>.**
 
+**By value, +- is ± too, so a space between a plus and a minus matters.** 2 +- 3i is 2 ± 3i, but 2 + -3i is 2 - 3i. Likewise 2x + -3 is 2x - 3, and 2x+-3 isn't. As written, +- isn't ±.
+
 "By value" does no arithmetic or algebra, so it doesn't recognize these equal answers:
-- **Anything to work out or rearrange:** 2 × 3 and 6, 2(x + 3) and 2x + 6, xy and yx, 2(x + 3) and 2(3 + x), or 1.5 m and 150 cm.
+- **Anything to work out or rearrange:** 2 × 3 and 6, 2(x + 3) and 2x + 6, xy and yx, 2(x + 3) and 2(3 + x), 2(x + -3) and 2(x - 3), or 1.5 m and 150 cm.
 - **Swapped sides or moved terms:** 3 < x and x > 3, or y - 1 = 2x and y = 2x + 1.
 - **Letters in a fraction or in brackets:** x/2 and 0.5x, x/-2 and -x/2, or (2x) and 2x.
 - **Another form of a number that's neither a term nor in front of one's letters,** as in a point, a power or a product: (1/2, 3) and (0.5, 3), x^(1/2) and x^0.5, or 1/2(x + 1) and 0.5(x + 1).
 - **Another order in a list, or beside a symbol such as | or ≈:** "2, 3" and "3, 2", or |x| + 1 and 1 + |x|.
-- **Other spellings:** ln 2 and ln(2), x != 3 and x ≠ 3, 1 +- √2 and 1 ± √2, 1 + -√2 and 1 - √2, 1 000 and 1000, or 2ᵏ and 2^k. Of the raised letters, only ⁿ and ˣ are read.
+- **Other spellings:** ln 2 and ln(2), x != 3 and x ≠ 3, 1 000 and 1000, or 2ᵏ and 2^k. Of the raised letters, only ⁿ and ˣ are read.
 - **Other forms of a very long number,** from about 18 digits.
 
 ## Starting it
@@ -34,7 +36,7 @@ Open http://127.0.0.1:8081 and sign in with those, as the department head. The f
 - As written, two answers in ASCII are never the same if they differ in more than capitals and spaces. An answer in ASCII is skipped as blank just if it's all spaces.
 - Answers that are the same as one answer are the same as each other. No text makes the comparison panic or run forever.
 
-The rest of the comparison is only tested: brackets, currency, units, sums, equations and symbols such as ½. The proofs of grading and the warnings take its word for which answers are the same.
+The rest of the comparison is only tested: brackets, currency, units, sums, equations and symbols such as ½ and ±. The proofs of grading and the warnings take its word for which answers are the same.
 
 **Grading**
 - The server sends every approved question and misunderstanding, and every wrong answer that counts, and nothing else. One counts if it, its question and its misunderstanding are approved, and it's for the question's current version.
@@ -67,6 +69,7 @@ The server's proofs take Stet's store at its word. Those about mutations don't c
 
 ### Only tested
 - The rest of the comparison: on drawn numbers, quantities and equations whose values are known, and against a calculator on every short formula from a small set of symbols.
+- That ±, +/- and +- are one sign by value, and are never taken for just a plus or a minus: with up to two of a small set of symbols on each side.
 - That stacking fractions and raising powers doesn't change what a formula is worth, against the same calculator.
 - All that the screens show, and the lines that join the proved parts: which questions a screen grades or lists, which warning goes beside which answer, and which other answers are compared as a teacher types one, or on a misunderstanding's screen.
 - Which question is suggested, the check of a quiz, the count of papers, and the answers that are said not to fit or not to be explained.

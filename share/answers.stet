@@ -14,14 +14,11 @@ pub fn same(first: Str, second: Str, matching: Matching) -> Bool {
   key(first, matching) == key(second, matching)
 }
 
-pub fn is_blank(answer: Str) -> Bool { tidy(answer).is_empty() }
+pub fn is_blank(answer: Str) -> Bool { tidy(answer, :as_written).is_empty() }
 
 // One term of a sum. `rest` is what follows its number, such as x^2 or cm. Whatever can't be read
 // as a number is all `rest`, even if that's empty, so only a plain number has none.
-pub data Term { rest: Text?, amount: numbers.Fraction = numbers.one, sign: Sign = :known }
-
-// `both` is ±. And 1 +- 2√3 is `unclear`, as it's typed for both 1 ± 2√3 and 1 + -2√3.
-pub type Sign = known | both | unclear
+pub data Term { rest: Text?, amount: numbers.Fraction = numbers.one, has_both_signs: Bool = false }
 
 // The sums that stand between an answer's =, < and >, in order. Most answers have one, and no
 // signs. ≤ and ≠ are each two signs, with an empty side between them.
@@ -37,7 +34,7 @@ pub fn key(answer: Str, matching: Matching) -> Key {
     result == Key { sides: [[term_of_number(answer)]] }
   }
 
-  text = tidy(answer)
+  text = tidy(answer, matching)
   if matching is :as_written { return Key { sides: [[Term { rest: text }]] } }
 
   sides = text.split_in(relation_signs).map(side => read_sum(side))
@@ -118,11 +115,14 @@ pub proof fn numbers_stay_as_written(first: Str, second: Str) {
 
 // ## Tidying
 
-// Evens out capitals, symbols and spaces.
-fn tidy(answer: Str) -> Text {
+// Evens out capitals, symbols and spaces. By value, +- is ± but + - isn't, so that's settled while
+// the spaces are still there.
+fn tidy(answer: Str, matching: Matching) -> Text {
   claim if is_bare(answer) { result == answer }
 
-  without_spare_spaces(respelled(answer))
+  plain = respelled(answer)
+  prove if is_bare(answer) { plain.bytes.find_bytes("+-") is none }
+  without_spare_spaces(if matching is :by_value { plain.replace("+-", "+/-") } else { plain })
 }
 
 // A power and a fraction's symbol get a space after them, so that no digit runs into them.
@@ -281,26 +281,23 @@ fn read_sum(text: Str) -> List<Term> {
   is_point = text.starts_with("(") and text.has(',') and text.bytes.find(')') == text.size - 1
   if is_point { return [Term { rest: text }] }
 
-  parts = split_terms(text)
-  terms = parts.map(part => read_with_sign(part, parts.size == 1))
+  terms = split_terms(text).map(part => read_with_sign(part))
   terms.sorted_by(
     term => (
       term.rest is none,
       term.rest else "",
       term.amount.top,
       term.amount.bottom,
-      Int(term.sign),
+      term.has_both_signs,
     )
   )
 }
 
-// +-3 alone is how ±3 is typed, but 2x + -3 is 2x - 3.
-fn read_with_sign(text: Str, is_alone: Bool) -> Term {
+fn read_with_sign(text: Str) -> Term {
   claim if is_plain(text) { result == term_of_number(text) }
 
-  if text.strip_prefix("+/-") is some(term) { return Term { ..read_term(term), sign: :both } }
-  if text.strip_prefix("+-") is some(term) and (is_alone or term.contains("sqrt")) {
-    return Term { ..read_term(term), sign: if is_alone { :both } else { :unclear } }
+  if text.strip_prefix("+/-") is some(term) {
+    return Term { ..read_term(term), has_both_signs: true }
   }
 
   read_term(text)

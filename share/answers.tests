@@ -284,6 +284,7 @@ test "README.md is right about the equal answers that aren't recognized" {
     ("|x| + 1", "1 + |x|"),
     ("0.5000000000000000000", "0.5"),
     ("2(x + 3)", "2(3 + x)"),
+    ("2(x + -3)", "2(x - 3)"),
     ("ln 2", "ln(2)"),
     ("x != 3", "x ≠ 3"),
     ("1 000", "1000"),
