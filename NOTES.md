@@ -38,7 +38,7 @@
 
 **Warnings**
 - The guide warns whenever a misunderstanding gives a question's right answer.
-- The guide warns whenever two misunderstandings give the same wrong answer to a question.
+- The guide warns whenever two misunderstandings give the same wrong answer to a question. Warnings shows every such answer, even if a question has several.
 
 ## Other rules that a user would notice
 **Settled by the owner**

@@ -22,6 +22,22 @@ pub fn ask(head: TestClient, prompt: Str, right_answer: Str, gives: [(Str, Str)]
   id
 }
 
+pub const methods: [Str] = ["A", "B", "C", "D", "E", "F", "G"]
+
+// Adds a question for each pattern, and returns their ids. For "120" that's Q120, whose right
+// answer is 0, and to which A gives 1, B gives 2 and C gives 0.
+pub fn ask_each(head: TestClient, patterns: [Text]) -> List<Text> {
+  method_ids = methods.map(name => add_misunderstanding(head, name))
+  patterns.map(pattern => {
+    id = add_question(head, "Q{pattern}", "0")
+    for at, answer in pattern.bytes {
+      _ = head.send(wrong_answers.recording(id, method_ids[at], "{Char(answer)}"))
+    }
+
+    id
+  })
+}
+
 fn ask_slope(head: TestClient) -> Text {
   gives: [(Str, Str)] = [("Run over rise", "-4/3"), ("Mixes the order", "3/4")]
   ask(head, "Slope through (1, 5) and (5, 2)", "-3/4", gives)

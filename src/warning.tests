@@ -1,9 +1,10 @@
 // The warnings, as the page shows them.
-import test_tabs { css }
+import test_tabs { BrowserTab, css }
 import server/scenarios { becomes_true }
+import ../share/calculator { jumbles }
 import ./account { joined, signed_in }
 import ./approvals { sending_back, waiting }
-import ./comparing { ask }
+import ./comparing { ask, ask_each, methods }
 import ./main { play }
 import ./misunderstandings { add_misunderstanding }
 import ./questions { change_question }
@@ -54,6 +55,53 @@ test "a question can have both warnings, and three methods can share an answer" 
     expect tab.texts(css(".card > .gives a")) == ["A", "B", "C"]
     tab.click("Right by luck (1)")
     expect tab.texts(css(".card > .gives a")) == ["Lucky"]
+  })
+}
+
+test "a question that has two shared wrong answers gets a card for each" {
+  play(() => {
+    head = signed_in("admin")
+    _ = ask(head, "1/2 + 1/4", "3/4", [("A", "2/6"), ("B", "1/3"), ("C", "2/4"), ("D", "0.5")])
+    tab = head.open_tab("/warnings")
+    expect tab.texts(css("[role=tab]")) == ["Same wrong answer (2)", "Right by luck (0)"]
+    expect tab.texts(css(".card > .gives")) == ["2/6 A 1/3 B", "2/4 C 0.5 D"]
+  })
+}
+
+// Each card's question, and what each of its methods gives.
+fn cards(tab: BrowserTab) -> List<Text> {
+  (prompts, gives) = (tab.texts(css(".card h3")), tab.texts(css(".card > .gives")))
+  List.filled_by(prompts.size, at => "{prompts[at]}: {gives[at]}").sorted()
+}
+
+test "every shared wrong answer and every lucky one has a card, however the methods answer" {
+  set_time_limit(2m)
+  play(() => {
+    head = signed_in("admin")
+    patterns = jumbles(["0", "1", "2"], 4) + ["123321", "1201201"]
+    _ = ask_each(head, patterns)
+    var shared = List<Text>(), lucky = List<Text>()
+    for pattern in patterns {
+      for answer in "0123".bytes {
+        var lines = List<Text>()
+        for at, given in pattern.bytes {
+          if given == answer { lines.push("{Char(given)} {methods[at]}") }
+        }
+
+        if answer == '0' {
+          lucky.append(lines.map(line => "Q{pattern}: {line}"))
+        } else if lines.size > 1 {
+          shared.push("Q{pattern}: {lines.join(" ")}")
+        }
+      }
+    }
+
+    tab = head.open_tab("/warnings")
+    expect cards(tab) == shared.sorted() and tab.is_visible("Same wrong answer ({shared.size})")
+    tab.type("Topic", "Fractions")
+    expect cards(tab) == shared.sorted()
+    tab.click("Right by luck ({lucky.size})")
+    expect cards(tab) == lucky.sorted()
   })
 }
 
