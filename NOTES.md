@@ -39,6 +39,7 @@
 **Warnings**
 - The guide warns whenever a misunderstanding gives a question's right answer.
 - The guide warns whenever two misunderstandings give the same wrong answer to a question. Warnings shows every such answer, even if a question has several.
+- A quiz is called sound only if it misses nothing and confuses nothing.
 
 ## Other rules that a user would notice
 **Settled by the owner**

@@ -1,8 +1,9 @@
 // Quizzes through the page, with the starter set.
 import test_tabs { BrowserTab, css }
 import server/scenarios { TestClient }
-import ./account { joined }
+import ./account { joined, signed_in }
 import ./approvals { approve_all }
+import ./comparing { ask, ask_each }
 import ./grading { type_paper }
 import ./main { play }
 import ./questions { add_question, change_question }
@@ -34,6 +35,59 @@ test "a quiz says what it misses and confuses, and which questions would fix tha
       "It misses Swaps base and exponent, which gives the right answer here.",
       "To fix that, add 3^2",
     ]
+  })
+}
+
+const sound = "No recorded mistake slips through it, and it can tell them all apart."
+
+test "a quiz that misses a method isn't called sound, though it confuses none" {
+  play(() => {
+    head = signed_in("admin")
+    power = ask(head, "2^2", "4", [("Multiplies base by exponent", "4"), ("Keeps the base", "2")])
+    tab = head.open_tab("/quizzes/{add_quiz(head, "Monday", [power])}")
+    expect tab.is_visible("It catches 1 misunderstanding.") and not tab.is_visible(sound)
+    expect tab.texts(css(".problem .caution"))
+      == ["It misses Multiplies base by exponent, which gives the right answer here."]
+  })
+}
+
+// How many methods a quiz of these patterns catches, and how many it misses or pairs it confuses.
+fn caught_and_problems(quiz: [Text]) -> (Int, Int) {
+  var caught = 0, problems = 0
+  for method in 0..3 {
+    answered = quiz.filter(pattern => method < pattern.size)
+    wrong = answered.filter(pattern => pattern[method] != '0')
+    if not wrong.is_empty() { caught += 1 } else if not answered.is_empty() { problems += 1 }
+    for other in 0..method {
+      both_wrong = wrong.filter(pattern => pattern[other] != '0')
+      is_told_apart = both_wrong.any(pattern => pattern[other] != pattern[method])
+      if not both_wrong.is_empty() and not is_told_apart { problems += 1 }
+    }
+  }
+
+  (caught, problems)
+}
+
+test "a quiz is called sound just if it catches something, and misses and confuses nothing" {
+  set_time_limit(2m)
+  play(() => {
+    head = signed_in("admin")
+    patterns: List<Text> = ["", "01", "12", "110", "001"]
+    ids = ask_each(head, patterns)
+    tab = head.open_tab("/")
+
+    // Each bit of `picks` says whether one of the questions is on the quiz.
+    for picks in 1..32 {
+      picked = [0, 1, 2, 3, 4].filter(at => (picks >> at) % 2 == 1)
+      (caught, problems) = caught_and_problems(picked.map(at => copy patterns[at]))
+      id = add_quiz(head, "Monday", picked.map(at => copy ids[at]))
+      for address in ["/quizzes/{id}", "/quizzes/{id}/edit"] {
+        tab.visit(address)
+        expect tab.is_visible(sound) == (caught > 0 and problems == 0)
+        expect tab.has_text(css(".caught"), "It catches {caught} ")
+        expect tab.count(css(".problem")) == problems
+      }
+    }
   })
 }
 
