@@ -26,6 +26,7 @@
 - Misunderstandings are ranked by how many of the paper's answers they explain, and by nothing else.
 - Misunderstandings that explain the same answers are shown as tied.
 - No student's name, answers or marks are kept. What's typed from a paper isn't sent to the server or stored on the device.
+- Each quiz and each topic has its own open paper and its own count.
 
 **Comparing answers**
 - Two numbers of different value are never taken for the same answer.

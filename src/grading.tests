@@ -243,6 +243,73 @@ test "a teacher can look something up and come back to the paper" {
   })
 }
 
+// Goes there by the page's own links, since a reload would forget every pile.
+fn go_on_to(tab: BrowserTab, address: Str) {
+  tab.click("Grade something else")
+  tab.click(css("a[href='{address}']"))
+}
+
+fn open_answer_and_count(tab: BrowserTab) -> List<Text> {
+  [tab.value("Answer 1")] + tab.texts(css(".tally h2, .tally li"))
+}
+
+test "one quiz's papers aren't counted under another that has the same question" {
+  play(() => {
+    head = signed_in("admin")
+    (sum, across) = add_sum_and_across(head)
+    _ = head.send(recording(sum, across, "2/5"))
+    (monday, tuesday) = (add_quiz(head, "Monday", [sum]), add_quiz(head, "Tuesday", [sum]))
+    tab = head.open_tab("/grade/{monday}")
+    type_paper(tab, ["2/5"])
+    tab.click("Next paper")
+    type_paper(tab, ["2/5"])
+
+    go_on_to(tab, "/grade/{tuesday}")
+    expect tab.texts(css("h1")) == ["Tuesday"] and open_answer_and_count(tab) == [""]
+    go_on_to(tab, "/grade/{monday}")
+    expect open_answer_and_count(tab) == ["2/5", "1 paper so far", "Adds across 1"]
+  })
+}
+
+test "each quiz and each topic has its own open paper and its own count, however alike they are" {
+  set_time_limit(2m)
+  play(() => {
+    head = signed_in("admin")
+    (sum, across) = add_sum_and_across(head)
+    other = add_question(head, "1/3 + 1/2", "5/6")
+    change_question(head, other, details => details.topic = "Sums")
+    for id in [sum, other] { _ = head.send(recording(id, across, "2/5")) }
+
+    // Two quizzes differ only in their ids, and a third is named after its question's topic.
+    titles: [Str] = ["Monday", "Monday", "Fractions"]
+    addresses = titles.map(title => "/grade/{add_quiz(head, title, [sum])}")
+      + [Text(fractions), "/grade?topic=Sums"]
+
+    // Each is left with a different count, and a different answer on its open paper.
+    tab = head.open_tab(fractions)
+    var left = List<List<Text>>()
+    for i, address in addresses {
+      go_on_to(tab, address)
+      expect open_answer_and_count(tab) == [""]
+      papers = i + 2
+      for _ in 0..papers {
+        type_paper(tab, ["2/5"])
+        tab.click("Next paper")
+      }
+
+      type_paper(tab, ["{i}"])
+      left.push(["{i}", "{papers} papers so far", "Adds across {papers}"])
+    }
+
+    for i, address in addresses {
+      go_on_to(tab, address)
+      expect open_answer_and_count(tab) == left[i]
+      tab.click("Start a new count")
+      expect open_answer_and_count(tab) == ["{i}"]
+    }
+  })
+}
+
 test "grading a pile of papers changes nothing on the server" {
   play(() => {
     tab = stocked().open_tab(fractions)
