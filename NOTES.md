@@ -1,13 +1,7 @@
 # Notes
 
 ## Open questions about the spec
-- **Is (1,200) a number in brackets, or a point?** We say a point, so it isn't 1200. Spaces never matter, so it has to be the same answer as (1, 200). For the same reason, the list 30, 150 is the number 30,150.
-- **May a teacher take approved work out of grading without a head?** Today they can. Rewording their own question sets aside colleagues' approved answers at once, and for good, even if the head then sends the change back. Deleting their own approved entry needs no approval either. The alternative is to keep the approved entry in use until a head accepts the change or the deletion.
-- **Should capitals matter in a formula?** We say no, so πr² - πR² gets a tick for πR² - πr². The alternative is to tell them apart wherever the right answer has both.
-- **Is 1 000 a thousand?** We say no, so it gets a cross for 1000. The alternative is to read a space before three digits as a comma, unless they're a fraction's top.
-- **Should an equal answer that "By value" doesn't recognize be kept from counting as evidence?** README.md lists them. If the right answer is x/2 and a method is recorded as giving 0.5x, there's no warning, and a correct 0.5x counts against the student. The alternative is to let a question list several right answers.
-- **Should a question have a limit on its wrong answers?** It has none. The time to compare them grows as the square: 0.2 s for 200 long ones, and 20 s for 2,000, even while they're waiting. That holds up the question's screen, the list of questions and the head's queue. The alternative is a limit, such as 50.
-- **Who decides how a topic is spelled?** The first entry under it does, even one that's sent back, and nobody can correct its capitals while another entry uses it. The alternative is to let a head's spelling win.
+There are none.
 
 ## Rules that must always hold
 **Who may do what**
@@ -50,6 +44,12 @@
 - Misunderstandings that explain equally many answers, but different ones, share a place in the ranking. Only those that explain the very same answers are shown together as "Tied".
 - Whether 0.5 is the same answer as 1/2 depends on the question, so its author chooses.
 - By value, a plus with a minus directly after it is ±, wherever it stands. With a space between them it's plus a negative.
+- A question has one right answer. An equal answer that "By value" doesn't recognize gets a cross, and can count as evidence with no warning. README.md lists those limits, and they stand.
+- Capitals never matter, even in a formula that has both R and r.
+- 1 000 isn't 1000. (1,200) is a point, the same as (1, 200), and the list 30, 150 is the number 30,150.
+- An author can take their own approved entry out of grading at once, with no head, so that a faulty one can be withdrawn. Deleting it needs no approval. Rewording a question sets aside colleagues' approved answers too, even if the change is then sent back, and those can be checked again.
+- A question has no limit on its wrong answers, since a real one has a handful.
+- The first entry under a topic decides its spelling, even one that's sent back.
 
 **Comparing answers**
 - Capitals in any alphabet, spaces, invisible characters, math fonts (𝑥 or x) and the choice of symbol (− or -, ² or ^2, ½ or 1/2, ± or +/-) never matter, except for a space between two digits (1 1/2 isn't 11/2) or, by value, between a plus and a minus. A digit doesn't join the symbol before it, so 2²3 isn't 2²³. All that's raised together is one exponent, so 2ⁿ⁺¹ is 2^(n + 1). But ½ is just 1/2, so 9^½ is 9^1/2 and not 9^(1/2).

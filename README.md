@@ -13,6 +13,8 @@ Each question is compared "As written" or "By value", as its author chooses. By 
 
 **By value, +- is ± too, so a space between a plus and a minus matters.** 2 +- 3i is 2 ± 3i, but 2 + -3i is 2 - 3i. Likewise 2x + -3 is 2x - 3, and 2x+-3 isn't. As written, +- isn't ±.
 
+**Capitals never matter,** either way, so πr² - πR² gets a tick for πR² - πr². Where a formula would need both R and r, use different letters, as in πa² - πb².
+
 "By value" does no arithmetic or algebra, so it doesn't recognize these equal answers:
 - **Anything to work out or rearrange:** 2 × 3 and 6, 2(x + 3) and 2x + 6, xy and yx, 2(x + 3) and 2(3 + x), 2(x + -3) and 2(x - 3), or 1.5 m and 150 cm.
 - **Swapped sides or moved terms:** 3 < x and x > 3, or y - 1 = 2x and y = 2x + 1.
@@ -21,6 +23,8 @@ Each question is compared "As written" or "By value", as its author chooses. By 
 - **Another order in a list, or beside a symbol such as | or ≈:** "2, 3" and "3, 2", or |x| + 1 and 1 + |x|.
 - **Other spellings:** ln 2 and ln(2), x != 3 and x ≠ 3, 1 000 and 1000, or 2ᵏ and 2^k. Of the raised letters, only ⁿ and ˣ are read.
 - **Other forms of a very long number,** from about 18 digits.
+
+Such an answer gets a cross, and counts as evidence if a misunderstanding is recorded as giving it.
 
 ## Starting it
     ADMIN_EMAIL=you@example.com ADMIN_PASSWORD=a-long-password stet run --watch
@@ -73,12 +77,15 @@ The server's proofs take Stet's store at its word. Those about mutations don't c
 - That stacking fractions and raising powers doesn't change what a formula is worth, against the same calculator.
 - All that the screens show, and the lines that join the proved parts: which questions a screen grades or lists, which warning goes beside which answer, and which other answers are compared as a teacher types one, or on a misunderstanding's screen.
 - Which question is suggested, the check of a quiz, the count of papers, and the answers that are said not to fit or not to be explained.
+- That Warnings has a card for every shared wrong answer, that a quiz is called sound only if it misses and confuses nothing, and that each quiz and each topic has its own open paper and count.
 - That students can't sign up, and that visitors and people who have left are refused.
 
 Every grading screen loads all of the approved guide. With 1,000 questions and 5,000 wrong answers that was 700 KB before compression, and the ranking followed a keystroke in about 20 ms.
 
+A question has no limit on its wrong answers, and the time to compare them grows as the square of their number, even while they're waiting. With answers of nearly 60 characters, its screen, the list of questions and the head's queue each waited for the server under 0.01 s for 10, 0.2 s for 200, and about 23 s for 2,000.
+
 ## Finding your way
-NOTES.md has the rules, and the open questions about SPEC.md.
+NOTES.md has the rules, and what the owner has settled about SPEC.md.
 - share/ has the pure logic: comparing answers, the ranking and the warnings. Start with share/diagnosis.stet. share/worth.stet says what a plain number is worth, share/harms.stet has the proofs that set the warnings beside grading, and share/proofs/ has lemmas.
 - src/ is the server. src/entries.stet has what's saved, src/state.stet the rules for changing it, and src/access.stet who may do what.
 - site/ is the page, which starts in site/src/app.stet.

@@ -293,6 +293,11 @@ test "README.md is right about the equal answers that aren't recognized" {
   expect not same(first, second, :by_value)
 }
 
+test "README.md is right that R and r are one letter, and that others can be told apart" {
+  matching = each(Matching.by_value, :as_written)
+  expect same("πr² - πR²", "πR² - πr²", matching) and not same("πb² - πa²", "πa² - πb²", matching)
+}
+
 test "a missing number isn't 1" {
   (first, second) = each(("-", "-1"), ("", "1"), ("$", "1"), ("x =", "1"), ("x +", "x + 1"))
   expect not same(first, second, :by_value)
