@@ -6,7 +6,7 @@ There are none.
 ## Rules that must always hold
 **Who may do what**
 - Only people whom a department head has invited can see anything. The guide has the right answers, so students can't sign up.
-- A teacher can read the whole guide, grade with it, make quizzes, and add questions, misunderstandings and wrong answers.
+- A teacher can read the whole guide, grade with it, make quizzes, and add questions, misunderstandings, wrong answers and other right answers ("Also right").
 - Only its author or a head can change or delete an entry or a quiz, and nobody can add one in someone else's name.
 - Only a head can approve an entry, send one back, or manage people.
 - Only its author and the heads can read why an entry was sent back.
@@ -16,7 +16,9 @@ There are none.
 - A head never approves something other than what was on their screen.
 
 **Grading**
-- A correct answer never counts as evidence of a misunderstanding, in any form that its question accepts. By value, that includes ±, +/- and +-.
+- A correct answer never counts as evidence of a misunderstanding, in any form that its question accepts. That's any answer that matches the question's own, or an "Also right" that counts. By value, it includes ±, +/- and +-.
+- An "Also right" counts only while it's approved and is for the question as it is now. Until then it changes no tick, and no warning but its own.
+- A misunderstanding explains a wrong answer that matches any of its answers to that question, and that counts once.
 - Misunderstandings are ranked by how many of the paper's answers they explain, and by nothing else.
 - Misunderstandings that explain the same answers are shown as tied.
 - No student's name, answers or marks are kept. What's typed from a paper isn't sent to the server or stored on the device.
@@ -27,28 +29,30 @@ There are none.
 - By value, an answer with both signs, typed as ±, +/- or +-, is never taken for the answer with just one of them.
 
 **Changing a question**
-- Changing a question sets aside all of its recorded wrong answers, and changing it back doesn't restore them.
-- A wrong answer that's sent later, from a screen that shows the old question, is set aside too, and its sender is told.
-- A wrong answer that has been set aside never counts in grading.
+- Changing a question sets aside all of its recorded wrong answers and other right answers, and changing it back doesn't restore them.
+- An answer of either kind that's sent later, from a screen that shows the old question, is set aside too, and its sender is told.
+- An answer that has been set aside never counts in grading.
+- Adding, editing or deleting an "Also right" isn't a change to its question.
 
 **Warnings**
-- The guide warns whenever a misunderstanding gives a question's right answer.
-- The guide warns whenever two misunderstandings give the same wrong answer to a question. Warnings shows every such answer, even if a question has several.
+- The guide warns whenever any answer of a misunderstanding is right. Warnings has one card for that question and misunderstanding.
+- The guide warns whenever two misunderstandings give the same wrong answer to a question. Warnings shows every such answer, even if a question has several. A misunderstanding never clashes with itself.
+- A question that's said to tell two misunderstandings apart does so: whichever of their answers a student writes, it's wrong, and just one of the two explains it.
 - A quiz is called sound only if it misses nothing and confuses nothing.
 
 ## Other rules that a user would notice
 **Settled by the owner**
 - A teacher's change needs approval, as an addition does. Until the head approves it, the changed entry is left out of grading.
-- Moving a question to another topic only refiles it, so its wrong answers stay. Any edit to its words, its right answer or how answers are compared sets them aside, even one that fixes a typo.
+- Moving a question to another topic only refiles it, so its answers stay. Any edit to its words, its right answer or how answers are compared sets them aside, even one that fixes a typo.
 - Rewording a misunderstanding doesn't set aside its wrong answers.
 - Misunderstandings that explain equally many answers, but different ones, share a place in the ranking. Only those that explain the very same answers are shown together as "Tied".
 - Whether 0.5 is the same answer as 1/2 depends on the question, so its author chooses.
 - By value, a plus with a minus directly after it is ±, wherever it stands. With a space between them it's plus a negative.
-- A question has one right answer. An equal answer that "By value" doesn't recognize gets a cross, and can count as evidence with no warning. README.md lists those limits, and they stand.
+- An equal answer that "By value" doesn't recognize gets a cross until it's approved as "Also right", and till then can count as evidence with no warning. README.md lists those limits, and they stand.
 - Capitals never matter, even in a formula that has both R and r.
 - 1 000 isn't 1000. (1,200) is a point, the same as (1, 200), and the list 30, 150 is the number 30,150.
 - An author can take their own approved entry out of grading at once, with no head, so that a faulty one can be withdrawn. Deleting it needs no approval. Rewording a question sets aside colleagues' approved answers too, even if the change is then sent back, and those can be checked again.
-- A question has no limit on its wrong answers, since a real one has a handful.
+- A question has no limit on how many misunderstandings have answers to it, since a real one has a handful.
 - The first entry under a topic decides its spelling, even one that's sent back.
 
 **Comparing answers**
@@ -63,15 +67,20 @@ There are none.
 - A head's own additions are approved at once. A head's correction leaves an approved entry approved, and any other waiting.
 - Everyone in the department can see an entry that's waiting or sent back, marked as such. Saving one that was sent back hands it in again.
 - A wrong answer counts once it, its question and its misunderstanding are all approved.
-- A misunderstanding has one answer to a question as it is now, not counting any that was sent back or set aside. A second is refused.
-- An answer that has been set aside can't be edited or approved. Any teacher can check it again, which records a new one.
+- An "Also right" is an entry of its own, under a wrong answer's rules for approval, sending back, editing, deleting, being set aside, arriving late and being checked again.
+- A question has at most 10 other right answers, and a misunderstanding at most 10 answers to it. One more is refused. So is a repeat within either group, and an "Also right" that repeats the question's own answer, as that question compares them. Answers that are sent back or set aside don't count here. Edits and handing in again are refused in the same way, but a late answer is always kept.
+- A misunderstanding that gives an "Also right", by an answer that's approved or waiting, is named to the teacher while typing and to the head in the queue. That doesn't refuse it.
+- An answer that has been set aside can't be edited or approved. Any teacher can check it again, which records a new one, unless its group has that same answer again. It's marked "Replaced" then, or once its group has as many answers as it had for that version.
 - No two misunderstandings have the same name. A topic that differs from another only in capitals or spacing is filed with it.
-- Deleting a question or a misunderstanding deletes its wrong answers. If a colleague recorded any of those, only a head can do it.
+- Deleting a question or a misunderstanding deletes its answers, of both kinds. If a colleague recorded any of those, only a head can do it.
 
 **Grading and warnings**
-- A blank answer is skipped. An answer that doesn't fit a misunderstanding is pointed out, but doesn't lower its rank.
-- A question tells two misunderstandings apart only if it gives them two different wrong answers.
-- A question's screen, the list of questions and the head's queue also warn of answers that are waiting. The other screens use only what's approved.
+- A blank answer is skipped. An answer that matches none of a misunderstanding's is pointed out as not fitting, even if both are right, but doesn't lower its rank.
+- A misunderstanding that's right by luck still explains its wrong answers, and they can still be shared.
+- A question catches a misunderstanding only if that has an answer there, and none is right. It tells two apart only if it catches both, and they share no answer.
+- Other right answers that count are shown with the key on the question's, the quiz's and the grading screens, and never on the students' copy.
+- At 1280 wide, an answer of 24 characters shows whole, in its box and as a key. Where the ranking isn't beside the paper, as on a phone, what comes first stays in sight while an answer is typed, and a tie is shown as a tie.
+- A question's screen, the list of questions and the head's queue also warn of wrong answers that are waiting. The other screens use only what's approved.
 - "Next paper" counts what came first on that paper, with a tie counted as a tie. A misunderstanding that's renamed keeps its count. The count and the open paper last until the page is reloaded or closed.
 
 **Quizzes**
