@@ -19,13 +19,16 @@ pub fn Response.verdict(self) -> Verdict {
   if @question.wording.is_right(@given) { :right } else { :wrong }
 }
 
-// Whether the student wrote what this misunderstanding gives, or none if that isn't recorded.
+// Whether the student wrote any answer that this misunderstanding gives, or none if it has none.
 fn Response.matches(self, misunderstanding_id: Str) -> Bool? {
-  prediction = try @question.prediction_for(misunderstanding_id)
-  @question.wording.are_same(@given, prediction.answer)
+  predicted = @question.answers_of(misunderstanding_id)
+  if predicted.is_empty() { return none }
+  @question.wording.is_among(@given, predicted)
 }
 
 pub fn Response.is_explained_by(self, misunderstanding_id: Str) -> Bool {
+  claim result == is_evidence(self, misunderstanding_id)
+
   @matches(misunderstanding_id) == true and @verdict() is :wrong
 }
 
@@ -40,8 +43,7 @@ spec fn is_evidence(response: Response, misunderstanding_id: Str) -> Bool {
   Wording { right_answer, matching, .. } = response.question.wording
   not answers.is_blank(response.given)
     and not answers.same(response.given, right_answer, matching)
-    and response.question.prediction_for(misunderstanding_id) is some(prediction)
-    and answers.same(response.given, prediction.answer, matching)
+    and response.question.gives(misunderstanding_id, response.given)
 }
 
 spec fn evidence(paper: [Response], misunderstanding_id: Str) -> [Int] {

@@ -51,10 +51,23 @@ test "an answer goes against a misunderstanding that would have given another" {
   expect responses.filter(it => it.goes_against("tops")).map(it => it.number) == [1]
 }
 
+test "any of a misunderstanding's answers fits, and is explained unless it's right" {
+  asked = question("q", "0", [("a", "8"), ("a", "0"), ("a", "9"), ("a", "9.0")])
+  for (given, explained, fits) in [
+    ("8", 1, true), ("9", 1, true), ("0", 0, true), ("7", 0, false),
+  ] {
+    response = Response { number: 1, question: asked, given }
+    expect rank([copy response]).sum(finding => finding.explained.size) == explained
+    expect response.goes_against("a") != fits
+  }
+}
+
 type Digit = Int where 0 <= it <= 2
 
+type Gives = List<Digit> where it.size <= 3
+
 // One question, whose right answer is 0, with what the student and three misunderstandings give.
-data Line { given: Digit?, predicted: (Digit?, Digit?, Digit?) }
+data Line { given: Digit?, predicted: (Gives, Gives, Gives) }
 
 test "the ranking matches a plain count" (lines: List<Line>) {
   ids: List<Text> = ["a", "b", "c"]
@@ -62,9 +75,16 @@ test "the ranking matches a plain count" (lines: List<Line>) {
   for position, line in lines {
     var asked = question("q", "0", [])
     for i, predicted in [line.predicted.0, line.predicted.1, line.predicted.2] {
-      answer = predicted else continue
-      asked.predictions.push(guide.Prediction { misunderstanding_id: ids[i], answer: "{answer}.0" })
-      if answer != 0 and line.given == answer { expected[i].push(position) }
+      for answer in predicted {
+        asked.predictions.push(guide.Prediction {
+          misunderstanding_id: ids[i],
+          answer: "{answer}.0",
+        })
+      }
+
+      if predicted.any(answer => answer != 0 and line.given == answer) {
+        expected[i].push(position)
+      }
     }
 
     responses.push(Response {

@@ -1,5 +1,6 @@
 // The part of the guide that counts, which is all that grading and the warnings are given. It has
 // nothing that's waiting, sent back or set aside.
+import ./answers
 import ./wording { Wording }
 
 pub data Guide { questions: List<Question>, misunderstandings: Map<Text, Misunderstanding> }
@@ -14,7 +15,7 @@ pub data Question {
   predictions: List<Prediction>,
 }
 
-// The answer that a misunderstanding gives to a question. By bad luck, it may be the right one.
+// One of the answers that a misunderstanding gives to a question. By bad luck, it may be right.
 pub data Prediction { misunderstanding_id: Text, answer: Text, working: Text = "" }
 
 pub fn Guide.question(self, id: Str) -> read Question? {
@@ -50,15 +51,20 @@ pub fn Guide.name_of(self, misunderstanding_id: Str) -> Text {
     else panic("a prediction's misunderstanding is in the guide")
 }
 
-pub fn Question.prediction_for(self, misunderstanding_id: Str) -> read Prediction? {
-  // The ranking and its claims both call this, so only this claim would notice a mistake in it.
-  claim if result is some(found) {
-    found.misunderstanding_id == misunderstanding_id and @predictions.has(found)
-  } else {
-    every prediction in @predictions { prediction.misunderstanding_id != misunderstanding_id }
-  }
+pub fn Question.predictions_for(self, misunderstanding_id: Str) -> List<Prediction> {
+  @predictions.filter(prediction => prediction.misunderstanding_id == misunderstanding_id)
+}
 
-  @predictions.first_where(prediction => prediction.misunderstanding_id == misunderstanding_id)
+pub fn Question.answers_of(self, misunderstanding_id: Str) -> List<Text> {
+  @predictions_for(misunderstanding_id).map(prediction => copy prediction.answer)
+}
+
+// Whether any of a misunderstanding's answers is the same as this one. Only claims use this.
+pub spec fn Question.gives(self, misunderstanding_id: Str, answer: Str) -> Bool {
+  any prediction in @predictions {
+    prediction.misunderstanding_id == misunderstanding_id
+      and answers.same(prediction.answer, answer, @wording.matching)
+  }
 }
 
 // The ids of the misunderstandings that have an answer recorded for any of these questions.
@@ -69,11 +75,21 @@ pub fn misunderstandings_in(questions: [Question]) -> List<Text> {
 
   claim every i, id in result { not result[..i].has(id) }
 
+  misunderstandings_of(questions.flat_map(question => copy question.predictions))
+}
+
+// Each comes once, however many of the predictions are its own.
+pub fn misunderstandings_of(predictions: [Prediction]) -> List<Text> {
+  claim every prediction in predictions { result.has(prediction.misunderstanding_id) }
+  claim every id in result {
+    any prediction in predictions { prediction.misunderstanding_id == id }
+  }
+
+  claim every i, id in result { not result[..i].has(id) }
+
   var ids = List<Text>()
-  for question in questions {
-    for prediction in question.predictions {
-      if not ids.has(prediction.misunderstanding_id) { ids.push(prediction.misunderstanding_id) }
-    }
+  for prediction in predictions {
+    if not ids.has(prediction.misunderstanding_id) { ids.push(prediction.misunderstanding_id) }
   }
 
   ids

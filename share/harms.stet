@@ -5,12 +5,11 @@ import ./warnings
 
 // A student who follows a recorded method never gets past grading without a warning on the
 // question.
-pub proof fn no_method_slips_through_unwarned(response: Response, id: Str) {
-  require response.question.prediction_for(id)?.answer == response.given
+pub proof fn no_method_slips_through_unwarned(response: Response, id: Text) {
+  require response.question.gives(id, response.given)
   require response.verdict() is not :blank
 
-  claim response.is_explained_by(id)
-    or any lucky in warnings.lucky(response.question) { lucky.misunderstanding_id == id }
+  claim response.is_explained_by(id) or warnings.lucky(response.question).has(id)
 }
 
 // If grading can put one answer down to either of two methods, a warning names them both.
@@ -21,19 +20,18 @@ pub proof fn no_confusion_goes_unwarned(response: Response, first_id: Text, seco
   claim any clash in warnings.clashes(response.question) {
     clash.misunderstanding_ids.has(first_id) and clash.misunderstanding_ids.has(second_id)
   }
-
-  if response.question.prediction_for(first_id) is some(first)
-      and response.question.prediction_for(second_id) is some(second) {
-    spec giving = warnings.giving(response.question, first.answer)
-    prove giving.has(first) and giving.has(second)
-  }
 }
 
-// A question that's said to tell two methods apart does so, for a student who follows the first.
+// A question that's said to tell two methods apart does so. Whichever of their answers a student
+// writes, it's wrong, and just one of the two explains it.
 pub proof fn a_tie_breaker_breaks_the_tie(response: Response, first_id: Str, second_id: Str) {
-  require warnings.tells_apart(response.question, first_id, second_id)
-  require response.question.prediction_for(first_id)?.answer == response.given
-  require response.verdict() is not :blank
+  spec follows_first = response.question.gives(first_id, response.given)
+  spec follows_second = response.question.gives(second_id, response.given)
 
-  claim response.is_explained_by(first_id) and not response.is_explained_by(second_id)
+  require warnings.tells_apart(response.question, first_id, second_id)
+  require (follows_first or follows_second) and response.verdict() is not :blank
+
+  claim response.verdict() is :wrong and follows_first != follows_second
+  claim response.is_explained_by(first_id) == follows_first
+  claim response.is_explained_by(second_id) == follows_second
 }

@@ -4,10 +4,10 @@ import ./guide { Question, misunderstandings_in }
 import ./warnings
 
 pub data QuizCheck {
-  // The misunderstandings that get at least one of the questions wrong.
+  // The misunderstandings that are sure to get at least one of the questions wrong.
   caught: List<Text>,
 
-  // Those that get every question right, of the questions that they have an answer for.
+  // Those that can get every question right, of the questions that they have an answer for.
   missed: List<Text>,
 
   // The pairs that share a wrong answer, and that no question tells apart.

@@ -18,8 +18,11 @@ test "a misunderstanding is missed until some question catches it" {
 
 type Digit = Int where 0 <= it <= 2
 
-// What two misunderstandings give to a question whose right answer is 0.
-data Line { a: Digit?, b: Digit? }
+type Gives = List<Digit> where it.size <= 2
+
+// What two misunderstandings give to a question whose right answer is 0. A student who has the
+// first writes its last answer or its first.
+data Line { a: Gives, b: Gives, writes_last: Bool }
 
 test "if the check passes, a student who has one misunderstanding gets just it on top" (
   lines: List<Line>,
@@ -28,15 +31,17 @@ test "if the check passes, a student who has one misunderstanding gets just it o
   for line in lines {
     var asked = question("q", "0", [])
     for (misunderstanding_id, predicted) in [("a", line.a), ("b", line.b)] {
-      answer = predicted else continue
-      asked.predictions.push(guide.Prediction { misunderstanding_id, answer: "{answer}" })
+      for answer in predicted {
+        asked.predictions.push(guide.Prediction { misunderstanding_id, answer: "{answer}" })
+      }
     }
 
-    paper.push(Response { number: 1, question: asked, given: "{line.a else 0}" })
+    given = if line.writes_last { line.a.last() } else { line.a.first() }
+    paper.push(Response { number: 1, question: asked, given: "{given else 0}" })
   }
 
   found = check(paper.map(response => copy response.question))
-  if found.problem_count() == 0 and lines.any(line => line.a is not none) {
+  if found.problem_count() == 0 and lines.any(line => not line.a.is_empty()) {
     on_top = diagnosis.rank(paper).filter(finding => finding.place == 1)
     expect on_top.map(finding => copy finding.misunderstanding_ids) == [["a"]]
   }

@@ -1,7 +1,7 @@
 // Finds what's weak in a question: a faulty method that gives the right answer, or two methods that
 // give the same wrong one.
 import ./answers
-import ./guide { Prediction, Question }
+import ./guide { Prediction, Question, misunderstandings_of }
 import ./wording { Wording }
 
 // Only claims use these two. They go round Wording's methods, so that a slip in those is noticed.
@@ -13,18 +13,21 @@ pub spec fn is_correct(wording: Wording, answer: Str) -> Bool {
   answers.same(answer, wording.right_answer, wording.matching)
 }
 
-// The predictions that happen to be right.
-pub fn lucky(question: Question) -> List<Prediction> {
-  // Each method that gives the right answer is warned of, and no other.
-  claim every prediction in question.predictions {
-    if is_correct(question.wording, prediction.answer) { result.has(prediction) }
+// Whether any of a misunderstanding's answers is right. Only claims use this too.
+pub spec fn is_lucky(question: Question, misunderstanding_id: Str) -> Bool {
+  any prediction in question.predictions {
+    prediction.misunderstanding_id == misunderstanding_id
+      and is_correct(question.wording, prediction.answer)
   }
+}
 
-  claim every prediction in result {
-    question.predictions.has(prediction) and is_correct(question.wording, prediction.answer)
-  }
+// The ids of the misunderstandings that happen to give a right answer.
+pub fn lucky(question: Question) -> List<Text> {
+  // Each method that gives a right answer is warned of once, and no other.
+  claim every id: Text { result.has(id) == is_lucky(question, id) }
+  claim every i, id in result { not result[..i].has(id) }
 
-  question.predictions.filter(prediction => question.wording.is_right(prediction.answer))
+  misunderstandings_of(question.predictions.filter(it => question.wording.is_right(it.answer)))
 }
 
 // A wrong answer that several misunderstandings give.
@@ -40,17 +43,10 @@ pub fn clashes(question: Question) -> List<Clash> {
     }
   }
 
-  // A warning names all who give its answer, and nobody else.
+  // A warning names all who give its answer, once each, and nobody else.
   claim every clash in result {
-    is_shared_and_wrong(question, clash.answer) and every prediction in question.predictions {
-      if are_one_answer(question.wording, prediction.answer, clash.answer) {
-        clash.misunderstanding_ids.has(prediction.misunderstanding_id)
-      }
-    }
-  }
-
-  claim every clash in result {
-    clash.misunderstanding_ids == giving(question, clash.answer).map(it => it.misunderstanding_id)
+    is_shared_and_wrong(question, clash.answer)
+      and are_the_givers(question, clash.answer, clash.misunderstanding_ids)
   }
 
   // No answer is warned of twice.
@@ -81,45 +77,63 @@ pub fn clashes(question: Question) -> List<Clash> {
   found
 }
 
+// It takes two misunderstandings, since one never clashes with itself.
 spec fn is_shared_and_wrong(question: Question, answer: Str) -> Bool {
-  not is_correct(question.wording, answer) and giving(question, answer).size > 1
+  not is_correct(question.wording, answer) and any first in question.predictions {
+    any second in question.predictions {
+      first.misunderstanding_id != second.misunderstanding_id
+        and are_one_answer(question.wording, first.answer, answer)
+        and are_one_answer(question.wording, second.answer, answer)
+    }
+  }
 }
 
-pub spec fn giving(question: Question, answer: Str) -> [Prediction] {
-  question.predictions.filter(it => are_one_answer(question.wording, it.answer, answer))
+spec fn are_the_givers(question: Question, answer: Str, ids: [Text]) -> Bool {
+  every id: Text { ids.has(id) == question.gives(id, answer) }
+    and every i, id in ids { not ids[..i].has(id) }
 }
 
 fn givers_of(question: Question, answer: Str) -> List<Text> {
-  givers = question.predictions.filter(it => question.wording.are_same(it.answer, answer))
-  givers.map(it => copy it.misunderstanding_id)
+  claim are_the_givers(question, answer, result)
+
+  misunderstandings_of(giving(question, answer))
+}
+
+// The predictions that are the same as this answer.
+pub fn giving(question: Question, answer: Str) -> List<Prediction> {
+  question.predictions.filter(it => question.wording.are_same(it.answer, answer))
 }
 
 // ## Better questions
 
 // Whether a student who has this misunderstanding is known to get the question wrong.
 pub fn catches(question: Question, misunderstanding_id: Str) -> Bool {
-  claim result
-    == (question.prediction_for(misunderstanding_id) is some(given)
-      and not is_correct(question.wording, given.answer))
+  claim result == is_caught(question, misunderstanding_id)
 
-  prediction = question.prediction_for(misunderstanding_id) else return false
-  not question.wording.is_right(prediction.answer)
+  given = question.answers_of(misunderstanding_id)
+  not given.is_empty() and not given.any(answer => question.wording.is_right(answer))
 }
 
-// It takes two different wrong answers, since a right one is no evidence for either.
+spec fn is_caught(question: Question, misunderstanding_id: Str) -> Bool {
+  not is_lucky(question, misunderstanding_id) and any prediction in question.predictions {
+    prediction.misunderstanding_id == misunderstanding_id
+  }
+}
+
+// Every answer of theirs has to be wrong, since a right one is no evidence for either.
 pub fn tells_apart(question: Question, first_id: Str, second_id: Str) -> Bool {
   claim result
-    == (question.prediction_for(first_id) is some(one)
-      and question.prediction_for(second_id) is some(other)
-      and not is_correct(question.wording, one.answer)
-      and not is_correct(question.wording, other.answer)
-      and not are_one_answer(question.wording, one.answer, other.answer))
+    == (is_caught(question, first_id)
+      and is_caught(question, second_id)
+      and every one in question.predictions {
+        one.misunderstanding_id != first_id or not question.gives(second_id, one.answer)
+      })
 
-  first = question.prediction_for(first_id) else return false
-  second = question.prediction_for(second_id) else return false
+  (firsts, seconds) = (question.answers_of(first_id), question.answers_of(second_id))
+  if firsts.is_empty() or seconds.is_empty() { return false }
   catches(question, first_id)
     and catches(question, second_id)
-    and not question.wording.are_same(first.answer, second.answer)
+    and not question.wording.share_an_answer(firsts, seconds)
 }
 
 // Returns the question that tells the most pairs of these apart, or none if none tells any.
@@ -139,7 +153,7 @@ pub fn best_to_tell_apart(questions: [Question], ids: [Text]) -> Question? {
 
 pub type Concern = gives_right_answer | same_as(names: List<Text>)
 
-// The answer that another misunderstanding gives to the same question.
+// An answer that another misunderstanding gives to the same question.
 pub data Rival { name: Text, answer: Text }
 
 pub fn concern(wording: Wording, answer: Str, rivals: [Rival]) -> Concern? {

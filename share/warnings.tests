@@ -2,7 +2,7 @@ import ./guide { question }
 
 test "methods that give the right answer are lucky, and don't clash with each other" {
   asked = question("q", "1/2", [("a", "0.5"), ("b", "2/4"), ("c", "1/4")])
-  expect lucky(asked).map(it => copy it.misunderstanding_id) == ["a", "b"]
+  expect lucky(asked) == ["a", "b"]
   expect clashes(asked).is_empty()
 }
 
@@ -27,6 +27,53 @@ test "only two different wrong answers tell misunderstandings apart" {
   expect tells_apart(asked, "a", "b")
   other = each("same", "lucky", "unrecorded")
   expect not tells_apart(asked, "a", other) and not tells_apart(asked, other, "a")
+}
+
+test "a method with a right answer is lucky once, and each wrong one that it shares is a clash" {
+  asked = question("q", "0", [
+    ("a", "1"), ("a", "0"), ("a", "2"), ("a", "0.0"), ("b", "2"), ("b", "1"), ("b", "3"),
+  ])
+  expect lucky(asked) == ["a"] and not catches(asked, "a") and catches(asked, "b")
+  expect clashes(asked) == [
+    Clash { answer: "1", misunderstanding_ids: ["a", "b"] },
+    Clash { answer: "2", misunderstanding_ids: ["a", "b"] },
+  ]
+}
+
+// The server refuses a repeat, but a better comparison could make one of two saved answers.
+test "a method never clashes with itself" {
+  expect clashes(question("q", "0", [("a", "1/2"), ("a", "0.5")])).is_empty()
+  expect clashes(question("q", "0", [("a", "1/2"), ("a", "0.5"), ("b", "2/4")]))
+    == [Clash { answer: "1/2", misunderstanding_ids: ["a", "b"] }]
+}
+
+type Digit = Int where 0 <= it <= 4
+
+test "the warnings match a plain reading of the rules" (a: List<Digit>, b: List<Digit>) {
+  var asked = question("q", "0", [])
+  for n in a {
+    asked.predictions.push(Prediction { misunderstanding_id: "a", answer: "{n}" })
+  }
+
+  for n in b {
+    asked.predictions.push(Prediction { misunderstanding_id: "b", answer: "{n}.0" })
+  }
+
+  is_right = [true, false, false, false, false]
+  (a_is_lucky, b_is_lucky) = (a.any(n => is_right[n]), b.any(n => is_right[n]))
+  shared =
+    [0, 1, 2, 3, 4].filter(n => not is_right[n] and a.any(m => m == n) and b.any(m => m == n))
+  expect lucky(asked).count(id => id == "a") == if a_is_lucky { 1 } else { 0 }
+  expect lucky(asked).count(id => id == "b") == if b_is_lucky { 1 } else { 0 }
+  expect clashes(asked).map(clash => copy clash.answer).sorted() == shared.map(n => "{n}")
+  expect clashes(asked).all(clash => clash.misunderstanding_ids == ["a", "b"])
+
+  (a_is_caught, b_is_caught) =
+    (not a.is_empty() and not a_is_lucky, not b.is_empty() and not b_is_lucky)
+  expect catches(asked, "a") == a_is_caught and catches(asked, "b") == b_is_caught
+  are_told_apart = a_is_caught and b_is_caught and shared.is_empty()
+  expect tells_apart(asked, "a", "b") == are_told_apart
+  expect tells_apart(asked, "b", "a") == are_told_apart
 }
 
 test "the question that's suggested tells the most pairs apart" {

@@ -13,4 +13,18 @@ pub fn Wording.are_same(self, first: Str, second: Str) -> Bool {
   answers.same(first, second, @matching)
 }
 
+pub fn Wording.is_among(self, answer: Str, others: [Text]) -> Bool {
+  @share_an_answer([Text(answer)], others)
+}
+
+// Reading an answer is the slow part, so this reads each just once.
+pub fn Wording.share_an_answer(self, firsts: [Text], seconds: [Text]) -> Bool {
+  claim result == any first in firsts {
+    any second in seconds { answers.same(first, second, @matching) }
+  }
+
+  keys = firsts.map(first => answers.key(first, @matching))
+  seconds.any(second => keys.has(answers.key(second, @matching)))
+}
+
 pub fn Wording.is_right(self, answer: Str) -> Bool { @are_same(answer, @right_answer) }

@@ -48,7 +48,9 @@ a:has(.math):hover { color: var(--primary-text) }
 
 .gives { display: grid; gap: .375rem; margin: 0; padding: 0; list-style: none }
 .gives li { display: flex; gap: .625rem; align-items: center; margin: 0 }
-.gives li .answer { flex: none; min-width: 3.25rem; max-width: 60% }
+.chips { display: inline-flex; flex-wrap: wrap; gap: .375rem; align-items: center }
+.gives .chips { flex: none; max-width: 60% }
+.gives li .answer { min-width: 3.25rem }
 .gives a { color: inherit; text-decoration: none }
 .gives a:hover { text-decoration: underline }
 .caution { display: flex; gap: .4rem; align-items: start; margin: 0; color: var(--caution); font-size: .875rem }

@@ -25,7 +25,7 @@ test "each shared wrong answer is listed, with a question that tells its methods
     expect tab.texts(css(".suggestion p")) == [
       "To tell them apart, ask 1/2 + 1/3",
       "To tell them apart, ask 1/2 + 1/3",
-      "No other question in the guide gives them different wrong answers yet.",
+      "No other question in the guide is sure to tell them apart yet.",
     ]
   })
 }

@@ -1,5 +1,5 @@
 // Small views of the approved guide, which several screens use.
-import ../../share/guide { Guide, Question }
+import ../../share/guide { Guide, Prediction, Question, misunderstandings_of }
 import ../../share/warnings
 import ./typeset { AnswerChip, Math }
 
@@ -19,16 +19,16 @@ pub view MisunderstandingLink(guide: Guide, id: Str) {
   <a href="/misunderstandings/{id}">{guide.name_of(id)}</a>
 }
 
-// What each of these misunderstandings gives to a question.
-pub view WhatEachGives(guide: Guide, question: Question, ids: [Text]) {
+// Some of a question's predictions, with a line for each misunderstanding.
+pub view WhatEachGives(guide: Guide, question: Question, predictions: [Prediction]) {
   <ul class="gives">
-    for id in ids {
-      prediction = question.prediction_for(id) else continue
+    for id in misunderstandings_of(predictions) {
       <li>
-        <AnswerChip
-          text={prediction.answer}
-          is_right={question.wording.is_right(prediction.answer)}
-        />
+        <span class="chips">
+          for i, given in predictions.filter(it => it.misunderstanding_id == id) key i {
+            <AnswerChip text={given.answer} is_right={question.wording.is_right(given.answer)}/>
+          }
+        </span>
         <MisunderstandingLink guide={guide} id={id}/>
       </li>
     }
@@ -43,9 +43,13 @@ pub view TieBreaker(guide: Guide, questions: [Question], ids: [Text]) {
   <div class="suggestion">
     if @best is some(question) {
       <p>"To tell them apart, ask " <QuestionLink question={question}/></p>
-      <WhatEachGives guide={guide} question={question} ids={ids}/>
+      <WhatEachGives
+        guide={guide}
+        question={question}
+        predictions={ids.flat_map(id => question.predictions_for(id))}
+      />
     } else {
-      <p>"No other question in the guide gives them different wrong answers yet."</p>
+      <p>"No other question in the guide is sure to tell them apart yet."</p>
     }
   </div>
 }

@@ -51,11 +51,7 @@ view QuizQuestion(guide: Guide, id: Str) {
         </span>
       </div>
       <div class="for-teachers">
-        <WhatEachGives
-          guide={guide}
-          question={question}
-          ids={question.predictions.map(it => copy it.misunderstanding_id)}
-        />
+        <WhatEachGives guide={guide} question={question} predictions={question.predictions}/>
       </div>
     </div>
   } else {

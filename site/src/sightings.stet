@@ -1,4 +1,4 @@
-// The approved questions that a misunderstanding has an answer for.
+// Each answer that a misunderstanding gives to an approved question.
 import ../../share/guide { Guide, Question }
 import ../../share/warnings { Rival }
 import ./concern { ConcernNote }
@@ -6,16 +6,17 @@ import ./predictions { QuestionLink }
 import ./typeset { AnswerChip, Math }
 
 pub view Sightings(guide: Guide, id: Str) {
-  live questions = guide.questions.filter(question => question.prediction_for(id) is not none)
+  live sightings = guide.questions.flat_map(
+    question => question.predictions_for(id).map(prediction => (copy question, copy prediction))
+  )
 
   <section>
     <h2>"How it shows"</h2>
-    if @questions.is_empty() {
+    if @sightings.is_empty() {
       <p class="empty">"It has no approved answers yet. Open a question to record one."</p>
     }
     <ul class="list answers">
-      for question in @questions {
-        prediction = question.prediction_for(id) else continue
+      for i, (question, prediction) in @sightings key i {
         <li>
           <AnswerChip
             text={prediction.answer}

@@ -1,6 +1,6 @@
 // Every weak spot in the approved questions, each with a better question if the guide has one.
 import widgets/tabs
-import ../../share/guide { Guide, Prediction, Question }
+import ../../share/guide { Guide, Question }
 import ../../share/warnings { Clash }
 import ../../src/approved
 import ./layout { Shell }
@@ -26,9 +26,8 @@ view WarningsScreen(edit show: Kind = :clashes, edit topic: Text = "") at "/warn
   live clashes = @questions.flat_map(
     question => warnings.clashes(question).map(clash => (copy question, copy clash))
   )
-  live lucky = @questions.flat_map(
-    question => warnings.lucky(question).map(prediction => (copy question, copy prediction))
-  )
+  live lucky =
+    @questions.flat_map(question => warnings.lucky(question).map(id => (copy question, copy id)))
 
   <title>"Warnings"</title>
   <header>
@@ -72,24 +71,34 @@ view Clashes(guide: Guide, found: [(Question, Clash)]) {
       <li class="card stack">
         <h3><QuestionLink question={question}/></h3>
         <p class="muted">"This can't show which of these a student did."</p>
-        <WhatEachGives guide={guide} question={question} ids={clash.misunderstanding_ids}/>
+        <WhatEachGives
+          guide={guide}
+          question={question}
+          predictions={warnings.giving(question, clash.answer)}
+        />
         <TieBreaker guide={guide} questions={guide.questions} ids={clash.misunderstanding_ids}/>
       </li>
     }
   </ul>
 }
 
-view LuckyAnswers(guide: Guide, found: [(Question, Prediction)]) {
+view LuckyAnswers(guide: Guide, found: [(Question, Text)]) {
   if found.is_empty() {
     <p class="empty">"No faulty method gives a question's right answer."</p>
   }
   <ul class="cards">
-    for i, (question, prediction) in found key i {
-      id = prediction.misunderstanding_id
+    for i, (question, id) in found key i {
+      predictions = question.predictions_for(id)
       <li class="card stack">
         <h3><QuestionLink question={question}/></h3>
-        <p class="muted">"A student who does this still gets it right."</p>
-        <WhatEachGives guide={guide} question={question} ids={[id]}/>
+        <p class="muted">
+          if predictions.all(it => question.wording.is_right(it.answer)) {
+            "A student who does this still gets it right."
+          } else {
+            "A student who does this may still get it right."
+          }
+        </p>
+        <WhatEachGives guide={guide} question={question} predictions={predictions}/>
         <div class="suggestion">
           if guide.questions.first_where(other => warnings.catches(other, id)) is some(better) {
             <p>"To catch it, ask " <QuestionLink question={better}/></p>
