@@ -106,8 +106,8 @@ test "a wrong answer that was sent back leaves room for a colleague's" {
   play(() => {
     (head, ann, bo) = (signed_in("admin"), joined("ann"), joined("bo"))
     (sum, across) = add_sum_and_across(head)
-    _ = ann.send(recording(sum, across, "2/6"))
-    head.send(sending_back(waiting(head)[0], "Add the bottoms too."))
+    _ = ann.send(recording(sum, across, "0.4"))
+    head.send(sending_back(waiting(head)[0], "Write it as a fraction."))
     _ = bo.send(recording(sum, across, "2/5"))
 
     shown = copy page_of(ann, sum).answers[0].shown

@@ -49,6 +49,10 @@ pub fn Slot.is_set_aside(self, question: Question) -> Bool { @version != questio
 
 pub data WrongAnswer { slot: Slot, attempt: Attempt, review: Review }
 
+// How many answers a misunderstanding can have to a question as it is now, not counting any that
+// was sent back.
+pub const most_answers = 10
+
 pub type QuizQuestions = List<Text> where 1 <= it.size <= 40 and Set.of(it).size == it.size
 
 pub data Quiz { title: Title, question_ids: QuizQuestions, author_id: Text }

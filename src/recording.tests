@@ -3,6 +3,7 @@ import test_tabs { BrowserTab, css }
 import server/scenarios { becomes_true, wait }
 import ./account { joined, signed_in }
 import ./main { play }
+import ./misunderstandings { add_misunderstanding }
 import ./questions { change_question, page_of }
 import ./wrong_answers { add_sum_and_across, recording }
 
@@ -24,7 +25,7 @@ test "a teacher records a wrong answer, corrects it and deletes it" {
     expect tab.texts(css(".current .badge")) == ["Waiting"]
     expect joined("bo").open_tab("/questions/{sum}").count(css(".current li button")) == 0
 
-    tab.click("Edit the answer for Adds across")
+    tab.click("Edit 2/6 for Adds across")
     tab.type("The answer that it gives", "2/5")
     tab.click("Save")
     expect tab.texts(css(".current .answer")) == ["2/5"]
@@ -61,7 +62,7 @@ test "an editor is told what a change sets aside, and can then check each answer
     expect tab.count(css(".current li")) == 0 and tab.texts(css(".set-aside .answer")) == ["2/5"]
     expect tab.texts(css(".set-aside small")) == ["Was for 1/2 + 1/3 (right answer 5/6)"]
 
-    tab.click("Check Adds across again")
+    tab.click("Check 2/5 for Adds across again")
     expect tab.value("The answer that it gives") == "2/5"
     tab.type("The answer that it gives", "2/6")
     tab.click("Record")
@@ -73,6 +74,55 @@ test "an editor is told what a change sets aside, and can then check each answer
     tab.click("Cancel")
     tab.click("Delete")
     expect tab.is_visible("That also deletes the 2 wrong answers recorded for it.")
+  })
+}
+
+test "each of a misunderstanding's answers can be checked again, after another has been" {
+  play(() => {
+    head = signed_in("admin")
+    (sum, across) = add_sum_and_across(head)
+    for answer in ["1", "2", "3"] { _ = head.send(recording(sum, across, answer)) }
+    change_question(head, sum, details => details.wording.prompt = "1/3 + 1/2")
+    tab = head.open_tab("/questions/{sum}")
+    tab.click("Check 1 for Adds across again")
+    tab.click("Record")
+    expect tab.texts(css(".set-aside li:has(.badge) .answer")) == ["1"]
+    expect tab.texts(css(".set-aside li:has(button.small) .answer")) == ["3", "2"]
+
+    for (was, now) in [("2", "20"), ("3", "30")] {
+      expect tab.count(css(".set-aside .badge")) == 1
+      tab.click("Check {was} for Adds across again")
+      tab.type("The answer that it gives", now)
+      tab.click("Record")
+    }
+
+    expect tab.texts(css(".current .answer")) == ["1", "20", "30"]
+    expect tab.texts(css(".set-aside .badge")) == ["Replaced", "Replaced", "Replaced"]
+  })
+}
+
+test "a teacher who types a repeat is told that it's there, and not that it clashes with itself" {
+  play(() => {
+    head = signed_in("admin")
+    (sum, across) = add_sum_and_across(head)
+    _ = head.send(recording(sum, across, "2/5"))
+    _ = head.send(recording(sum, add_misunderstanding(head, "Guesses"), "2/5"))
+    tab = joined("ann").open_tab("/questions/{sum}")
+    tab.click("Record a wrong answer")
+    for (name, other) in [("Guesses", "Adds across"), ("Adds across", "Guesses")] {
+      if each(true, false) {
+        tab.type(css("#misunderstanding"), each(Text(name), name.lower_ascii()))
+      } else {
+        tab.type(css("#misunderstanding"), name[..3])
+        tab.click(css("[role=option]", text: name))
+      }
+
+      tab.type("The answer that it gives", "0.4")
+      expect tab.texts(css("dialog .caution")) == ["The question can't tell this from “{other}”."]
+    }
+
+    tab.click("Record")
+    expect tab.has_text(css("dialog"), "has already recorded 2/5 for that misunderstanding.")
   })
 }
 

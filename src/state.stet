@@ -4,7 +4,7 @@ import server/members
 import server/private_rows { Private }
 import server/saved_state
 import server/store
-import ./entries { Feedback, Misunderstanding, Question, Quiz, WrongAnswer }
+import ./entries { Feedback, Misunderstanding, Question, Quiz, WrongAnswer, most_answers }
 import ./roles { Role }
 import ./rules { keeps_history, respects_author, waits }
 
@@ -166,15 +166,16 @@ pub State is saved_state.Stored {
       slots_exist,
     )
 
-    // Late answers may share a slot. They're set aside for good, so they never compete.
-    only_one_counts = wrong_answers.all_changes(before.wrong_answers, (_, _, now) => {
+    // Late answers may overfill a slot. They're set aside for good, so they never compete.
+    slots_fit = wrong_answers.all_changes(before.wrong_answers, (_, _, now) => {
       answer = now else return true
-      after.has_set_aside(answer) or wrong_answers.count_by(it => it.slot, answer.slot.key()) <= 1
+      after.has_set_aside(answer)
+        or wrong_answers.count_by(it => it.slot, answer.slot.key()) <= most_answers
     })
 
     checks.guard_rule(
-      "a misunderstanding has one answer to a question as it is now",
-      only_one_counts,
+      "a misunderstanding has at most 10 answers to a question as it is now",
+      slots_fit,
     )
 
     questions_cleared = questions.all_changes(before.questions, (id, _, now) => {

@@ -153,12 +153,18 @@ test "a wrong answer is for a misunderstanding and a version that exist" {
   expect not is_allowed("bo", head, db => db.wrong_answers.put("new", row))
 }
 
-test "a misunderstanding has one answer to a question as it is now" {
-  second = wrong_answer("keeps", "1", by("bo", each(:waiting, :approved)))
-  expect not is_allowed("bo", head, db => db.wrong_answers.put("new", second))
-  sent_back = wrong_answer("keeps", "1", by("bo", :sent_back))
-  expect is_allowed("bo", head, db => db.wrong_answers.put("new", sent_back))
-  expect is_allowed("ann", db => db.wrong_answers.put("new", set_aside_answer()))
+// Returns whether a head may add this many copies of a row.
+fn may_add(count: Int, row: WrongAnswer) -> Bool {
+  is_allowed("bo", head, db => {
+    for i in 0..count { db.wrong_answers.put("new {i}", row) }
+  })
+}
+
+test "a misunderstanding has at most 10 answers to a question as it is now" {
+  another = wrong_answer("keeps", "1", by("bo", each(:waiting, :approved)))
+  expect may_add(9, another) and not may_add(10, another)
+  expect may_add(11, wrong_answer("keeps", "1", by("bo", :sent_back)))
+  expect may_add(11, WrongAnswer { ..set_aside_answer(), review: by("bo", :waiting) })
 }
 
 test "what's deleted takes its wrong answers with it" {

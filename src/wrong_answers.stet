@@ -1,4 +1,4 @@
-// The answer that each misunderstanding gives to a question. Each is recorded for one version of
+// The answers that each misunderstanding gives to a question. Each is recorded for one version of
 // the question, so a change to that sets them all aside without touching them.
 import calls { Edit, Seen }
 import server/backend { Now, Tx, User }
@@ -7,7 +7,7 @@ import ../share/wording { Wording }
 import ./access
 import ./account
 import ./concerns
-import ./entries { Attempt, Question, Slot, Status, WrongAnswer }
+import ./entries { Attempt, Question, Slot, Status, WrongAnswer, most_answers }
 import ./reviews { Standing }
 import ./state { State }
 
@@ -20,6 +20,7 @@ pub data ListedAnswer {
   misunderstanding_id: Text,
   misunderstanding_name: Text,
   misunderstanding_status: Status,
+  version: Int,
   asked: Wording,
   is_set_aside: Bool,
   concern: Concern?,
@@ -39,6 +40,7 @@ fn listed(db: State, user: User, id: Str, saved: WrongAnswer) -> ListedAnswer {
     misunderstanding_id: saved.slot.misunderstanding_id,
     misunderstanding_name: misunderstanding.description.name,
     misunderstanding_status: misunderstanding.review.status,
+    version: saved.slot.version,
     asked: question.earlier.get(saved.slot.version - 1) else question.wording,
     is_set_aside: saved.slot.is_set_aside(question),
     concern: concerns.about(db, id),
@@ -82,14 +84,11 @@ export mutation record(
     version <= latest and (result is :set_aside) == (version < latest)
   }
 
-  // A late answer is always kept. One for the question as it is now is kept just if it's the first.
-  spec is_first = every (_, other) in (old db).wrong_answers.entries() {
-    other.slot != sent_for or other.review.status is :sent_back
-  }
-
+  // A late answer is always kept. One for the question as it is now is kept just if there's room.
   claim succeeds
     == ((old db).misunderstandings.row(misunderstanding_id) is not none
-      and (1 <= version < latest or (1 <= version == latest and is_first)))
+      and (1 <= version < latest
+        or (1 <= version == latest and has_room(old db, sent_for, attempt.answer, none))))
 
   question = access.question(db, user, question_id)
   _ = access.misunderstanding(db, user, misunderstanding_id)
@@ -97,10 +96,10 @@ export mutation record(
     fail calls.invalid("The question has no such version. Reload the page and try again.")
   }
 
-  (id, slot) = (tx.new_id(), Slot { question_id, version, misunderstanding_id })
-  if not slot.is_set_aside(question) { check_slot_is_free(db, id, slot) }
+  slot = Slot { question_id, version, misunderstanding_id }
+  if not slot.is_set_aside(question) { check_room(db, question, slot, attempt.answer, none) }
   review = reviews.of_addition(user, now)
-  db.wrong_answers.insert(id, WrongAnswer { slot, attempt, review })
+  db.wrong_answers.insert(tx.new_id(), WrongAnswer { slot, attempt, review })
   if slot.is_set_aside(question) { return :set_aside }
   if review.status is :approved { :approved } else { :waiting }
 }
@@ -112,8 +111,15 @@ export mutation update(
   id: Text,
   change: Edit<Attempt>,
 ) -> Attempt {
+  // An edit, or handing one in again, needs room as a new answer does.
+  claim if succeeds and not identical(db.wrong_answers, (old db).wrong_answers) {
+    db.wrong_answers.row(id) is some(edited)
+      and has_room(old db, edited.slot, edited.attempt.answer, id)
+  }
+
   saved = access.wrong_answer_to_change(db, user, id)
-  if saved.slot.is_set_aside(access.question(db, user, saved.slot.question_id)) {
+  question = access.question(db, user, saved.slot.question_id)
+  if saved.slot.is_set_aside(question) {
     fail calls.invalid(
       "The question has changed, so this answer has been set aside. Check it against the new question."
     )
@@ -121,7 +127,7 @@ export mutation update(
 
   attempt = change.over(saved.attempt)
   if reviews.needs_saving(saved.review, is_changed: attempt != saved.attempt) {
-    check_slot_is_free(db, id, saved.slot)
+    check_room(db, question, saved.slot, attempt.answer, id)
     review = reviews.after_change(user, now, saved.review)
     db.wrong_answers.put(id, WrongAnswer { slot: saved.slot, attempt, review })
   }
@@ -155,11 +161,35 @@ fn remove(edit db: State, id: Str) {
   db.feedback.remove(id)
 }
 
-fn check_slot_is_free(db: State, id: Str, slot: Slot) {
+// `own_id` is that of the answer that's being edited, which isn't in its own way.
+fn check_room(db: State, question: Question, slot: Slot, answer: Str, own_id: Text?) {
   holders = db.wrong_answers.all_with_key(it => it.slot, slot.key()).to_list()
-  (_, holder) = holders.first_where(((holder_id, _)) => holder_id != id) else return
-  author = account.name_of(db, holder.review.author_id)
-  fail calls.invalid(
-    "{author} has already recorded {holder.attempt.answer} for that misunderstanding."
-  )
+  others = holders.filter(((id, _)) => id != own_id)
+  for (_, other) in others {
+    if not question.wording.are_same(other.attempt.answer, answer) { continue }
+    author = account.name_of(db, other.review.author_id)
+    fail calls.invalid(
+      "{author} has already recorded {other.attempt.answer} for that misunderstanding."
+    )
+  }
+
+  if others.size >= most_answers {
+    fail calls.invalid(
+      "That misunderstanding already has {most_answers} answers to this question, which is the most that it can have."
+    )
+  }
+}
+
+// Fewer than 10 others are in this slot and weren't sent back, and none is the same answer. Only
+// claims use this.
+spec fn has_room(db: State, slot: Slot, answer: Str, own_id: Text?) -> Bool {
+  others = db.wrong_answers.entries().filter(((id, other)) => {
+    id != own_id and other.slot == slot and other.review.status is not :sent_back
+  })
+
+  others.size < 10
+    and db.questions.row(slot.question_id) is some(question)
+    and every (_, other) in others {
+      not warnings.are_one_answer(question.wording, other.attempt.answer, answer)
+    }
 }

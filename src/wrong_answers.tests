@@ -2,6 +2,7 @@ import calls { ExportCall }
 import tasks
 import server/scenarios { TestClient, kill, start }
 import ./account { joined, signed_in }
+import ./approvals { sending_back, waiting }
 import ./main { play }
 import ./misunderstandings { add_misunderstanding }
 import ./questions { add_question, change_question, page_of }
@@ -76,20 +77,84 @@ test "each answer that's set aside is shown with the question that it was record
   })
 }
 
-test "a misunderstanding gets no second answer, unless that's late and so is set aside"
+test "a misunderstanding gets no answer twice, unless that's late and so is set aside"
     with scenarios {
   play(() => {
     (head, ann) = (signed_in("admin"), joined("ann"))
     (sum, across) = add_sum_and_across(head)
     _ = each(copy ann, copy head).send(recording(sum, across, "2/5"))
-    expect head.send(recording(sum, across, "2/6")) fails e
+    expect head.send(recording(sum, across, "0.4")) fails e
       and e.message.contains("has already recorded 2/5")
 
     change_question(head, sum, details => details.wording.prompt = "1/2 + 1/4")
-    expect head.send(recording(sum, across, "2/6")) == :set_aside
+    expect head.send(recording(sum, across, "0.4")) == :set_aside
     kill()
     start([])
-    expect answers_to(ann, sum) == [("2/5", true), ("2/6", true)]
+    expect answers_to(ann, sum) == [("2/5", true), ("0.4", true)]
+  })
+}
+
+// Changes the answer at this position on a question's screen.
+pub fn change_answer(teacher: TestClient, question_id: Str, at: Int, answer: Str) {
+  shown = copy page_of(teacher, question_id).answers[at].shown
+  _ = teacher.send(Server.wrong_answers.update(shown.id, Edit.of(shown.attempt, Attempt {
+    answer,
+  })))
+}
+
+test "a repeat goes by how its question compares answers, and by its own misunderstanding's"
+    with scenarios {
+  play(() => {
+    head = signed_in("admin")
+    (sum, across) = add_sum_and_across(head)
+    _ = head.send(recording(sum, across, "2/5"))
+    _ = head.send(recording(sum, add_misunderstanding(head, "Guesses"), "2/5"))
+    change_answer(head, sum, 0, "4/10")
+
+    change_question(head, sum, details => details.wording.matching = :as_written)
+    for answer in ["2/5", "4/10"] { _ = head.send(recording(sum, across, answer, version: 2)) }
+    expect head.send(recording(sum, across, "2 / 5", version: 2)) fails e and e.kind is :invalid
+  })
+}
+
+const is_full = "That misunderstanding already has 10 answers to this question, which is the most that it can have."
+
+test "a misunderstanding has room for 10 answers, besides those that are sent back or late"
+    with scenarios {
+  play(() => {
+    (head, ann) = (signed_in("admin"), joined("ann"))
+    (sum, across) = add_sum_and_across(head)
+    for n in 1..=10 { _ = ann.send(recording(sum, across, "{n}")) }
+    expect head.send(recording(sum, across, "11")) fails e and e.message == is_full
+    change_answer(ann, sum, 9, "100")
+    _ = ann.send(recording(sum, add_misunderstanding(head, "Guesses"), "11"))
+
+    head.send(sending_back(waiting(head)[0], "No."))
+    expect ann.send(recording(sum, across, "11")) == :waiting
+    for answer in ["1", "12"] {
+      expect change_answer(ann, sum, 0, answer) fails e and e.message == is_full
+    }
+
+    change_question(head, sum, details => details.wording.prompt = "1/2 + 1/4")
+    for answer in ["12", "2"] {
+      expect ann.send(recording(sum, across, answer)) == :set_aside
+    }
+
+    expect ann.send(recording(sum, across, "2", version: 2)) == :waiting
+  })
+}
+
+test "of three teachers who record a tenth answer at once, two are refused" with scenarios {
+  play(() => {
+    head = signed_in("admin")
+    (sum, across) = add_sum_and_across(head)
+    for n in 1..=9 { _ = head.send(recording(sum, across, "{n}")) }
+    teachers = ["ann", "bo", "cy"].map(name => joined(name))
+    simulate(only: [], () => {
+      replies = tasks.map_index(3, i => teachers[i].post_call(recording(sum, across, "1{i}")))
+      expect replies.count(reply => reply.contains(is_full)) == 2
+      expect answers_to(head, sum).size == 10
+    })
   })
 }
 

@@ -1,6 +1,7 @@
 // The dialogs that record a wrong answer and edit one.
 import editing { Draft }
 import text_search
+import unicode
 import widgets/combobox { Option, SearchableSelect }
 import widgets/dialog
 import widgets/toasts
@@ -21,7 +22,12 @@ pub view RecordAnswer(page: QuestionPage, recheck: ListedAnswer? = none, on.clos
   var asked = copy page.question
   var typed: Text? = none
   live answer = @typed else recheck?.shown.attempt.answer else ""
-  live rivals = page.answers.filter(is_in_play)
+
+  // A misunderstanding's other answers aren't its rivals. No two have the same name.
+  var chosen: Text? = none
+  live chosen_name = @chosen else recheck?.misunderstanding_name else ""
+  live rivals = page.answers
+    .filter(it => is_in_play(it) and not are_one_name(it.misunderstanding_name, @chosen_name))
     .map(it => Rival { name: it.misunderstanding_name, answer: it.shown.attempt.answer })
 
   <dialog.AlertDialog class="editor" aria-label="Record a wrong answer" on.close={on.close()}>
@@ -33,7 +39,10 @@ pub view RecordAnswer(page: QuestionPage, recheck: ListedAnswer? = none, on.clos
           <p>
             "This question has just been changed, so an answer to the one above will be set aside."
           </p>
-          <button class="small" on.click={(@asked, @typed) = (copy page.question, none)}>
+          <button
+            class="small"
+            on.click={(@asked, @typed, @chosen) = (copy page.question, none, none)}
+          >
             "Show the new question"
           </button>
         </div>
@@ -47,7 +56,7 @@ pub view RecordAnswer(page: QuestionPage, recheck: ListedAnswer? = none, on.clos
         await on.close()
       }
     >
-      <MisunderstandingField page={page} recheck={recheck}/>
+      <MisunderstandingField page={page} recheck={recheck} on.choose={@chosen = value}/>
       <Field
         label="The answer that it gives"
         name="answer"
@@ -72,6 +81,11 @@ pub view RecordAnswer(page: QuestionPage, recheck: ListedAnswer? = none, on.clos
   </dialog.AlertDialog>
 }
 
+// A name that's typed in full needn't have its capitals.
+fn are_one_name(first: Str, second: Str) -> Bool {
+  unicode.name_key(first) == unicode.name_key(second)
+}
+
 fn announce(outcome: Recorded) {
   match outcome {
     :approved => toasts.show("Recorded.", kind: :success)
@@ -90,13 +104,13 @@ view Asked(wording: Wording) {
   </p>
 }
 
-// Offers the misunderstandings that have no answer yet, beginning with the question's own topic.
-view MisunderstandingField(page: QuestionPage, recheck: ListedAnswer?) {
+// Offers the misunderstandings, beginning with the question's own topic. `on.choose` gets the name.
+view MisunderstandingField(page: QuestionPage, recheck: ListedAnswer?, on.choose: Text) {
   var search = ""
   live catalog = Server.misunderstandings.list()
   live options = @catalog.map(rows => {
     rows
-      .filter(row => not has_answer_for(page, row.id) and text_search.contains(row.name, @search))
+      .filter(row => text_search.contains(row.name, @search))
       .sorted_by(row => (row.topic != page.question.details.topic, row.name[..]))
       .map(row => Option { value: row.id, label: row.name })
   })
@@ -116,12 +130,9 @@ view MisunderstandingField(page: QuestionPage, recheck: ListedAnswer?) {
       required
       autofocus={recheck is none}
       on.search={@search = value}
+      on.change={on.choose(value)}
     />
   </div>
-}
-
-pub fn has_answer_for(page: QuestionPage, misunderstanding_id: Str) -> Bool {
-  page.answers.any(it => it.misunderstanding_id == misunderstanding_id and is_in_play(it))
 }
 
 // Whether an answer counts, or will once it's approved.

@@ -4,8 +4,9 @@ import icons { Icon }
 import widgets/dialog
 import ../../src/questions { QuestionPage }
 import ../../src/wrong_answers { ListedAnswer }
-import ./answer_forms { EditAnswer, RecordAnswer, has_answer_for }
+import ./answer_forms { EditAnswer, RecordAnswer, is_in_play }
 import ./concern { ConcernNote }
+import ./recheck { Progress, Recheck }
 import ./standing { Byline, StatusBadge }
 import ./typeset { AnswerChip, Math }
 
@@ -64,7 +65,7 @@ view CurrentRow(answer: ListedAnswer, on.edit) {
     if answer.standing.may_change {
       <button
         class="ghost icon"
-        aria-label="Edit the answer for {answer.misunderstanding_name}"
+        aria-label="Edit {@attempt.answer} for {answer.misunderstanding_name}"
         on.click={on.edit()}
       >
         <Icon name={icons.pencil}/>
@@ -88,7 +89,7 @@ pub view SetAsideAnswers(page: QuestionPage) {
         for answer in @set_aside key answer.shown.id {
           <SetAsideRow
             answer={answer}
-            is_replaced={has_answer_for(page, answer.misunderstanding_id)}
+            progress={progress_of(page, answer)}
             on.recheck={@rechecking = copy answer}
           />
         }
@@ -100,7 +101,17 @@ pub view SetAsideAnswers(page: QuestionPage) {
   }
 }
 
-view SetAsideRow(answer: ListedAnswer, is_replaced: Bool, on.recheck) {
+fn progress_of(page: QuestionPage, answer: ListedAnswer) -> Progress {
+  group = page.answers.filter(it => it.misunderstanding_id == answer.misunderstanding_id)
+  recheck.progress(
+    page.question.details.wording,
+    answer.shown.attempt.answer,
+    had: group.count(it => it.version == answer.version and it.standing.status is not :sent_back),
+    has: group.filter(is_in_play).map(it => Text(it.shown.attempt.answer)),
+  )
+}
+
+view SetAsideRow(answer: ListedAnswer, progress: Progress, on.recheck) {
   <li>
     <AnswerChip text={answer.shown.attempt.answer}/>
     <div class="titled">
@@ -110,17 +121,11 @@ view SetAsideRow(answer: ListedAnswer, is_replaced: Bool, on.recheck) {
         " (right answer " <Math text={answer.asked.right_answer}/> ")"
       </small>
     </div>
-    if is_replaced {
-      <span class="badge">"Replaced"</span>
-    } else {
-      <button
-        class="small"
-        aria-label="Check {answer.misunderstanding_name} again"
-        on.click={on.recheck()}
-      >
-        "Check again"
-      </button>
-    }
+    <Recheck
+      progress={progress}
+      title="{answer.shown.attempt.answer} for {answer.misunderstanding_name}"
+      on.recheck={on.recheck()}
+    />
     if answer.standing.may_change { <DeleteButton answer={answer}/> }
   </li>
 }

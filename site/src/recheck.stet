@@ -1,0 +1,21 @@
+// Whether an answer that was set aside has been dealt with, and the button that checks it again.
+import ../../share/wording { Wording }
+
+pub type Progress = unchecked | replaced | restored
+
+// Nothing saved says which new answer stands for which old one. So this goes by how many answers
+// its group `had` for its version, and by those that the group `has` now.
+pub fn progress(wording: Wording, answer: Str, had: Int, has: [Text]) -> Progress {
+  if wording.is_among(answer, has) { return :restored }
+  if has.size >= max(had, 1) { :replaced } else { :unchecked }
+}
+
+// One that only seems to be replaced can still be checked again.
+pub view Recheck(progress: Progress, title: Str, on.recheck) {
+  if progress is not :unchecked { <span class="badge">"Replaced"</span> }
+  if progress is not :restored {
+    <button class="small" aria-label="Check {title} again" on.click={on.recheck()}>
+      "Check again"
+    </button>
+  }
+}
