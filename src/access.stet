@@ -3,7 +3,7 @@
 import calls
 import server/backend { User }
 import server/private_rows
-import ./entries { Misunderstanding, Question, Quiz, Review, Status, WrongAnswer }
+import ./entries { Misunderstanding, Question, Quiz, Review, RightAnswer, Status, WrongAnswer }
 import ./roles
 import ./state { State }
 
@@ -70,6 +70,12 @@ pub fn question_to_change(db: State, user: User, id: Str) -> Question {
 
 pub fn wrong_answer_to_change(db: State, user: User, id: Str) -> WrongAnswer {
   saved = db.wrong_answers.get(id) else fail calls.not_found("That wrong answer has been deleted.")
+  check_may_change(user, saved.review.author_id)
+  saved
+}
+
+pub fn right_answer_to_change(db: State, user: User, id: Str) -> RightAnswer {
+  saved = db.right_answers.get(id) else fail calls.not_found("That right answer has been deleted.")
   check_may_change(user, saved.review.author_id)
   saved
 }

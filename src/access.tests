@@ -11,6 +11,7 @@ import ./misunderstandings { add_misunderstanding }
 import ./people { invited }
 import ./questions { add_question, page_of }
 import ./quizzes { add_quiz }
+import ./right_answers { adding, change_right_answer, deleting }
 import ./starter_set
 import ./wrong_answers { recording }
 
@@ -25,6 +26,7 @@ test "each route keeps users apart" with scenarios {
     :shared("/_calls/misunderstandings/*"),
     :shared("/_calls/questions/*"),
     :shared("/_calls/quizzes/*"),
+    :shared("/_calls/right_answers/*"),
     :shared("/_calls/starter_set/may_load"),
     :shared("/_calls/topics/list"),
     :shared("/_calls/wrong_answers/*"),
@@ -116,6 +118,10 @@ fn write_entries(name: Str, teacher: TestClient, head: TestClient) {
   teacher.send(Server.wrong_answers.delete(Seen.of(page_of(teacher, question_id).answers[0].shown)))
   _ = teacher.send(recording(question_id, add_misunderstanding(teacher, "{name}'s other way"), "5"))
   head.send(Server.approvals.approve(Seen.of(waiting(teacher)[0])))
+
+  for answer in ["two", "II"] { _ = teacher.send(adding(question_id, answer)) }
+  change_right_answer(teacher, question_id, 0, "deux")
+  teacher.send(deleting(teacher, question_id, 1))
 
   spare = page_of(teacher, add_question(teacher, "{name} + 2", "3")).question
   teacher.send(Server.questions.delete(Seen.of(spare)))

@@ -49,8 +49,13 @@ pub fn Slot.is_set_aside(self, question: Question) -> Bool { @version != questio
 
 pub data WrongAnswer { slot: Slot, attempt: Attempt, review: Review }
 
-// How many answers a misunderstanding can have to a question as it is now, not counting any that
-// was sent back.
+// An answer that's also right, for one version of a question.
+pub data RightAnswer { question_id: Text, version: Int, answer: Answer, review: Review }
+
+pub fn RightAnswer.is_set_aside(self, question: Question) -> Bool { @version != question.version() }
+
+// How many other right answers a question can have as it is now, and how many answers a
+// misunderstanding can have to it, not counting any that was sent back.
 pub const most_answers = 10
 
 pub type QuizQuestions = List<Text> where 1 <= it.size <= 40 and Set.of(it).size == it.size

@@ -8,6 +8,7 @@ import ./concerns
 import ./entries { Question, Status, Topic, WrongAnswer }
 import ./quizzes
 import ./reviews { Standing }
+import ./right_answers { ListedRightAnswer }
 import ./state { State }
 import ./topics
 import ./wrong_answers { ListedAnswer }
@@ -31,9 +32,20 @@ pub data QuestionRow {
 pub QuestionRow is fields.Fields
 
 // All that a decision to delete one depends on.
-pub data ShownQuestion { id: Text, version: Int, details: QuestionDetails, answer_count: Int }
+pub data ShownQuestion {
+  id: Text,
+  version: Int,
+  details: QuestionDetails,
+  answer_count: Int,
+  right_answer_count: Int,
+}
 
-pub data QuestionPage { question: ShownQuestion, standing: Standing, answers: List<ListedAnswer> }
+pub data QuestionPage {
+  question: ShownQuestion,
+  standing: Standing,
+  answers: List<ListedAnswer>,
+  right_answers: List<ListedRightAnswer>,
+}
 
 export query list(_user: User, db: State) -> List<QuestionRow> {
   // Each question's warning is about its own answers that are in play.
@@ -88,6 +100,7 @@ export query page(user: User, db: State, id: Text) -> QuestionPage {
     question: shown(db, id, saved),
     standing: reviews.standing(db, user, id, saved.review),
     answers: wrong_answers.for_question(db, user, id),
+    right_answers: right_answers.for_question(db, user, id),
   }
 }
 
@@ -96,8 +109,13 @@ pub fn details_of(saved: Question) -> QuestionDetails {
 }
 
 fn shown(db: State, id: Str, saved: Question) -> ShownQuestion {
-  answer_count = db.wrong_answers.count_by(it => it.question, id)
-  ShownQuestion { id, version: saved.version(), details: details_of(saved), answer_count }
+  ShownQuestion {
+    id,
+    version: saved.version(),
+    details: details_of(saved),
+    answer_count: db.wrong_answers.count_by(it => it.question, id),
+    right_answer_count: db.right_answers.count_by(it => it.question, id),
+  }
 }
 
 export mutation add(
@@ -150,6 +168,8 @@ export mutation delete(user: User, edit db: State, seen: Seen<ShownQuestion>) {
   quizzes.check_unused(db, id)
   answer_ids = db.wrong_answers.all_with_key(it => it.question, id).keys()
   wrong_answers.delete_all(edit db, user, answer_ids)
+  right_answer_ids = db.right_answers.all_with_key(it => it.question, id).keys()
+  right_answers.delete_all(edit db, user, right_answer_ids)
   db.questions.remove(id)
   db.feedback.remove(id)
 }

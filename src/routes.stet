@@ -10,6 +10,7 @@ import ./people
 import ./questions
 import ./quizzes
 import ./reset
+import ./right_answers
 import ./starter_set
 import ./state { database }
 import ./topics
@@ -32,6 +33,7 @@ pub fn add(edit router: backend.Router) {
   questions.add_routes(edit router)
   quizzes.add_routes(edit router)
   reset.add_routes(edit router)
+  right_answers.add_routes(edit router)
   starter_set.add_routes(edit router)
   topics.add_routes(edit router)
   wrong_answers.add_routes(edit router)

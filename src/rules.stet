@@ -1,6 +1,6 @@
 // What the rules in state.stet ask of a row that has changed. Each gets the row as it was and as it
 // is, which is none before it's added and after it's removed.
-import ./entries { Question, Review, Slot }
+import ./entries { Question, Review, RightAnswer, Slot }
 
 pub fn respects_author(was: Text?, now: Text?, user_id: Str, is_head: Bool) -> Bool {
   author_id = was else return now is none or now == user_id
@@ -24,4 +24,11 @@ pub proof fn set_aside_for_good(was: Question, now: Question, slot: Slot) {
 
   claim slot.version <= now.version()
   claim slot.is_set_aside(now) == (slot.is_set_aside(was) or now.wording != was.wording)
+}
+
+pub proof fn right_answer_set_aside_for_good(was: Question, now: Question, answer: RightAnswer) {
+  require keeps_history(was, now) and answer.version <= was.version()
+
+  claim answer.version <= now.version()
+  claim answer.is_set_aside(now) == (answer.is_set_aside(was) or now.wording != was.wording)
 }

@@ -4,7 +4,9 @@ import server/members
 import server/private_rows { Private }
 import server/saved_state
 import server/store
-import ./entries { Feedback, Misunderstanding, Question, Quiz, WrongAnswer, most_answers }
+import ./entries {
+  Feedback, Misunderstanding, Question, Quiz, RightAnswer, WrongAnswer, most_answers,
+}
 import ./roles { Role }
 import ./rules { keeps_history, respects_author, waits }
 
@@ -19,6 +21,7 @@ pub type State {
     store.Table(),
   pub questions: store.Table<Text, Question> = store.Table(),
   pub wrong_answers: store.Table<Text, WrongAnswer, store.InMemory, BySlot> = store.Table(),
+  pub right_answers: store.Table<Text, RightAnswer, store.InMemory, ByVersion> = store.Table(),
   pub quizzes: store.Table<Text, Quiz, store.InMemory, ByQuestion> = store.Table(),
 
   // By the id of the entry that was sent back. Each belongs to that entry's author.
@@ -51,6 +54,15 @@ pub BySlot is store.Indexes<Text, WrongAnswer> {
   }
 }
 
+pub data ByVersion { question: store.Index<Text>, version: store.Index<(Text, Int)> }
+
+pub ByVersion is store.Indexes<Text, RightAnswer> {
+  fn add_keys(edit self, _id: Text, row: RightAnswer) {
+    @question.add(row.question_id)
+    if row.review.status is not :sent_back { @version.add((row.question_id, row.version)) }
+  }
+}
+
 pub data ByQuestion { question: store.Index<Text> }
 
 pub ByQuestion is store.Indexes<Text, Quiz> {
@@ -80,7 +92,8 @@ pub State is saved_state.Stored {
   // for every mutation. state.tests shows that they refuse what they should.
   fn rules(before: State, after: State, edit tx: saved_state.Tx) {
     // A new table won't compile until it's listed here.
-    State { names, misunderstandings, questions, wrong_answers, quizzes, feedback } = after
+    State { names, misunderstandings, questions, wrong_answers, right_answers, quizzes, feedback } =
+      after
     is_head = roles.is_head(tx.role)
 
     only_own_name = names.all_changes(before.names, (member_id, _, _) => member_id == tx.user_id)
@@ -101,13 +114,17 @@ pub State is saved_state.Stored {
       respects_author(was?.review.author_id, now?.review.author_id, tx.user_id, is_head)
     })
 
+    own_right_answers = right_answers.all_changes(before.right_answers, (_, was, now) => {
+      respects_author(was?.review.author_id, now?.review.author_id, tx.user_id, is_head)
+    })
+
     own_quizzes = quizzes.all_changes(before.quizzes, (_, was, now) => {
       respects_author(was?.author_id, now?.author_id, tx.user_id, is_head)
     })
 
     kept_authors = tx.keeps_rule(
       "an entry stays its author's, and only they or a head can change it",
-      own_misunderstandings and own_questions and own_answers and own_quizzes,
+      own_misunderstandings and own_questions and own_answers and own_right_answers and own_quizzes,
     )
     proved require kept_authors
 
@@ -117,6 +134,7 @@ pub State is saved_state.Stored {
     )
       and questions.all_changes(before.questions, (_, _, now) => waits(now?.review))
       and wrong_answers.all_changes(before.wrong_answers, (_, _, now) => waits(now?.review))
+      and right_answers.all_changes(before.right_answers, (_, _, now) => waits(now?.review))
     kept_approval =
       tx.keeps_rule("whatever a teacher adds or changes waits for a head", all_wait or is_head)
     proved require kept_approval
@@ -129,17 +147,29 @@ pub State is saved_state.Stored {
       was is none or now is none or was?.slot == now?.slot
     })
 
-    kept_slots =
-      tx.keeps_rule("a wrong answer stays with the version that it was recorded for", stay_put)
+    right_stay_put = right_answers.all_changes(before.right_answers, (_, was, now) => {
+      was is none
+        or now is none
+        or (was?.question_id == now?.question_id and was?.version == now?.version)
+    })
+
+    kept_slots = tx.keeps_rule(
+      "an answer stays with the version that it was recorded for",
+      stay_put and right_stay_put,
+    )
     proved require kept_slots
 
     only_current = wrong_answers.all_changes(before.wrong_answers, (_, was, now) => {
       now is none or not (was is some(answer) and before.has_set_aside(answer))
     })
 
+    only_current_right = right_answers.all_changes(before.right_answers, (_, was, now) => {
+      now is none or not (was is some(answer) and before.has_set_aside_right(answer))
+    })
+
     kept_set_aside = tx.keeps_rule(
-      "a wrong answer that has been set aside can't be edited or approved",
-      only_current,
+      "an answer that has been set aside can't be edited or approved",
+      only_current and only_current_right,
     )
     proved require kept_set_aside
 
@@ -150,7 +180,7 @@ pub State is saved_state.Stored {
 
   // These are checked after every change too, and on all the rows that a release starts with.
   fn invariants(before: State, after: State, edit checks: saved_state.Checks) {
-    State { misunderstandings, questions, wrong_answers, quizzes, .. } = after
+    State { misunderstandings, questions, wrong_answers, right_answers, quizzes, .. } = after
 
     slots_exist = wrong_answers.all_new_values(
       before.wrong_answers,
@@ -178,8 +208,27 @@ pub State is saved_state.Stored {
       slots_fit,
     )
 
+    versions_exist = right_answers.all_changes(before.right_answers, (_, _, now) => {
+      answer = now else return true
+      questions.get(answer.question_id) is some(question)
+        and 1 <= answer.version <= question.version()
+    })
+
+    checks.guard_rule("a right answer is for a version that exists", versions_exist)
+
+    versions_fit = right_answers.all_changes(before.right_answers, (_, _, now) => {
+      answer = now else return true
+      after.has_set_aside_right(answer)
+        or right_answers.count_by(it => it.version, (answer.question_id, answer.version))
+          <= most_answers
+    })
+
+    checks.guard_rule("a question has at most 10 other right answers as it is now", versions_fit)
+
     questions_cleared = questions.all_changes(before.questions, (id, _, now) => {
-      now is not none or wrong_answers.count_by(it => it.question, id) == 0
+      now is not none
+        or (wrong_answers.count_by(it => it.question, id) == 0
+          and right_answers.count_by(it => it.question, id) == 0)
     })
 
     misunderstandings_cleared = misunderstandings.all_changes(
@@ -189,7 +238,7 @@ pub State is saved_state.Stored {
       },
     )
     checks.guard_rule(
-      "what's deleted takes its wrong answers with it",
+      "what's deleted takes its answers with it",
       questions_cleared and misunderstandings_cleared,
     )
 
@@ -208,4 +257,8 @@ pub State is saved_state.Stored {
 
 fn State.has_set_aside(self, answer: WrongAnswer) -> Bool {
   @questions.get(answer.slot.question_id) is some(question) and answer.slot.is_set_aside(question)
+}
+
+fn State.has_set_aside_right(self, answer: RightAnswer) -> Bool {
+  @questions.get(answer.question_id) is some(question) and answer.is_set_aside(question)
 }

@@ -4,7 +4,8 @@ import ../share/wording { Wording }
 
 const head = Role.head.rank
 
-// Ann has an approved entry of each kind, and a wrong answer that was set aside while it waited.
+// Ann has an approved entry of each kind, and an answer of each kind that was set aside while it
+// waited.
 fn sample_state() -> State {
   var sample = State {}
   sample.misunderstandings.insert("across", misunderstanding("Adds across", by("ann", :approved)))
@@ -16,6 +17,9 @@ fn sample_state() -> State {
   sample.quizzes.insert("monday", quiz("ann", "quizzed"))
   sample.questions.insert("reworded", reworded_question())
   sample.wrong_answers.insert("set aside", set_aside_answer())
+  sample.questions.insert("worded", question("Fractions", by("ann", :approved)))
+  sample.right_answers.insert("words", right_answer("five sixths", by("ann", :approved)))
+  sample.right_answers.insert("set aside", set_aside_right_answer())
   sample
 }
 
@@ -49,6 +53,14 @@ fn set_aside_answer() -> WrongAnswer {
   row
 }
 
+fn right_answer(answer: Str, review: entries.Review) -> RightAnswer {
+  RightAnswer { question_id: "worded", version: 1, answer, review }
+}
+
+fn set_aside_right_answer() -> RightAnswer {
+  RightAnswer { ..right_answer("five sixths", by("ann", :waiting)), question_id: "reworded" }
+}
+
 // Returns whether the rules let `user_id` make this edit to the sample.
 fn is_allowed(user_id: Str, role: Int = 0, make_edit: fn(edit State)) -> Bool {
   before = sample_state()
@@ -58,13 +70,14 @@ fn is_allowed(user_id: Str, role: Int = 0, make_edit: fn(edit State)) -> Bool {
   tx.broken_rule is none
 }
 
-type Kind = misunderstanding | question | wrong_answer
+type Kind = misunderstanding | question | wrong_answer | right_answer
 
 fn add(edit db: State, kind: Kind, review: entries.Review) {
   match kind {
     :misunderstanding => db.misunderstandings.put("new", misunderstanding("New", review))
     :question => db.questions.put("new", question("New", review))
     :wrong_answer => db.wrong_answers.put("new", wrong_answer("across", "1", review))
+    :right_answer => db.right_answers.put("new", right_answer("1", review))
   }
 }
 
@@ -73,6 +86,7 @@ fn change(edit db: State, kind: Kind, review: entries.Review) {
     :misunderstanding => db.misunderstandings.put("across", misunderstanding("Changed", review))
     :question => db.questions.put("sum", question("Changed", review))
     :wrong_answer => db.wrong_answers.put("2/5", wrong_answer("keeps", "2", review))
+    :right_answer => db.right_answers.put("words", right_answer("2", review))
   }
 }
 
@@ -81,6 +95,7 @@ fn remove(edit db: State, kind: Kind) {
     :misunderstanding => db.misunderstandings.remove("across")
     :question => db.questions.remove("sum")
     :wrong_answer => db.wrong_answers.remove("2/5")
+    :right_answer => db.right_answers.remove("words")
   }
 }
 
@@ -167,7 +182,49 @@ test "a misunderstanding has at most 10 answers to a question as it is now" {
   expect may_add(11, WrongAnswer { ..set_aside_answer(), review: by("bo", :waiting) })
 }
 
-test "what's deleted takes its wrong answers with it" {
+test "a right answer stays with its version, and can only be deleted once that's set aside" {
+  var row = set_aside_right_answer()
+  match each(0..4) {
+    0 => row.answer = "three quarters"
+    1 => row.review.status = :approved
+    2 => row.version = 2
+    else => row.question_id = "sum"
+  }
+
+  expect not is_allowed("bo", head, db => db.right_answers.put("set aside", row))
+  expect not is_allowed("bo", head, db => {
+    _ = db.right_answers.update("words", it => it.question_id = "sum")
+  })
+
+  expect not is_allowed("bo", head, db => {
+    _ = db.questions.update("worded", it => it.reword(Wording {
+      prompt: "1 + 1",
+      right_answer: "2",
+    }))
+
+    _ = db.right_answers.update("words", it => it.version = 2)
+  })
+
+  expect is_allowed("ann", db => db.right_answers.remove("set aside"))
+}
+
+fn may_add_right(count: Int, row: RightAnswer) -> Bool {
+  is_allowed("bo", head, db => {
+    for i in 0..count { db.right_answers.put("new {i}", row) }
+  })
+}
+
+test "a right answer is for a version that exists, which has at most 10 while it's the latest" {
+  another = right_answer("1", by("bo", each(:waiting, :approved)))
+  expect may_add_right(9, another) and not may_add_right(10, another)
+  expect may_add_right(11, right_answer("1", by("bo", :sent_back)))
+  expect may_add_right(11, RightAnswer { ..another, question_id: "reworded" })
+  expect not may_add_right(1, RightAnswer { ..another, version: each(0, 2) })
+  expect not may_add_right(1, RightAnswer { ..another, question_id: "gone" })
+}
+
+test "what's deleted takes its answers with it" {
+  expect not is_allowed("ann", db => db.questions.remove("worded"))
   expect not is_allowed("ann", db => db.questions.remove("half"))
   expect not is_allowed("ann", db => db.misunderstandings.remove("keeps"))
 }

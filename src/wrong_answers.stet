@@ -92,10 +92,7 @@ export mutation record(
 
   question = access.question(db, user, question_id)
   _ = access.misunderstanding(db, user, misunderstanding_id)
-  if not 1 <= version <= question.version() {
-    fail calls.invalid("The question has no such version. Reload the page and try again.")
-  }
-
+  check_version(question, version)
   slot = Slot { question_id, version, misunderstanding_id }
   if not slot.is_set_aside(question) { check_room(db, question, slot, attempt.answer, none) }
   review = reviews.of_addition(user, now)
@@ -119,12 +116,7 @@ export mutation update(
 
   saved = access.wrong_answer_to_change(db, user, id)
   question = access.question(db, user, saved.slot.question_id)
-  if saved.slot.is_set_aside(question) {
-    fail calls.invalid(
-      "The question has changed, so this answer has been set aside. Check it against the new question."
-    )
-  }
-
+  check_is_current(question, saved.slot.version)
   attempt = change.over(saved.attempt)
   if reviews.needs_saving(saved.review, is_changed: attempt != saved.attempt) {
     check_room(db, question, saved.slot, attempt.answer, id)
@@ -159,6 +151,20 @@ pub fn delete_all(edit db: State, user: User, ids: [Text]) {
 fn remove(edit db: State, id: Str) {
   db.wrong_answers.remove(id)
   db.feedback.remove(id)
+}
+
+pub fn check_version(question: Question, version: Int) {
+  if not 1 <= version <= question.version() {
+    fail calls.invalid("The question has no such version. Reload the page and try again.")
+  }
+}
+
+pub fn check_is_current(question: Question, version: Int) {
+  if version != question.version() {
+    fail calls.invalid(
+      "The question has changed, so this answer has been set aside. Check it against the new question."
+    )
+  }
 }
 
 // `own_id` is that of the answer that's being edited, which isn't in its own way.

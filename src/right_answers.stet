@@ -1,0 +1,189 @@
+// A question's other right answers. Like its wrong ones, each is an entry of its own, for one
+// version of the question.
+import calls { Edit, Seen }
+import server/backend { Now, Tx, User }
+import ../share/warnings
+import ../share/wording { Answer, Wording }
+import ./access
+import ./account
+import ./entries { Question, RightAnswer, most_answers }
+import ./reviews { Standing }
+import ./state { State }
+import ./wrong_answers { Recorded }
+
+// All that a decision to delete one depends on.
+pub data ShownRightAnswer { id: Text, answer: Answer }
+
+// `asked` is the question as it was when this was added.
+pub data ListedRightAnswer {
+  shown: ShownRightAnswer,
+  version: Int,
+  asked: Wording,
+  is_set_aside: Bool,
+  standing: Standing,
+}
+
+pub fn for_question(db: State, user: User, question_id: Str) -> List<ListedRightAnswer> {
+  question = access.question(db, user, question_id)
+  rows = db.right_answers.all_with_key(it => it.question, question_id).to_list()
+  rows.map(((id, saved)) => ListedRightAnswer {
+    shown: ShownRightAnswer { id, answer: saved.answer },
+    version: saved.version,
+    asked: question.earlier.get(saved.version - 1) else question.wording,
+    is_set_aside: saved.is_set_aside(question),
+    standing: reviews.standing(db, user, id, saved.review),
+  })
+}
+
+// `version` is the one that the teacher was looking at, which may no longer be the question's.
+export mutation add(
+  user: User,
+  now: Now,
+  edit db: State,
+  edit tx: Tx,
+  question_id: Text,
+  version: Int,
+  answer: Answer,
+) -> Recorded {
+  spec latest = if (old db).questions.row(question_id) is some(asked) {
+    asked.earlier.size + 1
+  } else {
+    0
+  }
+
+  // The answer is saved under the version that its sender saw, and nothing else is touched.
+  claim if succeeds {
+    any (new_id, saved) in db.right_answers.entries() {
+      saved.question_id == question_id
+        and saved.version == version
+        and saved.answer == answer
+        and (old db).right_answers.row(new_id) is none
+        and db.right_answers.differs_only_at((old db).right_answers, new_id)
+    }
+  }
+
+  claim leaves_the_questions(old db, db)
+
+  // They're told that it's set aside just if the question has moved on.
+  claim if succeeds { (result is :set_aside) == (version < latest) }
+
+  // A late answer is always kept. One for the question as it is now is kept just if there's room.
+  claim succeeds
+    == (1 <= version < latest
+      or (1 <= version == latest and has_room(old db, question_id, answer, none)))
+
+  question = access.question(db, user, question_id)
+  wrong_answers.check_version(question, version)
+  added = RightAnswer { question_id, version, answer, review: reviews.of_addition(user, now) }
+  if not added.is_set_aside(question) { check_room(db, question_id, question, answer, none) }
+  db.right_answers.insert(tx.new_id(), added)
+  if added.is_set_aside(question) { return :set_aside }
+  if added.review.status is :approved { :approved } else { :waiting }
+}
+
+export mutation update(
+  user: User,
+  now: Now,
+  edit db: State,
+  id: Text,
+  change: Edit<Answer>,
+) -> Answer {
+  claim leaves_the_questions(old db, db)
+
+  // An edit, or handing one in again, needs room as a new answer does.
+  claim if succeeds and not identical(db.right_answers, (old db).right_answers) {
+    db.right_answers.row(id) is some(edited)
+      and has_room(old db, edited.question_id, edited.answer, id)
+  }
+
+  saved = access.right_answer_to_change(db, user, id)
+  question = access.question(db, user, saved.question_id)
+  wrong_answers.check_is_current(question, saved.version)
+  answer = change.over(saved.answer)
+  if reviews.needs_saving(saved.review, is_changed: answer != saved.answer) {
+    check_room(db, saved.question_id, question, answer, id)
+    review = reviews.after_change(user, now, saved.review)
+    db.right_answers.put(id, RightAnswer { ..saved, answer, review })
+  }
+
+  answer
+}
+
+export mutation delete(user: User, edit db: State, seen: Seen<ShownRightAnswer>) {
+  claim leaves_the_questions(old db, db)
+
+  id = seen.value.id
+  saved = access.right_answer_to_change(db, user, id)
+  seen.check_unchanged(ShownRightAnswer { id, answer: saved.answer })
+  remove(edit db, id)
+}
+
+// For those of a question that's being deleted.
+pub fn delete_all(edit db: State, user: User, ids: [Text]) {
+  for id in ids {
+    saved = db.right_answers.get(id) else continue
+    if not access.may_change(user, saved.review.author_id) {
+      fail calls.forbidden(
+        "A colleague has added a right answer to this, so only a department head can delete it."
+      )
+    }
+
+    remove(edit db, id)
+  }
+}
+
+fn remove(edit db: State, id: Str) {
+  db.right_answers.remove(id)
+  db.feedback.remove(id)
+}
+
+// `own_id` is that of the answer that's being edited, which isn't in its own way.
+fn check_room(db: State, question_id: Str, question: Question, answer: Str, own_id: Text?) {
+  wording = question.wording
+  if wording.are_same(answer, wording.right_answer) {
+    fail calls.invalid("That's the same as the question's own answer, {wording.right_answer}.")
+  }
+
+  holders = db.right_answers
+    .all_with_key(it => it.version, (Text(question_id), question.version()))
+    .to_list()
+  others = holders.filter(((id, _)) => id != own_id)
+  for (_, other) in others {
+    if not wording.are_same(other.answer, answer) { continue }
+    author = account.name_of(db, other.review.author_id)
+    fail calls.invalid("{author} has already added {other.answer} as also right.")
+  }
+
+  if others.size >= most_answers {
+    fail calls.invalid(
+      "This question already has {most_answers} other right answers, which is the most that it can have."
+    )
+  }
+}
+
+// ## What the mutations do
+// Only claims use these.
+
+// No question is changed or taken out of grading, and no wrong answer is set aside.
+spec fn leaves_the_questions(before: State, after: State) -> Bool {
+  identical(after.questions, before.questions)
+    and identical(after.wrong_answers, before.wrong_answers)
+}
+
+// The question as it is now has fewer than 10 others that weren't sent back. None of them is the
+// same answer, and nor is its own.
+spec fn has_room(db: State, question_id: Str, answer: Str, own_id: Text?) -> Bool {
+  question = db.questions.row(question_id) else return false
+  others = db.right_answers.entries().filter(((id, other)) => {
+    id != own_id
+      and other.question_id == question_id
+      and other.version == question.earlier.size + 1
+      and other.review.status is not :sent_back
+  })
+
+  others.size < 10
+    and not warnings.are_one_answer(question.wording, question.wording.right_answer, answer)
+    and every (_, other) in others {
+      not warnings.are_one_answer(question.wording, other.answer, answer)
+    }
+}
