@@ -9,14 +9,11 @@ pub data Response { number: Int, question: Question, given: Text }
 pub type Verdict = blank | right | wrong
 
 pub fn Response.verdict(self) -> Verdict {
-  spec wording = @question.wording
   claim (result is :blank) == answers.is_blank(@given)
-  claim (result is :wrong)
-    == not (answers.is_blank(@given)
-      or answers.same(@given, wording.right_answer, wording.matching))
+  claim (result is :wrong) == not (answers.is_blank(@given) or is_correct(self))
 
   if answers.is_blank(@given) { return :blank }
-  if @question.wording.is_right(@given) { :right } else { :wrong }
+  if @question.is_right(@given) { :right } else { :wrong }
 }
 
 // Whether the student wrote any answer that this misunderstanding gives, or none if it has none.
@@ -38,11 +35,17 @@ pub fn Response.goes_against(self, misunderstanding_id: Str) -> Bool {
   @matches(misunderstanding_id) == false and @verdict() is not :blank
 }
 
-// What it means for a misunderstanding to explain an answer. Only claims use these two.
-spec fn is_evidence(response: Response, misunderstanding_id: Str) -> Bool {
+// What it means for an answer to be right. Only claims use these three.
+spec fn is_correct(response: Response) -> Bool {
   Wording { right_answer, matching, .. } = response.question.wording
+  answers.same(response.given, right_answer, matching)
+    or any other in response.question.also_right { answers.same(response.given, other, matching) }
+}
+
+// What it means for a misunderstanding to explain an answer.
+spec fn is_evidence(response: Response, misunderstanding_id: Str) -> Bool {
   not answers.is_blank(response.given)
-    and not answers.same(response.given, right_answer, matching)
+    and not is_correct(response)
     and response.question.gives(misunderstanding_id, response.given)
 }
 
@@ -77,11 +80,7 @@ pub fn rank(paper: [Response]) -> List<Finding> {
   // A right answer is never held against a student.
   claim every finding in result {
     every position in finding.explained {
-      paper.get(position) is some(response)
-        and not answers.same(
-          response.given, response.question.wording.right_answer,
-          response.question.wording.matching,
-        )
+      paper.get(position) is some(response) and not is_correct(response)
     }
   }
 

@@ -66,14 +66,17 @@ type Digit = Int where 0 <= it <= 2
 
 type Gives = List<Digit> where it.size <= 3
 
-// One question, whose right answer is 0, with what the student and three misunderstandings give.
-data Line { given: Digit?, predicted: (Gives, Gives, Gives) }
+// One question, whose right answer is 0, with what the student and three misunderstandings give. 1
+// may be also right.
+data Line { given: Digit?, predicted: (Gives, Gives, Gives), accepts_one: Bool }
 
 test "the ranking matches a plain count" (lines: List<Line>) {
   ids: List<Text> = ["a", "b", "c"]
   var responses = List<Response>(), expected = List.filled(3, List<Int>())
   for position, line in lines {
     var asked = question("q", "0", [])
+    if line.accepts_one { asked.also_right = ["none", "2/2"] }
+    is_wrong = line.given == 2 or (line.given == 1 and not line.accepts_one)
     for i, predicted in [line.predicted.0, line.predicted.1, line.predicted.2] {
       for answer in predicted {
         asked.predictions.push(guide.Prediction {
@@ -82,9 +85,7 @@ test "the ranking matches a plain count" (lines: List<Line>) {
         })
       }
 
-      if predicted.any(answer => answer != 0 and line.given == answer) {
-        expected[i].push(position)
-      }
+      if is_wrong and predicted.any(answer => line.given == answer) { expected[i].push(position) }
     }
 
     responses.push(Response {

@@ -12,6 +12,7 @@ pub data Question {
   version: Int,
   topic: Text,
   wording: Wording,
+  also_right: List<Text>,
   predictions: List<Prediction>,
 }
 
@@ -50,6 +51,11 @@ pub fn Guide.name_of(self, misunderstanding_id: Str) -> Text {
   @misunderstandings.get(misunderstanding_id)?.name
     else panic("a prediction's misunderstanding is in the guide")
 }
+
+pub fn Question.is_right(self, answer: Str) -> Bool { @wording.is_right(answer, @also_right) }
+
+// The question's own answer comes first.
+pub fn Question.right_answers(self) -> List<Text> { [Text(@wording.right_answer)] + @also_right }
 
 pub fn Question.predictions_for(self, misunderstanding_id: Str) -> List<Prediction> {
   @predictions.filter(prediction => prediction.misunderstanding_id == misunderstanding_id)

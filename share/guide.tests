@@ -5,6 +5,7 @@ pub fn question(id: Str, right_answer: Str, gives: [(Str, Str)]) -> Question {
     version: 1,
     topic: "Fractions",
     wording: Wording { prompt: id, right_answer },
+    also_right: [],
     predictions: gives.map(((misunderstanding_id, answer)) => Prediction {
       misunderstanding_id,
       answer,

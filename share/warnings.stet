@@ -9,15 +9,16 @@ pub spec fn are_one_answer(wording: Wording, first: Str, second: Str) -> Bool {
   answers.same(first, second, wording.matching)
 }
 
-pub spec fn is_correct(wording: Wording, answer: Str) -> Bool {
+pub spec fn is_correct(wording: Wording, also_right: [Text], answer: Str) -> Bool {
   answers.same(answer, wording.right_answer, wording.matching)
+    or any other in also_right { answers.same(answer, other, wording.matching) }
 }
 
 // Whether any of a misunderstanding's answers is right. Only claims use this too.
 pub spec fn is_lucky(question: Question, misunderstanding_id: Str) -> Bool {
   any prediction in question.predictions {
     prediction.misunderstanding_id == misunderstanding_id
-      and is_correct(question.wording, prediction.answer)
+      and is_correct(question.wording, question.also_right, prediction.answer)
   }
 }
 
@@ -27,7 +28,7 @@ pub fn lucky(question: Question) -> List<Text> {
   claim every id: Text { result.has(id) == is_lucky(question, id) }
   claim every i, id in result { not result[..i].has(id) }
 
-  misunderstandings_of(question.predictions.filter(it => question.wording.is_right(it.answer)))
+  misunderstandings_of(question.predictions.filter(it => question.is_right(it.answer)))
 }
 
 // A wrong answer that several misunderstandings give.
@@ -66,7 +67,7 @@ pub fn clashes(question: Question) -> List<Clash> {
       }
     }
 
-    if question.wording.is_right(prediction.answer) { continue }
+    if question.is_right(prediction.answer) { continue }
     if found.any(clash => question.wording.are_same(clash.answer, prediction.answer)) { continue }
     misunderstanding_ids = givers_of(question, prediction.answer)
     if misunderstanding_ids.size > 1 {
@@ -79,13 +80,14 @@ pub fn clashes(question: Question) -> List<Clash> {
 
 // It takes two misunderstandings, since one never clashes with itself.
 spec fn is_shared_and_wrong(question: Question, answer: Str) -> Bool {
-  not is_correct(question.wording, answer) and any first in question.predictions {
-    any second in question.predictions {
-      first.misunderstanding_id != second.misunderstanding_id
-        and are_one_answer(question.wording, first.answer, answer)
-        and are_one_answer(question.wording, second.answer, answer)
+  not is_correct(question.wording, question.also_right, answer)
+    and any first in question.predictions {
+      any second in question.predictions {
+        first.misunderstanding_id != second.misunderstanding_id
+          and are_one_answer(question.wording, first.answer, answer)
+          and are_one_answer(question.wording, second.answer, answer)
+      }
     }
-  }
 }
 
 spec fn are_the_givers(question: Question, answer: Str, ids: [Text]) -> Bool {
@@ -111,7 +113,7 @@ pub fn catches(question: Question, misunderstanding_id: Str) -> Bool {
   claim result == is_caught(question, misunderstanding_id)
 
   given = question.answers_of(misunderstanding_id)
-  not given.is_empty() and not given.any(answer => question.wording.is_right(answer))
+  not given.is_empty() and not question.wording.share_an_answer(given, question.right_answers())
 }
 
 spec fn is_caught(question: Question, misunderstanding_id: Str) -> Bool {
@@ -156,10 +158,10 @@ pub type Concern = gives_right_answer | same_as(names: List<Text>)
 // An answer that another misunderstanding gives to the same question.
 pub data Rival { name: Text, answer: Text }
 
-pub fn concern(wording: Wording, answer: Str, rivals: [Rival]) -> Concern? {
-  claim (result is some(:gives_right_answer)) == is_correct(wording, answer)
+pub fn concern(wording: Wording, also_right: [Text], answer: Str, rivals: [Rival]) -> Concern? {
+  claim (result is some(:gives_right_answer)) == is_correct(wording, also_right, answer)
   claim (result is none)
-    == (not is_correct(wording, answer)
+    == (not is_correct(wording, also_right, answer)
       and every rival in rivals { not are_one_answer(wording, rival.answer, answer) })
 
   // It names each rival that gives the same answer, and no other.
@@ -177,7 +179,7 @@ pub fn concern(wording: Wording, answer: Str, rivals: [Rival]) -> Concern? {
     }
   }
 
-  if wording.is_right(answer) { return :gives_right_answer }
+  if wording.is_right(answer, also_right) { return :gives_right_answer }
   same = rivals.filter(rival => wording.are_same(rival.answer, answer))
   if same.is_empty() { none } else { :same_as(same.map(rival => copy rival.name)) }
 }

@@ -49,7 +49,11 @@ test "a method never clashes with itself" {
 
 type Digit = Int where 0 <= it <= 4
 
-test "the warnings match a plain reading of the rules" (a: List<Digit>, b: List<Digit>) {
+test "the warnings match a plain reading of the rules" (
+  a: List<Digit>,
+  b: List<Digit>,
+  also_right: (Bool, Bool),
+) {
   var asked = question("q", "0", [])
   for n in a {
     asked.predictions.push(Prediction { misunderstanding_id: "a", answer: "{n}" })
@@ -59,7 +63,8 @@ test "the warnings match a plain reading of the rules" (a: List<Digit>, b: List<
     asked.predictions.push(Prediction { misunderstanding_id: "b", answer: "{n}.0" })
   }
 
-  is_right = [true, false, false, false, false]
+  is_right = [true, also_right.0, also_right.1, false, false]
+  asked.also_right = [1, 2].filter(n => is_right[n]).map(n => "{2 * n}/2")
   (a_is_lucky, b_is_lucky) = (a.any(n => is_right[n]), b.any(n => is_right[n]))
   shared =
     [0, 1, 2, 3, 4].filter(n => not is_right[n] and a.any(m => m == n) and b.any(m => m == n))
@@ -92,7 +97,8 @@ test "an answer's concern names each method that gives the same" {
     Rival { name: "B", answer: "1" },
     Rival { name: "C", answer: ".5" },
   ]
-  expect concern(wording, "2/4", rivals) == some(:same_as(["A", "C"]))
-  expect concern(wording, "1.0", rivals) == some(:gives_right_answer)
-  expect concern(wording, "7", rivals) is none
+  expect concern(wording, [], "2/4", rivals) == some(:same_as(["A", "C"]))
+  expect concern(wording, [], "1.0", rivals) == some(:gives_right_answer)
+  expect concern(wording, [], "7", rivals) is none
+  expect concern(wording, ["7", "0.5"], "2/4", rivals) == some(:gives_right_answer)
 }

@@ -14,7 +14,9 @@ pub fn Wording.are_same(self, first: Str, second: Str) -> Bool {
 }
 
 pub fn Wording.is_among(self, answer: Str, others: [Text]) -> Bool {
-  @share_an_answer([Text(answer)], others)
+  claim result == any other in others { answers.same(answer, other, @matching) }
+
+  not others.is_empty() and @share_an_answer([Text(answer)], others)
 }
 
 // Reading an answer is the slow part, so this reads each just once.
@@ -27,4 +29,7 @@ pub fn Wording.share_an_answer(self, firsts: [Text], seconds: [Text]) -> Bool {
   seconds.any(second => keys.has(answers.key(second, @matching)))
 }
 
-pub fn Wording.is_right(self, answer: Str) -> Bool { @are_same(answer, @right_answer) }
+// `also_right` has the question's other right answers that count.
+pub fn Wording.is_right(self, answer: Str, also_right: [Text]) -> Bool {
+  @are_same(answer, @right_answer) or @is_among(answer, also_right)
+}

@@ -1,7 +1,7 @@
 // Picks out what counts. The page grades from this by itself, so no paper ever reaches the server.
 import server/backend { User }
 import ../share/guide { Guide, Prediction }
-import ./entries { Description, Question, WrongAnswer }
+import ./entries { Description, Question, RightAnswer, WrongAnswer }
 import ./state { State }
 
 export query whole_guide(_user: User, db: State) -> Guide {
@@ -38,6 +38,7 @@ fn questions(db: State) -> List<guide.Question> {
       and listed.wording == saved.wording
       and listed.version == saved.earlier.size + 1
       and listed.topic == saved.topic
+      and listed.also_right == also_right(db, listed.id, saved)
       and every given in listed.predictions {
         any (_, answer) in db.wrong_answers.entries() {
           counts(db, answer, listed.id, saved)
@@ -76,8 +77,34 @@ fn questions(db: State) -> List<guide.Question> {
     version: saved.version(),
     topic: saved.topic,
     wording: saved.wording,
+    also_right: also_right(db, id, saved),
     predictions: counted(db, id, saved).map(prediction),
   })
+}
+
+// Returns a question's other right answers that count.
+pub fn also_right(db: State, id: Str, question: Question) -> List<Text> {
+  // Each is approved, and is for the question as it is now.
+  claim every answer in result {
+    any (_, row) in db.right_answers.entries() {
+      counts_as_right(row, id, question) and row.answer == answer
+    }
+  }
+
+  // And none of those is left out.
+  claim every (_, row) in db.right_answers.entries() {
+    if counts_as_right(row, id, question) { result.has(row.answer) }
+  }
+
+  added = db.right_answers.all_with_key(it => it.version, (Text(id), question.version())).values()
+  added.filter(it => it.review.status is :approved).map(it => Text(it.answer))
+}
+
+// Only claims use this.
+spec fn counts_as_right(answer: RightAnswer, question_id: Str, question: Question) -> Bool {
+  answer.question_id == question_id
+    and answer.version == question.earlier.size + 1
+    and answer.review.status is :approved
 }
 
 // Returns the wrong answers that count for a question.

@@ -5,6 +5,7 @@ import ./approvals { approve_all, sending_back, waiting }
 import ./main { play }
 import ./misunderstandings { add_misunderstanding }
 import ./questions { add_question, change_question, page_of }
+import ./right_answers { adding }
 import ./wrong_answers { add_sum_and_across, recording }
 
 with scenarios
@@ -45,6 +46,21 @@ test "what's set aside doesn't count, even if a head recorded it" {
 
     _ = head.send(recording(sum, across, "2/6", version: 2))
     expect counted_answers(head) == ["2/6"]
+  })
+}
+
+test "another right answer counts only if it's approved, and is for the question as it is now" {
+  play(() => {
+    head = signed_in("admin")
+    (id, _) = (add_question(head, "1 + 1", "2"), add_question(head, "Another", "2"))
+    _ = head.send(adding(id, "set aside"))
+    change_question(head, id, details => details.wording.prompt = "1 plus 1")
+    _ = head.send(adding(id, "late"))
+    _ = joined("ann").send(adding(id, "waiting", version: 2))
+    _ = head.send(adding(id, "two", version: 2))
+    whole = head.send(Server.approved.whole_guide())
+    expect whole.questions.map(question => question.also_right.join(", ")) == ["two", ""]
+    expect page_of(head, id).also_right == ["two"]
   })
 }
 

@@ -1,5 +1,7 @@
-// Warns of each wrong answer as soon as it's recorded, without waiting for its approval.
+// Warns of each wrong answer as soon as it's recorded, without waiting for its approval. But
+// another right answer changes these warnings only once it counts.
 import ../share/warnings { Concern, Rival }
+import ./approved
 import ./entries { Question, WrongAnswer }
 import ./state { State }
 
@@ -23,9 +25,10 @@ pub fn about(db: State, id: Str) -> Concern? {
   claim if db.wrong_answers.row(id) is some(saved)
       and db.questions.row(saved.slot.question_id) is some(asked)
       and saved.slot.version == asked.earlier.size + 1 {
-    (result is some(:gives_right_answer)) == is_lucky(asked, saved)
+    rights = approved.also_right(db, saved.slot.question_id, asked)
+    (result is some(:gives_right_answer)) == is_lucky(asked, rights, saved)
       and (result is some(:same_as(_))) == any (_, other) in db.wrong_answers.entries() {
-        is_in_play(other, saved.slot.question_id, asked) and clash(asked, saved, other)
+        is_in_play(other, saved.slot.question_id, asked) and clash(asked, rights, saved, other)
       }
   } else {
     result is none
@@ -34,24 +37,32 @@ pub fn about(db: State, id: Str) -> Concern? {
   answer = try db.wrong_answers.get(id)
   question = try db.questions.get(answer.slot.question_id)
   if answer.slot.is_set_aside(question) { return none }
-  among(db, question, answer, in_play(db, answer.slot.question_id, question))
+  also_right = approved.also_right(db, answer.slot.question_id, question)
+  among(db, question, also_right, answer, in_play(db, answer.slot.question_id, question))
 }
 
-pub fn among(db: State, question: Question, answer: WrongAnswer, all: [WrongAnswer]) -> Concern? {
-  claim (result is some(:gives_right_answer)) == is_lucky(question, answer)
-  claim (result is some(:same_as(_))) == any other in all { clash(question, answer, other) }
+pub fn among(
+  db: State,
+  question: Question,
+  also_right: [Text],
+  answer: WrongAnswer,
+  all: [WrongAnswer],
+) -> Concern? {
+  claim (result is some(:gives_right_answer)) == is_lucky(question, also_right, answer)
+  claim (result is some(:same_as(_)))
+    == any other in all { clash(question, also_right, answer, other) }
 
   // It names each misunderstanding that gives the same wrong answer, and no other.
   claim if result is some(:same_as(names)) {
     every other in all {
-      if clash(question, answer, other) { names.has(name_for(db, other)) }
+      if clash(question, also_right, answer, other) { names.has(name_for(db, other)) }
     }
   }
 
   claim if result is some(:same_as(names)) {
     every name in names {
       any other in all {
-        clash(question, answer, other) and name == name_for(db, other)
+        clash(question, also_right, answer, other) and name == name_for(db, other)
       }
     }
   }
@@ -69,7 +80,7 @@ pub fn among(db: State, question: Question, answer: WrongAnswer, all: [WrongAnsw
     }
   }
 
-  warnings.concern(question.wording, answer.attempt.answer, rivals)
+  warnings.concern(question.wording, also_right, answer.attempt.answer, rivals)
 }
 
 // ## What's warned of
@@ -81,13 +92,18 @@ pub spec fn is_in_play(answer: WrongAnswer, question_id: Str, question: Question
     and answer.review.status is :waiting | :approved
 }
 
-pub spec fn is_lucky(question: Question, answer: WrongAnswer) -> Bool {
-  warnings.is_correct(question.wording, answer.attempt.answer)
+pub spec fn is_lucky(question: Question, also_right: [Text], answer: WrongAnswer) -> Bool {
+  warnings.is_correct(question.wording, also_right, answer.attempt.answer)
 }
 
-pub spec fn clash(question: Question, answer: WrongAnswer, other: WrongAnswer) -> Bool {
+pub spec fn clash(
+  question: Question,
+  also_right: [Text],
+  answer: WrongAnswer,
+  other: WrongAnswer,
+) -> Bool {
   other.slot != answer.slot
-    and not is_lucky(question, answer)
+    and not is_lucky(question, also_right, answer)
     and warnings.are_one_answer(question.wording, other.attempt.answer, answer.attempt.answer)
 }
 

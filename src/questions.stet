@@ -4,6 +4,7 @@ import fields
 import server/backend { Now, Tx, User }
 import ../share/wording { Wording }
 import ./access
+import ./approved
 import ./concerns
 import ./entries { Question, Status, Topic, WrongAnswer }
 import ./quizzes
@@ -45,6 +46,7 @@ pub data QuestionPage {
   standing: Standing,
   answers: List<ListedAnswer>,
   right_answers: List<ListedRightAnswer>,
+  also_right: List<Text>,  // The other right answers that count.
 }
 
 export query list(_user: User, db: State) -> List<QuestionRow> {
@@ -52,7 +54,12 @@ export query list(_user: User, db: State) -> List<QuestionRow> {
   claim if succeeds {
     every listed in result {
       db.questions.row(listed.id) is some(question)
-        and listed.warning == weakness(db, question, concerns.in_play(db, listed.id, question))
+        and listed.warning == weakness(
+          db,
+          question,
+          approved.also_right(db, listed.id, question),
+          concerns.in_play(db, listed.id, question),
+        )
     }
   }
 
@@ -66,18 +73,19 @@ export query list(_user: User, db: State) -> List<QuestionRow> {
       topic: saved.topic,
       status: saved.review.status,
       answer_count: answers.size,
-      warning: weakness(db, saved, answers),
+      warning: weakness(db, saved, approved.also_right(db, id, saved), answers),
     }
   })
 }
 
-fn weakness(db: State, question: Question, answers: [WrongAnswer]) -> Weakness {
-  claim (result is :lucky | :both) == any answer in answers { concerns.is_lucky(question, answer) }
+fn weakness(db: State, question: Question, also_right: [Text], answers: [WrongAnswer]) -> Weakness {
+  claim (result is :lucky | :both)
+    == any answer in answers { concerns.is_lucky(question, also_right, answer) }
   claim (result is :clash | :both) == any answer in answers {
-    any other in answers { concerns.clash(question, answer, other) }
+    any other in answers { concerns.clash(question, also_right, answer, other) }
   }
 
-  found = answers.filter_map(answer => concerns.among(db, question, answer, answers))
+  found = answers.filter_map(answer => concerns.among(db, question, also_right, answer, answers))
   match (found.has(:gives_right_answer), found.any(concern => concern is :same_as(_))) {
     (false, false) => :sound
     (true, false) => :lucky
@@ -93,6 +101,7 @@ export query page(user: User, db: State, id: Text) -> QuestionPage {
       and result.question.id == id
       and result.question.version == asked.earlier.size + 1
       and result.question.details.wording == asked.wording
+      and result.also_right == approved.also_right(db, id, asked)
   }
 
   saved = access.question(db, user, id)
@@ -101,6 +110,7 @@ export query page(user: User, db: State, id: Text) -> QuestionPage {
     standing: reviews.standing(db, user, id, saved.review),
     answers: wrong_answers.for_question(db, user, id),
     right_answers: right_answers.for_question(db, user, id),
+    also_right: approved.also_right(db, id, saved),
   }
 }
 

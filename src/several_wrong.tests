@@ -9,6 +9,7 @@ import ./misunderstandings { add_misunderstanding }
 import ./questions { add_question }
 import ./quizzes { add_quiz }
 import ./recording { fill_in_answer }
+import ./right_answers { adding }
 import ./wrong_answers
 
 with scenarios, test_tabs
@@ -148,6 +149,27 @@ test "one right answer makes a misunderstanding lucky, though its wrong ones sti
       "To catch it, ask First",
     ]
     expect tab.texts(css(".answer.right")) == ["0"]
+
+    _ = head.send(adding(second, "8"))
+    expect warning_counts(tab) == ["Same wrong answer (1)", "Right by luck (1)"]
+    tab.click("Right by luck (1)")
+    expect tab.texts(css(".answer.right")) == ["8", "0"]
+    expect ranked(tab, ["", "8"]).is_empty() and not ranked(tab, ["", "9"]).is_empty()
+  })
+}
+
+test "a question isn't suggested, and doesn't catch, once a method's answer to it is also right" {
+  play(() => {
+    head = signed_in("admin")
+    Pair { first, second, .. } = ask_two(head)
+    _ = head.send(adding(second, "7"))
+    tab = head.open_tab("/")
+    expect ranked(tab, ["3", "7"])[0] == tie[0] and ranked(tab, ["3", ""]) == tie
+    expect tab.has_text(css(".suggestion"), "No other question")
+    expect report(tab, add_quiz(head, "Both", [first, second]))
+      == ["It catches 2 misunderstandings.", "It can't tell A from B."]
+    expect report(tab, add_quiz(head, "Second", [second]))
+      == ["It catches 1 misunderstanding.", "It misses B, which gives the right answer here."]
   })
 }
 

@@ -66,7 +66,9 @@ pub view RecordAnswer(page: QuestionPage, recheck: ListedAnswer? = none, on.clos
         on.input={@typed = value}
       />
       if page.question.version == @asked.version {
-        <ConcernNote concern={warnings.concern(@asked.details.wording, @answer, @rivals)}/>
+        <ConcernNote
+          concern={warnings.concern(@asked.details.wording, page.also_right, @answer, @rivals)}
+        />
       }
       <LongField
         label="How it gets there (optional)"

@@ -47,7 +47,7 @@ view CurrentRow(answer: ListedAnswer, on.edit) {
   live attempt = answer.shown.attempt
 
   <li>
-    <AnswerChip text={@attempt.answer} is_right={answer.asked.is_right(@attempt.answer)}/>
+    <AnswerChip text={@attempt.answer} is_right={answer.concern is some(:gives_right_answer)}/>
     <div class="titled">
       <a href="/misunderstandings/{answer.misunderstanding_id}">{answer.misunderstanding_name}</a>
       if not @attempt.working.is_blank() { <Math text={@attempt.working}/> }

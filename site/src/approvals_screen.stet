@@ -53,7 +53,7 @@ view QueueCard(item: QueueItem, children: view()) {
       <span class="eyebrow">{kind_of(item.submission)}</span>
       <small class="muted end"><Byline standing={item.standing}/></small>
     </p>
-    <SubmissionBody submission={item.submission}/>
+    <SubmissionBody submission={item.submission} concern={item.concern}/>
     <ConcernNote concern={item.concern}/>
     children()
   </li>

@@ -26,7 +26,7 @@ pub view WhatEachGives(guide: Guide, question: Question, predictions: [Predictio
       <li>
         <span class="chips">
           for i, given in predictions.filter(it => it.misunderstanding_id == id) key i {
-            <AnswerChip text={given.answer} is_right={question.wording.is_right(given.answer)}/>
+            <AnswerChip text={given.answer} is_right={question.is_right(given.answer)}/>
           }
         </span>
         <MisunderstandingLink guide={guide} id={id}/>

@@ -18,10 +18,7 @@ pub view Sightings(guide: Guide, id: Str) {
     <ul class="list answers">
       for i, (question, prediction) in @sightings key i {
         <li>
-          <AnswerChip
-            text={prediction.answer}
-            is_right={question.wording.is_right(prediction.answer)}
-          />
+          <AnswerChip text={prediction.answer} is_right={question.is_right(prediction.answer)}/>
           <div class="titled">
             <QuestionLink question={question}/>
             if not prediction.working.is_blank() {
@@ -30,6 +27,7 @@ pub view Sightings(guide: Guide, id: Str) {
             <ConcernNote
               concern={warnings.concern(
                 question.wording,
+                question.also_right,
                 prediction.answer,
                 rivals(guide, question, id),
               )}

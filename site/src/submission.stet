@@ -1,4 +1,5 @@
 // Shows an entry of any kind, with all that a head needs in order to check it.
+import ../../share/warnings { Concern }
 import ../../src/entries { Description }
 import ../../src/questions { QuestionDetails }
 import ../../src/submissions { Submission, WorkedAnswer }
@@ -28,7 +29,7 @@ pub fn link_to(submission: Submission) -> Href {
   }
 }
 
-pub view SubmissionBody(submission: Submission) {
+pub view SubmissionBody(submission: Submission, concern: Concern?) {
   <h3>
     <a href={link_to(submission)}>
       match submission.content {
@@ -42,7 +43,10 @@ pub view SubmissionBody(submission: Submission) {
     match submission.content {
       :question(details) => <QuestionFacts details={details}/>
       :misunderstanding(description) => <MisunderstandingFacts description={description}/>
-      :wrong_answer(worked) => <AnswerFacts worked={worked}/>
+      :wrong_answer(worked) => <AnswerFacts
+        worked={worked}
+        is_right={concern is some(:gives_right_answer)}
+      />
     }
   </dl>
 }
@@ -61,7 +65,7 @@ view MisunderstandingFacts(description: Description) {
   <Fact label="Topic">{description.topic}</Fact>
 }
 
-view AnswerFacts(worked: WorkedAnswer) {
+view AnswerFacts(worked: WorkedAnswer, is_right: Bool) {
   live attempt = worked.attempt
 
   <Fact label="Right answer"><AnswerChip text={worked.asked.right_answer} is_right={true}/></Fact>
@@ -71,7 +75,7 @@ view AnswerFacts(worked: WorkedAnswer) {
     </span>
   </Fact>
   <Fact label="It gives">
-    <AnswerChip text={@attempt.answer} is_right={worked.asked.is_right(@attempt.answer)}/>
+    <AnswerChip text={@attempt.answer} is_right={is_right}/>
   </Fact>
   if not @attempt.working.is_blank() {
     <Fact label="Working"><Math text={@attempt.working}/></Fact>

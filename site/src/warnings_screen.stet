@@ -92,7 +92,7 @@ view LuckyAnswers(guide: Guide, found: [(Question, Text)]) {
       <li class="card stack">
         <h3><QuestionLink question={question}/></h3>
         <p class="muted">
-          if predictions.all(it => question.wording.is_right(it.answer)) {
+          if predictions.all(it => question.is_right(it.answer)) {
             "A student who does this still gets it right."
           } else {
             "A student who does this may still get it right."
