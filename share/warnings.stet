@@ -153,7 +153,10 @@ pub fn best_to_tell_apart(questions: [Question], ids: [Text]) -> Question? {
 // ## One answer
 // Teachers are warned as they record an answer, so this also covers those that aren't approved yet.
 
-pub type Concern = gives_right_answer | same_as(names: List<Text>)
+pub type Concern =
+  | gives_right_answer
+  | same_as(names: List<Text>)
+  | given_by(names: List<Text>)  // This one is about an answer that's added as also right.
 
 // An answer that another misunderstanding gives to the same question.
 pub data Rival { name: Text, answer: Text }
@@ -163,6 +166,8 @@ pub fn concern(wording: Wording, also_right: [Text], answer: Str, rivals: [Rival
   claim (result is none)
     == (not is_correct(wording, also_right, answer)
       and every rival in rivals { not are_one_answer(wording, rival.answer, answer) })
+
+  claim result is not some(:given_by(_))
 
   // It names each rival that gives the same answer, and no other.
   claim if result is some(:same_as(names)) {
@@ -182,4 +187,22 @@ pub fn concern(wording: Wording, also_right: [Text], answer: Str, rivals: [Rival
   if wording.is_right(answer, also_right) { return :gives_right_answer }
   same = rivals.filter(rival => wording.are_same(rival.answer, answer))
   if same.is_empty() { none } else { :same_as(same.map(rival => copy rival.name)) }
+}
+
+// The warning for an answer that's added as also right, which would make these rivals lucky.
+pub fn concern_if_right(wording: Wording, answer: Str, rivals: [Rival]) -> Concern? {
+  // It names each rival that gives the answer, and no other.
+  claim every name: Text {
+    names_giver(result, name) == any rival in rivals {
+      rival.name == name and are_one_answer(wording, rival.answer, answer)
+    }
+  }
+
+  same = rivals.filter(rival => wording.are_same(rival.answer, answer))
+  if same.is_empty() { none } else { :given_by(same.map(rival => copy rival.name)) }
+}
+
+// Only claims use this.
+pub spec fn names_giver(found: Concern?, name: Text) -> Bool {
+  found is some(:given_by(names)) and names.has(name)
 }

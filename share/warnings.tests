@@ -101,4 +101,6 @@ test "an answer's concern names each method that gives the same" {
   expect concern(wording, [], "1.0", rivals) == some(:gives_right_answer)
   expect concern(wording, [], "7", rivals) is none
   expect concern(wording, ["7", "0.5"], "2/4", rivals) == some(:gives_right_answer)
+  expect concern_if_right(wording, "2/4", rivals) == some(:given_by(["A", "C"]))
+  expect concern_if_right(wording, "7", rivals) is none
 }

@@ -43,7 +43,7 @@ fn items(db: State, user: User, status: Status) -> List<QueueItem> {
     QueueItem {
       submission,
       standing: reviews.standing(db, user, submission.id, review),
-      concern: concerns.about(db, submission.id),
+      concern: concerns.about(db, submission.id) else concerns.about_right(db, submission.id),
     }
   })
 }
@@ -93,19 +93,26 @@ spec fn is_decision(before: State, after: State, shown: Submission, status: Stat
     and is_as_shown(after, shown)
     and review_of(before, shown)?.status == :waiting
     and review_of(after, shown)?.status == status
-    and match shown.content {
-      :question(_) => after.questions.differs_only_at(before.questions, shown.id)
-        and identical(after.misunderstandings, before.misunderstandings)
-        and identical(after.wrong_answers, before.wrong_answers)
-      :misunderstanding(_) => after.misunderstandings.differs_only_at(
-        before.misunderstandings, shown.id,
-      )
-        and identical(after.questions, before.questions)
-        and identical(after.wrong_answers, before.wrong_answers)
-      :wrong_answer(_) => after.wrong_answers.differs_only_at(before.wrong_answers, shown.id)
-        and identical(after.questions, before.questions)
-        and identical(after.misunderstandings, before.misunderstandings)
-    }
+    and (if shown.content is :question(_) {
+      after.questions.differs_only_at(before.questions, shown.id)
+    } else {
+      identical(after.questions, before.questions)
+    })
+    and (if shown.content is :misunderstanding(_) {
+      after.misunderstandings.differs_only_at(before.misunderstandings, shown.id)
+    } else {
+      identical(after.misunderstandings, before.misunderstandings)
+    })
+    and (if shown.content is :wrong_answer(_) {
+      after.wrong_answers.differs_only_at(before.wrong_answers, shown.id)
+    } else {
+      identical(after.wrong_answers, before.wrong_answers)
+    })
+    and (if shown.content is :right_answer(_) {
+      after.right_answers.differs_only_at(before.right_answers, shown.id)
+    } else {
+      identical(after.right_answers, before.right_answers)
+    })
 }
 
 spec fn is_as_shown(db: State, shown: Submission) -> Bool {
@@ -121,6 +128,11 @@ spec fn is_as_shown(db: State, shown: Submission) -> Bool {
       and db.questions.row(saved.slot.question_id) is some(question)
       and question.wording == worked.asked
       and saved.slot.version == question.earlier.size + 1
+    :right_answer(added) => db.right_answers.row(shown.id) is some(saved)
+      and saved.answer == added.answer
+      and db.questions.row(saved.question_id) is some(question)
+      and question.wording == added.asked
+      and saved.version == question.earlier.size + 1
   }
 }
 
@@ -129,5 +141,6 @@ spec fn review_of(db: State, shown: Submission) -> Review? {
     :question(_) => db.questions.row(shown.id)?.review
     :misunderstanding(_) => db.misunderstandings.row(shown.id)?.review
     :wrong_answer(_) => db.wrong_answers.row(shown.id)?.review
+    :right_answer(_) => db.right_answers.row(shown.id)?.review
   }
 }

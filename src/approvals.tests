@@ -17,7 +17,7 @@ pub fn approve_all(head: TestClient) {
   for submission in waiting(head) { head.send(approval(submission)) }
 }
 
-fn approval(submission: Submission) -> ExportCall<()> {
+pub fn approval(submission: Submission) -> ExportCall<()> {
   Server.approvals.approve(Seen.of(submission))
 }
 

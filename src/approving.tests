@@ -6,6 +6,7 @@ import ./approvals { approve_all }
 import ./entries { Attempt, Description }
 import ./main { play }
 import ./questions { add_question, change_question, page_of }
+import ./right_answers { adding }
 import ./wrong_answers { add_sum_and_across, recording }
 import ./misunderstandings
 
@@ -49,12 +50,14 @@ test "every part of an entry is on the head's screen" {
       working: "1 + 1 over 2 + 3",
     }))
 
+    _ = ann.send(adding(sum, "10/12", version: 2))
     queue = signed_in("admin").open_tab("/approvals")
-    expect queue.texts(css(".waiting h3")) == ["1/2 + 1/3", "Adds across", "1/2 + 1/3"]
-    facts = [1, 2, 3].map(card => queue.texts(css(".waiting li:nth-child({card}) dd")))
+    expect queue.texts(css(".waiting h3")) == ["1/2 + 1/3", "Adds across", "1/2 + 1/3", "1/2 + 1/3"]
+    facts = [1, 2, 3, 4].map(card => queue.texts(css(".waiting li:nth-child({card}) dd")))
     expect facts[0] == ["5/6", "As written", "Fractions"]
     expect facts[1] == ["Adds tops and bottoms.", "Estimate first.", "Number"]
     expect facts[2] == ["5/6", "Adds across Adds tops and bottoms.", "2/5", "1 + 1 over 2 + 3"]
+    expect facts[3] == ["5/6", "10/12", "As written"]
   })
 }
 

@@ -67,10 +67,7 @@ pub fn among(
     }
   }
 
-  rivals = all.filter(other => other.slot != answer.slot).map(other => Rival {
-    name: db.misunderstandings.get(other.slot.misunderstanding_id)?.description.name else "",
-    answer: other.attempt.answer,
-  })
+  rivals = all.filter(other => other.slot != answer.slot).map(other => as_rival(db, other))
 
   prove every rival in rivals {
     any other in all {
@@ -81,6 +78,38 @@ pub fn among(
   }
 
   warnings.concern(question.wording, also_right, answer.attempt.answer, rivals)
+}
+
+// The warning for another right answer. It's none if no misunderstanding gives that, or if no right
+// answer has this id.
+pub fn about_right(db: State, id: Str) -> Concern? {
+  // It names just those that give it by an answer that's approved or waiting.
+  claim if db.right_answers.row(id) is some(saved)
+      and db.questions.row(saved.question_id) is some(asked)
+      and saved.version == asked.earlier.size + 1 {
+    every name: Text {
+      warnings.names_giver(result, name) == any (_, other) in db.wrong_answers.entries() {
+        is_in_play(other, saved.question_id, asked)
+          and name == name_for(db, other)
+          and warnings.are_one_answer(asked.wording, other.attempt.answer, saved.answer)
+      }
+    }
+  } else {
+    result is none
+  }
+
+  added = try db.right_answers.get(id)
+  question = try db.questions.get(added.question_id)
+  if added.is_set_aside(question) { return none }
+  rivals = in_play(db, added.question_id, question).map(other => as_rival(db, other))
+  warnings.concern_if_right(question.wording, added.answer, rivals)
+}
+
+fn as_rival(db: State, answer: WrongAnswer) -> Rival {
+  Rival {
+    name: db.misunderstandings.get(answer.slot.misunderstanding_id)?.description.name else "",
+    answer: answer.attempt.answer,
+  }
 }
 
 // ## What's warned of

@@ -2,6 +2,7 @@ import calls { ExportCall }
 import tasks
 import server/scenarios { TestClient, kill, start }
 import ./account { joined, signed_in }
+import ./approvals { approval, approve_all, sending_back, waiting }
 import ./main { play }
 import ./questions { add_question, change_question, page_of }
 import ./wrong_answers { add_sum_and_across, recording }
@@ -106,6 +107,78 @@ test "a late right answer is kept and set aside, even if its version was full or
 
 const is_full =
   "This question already has 10 other right answers, which is the most that it can have."
+
+test "a question has room for 10 other right answers, besides those that are sent back" {
+  play(() => {
+    (head, ann) = (signed_in("admin"), joined("ann"))
+    id = add_question(head, "Name a number", "0")
+    for n in 1..=10 { _ = ann.send(adding(id, "{n}")) }
+    expect head.send(adding(id, "11")) fails e and e.message == is_full
+    change_right_answer(ann, id, 9, "100")
+
+    head.send(sending_back(waiting(head)[0], "No."))
+    expect ann.send(adding(id, "11")) == :waiting
+    for answer in ["1", "12"] {
+      expect change_right_answer(ann, id, 0, answer) fails e and e.message == is_full
+    }
+
+    ann.send(deleting(ann, id, 10))
+    change_right_answer(ann, id, 0, "1")
+    expect listed(ann, id)[0] == "1 waiting"
+  })
+}
+
+test "a right answer that's sent back tells only its author why, and leaves room for the same" {
+  play(() => {
+    (head, ann, bo) = (signed_in("admin"), joined("ann"), joined("bo"))
+    id = add_question(head, "1 + 1", "2")
+    _ = ann.send(adding(id, "two"))
+    expect waiting(bo).is_empty() and head.send(Server.approvals.to_do_count()) == 1
+    expect ann.send(approval(waiting(ann)[0])) fails e and e.kind is :forbidden
+    head.send(sending_back(waiting(head)[0], "Use digits."))
+    expect page_of(ann, id).right_answers[0].standing.feedback == "Use digits."
+    expect page_of(bo, id).right_answers[0].standing.feedback is none
+    expect page_of(bo, id).also_right.is_empty() and ann.send(Server.approvals.to_do_count()) == 1
+
+    _ = bo.send(adding(id, "Two"))
+    expect change_right_answer(ann, id, 0, "two") fails e
+      and e.message == "bo has already added Two as also right."
+  })
+}
+
+test "a right answer needs approval again after a teacher's change, and only then" {
+  play(() => {
+    (head, ann) = (signed_in("admin"), joined("ann"))
+    id = add_question(head, "1 + 1", "2")
+    _ = ann.send(adding(id, "to"))
+    change_right_answer(head, id, 0, "too")
+    expect listed(ann, id) == ["too waiting"]
+    approve_all(head)
+    change_right_answer(head, id, 0, "two")
+    change_right_answer(ann, id, 0, "two")
+    expect listed(ann, id) == ["two approved"]
+    change_right_answer(ann, id, 0, "II")
+    expect listed(ann, id) == ["II waiting"]
+  })
+}
+
+test "a head can't approve a right answer that has been changed or set aside since they saw it" {
+  play(() => {
+    (head, ann) = (signed_in("admin"), joined("ann"))
+    id = add_question(head, "1 + 1", "2")
+    _ = ann.send(adding(id, "two"))
+    first = approval(waiting(head)[0])
+    change_right_answer(ann, id, 0, "three")
+    expect head.send(first) fails e and e.code == "changed_elsewhere"
+
+    second = approval(waiting(head)[0])
+    for prompt in ["1 + 2", "1 + 1"] {
+      change_question(head, id, details => details.wording.prompt = prompt)
+      expect head.send(second) fails e and e.message.contains("set aside")
+      expect waiting(head).is_empty()
+    }
+  })
+}
 
 test "of three teachers who add the same right answer at once, or a tenth, two are refused" {
   play(() => {

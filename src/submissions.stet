@@ -1,8 +1,8 @@
-// The three kinds of entry as the head sees them, so that one queue can hold them all.
+// The four kinds of entry as the head sees them, so that one queue can hold them all.
 import server/backend { User }
-import ../share/wording { Wording }
+import ../share/wording { Answer, Wording }
 import ./access
-import ./entries { Attempt, Description, Review, Status, WrongAnswer }
+import ./entries { Attempt, Description, Review, RightAnswer, Status, WrongAnswer }
 import ./questions { QuestionDetails }
 import ./state { State }
 
@@ -13,6 +13,7 @@ pub type Content =
   | question(QuestionDetails)
   | misunderstanding(Description)
   | wrong_answer(WorkedAnswer)
+  | right_answer(AddedAnswer)
 
 // A wrong answer, with what's needed to check it. `asked` is the question as it is now.
 pub data WorkedAnswer {
@@ -22,7 +23,10 @@ pub data WorkedAnswer {
   attempt: Attempt,
 }
 
-// Returns the entry with this id, whatever its kind. A wrong answer that has been set aside is no
+// The same for an answer that's also right.
+pub data AddedAnswer { question_id: Text, asked: Wording, answer: Answer }
+
+// Returns the entry with this id, whatever its kind. An answer that has been set aside is no
 // longer up for approval, so that gives none too.
 pub fn find(db: State, user: User, id: Str) -> (Submission, Review)? {
   if db.questions.get(id) is some(saved) {
@@ -31,6 +35,10 @@ pub fn find(db: State, user: User, id: Str) -> (Submission, Review)? {
 
   if db.misunderstandings.get(id) is some(saved) {
     return (Submission { id, content: :misunderstanding(saved.description) }, saved.review)
+  }
+
+  if db.right_answers.get(id) is some(saved) {
+    return (Submission { id, content: :right_answer(try added(db, user, saved)) }, saved.review)
   }
 
   saved = try db.wrong_answers.get(id)
@@ -48,6 +56,12 @@ fn worked(db: State, user: User, saved: WrongAnswer) -> WorkedAnswer? {
   }
 }
 
+fn added(db: State, user: User, saved: RightAnswer) -> AddedAnswer? {
+  question = access.question(db, user, saved.question_id)
+  if saved.is_set_aside(question) { return none }
+  AddedAnswer { question_id: saved.question_id, asked: question.wording, answer: saved.answer }
+}
+
 // Returns the entries that have this status, beginning with the one that has had it longest.
 pub fn with_status(db: State, user: User, status: Status) -> List<(Submission, Review)> {
   var ids = List<Text>()
@@ -63,6 +77,10 @@ pub fn with_status(db: State, user: User, status: Status) -> List<(Submission, R
     if row.value().review.status == status { ids.push(row.key()) }
   }
 
+  for row in db.right_answers.all() {
+    if row.value().review.status == status { ids.push(row.key()) }
+  }
+
   ids.filter_map(id => find(db, user, id)).sorted_by(((_, review)) => review.changed_at)
 }
 
@@ -72,5 +90,6 @@ pub fn set_status(edit db: State, submission: Submission, status: Status) {
     :question(_) => db.questions.update(id, row => row.review.status = status)
     :misunderstanding(_) => db.misunderstandings.update(id, row => row.review.status = status)
     :wrong_answer(_) => db.wrong_answers.update(id, row => row.review.status = status)
+    :right_answer(_) => db.right_answers.update(id, row => row.review.status = status)
   }
 }

@@ -2,7 +2,7 @@
 import ../../share/warnings { Concern }
 import ../../src/entries { Description }
 import ../../src/questions { QuestionDetails }
-import ../../src/submissions { Submission, WorkedAnswer }
+import ../../src/submissions { AddedAnswer, Submission, WorkedAnswer }
 import ./typeset { AnswerChip, Math }
 
 pub fn kind_of(submission: Submission) -> Str {
@@ -10,6 +10,7 @@ pub fn kind_of(submission: Submission) -> Str {
     :question(_) => "Question"
     :misunderstanding(_) => "Misunderstanding"
     :wrong_answer(_) => "Wrong answer"
+    :right_answer(_) => "Also right"
   }
 }
 
@@ -18,6 +19,7 @@ pub fn title_of(submission: Submission) -> Text {
     :question(details) => details.wording.prompt
     :misunderstanding(description) => description.name
     :wrong_answer(worked) => "{worked.attempt.answer} for {worked.misunderstanding.name}"
+    :right_answer(added) => "{added.answer} as also right"
   }
 }
 
@@ -26,6 +28,7 @@ pub fn link_to(submission: Submission) -> Href {
     :question(_) => "/questions/{submission.id}"
     :misunderstanding(_) => "/misunderstandings/{submission.id}"
     :wrong_answer(worked) => "/questions/{worked.question_id}"
+    :right_answer(added) => "/questions/{added.question_id}"
   }
 }
 
@@ -36,6 +39,7 @@ pub view SubmissionBody(submission: Submission, concern: Concern?) {
         :question(details) => <Math text={details.wording.prompt}/>
         :misunderstanding(description) => "{description.name}"
         :wrong_answer(worked) => <Math text={worked.asked.prompt}/>
+        :right_answer(added) => <Math text={added.asked.prompt}/>
       }
     </a>
   </h3>
@@ -47,6 +51,7 @@ pub view SubmissionBody(submission: Submission, concern: Concern?) {
         worked={worked}
         is_right={concern is some(:gives_right_answer)}
       />
+      :right_answer(added) => <RightAnswerFacts added={added}/>
     }
   </dl>
 }
@@ -80,6 +85,12 @@ view AnswerFacts(worked: WorkedAnswer, is_right: Bool) {
   if not @attempt.working.is_blank() {
     <Fact label="Working"><Math text={@attempt.working}/></Fact>
   }
+}
+
+view RightAnswerFacts(added: AddedAnswer) {
+  <Fact label="Right answer"><AnswerChip text={added.asked.right_answer} is_right={true}/></Fact>
+  <Fact label="Also right"><AnswerChip text={added.answer} is_right={true}/></Fact>
+  <Fact label="Compared">{added.asked.matching.label}</Fact>
 }
 
 view Fact(label: Str, children: view()) {
