@@ -39,7 +39,7 @@ nav .count { margin-inline-start: auto; padding-inline: .45rem; border-radius: 1
 .answers > li { gap: .5rem 1rem }
 .answers > li > .answer { flex: none; max-width: 12rem }
 @media (width >= 48rem) { .answers > li > span.answer { min-width: 5.5rem } }
-.set-aside .answer { --ink: var(--muted-foreground); border-style: dashed }
+.set-aside .answer, .also-right .answer:not(.right) { --ink: var(--muted-foreground); border-style: dashed }
 .answers a { width: fit-content; font-weight: 600; text-decoration: none }
 
 /* An underline would make + look like ±. */

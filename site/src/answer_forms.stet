@@ -28,25 +28,13 @@ pub view RecordAnswer(page: QuestionPage, recheck: ListedAnswer? = none, on.clos
   live chosen_name = @chosen else recheck?.misunderstanding_name else ""
   live rivals = page.answers
     .filter(it => is_in_play(it) and not are_one_name(it.misunderstanding_name, @chosen_name))
-    .map(it => Rival { name: it.misunderstanding_name, answer: it.shown.attempt.answer })
+    .map(as_rival)
 
   <dialog.AlertDialog class="editor" aria-label="Record a wrong answer" on.close={on.close()}>
     <h2>"Record a wrong answer"</h2>
     <Asked wording={@asked.details.wording}/>
     if page.question.version != @asked.version {
-      <div class="alert warning" role="alert">
-        <div class="stack">
-          <p>
-            "This question has just been changed, so an answer to the one above will be set aside."
-          </p>
-          <button
-            class="small"
-            on.click={(@asked, @typed, @chosen) = (copy page.question, none, none)}
-          >
-            "Show the new question"
-          </button>
-        </div>
-      </div>
+      <ChangedNotice on.move_on={(@asked, @typed, @chosen) = (copy page.question, none, none)}/>
     }
     // allow(unchecked-edit): this adds an answer, and the one that it starts from stays as it is.
     <form
@@ -88,7 +76,20 @@ fn are_one_name(first: Str, second: Str) -> Bool {
   unicode.name_key(first) == unicode.name_key(second)
 }
 
-fn announce(outcome: Recorded) {
+pub fn as_rival(answer: ListedAnswer) -> Rival {
+  Rival { name: answer.misunderstanding_name, answer: answer.shown.attempt.answer }
+}
+
+pub view ChangedNotice(on.move_on) {
+  <div class="alert warning" role="alert">
+    <div class="stack">
+      <p>"This question has just been changed, so an answer to the one above will be set aside."</p>
+      <button class="small" on.click={on.move_on()}>"Show the new question"</button>
+    </div>
+  </div>
+}
+
+pub fn announce(outcome: Recorded) {
   match outcome {
     :approved => toasts.show("Recorded.", kind: :success)
     :waiting => toasts.show("Recorded. It counts once a head approves it.", kind: :success)
@@ -100,7 +101,7 @@ fn announce(outcome: Recorded) {
   }
 }
 
-view Asked(wording: Wording) {
+pub view Asked(wording: Wording) {
   <p class="asked">
     <Math text={wording.prompt}/> <AnswerChip text={wording.right_answer} is_right={true}/>
   </p>

@@ -1,4 +1,4 @@
-// A question's wrong answers, and those that have been set aside.
+// A question's wrong answers, and the answers of both kinds that have been set aside.
 import calls
 import icons { Icon }
 import widgets/dialog
@@ -6,7 +6,9 @@ import ../../src/questions { QuestionPage }
 import ../../src/wrong_answers { ListedAnswer }
 import ./answer_forms { EditAnswer, RecordAnswer, is_in_play }
 import ./concern { ConcernNote }
-import ./recheck { Progress, Recheck }
+import ./recheck { Progress, Recheck, WasFor }
+import ./right_answer_forms { AddRightAnswer }
+import ./right_answer_lists { SetAsideRightRow }
 import ./standing { Byline, StatusBadge }
 import ./typeset { AnswerChip, Math }
 
@@ -77,15 +79,24 @@ view CurrentRow(answer: ListedAnswer, on.edit) {
 
 pub view SetAsideAnswers(page: QuestionPage) {
   live set_aside = page.answers.filter(answer => answer.is_set_aside).reversed()
+  live set_aside_right = page.right_answers.filter(answer => answer.is_set_aside).reversed()
   var rechecking: ListedAnswer? = none
+  var rechecking_right: Text? = none
 
-  if not @set_aside.is_empty() {
+  if not @set_aside.is_empty() or not @set_aside_right.is_empty() {
     <section class="set-aside">
       <hgroup>
         <h2>"Set aside"</h2>
         <p>"These were worked out before the question changed, so they aren't used in grading."</p>
       </hgroup>
       <ul class="list answers" tabindex="-1">
+        for answer in @set_aside_right key answer.shown.id {
+          <SetAsideRightRow
+            page={page}
+            answer={answer}
+            on.recheck={@rechecking_right = Text(answer.shown.answer)}
+          />
+        }
         for answer in @set_aside key answer.shown.id {
           <SetAsideRow
             answer={answer}
@@ -98,6 +109,9 @@ pub view SetAsideAnswers(page: QuestionPage) {
   }
   if @rechecking is not none {
     <RecordAnswer page={page} recheck={@rechecking} on.close={@rechecking = none}/>
+  }
+  if @rechecking_right is some(answer) {
+    <AddRightAnswer page={page} first_answer={answer} on.close={@rechecking_right = none}/>
   }
 }
 
@@ -116,10 +130,7 @@ view SetAsideRow(answer: ListedAnswer, progress: Progress, on.recheck) {
     <AnswerChip text={answer.shown.attempt.answer}/>
     <div class="titled">
       <a href="/misunderstandings/{answer.misunderstanding_id}">{answer.misunderstanding_name}</a>
-      <small>
-        "Was for " <Math text={answer.asked.prompt}/>
-        " (right answer " <Math text={answer.asked.right_answer}/> ")"
-      </small>
+      <WasFor asked={answer.asked}/>
     </div>
     <Recheck
       progress={progress}

@@ -1,8 +1,19 @@
 import widgets/dialog
 
+// Gives "2 wrong answers and 1 other right answer", leaving out a kind that has none.
+pub fn counted_answers(wrong: Int, right: Int) -> Text {
+  var kinds = List<Text>()
+  if wrong > 0 { kinds.push(wrong.with_noun("wrong answer", "wrong answers")) }
+  if right > 0 {
+    kinds.push(right.with_noun("other right answer", "other right answers"))
+  }
+
+  kinds.join(" and ")
+}
+
 // Asks before a question or a misunderstanding is deleted, and says what would go with it.
-pub fn confirm_delete(title: Str, answer_count: Int) -> Bool {
-  answers = answer_count.with_noun("wrong answer", "wrong answers")
-  detail = if answer_count == 0 { "" } else { "That also deletes the {answers} recorded for it." }
+pub fn confirm_delete(title: Str, answer_count: Int, right_answer_count: Int = 0) -> Bool {
+  answers = counted_answers(answer_count, right_answer_count)
+  detail = if answers.is_empty() { "" } else { "That also deletes the {answers} recorded for it." }
   await dialog.confirm(title, detail: detail, accept: "Delete it", is_destructive: true)
 }

@@ -4,6 +4,7 @@ import router
 import widgets/dialog
 import ../../share/answers { Matching }
 import ../../src/questions { QuestionDetails, QuestionPage }
+import ./deleting { counted_answers }
 import ./layout { Field, LongField }
 import ./standing { ReapprovalHint }
 import ./topic_field { TopicField }
@@ -33,7 +34,10 @@ pub view NewQuestion(on.close) {
 pub view EditQuestion(page: QuestionPage, on.close) {
   var draft = Draft.of(page.question.details)
   live is_reworded = @draft.wording.value() != page.question.details.wording
-  live answer_count = page.answers.count(answer => not answer.is_set_aside)
+  live at_stake = counted_answers(
+    wrong: page.answers.count(answer => not answer.is_set_aside),
+    right: page.right_answers.count(answer => not answer.is_set_aside),
+  )
 
   <dialog.AlertDialog class="editor" aria-label="Edit question" on.close={on.close()}>
     <h2>"Edit question"</h2>
@@ -46,9 +50,9 @@ pub view EditQuestion(page: QuestionPage, on.close) {
       }
     >
       <QuestionFields draft={edit @draft}/>
-      if @is_reworded and @answer_count > 0 {
+      if @is_reworded and not @at_stake.is_empty() {
         <p class="alert warning" role="status">
-          "Saving this sets aside its {@answer_count.with_noun("wrong answer", "wrong answers")}. You can then check each one again."
+          "Saving this sets aside its {@at_stake}. You can then check each one again."
         </p>
       }
       <ReapprovalHint standing={page.standing}/>

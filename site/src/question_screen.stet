@@ -1,4 +1,4 @@
-// One question, with its wrong answers.
+// One question, with its right and wrong answers.
 import calls
 import icons { Icon }
 import router
@@ -7,6 +7,7 @@ import ./answer_lists { SetAsideAnswers, WrongAnswers }
 import ./deleting { confirm_delete }
 import ./layout { Shell }
 import ./question_forms { EditQuestion }
+import ./right_answer_lists { RightAnswers }
 import ./standing { Byline, StandingNotice }
 import ./typeset { AnswerChip, Math }
 
@@ -24,11 +25,13 @@ view QuestionScreen(id: Text) at "/questions/{id}" in Shell {
     if @page.standing.may_change { <ChangeButtons page={@page}/> }
   </header>
   <StandingNotice standing={@page.standing}/>
-  <p class="row">
+  <p class="row answer-key">
     "Right answer"
     <AnswerChip text={@wording.right_answer} is_right={true}/>
+    for i, answer in @page.also_right key i { "or" <AnswerChip text={answer} is_right={true}/> }
     <small class="muted">"Answers are compared {@wording.matching.label.lower_ascii()}."</small>
   </p>
+  <RightAnswers page={@page}/>
   <WrongAnswers page={@page}/>
   <SetAsideAnswers page={@page}/>
 }
@@ -42,7 +45,8 @@ view ChangeButtons(page: QuestionPage) {
     <button
       class="ghost"
       on.click={
-        if await confirm_delete("Delete this question?", page.question.answer_count) {
+        (wrong, right) = (page.question.answer_count, page.question.right_answer_count)
+        if await confirm_delete("Delete this question?", wrong, right_answer_count: right) {
           await Server.questions.delete(@decision.seen)
           router.push("/questions")
         }

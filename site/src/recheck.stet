@@ -1,5 +1,6 @@
 // Whether an answer that was set aside has been dealt with, and the button that checks it again.
 import ../../share/wording { Wording }
+import ./typeset { Math }
 
 pub type Progress = unchecked | replaced | restored
 
@@ -18,4 +19,10 @@ pub view Recheck(progress: Progress, title: Str, on.recheck) {
       "Check again"
     </button>
   }
+}
+
+pub view WasFor(asked: Wording) {
+  <small>
+    "Was for " <Math text={asked.prompt}/> " (right answer " <Math text={asked.right_answer}/> ")"
+  </small>
 }

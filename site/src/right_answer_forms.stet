@@ -1,0 +1,83 @@
+// The dialogs that add another right answer and edit one.
+import editing { Draft }
+import widgets/dialog
+import ../../share/warnings
+import ../../src/questions { QuestionPage }
+import ../../src/right_answers { ListedRightAnswer }
+import ./answer_forms { Asked, ChangedNotice, announce, as_rival, is_in_play }
+import ./concern { ConcernNote }
+import ./layout { Field }
+import ./standing { ReapprovalHint }
+
+// `first_answer` is one that was set aside, if that's being checked again.
+pub view AddRightAnswer(page: QuestionPage, first_answer: Str = "", on.close) {
+  // The page follows other people's changes. This doesn't, so that an answer is added to the
+  // question that it was worked out from.
+  var asked = copy page.question
+  var typed: Text? = none
+
+  <dialog.AlertDialog class="editor" aria-label="Another right answer" on.close={on.close()}>
+    <h2>"Another right answer"</h2>
+    <Asked wording={@asked.details.wording}/>
+    if page.question.version != @asked.version {
+      <ChangedNotice on.move_on={(@asked, @typed) = (copy page.question, none)}/>
+    }
+    // allow(unchecked-edit): this adds an answer, and the one that it starts from stays as it is.
+    <form
+      key={@asked.version}
+      on.submit={
+        announce(await Server.right_answers.add(@asked.id, @asked.version, form))
+        await on.close()
+      }
+    >
+      <Field
+        label="Also right"
+        name="answer"
+        value={first_answer}
+        required
+        autofocus
+        autocomplete="off"
+        on.input={@typed = value}
+      />
+      if page.question.version == @asked.version {
+        <GivenBy page={page} answer={@typed else first_answer}/>
+      }
+      <footer>
+        <button type="button" on.click={on.close()}>"Cancel"</button>
+        <button class="primary">"Add"</button>
+      </footer>
+    </form>
+  </dialog.AlertDialog>
+}
+
+pub view EditRightAnswer(page: QuestionPage, answer: ListedRightAnswer, on.close) {
+  var draft = Draft.of(answer.shown.answer)
+
+  <dialog.AlertDialog class="editor" aria-label="Edit right answer" on.close={on.close()}>
+    <h2>"Edit right answer"</h2>
+    <Asked wording={answer.asked}/>
+    <form
+      edits={edit @draft}
+      key={answer.shown.id}
+      on.submit={
+        await Server.right_answers.update(answer.shown.id, form)
+        on.close()
+      }
+    >
+      <Field label="Also right" value={edit @draft} required autofocus autocomplete="off"/>
+      if not answer.is_set_aside { <GivenBy page={page} answer={@draft.text()}/> }
+      <ReapprovalHint standing={answer.standing}/>
+      <footer>
+        <button type="button" on.click={on.close()}>"Cancel"</button>
+        <button class="primary">"Save"</button>
+      </footer>
+    </form>
+  </dialog.AlertDialog>
+}
+
+// Names the misunderstandings that give this answer to the question as it is now.
+pub view GivenBy(page: QuestionPage, answer: Str) {
+  live rivals = page.answers.filter(is_in_play).map(as_rival)
+
+  <ConcernNote concern={warnings.concern_if_right(page.question.details.wording, answer, @rivals)}/>
+}
