@@ -7,6 +7,7 @@ import ./comparing { ask }
 import ./main { play }
 import ./misunderstandings { add_misunderstanding }
 import ./questions { add_question, change_question, page_of }
+import ./quizzes { add_quiz }
 import ./recording { fill_in_answer }
 import ./right_answers { adding }
 import ./several_wrong { ranked, record, warning_counts }
@@ -61,6 +62,30 @@ test "another right answer gets a tick while it's approved, and is its author's"
     expect marks(paper, ["(x+2)(x+1)", "(2+x)(1+x)", "(x+1)(x+2)"]) == ["wrong", "wrong", "right"]
     approve_all(head)
     expect marks(paper, ["(x+2)(x+1)", "(2+x)(1+x)"]) == ["wrong", "right"]
+  })
+}
+
+test "the key has each right answer that counts, and the students' copy has none" {
+  play(() => {
+    (head, ann) = (signed_in("admin"), joined("ann"))
+    id = add_question(head, "Factor", "(x + 1)(x + 2)")
+    _ = head.send(adding(id, "set aside"))
+    change_question(head, id, details => details.wording.prompt = "Factor x^2 + 3x + 2")
+    _ = head.send(adding(id, "(x + 2)(x + 1)", version: 2))
+    _ = ann.send(adding(id, "waiting", version: 2))
+    quiz_id = add_quiz(ann, "Monday", [id])
+    both = "(x + 1)(x + 2) or (x + 2)(x + 1)"
+    tab = ann.open_tab("/questions/{id}")
+    expect tab.texts(css(".answer-key .chips")) == [both]
+    for address in [Text("/grade?topic=Fractions"), "/grade/{quiz_id}"] {
+      tab.visit(address)
+      expect tab.texts(css(".key")) == ["Right answer {both}"]
+    }
+
+    tab.visit("/quizzes/{quiz_id}")
+    expect tab.texts(css(".prompt .chips")) == [both]
+    tab.set_printing(true)
+    expect tab.texts(css("main")) == ["Monday 1 Factor x^2 + 3x + 2"]
   })
 }
 

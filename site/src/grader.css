@@ -10,6 +10,7 @@
 .headings, .paper > li { grid-template-columns: var(--tracks); gap: .75rem; align-items: center }
 @media (width >= 48rem) { .headings { display: grid; margin-bottom: -.5rem } }
 .headings > :first-child { grid-column: 1 / 3 }
+.key .form { display: block }
 .key small { display: block; font-size: .75rem }
 .key { position: relative; color: var(--muted-foreground) }
 

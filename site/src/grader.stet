@@ -90,7 +90,12 @@ view AnswerLine(response: Response, on.type: Text, on.done) {
   <Math text={response.question.wording.prompt}/>
   <span class="key wide-only">
     <span class="sr-only">"Right answer "</span>
-    <Math text={response.question.wording.right_answer}/>
+    for i, answer in response.question.right_answers() key i {
+      <span class="form">
+        if i > 0 { "or " }
+        <Math text={answer}/>
+      </span>
+    }
     if response.question.wording.matching is :as_written { <small>"as written"</small> }
   </span>
   <input

@@ -9,7 +9,7 @@ import ./layout { Shell }
 import ./question_forms { EditQuestion }
 import ./right_answer_lists { RightAnswers }
 import ./standing { Byline, StandingNotice }
-import ./typeset { AnswerChip, Math }
+import ./typeset { KeyChips, Math }
 
 view QuestionScreen(id: Text) at "/questions/{id}" in Shell {
   live page = await Server.questions.page(id)
@@ -27,8 +27,7 @@ view QuestionScreen(id: Text) at "/questions/{id}" in Shell {
   <StandingNotice standing={@page.standing}/>
   <p class="row answer-key">
     "Right answer"
-    <AnswerChip text={@wording.right_answer} is_right={true}/>
-    for i, answer in @page.also_right key i { "or" <AnswerChip text={answer} is_right={true}/> }
+    <KeyChips answers={[Text(@wording.right_answer)] + @page.also_right}/>
     <small class="muted">"Answers are compared {@wording.matching.label.lower_ascii()}."</small>
   </p>
   <RightAnswers page={@page}/>

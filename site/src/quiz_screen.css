@@ -1,7 +1,7 @@
 .quiz { margin: 0; padding: 0; list-style: none }
 .quiz > li { display: grid; grid-template-columns: auto minmax(0, 1fr); gap: .75rem; align-items: baseline; margin: 0; padding-block: 1rem; border-top: 1px solid var(--border); break-inside: avoid }
 .quiz .stack { --gap: .625rem }
-.prompt { display: flex; gap: 1rem; align-items: baseline; justify-content: space-between; font-size: 1.1rem }
+.prompt { display: flex; flex-wrap: wrap; gap: .5rem 1rem; align-items: baseline; justify-content: space-between; font-size: 1.1rem }
 .prompt :global(a) { color: inherit }
 
 @media print {

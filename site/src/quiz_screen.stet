@@ -9,7 +9,7 @@ import ../../src/quizzes { ShownQuiz }
 import ./layout { Shell }
 import ./predictions { LeftOut, QuestionLink, WhatEachGives }
 import ./quiz_report { QuizReport }
-import ./typeset { AnswerChip }
+import ./typeset { KeyChips }
 
 view QuizScreen(id: Text) at "/quizzes/{id}" in Shell {
   live listed = await Server.quizzes.one(id)
@@ -47,7 +47,7 @@ view QuizQuestion(guide: Guide, id: Str) {
       <div class="prompt">
         <QuestionLink question={question}/>
         <span class="for-teachers">
-          <AnswerChip text={question.wording.right_answer} is_right={true}/>
+          <KeyChips answers={question.right_answers()}/>
         </span>
       </div>
       <div class="for-teachers">

@@ -25,6 +25,16 @@ pub view AnswerChip(text: Str, is_right: Bool = false) {
   <span class="answer" class.right={is_right}><Math text={text}/></span>
 }
 
+// A question's own answer, and then any that are also right.
+pub view KeyChips(answers: [Text]) {
+  <span class="chips">
+    for i, answer in answers key i {
+      if i > 0 { <small class="muted">"or"</small> }
+      <AnswerChip text={answer} is_right={true}/>
+    }
+  </span>
+}
+
 const digits = ascii_set("0123456789")
 
 // Next to one of these, as in 1/2x or 1.5/2, stacking the digits could change what they mean.
