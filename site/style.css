@@ -38,7 +38,7 @@ nav .count { margin-inline-start: auto; padding-inline: .45rem; border-radius: 1
 /* Answers and warnings */
 .answers > li { gap: .5rem 1rem }
 .answers > li > .answer { flex: none; max-width: 12rem }
-@media (width >= 48rem) { .answers > li > span.answer { min-width: 5.5rem } }
+@media (width >= 48rem) { .answers > li > span.answer { min-width: 5.5rem; max-width: 50% } }
 .set-aside .answer, .also-right .answer:not(.right) { --ink: var(--muted-foreground); border-style: dashed }
 .answers a { width: fit-content; font-weight: 600; text-decoration: none }
 

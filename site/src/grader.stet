@@ -1,7 +1,7 @@
 // Where a teacher types one paper's answers. They stay in this page's memory, and go nowhere else.
 import icons { Icon }
 import ../../share/diagnosis { Response }
-import ../../share/guide { Guide }
+import ../../share/guide { Guide, Question }
 import ../../share/pile { Pile }
 import ./findings { Findings }
 import ./predictions { LeftOut }
@@ -56,7 +56,6 @@ pub view Grader(name: Text, guide: Guide, question_ids: [Text]) uses Window.focu
 view Paper(question_ids: [Text], paper: [Response], on.type: Response) {
   <div class="headings eyebrow wide-only" aria-hidden="true">
     <span>"Question"</span>
-    <span>"Key"</span>
     <span>"They wrote"</span>
   </div>
   <ol class="paper">
@@ -87,36 +86,46 @@ fn focus_after(paper: [Response], number: Int) {
 view AnswerLine(response: Response, on.type: Text, on.done) {
   live verdict = response.verdict()
 
-  <Math text={response.question.wording.prompt}/>
+  <div class="line">
+    <span class="prompt"><Math text={response.question.wording.prompt}/></span>
+    <Key question={response.question}/>
+    <span class="written">
+      <input
+        id="answer-{response.number}"
+        class="given-{@verdict.name}"
+        aria-label="Answer {response.number}"
+        autocomplete="off"
+        autocapitalize="off"
+        spellcheck="false"
+        maxlength="60"
+        autofocus={response.number == 1}
+        value={response.given}
+        on.input={on.type(value)}
+        on.keydown.enter.prevent={on.done()}
+      />
+      <span class="verdict given-{@verdict.name}">
+        match @verdict {
+          :blank => {}
+          :right => <Icon name={icons.check}/>
+          :wrong => <Icon name={icons.x}/>
+        }
+        <span class="sr-only">{@verdict.name}</span>
+      </span>
+    </span>
+  </div>
+}
+
+view Key(question: Question) {
   <span class="key wide-only">
     <span class="sr-only">"Right answer "</span>
-    for i, answer in response.question.right_answers() key i {
-      <span class="form">
-        if i > 0 { "or " }
-        <Math text={answer}/>
-      </span>
-    }
-    if response.question.wording.matching is :as_written { <small>"as written"</small> }
-  </span>
-  <input
-    id="answer-{response.number}"
-    class="given-{@verdict.name}"
-    aria-label="Answer {response.number}"
-    autocomplete="off"
-    autocapitalize="off"
-    spellcheck="false"
-    maxlength="60"
-    autofocus={response.number == 1}
-    value={response.given}
-    on.input={on.type(value)}
-    on.keydown.enter.prevent={on.done()}
-  />
-  <span class="verdict given-{@verdict.name}">
-    match @verdict {
-      :blank => {}
-      :right => <Icon name={icons.check}/>
-      :wrong => <Icon name={icons.x}/>
-    }
-    <span class="sr-only">{@verdict.name}</span>
+    <span class="forms">
+      for i, answer in question.right_answers() key i {
+        <span class="form">
+          if i > 0 { "or " }
+          <Math text={answer}/>
+        </span>
+      }
+      if question.wording.matching is :as_written { <small>"as written"</small> }
+    </span>
   </span>
 }
