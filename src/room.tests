@@ -2,9 +2,11 @@
 import test_tabs { BrowserTab, css }
 import server/scenarios
 import ./account { signed_in }
+import ./grading { type_paper }
 import ./main { play }
 import ./questions { add_question }
 import ./right_answers { adding }
+import ./starter_set { stocked }
 
 with scenarios, test_tabs
 
@@ -31,5 +33,53 @@ test "at 1280 wide, an answer of 24 characters shows whole, in its box and as a 
 
     // Its 21 words take no more than three lines.
     expect tab.bounding_boxes(css(".prompt")).all(box => box.height < 3.5 * one_line)
+  })
+}
+
+// Whether all of this is between a phone's top bar and its bottom one.
+fn is_in_sight(tab: BrowserTab, target: Str) -> Bool {
+  (box, top) = (tab.bounding_box(target), tab.bounding_box(css(".shell > header")))
+  box.y >= top.y + top.height and box.y + box.height <= tab.bounding_box(css("nav")).y
+}
+
+test "on a phone, a teacher sees her answer and the tie for it, without scrolling" {
+  set_time_limit(2m)
+  play(() => {
+    tab = stocked().open_tab("/")
+    tab.resize(390, 800)
+    tab.click("Grade Fractions")
+    tab.type("Answer 1", "2/4")
+    expect tab.texts(css(".leaders p")) == [
+      "First on this paper · Explains 1 of 1 wrong answer",
+      "Tied Changes only the denominators or Keeps the larger denominator",
+    ]
+    expect is_in_sight(tab, "Answer 1") and is_in_sight(tab, css(".leaders"))
+    expect is_in_sight(tab, css("h1")) and not tab.overflows_horizontally(css("html"))
+  })
+}
+
+test "what comes first stays in sight down a paper and back, even with little room" {
+  set_time_limit(2m)
+  play(() => {
+    tab = stocked().open_tab("/grade?topic=Fractions")
+    tab.type("Answer 1", "2/4")
+    expect not tab.is_visible(css(".leaders"))  // There, the whole ranking is beside the paper.
+    tab.resize(390, 420)
+    type_paper(tab, ["2/4", "3/6", "5/14", "3/8", "", "2/5"])
+
+    // Those that only share the place aren't called tied, and the second place is left out.
+    expect tab.texts(css(".leader"))
+      == ["Adds across", "Tied Changes only the denominators or Keeps the larger denominator"]
+    tab.type("Answer 1", "2/6")
+    expect tab.texts(css(".leaders p"))
+      == ["First on this paper · Explains 3 of 5 wrong answers", "Adds across"]
+    for number in 1..=7 {
+      expect tab.is_focused("Answer {number}")
+      expect is_in_sight(tab, "Answer {number}") and is_in_sight(tab, css(".leaders"))
+      tab.press("enter")
+    }
+
+    tab.press("enter")
+    expect not tab.is_visible(css(".leaders"))
   })
 }

@@ -39,12 +39,31 @@ pub view Findings(guide: Guide, paper: [Response], findings: [Finding]) {
   }
 }
 
+// What comes first, in few enough words to fit under an answer.
+pub view Leaders(guide: Guide, paper: [Response], findings: [Finding]) {
+  first = findings.first() else return
+
+  <div class="leaders">
+    <p class="eyebrow">
+      "First on this paper · {score_of(first, paper.count(it => it.verdict() is :wrong))}"
+    </p>
+    for finding in findings if finding.place == 1 key finding.explained {
+      <p class="leader">
+        if finding.misunderstanding_ids.size > 1 { <span class="badge warning">"Tied"</span> " " }
+        {finding.misunderstanding_ids.map(id => guide.name_of(id)).sorted().join(" or ")}
+      </p>
+    }
+  </div>
+}
+
+fn score_of(finding: Finding, wrong_count: Int) -> Text {
+  "Explains {finding.explained.size} of {wrong_count.with_noun("wrong answer", "wrong answers")}"
+}
+
 view Score(finding: Finding, wrong_count: Int) {
   <div class="score">
     <span class="place" aria-label="Place {finding.place}">{finding.place}</span>
-    <span class="explains">
-      "Explains {finding.explained.size} of {wrong_count.with_noun("wrong answer", "wrong answers")}"
-    </span>
+    <span class="explains">{score_of(finding, wrong_count)}</span>
     if finding.misunderstanding_ids.size > 1 { <span class="badge warning">"Tied"</span> }
     <meter aria-hidden="true" max={wrong_count} value={finding.explained.size}></meter>
   </div>

@@ -5,6 +5,7 @@
 @media screen and (width >= 68rem) {
   .grader { grid-template-rows: auto 1fr; row-gap: 1.25rem }
   aside { grid-area: 1 / 2 / 3; position: sticky; top: 1rem; max-height: calc(100dvh - 2rem); overflow-y: auto }
+  #under-answer { display: none }
 }
 
 @media (width >= 48rem) {
@@ -20,6 +21,9 @@
 .paper { margin: 0; padding: 0; list-style: none; font-size: 1rem }
 .paper > li { display: grid; grid-template-columns: 1.25rem minmax(0, 1fr); column-gap: .5rem; align-items: baseline; align-content: center; min-height: 3.5rem; margin: 0; padding-block: .5rem; border-bottom: 1px solid var(--border) }
 .paper :global(.left-out) { margin: 0 }
+
+/* The margins leave room for the answer above it, and for the two bars of a phone. */
+#under-answer { grid-column: 2; scroll-margin-block: 6.5rem 4.5rem }
 
 /* A part that doesn't fit beside the others moves down whole, so none is squeezed. */
 .line { display: flex; flex-wrap: wrap; gap: .375rem .75rem; align-items: baseline; justify-content: end }

@@ -3,7 +3,7 @@ import icons { Icon }
 import ../../share/diagnosis { Response }
 import ../../share/guide { Guide, Question }
 import ../../share/pile { Pile }
-import ./findings { Findings }
+import ./findings { Findings, Leaders }
 import ./predictions { LeftOut }
 import ./tally { Tally }
 import ./typeset { Math }
@@ -14,7 +14,8 @@ var piles = Map<Text, Pile>()
 // `question_ids` are in the paper's order. One that isn't in the guide just now keeps its number.
 // With `uses`, check refuses any call to the server, storage or the address, here or in the views
 // that this draws. That leaves what the page stores by itself, which data-never-store turns off.
-pub view Grader(name: Text, guide: Guide, question_ids: [Text]) uses Window.focus {
+pub view Grader(name: Text, guide: Guide, question_ids: [Text])
+    uses Window.focus, Window.scroll_into_view {
   live pile = @piles.get(name) else Pile {}
   live paper = @pile.open_paper(guide, question_ids)
   live findings = diagnosis.rank(@paper)
@@ -36,7 +37,9 @@ pub view Grader(name: Text, guide: Guide, question_ids: [Text]) uses Window.focu
         question_ids={question_ids}
         paper={@paper}
         on.type={@piles.get_or_insert(name, Pile {}).write(value)}
-      />
+      >
+        <Leaders guide={guide} paper={@paper} findings={@findings}/>
+      </Paper>
       <div class="row">
         <small class="muted">"Nothing that you type here is saved or sent."</small>
         <button id="next-paper" class="primary end" on.click={next_paper()}>
@@ -53,7 +56,16 @@ pub view Grader(name: Text, guide: Guide, question_ids: [Text]) uses Window.focu
   </div>
 }
 
-view Paper(question_ids: [Text], paper: [Response], on.type: Response) {
+// On a narrow screen, `children` go under the answer that's being typed. A bar at the top or the
+// bottom could be pushed out of sight by a phone's keyboard.
+view Paper(question_ids: [Text], paper: [Response], children: view(), on.type: Response) {
+  var current = 1
+
+  fn move_to(number: Int) {
+    @current = number
+    Window.scroll_into_view("under-answer")
+  }
+
   <div class="headings eyebrow wide-only" aria-hidden="true">
     <span>"Question"</span>
     <span>"They wrote"</span>
@@ -65,9 +77,14 @@ view Paper(question_ids: [Text], paper: [Response], on.type: Response) {
         if paper.first_where(response => response.number == i + 1) is some(response) {
           <AnswerLine
             response={response}
-            on.type={on.type(Response { ..response, given: value })}
+            on.enter={move_to(i + 1)}
+            on.type={
+              on.type(Response { ..response, given: value })
+              move_to(i + 1)
+            }
             on.done={focus_after(paper, i + 1)}
           />
+          if @current == i + 1 { <div id="under-answer">children()</div> }
         } else {
           <LeftOut id={id}/>
         }
@@ -83,7 +100,7 @@ fn focus_after(paper: [Response], number: Int) {
   }
 }
 
-view AnswerLine(response: Response, on.type: Text, on.done) {
+view AnswerLine(response: Response, on.enter, on.type: Text, on.done) {
   live verdict = response.verdict()
 
   <div class="line">
@@ -100,6 +117,7 @@ view AnswerLine(response: Response, on.type: Text, on.done) {
         maxlength="60"
         autofocus={response.number == 1}
         value={response.given}
+        on.focus={on.enter()}
         on.input={on.type(value)}
         on.keydown.enter.prevent={on.done()}
       />
