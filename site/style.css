@@ -37,6 +37,7 @@ nav .count { margin-inline-start: auto; padding-inline: .45rem; border-radius: 1
 
 /* Answers and warnings */
 .answers > li { gap: .5rem 1rem }
+.set-aside li > .titled { min-width: 9rem }
 .answers > li > .answer { flex: none; max-width: 12rem }
 @media (width >= 48rem) { .answers > li > span.answer { min-width: 5.5rem; max-width: 50% } }
 .set-aside .answer, .also-right .answer:not(.right) { --ink: var(--muted-foreground); border-style: dashed }
@@ -50,6 +51,7 @@ a:has(.math):hover { color: var(--primary-text) }
 .gives li { display: flex; gap: .625rem; align-items: center; margin: 0 }
 .chips { display: inline-flex; flex-wrap: wrap; gap: .375rem; align-items: center }
 .gives .chips { flex: none; max-width: 60% }
+.gives:has(.answer + .answer) li + li { padding-top: .375rem; border-top: 1px dashed var(--border) }
 .gives li .answer { min-width: 3.25rem }
 .gives a { color: inherit; text-decoration: none }
 .gives a:hover { text-decoration: underline }
