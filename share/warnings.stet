@@ -57,6 +57,8 @@ pub fn clashes(question: Question) -> List<Clash> {
     }
   }
 
+  // Reading an answer is the slow part, so each is read once, and not for each other one.
+  keys = question.predictions.map(it => answers.key(it.answer, question.wording.matching))
   var found = List<Clash>()
   for done, prediction in question.predictions {
     invariant every earlier in question.predictions[..done] {
@@ -67,12 +69,10 @@ pub fn clashes(question: Question) -> List<Clash> {
       }
     }
 
+    misunderstanding_ids = givers_of(question, keys, done)
+    if misunderstanding_ids.size < 2 or keys[..done].has(keys[done]) { continue }
     if question.is_right(prediction.answer) { continue }
-    if found.any(clash => question.wording.are_same(clash.answer, prediction.answer)) { continue }
-    misunderstanding_ids = givers_of(question, prediction.answer)
-    if misunderstanding_ids.size > 1 {
-      found.push(Clash { answer: prediction.answer, misunderstanding_ids })
-    }
+    found.push(Clash { answer: prediction.answer, misunderstanding_ids })
   }
 
   found
@@ -95,10 +95,20 @@ spec fn are_the_givers(question: Question, answer: Str, ids: [Text]) -> Bool {
     and every i, id in ids { not ids[..i].has(id) }
 }
 
-fn givers_of(question: Question, answer: Str) -> List<Text> {
-  claim are_the_givers(question, answer, result)
+// Those that give the answer at this position. `keys` has each prediction's key.
+fn givers_of(question: Question, keys: [answers.Key], position: Int) -> List<Text> {
+  proved require keys
+    == question.predictions.map(it => answers.key(it.answer, question.wording.matching))
+  proved require 0 <= position < keys.size
 
-  misunderstandings_of(giving(question, answer))
+  claim are_the_givers(question, question.predictions[position].answer, result)
+
+  var same = List<Prediction>()
+  for at, prediction in question.predictions {
+    if keys[at] == keys[position] { same.push(prediction) }
+  }
+
+  misunderstandings_of(same)
 }
 
 // The predictions that are the same as this answer.
