@@ -35,3 +35,11 @@ pub proof fn a_tie_breaker_breaks_the_tie(response: Response, first_id: Str, sec
   claim response.is_explained_by(first_id) == follows_first
   claim response.is_explained_by(second_id) == follows_second
 }
+
+// A question that's said to catch a method does so, whichever of its answers a student writes.
+pub proof fn a_catch_never_gets_a_tick(response: Response, id: Str) {
+  require warnings.catches(response.question, id) and response.question.gives(id, response.given)
+  require response.verdict() is not :blank
+
+  claim response.verdict() is :wrong and response.is_explained_by(id)
+}

@@ -69,9 +69,42 @@ pub fn clashes(question: Question) -> List<Clash> {
       }
     }
 
+    invariant every clash in found {
+      is_shared_and_wrong(question, clash.answer)
+        and are_the_givers(question, clash.answer, clash.misunderstanding_ids)
+    }
+
+    invariant every clash in found {
+      keys[..done].has(answers.key(clash.answer, question.wording.matching))
+    }
+
+    invariant every i, first in found {
+      every j, second in found {
+        i == j or not are_one_answer(question.wording, first.answer, second.answer)
+      }
+    }
+
+    prove keys[done] == answers.key(prediction.answer, question.wording.matching)
+    if keys[..done].has(keys[done]) {
+      prove any earlier in question.predictions[..done] {
+        are_one_answer(question.wording, earlier.answer, prediction.answer)
+          and is_shared_and_wrong(question, earlier.answer)
+            == is_shared_and_wrong(question, prediction.answer)
+      }
+
+      continue
+    }
+
     misunderstanding_ids = givers_of(question, keys, done)
-    if misunderstanding_ids.size < 2 or keys[..done].has(keys[done]) { continue }
-    if question.is_right(prediction.answer) { continue }
+    if misunderstanding_ids.size < 2 or question.is_right(prediction.answer) {
+      prove not is_shared_and_wrong(question, prediction.answer)
+      continue
+    }
+
+    prove question.gives(misunderstanding_ids[0], prediction.answer)
+    prove question.gives(misunderstanding_ids[1], prediction.answer)
+    prove misunderstanding_ids[0] != misunderstanding_ids[1]
+    prove is_shared_and_wrong(question, prediction.answer)
     found.push(Clash { answer: prediction.answer, misunderstanding_ids })
   }
 
@@ -97,17 +130,29 @@ spec fn are_the_givers(question: Question, answer: Str, ids: [Text]) -> Bool {
 
 // Those that give the answer at this position. `keys` has each prediction's key.
 fn givers_of(question: Question, keys: [answers.Key], position: Int) -> List<Text> {
-  proved require keys
-    == question.predictions.map(it => answers.key(it.answer, question.wording.matching))
-  proved require 0 <= position < keys.size
+  proved require keys.size == question.predictions.size and 0 <= position < keys.size
+  proved require every at, prediction in question.predictions {
+    answers.key(prediction.answer, question.wording.matching) returns _
+      and keys[at] == answers.key(prediction.answer, question.wording.matching)
+  }
 
-  claim are_the_givers(question, question.predictions[position].answer, result)
+  spec answer = question.predictions[position].answer
+  claim are_the_givers(question, answer, result)
 
   var same = List<Prediction>()
   for at, prediction in question.predictions {
+    invariant every given in same {
+      question.predictions.has(given) and are_one_answer(question.wording, given.answer, answer)
+    }
+
+    invariant every earlier in question.predictions[..at] {
+      if are_one_answer(question.wording, earlier.answer, answer) { same.has(earlier) }
+    }
+
     if keys[at] == keys[position] { same.push(prediction) }
   }
 
+  prove every given in same { question.gives(given.misunderstanding_id, answer) }
   misunderstandings_of(same)
 }
 

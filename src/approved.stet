@@ -96,8 +96,14 @@ pub fn also_right(db: State, id: Str, question: Question) -> List<Text> {
     if counts_as_right(row, id, question) { result.has(row.answer) }
   }
 
-  added = db.right_answers.all_with_key(it => it.version, (Text(id), question.version())).values()
-  added.filter(it => it.review.status is :approved).map(it => Text(it.answer))
+  added = db.right_answers.all_with_key(it => it.question, id).values()
+  counting = added.filter(it => it.review.status is :approved and not it.is_set_aside(question))
+  prove every answer in counting {
+    counts_as_right(answer, id, question)
+      and any (_, row) in db.right_answers.entries() { row == answer }
+  }
+
+  counting.map(it => Text(it.answer))
 }
 
 // Only claims use this.

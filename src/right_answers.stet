@@ -70,7 +70,9 @@ export mutation add(
   // A late answer is always kept. One for the question as it is now is kept just if there's room.
   claim succeeds
     == (1 <= version < latest
-      or (1 <= version == latest and has_room(old db, question_id, answer, none)))
+      or (1 <= version == latest
+        and (old db).questions.row(question_id) is some(current)
+        and has_room(old db, question_id, current, answer, none)))
 
   question = access.question(db, user, question_id)
   wrong_answers.check_version(question, version)
@@ -93,7 +95,8 @@ export mutation update(
   // An edit, or handing one in again, needs room as a new answer does.
   claim if succeeds and not identical(db.right_answers, (old db).right_answers) {
     db.right_answers.row(id) is some(edited)
-      and has_room(old db, edited.question_id, edited.answer, id)
+      and db.questions.row(edited.question_id) is some(asked)
+      and has_room(old db, edited.question_id, asked, edited.answer, id)
   }
 
   saved = access.right_answer_to_change(db, user, id)
@@ -138,23 +141,24 @@ fn remove(edit db: State, id: Str) {
 }
 
 // `own_id` is that of the answer that's being edited, which isn't in its own way.
-fn check_room(db: State, question_id: Str, question: Question, answer: Str, own_id: Text?) {
+fn check_room(db: State, question_id: Text, question: Question, answer: Str, own_id: Text?) {
+  claim succeeds == has_room(db, question_id, question, answer, own_id)
+
   wording = question.wording
   if wording.are_same(answer, wording.right_answer) {
     fail calls.invalid("That's the same as the question's own answer, {wording.right_answer}.")
   }
 
-  holders = db.right_answers
-    .all_with_key(it => it.version, (Text(question_id), question.version()))
-    .to_list()
-  others = holders.filter(((id, _)) => id != own_id)
-  for (_, other) in others {
-    if not wording.are_same(other.answer, answer) { continue }
+  group = (question_id, question.version())
+  holders = db.right_answers.all_with_key(it => it.version, group).to_list()
+  for (id, other) in holders {
+    if id == own_id or not wording.are_same(other.answer, answer) { continue }
     author = account.name_of(db, other.review.author_id)
     fail calls.invalid("{author} has already added {other.answer} as also right.")
   }
 
-  if others.size >= most_answers {
+  if holders.any(((id, _)) => id == own_id) { return }
+  if db.right_answers.count_by(it => it.version, group) >= most_answers {
     fail calls.invalid(
       "This question already has {most_answers} other right answers, which is the most that it can have."
     )
@@ -170,20 +174,30 @@ spec fn leaves_the_questions(before: State, after: State) -> Bool {
     and identical(after.wrong_answers, before.wrong_answers)
 }
 
-// The question as it is now has fewer than 10 others that weren't sent back. None of them is the
-// same answer, and nor is its own.
-spec fn has_room(db: State, question_id: Str, answer: Str, own_id: Text?) -> Bool {
-  question = db.questions.row(question_id) else return false
-  others = db.right_answers.entries().filter(((id, other)) => {
-    id != own_id
-      and other.question_id == question_id
-      and other.version == question.earlier.size + 1
-      and other.review.status is not :sent_back
-  })
-
-  others.size < 10
-    and not warnings.are_one_answer(question.wording, question.wording.right_answer, answer)
-    and every (_, other) in others {
-      not warnings.are_one_answer(question.wording, other.answer, answer)
+// It isn't the question's own answer, or another that has a place. And it has a place already, or
+// fewer than 10 do.
+spec fn has_room(
+  db: State,
+  question_id: Text,
+  question: Question,
+  answer: Str,
+  own_id: Text?,
+) -> Bool {
+  version = question.version()
+  not warnings.are_one_answer(question.wording, question.wording.right_answer, answer)
+    and (db.right_answers.rows_with(it => it.version, (question_id, version)).size() < 10
+      or any (id, own) in db.right_answers.entries() {
+        id == own_id and has_place(own, question_id, version)
+      })
+    and every (id, other) in db.right_answers.entries() {
+      id == own_id
+        or not has_place(other, question_id, version)
+        or not warnings.are_one_answer(question.wording, other.answer, answer)
     }
+}
+
+spec fn has_place(answer: RightAnswer, question_id: Str, version: Int) -> Bool {
+  answer.question_id == question_id
+    and answer.version == version
+    and answer.review.status is not :sent_back
 }

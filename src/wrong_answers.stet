@@ -88,7 +88,9 @@ export mutation record(
   claim succeeds
     == ((old db).misunderstandings.row(misunderstanding_id) is not none
       and (1 <= version < latest
-        or (1 <= version == latest and has_room(old db, sent_for, attempt.answer, none))))
+        or (1 <= version == latest
+          and (old db).questions.row(question_id) is some(current)
+          and has_room(old db, current, sent_for, attempt.answer, none))))
 
   question = access.question(db, user, question_id)
   _ = access.misunderstanding(db, user, misunderstanding_id)
@@ -111,7 +113,8 @@ export mutation update(
   // An edit, or handing one in again, needs room as a new answer does.
   claim if succeeds and not identical(db.wrong_answers, (old db).wrong_answers) {
     db.wrong_answers.row(id) is some(edited)
-      and has_room(old db, edited.slot, edited.attempt.answer, id)
+      and db.questions.row(edited.slot.question_id) is some(asked)
+      and has_room(old db, asked, edited.slot, edited.attempt.answer, id)
   }
 
   saved = access.wrong_answer_to_change(db, user, id)
@@ -169,33 +172,37 @@ pub fn check_is_current(question: Question, version: Int) {
 
 // `own_id` is that of the answer that's being edited, which isn't in its own way.
 fn check_room(db: State, question: Question, slot: Slot, answer: Str, own_id: Text?) {
+  claim succeeds == has_room(db, question, slot, answer, own_id)
+
   holders = db.wrong_answers.all_with_key(it => it.slot, slot.key()).to_list()
-  others = holders.filter(((id, _)) => id != own_id)
-  for (_, other) in others {
-    if not question.wording.are_same(other.attempt.answer, answer) { continue }
+  for (id, other) in holders {
+    if id == own_id or not question.wording.are_same(other.attempt.answer, answer) { continue }
     author = account.name_of(db, other.review.author_id)
     fail calls.invalid(
       "{author} has already recorded {other.attempt.answer} for that misunderstanding."
     )
   }
 
-  if others.size >= most_answers {
+  if holders.any(((id, _)) => id == own_id) { return }
+  if db.wrong_answers.count_by(it => it.slot, slot.key()) >= most_answers {
     fail calls.invalid(
       "That misunderstanding already has {most_answers} answers to this question, which is the most that it can have."
     )
   }
 }
 
-// Fewer than 10 others are in this slot and weren't sent back, and none is the same answer. Only
-// claims use this.
-spec fn has_room(db: State, slot: Slot, answer: Str, own_id: Text?) -> Bool {
-  others = db.wrong_answers.entries().filter(((id, other)) => {
-    id != own_id and other.slot == slot and other.review.status is not :sent_back
-  })
-
-  others.size < 10
-    and db.questions.row(slot.question_id) is some(question)
-    and every (_, other) in others {
-      not warnings.are_one_answer(question.wording, other.attempt.answer, answer)
+// No other answer that has a place in this slot is the same, and this one has a place already or
+// fewer than 10 do. Only claims use these two.
+spec fn has_room(db: State, question: Question, slot: Slot, answer: Str, own_id: Text?) -> Bool {
+  (db.wrong_answers.rows_with(it => it.slot, slot.key()).size() < 10
+      or any (id, own) in db.wrong_answers.entries() { id == own_id and has_place(own, slot) })
+    and every (id, other) in db.wrong_answers.entries() {
+      id == own_id
+        or not has_place(other, slot)
+        or not warnings.are_one_answer(question.wording, other.attempt.answer, answer)
     }
+}
+
+spec fn has_place(answer: WrongAnswer, slot: Slot) -> Bool {
+  answer.slot == slot and answer.review.status is not :sent_back
 }
