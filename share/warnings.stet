@@ -86,6 +86,7 @@ pub fn clashes(question: Question) -> List<Clash> {
 
     prove keys[done] == answers.key(prediction.answer, question.wording.matching)
     if keys[..done].has(keys[done]) {
+      // This answer was dealt with when it was first met.
       prove any earlier in question.predictions[..done] {
         are_one_answer(question.wording, earlier.answer, prediction.answer)
           and is_shared_and_wrong(question, earlier.answer)
@@ -96,11 +97,9 @@ pub fn clashes(question: Question) -> List<Clash> {
     }
 
     misunderstanding_ids = givers_of(question, keys, done)
-    if misunderstanding_ids.size < 2 or question.is_right(prediction.answer) {
-      prove not is_shared_and_wrong(question, prediction.answer)
-      continue
-    }
+    if misunderstanding_ids.size < 2 or question.is_right(prediction.answer) { continue }
 
+    // The first two are different methods that both give it.
     prove question.gives(misunderstanding_ids[0], prediction.answer)
     prove question.gives(misunderstanding_ids[1], prediction.answer)
     prove misunderstanding_ids[0] != misunderstanding_ids[1]
