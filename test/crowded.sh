@@ -1,6 +1,7 @@
 #!/bin/sh
 # A teacher hands in 2,000 wrong answers for one question. The head has to be able to open a screen
 # all the same, if only to disable them, and every screen waits for the count of what's to do.
+# Then the head fills a quiz of 40 questions with all the answers that the limits allow 5 methods.
 DATA=$PWD/data SMTP=log STET_BEHIND_PROXY=none ADMIN_EMAIL=head@example.com \
   ADMIN_PASSWORD=a-password "$PROGRAM" > server.log 2>&1 &
 server=$!
@@ -22,11 +23,11 @@ async function logged(pattern) {
 
 function client() {
   let cookie = ""
-  return async (name, args = {}) => {
+  return async (name, args = {}, status = 200) => {
     const headers = { "content-type": "application/json", cookie }
     const body = JSON.stringify(args)
     const reply = await fetch(`${process.env.URL}/_calls/${name}`, { method: "POST", headers, body })
-    assert.equal(reply.status, 200, `${name} got ${reply.status}`)
+    assert.equal(reply.status, status, `${name} got ${reply.status}`)
     cookie = reply.headers.getSetCookie().map(it => it.split(";")[0]).join("; ") || cookie
     return reply.json()
   }
@@ -57,4 +58,26 @@ assert.equal((await head("people/list")).length, 2)
 assert.deepEqual((await head("approved/whole_guide")).questions, [])
 const seconds = (performance.now() - start) / 1000
 assert.ok(seconds < 5, `the head waited ${seconds.toFixed(1)} s`)
+
+const long = n => `${n}${"+x".repeat(28)}`
+const methods = (await head("misunderstandings/list")).slice(0, 5).map(row => row.id)
+const full = await Promise.all(Array.from({ length: 40 }, async () => {
+  const question_id = await head("questions/add", { details: { topic: "Full", wording } })
+  for (let n = 1; n <= 11; n++) {
+    const status = n <= 10 ? 200 : 400
+    await head("right_answers/add", { question_id, version: 1, answer: long(-n) }, status)
+    for (const misunderstanding_id of methods) {
+      const attempt = { answer: long(n), working: "" }
+      const recording = { question_id, version: 1, misunderstanding_id, attempt }
+      await head("wrong_answers/record", recording, status)
+    }
+  }
+  return question_id
+}))
+
+await head("quizzes/add", { details: { title: "Full", question_ids: full } })
+const { questions } = await head("approved/whole_guide")
+assert.deepEqual(questions.map(it => it.also_right.length), Array(40).fill(10))
+const page = await head("questions/page", { id: full[0] })
+assert.equal(page.answers.filter(it => it.concern).length, 50)
 END
