@@ -1,9 +1,9 @@
 # The Wrong Answer Guide
 
-A math department's catalog of common misunderstandings. Teachers share short questions, and record the wrong answer that each misunderstanding would give. A department head approves what they add.
+A math department's catalog of common misunderstandings. Teachers share short questions, and record the wrong answers that each misunderstanding would give, and any other answers that are also right. A department head approves what they add.
 
-- **Grade.** Type one paper's answers, and see the misunderstandings ranked by how many they explain. A tie comes with the question that tells the most of them apart, if the guide has one. This happens in the browser, and nothing about a student is saved.
-- **Warnings.** See where a faulty method gives the right answer, or two give the same wrong one, and which question to ask instead.
+- **Grade.** Type one paper's answers, and see the misunderstandings ranked by how many they explain. A tie comes with the question that tells the most of them apart, if the guide has one. On a phone, what comes first is shown under the answer that's being typed. This happens in the browser, and nothing about a student is saved.
+- **Warnings.** See where a faulty method gives a right answer, or two give the same wrong one, and which question to ask instead.
 - **Quizzes.** Put questions together, see what the set misses or confuses, and print it for students.
 
 ## Comparing answers
@@ -24,7 +24,7 @@ Each question is compared "As written" or "By value", as its author chooses. By 
 - **Other spellings:** ln 2 and ln(2), x != 3 and x ≠ 3, 1 000 and 1000, or 2ᵏ and 2^k. Of the raised letters, only ⁿ and ˣ are read.
 - **Other forms of a very long number,** from about 18 digits.
 
-Such an answer gets a cross, and counts as evidence if a misunderstanding is recorded as giving it.
+Such an answer gets a cross, and counts as evidence if a misunderstanding is recorded as giving it. To have it accepted, add it under **Also right** on the question's screen. To have another form of a wrong answer explained, record that for its misunderstanding too. A question can have 10 other right answers, and a misunderstanding 10 answers to it.
 
 ## Starting it
     ADMIN_EMAIL=you@example.com ADMIN_PASSWORD=a-long-password stet run --watch
@@ -43,20 +43,23 @@ Open http://127.0.0.1:8081 and sign in with those, as the department head. The f
 The rest of the comparison is only tested: brackets, currency, units, sums, equations and symbols such as ½ and ±. The proofs of grading and the warnings take its word for which answers are the same.
 
 **Grading**
-- The server sends every approved question and misunderstanding, and every wrong answer that counts, and nothing else. One counts if it, its question and its misunderstanding are approved, and it's for the question's current version.
+- The server sends every approved question and misunderstanding, and every wrong answer and other right answer that counts, and nothing else. One counts if it, its question and any misunderstanding that it's for are approved, and it's for the question's current version.
 - The paper that's ranked has each of its questions that's in the guide, under its own number, with what was typed for that version.
-- The ranking never counts a right answer as evidence. It lists each misunderstanding that explains anything once, with just the answers that it explains, and ties those that explain the same ones.
+- The ranking never counts an answer as evidence if it matches the question's own, or another right answer that counts. It lists each misunderstanding that explains anything once, with just the wrong answers that match any of its own, and ties those that explain the same ones.
 - Places count from 1 with no gaps, and go only by how many answers are explained.
 
 **Warnings**
-- A method is warned of as giving the right answer just if it does. A wrong answer is warned of as shared just if several methods give it, and the warning names those and no others.
-- The warning that the server works out for a recorded answer, and for each question that it lists, goes by the answers that are waiting too, and by none that's set aside or was sent back.
-- If a student writes a method's recorded answer, and it isn't blank, grading credits that method or the question has a warning of it. If grading can put one answer down to two methods, a warning names both.
-- A question counts as telling two methods apart just if it gives them two different wrong answers.
+- A method is warned of as right by luck, once for a question, just if any of its answers there is right. A wrong answer is warned of as shared, once, just if two or more different methods give it, and the warning names those and no others.
+- The warning that the server works out for a recorded answer, and for each question that it lists, goes by the wrong answers that are waiting too, and by none that's set aside or was sent back. Of the other right answers, it goes just by those that are approved and for the current version.
+- The warning that the server works out for another right answer names just the methods that give it, by an answer that's approved or waiting.
+- If a student writes any of a method's recorded answers, and it isn't blank, grading credits that method or the question has a warning of it. If grading can put one answer down to two methods, a warning names both.
+- A question counts as catching a method just if that has an answer there, and none is right. It counts as telling two apart just if it catches both, and they share no answer. Then whichever of their answers a student writes, unless it's blank, it's wrong and just one of the two explains it.
 
 **Changing a question**
-- No mutation can change a question's wording without making a new version, or move a wrong answer to another version. A new version sets aside all the earlier answers for good, and no mutation can edit or approve one of those.
-- A wrong answer is saved under the version that it's sent with, and the reply says that it's set aside just if that isn't the latest. While its question and its misunderstanding exist, a late one is always kept, and one for the latest version is refused just if that has one for its misunderstanding that wasn't sent back.
+- No mutation can change a question's wording without making a new version, or move a wrong answer or another right answer to another version. A new version sets aside all the earlier answers for good, and no mutation can edit or approve one of those.
+- An answer of either kind is saved under the version that it's sent with, and the reply says that it's set aside just if that isn't the latest. While what it's for exists, a late one is always kept.
+- A new answer for the latest version is refused just if its group has 10 already or has the same answer, or if it's added as also right and is the question's own. An edit, or handing in again, never gets past those refusals. That the 10 leave out those that were sent back, and that a fair edit is accepted, are only tested.
+- Adding, editing or deleting another right answer changes no question and no wrong answer.
 - A question's screen is sent the current version with that version's wording. That its form sends back the version that it shows is only tested.
 
 **Approval**
@@ -69,7 +72,7 @@ The server's proofs take Stet's store at its word. Those about mutations don't c
 ### Checked
 - The compiler refuses any call from the grading form or its ranking to the server, the device's storage or the address. What a page stores by itself is turned off by a mark, `data-never-store`, which is only tested.
 - The compiler refuses any comparing of answers in the count beside Approvals, which every screen waits for.
-- The server checks on every change that no wrong answer or quiz refers to something that has been deleted, and that a misunderstanding has one answer to a question as it is now, not counting any that was sent back.
+- The server checks on every change that no answer or quiz refers to something that has been deleted, and that a question as it is now has at most 10 other right answers, and 10 answers for each misunderstanding, not counting any that was sent back.
 
 ### Only tested
 - The rest of the comparison: on drawn numbers, quantities and equations whose values are known, and against a calculator on every short formula from a small set of symbols.
@@ -78,11 +81,12 @@ The server's proofs take Stet's store at its word. Those about mutations don't c
 - All that the screens show, and the lines that join the proved parts: which questions a screen grades or lists, which warning goes beside which answer, and which other answers are compared as a teacher types one, or on a misunderstanding's screen.
 - Which question is suggested, the check of a quiz, the count of papers, and the answers that are said not to fit or not to be explained.
 - That Warnings has a card for every shared wrong answer, that a quiz is called sound only if it misses and confuses nothing, and that each quiz and each topic has its own open paper and count.
+- That an answer of 24 characters shows whole at 1280 wide, and that what comes first stays in sight at 390 wide. Those are measured in Chromium, with a short window in place of a phone's keyboard.
 - That students can't sign up, and that visitors and people who have left are refused.
 
-Every grading screen loads all of the approved guide. With 1,000 questions and 5,000 wrong answers that was 700 KB before compression, and the ranking followed a keystroke in about 20 ms.
+Every grading screen loads all of the approved guide. With 1,000 questions and 5,000 wrong answers that was 700 KB before compression, and the ranking followed a keystroke in about 20 ms. With a quiz of 40 questions, each with 10 other right answers and 100 wrong ones of nearly 60 characters, that took 0.1 s, and no screen took much over 2 s to open.
 
-A question has no limit on its wrong answers, and the time to compare them grows as the square of their number, even while they're waiting. With answers of nearly 60 characters, its screen, the list of questions and the head's queue each waited for the server under 0.01 s for 10, 0.2 s for 200, and about 23 s for 2,000.
+A question has no limit on how many misunderstandings answer it, and the time to compare its wrong answers grows as the square of their number, even while they're waiting. With answers of nearly 60 characters, its screen, the list of questions and the head's queue each waited for the server under 0.01 s for 10, 0.2 s for 200, and about 25 s for 2,000.
 
 ## Finding your way
 NOTES.md has the rules, and what the owner has settled about SPEC.md.
@@ -99,5 +103,6 @@ For a hosting service, run `stet release --verify --target x86_64-linux-gnu` and
 - HOST=0.0.0.0 serves other machines, and PORT is 8080 by default. HOSTS lists the names that people call it by, separated by commas, such as notes.example.com or a router's nas.lan or nas.fritz.box. The server refuses any other, apart from an address or a local name such as localhost.
 - STET_BEHIND_PROXY=https says that a proxy in front of it handles TLS. With no proxy, as on a local network, set it to `none`. Passwords and cookies then travel unencrypted.
 - DATA is the folder that it saves in, which has to be on a disk that lasts. After the first start, set DATA_THERE=1, so that it won't start empty if that disk is missing. Back it up with `out/backup --from FOLDER --to NEW_FOLDER`, and never with cp.
+- A guide that was saved before there were other right answers opens as it was. Back it up before upgrading, since the earlier release refuses the new data.
 - ADMIN_EMAIL and ADMIN_PASSWORD add a department head. Use an address that's yours, since its mail can reset the password. If no head can sign in, a new address adds another.
 - SMTP is the mail relay's HOST:PORT, and SMTP_LOGIN is user:password@HOST if it needs a login. MAIL_FROM is the sender's address, and SITE_URL is where a mail's links lead.
