@@ -58,7 +58,7 @@ The rest of the comparison is only tested: brackets, currency, units, sums, equa
 **Changing a question**
 - No mutation can change a question's wording without making a new version, or move a wrong answer or another right answer to another version. A new version sets aside all the earlier answers for good, and no mutation can edit or approve one of those.
 - An answer of either kind is saved under the version that it's sent with, and the reply says that it's set aside just if that isn't the latest. While what it's for exists, a late one is always kept.
-- A new answer for the latest version is refused just if its group has 10 already or has the same answer, or if it's added as also right and is the question's own. An edit, or handing in again, never gets past those refusals. That the 10 leave out those that were sent back, and that a fair edit is accepted, are only tested.
+- While what it's for exists, a new answer for the latest version is refused just if its group has 10 already or has the same answer, or if it's added as also right and is the question's own. An edit, or handing in again, never gets past those refusals. That the 10 leave out those that were sent back, and that a fair edit is accepted, are only tested.
 - Adding, editing or deleting another right answer changes no question and no wrong answer.
 - A question's screen is sent the current version with that version's wording. That its form sends back the version that it shows is only tested.
 
