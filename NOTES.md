@@ -8,12 +8,13 @@ There are none.
 - Only people whom a department head has invited can see anything. The guide has the right answers, so students can't sign up.
 - A teacher can read the whole guide, grade with it, make quizzes, and add questions, misunderstandings, wrong answers and other right answers ("Also right").
 - Only its author or a head can change or delete an entry or a quiz, and nobody can add one in someone else's name.
-- Only a head can approve an entry, send one back, or manage people.
+- Only a head can approve an entry, singly or all at once, send one back, or manage people.
 - Only its author and the heads can read why an entry was sent back.
 
 **Approval**
 - Whatever a teacher adds or changes waits for a head, and doesn't count in grading until then.
 - A head never approves something other than what was on their screen.
+- "Approve all" leaves every entry that has a warning waiting.
 
 **Grading**
 - A correct answer never counts as evidence of a misunderstanding, in any form that its question accepts. That's any answer that matches the question's own, or an "Also right" that counts. By value, it includes ±, +/- and +-.
@@ -65,6 +66,8 @@ There are none.
 
 **Entries**
 - A head's own additions are approved at once. A head's correction leaves an approved entry approved, and any other waiting.
+- "Approve all" approves each waiting entry whose card has no warning, of any kind and from any teacher, just as Approve would. One that was sent back stays sent back. It first asks, saying how many it will approve and how many it will leave, and afterwards says how many it approved. It isn't offered when it has nothing to approve.
+- "Approve all" approves just the entries that it asked about, or none. If one of them has been changed, decided, deleted or set aside meanwhile, or has gained a warning, the head is told and can press again. It's also stopped once if someone else has changed what it would approve while the screen was open.
 - Everyone in the department can see an entry that's waiting or sent back, marked as such. Saving one that was sent back hands it in again.
 - A wrong answer counts once it, its question and its misunderstanding are all approved.
 - An "Also right" is an entry of its own, under a wrong answer's rules for approval, sending back, editing, deleting, being set aside, arriving late and being checked again.
@@ -80,6 +83,8 @@ There are none.
 - A question catches a misunderstanding only if that has an answer there, and none is right. It tells two apart only if it catches both, and they share no answer.
 - Other right answers that count are shown with the key on the question's, the quiz's and the grading screens, and never on the students' copy.
 - At 1280 wide, an answer of 24 characters shows whole, in its box and as a key. Where the ranking isn't beside the paper, as on a phone, what comes first on the paper is shown under the answer that's being typed, and a tie is shown as a tie.
+- While grading, the key is just left of the answer box, in the same place on every row of a paper, and never under "They wrote". One that's too long for its column wraps there.
+- On a phone, a warning beside an answer on a question's screen has the width of its row.
 - A question's screen, the list of questions and the head's queue also warn of wrong answers that are waiting. The other screens use only what's approved.
 - "Next paper" counts what came first on that paper, with a tie counted as a tie. A misunderstanding that's renamed keeps its count. The count and the open paper last until the page is reloaded or closed.
 
