@@ -5,6 +5,7 @@ import server/scenarios { TestClient, anonymous }
 import server/two_worlds
 import ./account { joined, signed_in }
 import ./approvals { sending_back, waiting }
+import ./bulk_approval { approving }
 import ./entries { Attempt }
 import ./main { play }
 import ./misunderstandings { add_misunderstanding }
@@ -82,6 +83,7 @@ fn try_the_rest(head: TestClient, outsider: TestClient) {
   expect add_quiz(anonymous(), "Monday", [question_id]) fails e and e.kind is :signed_out
   for client in [copy outsider, anonymous()] {
     expect client.send(Server.starter_set.load()) fails _
+    expect client.send(approving(waiting(head))) fails _
   }
 }
 
@@ -97,7 +99,7 @@ fn set_up_users(name: Str) -> Customer {
     staff: [head],
     staff_only: [
       "/_calls/people/*", "/_calls/approvals/approve", "/_calls/approvals/send_back",
-      "/_calls/starter_set/load",
+      "/_calls/bulk_approval/approve", "/_calls/starter_set/load",
     ],
     refused: [(leaver, only_for_the_department), (anonymous(), only_for_the_department)],
   }
@@ -122,6 +124,9 @@ fn write_entries(name: Str, teacher: TestClient, head: TestClient) {
   for answer in ["two", "II"] { _ = teacher.send(adding(question_id, answer)) }
   change_right_answer(teacher, question_id, 0, "deux")
   teacher.send(deleting(teacher, question_id, 1))
+
+  extra_id = add_question(teacher, "{name} + 3", "4")
+  head.send(approving(waiting(teacher).filter(it => it.id == extra_id)))
 
   spare = page_of(teacher, add_question(teacher, "{name} + 2", "3")).question
   teacher.send(Server.questions.delete(Seen.of(spare)))

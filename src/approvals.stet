@@ -43,7 +43,7 @@ fn items(db: State, user: User, status: Status) -> List<QueueItem> {
     QueueItem {
       submission,
       standing: reviews.standing(db, user, submission.id, review),
-      concern: concerns.about(db, submission.id) else concerns.about_right(db, submission.id),
+      concern: concerns.on_card(db, submission.id),
     }
   })
 }

@@ -13,6 +13,7 @@ pub fn waiting(user: TestClient) -> List<Submission> {
   user.send(Server.approvals.queue()).waiting.map(item => copy item.submission)
 }
 
+// Approves each entry singly, even one that has a warning.
 pub fn approve_all(head: TestClient) {
   for submission in waiting(head) { head.send(approval(submission)) }
 }

@@ -20,6 +20,9 @@ pub fn in_play(db: State, question_id: Str, question: Question) -> List<WrongAns
   recorded.filter(it => not it.slot.is_set_aside(question) and it.review.status is not :sent_back)
 }
 
+// The warning on an entry's card in the queue. A question or a misunderstanding never has one.
+pub fn on_card(db: State, id: Str) -> Concern? { about(db, id) else about_right(db, id) }
+
 // It's none if there's nothing to warn of, or if no wrong answer has this id.
 pub fn about(db: State, id: Str) -> Concern? {
   claim if db.wrong_answers.row(id) is some(saved)

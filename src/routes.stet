@@ -5,6 +5,7 @@ import ./account
 import ./account_mail
 import ./approvals
 import ./approved
+import ./bulk_approval
 import ./misunderstandings
 import ./people
 import ./questions
@@ -28,6 +29,7 @@ pub fn add(edit router: backend.Router) {
   account.add_routes(edit router)
   approvals.add_routes(edit router)
   approved.add_routes(edit router)
+  bulk_approval.add_routes(edit router)
   misunderstandings.add_routes(edit router)
   people.add_routes(edit router)
   questions.add_routes(edit router)
