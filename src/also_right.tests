@@ -21,7 +21,7 @@ fn fill_in_right_answer(tab: BrowserTab, answer: Str) {
 }
 
 // Returns the mark that each of these gets, as the answer to a topic's only question.
-fn marks(tab: BrowserTab, answers: [Str], topic: Str = "Fractions") -> List<Text> {
+pub fn marks(tab: BrowserTab, answers: [Str], topic: Str = "Fractions") -> List<Text> {
   tab.visit("/grade?topic={topic}")
   answers.map(answer => {
     tab.type("Answer 1", answer)

@@ -2,7 +2,9 @@
 import calls
 import icons { Icon }
 import widgets/dialog
+import widgets/toasts
 import ../../src/approvals { QueueItem }
+import ../../src/bulk_approval
 import ../../src/submissions { Submission }
 import ./concern { ConcernNote }
 import ./layout { LongField, Shell }
@@ -11,6 +13,7 @@ import ./submission { SubmissionBody, kind_of, link_to, title_of }
 
 view ApprovalsScreen() at "/approvals" in Shell {
   live queue = await Server.approvals.queue()
+  live unwarned = @queue.waiting.filter(it => it.concern is none).map(it => copy it.submission)
 
   <title>"Approvals"</title>
   <header>
@@ -33,9 +36,14 @@ view ApprovalsScreen() at "/approvals" in Shell {
     </section>
   }
   <section class="waiting">
-    <h2>
-      if @queue.may_decide { "Waiting for you" } else { "Yours, waiting for a head" }
-    </h2>
+    <header>
+      <h2>
+        if @queue.may_decide { "Waiting for you" } else { "Yours, waiting for a head" }
+      </h2>
+      if @queue.may_decide and not @unwarned.is_empty() {
+        <ApproveAll unwarned={@unwarned} warned_count={@queue.waiting.size - @unwarned.size}/>
+      }
+    </header>
     if @queue.waiting.is_empty() { <p class="empty">"Nothing is waiting."</p> }
     <ul class="cards" tabindex="-1">
       for item in @queue.waiting key item.submission.id {
@@ -45,6 +53,32 @@ view ApprovalsScreen() at "/approvals" in Shell {
       }
     </ul>
   </section>
+}
+
+view ApproveAll(unwarned: List<Submission>, warned_count: Int) {
+  live decision = calls.deciding_on(unwarned)
+
+  <button
+    class="primary"
+    on.click={
+      // This is taken before asking, so that the head approves just the ones that were counted.
+      seen = copy @decision.seen
+      approving = counted(seen.value.size)
+      if await dialog.confirm("Approve {approving}?", detail: what_is_left(warned_count), accept: "Approve {approving}") {
+        await Server.bulk_approval.approve(seen)
+        toasts.show("Approved {approving}.", kind: :success)
+      }
+    }
+  >
+    <Icon name={icons.check_check}/>"Approve all"
+  </button>
+}
+
+fn counted(entry_count: Int) -> Text { entry_count.with_noun("entry", "entries") }
+
+fn what_is_left(warned_count: Int) -> Text {
+  if warned_count == 0 { return "That will leave none waiting." }
+  "That will leave {counted(warned_count)} with a warning, for you to decide singly."
 }
 
 view QueueCard(item: QueueItem, children: view()) {

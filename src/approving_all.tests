@@ -1,0 +1,182 @@
+// "Approve all", through the page.
+import test_tabs { BrowserTab, css }
+import server/scenarios { becomes_true, wait }
+import ./account { joined, signed_in }
+import ./also_right { marks }
+import ./approvals { sending_back, waiting }
+import ./bulk_approval { hand_in_four }
+import ./main { play }
+import ./misunderstandings { add_misunderstanding }
+import ./questions { add_question, change_question, page_of }
+import ./right_answers { adding }
+import ./several_wrong { record }
+import ./approved
+
+with scenarios, test_tabs
+
+// Presses "Approve all", and returns what it asks.
+fn ask(queue: BrowserTab) -> List<Text> {
+  queue.click("Approve all")
+  queue.texts(css("dialog h2, dialog p"))
+}
+
+fn explaining(tab: BrowserTab, answer: Str) -> List<Text> {
+  _ = marks(tab, [answer])
+  tab.texts(css(".findings h3"))
+}
+
+test "a head cancels, and then approves an entry of each kind at once" {
+  play(() => {
+    (head, ann) = (signed_in("admin"), joined("ann"))
+    _ = hand_in_four(ann)
+    (queue, hers) = (head.open_tab("/approvals"), ann.open_tab("/approvals"))
+    expect hers.count(css(".waiting li")) == 4 and not hers.is_visible("Approve all")
+
+    expect ask(queue) == ["Approve 4 entries?", "That will leave none waiting."]
+    queue.click("Cancel")
+    expect waiting(head).size == 4 and queue.count(css(".waiting li")) == 4
+    expect not queue.has_text(css("body"), "Approved")
+
+    queue.click("Approve all")
+    queue.click("Approve 4 entries")
+    expect queue.is_visible("Approved 4 entries.") and queue.is_visible("Nothing is waiting.")
+    expect not queue.is_visible("Approve all") and queue.count(css("nav .count")) == 0
+    expect marks(hers, ["five"]) == ["right"] and explaining(hers, "8") == ["A"]
+  })
+}
+
+test "wrong answers that are shared or right are left for the head to decide singly" {
+  play(() => {
+    (head, ann, bo) = (signed_in("admin"), joined("ann"), joined("bo"))
+    id = add_question(head, "Solve 2x = 10", "5")
+    record(ann, id, add_misunderstanding(head, "A"), ["8"])
+    for (name, answer) in [("B", "8"), ("C", "5"), ("D", "20")] {
+      record(bo, id, add_misunderstanding(head, name), [answer])
+    }
+
+    (queue, paper) = (head.open_tab("/approvals"), ann.open_tab("/"))
+    expect ask(queue)
+      == ["Approve 1 entry?", "That will leave 3 entries with a warning, for you to decide singly."]
+    queue.click("Approve 1 entry")
+    expect queue.is_visible("Approved 1 entry.") and not queue.is_visible("Approve all")
+    expect queue.count(css(".waiting li")) == 3 and queue.count(css(".waiting .caution")) == 3
+    expect explaining(paper, "20") == ["D"] and explaining(paper, "8").is_empty()
+
+    queue.click("Approve 8 for A")
+    expect explaining(paper, "8") == ["A"] and not queue.is_visible("Approve all")
+    expect queue.texts(css(".waiting .caution"))[0] == "The question can't tell this from “A”."
+  })
+}
+
+test "another right answer that a misunderstanding gives is left waiting" {
+  play(() => {
+    (head, ann, bo) = (signed_in("admin"), joined("ann"), joined("bo"))
+    id = add_question(head, "Halve x", "x/2")
+    record(head, id, add_misunderstanding(head, "A"), ["0.5x"])
+    _ = ann.send(adding(id, "0.5x"))
+    _ = bo.send(adding(id, "half of x"))
+    tab = head.open_tab("/approvals")
+    expect ask(tab)
+      == ["Approve 1 entry?", "That will leave 1 entry with a warning, for you to decide singly."]
+    tab.click("Approve 1 entry")
+    expect marks(tab, ["half of x", "0.5x"]) == ["right", "wrong"]
+    expect explaining(tab, "0.5x") == ["A"]
+  })
+}
+
+test "a misunderstanding that was sent back stays so, though its answer is approved" {
+  play(() => {
+    (head, ann) = (signed_in("admin"), joined("ann"))
+    id = add_question(head, "Solve 2x = 10", "5")
+    record(ann, id, add_misunderstanding(ann, "A"), ["8"])
+    head.send(sending_back(waiting(head)[0], "Say more."))
+    queue = head.open_tab("/approvals")
+    expect ask(queue) == ["Approve 1 entry?", "That will leave none waiting."]
+    queue.click("Approve 1 entry")
+    expect page_of(ann, id).answers[0].standing.status is :approved
+
+    hers = ann.open_tab("/approvals")
+    expect hers.texts(css(".sent-back h3, .sent-back .alert")) == ["A", "Say more."]
+    expect explaining(hers, "8").is_empty()
+  })
+}
+
+test "one confirmation approves 300 entries" {
+  set_time_limit(2m)
+  play(() => {
+    (head, ann) = (signed_in("admin"), joined("ann"))
+    methods = ["A", "B", "C", "D", "E"].map(name => add_misunderstanding(head, name))
+    for number in 1..=50 {
+      id = add_question(ann, "{number} - {number}", "0")
+      for i, method in methods { record(ann, id, method, ["{i + 1}"]) }
+    }
+
+    queue = head.open_tab("/approvals")
+    queue.click("Approve all")
+    queue.click("Approve 300 entries")
+    expect queue.is_visible("Approved 300 entries.") and queue.is_visible("Nothing is waiting.")
+    guide = ann.send(Server.approved.whole_guide())
+    expect guide.questions.count(it => it.predictions.size == 5) == 50
+  })
+}
+
+test "the head's own single decisions don't stop it, and can clear a warning" {
+  play(() => {
+    (head, ann) = (signed_in("admin"), joined("ann"))
+    record(ann, hand_in_four(ann), add_misunderstanding(head, "B"), ["8"])
+    queue = head.open_tab("/approvals")
+    queue.click("Approve A")
+    queue.click("Send back 8 for B")
+    queue.type("What should be fixed?", "B gives 12.")
+    queue.click("Send it back")
+    queue.click("Approve all")
+    queue.click("Approve 3 entries")
+    expect queue.is_visible("Approved 3 entries.") and waiting(head).is_empty()
+  })
+}
+
+test "it's stopped once if an entry changes, before or while the head is asked" {
+  is_asked_first = each(false, true)
+  play(() => {
+    (head, ann) = (signed_in("admin"), joined("ann"))
+    id = add_question(ann, "1/2 + 1/3", "5/6")
+    _ = add_misunderstanding(ann, "A")
+    queue = head.open_tab("/approvals")
+    if is_asked_first { queue.click("Approve all") }
+    change_question(ann, id, details => details.wording.right_answer = "7")
+    wait(15s)
+    if not is_asked_first { queue.click("Approve all") }
+    queue.click("Approve 2 entries")
+    expect queue.has_text(css("body"), "changed since") and waiting(head).size == 2
+    expect not queue.has_text(css("body"), "Approved")
+
+    queue.click("Approve all")
+    queue.click("Approve 2 entries")
+    expect queue.is_visible("Approved 2 entries.") and waiting(head).is_empty()
+  })
+}
+
+test "an entry that comes in while the head is asked isn't approved unseen" {
+  play(() => {
+    (head, ann) = (signed_in("admin"), joined("ann"))
+    _ = hand_in_four(ann)
+    queue = head.open_tab("/approvals")
+    queue.click("Approve all")
+    _ = add_question(ann, "1 + 1", "3")
+    wait(15s)
+    queue.click("Approve 4 entries")
+    expect queue.has_text(css("body"), "changed since") and waiting(head).size == 5
+    expect ask(queue)[0] == "Approve 5 entries?"
+  })
+}
+
+test "the head is told how many were approved, even if the first reply is lost" {
+  play(() => {
+    _ = hand_in_four(joined("ann"))
+    queue = signed_in("admin").open_tab("/approvals")
+    queue.click("Approve all")
+    queue.set_network(:lost_reply(1))
+    queue.click("Approve 4 entries")
+    expect becomes_true(15s, () => queue.is_visible("Approved 4 entries."))
+  })
+}
