@@ -39,7 +39,11 @@ nav .count { margin-inline-start: auto; padding-inline: .45rem; border-radius: 1
 .answers > li { gap: .5rem 1rem }
 .set-aside li > .titled { min-width: 9rem }
 .answers > li > .answer { flex: none; max-width: 12rem }
-@media (width >= 48rem) { .answers > li > span.answer { min-width: 5.5rem; max-width: 50% } }
+.answers > li > .caution { flex: 100% }
+@media (width >= 48rem) {
+  .answers > li > span.answer { min-width: 5.5rem; max-width: 50% }
+  .answers > li > .caution { margin-top: -.375rem; padding-inline-start: 6.5rem }
+}
 .set-aside .answer, .also-right .answer:not(.right) { --ink: var(--muted-foreground); border-style: dashed }
 .answers a { width: fit-content; font-weight: 600; text-decoration: none }
 

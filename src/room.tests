@@ -1,11 +1,13 @@
-// That there's room to grade, measured in a real browser.
+// That there's room to grade and to read a warning, measured in a real browser.
 import test_tabs { BrowserTab, css }
 import server/scenarios
-import ./account { signed_in }
+import ./account { joined, signed_in }
 import ./grading { type_paper }
 import ./main { play }
+import ./misunderstandings { add_misunderstanding }
 import ./questions { add_question }
 import ./right_answers { adding }
+import ./several_wrong { record }
 import ./starter_set { stocked }
 
 with scenarios, test_tabs
@@ -81,5 +83,32 @@ test "what comes first stays in sight down a paper and back, even with little ro
 
     tab.press("enter")
     expect not tab.is_visible(css(".leaders"))
+  })
+}
+
+test "on a phone, the warning on a waiting answer runs across its row, under its buttons" {
+  set_time_limit(2m)
+  answer = each("0.5x", "(x + 10)(x + 20)(x + 30)")
+  play(() => {
+    (head, ann) = (signed_in("admin"), joined("ann"))
+    id = add_question(head, "Halve x", "x/2")
+    record(head, id, add_misunderstanding(head, "A"), [answer])
+    _ = ann.send(adding(id, answer))
+    record(ann, id, add_misunderstanding(head, "B"), [answer])
+    tab = head.open_tab("/questions/{id}")
+    tab.resize(390, 800)
+    rows = [(".also-right li", "as also right"), (".current li:last-child", "for B")]
+    for (row, title) in rows {
+      (whole, warning) = (tab.bounding_box(css(row)), tab.bounding_box(css("{row} .caution")))
+      expect warning.x == whole.x and warning.width == whole.width and warning.height < 45.0
+      for verb in ["Edit", "Delete"] {
+        button = tab.bounding_box("{verb} {answer} {title}")
+        expect 0.0 <= button.x <= 390.0 - button.width and button.y + button.height <= warning.y
+      }
+    }
+
+    expect is_in_sight(tab, "Edit {answer} as also right")
+    expect is_in_sight(tab, "Delete {answer} as also right")
+    expect not tab.overflows_horizontally(css("html"))
   })
 }

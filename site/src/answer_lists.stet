@@ -54,7 +54,6 @@ view CurrentRow(answer: ListedAnswer, on.edit) {
       <a href="/misunderstandings/{answer.misunderstanding_id}">{answer.misunderstanding_name}</a>
       if not @attempt.working.is_blank() { <Math text={@attempt.working}/> }
       <small><Byline standing={answer.standing}/></small>
-      <ConcernNote concern={answer.concern}/>
       if answer.standing.feedback is some(reason) {
         <p class="danger prose">"Sent back: {reason}"</p>
       }
@@ -74,6 +73,7 @@ view CurrentRow(answer: ListedAnswer, on.edit) {
       </button>
       <DeleteButton answer={answer}/>
     }
+    <ConcernNote concern={answer.concern}/>
   </li>
 }
 

@@ -45,8 +45,6 @@ view CurrentRow(page: QuestionPage, answer: ListedRightAnswer, on.edit) {
     <AnswerChip text={answer.shown.answer} is_right={@is_approved}/>
     <div class="titled">
       <small><Byline standing={answer.standing}/></small>
-      // Once it counts, the warning is beside the wrong answer that has become lucky.
-      if not @is_approved { <GivenBy page={page} answer={answer.shown.answer}/> }
       if answer.standing.feedback is some(reason) {
         <p class="danger prose">"Sent back: {reason}"</p>
       }
@@ -58,6 +56,8 @@ view CurrentRow(page: QuestionPage, answer: ListedRightAnswer, on.edit) {
       </button>
       <DeleteButton answer={answer}/>
     }
+    // Once it counts, the warning is beside the wrong answer that has become lucky.
+    if not @is_approved { <GivenBy page={page} answer={answer.shown.answer}/> }
   </li>
 }
 
