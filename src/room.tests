@@ -6,6 +6,7 @@ import ./grading { type_paper }
 import ./main { play }
 import ./misunderstandings { add_misunderstanding }
 import ./questions { add_question }
+import ./quizzes { add_quiz }
 import ./right_answers { adding }
 import ./several_wrong { record }
 import ./starter_set { stocked }
@@ -35,6 +36,57 @@ test "at 1280 wide, an answer of 24 characters shows whole, in its box and as a 
 
     // Its 21 words take no more than three lines.
     expect tab.bounding_boxes(css(".prompt")).all(box => box.height < 3.5 * one_line)
+  })
+}
+
+// Each row's key starts at the same place, level with its answer box, and ends before their column.
+fn expect_keys_in_line(tab: BrowserTab, row_count: Int) {
+  (keys, boxes) = (tab.bounding_boxes(css(".key")), tab.bounding_boxes(css(".paper input")))
+  column = tab.bounding_box(css(".headings span", text: "They wrote")).x
+  expect keys.size == row_count and boxes.size == row_count
+  for i, key in keys {
+    expect key.x == keys[0].x and key.x + key.width <= column and boxes[i].x == column
+    expect (key.y - boxes[i].y).abs() < boxes[i].height / 2.0
+  }
+
+  expect not tab.overflows_horizontally(css("html, .paper li, .key, .paper input"))
+}
+
+test "at 1280 wide, the key is in one place on every row, and never under what they wrote" {
+  set_time_limit(2m)
+  play(() => {
+    head = stocked()
+    tab = head.open_tab("/grade?topic=Fractions")
+    tab.resize(1280, 800)
+    expect tab.count(css(".key small")) == 2
+    expect_keys_in_line(tab, 7)
+
+    cubic = "2x^3 + 5x^2 - 22x + 15"
+    factor = add_question(head, "Factor x^2 + 3x + 2", "(x + 1)(x + 2)")
+    _ = head.send(adding(factor, "(x + 2)(x + 1)"))
+    story = add_question(head, "{word_problem} Give km/h.", "80")
+    ids = [factor, story, add_question(head, "Expand (x - 1)(2x - 3)(x + 5)", cubic)]
+    tab.visit("/grade/{add_quiz(head, "Mixed", ids)}")
+    tab.type("Answer 3", cubic)
+    expect_keys_in_line(tab, 3)
+    forms = tab.bounding_boxes(css(".form"))
+    expect forms.size == 4 and forms[3].height < 1.5 * forms[2].height
+
+    longest = add_question(head, "Why?", "W".repeat(60))
+    tab.visit("/grade/{add_quiz(head, "Long", [copy factor, longest])}")
+    expect_keys_in_line(tab, 2)
+  })
+}
+
+test "on a tablet, a long key isn't squeezed beside its box" {
+  set_time_limit(2m)
+  play(() => {
+    head = signed_in("admin")
+    for answer in ["1", "(x + 10)(x + 20)(x + 30)"] { _ = add_question(head, "x", answer) }
+    tab = head.open_tab("/grade?topic=Fractions")
+    tab.resize(768, 800)
+    keys = tab.bounding_boxes(css(".key"))
+    expect keys[1].x == keys[0].x and keys[1].height == keys[0].height
   })
 }
 

@@ -64,7 +64,11 @@ view ApproveAll(unwarned: List<Submission>, warned_count: Int) {
       // This is taken before asking, so that the head approves just the ones that were counted.
       seen = copy @decision.seen
       approving = counted(seen.value.size)
-      if await dialog.confirm("Approve {approving}?", detail: what_is_left(warned_count), accept: "Approve {approving}") {
+      if await dialog.confirm(
+        "Approve {approving}?",
+        detail: what_is_left(warned_count),
+        accept: "Approve {approving}",
+      ) {
         await Server.bulk_approval.approve(seen)
         toasts.show("Approved {approving}.", kind: :success)
       }

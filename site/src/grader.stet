@@ -60,6 +60,8 @@ pub view Grader(name: Text, guide: Guide, question_ids: [Text])
 // bottom could be pushed out of sight by a phone's keyboard.
 view Paper(question_ids: [Text], paper: [Response], children: view(), on.type: Response) {
   var current = 1
+  live longest_key =
+    paper.flat_map(it => it.question.right_answers()).map(it => it.char_count()).max() else 0
 
   fn move_to(number: Int) {
     @current = number
@@ -70,7 +72,7 @@ view Paper(question_ids: [Text], paper: [Response], children: view(), on.type: R
     <span>"Question"</span>
     <span>"They wrote"</span>
   </div>
-  <ol class="paper">
+  <ol class="paper" style.--longest-key="{@longest_key}ch">
     for i, id in question_ids key id {
       <li>
         <span class="question-number">{i + 1}</span>
@@ -105,29 +107,31 @@ view AnswerLine(response: Response, on.enter, on.type: Text, on.done) {
 
   <div class="line">
     <span class="prompt"><Math text={response.question.wording.prompt}/></span>
-    <Key question={response.question}/>
-    <span class="written">
-      <input
-        id="answer-{response.number}"
-        class="given-{@verdict.name}"
-        aria-label="Answer {response.number}"
-        autocomplete="off"
-        autocapitalize="off"
-        spellcheck="false"
-        maxlength="60"
-        autofocus={response.number == 1}
-        value={response.given}
-        on.focus={on.enter()}
-        on.input={on.type(value)}
-        on.keydown.enter.prevent={on.done()}
-      />
-      <span class="verdict given-{@verdict.name}">
-        match @verdict {
-          :blank => {}
-          :right => <Icon name={icons.check}/>
-          :wrong => <Icon name={icons.x}/>
-        }
-        <span class="sr-only">{@verdict.name}</span>
+    <span class="marking">
+      <Key question={response.question}/>
+      <span class="written">
+        <input
+          id="answer-{response.number}"
+          class="given-{@verdict.name}"
+          aria-label="Answer {response.number}"
+          autocomplete="off"
+          autocapitalize="off"
+          spellcheck="false"
+          maxlength="60"
+          autofocus={response.number == 1}
+          value={response.given}
+          on.focus={on.enter()}
+          on.input={on.type(value)}
+          on.keydown.enter.prevent={on.done()}
+        />
+        <span class="verdict given-{@verdict.name}">
+          match @verdict {
+            :blank => {}
+            :right => <Icon name={icons.check}/>
+            :wrong => <Icon name={icons.x}/>
+          }
+          <span class="sr-only">{@verdict.name}</span>
+        </span>
       </span>
     </span>
   </div>
@@ -136,14 +140,12 @@ view AnswerLine(response: Response, on.enter, on.type: Text, on.done) {
 view Key(question: Question) {
   <span class="key wide-only">
     <span class="sr-only">"Right answer "</span>
-    <span class="forms">
-      for i, answer in question.right_answers() key i {
-        <span class="form">
-          if i > 0 { "or " }
-          <Math text={answer}/>
-        </span>
-      }
-      if question.wording.matching is :as_written { <small>"as written"</small> }
-    </span>
+    for i, answer in question.right_answers() key i {
+      <span class="form">
+        if i > 0 { "or " }
+        <Math text={answer}/>
+      </span>
+    }
+    if question.wording.matching is :as_written { <small>"as written"</small> }
   </span>
 }
