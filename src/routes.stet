@@ -29,7 +29,6 @@ pub fn add(edit router: backend.Router) {
   account.add_routes(edit router)
   approvals.add_routes(edit router)
   approved.add_routes(edit router)
-  bulk_approval.add_routes(edit router)
   misunderstandings.add_routes(edit router)
   people.add_routes(edit router)
   questions.add_routes(edit router)
@@ -39,6 +38,9 @@ pub fn add(edit router: backend.Router) {
   starter_set.add_routes(edit router)
   topics.add_routes(edit router)
   wrong_answers.add_routes(edit router)
+
+  // This is sent the whole queue back, and 1,000 long entries would be over the usual 2 MB.
+  router.with(http.Options { max_body: 64 << 20 }, group => bulk_approval.add_routes(edit group))
   backend.add_sign_out(edit router, database)
   router.background(() => account_mail.send_codes(database))
   router.background(() => account_mail.send_links(database))

@@ -2,6 +2,7 @@
 # A teacher hands in 2,000 wrong answers for one question. The head has to be able to open a screen
 # all the same, if only to disable them, and every screen waits for the count of what's to do.
 # Then the head fills a quiz of 40 questions with all the answers that the limits allow 5 methods.
+# Last, with the crowded question gone, the head approves a queue of several megabytes at once.
 DATA=$PWD/data SMTP=log STET_BEHIND_PROXY=none ADMIN_EMAIL=head@example.com \
   ADMIN_PASSWORD=a-password "$PROGRAM" > server.log 2>&1 &
 server=$!
@@ -80,4 +81,24 @@ const { questions } = await head("approved/whole_guide")
 assert.deepEqual(questions.map(it => it.also_right.length), Array(40).fill(10))
 const page = await head("questions/page", { id: full[0] })
 assert.equal(page.answers.filter(it => it.concern).length, 50)
+
+const details = { topic: "Sums", wording }
+const crowded = { id: question_id, version: 1, details, answer_count: count, right_answer_count: 0 }
+await head("questions/delete", { seen: crowded })
+await Promise.all(Array.from({ length: 40 }, async () => {
+  const question_id = await ann("questions/add", { details })
+  for (const [i, misunderstanding_id] of methods.entries()) {
+    for (let n = 0; n < 10; n++) {
+      const attempt = { answer: long(10 * i + n), working: "÷".repeat(600) }
+      await ann("wrong_answers/record", { question_id, version: 1, misunderstanding_id, attempt })
+    }
+  }
+}))
+
+const seen = (await head("approvals/queue")).waiting.map(it => it.submission)
+assert.equal(seen.length, count + 40 * 51)
+assert.ok(Buffer.byteLength(JSON.stringify(seen)) > 3e6)
+await ann("bulk_approval/approve", { seen: seen.slice(0, 4) }, 403)
+await head("bulk_approval/approve", { seen })
+assert.equal(await head("approvals/to_do_count"), 0)
 END
