@@ -115,7 +115,7 @@ spec fn is_decision(before: State, after: State, shown: Submission, status: Stat
     })
 }
 
-spec fn is_as_shown(db: State, shown: Submission) -> Bool {
+pub spec fn is_as_shown(db: State, shown: Submission) -> Bool {
   match shown.content {
     :question(details) => db.questions.row(shown.id) is some(saved)
       and saved.topic == details.topic
@@ -136,7 +136,7 @@ spec fn is_as_shown(db: State, shown: Submission) -> Bool {
   }
 }
 
-spec fn review_of(db: State, shown: Submission) -> Review? {
+pub spec fn review_of(db: State, shown: Submission) -> Review? {
   match shown.content {
     :question(_) => db.questions.row(shown.id)?.review
     :misunderstanding(_) => db.misunderstandings.row(shown.id)?.review
