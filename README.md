@@ -1,6 +1,6 @@
 # The Wrong Answer Guide
 
-A math department's catalog of common misunderstandings. Teachers share short questions, and record the wrong answers that each misunderstanding would give, and any other answers that are also right. A department head approves what they add.
+A math department's catalog of common misunderstandings. Teachers share short questions, and record the wrong answers that each misunderstanding would give, and any other answers that are also right. A department head approves what they add, singly or with **Approve all**, which leaves any entry that has a warning.
 
 - **Grade.** Type one paper's answers, and see the misunderstandings ranked by how many they explain. A tie comes with the question that tells the most of them apart, if the guide has one. On a phone, what comes first is shown under the answer that's being typed. This happens in the browser, and nothing about a student is saved.
 - **Warnings.** See where a faulty method gives a right answer, or two give the same wrong one, and which question to ask instead.
@@ -64,7 +64,8 @@ The rest of the comparison is only tested: brackets, currency, units, sums, equa
 
 **Approval**
 - No mutation lets a teacher leave an entry that they've added or changed as approved, or lets anyone but its author or a head change or delete an entry or a quiz.
-- Approving or sending back works only if the entry is waiting and is just as the head's page had it, and changes no other entry. That the page shows all of it, and that a fair decision is accepted, are only tested.
+- Approving or sending back one entry works only if the entry is waiting and is just as the head's page had it, and changes no other entry. That the page shows all of it, and that a fair decision is accepted, are only tested.
+- "Approve all" works only if each entry that it's sent is waiting and is just as the head's page had it. It then approves them all, and changes no other entry. Whatever it's sent, it never approves a wrong answer that's right or that another method gives, nor another right answer that a method gives. Which entries the page sends, the numbers that it shows, and that a fair list is accepted, are only tested.
 - The reason for sending an entry back is addressed to its author, and only they and the heads can read it.
 
 The server's proofs take Stet's store at its word. Those about mutations don't cover rows that another release saved.
@@ -81,12 +82,14 @@ The server's proofs take Stet's store at its word. Those about mutations don't c
 - All that the screens show, and the lines that join the proved parts: which questions a screen grades or lists, which warning goes beside which answer, and which other answers are compared as a teacher types one, or on a misunderstanding's screen.
 - Which question is suggested, the check of a quiz, the count of papers, and the answers that are said not to fit or not to be explained.
 - That Warnings has a card for every shared wrong answer, that a quiz is called sound only if it misses and confuses nothing, and that each quiz and each topic has its own open paper and count.
-- That an answer of 24 characters shows whole at 1280 wide, and that what comes first stays in sight at 390 wide. Those are measured in Chromium, with a short window in place of a phone's keyboard.
+- That an answer of 24 characters shows whole at 1280 wide, where the key is in one place on every row, and that at 390 wide what comes first stays in sight and a warning has the width of its row. Those are measured in Chromium, with a short window in place of a phone's keyboard.
 - That students can't sign up, and that visitors and people who have left are refused.
 
 Every grading screen loads all of the approved guide. With 1,000 questions and 5,000 wrong answers that was 700 KB before compression, and the ranking followed a keystroke in about 20 ms. With a quiz of 40 questions, each with 10 other right answers and 100 wrong ones of nearly 60 characters, that took 0.1 s, and no screen took much over 2 s to open.
 
 A question has no limit on how many misunderstandings answer it, and the time to compare its wrong answers grows as the square of their number, even while they're waiting. With answers of nearly 60 characters, its screen, the list of questions and the head's queue each waited for the server under 0.01 s for 10, 0.2 s for 200, and about 25 s for 2,000.
+
+"Approve all" took the server 0.02 s for 300 entries, and 1.5 s for 27,000 with every field at its longest, which is near the 64 MB that its request may have. It compares the answers again, and other saves wait meanwhile. With 1,000 long answers to one question that took 7 s, and with 2,000 it gave up after 10 s and approved nothing.
 
 ## Finding your way
 NOTES.md has the rules, and what the owner has settled about SPEC.md.
