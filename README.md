@@ -36,39 +36,42 @@ Open http://127.0.0.1:8081 and sign in with those, as the department head. The f
 ## What's proved and what's tested
 ### Proved
 **Comparing answers.** A *plain number* is one such as 12, 1,200, 0.75, 3/4, 3/-4, 1 3/4 or 75%, with or without a minus. It's typed in ASCII, with no brackets, currency or spare spaces.
-- Two plain numbers of different value are never the same answer, however long they are. By value, two of equal value always are, if each has up to 16 characters and no comma. As written, each is the same only as itself.
+- Two plain numbers of different value are never the same answer, however long they are. By value, two of equal value always are, if each has up to 16 characters and no comma. As written, two are the same just if they're typed exactly alike.
 - As written, two answers in ASCII are never the same if they differ in more than capitals and spaces. An answer in ASCII is skipped as blank just if it's all spaces.
 - Answers that are the same as one answer are the same as each other. No text makes the comparison panic or run forever.
 
 The rest of the comparison is only tested: brackets, currency, units, sums, equations and symbols such as ½ and ±. The proofs of grading and the warnings take its word for which answers are the same.
 
 **Grading**
-- The server sends every approved question and misunderstanding, and every wrong answer and other right answer that counts, and nothing else. One counts if it, its question and any misunderstanding that it's for are approved, and it's for the question's current version.
-- The paper that's ranked has each of its questions that's in the guide, under its own number, with what was typed for that version.
-- The ranking never counts an answer as evidence if it matches the question's own, or another right answer that counts. It lists each misunderstanding that explains anything once, with just the wrong answers that match any of its own, and ties those that explain the same ones.
+- A wrong answer or an "Also right" *counts* if it's for the question's current version, and it, its question and any misunderstanding that it's for are all approved. Grading is sent every approved question and misunderstanding, every answer that counts, and nothing else.
+- The paper that's ranked has each of its approved questions, under its own number, with the text from its answer box. The box isn't proved, and it drops anything past 60 characters, or fewer in a math font.
+- The ranking never counts an answer as evidence if it matches the question's own, or an "Also right" that counts. It lists each misunderstanding that explains anything once, with just the wrong answers that match any of its own, and ties those that explain the same ones.
 - Places count from 1 with no gaps, and go only by how many answers are explained.
 
-**Warnings**
+**Warnings.** A *method* is a misunderstanding. A *right* answer is the question's own, or an "Also right" that counts, so one that's still waiting isn't right yet.
 - A method is warned of as right by luck, once for a question, just if any of its answers there is right. A wrong answer is warned of as shared, once, just if two or more different methods give it, and the warning names those and no others.
-- The warning that the server works out for a recorded answer, and for each question that it lists, goes by the wrong answers that are waiting too, and by none that's set aside or was sent back. Of the other right answers, it goes just by those that are approved and for the current version.
-- The warning that the server works out for another right answer names just the methods that give it, by an answer that's approved or waiting.
-- If a student writes any of a method's recorded answers, and it isn't blank, grading credits that method or the question has a warning of it. If grading can put one answer down to two methods, a warning names both.
-- A question counts as catching a method just if that has an answer there, and none is right. It counts as telling two apart just if it catches both, and they share no answer. Then whichever of their answers a student writes, unless it's blank, it's wrong and just one of the two explains it.
+- The server's warnings, for a recorded answer and in the list of questions, go by the wrong answers that are approved or waiting, and by none that's set aside or was sent back. They take an "Also right" as right if it's approved and not set aside, even while its question is waiting.
+- The server's warning for an "Also right" names just the methods that give it, by an answer that's approved or waiting.
+- If a student writes any of a method's answers that count, and it isn't blank, grading credits that method or the question has a warning of it. If grading can put one answer down to two methods, a warning names both.
+- A question is said to catch a method just if that has an answer there, and none is right. It's said to tell two apart just if it catches both, and they share no answer. Then whichever of their answers a student writes, unless it's blank, it's wrong and just one of the two explains it.
 
-**Changing a question**
-- No mutation can change a question's wording without making a new version, or move a wrong answer or another right answer to another version. A new version sets aside all the earlier answers for good, and no mutation can edit or approve one of those.
-- An answer of either kind is saved under the version that it's sent with, and the reply says that it's set aside just if that isn't the latest. While what it's for exists, a late one is always kept.
-- While what it's for exists, a new answer for the latest version is refused just if its group has 10 already or has the same answer, or if it's added as also right and is the question's own. An edit, or handing in again, never gets past those refusals. That the 10 leave out those that were sent back, and that a fair edit is accepted, are only tested.
-- Adding, editing or deleting another right answer changes no question and no wrong answer.
+**Changing a question.** These cover wrong answers and "Also right" alike.
+- Any change to a question's words, its right answer or how answers are compared makes a new version. That sets aside all its earlier answers for good, and nobody can edit or approve one of those, or move it to another version.
+- A new answer is saved under the version that it's sent with, and the reply says that it's set aside just if that isn't the latest. Such a late answer is always kept, unless its question or misunderstanding has been deleted. A late *edit* is refused.
+- A question's "Also right" answers are one *group*, and so are each misunderstanding's answers to it. Unless what it's for has been deleted, a new answer for the latest version is refused just if its group is full at 10 or already has that answer, or if it's an "Also right" that repeats the question's own. An edit, or handing in again, never gets past those refusals. That the 10 leave out those that were sent back, and that a fair edit is accepted, are only tested.
+- Adding, editing or deleting an "Also right" changes no question and no wrong answer.
 - A question's screen is sent the current version with that version's wording. That its form sends back the version that it shows is only tested.
 
 **Approval**
-- No mutation lets a teacher leave an entry that they've added or changed as approved, or lets anyone but its author or a head change or delete an entry or a quiz.
-- Approving or sending back one entry works only if the entry is waiting and is just as the head's page had it, and changes no other entry. That the page shows all of it, and that a fair decision is accepted, are only tested.
-- "Approve all" works only if each entry that it's sent is waiting and is just as the head's page had it. It then approves them all, and changes no other entry. Whatever it's sent, it never approves a wrong answer that's right or that another method gives, nor another right answer that a method gives. Which entries the page sends, the numbers that it shows, and that a fair list is accepted, are only tested.
+- Only a head can approve an entry or send one back. Whatever a teacher adds or changes is left waiting.
+- Only its author or a head can change or delete an entry or a quiz.
+- Approve, Send back and "Approve all" work only if each entry that they're sent is waiting, and says just what the head's page sent. They then decide all of those, and change no other entry.
+- Whatever it's sent, "Approve all" never approves an entry that has one of the server's warnings. That's a wrong answer that's right or that another method gives, or an "Also right" that a method gives. A single Approve doesn't look at warnings, even one that has only just arisen.
 - The reason for sending an entry back is addressed to its author, and only they and the heads can read it.
 
-The server's proofs take Stet's store at its word. Those about mutations don't cover rows that another release saved.
+It's only tested that a fair decision is accepted, that a card shows all of its entry, and that "Approve all" sends and counts the right entries. The page follows colleagues' changes, so the proofs don't say that the head has read what it sends. It should stop the head once after such a change, but doesn't always (REVIEWS.md).
+
+The server's proofs take Stet's store at its word. Those about changes don't cover what another release of the app saved.
 
 ### Checked
 - The compiler refuses any call from the grading form or its ranking to the server, the device's storage or the address. What a page stores by itself is turned off by a mark, `data-never-store`, which is only tested.
