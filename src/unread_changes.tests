@@ -1,12 +1,16 @@
 // An entry that changes while a head has Approvals open.
+import calls { Edit }
 import test_tabs { BrowserTab, css }
 import server/scenarios { TestClient, wait }
 import ./account { joined, signed_in }
 import ./approvals { waiting }
+import ./entries { Description }
 import ./main { play }
 import ./misunderstandings { add_misunderstanding }
 import ./questions { add_question, change_question, page_of }
+import ./right_answers { adding, change_right_answer }
 import ./several_wrong { record }
+import ./wrong_answers { change_answer }
 
 with scenarios, test_tabs
 
@@ -77,5 +81,141 @@ test "a double click on Approve is one press" {
     wait(15s)
     queue.double_click("Approve 1/2 + 1/3")
     expect waiting(head).size == 1 and is_told(queue)
+  })
+}
+
+// ## Any changes, in any order
+
+// An entry of each kind, and one with a warning. `title_end` is how its buttons' labels end.
+table Card         | title_end: Str {
+  question         | "1/2 + 1/3"
+  misunderstanding | "Guesses"
+  wrong_answer     | "for A"
+  also_right       | "as also right"
+  warned           | "for C"
+}
+
+type Pause = no_time | seconds | minutes
+type Press = approve(Card) | send_back(Card) | approve_all
+
+// What Ann does, how long the head then takes, and what the head presses. An entry that's changed
+// twice is back as it was. With no time, the page hasn't heard of the changes yet.
+data Round { changes: Changes, pause: Pause, press: Press }
+type Changes = List<Card> where it.size <= 3
+type Rounds = List<Round> where it.size <= 5
+
+// The id that each card is changed by, in the order of `Card.all`.
+fn hand_in_each(head: TestClient, ann: TestClient) -> List<Text> {
+  (half, double) = (add_question(head, "Halve 10", "5"), add_question(head, "Double 1", "2"))
+  record(ann, half, add_misunderstanding(head, "A"), ["20"])
+  _ = ann.send(adding(half, "five"))
+  record(ann, double, add_misunderstanding(head, "C"), ["2"])
+  [add_question(ann, "1/2 + 1/3", "5/6"), add_misunderstanding(ann, "Guesses"), half, half, double]
+}
+
+fn change_card(ann: TestClient, card: Card, id: Str, is_back: Bool) {
+  match card {
+    :question => change_answer_to(ann, id, if is_back { "5/6" } else { "7" })
+    :misunderstanding => {
+      was = ann.send(Server.misunderstandings.page(id)).misunderstanding.description
+      now = Description { ..was, advice: if is_back { "" } else { "Ask why." } }
+      _ = ann.send(Server.misunderstandings.update(id, Edit.of(was, now)))
+    }
+    :wrong_answer => change_answer(ann, id, 0, if is_back { "20" } else { "8" })
+    :also_right => change_right_answer(ann, id, 0, if is_back { "five" } else { "V" })
+    :warned => change_answer(ann, id, 0, if is_back { "2" } else { "2.0" })
+  }
+}
+
+fn button(action: Str, card: Card) -> Text {
+  css("button[aria-label^='{action}'][aria-label$='{card.title_end}']")
+}
+
+fn press(queue: BrowserTab, pressed: Press) {
+  match pressed {
+    :approve(card) => queue.click(button("Approve", card))
+    :send_back(card) => {
+      queue.click(button("Send back", card))
+      queue.type("What should be fixed?", "All of it.")
+      queue.click("Send it back")
+    }
+    :approve_all => approve_all(queue)
+  }
+}
+
+fn check_rounds(rounds: [Round]) {
+  (head, ann) = (signed_in("admin"), joined("ann"))
+  ids = hand_in_each(head, ann)
+  queue = head.open_tab("/approvals")
+  var left: List<Card> = Card.all, untold = Set<Card>(), altered = Set<Card>()
+  for round in rounds {
+    wait(2s)
+    for card in round.changes {
+      if not left.has(card) { continue }
+      is_back = altered.swap_remove(card)
+      if not is_back { altered.add(card) }
+      change_card(ann, card, ids[Int(card)], is_back)
+      untold.add(card)
+    }
+
+    if round.pause is not :no_time {
+      wait(if round.pause is :minutes { 11m } else { 5s })
+    }
+
+    chosen = left.filter(card => match round.press {
+      :approve(only) | :send_back(only) => card == only
+      :approve_all => card is not :warned
+    })
+
+    if chosen.is_empty() { continue }
+    is_stopped = chosen.any(card => untold.has(card))
+    press(queue, round.press)
+    for card in chosen { _ = untold.swap_remove(card) }
+    if not is_stopped { left.retain(card => not chosen.has(card)) }
+    expect is_told(queue) == is_stopped and waiting(head).size == left.size
+    expect Card.all.filter(card => queue.count(button("Approve", card)) == 1) == left
+    if queue.is_visible("Cancel") { queue.click("Cancel") }
+  }
+}
+
+test "a press is stopped just if it would decide a change that the head hasn't been told of" (
+  rounds: Rounds,
+) {
+  set_time_limit(2m)
+
+  // Ending with every card's own button puts each change that's left to the test.
+  last = Card.all.map(card => Round { changes: [], pause: :no_time, press: :approve(card) })
+  play(() => check_rounds(rounds + last + last))
+}
+
+// ## What "Approve all" would approve
+
+type News = arrival | deletion | new_warning | lost_warning
+
+test "Approve all is stopped once by a colleague's change to what it would approve" {
+  (news, delay) = (each(News.all), each(2s, 11m))
+  play(() => {
+    (head, ann) = (signed_in("admin"), joined("ann"))
+    _ = hand_in_two(head, ann)
+    id = add_question(head, "Halve 10", "5")
+    (first, second) = (add_misunderstanding(head, "A"), add_misunderstanding(head, "B"))
+    record(head, id, first, ["8"])
+    record(ann, id, second, [if news is :lost_warning { "8" } else { "20" }])
+    queue = head.open_tab("/approvals")
+    match news {
+      :arrival => _ = add_question(ann, "1 + 1", "3")
+      :deletion =>
+        ann.send(Server.wrong_answers.delete(calls.Seen.of(page_of(ann, id).answers[1].shown)))
+      :new_warning | :lost_warning => change_answer(head, id, 0, "20")
+    }
+
+    wait(delay)
+    queue.click("Approve 5 for C")
+    count = waiting(head).size
+    approve_all(queue)
+    expect is_told(queue) and waiting(head).size == count
+
+    approve_all(queue)
+    expect not is_told(queue) and waiting(head).size == if news is :new_warning { 1 } else { 0 }
   })
 }
