@@ -14,6 +14,7 @@ There are none.
 **Approval**
 - Whatever a teacher adds or changes waits for a head, and doesn't count in grading until then.
 - A head never approves something other than what was on their screen.
+- An entry that someone else changed while a head's screen showed it is never approved from that screen until the head has been told.
 - "Approve all" leaves every entry that has a warning waiting.
 
 **Grading**
@@ -68,6 +69,7 @@ There are none.
 - A head's own additions are approved at once. A head's correction leaves an approved entry approved, and any other waiting.
 - "Approve all" approves each waiting entry whose card has no warning, of any kind and from any teacher, just as Approve would. One that was sent back stays sent back. It first asks, saying how many it will approve and how many it will leave, and afterwards says how many it approved. It isn't offered when it has nothing to approve.
 - "Approve all" approves just the entries that it asked about, or none. If one of them has been changed, decided, deleted or set aside meanwhile, or has gained a warning, the head is told and can press again. It's also stopped once if someone else has changed what it would approve while the screen was open.
+- If an entry changes while Approvals shows it, the first Approve, Send back or "Approve all" that would decide it does nothing and says so, however long ago that was. Any of them then works. A change that was undone counts too, and so does handing in again an entry that another head sent back. An unchanged card's own buttons are never stopped, and opening Approvals again starts afresh.
 - Everyone in the department can see an entry that's waiting or sent back, marked as such. Saving one that was sent back hands it in again.
 - A wrong answer counts once it, its question and its misunderstanding are all approved.
 - An "Also right" is an entry of its own, under a wrong answer's rules for approval, sending back, editing, deleting, being set aside, arriving late and being checked again.

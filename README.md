@@ -69,7 +69,7 @@ The rest of the comparison is only tested: brackets, currency, units, sums, equa
 - Whatever it's sent, "Approve all" never approves an entry that has one of the server's warnings. That's a wrong answer that's right or that another method gives, or an "Also right" that a method gives. A single Approve doesn't look at warnings, even one that has only just arisen.
 - The reason for sending an entry back is addressed to its author, and only they and the heads can read it.
 
-It's only tested that a fair decision is accepted, that a card shows all of its entry, and that "Approve all" sends and counts the right entries. The page follows colleagues' changes, so the proofs don't say that the head has read what it sends. It should stop the head once after such a change, but doesn't always (REVIEWS.md).
+It's only tested that a fair decision is accepted, that a card shows all of its entry, and that "Approve all" sends and counts the right entries. The page follows colleagues' changes, so the proofs don't say that the head has read what it sends. It sends each entry as its card first showed it, until the head has been told of a change. That the first press after a change is stopped, and the next isn't, is tested on drawn changes, waits and presses.
 
 The server's proofs take Stet's store at its word. Those about changes don't cover what another release of the app saved.
 

@@ -6,8 +6,8 @@ import ./entries { Attempt, Description, Review, RightAnswer, Status, WrongAnswe
 import ./questions { QuestionDetails }
 import ./state { State }
 
-// All that a decision to approve an entry depends on.
-pub data Submission { id: Text, content: Content }
+// All that a decision to approve an entry depends on. `changed_at` shows a change that was undone.
+pub data Submission { id: Text, content: Content, changed_at: Moment }
 
 pub type Content =
   | question(QuestionDetails)
@@ -30,19 +30,23 @@ pub data AddedAnswer { question_id: Text, asked: Wording, answer: Answer }
 // longer up for approval, so that gives none too.
 pub fn find(db: State, user: User, id: Str) -> (Submission, Review)? {
   if db.questions.get(id) is some(saved) {
-    return (Submission { id, content: :question(questions.details_of(saved)) }, saved.review)
+    return reviewed(id, :question(questions.details_of(saved)), saved.review)
   }
 
   if db.misunderstandings.get(id) is some(saved) {
-    return (Submission { id, content: :misunderstanding(saved.description) }, saved.review)
+    return reviewed(id, :misunderstanding(saved.description), saved.review)
   }
 
   if db.right_answers.get(id) is some(saved) {
-    return (Submission { id, content: :right_answer(try added(db, user, saved)) }, saved.review)
+    return reviewed(id, :right_answer(try added(db, user, saved)), saved.review)
   }
 
   saved = try db.wrong_answers.get(id)
-  (Submission { id, content: :wrong_answer(try worked(db, user, saved)) }, saved.review)
+  reviewed(id, :wrong_answer(try worked(db, user, saved)), saved.review)
+}
+
+fn reviewed(id: Str, take content: Content, review: Review) -> (Submission, Review) {
+  (Submission { id, content, changed_at: review.changed_at }, review)
 }
 
 fn worked(db: State, user: User, saved: WrongAnswer) -> WorkedAnswer? {

@@ -1,12 +1,14 @@
 // An entry that changes while a head has Approvals open.
 import calls { Edit }
+import test_server { NetworkMode }
 import test_tabs { BrowserTab, css }
-import server/scenarios { TestClient, wait }
+import server/scenarios { TestClient, becomes_true, wait }
 import ./account { joined, signed_in }
-import ./approvals { waiting }
+import ./approvals { sending_back, waiting }
 import ./entries { Description }
 import ./main { play }
 import ./misunderstandings { add_misunderstanding }
+import ./people { invited }
 import ./questions { add_question, change_question, page_of }
 import ./right_answers { adding, change_right_answer }
 import ./several_wrong { record }
@@ -217,5 +219,75 @@ test "Approve all is stopped once by a colleague's change to what it would appro
 
     approve_all(queue)
     expect not is_told(queue) and waiting(head).size == if news is :new_warning { 1 } else { 0 }
+  })
+}
+
+// ## Cards that come and go
+
+test "a card that's new, or that this head sent back, isn't stopped until it changes again" {
+  (is_changed, is_singly) = (each(false, true), each(false, true))
+  play(() => {
+    (head, ann) = (signed_in("admin"), joined("ann"))
+    queue = head.open_tab("/approvals")
+    sum = add_question(ann, "1/2 + 1/3", "6/5")
+    wait(5s)
+    press(queue, :send_back(:question))
+    expect waiting(head).is_empty()
+    change_answer_to(ann, sum, "5/6")
+    wait(5s)
+    if is_changed { change_answer_to(ann, sum, "7") }
+    wait(5s)
+    approve_the_sum(queue, is_singly)
+    expect is_told(queue) == is_changed and waiting(head).is_empty() == not is_changed
+  })
+}
+
+test "a change isn't forgotten while another head has its card sent back" {
+  play(() => {
+    (head, (other, _), ann) = (signed_in("admin"), invited("cy", :head), joined("ann"))
+    sum = add_question(ann, "1/2 + 1/3", "5/6")
+    queue = head.open_tab("/approvals")
+    change_answer_to(ann, sum, "7")
+    other.send(sending_back(waiting(other)[0], "Are you sure?"))
+    expect becomes_true(15s, () => queue.is_visible("Nothing is waiting."))
+    change_question(ann, sum, _ => {})
+    wait(5s)
+    approve_the_sum(queue, is_singly: each(false, true))
+    expect is_told(queue) and waiting(head).size == 1
+  })
+}
+
+test "a change or a new entry that lands while another decision is on its way isn't missed" {
+  (network, is_new) = (each(NetworkMode.late_request(3s), :late_reply(3s)), each(false, true))
+  play(() => {
+    (head, ann) = (signed_in("admin"), joined("ann"))
+    sum = hand_in_two(head, ann)
+    queue = head.open_tab("/approvals")
+    queue.set_network(network)
+    queue.click("Approve 5 for C")
+    if is_new { _ = add_question(ann, "1 + 1", "3") } else { change_answer_to(ann, sum, "7") }
+    wait(15s)
+    approve_all(queue)
+    expect is_told(queue) and waiting(head).size == if is_new { 2 } else { 1 }
+    approve_all(queue)
+    expect waiting(head).is_empty()
+  })
+}
+
+test "a press that never reaches the server doesn't count as telling the head" {
+  play(() => {
+    (head, ann) = (signed_in("admin"), joined("ann"))
+    sum = add_question(ann, "1/2 + 1/3", "5/6")
+    queue = head.open_tab("/approvals")
+    change_answer_to(ann, sum, "7")
+    wait(5s)
+    queue.set_network(:offline)
+    is_singly = each(false, true)
+    approve_the_sum(queue, is_singly)
+    wait(1m)
+    queue.set_network(:ok)
+    wait(1m)
+    approve_the_sum(queue, is_singly)
+    expect is_told(queue) and waiting(head).size == 1
   })
 }

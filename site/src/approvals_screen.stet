@@ -1,19 +1,67 @@
 // What's waiting for a head, and what has been sent back to this user.
-import calls
+import calls { CallError, Seen }
 import icons { Icon }
 import widgets/dialog
 import widgets/toasts
 import ../../src/approvals { QueueItem }
 import ../../src/bulk_approval
+import ../../src/entries { Feedback }
 import ../../src/submissions { Submission }
 import ./concern { ConcernNote }
 import ./layout { LongField, Shell }
+import ./noticed { Noticed, without_warnings }
 import ./standing { Byline }
 import ./submission { SubmissionBody, kind_of, link_to, title_of }
 
 view ApprovalsScreen() at "/approvals" in Shell {
   live queue = await Server.approvals.queue()
-  live unwarned = @queue.waiting.filter(it => it.concern is none).map(it => copy it.submission)
+  live unwarned = without_warnings(@queue.waiting)
+
+  // A decision sends each entry as the head knows it, so the server refuses one that has changed,
+  // and that tells them. calls.deciding_on won't do, since it forgets a change that's ten minutes
+  // old, or that came with the answer to another decision.
+  var noticed = Noticed()
+
+  task follow_cards {
+    restart on @queue.waiting
+
+    @noticed.show(@queue.waiting)
+  }
+
+  fn decide(shown: Submission, send: fn(Seen<Submission>) fails CallError) {
+    before = copy @queue.waiting
+
+    // allow(unchecked-edit): a refresh doesn't change what's known.
+    await send(Seen.of(@noticed.as_known(shown))) catch e {
+      if is_a_change(e) { @noticed.tell(shown.id, @queue.waiting) }
+      fail e
+    }
+
+    @noticed.decide([shown.id], before, @queue.waiting)
+  }
+
+  fn approve_all() {
+    // This is taken before asking, so that the head approves just the ones that were counted.
+    asked = @unwarned.map(shown => @noticed.as_known(shown))
+    if not await confirm_all(asked.size, @queue.waiting.size - asked.size) { return }
+    if @noticed.has_other_offer(@queue.waiting) {
+      @noticed.tell_all(@queue.waiting)
+      fail calls.invalid(
+        "The queue has changed since you saw it, so none was approved. Look again."
+      )
+    }
+
+    before = copy @queue.waiting
+
+    // allow(unchecked-edit): a refresh doesn't change what's known.
+    await Server.bulk_approval.approve(Seen.of(asked)) catch e {
+      if is_a_change(e) { @noticed.tell_all(@queue.waiting) }
+      fail e
+    }
+
+    @noticed.decide(asked.map(it => copy it.id), before, @queue.waiting)
+    toasts.show("Approved {counted(asked.size)}.", kind: :success)
+  }
 
   <title>"Approvals"</title>
   <header>
@@ -41,41 +89,40 @@ view ApprovalsScreen() at "/approvals" in Shell {
         if @queue.may_decide { "Waiting for you" } else { "Yours, waiting for a head" }
       </h2>
       if @queue.may_decide and not @unwarned.is_empty() {
-        <ApproveAll unwarned={@unwarned} warned_count={@queue.waiting.size - @unwarned.size}/>
+        <button class="primary" on.click={await approve_all()}>
+          <Icon name={icons.check_check}/>"Approve all"
+        </button>
       }
     </header>
     if @queue.waiting.is_empty() { <p class="empty">"Nothing is waiting."</p> }
     <ul class="cards" tabindex="-1">
       for item in @queue.waiting key item.submission.id {
         <QueueCard item={item}>
-          if @queue.may_decide { <Decision submission={item.submission}/> }
+          if @queue.may_decide {
+            <Decision
+              submission={item.submission}
+              on.approve={
+                await decide(item.submission, seen => await Server.approvals.approve(seen))
+              }
+              on.send_back={
+                await decide(item.submission, seen => await Server.approvals.send_back(seen, value))
+              }
+            />
+          }
         </QueueCard>
       }
     </ul>
   </section>
 }
 
-view ApproveAll(unwarned: List<Submission>, warned_count: Int) {
-  live decision = calls.deciding_on(unwarned)
+fn is_a_change(refusal: CallError) -> Bool { refusal.code == "changed_elsewhere" }
 
-  <button
-    class="primary"
-    on.click={
-      // This is taken before asking, so that the head approves just the ones that were counted.
-      seen = copy @decision.seen
-      approving = counted(seen.value.size)
-      if await dialog.confirm(
-        "Approve {approving}?",
-        detail: what_is_left(warned_count),
-        accept: "Approve {approving}",
-      ) {
-        await Server.bulk_approval.approve(seen)
-        toasts.show("Approved {approving}.", kind: :success)
-      }
-    }
-  >
-    <Icon name={icons.check_check}/>"Approve all"
-  </button>
+fn confirm_all(approving_count: Int, warned_count: Int) -> Bool {
+  await dialog.confirm(
+    "Approve {counted(approving_count)}?",
+    detail: what_is_left(warned_count),
+    accept: "Approve {counted(approving_count)}",
+  )
 }
 
 fn counted(entry_count: Int) -> Text { entry_count.with_noun("entry", "entries") }
@@ -97,15 +144,13 @@ view QueueCard(item: QueueItem, children: view()) {
   </li>
 }
 
-view Decision(submission: Submission) {
-  live decision = calls.deciding_on(submission)
+view Decision(submission: Submission, on.approve, on.send_back: Feedback) {
   var is_sending_back = false
 
+  fn send_back(reason: Feedback) { await on.send_back(reason) }
+
   <div class="row">
-    <button
-      aria-label="Approve {title_of(submission)}"
-      on.click={await Server.approvals.approve(@decision.seen)}
-    >
+    <button aria-label="Approve {title_of(submission)}" on.click={await on.approve()}>
       <Icon name={icons.check}/>"Approve"
     </button>
     <button
@@ -119,7 +164,7 @@ view Decision(submission: Submission) {
   if @is_sending_back {
     <dialog.AlertDialog class="editor" aria-label="Send back" on.close={@is_sending_back = false}>
       <h2>"Send back “{title_of(submission)}”"</h2>
-      <form on.submit={await Server.approvals.send_back(@decision.seen, form)}>
+      <form on.submit={await send_back(form)}>
         <LongField label="What should be fixed?" name="reason" required autofocus/>
         <small class="muted">"Only its author and the department heads can read this."</small>
         <footer>
