@@ -220,6 +220,36 @@ test "a fraction is only a factor where it comes straight before the letters" {
   expect not same(first, second, :by_value)
 }
 
+test "the digits of a decimal that repeats count as typed, and it matches no fraction" {
+  (first, second) = each(
+    ("0.9 repeating", "0.90 repeating"),
+    ("3/10 repeating", "0.3 repeating"),
+    ("1/3", "0.3 repeating"),
+    ("y = 0.9 recurring", "y = 0.90 recurring"),
+    ("3 repeating", "3.0 repeating"),
+    ("30% repeating", "0.3 repeating"),
+    ("1/0.3 repeating", "10/3 repeating"),
+    ("1/1.1 repeating", "11/12.1 repeating"),
+    ("6/2.0 repeating", "3.0 repeating"),
+    ("0.9 (repeating)", "0.90 (repeating)"),
+    ("0.9 - recurring", "0.90 - recurring"),
+  )
+  expect not same(first, second, each(:by_value, :as_written))
+}
+
+test "the rest of an answer that repeats is compared by value, and so is any other word" {
+  (first, second) = each(
+    (".90 Repeating", "0.90 repeating"),
+    ("$1,200.3 recurring", "1200.3 recurring"),
+    ("x = -(0.3) repeating", "-.3 repeating"),
+    ("1.50 + 0.3 repeating", "0.3 repeating + 3/2"),
+    ("0.9 repeating + 0.90 repeating", "0.90 repeating + 0.9 repeating"),
+    ("1.50 m", "1.5 m"),
+    ("0.90r", "0.9r"),
+  )
+  expect same(first, second, :by_value)
+}
+
 test "equations and inequalities are compared side by side" {
   (first, second) = each(
     ("y = 1 + 2x", "y = 2x + 1"),

@@ -217,3 +217,16 @@ test "a right answer that was pasted from a document is the same as one that's t
     expect head.open_tab("/warnings").is_visible("Right by luck (1)")
   })
 }
+
+test "a decimal that repeats too few digits is wrong, and its method isn't lucky" {
+  play(() => {
+    head = signed_in("admin")
+    id = ask(head, "Work out 10 ÷ 11", "0.90 repeating", [("A", "0.9 repeating")])
+    tab = open_paper(head)
+    expect graded(tab, "0.9 repeating") == ["wrong", "A"]
+    expect graded(tab, ".90 Repeating") == ["right"]
+    tab.visit("/questions/{id}")
+    expect tab.texts(css(".current .answer")) == ["0.9 repeating"]
+      and tab.count(css(".caution")) == 0
+  })
+}
