@@ -123,6 +123,45 @@ test "a term with no number is negative just if it has an odd count of minuses" 
   expect not same(sum, "{opposite}{term} + {constant.text()}")
 }
 
+// ## Decimals that repeat
+
+// Each decimal with up to three places from these digits, and what it's worth in 10,989ths if its
+// places repeat. That's a whole number, since 9, 99 and 999 all go into 10,989.
+fn repeating_decimals() -> List<(Text, Int)> {
+  places = jumbles(["0", "3", "5", "9"], 3).filter(digits => not digits.is_empty())
+  wholes: [(Str, Int)] = [("", 0), ("0", 0), ("1", 1), ("1,000", 1000), ("1000", 1000)]
+  wholes.flat_map(((typed, whole)) => {
+    places.map(digits => {
+      nines = 10.pow(digits.size) - 1
+      ("{typed}.{digits}", 10_989 * whole + 10_989 / nines * (digits.to_int() else panic("digits")))
+    })
+  })
+}
+
+test "decimals that repeat are never the same answer unless they're worth the same" {
+  (start, sign) = (each("", "y = ", "$", "2x + "), each("", "-"))
+  end = each(
+    " repeating",
+    "Recurring",
+    " cm repeating",
+    " repeating cm",
+    "% recurring",
+    "-repeating",
+  )
+  var worth_of = Map<answers.Key, Int>()
+  for (decimal, value) in repeating_decimals() {
+    key = answers.key("{start}{sign}{decimal}{end}", :by_value)
+    expect (decimal, worth_of.get_or_insert(key, value)) == (decimal, value)
+  }
+}
+
+test "a decimal that repeats is the same answer as no fraction" (number: Written) {
+  word = each("repeating", "recurring")
+  if number.form is :decimal | :percentage { return }
+  decimal = Written { ..number, form: :decimal }.text()
+  expect same("{decimal} {word}", "{number.text()} {word}") == not decimal.has('.')
+}
+
 // ## Plus or minus
 
 test "a number after ± is worth what it is alone, and isn't taken for one of its signs" (
