@@ -13,6 +13,8 @@ Each question is compared "As written" or "By value", as its author chooses. By 
 
 **By value, +- is ± too, so a space between a plus and a minus matters.** 2 +- 3i is 2 ± 3i, but 2 + -3i is 2 - 3i. Likewise 2x + -3 is 2x - 3, and 2x+-3 isn't. As written, +- isn't ±.
 
+**Before "repeating" or "recurring", the digits after a decimal's point count as typed,** and it matches no fraction. So .90 repeating is 0.90 repeating, but 0.9 repeating isn't, and 0.3 repeating is neither 3/10 repeating nor 1/3. Other spellings, such as 0.9r, are read as a number and a letter, so by value 0.9r is 0.90r.
+
 **Capitals never matter,** either way, so πr² - πR² gets a tick for πR² - πr². Where a formula would need both R and r, use different letters, as in πa² - πb².
 
 "By value" does no arithmetic or algebra, so it doesn't recognize these equal answers:
@@ -80,6 +82,7 @@ The server's proofs take Stet's store at its word. Those about changes don't cov
 
 ### Only tested
 - The rest of the comparison: on drawn numbers, quantities and equations whose values are known, and against a calculator on every short formula from a small set of symbols.
+- That decimals which repeat are never the same answer unless they're equal: with up to three places, from a small set of digits.
 - That ±, +/- and +- are one sign by value, and are never taken for just a plus or a minus: with up to two of a small set of symbols on each side.
 - That stacking fractions and raising powers doesn't change what a formula is worth, against the same calculator.
 - All that the screens show, and the lines that join the proved parts: which questions a screen grades or lists, which warning goes beside which answer, and which other answers are compared as a teacher types one, or on a misunderstanding's screen.

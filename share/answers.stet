@@ -18,7 +18,14 @@ pub fn is_blank(answer: Str) -> Bool { tidy(answer, :as_written).is_empty() }
 
 // One term of a sum. `rest` is what follows its number, such as x^2 or cm. Whatever can't be read
 // as a number is all `rest`, even if that's empty, so only a plain number has none.
-pub data Term { rest: Text?, amount: numbers.Fraction = numbers.one, has_both_signs: Bool = false }
+pub data Term {
+  rest: Text?,
+  amount: numbers.Fraction = numbers.one,
+  has_both_signs: Bool = false,
+
+  // What follows the point of a decimal that repeats, since 0.9 and 0.90 then differ.
+  repeating_places: Text? = none,
+}
 
 // The sums that stand between an answer's =, < and >, in order. Most answers have one, and no
 // signs. ≤ and ≠ are each two signs, with an empty side between them.
@@ -289,6 +296,7 @@ fn read_sum(text: Str) -> List<Term> {
       term.amount.top,
       term.amount.bottom,
       term.has_both_signs,
+      term.repeating_places else "",
     )
   )
 }
@@ -303,7 +311,8 @@ fn read_with_sign(text: Str) -> Term {
   read_term(text)
 }
 
-// Cuts a sum before each + or - that's outside brackets and doesn't follow an operator.
+// Cuts a sum before each + or - that's outside brackets and doesn't follow an operator. The dash in
+// 0.9-repeating isn't a minus.
 fn split_terms(text: Str) -> List<Str> {
   claim if is_bare(text) { result.size == 1 and result[0] == text }
 
@@ -313,6 +322,7 @@ fn split_terms(text: Str) -> List<Str> {
     match byte {
       '(' | '[' | '{' => depth += 1
       ')' | ']' | '}' => depth -= 1
+      '-' if repeating_words.any(word => text[at + 1..].starts_with(word)) => {}
       '+' | '-' if depth == 0 and not awaits_number(text[..at]) => {
         terms.push(text[start..at])
         start = at
@@ -332,6 +342,8 @@ fn is_list(text: Str) -> Bool {
   runs.any(run => run.has(',') and numbers.read(run) is none)
 }
 
+const repeating_words: [Str] = ["repeating", "recurring"]
+
 fn read_term(text: Str) -> Term {
   claim if is_plain(text) { result == term_of_number(text) }
 
@@ -339,8 +351,16 @@ fn read_term(text: Str) -> Term {
 
   // In 2.50x or 1/2x the number is a factor, but in 2^x or 2/x it isn't.
   (start, rest) = unicode.split_prefix_where(term, c => not is_letter(c))
-  if numbers.read(without_last_currency(start)) is some(amount) {
-    return Term { rest: if rest.is_empty() { none } else { rest }, amount }
+  number = without_last_currency(start)
+  if numbers.read(number) is some(amount) {
+    if rest.is_empty() { return Term { rest: none, amount } }
+    places = number.cut('.').1
+    if places is none or not repeating_words.any(word => rest.contains(word)) {
+      return Term { rest, amount }
+    }
+
+    // If a fraction's top or bottom repeats, its value says nothing, so it's left as it was typed.
+    if not number.has('/') { return Term { rest, amount, repeating_places: places } }
   }
 
   (is_negative, unsigned) = without_signs(term)
