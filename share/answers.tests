@@ -26,6 +26,47 @@ test "each fraction that has a symbol of its own is read as Unicode spells it" {
   }
 }
 
+test "a fraction's symbol is one number in a power, and after a root or a division" {
+  (symbol, bracketed, apart) = each(
+    ("¾²", "(3/4)^2", "3/4²"),
+    ("x^½", "x^(1/2)", "x^1/2"),
+    ("6 ÷ ½", "6 ÷ (1/2)", "6/1/2"),
+    ("√¼", "√(1/4)", "√1/4"),
+    ("¾ ** 2", "(3/4)**2", "3/4**2"),
+    ("¾\u{200b}ᵏ", "(3/4)ᵏ", "3/4ᵏ"),
+    ("sqrt ¼", "√(1/4)", "sqrt 1/4"),
+    ("½/¼", "1/2/(1/4)", "1/2/1/4"),
+    ("x^-½", "x^-(1/2)", "x^-1/2"),
+    ("x^±½", "x^+/-(1/2)", "x^±1/2"),
+    ("6 ÷ −½", "6/-(1/2)", "6/-1/2"),
+    ("∛⅛", "∛(1/8)", "∛1/8"),
+    ("1½²", "(1 1/2)²", "1 1/2²"),
+    ("-1,000 ½²", "-(1,000 1/2)²", "-1,000(1/2)²"),
+    ("x²½²", "x²(1/2)²", "x^(2 1/2)²"),
+  )
+  matching = each(Matching.by_value, :as_written)
+  expect same(symbol, bracketed, matching) and not same(symbol, apart, matching)
+}
+
+test "elsewhere a fraction's symbol is the fraction as it's typed" {
+  (symbol, typed) = each(
+    ("½", "1/2"),
+    ("½x", "1/2x"),
+    ("x^(½)", "x^(1/2)"),
+    ("(¾)²", "(3/4)²"),
+    ("x² - ½", "x^2 - 1/2"),
+    ("½ ÷ 3", "1/2/3"),
+    ("2 × ½", "2*1/2"),
+    ("6 ÷ 1½", "6/1 1/2"),
+    ("1 ± ½", "1 +/- 1/2"),
+    ("1 +/- ½", "1 ± 1/2"),
+    ("1 -/+ ½", "1 -/+ 1/2"),
+    ("22½°", "22 1/2°"),
+  )
+  expect same(symbol, typed, each(:by_value, :as_written))
+  expect same("½x", "0.5x", :by_value) and same("1½ cups", "1.5 cups", :by_value)
+}
+
 test "each raised digit is read as Unicode spells it" {
   for symbol in "⁰¹²³⁴⁵⁶⁷⁸⁹ⁿˣ".chars {
     expect same("x{symbol}", "x^{unicode.nfkd("{symbol}")}", :as_written)
