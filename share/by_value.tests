@@ -276,6 +276,10 @@ const rooted: [Str] = ["2", "3", "x", "+", "-", "/", "√", "(2)", "(-2)"]
 const spaced: [Str] = ["2", "x", "√3", "+", "-", "+ ", "+/-"]
 const raised: [Str] = ["2", "3", "x", "+", "-", "/", "²", "³", "ˣ", "⁺", "⁻"]
 
+// The spaces keep a fraction's bottom from starting a mixed number, as in 1/2½.
+const halved: [Str] = ["½", "¾", "1/2 ", "(1/2)", "3/4 ", "x", "+", "-", "*", "/", "^", "√"]
+const halved_and_raised: [Str] = ["½", "1/2 ", "(1/2)", "3", "-", "/", "²", "ˣ"]
+
 test "short answers that are taken for the same are worth the same, or neither has a value" {
   var first_with = Map<answers.Key, Text>()
   for formula in each(
@@ -283,11 +287,28 @@ test "short answers that are taken for the same are worth the same, or neither h
     jumbles(raised, 4),
     jumbles(rooted, 5),
     jumbles(spaced, 5),
+    jumbles(halved, 4),
+    jumbles(halved_and_raised, 4),
   ) {
     earlier = copy first_with.get_or_insert(answers.key(formula, :by_value), formula)
     match (worth(formula), worth(earlier)) {
       (some(value), some(other)) => expect (value - other).abs() <= value.abs() * 1e-12
       (value, other) => expect (formula, value) == (formula, other)
+    }
+  }
+}
+
+test "a fraction's symbol is the same answer as its brackets, wherever they change its worth" {
+  (symbol, typed) = each(("½", "1/2"), ("¾", "3/4"))
+  matching = each(answers.Matching.all)
+  starts = jumbles(["x", "x²", "+", "-", "*", "/", "^", "√", "(", " "], 3)
+  for end in ["", "x", "²", "ˣ", " ^3", "/3", "*3", "+3", ")", ")²"] {
+    for start in starts {
+      (one, apart) = ("{start}{symbol}{end}", "{start}{typed}{end}")
+      value = worth(one) else continue
+      if (value - (worth(apart) else continue)).abs() <= value.abs() * 1e-12 { continue }
+      expect (one, answers.same(one, "{start}({typed}){end}", matching)) == (one, true)
+      expect (one, answers.same(one, apart, matching)) == (one, false)
     }
   }
 }

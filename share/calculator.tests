@@ -27,7 +27,7 @@ fn Calculator.product(edit self) -> F64? {
   loop {
     if @eat("/") {
       total /= try @factor()
-    } else if @eat("*") or @rest.get(0) is some('(' | 'x' | '0'..='9') or @rest.starts_with("√") {
+    } else if @eat("*") or @rest.chars.first() is some('(' | 'x' | '0'..='9' | '√' | '½' | '¾') {
       total *= try @factor()
     } else {
       return total
@@ -56,10 +56,17 @@ fn Calculator.atom(edit self) -> F64? {
     return if @eat(")") { inside } else { none }
   }
 
+  if @fraction() is some(part) { return part }
   end = @rest.bytes.skip(0, ascii_set("0123456789"))
   number = try @rest[..end].to_float()
-  @rest = @rest[end..].trim()
-  number
+  @rest = @rest[end..]
+  part = @fraction() else 0.0
+  @rest = @rest.trim()
+  number + part
+}
+
+fn Calculator.fraction(edit self) -> F64? {
+  if @eat("½") { 0.5 } else if @eat("¾") { 0.75 } else { none }
 }
 
 pub fn worth(formula: Str) -> F64? {
@@ -77,7 +84,7 @@ fn on_one_line(formula: Str) -> Text {
       line.add(if is_raised { "^(" } else { ")" })
     }
 
-    line.add(unicode.nfkd("{c}").replace("−", "-"))
+    line.add(if is_raised { unicode.nfkd("{c}").replace("−", "-") } else { "{c}" })
     was_raised = is_raised
   }
 
@@ -99,5 +106,6 @@ test "the calculator is right" {
   expect worth("2^3^2") == 512.0 and worth("3/4²") == 0.1875 and worth("2 ^ 1/2") == 1.0
   expect worth("2⁵⁻²") == 8.0 and worth("(1 + 2)(-3)") == -9.0 and worth("2 +") is none
   expect worth("2√9 - 1") == 5.0 and worth("√4/2") == 1.0
+  expect worth("¾²") == 0.5625 and worth("6/½") == 12.0 and worth("1½²") == 2.25
   expect worth("1 + -2") == -1.0 and worth("1+-2") == 1.0 + both_signs * 2.0
 }
