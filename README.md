@@ -11,6 +11,8 @@ Each question is compared "As written" or "By value", as its author chooses. By 
 
 **1/2x is half of x,** like (1/2)x and 0.5x. For the other meaning, write 1/(2x). **Type ± as +/-, and ≠ as <>.**
 
+**½ is one number,** so ¾² is (3/4)², and 6 ÷ ½ is 6 ÷ (1/2). Type those brackets, since 6 ÷ 1/2 is 6/1/2.
+
 **By value, +- is ± too, so a space between a plus and a minus matters.** 2 +- 3i is 2 ± 3i, but 2 + -3i is 2 - 3i. Likewise 2x + -3 is 2x - 3, and 2x+-3 isn't. As written, +- isn't ±.
 
 **Before "repeating" or "recurring", the digits after a decimal's point count as typed,** and it matches no fraction. So .90 repeating is 0.90 repeating, but 0.9 repeating isn't, and 0.3 repeating is neither 3/10 repeating nor 1/3. Other spellings, such as 0.9r, are read as a number and a letter, so by value 0.9r is 0.90r.

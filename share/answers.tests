@@ -220,6 +220,7 @@ test "by value, a plus that's apart from its minus adds a negative" {
     ("2x + -3", "2x ± 3", "2x - 3"),
     ("2x + (-3)", "2x ± 3", "2x - 3"),
     ("+ -3", "±3", "-3"),
+    ("2 + -¾²", "2 ± ¾²", "2 - ¾²"),
   )
   expect same(typed, minus, :by_value) and not same(typed, both, :by_value)
   expect not same("(-1 + -√5)/2", "(-1 ± √5)/2", :by_value)

@@ -298,17 +298,18 @@ test "short answers that are taken for the same are worth the same, or neither h
   }
 }
 
+// Whether the symbol is taken for its spelling, or isn't for its brackets, where those differ.
+fn comes_apart(start: Str, symbol: Str, typed: Str, end: Str, matching: answers.Matching) -> Bool {
+  (one, apart) = ("{start}{symbol}{end}", "{start}{typed}{end}")
+  value = worth(one) else return false
+  if (value - (worth(apart) else return false)).abs() <= value.abs() * 1e-12 { return false }
+  answers.same(one, apart, matching) or not answers.same(one, "{start}({typed}){end}", matching)
+}
+
 test "a fraction's symbol is the same answer as its brackets, wherever they change its worth" {
   (symbol, typed) = each(("½", "1/2"), ("¾", "3/4"))
   matching = each(answers.Matching.all)
+  end = each("", "x", "²", "ˣ", " ^3", "/3", "*3", "+3", ")", ")²")
   starts = jumbles(["x", "x²", "+", "-", "*", "/", "^", "√", "(", " "], 3)
-  for end in ["", "x", "²", "ˣ", " ^3", "/3", "*3", "+3", ")", ")²"] {
-    for start in starts {
-      (one, apart) = ("{start}{symbol}{end}", "{start}{typed}{end}")
-      value = worth(one) else continue
-      if (value - (worth(apart) else continue)).abs() <= value.abs() * 1e-12 { continue }
-      expect (one, answers.same(one, "{start}({typed}){end}", matching)) == (one, true)
-      expect (one, answers.same(one, apart, matching)) == (one, false)
-    }
-  }
+  expect starts.filter(start => comes_apart(start, symbol, typed, end, matching)) == []
 }
