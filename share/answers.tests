@@ -84,6 +84,19 @@ test "a letter, a digit or a sign in a math font or at full width is the plain o
   }
 }
 
+test "a set's letter, and e, i and l from an equation editor, are the plain ones" {
+  (typed, styled) = each(
+    ("x ∈ R", "x ∈ ℝ"),
+    ("x ∈ Z", "𝑥 ∈ ℤ"),
+    ("N, Q, C", "ℕ, ℚ, ℂ"),
+    ("e^2", "ℯ²"),
+    ("3 + 2i", "3 + 2ⅈ"),
+    ("2l + 2w", "2ℓ + 2𝓌"),
+  )
+  matching = each(Matching.by_value, :as_written)
+  expect same(typed, styled, matching) and not same("x ∈ ℤ", "x ∈ ℝ", matching)
+}
+
 test "an invisible character changes nothing, wherever it is" {
   (start, end) = each(("", "1/2"), ("1", "2"), ("1 ", "1/2"), ("x¹", "²"), ("3", ""))
   for invisible in chars_from(0, 0xffff).filter(c => unicode.is_default_ignorable(c)) {

@@ -230,3 +230,14 @@ test "a decimal that repeats too few digits is wrong, and its method isn't lucky
       and tab.count(css(".caution")) == 0
   })
 }
+
+test "a right answer in a math font fits in the box whole, and gets a tick" {
+  play(() => {
+    head = signed_in("admin")
+    key = each("𝑥² + 2𝑥𝑦 + 𝑦² + 2𝑥𝑧 + 2𝑦𝑧 + 𝑧² + 2𝑥𝑤 + 2𝑦𝑤 + 2𝑧𝑤 + 𝑤²", "𝑥".repeat(60))
+    _ = ask(head, "Expand (x + y + z + w)^2", key, [])
+    tab = open_paper(head)
+    tab.paste("Answer 1", key)
+    expect tab.value("Answer 1") == key and tab.texts(css(".verdict")) == ["right"]
+  })
+}
