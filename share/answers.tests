@@ -84,6 +84,23 @@ test "a letter, a digit or a sign in a math font or at full width is the plain o
   }
 }
 
+// This asks Unicode which letters are in a math font, and doesn't go by where most of them are.
+test "every Latin letter in a math font is that letter, and no other" {
+  matching = each(Matching.by_value, :as_written)
+  math = unicode.property_ranges("Math") else panic("Math is a property")
+  styled = math.chunks(2).list().flat_map(range => chars_from(range[0], range[1])).filter(c => {
+    unicode.is_letter(c) and unicode.nfkc("{c}").bytes.is_ascii()
+  })
+
+  alphabet = chars_from(Int('a'), Int('z'))
+  misread = styled.filter(c => {
+    alphabet.filter(letter => same("2{c}", "2{letter}", matching)).map(letter => "{letter}")
+      != [unicode.nfkc("{c}").lower_ascii()]
+  })
+
+  expect styled.size > 13 * 52 and misread == []
+}
+
 test "a set's letter, and e, i and l from an equation editor, are the plain ones" {
   (typed, styled) = each(
     ("x ∈ R", "x ∈ ℝ"),

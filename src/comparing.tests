@@ -241,3 +241,25 @@ test "a right answer in a math font fits in the box whole, and gets a tick" {
     expect tab.value("Answer 1") == key and tab.texts(css(".verdict")) == ["right"]
   })
 }
+
+// Characters of one to four bytes, and a mark that goes on the one before it.
+const characters: [Str] = ["7", "x", "²", "ℝ", "𝑥", "𝟕", "\u{305}"]
+
+test "any answer that a question can have fits in the box whole, and gets a tick" (
+  choices: List<u8>,
+) {
+  drawn = choices.map(choice => characters[choice % characters.size])
+  key = (drawn + List.filled(60, "𝑥"[..]))[..60].join("")
+  play(() => {
+    head = signed_in("admin")
+    _ = ask(head, "Why?", key, [])
+    tab = open_paper(head)
+    tab.paste("Answer 1", key)
+    expect tab.value("Answer 1") == key and tab.texts(css(".verdict")) == ["right"]
+
+    // Nor is an answer that only begins with the key cut down to it.
+    tab.visit("/grade?topic=Fractions")
+    tab.paste("Answer 1", "{key}2")
+    expect tab.texts(css(".verdict")) == ["wrong"]
+  })
+}
