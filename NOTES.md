@@ -58,7 +58,7 @@ There are none.
 - The first entry under a topic decides its spelling, even one that's sent back.
 
 **Comparing answers**
-- Capitals in any alphabet, spaces, invisible characters, math fonts (𝑥 or x) and the choice of symbol (− or -, ² or ^2, ½ or 1/2, ± or +/-) never matter, except for a space between two digits (1 1/2 isn't 11/2) or, by value, between a plus and a minus. A digit doesn't join the symbol before it, so 2²3 isn't 2²³. All that's raised together is one exponent, so 2ⁿ⁺¹ is 2^(n + 1).
+- Capitals in any alphabet, spaces, invisible characters, math fonts (𝑥 or x, ℝ or R) and the choice of symbol (− or -, ² or ^2, ½ or 1/2, ± or +/-) never matter, except for a space between two digits (1 1/2 isn't 11/2) or, by value, between a plus and a minus. A digit doesn't join the symbol before it, so 2²3 isn't 2²³. All that's raised together is one exponent, so 2ⁿ⁺¹ is 2^(n + 1).
 - A fraction that's one character is one number, either way. As a power's base or exponent, or directly after √, ÷ or /, it's that fraction in brackets, so 9^½ is 9^(1/2) and not 9^1/2. The same goes with a sign between, as in 6 ÷ -½, and after ∛ or ∜, and 1½² is (1 1/2)². Elsewhere ½ is just 1/2.
 - "By value" also treats equal fractions, decimals, mixed numbers and percentages as one answer, and ignores the order of a sum's terms, a currency sign ($, £ or €) and a leading "x =". It does no arithmetic or algebra, so 2 × 3 isn't 6. A comma only marks thousands, so 0,500 is neither 0.5 nor 500.
 - By value, a fraction's minus may be before it, on its top, on its bottom or on both. Brackets round a number, or round a fraction's top or bottom, don't change it. But (-3)^2 isn't -3^2, and 2(3) isn't 23.
@@ -81,6 +81,7 @@ There are none.
 - Deleting a question or a misunderstanding deletes its answers, of both kinds. If a colleague recorded any of those, only a head can do it.
 
 **Grading and warnings**
+- A student's answer can be of any length, so the box never drops its end.
 - A blank answer is skipped. An answer that matches none of a misunderstanding's is pointed out as not fitting, even if both are right, but doesn't lower its rank.
 - A misunderstanding that's right by luck still explains its wrong answers, and they can still be shared.
 - A question catches a misunderstanding only if that has an answer there, and none is right. It tells two apart only if it catches both, and they share no answer.

@@ -48,7 +48,7 @@ The rest of the comparison is only tested: brackets, currency, units, sums, equa
 
 **Grading**
 - A wrong answer or an "Also right" *counts* if it's for the question's current version, and it, its question and any misunderstanding that it's for are all approved. Grading is sent every approved question and misunderstanding, every answer that counts, and nothing else.
-- The paper that's ranked has each of its approved questions, under its own number, with the text from its answer box. The box isn't proved, and it drops anything past 60 characters, or fewer in a math font.
+- The paper that's ranked has each of its approved questions, under its own number, with the text from its answer box. That the box keeps all that's put in it is only tested.
 - The ranking never counts an answer as evidence if it matches the question's own, or an "Also right" that counts. It lists each misunderstanding that explains anything once, with just the wrong answers that match any of its own, and ties those that explain the same ones.
 - Places count from 1 with no gaps, and go only by how many answers are explained.
 
@@ -85,6 +85,7 @@ The server's proofs take Stet's store at its word. Those about changes don't cov
 ### Only tested
 - The rest of the comparison: on drawn numbers, quantities and equations whose values are known, and against a calculator on every short formula from a small set of symbols.
 - That decimals which repeat are never the same answer unless they're equal: with up to three places, from a small set of digits.
+- That each Latin letter in a math font is that letter: for all that Unicode has.
 - That ±, +/- and +- are one sign by value, and are never taken for just a plus or a minus: with up to two of a small set of symbols on each side.
 - That stacking fractions and raising powers doesn't change what a formula is worth, against the same calculator.
 - All that the screens show, and the lines that join the proved parts: which questions a screen grades or lists, which warning goes beside which answer, and which other answers are compared as a teacher types one, or on a misunderstanding's screen.

@@ -158,9 +158,12 @@ fn respelled(answer: Str) -> Text {
   plain + as_power(exponent)
 }
 
-// An equation editor copies x as 𝑥, and some keyboards type it at full width.
+// An equation editor copies x as 𝑥, and some keyboards type it at full width. Unicode keeps ℝ, ℯ
+// and a few others apart from their fonts, among symbols such as ℃.
 fn unstyled(c: Char) -> Char {
-  if c is not 'ℎ' | '\u{1d400}'..='\u{1d7ff}' | '\u{ff01}'..='\u{ff5e}' { return c }
+  is_styled = c is '\u{1d400}'..='\u{1d7ff}' | '\u{ff01}'..='\u{ff5e}'
+    or (c is '\u{2100}'..='\u{214f}' and unicode.is_letter(c))
+  if not is_styled { return c }
   unicode.nfkc("{c}").chars.first() else c
 }
 

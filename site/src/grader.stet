@@ -117,7 +117,6 @@ view AnswerLine(response: Response, on.enter, on.type: Text, on.done) {
           autocomplete="off"
           autocapitalize="off"
           spellcheck="false"
-          maxlength="60"
           autofocus={response.number == 1}
           value={response.given}
           on.focus={on.enter()}
