@@ -9,6 +9,8 @@ pub data Response { number: Int, question: Question, given: Text }
 pub type Verdict = blank | right | wrong
 
 pub fn Response.verdict(self) -> Verdict {
+  // A question's own answer always gets a tick, whatever is in it.
+  claim if @given == @question.wording.right_answer { result is :right }
   claim (result is :blank) == answers.is_blank(@given)
   claim (result is :wrong) == not (answers.is_blank(@given) or is_correct(self))
 

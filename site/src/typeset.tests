@@ -1,3 +1,4 @@
+import ../../share/answers
 import ../../share/calculator { jumbles, worth }
 
 test "fractions are stacked, and powers are raised" {
@@ -52,4 +53,28 @@ test "every short formula is worth the same as it's shown as it was typed" {
   formulas = jumbles(["2", "3/2", "x", "^", "²", "√", "+", "-", "+ -", " "], 5)
   misread = formulas.filter(typed => is_misread(typed))
   expect misread == []
+}
+
+// Those that Unicode says are invisible, and some that Chromium draws with no width.
+fn invisibles() -> List<Char> {
+  codes = List.filled_by(0x10000, code => code) + [0x1d173, 0xe0020, 0xe0100]
+  codes.filter_map(code => Char.of(code)).filter(c => {
+    unicode.is_default_ignorable(c) or c is '\u{fff9}'..='\u{fffc}'
+  })
+}
+
+test "an invisible character changes neither how an answer is set nor how it's graded" {
+  (start, end) =
+    each(("", "21"), ("1/2", "3"), ("x^2", "3"), ("3/4", "²"), ("√", " 1/4"), ("xⁿ", "^2"))
+  misleading = invisibles().filter(c => {
+    pieces("{start}{c}{end}") != pieces("{start}{end}")
+      or not answers.same("{start}{c}{end}", "{start}{end}", :as_written)
+  })
+
+  expect misleading == []
+}
+
+test "an emoji and a joined script keep the characters that shape them" {
+  text = each("👩\u{200d}🏫 has 3 ❤\u{fe0f}", "🏳\u{fe0f}\u{200d}🌈", "می\u{200c}شود")
+  expect pieces(text) == [:plain(text)]
 }
