@@ -18,6 +18,7 @@ There are none.
 - "Approve all" leaves every entry that has a warning waiting.
 
 **Grading**
+- A question's own right answer always gets a tick, and no invisible character makes it look like another.
 - A correct answer never counts as evidence of a misunderstanding, in any form that its question accepts. That's any answer that matches the question's own, or an "Also right" that counts. By value, it includes ±, +/- and +-.
 - An "Also right" counts only while it's approved and is for the question as it is now. Until then it changes no tick, and no warning but its own.
 - A misunderstanding explains a wrong answer that matches any of its answers to that question, and that counts once.
@@ -54,6 +55,7 @@ There are none.
 - Capitals never matter, even in a formula that has both R and r.
 - 1 000 isn't 1000. (1,200) is a point, the same as (1, 200), and the list 30, 150 is the number 30,150.
 - An author can take their own approved entry out of grading at once, with no head, so that a faulty one can be withdrawn. Deleting it needs no approval. Rewording a question sets aside colleagues' approved answers too, even if the change is then sent back, and those can be checked again.
+- An invisible character never changes the order in which a question or an answer is shown, on any screen or on the students' copy.
 - A question has no limit on how many misunderstandings have answers to it, since a real one has a handful.
 - The first entry under a topic decides its spelling, even one that's sent back.
 
@@ -77,12 +79,13 @@ There are none.
 - A question has at most 10 other right answers, and a misunderstanding at most 10 answers to it. One more is refused. So is a repeat within either group, and an "Also right" that repeats the question's own answer, as that question compares them. Answers that are sent back or set aside don't count here. Edits and handing in again are refused in the same way, but a late answer is always kept.
 - A misunderstanding that gives an "Also right", by an answer that's approved or waiting, is named to the teacher while typing and to the head in the queue. That doesn't refuse it.
 - An answer that has been set aside can't be edited or approved. Any teacher can check it again, which records a new one, unless its group has that same answer again. It's marked "Replaced" then, or once its group has as many answers as it had for that version.
+- Questions and answers are shown without their invisible characters, apart from those that shape an emoji or a script such as Persian. A field drops them as they're pasted. A saved text keeps them until it's edited, so nothing is set aside on their account.
 - No two misunderstandings have the same name. A topic that differs from another only in capitals or spacing is filed with it.
 - Deleting a question or a misunderstanding deletes its answers, of both kinds. If a colleague recorded any of those, only a head can do it.
 
 **Grading and warnings**
 - A student's answer can be of any length, so the box never drops its end.
-- A blank answer is skipped. An answer that matches none of a misunderstanding's is pointed out as not fitting, even if both are right, but doesn't lower its rank.
+- A blank answer is skipped, unless it's exactly a key that has only invisible characters. An answer that matches none of a misunderstanding's is pointed out as not fitting, even if both are right, but doesn't lower its rank.
 - A misunderstanding that's right by luck still explains its wrong answers, and they can still be shared.
 - A question catches a misunderstanding only if that has an answer there, and none is right. It tells two apart only if it catches both, and they share no answer.
 - Other right answers that count are shown with the key on the question's, the quiz's and the grading screens, and never on the students' copy.

@@ -49,6 +49,7 @@ The rest of the comparison is only tested: brackets, currency, units, sums, equa
 **Grading**
 - A wrong answer or an "Also right" *counts* if it's for the question's current version, and it, its question and any misunderstanding that it's for are all approved. Grading is sent every approved question and misunderstanding, every answer that counts, and nothing else.
 - The paper that's ranked has each of its approved questions, under its own number, with the text from its answer box. That the box keeps all that's put in it is only tested.
+- An answer that's exactly its question's own is marked right, whatever is in it.
 - The ranking never counts an answer as evidence if it matches the question's own, or an "Also right" that counts. It lists each misunderstanding that explains anything once, with just the wrong answers that match any of its own, and ties those that explain the same ones.
 - Places count from 1 with no gaps, and go only by how many answers are explained.
 
@@ -88,6 +89,7 @@ The server's proofs take Stet's store at its word. Those about changes don't cov
 - That each Latin letter in a math font is that letter: for all that Unicode has.
 - That ±, +/- and +- are one sign by value, and are never taken for just a plus or a minus: with up to two of a small set of symbols on each side.
 - That stacking fractions and raising powers doesn't change what a formula is worth, against the same calculator.
+- That no invisible character changes how a formula is set, and that no screen, dialog or field has one that could turn a question or an answer round. Stet's own notice that a field changed while you were editing quotes it as it was saved, which the app's fields do without them.
 - All that the screens show, and the lines that join the proved parts: which questions a screen grades or lists, which warning goes beside which answer, and which other answers are compared as a teacher types one, or on a misunderstanding's screen.
 - Which question is suggested, the check of a quiz, the count of papers, and the answers that are said not to fit or not to be explained.
 - That Warnings has a card for every shared wrong answer, that a quiz is called sound only if it misses and confuses nothing, and that each quiz and each topic has its own open paper and count.

@@ -1,5 +1,6 @@
 // Decides when two answers are the same one. Each is reduced to a key, and the keys are compared.
 import unicode
+import ./invisible { is_invisible }
 import ./numbers
 import ./worth { is_bare }
 
@@ -144,7 +145,7 @@ fn respelled(answer: Str) -> Text {
         and plain.bytes + _rest.bytes.lower_ascii() == answer.bytes.lower_ascii()
     }
 
-    if typed > '\u{7f}' and unicode.is_default_ignorable(typed) { continue }
+    if is_invisible(typed) { continue }
     if superscript(typed) is some(raised) {
       exponent.add(raised)
       continue

@@ -9,11 +9,14 @@ pub data Response { number: Int, question: Question, given: Text }
 pub type Verdict = blank | right | wrong
 
 pub fn Response.verdict(self) -> Verdict {
-  // A question's own answer always gets a tick, whatever is in it.
-  claim if @given == @question.wording.right_answer { result is :right }
-  claim (result is :blank) == answers.is_blank(@given)
+  spec is_own_answer = @given == @question.wording.right_answer
+
+  // A question's own answer always gets a tick, even if all its characters are invisible.
+  claim if is_own_answer { result is :right }
+  claim (result is :blank) == (answers.is_blank(@given) and not is_own_answer)
   claim (result is :wrong) == not (answers.is_blank(@given) or is_correct(self))
 
+  if @given == @question.wording.right_answer { return :right }
   if answers.is_blank(@given) { return :blank }
   if @question.is_right(@given) { :right } else { :wrong }
 }

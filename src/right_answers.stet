@@ -2,6 +2,7 @@
 // version of the question.
 import calls { Edit, Seen }
 import server/backend { Now, Tx, User }
+import ../share/invisible { visible }
 import ../share/warnings
 import ../share/wording { Answer, Wording }
 import ./access
@@ -146,7 +147,9 @@ fn check_room(db: State, question_id: Text, question: Question, answer: Str, own
 
   wording = question.wording
   if wording.are_same(answer, wording.right_answer) {
-    fail calls.invalid("That's the same as the question's own answer, {wording.right_answer}.")
+    fail calls.invalid(
+      visible("That's the same as the question's own answer, {wording.right_answer}.")
+    )
   }
 
   group = (question_id, question.version())
@@ -154,7 +157,7 @@ fn check_room(db: State, question_id: Text, question: Question, answer: Str, own
   for (id, other) in holders {
     if id == own_id or not wording.are_same(other.answer, answer) { continue }
     author = account.name_of(db, other.review.author_id)
-    fail calls.invalid("{author} has already added {other.answer} as also right.")
+    fail calls.invalid(visible("{author} has already added {other.answer} as also right."))
   }
 
   if holders.any(((id, _)) => id == own_id) { return }

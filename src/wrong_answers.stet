@@ -2,6 +2,7 @@
 // the question, so a change to that sets them all aside without touching them.
 import calls { Edit, Seen }
 import server/backend { Now, Tx, User }
+import ../share/invisible { visible }
 import ../share/warnings { Concern }
 import ../share/wording { Wording }
 import ./access
@@ -179,7 +180,7 @@ fn check_room(db: State, question: Question, slot: Slot, answer: Str, own_id: Te
     if id == own_id or not question.wording.are_same(other.attempt.answer, answer) { continue }
     author = account.name_of(db, other.review.author_id)
     fail calls.invalid(
-      "{author} has already recorded {other.attempt.answer} for that misunderstanding."
+      visible("{author} has already recorded {other.attempt.answer} for that misunderstanding.")
     )
   }
 

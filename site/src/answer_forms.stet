@@ -5,6 +5,7 @@ import unicode
 import widgets/combobox { Option, SearchableSelect }
 import widgets/dialog
 import widgets/toasts
+import ../../share/invisible { visible }
 import ../../share/warnings { Rival }
 import ../../share/wording { Wording }
 import ../../src/misunderstandings
@@ -12,6 +13,7 @@ import ../../src/questions { QuestionPage }
 import ../../src/wrong_answers { ListedAnswer, Recorded }
 import ./concern { ConcernNote }
 import ./layout { Field, LongField }
+import ./math_fields { AnswerField, WorkingField }
 import ./standing { ReapprovalHint }
 import ./typeset { AnswerChip, Math }
 
@@ -38,6 +40,7 @@ pub view RecordAnswer(page: QuestionPage, recheck: ListedAnswer? = none, on.clos
     }
     // allow(unchecked-edit): this adds an answer, and the one that it starts from stays as it is.
     <form
+      id="record-answer"
       key={@asked.version}
       on.submit={
         announce(await Server.wrong_answers.record(@asked.id, @asked.version, form))
@@ -48,10 +51,13 @@ pub view RecordAnswer(page: QuestionPage, recheck: ListedAnswer? = none, on.clos
       <Field
         label="The answer that it gives"
         name="answer"
-        value={recheck?.shown.attempt.answer else ""}
+        value={visible(recheck?.shown.attempt.answer else "")}
         required
         autocomplete="off"
-        on.input={@typed = value}
+        on.input={
+          @typed = value
+          math_fields.keep_visible("record-answer", "answer", value)
+        }
       />
       if page.question.version == @asked.version {
         <ConcernNote
@@ -61,7 +67,8 @@ pub view RecordAnswer(page: QuestionPage, recheck: ListedAnswer? = none, on.clos
       <LongField
         label="How it gets there (optional)"
         name="working"
-        value={recheck?.shown.attempt.working else ""}
+        value={visible(recheck?.shown.attempt.working else "")}
+        on.input={math_fields.keep_visible("record-answer", "working", value)}
       />
       <footer>
         <button type="button" on.click={on.close()}>"Cancel"</button>
@@ -157,14 +164,8 @@ pub view EditAnswer(answer: ListedAnswer, on.close) {
         on.close()
       }
     >
-      <Field
-        label="The answer that it gives"
-        value={edit @draft.answer}
-        required
-        autofocus
-        autocomplete="off"
-      />
-      <LongField label="How it gets there (optional)" value={edit @draft.working}/>
+      <AnswerField label="The answer that it gives" answer={edit @draft.answer} autofocus/>
+      <WorkingField working={edit @draft.working}/>
       <ReapprovalHint standing={answer.standing}/>
       <footer>
         <button type="button" on.click={on.close()}>"Cancel"</button>

@@ -2,6 +2,7 @@
 import calls
 import icons { Icon }
 import widgets/dialog
+import ../../share/invisible { visible }
 import ../../src/questions { QuestionPage }
 import ../../src/wrong_answers { ListedAnswer }
 import ./answer_forms { EditAnswer, RecordAnswer, is_in_play }
@@ -64,11 +65,7 @@ view CurrentRow(answer: ListedAnswer, on.edit) {
       <span class="badge warning">"Its misunderstanding isn't approved"</span>
     }
     if answer.standing.may_change {
-      <button
-        class="ghost icon"
-        aria-label="Edit {@attempt.answer} for {answer.misunderstanding_name}"
-        on.click={on.edit()}
-      >
+      <button class="ghost icon" aria-label="Edit {title_of(answer)}" on.click={on.edit()}>
         <Icon name={icons.pencil}/>
       </button>
       <DeleteButton answer={answer}/>
@@ -132,13 +129,13 @@ view SetAsideRow(answer: ListedAnswer, progress: Progress, on.recheck) {
       <a href="/misunderstandings/{answer.misunderstanding_id}">{answer.misunderstanding_name}</a>
       <WasFor asked={answer.asked}/>
     </div>
-    <Recheck
-      progress={progress}
-      title="{answer.shown.attempt.answer} for {answer.misunderstanding_name}"
-      on.recheck={on.recheck()}
-    />
+    <Recheck progress={progress} title={title_of(answer)} on.recheck={on.recheck()}/>
     if answer.standing.may_change { <DeleteButton answer={answer}/> }
   </li>
+}
+
+fn title_of(answer: ListedAnswer) -> Text {
+  visible("{answer.shown.attempt.answer} for {answer.misunderstanding_name}")
 }
 
 view DeleteButton(answer: ListedAnswer) {
@@ -146,7 +143,7 @@ view DeleteButton(answer: ListedAnswer) {
 
   <button
     class="ghost icon"
-    aria-label="Delete {answer.shown.attempt.answer} for {answer.misunderstanding_name}"
+    aria-label="Delete {title_of(answer)}"
     on.click={
       if await dialog.confirm(
         "Delete this wrong answer?",

@@ -2,6 +2,7 @@
 import icons { Icon }
 import ../../share/diagnosis { Response }
 import ../../share/guide { Guide, Question }
+import ../../share/invisible { visible }
 import ../../share/pile { Pile }
 import ./findings { Findings, Leaders }
 import ./predictions { LeftOut }
@@ -118,7 +119,7 @@ view AnswerLine(response: Response, on.enter, on.type: Text, on.done) {
           autocapitalize="off"
           spellcheck="false"
           autofocus={response.number == 1}
-          value={response.given}
+          value={visible(response.given)}
           on.focus={on.enter()}
           on.input={on.type(value)}
           on.keydown.enter.prevent={on.done()}

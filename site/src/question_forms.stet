@@ -5,7 +5,7 @@ import widgets/dialog
 import ../../share/answers { Matching }
 import ../../src/questions { QuestionDetails, QuestionPage }
 import ./deleting { counted_answers }
-import ./layout { Field, LongField }
+import ./math_fields { AnswerField, PromptField }
 import ./standing { ReapprovalHint }
 import ./topic_field { TopicField }
 
@@ -65,20 +65,12 @@ pub view EditQuestion(page: QuestionPage, on.close) {
 }
 
 view QuestionFields(edit draft: Draft<QuestionDetails>) {
-  <LongField
-    label="Question"
-    value={edit @draft.wording.prompt}
-    placeholder="e.g. 1/2 + 1/3"
-    required
-    autofocus
-  />
+  <PromptField prompt={edit @draft.wording.prompt}/>
   <div class="columns">
-    <Field
+    <AnswerField
       label="Right answer"
-      value={edit @draft.wording.right_answer}
+      answer={edit @draft.wording.right_answer}
       placeholder="e.g. 5/6"
-      required
-      autocomplete="off"
     />
     <TopicField topic={edit @draft.topic}/>
   </div>

@@ -2,6 +2,7 @@
 import calls
 import icons { Icon }
 import router
+import ../../share/invisible { visible }
 import ../../src/questions { QuestionPage }
 import ./answer_lists { SetAsideAnswers, WrongAnswers }
 import ./deleting { confirm_delete }
@@ -15,7 +16,7 @@ view QuestionScreen(id: Text) at "/questions/{id}" in Shell {
   live page = await Server.questions.page(id)
   live wording = @page.question.details.wording
 
-  <title>{@wording.prompt}</title>
+  <title>{visible(@wording.prompt)}</title>
   <a class="back" href="/questions"><Icon name={icons.arrow_left}/>"Questions"</a>
   <header>
     <hgroup>

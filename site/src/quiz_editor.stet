@@ -7,6 +7,7 @@ import text_search
 import extra/sortable { Sortable }
 import widgets/combobox { Combobox }
 import ../../share/guide { Guide, Question }
+import ../../share/invisible { visible }
 import ../../src/approved
 import ../../src/quizzes { QuizDetails }
 import ./layout { Field, Shell }
@@ -122,7 +123,7 @@ view QuizFields(guide: Guide, edit draft: Draft<QuizDetails>, on.cancel) {
 }
 
 fn prompt_of(guide: Guide, id: Str) -> Text {
-  guide.question(id)?.wording.prompt else "the question that's waiting"
+  visible(guide.question(id)?.wording.prompt else "the question that's waiting")
 }
 
 const most_offered = 50
@@ -168,7 +169,7 @@ view LiveReport(guide: Guide, edit draft: Draft<QuizDetails>) {
       view button(question) {
         <button
           class="small end"
-          aria-label="Add {question.wording.prompt}"
+          aria-label="Add {visible(question.wording.prompt)}"
           on.click={@draft.question_ids.set(@ids + [question.id])}
         >
           "Add it"

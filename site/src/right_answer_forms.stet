@@ -1,12 +1,14 @@
 // The dialogs that add another right answer and edit one.
 import editing { Draft }
 import widgets/dialog
+import ../../share/invisible { visible }
 import ../../share/warnings
 import ../../src/questions { QuestionPage }
 import ../../src/right_answers { ListedRightAnswer }
 import ./answer_forms { Asked, ChangedNotice, announce, as_rival, is_in_play }
 import ./concern { ConcernNote }
 import ./layout { Field }
+import ./math_fields { AnswerField }
 import ./standing { ReapprovalHint }
 
 // `first_answer` is one that was set aside, if that's being checked again.
@@ -24,6 +26,7 @@ pub view AddRightAnswer(page: QuestionPage, first_answer: Str = "", on.close) {
     }
     // allow(unchecked-edit): this adds an answer, and the one that it starts from stays as it is.
     <form
+      id="add-right-answer"
       key={@asked.version}
       on.submit={
         announce(await Server.right_answers.add(@asked.id, @asked.version, form))
@@ -33,11 +36,14 @@ pub view AddRightAnswer(page: QuestionPage, first_answer: Str = "", on.close) {
       <Field
         label="Also right"
         name="answer"
-        value={first_answer}
+        value={visible(first_answer)}
         required
         autofocus
         autocomplete="off"
-        on.input={@typed = value}
+        on.input={
+          @typed = value
+          math_fields.keep_visible("add-right-answer", "answer", value)
+        }
       />
       if page.question.version == @asked.version {
         <GivenBy page={page} answer={@typed else first_answer}/>
@@ -64,7 +70,7 @@ pub view EditRightAnswer(page: QuestionPage, answer: ListedRightAnswer, on.close
         on.close()
       }
     >
-      <Field label="Also right" value={edit @draft} required autofocus autocomplete="off"/>
+      <AnswerField label="Also right" answer={edit @draft} autofocus/>
       if not answer.is_set_aside { <GivenBy page={page} answer={@draft.text()}/> }
       <ReapprovalHint standing={answer.standing}/>
       <footer>

@@ -2,6 +2,7 @@
 import calls
 import icons { Icon }
 import widgets/dialog
+import ../../share/invisible { visible }
 import ../../src/questions { QuestionPage }
 import ../../src/right_answers { ListedRightAnswer }
 import ./recheck { Progress, Recheck, WasFor }
@@ -84,7 +85,7 @@ fn progress_of(page: QuestionPage, answer: ListedRightAnswer) -> Progress {
   )
 }
 
-fn title_of(answer: ListedRightAnswer) -> Text { "{answer.shown.answer} as also right" }
+fn title_of(answer: ListedRightAnswer) -> Text { "{visible(answer.shown.answer)} as also right" }
 
 view DeleteButton(answer: ListedRightAnswer) {
   live decision = calls.deciding_on(answer.shown)

@@ -1,4 +1,5 @@
 // Shows an entry of any kind, with all that a head needs in order to check it.
+import ../../share/invisible { visible }
 import ../../share/warnings { Concern }
 import ../../src/entries { Description }
 import ../../src/questions { QuestionDetails }
@@ -15,12 +16,12 @@ pub fn kind_of(submission: Submission) -> Str {
 }
 
 pub fn title_of(submission: Submission) -> Text {
-  match submission.content {
+  visible(match submission.content {
     :question(details) => details.wording.prompt
     :misunderstanding(description) => description.name
     :wrong_answer(worked) => "{worked.attempt.answer} for {worked.misunderstanding.name}"
     :right_answer(added) => "{added.answer} as also right"
-  }
+  })
 }
 
 pub fn link_to(submission: Submission) -> Href {

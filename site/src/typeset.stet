@@ -1,5 +1,6 @@
 // Sets math that was typed on one line, with 3/4 stacked and the 2 of x^2 raised.
 import unicode
+import ../../share/invisible { visible }
 
 type Piece = plain(Text) | fraction(top: Text, bottom: Text) | power(Text)
 
@@ -40,7 +41,8 @@ const digits = ascii_set("0123456789")
 // Next to one of these, as in 1/2x or 1.5/2, stacking the digits could change what they mean.
 const binding = ascii_set_where(c => c is 'a'..='z' | 'A'..='Z' | '0'..='9' | '/' | '^' | '(')
 
-fn pieces(text: Str) -> List<Piece> {
+fn pieces(typed: Str) -> List<Piece> {
+  text = visible(typed)
   var found = List<Piece>(), start = 0, at = 0
   while at < text.size {
     (piece, end) = (fraction_at(text, at) else power_at(text, at)) else {

@@ -1,0 +1,48 @@
+// Fields for a question or an answer. Like Math, they leave out invisible characters, but a saved
+// text stays as it is until it's edited.
+import editing { Draft }
+import form_state
+import ../../share/invisible { visible }
+import ../../share/wording { Answer, Prompt }
+import ../../src/entries { Remark }
+import ./layout { Field, LongField }
+
+pub view AnswerField(label: Str, edit answer: Draft<Answer>, ...input) {
+  <Field
+    label={label}
+    form-part={edit @answer}
+    value={visible(@answer.text())}
+    required
+    autocomplete="off"
+    on.input={editing.enter(edit @answer, visible(value))}
+    ...
+  />
+}
+
+pub view PromptField(edit prompt: Draft<Prompt>) {
+  <LongField
+    label="Question"
+    form-part={edit @prompt}
+    value={visible(@prompt.text())}
+    placeholder="e.g. 1/2 + 1/3"
+    required
+    autofocus
+    on.input={editing.enter(edit @prompt, visible(value))}
+  />
+}
+
+pub view WorkingField(edit working: Draft<Remark>) {
+  <LongField
+    label="How it gets there (optional)"
+    form-part={edit @working}
+    value={visible(@working.text())}
+    on.input={editing.enter(edit @working, visible(value))}
+  />
+}
+
+// Does the same for a named field, which has just had this typed or pasted in it.
+pub action keep_visible(form_id: Text, name: Text, typed: Text) {
+  restart if running
+
+  if visible(typed) != typed { await form_state.enter(form_id, name, visible(typed)) }
+}
