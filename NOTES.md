@@ -90,7 +90,7 @@ There are none.
 - A question catches a misunderstanding only if that has an answer there, and none is right. It tells two apart only if it catches both, and they share no answer.
 - Other right answers that count are shown with the key on the question's, the quiz's and the grading screens, and never on the students' copy.
 - At 1280 wide, an answer of 24 characters shows whole, in its box and as a key. Where the ranking isn't beside the paper, as on a phone, what comes first on the paper is shown under the answer that's being typed, and a tie is shown as a tie.
-- While grading, the key is left of the answer box, in the same place on every row of a paper, and not under "They wrote". One that's too long for its column wraps there. In a window under 896 wide, if the paper's longest key doesn't fit beside its box, every key has its own line under its question.
+- While grading, the key is left of the answer box, in the same place on every row of a paper, and not under "They wrote". One that's too long for its column wraps there. In a window under 896 wide, if the paper's longest key doesn't fit beside its box, every key has its own line under its question. Grading on a phone, in a window under 768 wide, shows no key.
 - On a phone, a warning beside an answer on a question's screen has the width of its row.
 - A question's screen, the list of questions and the head's queue also warn of wrong answers that are waiting. The other screens use only what's approved.
 - "Next paper" counts what came first on that paper, with a tie counted as a tie. A misunderstanding that's renamed keeps its count. The count and the open paper last until the page is reloaded or closed.

@@ -27,8 +27,14 @@ Each question is compared "As written" or "By value", as its author chooses. By 
 - **Another order in a list, or beside a symbol such as | or ≈:** "2, 3" and "3, 2", or |x| + 1 and 1 + |x|.
 - **Other spellings:** ln 2 and ln(2), x != 3 and x ≠ 3, 1 000 and 1000, or 2ᵏ and 2^k. Of the raised letters, only ⁿ and ˣ are read.
 - **Other forms of a very long number,** from about 18 digits.
+- **Numbers that it doesn't read:** 1e-3 isn't read as a number, nor is the one in $2.50/kg or 1.5".
+- **Another sign for a ratio:** the ratio sign ∶ isn't a colon, so 3∶4 isn't 3:4.
 
 Such an answer gets a cross, and counts as evidence if a misunderstanding is recorded as giving it. To have it accepted, add it under **Also right** on the question's screen. To have another form of a wrong answer explained, record that for its misunderstanding too. A question can have 10 other right answers, and a misunderstanding 10 answers to it.
+
+By value, these may not be read as they're meant:
+- **A list needs commas,** since -5 -3 -1 is a sum, and so is the same as -1 -3 -5.
+- **6÷2x is 3x, √2x is √(2)x, and 2 -+ 3i is 2 - 3i.**
 
 ## Starting it
     ADMIN_EMAIL=you@example.com ADMIN_PASSWORD=a-long-password stet run --watch

@@ -391,8 +391,18 @@ test "README.md is right about the equal answers that aren't recognized" {
     ("x != 3", "x ≠ 3"),
     ("1 000", "1000"),
     ("2ᵏ", "2^k"),
+    ("1e-3", "0.001"),
+    ("$2.50/kg", "$2.5/kg"),
+    (`1.5"`, `1 1/2"`),
+    ("3∶4", "3:4"),
   )
   expect not same(first, second, :by_value)
+}
+
+test "README.md is right about the answers that may not be read as they're meant" {
+  (first, second) =
+    each(("-5 -3 -1", "-1 -3 -5"), ("6÷2x", "3x"), ("√2x", "√(2)x"), ("2 -+ 3i", "2 - 3i"))
+  expect same(first, second, :by_value)
 }
 
 test "README.md is right that R and r are one letter, and that others can be told apart" {
