@@ -16,8 +16,7 @@ pub fn Response.verdict(self) -> Verdict {
   claim (result is :blank) == (answers.is_blank(@given) and not is_own_answer)
   claim (result is :wrong) == not (answers.is_blank(@given) or is_correct(self))
 
-  if @given == @question.wording.right_answer { return :right }
-  if answers.is_blank(@given) { return :blank }
+  if answers.is_blank(@given) and @given != @question.wording.right_answer { return :blank }
   if @question.is_right(@given) { :right } else { :wrong }
 }
 
