@@ -65,6 +65,9 @@ pub fn Noticed.tell_all(edit self, waiting: [QueueItem]) {
 // The head has decided these entries, which took the queue from `before` to `waiting`. That can
 // give other cards a warning or clear one, but it can't change an entry or bring a new one.
 pub fn Noticed.decide(edit self, ids: [Text], before: [QueueItem], waiting: [QueueItem]) {
+  // Deciding one card doesn't tell the head that another has changed.
+  claim every id, known in old @entries { ids.has(id) or @entries.get(id) == known }
+
   @show(waiting)
   was_warned = Map.of(before, item => (copy item.submission.id, item.concern is not none))
   is_warned = Map.of(waiting, item => (copy item.submission.id, item.concern is not none))
