@@ -29,6 +29,7 @@ There are none.
 
 **Comparing answers**
 - Two numbers of different value are never taken for the same answer.
+- An invisible character never changes the order in which a question or an answer is shown, on any screen or on the students' copy.
 - By value, an answer with both signs, typed as ±, +/- or +-, is never taken for the answer with just one of them.
 
 **Changing a question**
@@ -55,7 +56,6 @@ There are none.
 - Capitals never matter, even in a formula that has both R and r.
 - 1 000 isn't 1000. (1,200) is a point, the same as (1, 200), and the list 30, 150 is the number 30,150.
 - An author can take their own approved entry out of grading at once, with no head, so that a faulty one can be withdrawn. Deleting it needs no approval. Rewording a question sets aside colleagues' approved answers too, even if the change is then sent back, and those can be checked again.
-- An invisible character never changes the order in which a question or an answer is shown, on any screen or on the students' copy.
 - A question has no limit on how many misunderstandings have answers to it, since a real one has a handful.
 - The first entry under a topic decides its spelling, even one that's sent back.
 
@@ -64,7 +64,7 @@ There are none.
 - A fraction that's one character is one number, either way. As a power's base or exponent, or directly after √, ÷ or /, it's that fraction in brackets, so 9^½ is 9^(1/2) and not 9^1/2. The same goes with a sign between, as in 6 ÷ -½, and after ∛ or ∜, and 1½² is (1 1/2)². Elsewhere ½ is just 1/2.
 - "By value" also treats equal fractions, decimals, mixed numbers and percentages as one answer, and ignores the order of a sum's terms, a currency sign ($, £ or €) and a leading "x =". It does no arithmetic or algebra, so 2 × 3 isn't 6. A comma only marks thousands, so 0,500 is neither 0.5 nor 500.
 - By value, a fraction's minus may be before it, on its top, on its bottom or on both. Brackets round a number, or round a fraction's top or bottom, don't change it. But (-3)^2 isn't -3^2, and 2(3) isn't 23.
-- By value, a number before letters or a degree sign may be in any of those forms, so 1 1/2 cups is 1.5 cups. README.md has the rules for 1/2x and for decimals that repeat. The latter holds with a unit or a dash before the word too, as in 0.90 m repeating.
+- By value, a number before letters or a degree sign may be in any of those forms, so 1 1/2 cups is 1.5 cups. README.md has the rules for 1/2x and for decimals that repeat. A decimal also repeats with a unit or a dash before the word, as in 0.90 m repeating.
 - By value, two equations or inequalities are the same answer if they have the same signs (=, <, >, ≤, ≥, ≠) in the same order, and the same sides in each place. ≠ can be typed as <>. Sides aren't swapped, and no term moves across, nor across any other such symbol, as in y ≈ x + 1.
 - "As written" does none of that, so 2/4 is wrong if the right answer is 1/2.
 

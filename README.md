@@ -80,7 +80,7 @@ The rest of the comparison is only tested: brackets, currency, units, sums, equa
 - Whatever it's sent, "Approve all" never approves an entry that has one of the server's warnings. That's a wrong answer that's right or that another method gives, or an "Also right" that a method gives. A single Approve doesn't look at warnings, even one that has only just arisen.
 - The reason for sending an entry back is addressed to its author, and only they and the heads can read it.
 
-It's only tested that a fair decision is accepted, that a card shows all of its entry, and that "Approve all" sends and counts the right entries. The page follows colleagues' changes, so the proofs don't say that the head has read what it sends. It sends each entry as its card first showed it, until the head has been told of a change. That the first press after a change is stopped, and the next isn't, is tested on drawn changes, waits and presses.
+It's only tested that a fair decision is accepted, that a card shows all of its entry, and that "Approve all" sends and counts the right entries. The page follows colleagues' changes, so it keeps each entry as the head knows it, and sends that. It's proved that neither redrawing the cards nor deciding another entry changes what's kept. That the first press after a change is then stopped, and the next isn't, is only tested, on drawn changes, waits and presses.
 
 The server's proofs take Stet's store at its word. Those about changes don't cover what another release of the app saved.
 
@@ -95,7 +95,7 @@ The server's proofs take Stet's store at its word. Those about changes don't cov
 - That each Latin letter in a math font is that letter: for all that Unicode has.
 - That ±, +/- and +- are one sign by value, and are never taken for just a plus or a minus: with up to two of a small set of symbols on each side.
 - That stacking fractions and raising powers doesn't change what a formula is worth, against the same calculator.
-- That no invisible character changes how a formula is set, and that no screen, dialog or field has one that could turn a question or an answer round. Stet's own notice that a field changed while you were editing quotes it as it was saved, which the app's fields do without them.
+- That no invisible character changes how a formula is set, and that no screen, dialog or field has one that could turn a question or an answer round. That leaves out Stet's own notice of a colleague's edit, which quotes what they saved. The app's fields save no such character in what's typed.
 - All that the screens show, and the lines that join the proved parts: which questions a screen grades or lists, which warning goes beside which answer, and which other answers are compared as a teacher types one, or on a misunderstanding's screen.
 - Which question is suggested, the check of a quiz, the count of papers, and the answers that are said not to fit or not to be explained.
 - That Warnings has a card for every shared wrong answer, that a quiz is called sound only if it misses and confuses nothing, and that each quiz and each topic has its own open paper and count.
