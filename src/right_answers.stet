@@ -156,12 +156,14 @@ fn check_room(db: State, question_id: Text, question: Question, answer: Str, own
   holders = db.right_answers.all_with_key(it => it.version, group).to_list()
   for (id, other) in holders {
     if id == own_id or not wording.are_same(other.answer, answer) { continue }
+    prove not has_room(db, question_id, question, answer, own_id)
     author = account.name_of(db, other.review.author_id)
     fail calls.invalid(visible("{author} has already added {other.answer} as also right."))
   }
 
   if holders.any(((id, _)) => id == own_id) { return }
   if db.right_answers.count_by(it => it.version, group) >= most_answers {
+    prove not has_room(db, question_id, question, answer, own_id)
     fail calls.invalid(
       "This question already has {most_answers} other right answers, which is the most that it can have."
     )
