@@ -6,36 +6,6 @@ A math department's catalog of common misunderstandings. Teachers share short qu
 - **Warnings.** See where a faulty method gives a right answer, or two give the same wrong one, and which question to ask instead.
 - **Quizzes.** Put questions together, see what the set misses or confuses, and print it for students.
 
-## Comparing answers
-Each question is compared "As written" or "By value", as its author chooses. By value, 3/-4 is -0.75, 1 1/2 cups is 1.5 cups, and y = 1 + 2x is y = 2x + 1.
-
-**1/2x is half of x,** like (1/2)x and 0.5x. For the other meaning, write 1/(2x). **Type ± as +/-, and ≠ as <>.**
-
-**½ is one number,** so ¾² is (3/4)², and 6 ÷ ½ is 6 ÷ (1/2). Type those brackets, since 6 ÷ 1/2 is 6/1/2.
-
-**By value, +- is ± too, so a space between a plus and a minus matters.** 2 +- 3i is 2 ± 3i, but 2 + -3i is 2 - 3i. Likewise 2x + -3 is 2x - 3, and 2x+-3 isn't. As written, +- isn't ±.
-
-**Before "repeating" or "recurring", the digits after a decimal's point count as typed,** and it matches no fraction. So .90 repeating is 0.90 repeating, but 0.9 repeating isn't, and 0.3 repeating is neither 3/10 repeating nor 1/3. Other spellings, such as 0.9r, are read as a number and a letter, so by value 0.9r is 0.90r.
-
-**Capitals never matter,** either way, so πr² - πR² gets a tick for πR² - πr². Where a formula would need both R and r, use different letters, as in πa² - πb².
-
-"By value" does no arithmetic or algebra, so it doesn't recognize these equal answers:
-- **Anything to work out or rearrange:** 2 × 3 and 6, 2(x + 3) and 2x + 6, xy and yx, 2(x + 3) and 2(3 + x), 2(x + -3) and 2(x - 3), or 1.5 m and 150 cm.
-- **Swapped sides or moved terms:** 3 < x and x > 3, or y - 1 = 2x and y = 2x + 1.
-- **Letters in a fraction or in brackets:** x/2 and 0.5x, x/-2 and -x/2, or (2x) and 2x.
-- **Another form of a number that's neither a term nor in front of one's letters,** as in a point, a power or a product: (1/2, 3) and (0.5, 3), x^(1/2) and x^0.5, or 1/2(x + 1) and 0.5(x + 1).
-- **Another order in a list, or beside a symbol such as | or ≈:** "2, 3" and "3, 2", or |x| + 1 and 1 + |x|.
-- **Other spellings:** ln 2 and ln(2), x != 3 and x ≠ 3, 1 000 and 1000, or 2ᵏ and 2^k. Of the raised letters, only ⁿ and ˣ are read.
-- **Other forms of a very long number,** from about 18 digits.
-- **Numbers that it doesn't read:** 1e-3 isn't read as a number, nor is the one in $2.50/kg or 1.5".
-- **Another sign for a ratio:** the ratio sign ∶ isn't a colon, so 3∶4 isn't 3:4.
-
-Such an answer gets a cross, and counts as evidence if a misunderstanding is recorded as giving it. To have it accepted, add it under **Also right** on the question's screen. To have another form of a wrong answer explained, record that for its misunderstanding too. A question can have 10 other right answers, and a misunderstanding 10 answers to it.
-
-By value, these may not be read as they're meant:
-- **A list needs commas,** since -5 -3 -1 is a sum, and so is the same as -1 -3 -5.
-- **6÷2x is 3x, √2x is √(2)x, and 2 -+ 3i is 2 - 3i.**
-
 ## Starting it
     ADMIN_EMAIL=you@example.com ADMIN_PASSWORD=a-long-password stet run --watch
 
@@ -108,8 +78,46 @@ A question has no limit on how many misunderstandings answer it, and the time to
 
 "Approve all" took the server 0.02 s for 300 entries, and 1.5 s for 27,000 with every field at its longest, which is near the 64 MB that its request may have. It compares the answers again, and other saves wait meanwhile. With 1,000 long answers to one question that took 7 s, and with 2,000 it gave up after 10 s and approved nothing.
 
+## Comparing answers
+A question's author chooses whether its answers are compared "As written" or "By value". As written, 2/4 is wrong if the right answer is 1/2. By value, it's right.
+
+### Either way
+- **Capitals never matter,** in any alphabet, so πr² - πR² gets a tick for πR² - πr². Where a formula would need both R and r, use different letters, as in πa² - πb².
+- **Spaces don't matter,** except between two digits, since 1 1/2 isn't 11/2, and by value between a plus and a minus.
+- **Fonts and symbols don't matter,** and nor do invisible characters. So 𝑥 is x, ℝ is R, − is -, and ² is ^2. You can type ± as +/-, and ≠ as <>.
+- **All that's raised together is one exponent,** so 2ⁿ⁺¹ is 2^(n + 1). A digit doesn't join the symbol before it, so 2²3 isn't 2²³.
+- **A fraction such as ½ is one number.** As a power's base or exponent, or after √, ∛, ∜, ÷ or /, it's that fraction in brackets, even with a sign between. So ¾² is (3/4)², 1½² is (1 1/2)², 9^½ is 9^(1/2), and 6 ÷ -½ is 6 ÷ -(1/2). Type those brackets, since 6 ÷ 1/2 is 6/1/2. Elsewhere ½ is just 1/2.
+
+### By value
+- **Equal fractions, decimals, mixed numbers and percentages are one answer,** also before letters or a degree sign, so 1 1/2 cups is 1.5 cups. A comma only marks thousands, so 0,500 is neither 0.5 nor 500.
+- **A fraction's minus may be before it, on its top, on its bottom or on both,** so 3/-4 is -0.75. Brackets round a number, or round a fraction's top or bottom, don't change it. But (-3)^2 isn't -3^2, and 2(3) isn't 23.
+- **The order of a sum's terms doesn't matter,** and nor does a currency sign ($, £ or €) or a leading "x =".
+- **Equations and inequalities are compared side by side.** They need the same signs (=, <, >, ≤, ≥, ≠) in the same order, so y = 1 + 2x is y = 2x + 1.
+- **1/2x is half of x,** like (1/2)x and 0.5x. For the other meaning, write 1/(2x).
+- **+- is ±, wherever it stands,** but with a space it's plus a negative. So 2 +- 3i is 2 ± 3i, and 2 + -3i is 2 - 3i. Likewise 2x + -3 is 2x - 3, and 2x+-3 isn't. As written, +- isn't ±.
+- **Before "repeating" or "recurring", the digits after a decimal's point count as typed,** and it matches no fraction. That holds with a unit or a dash before the word too. So .90 repeating is 0.90 repeating, but 0.9 repeating isn't, and 0.3 repeating is neither 3/10 repeating nor 1/3. Other spellings, such as 0.9r, are read as a number and a letter, so 0.9r is 0.90r.
+
+### Limits
+"By value" does no arithmetic or algebra, so it doesn't recognize these equal answers:
+- **Anything to work out or rearrange:** 2 × 3 and 6, 2(x + 3) and 2x + 6, xy and yx, 2(x + 3) and 2(3 + x), 2(x + -3) and 2(x - 3), or 1.5 m and 150 cm.
+- **Swapped sides or moved terms:** 3 < x and x > 3, or y - 1 = 2x and y = 2x + 1.
+- **Letters in a fraction or in brackets:** x/2 and 0.5x, x/-2 and -x/2, or (2x) and 2x.
+- **Another form of a number that's neither a term nor in front of one's letters,** as in a point, a power or a product: (1/2, 3) and (0.5, 3), x^(1/2) and x^0.5, or 1/2(x + 1) and 0.5(x + 1).
+- **Another order in a list, or beside a symbol such as | or ≈:** "2, 3" and "3, 2", |x| + 1 and 1 + |x|, or y ≈ x + 1 and y ≈ 1 + x.
+- **Other spellings:** ln 2 and ln(2), x != 3 and x ≠ 3, 1 000 and 1000, or 2ᵏ and 2^k. Of the raised letters, only ⁿ and ˣ are read.
+- **Other forms of a very long number,** from about 18 digits.
+- **Numbers that it doesn't read:** 1e-3 isn't read as a number, nor is the one in $2.50/kg or 1.5".
+- **Another sign for a ratio:** the ratio sign ∶ isn't a colon, so 3∶4 isn't 3:4.
+
+Such an answer gets a cross, and counts as evidence, with no warning, if a misunderstanding is recorded as giving it. To have it accepted, add it under **Also right** on the question's screen. To have another form of a wrong answer explained, record that for its misunderstanding too. A question can have 10 other right answers, and a misunderstanding 10 answers to it.
+
+By value, these may not be read as they're meant:
+- **A list needs commas,** since -5 -3 -1 is a sum, and so is the same as -1 -3 -5.
+- **A comma before three digits marks thousands,** so the list 30, 150 is the number 30,150. But (1,200) is a point, the same as (1, 200).
+- **6÷2x is 3x, √2x is √(2)x, and 2 -+ 3i is 2 - 3i.**
+
 ## Finding your way
-NOTES.md has the rules, and what the owner has settled about SPEC.md.
+SPEC.md is the owner's brief, and NOTES.md has the rules that the program has to keep.
 - share/ has the pure logic: comparing answers, the ranking and the warnings. Start with share/diagnosis.stet. share/worth.stet says what a plain number is worth, share/harms.stet has the proofs that set the warnings beside grading, and share/proofs/ has lemmas.
 - src/ is the server. src/entries.stet has what's saved, src/state.stet the rules for changing it, and src/access.stet who may do what.
 - site/ is the page, which starts in site/src/app.stet.
