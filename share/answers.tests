@@ -67,6 +67,12 @@ test "elsewhere a fraction's symbol is the fraction as it's typed" {
   expect same("½x", "0.5x", :by_value) and same("1½ cups", "1.5 cups", :by_value)
 }
 
+test "either sign makes a power of a fraction's symbol, as a raised letter does but no lowered one" {
+  (typed, key) = each(("x**(1/2)", "x**½"), ("(½)²", "½²"), ("x^(½)", "x^½"), ("1/2ᵢ", "½ᵢ"))
+  expect same(typed, key, :by_value)
+  expect not same("1/2ᵏ", "½ᵏ", :by_value) and not same("3**2", "3^2", :by_value)
+}
+
 test "each raised digit is read as Unicode spells it" {
   for symbol in "⁰¹²³⁴⁵⁶⁷⁸⁹ⁿˣ".chars {
     expect same("x{symbol}", "x^{unicode.nfkd("{symbol}")}", :as_written)

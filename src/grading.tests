@@ -19,6 +19,27 @@ pub fn type_paper(tab: BrowserTab, answers: [Str]) {
   for i, answer in answers { tab.type("Answer {i + 1}", answer) }
 }
 
+test "README.md's example runs as it's shown" {
+  play(() => {
+    tab = signed_in("admin").open_tab("/")
+    tab.click("Load the starter set")
+    tab.click("Grade Fractions")
+    expect tab.texts(css(".prompt"))[..3] == ["1/2 + 1/4", "2/3 + 1/6", "2/7 + 3/7"]
+    type_paper(tab, ["2/4", "3/6", "5/7"])
+    expect tab.texts(css(".verdict"))[..3] == ["wrong", "wrong", "right"]
+    expect tab.texts(css(".leading h3"))
+      == ["Changes only the denominators", "Keeps the larger denominator"]
+    expect tab.is_visible("Tied")
+    expect tab.texts(css(".suggestion p")) == ["To tell them apart, ask 1/2 + 1/3"]
+
+    expect tab.texts(css(".prompt"))[5] == "1/2 + 1/3"
+    tab.type("Answer 6", "2/3")
+    expect tab.texts(css(".leading h3")) == ["Keeps the larger denominator"]
+    expect tab.texts(css("li:not(.leading) :is(h3, .fit)"))
+      == ["Changes only the denominators", "Fits answers 1 and 2, but not answer 6."]
+  })
+}
+
 test "the misunderstandings are ranked by how many answers they explain" {
   play(() => {
     tab = stocked().open_tab("/")

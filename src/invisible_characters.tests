@@ -163,6 +163,56 @@ test "nor has any dialog, its fields or its refusals" {
   })
 }
 
+// Pastes an answer and its working, and returns what's saved once this button has been pressed.
+fn paste_attempt(tab: BrowserTab, question_id: Str, number: Int, button: Str) -> Attempt {
+  tab.paste("The answer that it gives", "\u{202e}{2 * number}")
+  tab.paste("How it gets there (optional)", "{number}\u{200b} * 2")
+  tab.click(button)
+  copy page_of(signed_in("admin"), question_id).answers[0].shown.attempt
+}
+
+test "what's pasted in a form for an answer is saved without them" {
+  play(() => {
+    head = signed_in("admin")
+    (id, _) = (add_question(head, "Solve 2x = 10", "5"), add_misunderstanding(head, "A"))
+    tab = head.open_tab("/questions/{id}")
+    tab.click("Record a wrong answer")
+    tab.type(css("#misunderstanding"), "A")
+    expect paste_attempt(tab, id, 10, "Record") == Attempt { answer: "20", working: "10 * 2" }
+
+    tab.click("Edit 20 for A")
+    for field in ["The answer that it gives", "How it gets there (optional)"] {
+      tab.type(field, "")
+    }
+
+    expect paste_attempt(tab, id, 11, "Save") == Attempt { answer: "22", working: "11 * 2" }
+
+    tab.click("Add a right answer")
+    tab.paste(css("dialog input"), "\u{202e}fi\u{200b}ve")
+    tab.click("Add")
+    expect page_of(head, id).also_right == ["five"]
+  })
+}
+
+test "an answer that's checked again is saved without them, even if nothing is typed" {
+  play(() => {
+    head = signed_in("admin")
+    id = add_question(head, "Solve 2x = 10", "5")
+    was = Attempt { answer: turned("20"), working: turned("10 * 2") }
+    _ = head.send(Server.wrong_answers.record(id, 1, add_misunderstanding(head, "A"), was))
+    _ = head.send(adding(id, turned("five")))
+    change_question(head, id, details => details.wording.prompt = "Solve 10 = 2x")
+    tab = head.open_tab("/questions/{id}")
+    tab.click("Check 20 for A again")
+    tab.click("Record")
+    tab.click("Check five as also right again")
+    tab.click("Add")
+    page = page_of(head, id)
+    expect page.answers[1].shown.attempt == Attempt { answer: "20", working: "10 * 2" }
+    expect page.also_right == ["five"]
+  })
+}
+
 test "showing such a question in its form doesn't change it, so refiling keeps its answers" {
   play(() => {
     (id, _) = fill_guide()

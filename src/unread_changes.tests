@@ -86,6 +86,24 @@ test "a double click on Approve is one press" {
   })
 }
 
+test "Send back is stopped once too, and its dialog keeps the reason" {
+  play(() => {
+    (head, ann) = (signed_in("admin"), joined("ann"))
+    sum = add_question(ann, "1/2 + 1/3", "6/5")
+    queue = head.open_tab("/approvals")
+    queue.click("Send back 1/2 + 1/3")
+    queue.type("What should be fixed?", "Upside down.")
+    change_answer_to(ann, sum, "7")
+    if each(true, false) { wait(15s) }
+    queue.click("Send it back")
+    expect is_told(queue) and waiting(head).size == 1
+    expect queue.value("What should be fixed?") == "Upside down."
+
+    queue.click("Send it back")
+    expect waiting(head).is_empty() and page_of(ann, sum).standing.feedback == "Upside down."
+  })
+}
+
 // ## Any changes, in any order
 
 // An entry of each kind, and one with a warning. `title_end` is how its buttons' labels end.
