@@ -113,11 +113,13 @@ fn write_entries(name: Str, teacher: TestClient, head: TestClient) {
   question_id = add_question(head, "{name} + 1", "2")
   _ = add_quiz(teacher, "{name}'s quiz", [question_id])
   _ = teacher.send(recording(question_id, add_misunderstanding(teacher, "{name}'s way"), "3"))
-  shown = copy page_of(teacher, question_id).answers[0].shown
+  shown = copy page_of(teacher, question_id).wrong_answers[0].shown
   change = Edit.of(shown.attempt, Attempt { answer: "4" })
   _ = teacher.send(Server.wrong_answers.update(shown.id, change))
 
-  teacher.send(Server.wrong_answers.delete(Seen.of(page_of(teacher, question_id).answers[0].shown)))
+  teacher.send(
+    Server.wrong_answers.delete(Seen.of(page_of(teacher, question_id).wrong_answers[0].shown))
+  )
   _ = teacher.send(recording(question_id, add_misunderstanding(teacher, "{name}'s other way"), "5"))
   head.send(Server.approvals.approve(Seen.of(waiting(teacher)[0])))
 

@@ -39,8 +39,8 @@ test "each kind of addition waits until a head approves it" {
 
     approve_all(head)
     page = page_of(bo, sum)
-    expect page.standing.status is :approved and page.answers[0].standing.status is :approved
-    expect page.answers[0].misunderstanding_status is :approved and waiting(head).is_empty()
+    expect page.standing.status is :approved and page.wrong_answers[0].standing.status is :approved
+    expect page.wrong_answers[0].misunderstanding_status is :approved and waiting(head).is_empty()
   })
 }
 
@@ -111,7 +111,7 @@ test "a wrong answer that was sent back leaves room for a colleague's" {
     head.send(sending_back(waiting(head)[0], "Write it as a fraction."))
     _ = bo.send(recording(sum, across, "2/5"))
 
-    shown = copy page_of(ann, sum).answers[0].shown
+    shown = copy page_of(ann, sum).wrong_answers[0].shown
     expect ann.send(
       Server.wrong_answers.update(shown.id, Edit.of(shown.attempt, shown.attempt))
     ) fails e and e.message == "bo has already recorded 2/5 for that misunderstanding."

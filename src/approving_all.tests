@@ -93,7 +93,7 @@ test "a misunderstanding that was sent back stays so, though its answer is appro
     queue = head.open_tab("/approvals")
     expect ask(queue) == ["Approve 1 entry?", "That will leave none waiting."]
     queue.click("Approve 1 entry")
-    expect page_of(ann, id).answers[0].standing.status is :approved
+    expect page_of(ann, id).wrong_answers[0].standing.status is :approved
 
     hers = ann.open_tab("/approvals")
     expect hers.texts(css(".sent-back h3, .sent-back .alert")) == ["A", "Say more."]

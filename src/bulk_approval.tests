@@ -36,11 +36,11 @@ test "only a head can approve all, and each entry stays its author's" {
     expect shown.size == 4 and waiting(head) == shown
     head.send(approving(shown))
     page = page_of(ann, id)
-    method = ann.send(Server.misunderstandings.page(page.answers[0].misunderstanding_id))
+    method = ann.send(Server.misunderstandings.page(page.wrong_answers[0].misunderstanding_id))
     standings = [
       page.standing,
       method.standing,
-      page.answers[0].standing,
+      page.wrong_answers[0].standing,
       page.right_answers[0].standing,
     ]
     expect standings.all(it => it.status is :approved and it.author == "ann" and it.may_change)

@@ -46,7 +46,7 @@ fn take_step(head: TestClient, ann: TestClient, id: Str, method: Str, step: Step
     :record(answer) => ann.post_call(recording(id, method, "{answer % 24}", version: version))
     :add_right(answer) => ann.post_call(adding(id, "{answer % 24}", version: version))
     :edit_wrong(at, to) => {
-      shown = (try picked(page.answers, at)).shown
+      shown = (try picked(page.wrong_answers, at)).shown
       change = Edit.of(shown.attempt, Attempt { answer: "{to % 24}" })
       ann.post_call(Server.wrong_answers.update(shown.id, change))
     }
@@ -55,7 +55,9 @@ fn take_step(head: TestClient, ann: TestClient, id: Str, method: Str, step: Step
       ann.post_call(Server.right_answers.update(shown.id, Edit.of(shown.answer, "{to % 24}")))
     }
     :delete_wrong(at) => {
-      ann.post_call(Server.wrong_answers.delete(Seen.of((try picked(page.answers, at)).shown)))
+      ann.post_call(
+        Server.wrong_answers.delete(Seen.of((try picked(page.wrong_answers, at)).shown))
+      )
     }
     :reword => {
       change_question(ann, id, details => details.wording.prompt = "Question {version + 1}")

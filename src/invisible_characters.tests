@@ -168,7 +168,7 @@ fn paste_attempt(tab: BrowserTab, question_id: Str, number: Int, button: Str) ->
   tab.paste("The answer that it gives", "\u{202e}{2 * number}")
   tab.paste("How it gets there (optional)", "{number}\u{200b} * 2")
   tab.click(button)
-  copy page_of(signed_in("admin"), question_id).answers[0].shown.attempt
+  copy page_of(signed_in("admin"), question_id).wrong_answers[0].shown.attempt
 }
 
 test "what's pasted in a form for an answer is saved without them" {
@@ -208,7 +208,7 @@ test "an answer that's checked again is saved without them, even if nothing is t
     tab.click("Check five as also right again")
     tab.click("Add")
     page = page_of(head, id)
-    expect page.answers[1].shown.attempt == Attempt { answer: "20", working: "10 * 2" }
+    expect page.wrong_answers[1].shown.attempt == Attempt { answer: "20", working: "10 * 2" }
     expect page.also_right == ["five"]
   })
 }

@@ -1,6 +1,7 @@
 // The department's catalog of misunderstandings.
 import calls { Edit, Seen }
 import fields
+import json { Json }
 import server/backend { Now, Tx, User }
 import ./access
 import ./entries { Description, Misunderstanding, Status }
@@ -14,7 +15,10 @@ pub data MisunderstandingRow { key id: Text, name: Text, topic: Text, method: Te
 pub MisunderstandingRow is fields.Fields
 
 // All that a decision to delete one depends on.
-pub data ShownMisunderstanding { id: Text, description: Description, answer_count: Int }
+pub data ShownMisunderstanding { id: Text, description: Description, wrong_answer_count: Int }
+
+// A tab that stays open through an upgrade still goes by this name.
+pub ShownMisunderstanding is Json { wrong_answer_count as "answer_count" }
 
 pub data MisunderstandingPage { misunderstanding: ShownMisunderstanding, standing: Standing }
 
@@ -35,8 +39,8 @@ export query page(user: User, db: State, id: Text) -> MisunderstandingPage {
 }
 
 fn shown(db: State, id: Str, saved: Misunderstanding) -> ShownMisunderstanding {
-  answer_count = db.wrong_answers.count_by(it => it.misunderstanding, id)
-  ShownMisunderstanding { id, description: saved.description, answer_count }
+  wrong_answer_count = db.wrong_answers.count_by(it => it.misunderstanding, id)
+  ShownMisunderstanding { id, description: saved.description, wrong_answer_count }
 }
 
 export mutation add(user: User, now: Now, edit db: State, edit tx: Tx, typed: Description) -> Text {

@@ -1,6 +1,7 @@
 // The questions that teachers share.
 import calls { Edit, Seen }
 import fields
+import json { Json }
 import server/backend { Now, Tx, User }
 import ../share/wording { Wording }
 import ./access
@@ -12,7 +13,7 @@ import ./reviews { Standing }
 import ./right_answers { ListedRightAnswer }
 import ./state { State }
 import ./topics
-import ./wrong_answers { ListedAnswer }
+import ./wrong_answers { ListedWrongAnswer }
 
 // What a question's form has.
 pub data QuestionDetails { topic: Topic, wording: Wording }
@@ -26,7 +27,7 @@ pub data QuestionRow {
   right_answer: Text,
   topic: Text,
   status: Status,
-  answer_count: Int,
+  wrong_answer_count: Int,
   warning: Weakness,
 }
 
@@ -37,17 +38,22 @@ pub data ShownQuestion {
   id: Text,
   version: Int,
   details: QuestionDetails,
-  answer_count: Int,
+  wrong_answer_count: Int,
   right_answer_count: Int,
 }
 
 pub data QuestionPage {
   question: ShownQuestion,
   standing: Standing,
-  answers: List<ListedAnswer>,
+  wrong_answers: List<ListedWrongAnswer>,
   right_answers: List<ListedRightAnswer>,
   also_right: List<Text>,  // The other right answers that count.
 }
+
+// A tab that stays open through an upgrade still goes by these names.
+pub QuestionRow is Json { wrong_answer_count as "answer_count" }
+pub ShownQuestion is Json { wrong_answer_count as "answer_count" }
+pub QuestionPage is Json { wrong_answers as "answers" }
 
 export query list(_user: User, db: State) -> List<QuestionRow> {
   // Each question's warning is about its own answers that are in play.
@@ -72,7 +78,7 @@ export query list(_user: User, db: State) -> List<QuestionRow> {
       right_answer: saved.wording.right_answer,
       topic: saved.topic,
       status: saved.review.status,
-      answer_count: answers.size,
+      wrong_answer_count: answers.size,
       warning: weakness(db, saved, approved.also_right(db, id, saved), answers),
     }
   })
@@ -108,7 +114,7 @@ export query page(user: User, db: State, id: Text) -> QuestionPage {
   QuestionPage {
     question: shown(db, id, saved),
     standing: reviews.standing(db, user, id, saved.review),
-    answers: wrong_answers.for_question(db, user, id),
+    wrong_answers: wrong_answers.for_question(db, user, id),
     right_answers: right_answers.for_question(db, user, id),
     also_right: approved.also_right(db, id, saved),
   }
@@ -123,7 +129,7 @@ fn shown(db: State, id: Str, saved: Question) -> ShownQuestion {
     id,
     version: saved.version(),
     details: details_of(saved),
-    answer_count: db.wrong_answers.count_by(it => it.question, id),
+    wrong_answer_count: db.wrong_answers.count_by(it => it.question, id),
     right_answer_count: db.right_answers.count_by(it => it.question, id),
   }
 }
@@ -176,8 +182,8 @@ export mutation delete(user: User, edit db: State, seen: Seen<ShownQuestion>) {
   saved = access.question_to_change(db, user, id)
   seen.check_unchanged(shown(db, id, saved))
   quizzes.check_unused(db, id)
-  answer_ids = db.wrong_answers.all_with_key(it => it.question, id).keys()
-  wrong_answers.delete_all(edit db, user, answer_ids)
+  wrong_answer_ids = db.wrong_answers.all_with_key(it => it.question, id).keys()
+  wrong_answers.delete_all(edit db, user, wrong_answer_ids)
   right_answer_ids = db.right_answers.all_with_key(it => it.question, id).keys()
   right_answers.delete_all(edit db, user, right_answer_ids)
   db.questions.remove(id)

@@ -184,6 +184,6 @@ test "a teacher who moves on to the new question starts with a blank answer" {
     tab.type(css("#misunderstanding"), "Adds across")
     tab.type("The answer that it gives", "2/6")
     tab.click("Record")
-    expect not page_of(head, sum).answers[0].is_set_aside
+    expect not page_of(head, sum).wrong_answers[0].is_set_aside
   })
 }

@@ -224,8 +224,9 @@ test "Approve all is stopped once by a colleague's change to what it would appro
     queue = head.open_tab("/approvals")
     match news {
       :arrival => _ = add_question(ann, "1 + 1", "3")
-      :deletion =>
-        ann.send(Server.wrong_answers.delete(calls.Seen.of(page_of(ann, id).answers[1].shown)))
+      :deletion => ann.send(
+        Server.wrong_answers.delete(calls.Seen.of(page_of(ann, id).wrong_answers[1].shown))
+      )
       :new_warning | :lost_warning => change_answer(head, id, 0, "20")
     }
 

@@ -13,11 +13,11 @@ import ./reviews { Standing }
 import ./state { State }
 
 // All that a decision to delete one depends on.
-pub data ShownAnswer { id: Text, attempt: Attempt }
+pub data ShownWrongAnswer { id: Text, attempt: Attempt }
 
 // `asked` is the question as it was when this was recorded.
-pub data ListedAnswer {
-  shown: ShownAnswer,
+pub data ListedWrongAnswer {
+  shown: ShownWrongAnswer,
   misunderstanding_id: Text,
   misunderstanding_name: Text,
   misunderstanding_status: Status,
@@ -28,16 +28,16 @@ pub data ListedAnswer {
   standing: Standing,
 }
 
-pub fn for_question(db: State, user: User, question_id: Str) -> List<ListedAnswer> {
+pub fn for_question(db: State, user: User, question_id: Str) -> List<ListedWrongAnswer> {
   rows = db.wrong_answers.all_with_key(it => it.question, question_id).to_list()
   rows.map(((id, saved)) => listed(db, user, id, saved))
 }
 
-fn listed(db: State, user: User, id: Str, saved: WrongAnswer) -> ListedAnswer {
+fn listed(db: State, user: User, id: Str, saved: WrongAnswer) -> ListedWrongAnswer {
   question = access.question(db, user, saved.slot.question_id)
   misunderstanding = access.misunderstanding(db, user, saved.slot.misunderstanding_id)
-  ListedAnswer {
-    shown: ShownAnswer { id, attempt: saved.attempt },
+  ListedWrongAnswer {
+    shown: ShownWrongAnswer { id, attempt: saved.attempt },
     misunderstanding_id: saved.slot.misunderstanding_id,
     misunderstanding_name: misunderstanding.description.name,
     misunderstanding_status: misunderstanding.review.status,
@@ -131,10 +131,10 @@ export mutation update(
   attempt
 }
 
-export mutation delete(user: User, edit db: State, seen: Seen<ShownAnswer>) {
+export mutation delete(user: User, edit db: State, seen: Seen<ShownWrongAnswer>) {
   id = seen.value.id
   saved = access.wrong_answer_to_change(db, user, id)
-  seen.check_unchanged(ShownAnswer { id, attempt: saved.attempt })
+  seen.check_unchanged(ShownWrongAnswer { id, attempt: saved.attempt })
   remove(edit db, id)
 }
 

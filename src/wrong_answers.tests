@@ -23,7 +23,8 @@ pub fn add_sum_and_across(teacher: TestClient) -> (Text, Text) {
 
 // Gives each of a question's wrong answers, and whether it has been set aside.
 fn answers_to(teacher: TestClient, question_id: Str) -> List<(Text, Bool)> {
-  page_of(teacher, question_id).answers.map(it => (Text(it.shown.attempt.answer), it.is_set_aside))
+  page_of(teacher, question_id).wrong_answers
+    .map(it => (Text(it.shown.attempt.answer), it.is_set_aside))
 }
 
 test "changing a question sets aside its wrong answers, and undoing that doesn't restore them"
@@ -37,7 +38,7 @@ test "changing a question sets aside its wrong answers, and undoing that doesn't
 
     change_question(head, sum, details => details.wording.prompt = "1/2 + 1/4")
     expect answers_to(head, sum) == [("2/5", true)]
-    expect page_of(head, sum).answers[0].asked.prompt == "1/2 + 1/3"
+    expect page_of(head, sum).wrong_answers[0].asked.prompt == "1/2 + 1/3"
 
     change_question(head, sum, details => details.wording.prompt = "1/2 + 1/3")
     kill()
@@ -72,7 +73,7 @@ test "each answer that's set aside is shown with the question that it was record
     }
 
     expect answers_to(head, sum) == [("0", true), ("1", true), ("2", true)]
-    expect page_of(head, sum).answers.map(it => Text(it.asked.prompt))
+    expect page_of(head, sum).wrong_answers.map(it => Text(it.asked.prompt))
       == ["1/2 + 1/3", "1/2 + 1/4", "1/2 + 1/5"]
   })
 }
@@ -96,7 +97,7 @@ test "a misunderstanding gets no answer twice, unless that's late and so is set 
 
 // Changes the answer at this position on a question's screen.
 pub fn change_answer(teacher: TestClient, question_id: Str, at: Int, answer: Str) {
-  shown = copy page_of(teacher, question_id).answers[at].shown
+  shown = copy page_of(teacher, question_id).wrong_answers[at].shown
   _ = teacher.send(Server.wrong_answers.update(shown.id, Edit.of(shown.attempt, Attempt {
     answer,
   })))
@@ -174,7 +175,7 @@ test "an edit from a screen that shows the old question is refused" with scenari
     head = signed_in("admin")
     (sum, across) = add_sum_and_across(head)
     _ = head.send(recording(sum, across, "2/5"))
-    shown = copy page_of(head, sum).answers[0].shown
+    shown = copy page_of(head, sum).wrong_answers[0].shown
     change_question(head, sum, details => details.wording.prompt = "1/2 + 1/4")
     change = Edit.of(shown.attempt, Attempt { answer: "2/6" })
     expect head.send(Server.wrong_answers.update(shown.id, change)) fails e
@@ -218,7 +219,7 @@ test "only its author or a head can change or delete a wrong answer" with scenar
     (ann, bo) = (joined("ann"), joined("bo"))
     (sum, across) = add_sum_and_across(bo)
     _ = ann.send(recording(sum, across, "2/5"))
-    shown = copy page_of(bo, sum).answers[0].shown
+    shown = copy page_of(bo, sum).wrong_answers[0].shown
     change = Edit.of(shown.attempt, Attempt { answer: "2/6" })
     expect bo.send(Server.wrong_answers.update(shown.id, change)) fails e and e.kind is :forbidden
     expect bo.send(Server.wrong_answers.delete(Seen.of(shown))) fails e and e.kind is :forbidden

@@ -10,7 +10,7 @@ import ../../share/warnings { Rival }
 import ../../share/wording { Wording }
 import ../../src/misunderstandings
 import ../../src/questions { QuestionPage }
-import ../../src/wrong_answers { ListedAnswer, Recorded }
+import ../../src/wrong_answers { ListedWrongAnswer, Recorded }
 import ./concern { ConcernNote }
 import ./layout { Field, LongField }
 import ./math_fields { AnswerField, WorkingField }
@@ -18,7 +18,7 @@ import ./standing { ReapprovalHint }
 import ./typeset { AnswerChip, Math }
 
 // `recheck` is an answer that was set aside, which the form then starts from.
-pub view RecordAnswer(page: QuestionPage, recheck: ListedAnswer? = none, on.close) {
+pub view RecordAnswer(page: QuestionPage, recheck: ListedWrongAnswer? = none, on.close) {
   // The page follows other people's changes. This doesn't, so that an answer is recorded for the
   // question that it was worked out from.
   var asked = copy page.question
@@ -28,7 +28,7 @@ pub view RecordAnswer(page: QuestionPage, recheck: ListedAnswer? = none, on.clos
   // A misunderstanding's other answers aren't its rivals. No two have the same name.
   var chosen: Text? = none
   live chosen_name = @chosen else recheck?.misunderstanding_name else ""
-  live rivals = page.answers
+  live rivals = page.wrong_answers
     .filter(it => is_in_play(it) and not are_one_name(it.misunderstanding_name, @chosen_name))
     .map(as_rival)
 
@@ -83,7 +83,7 @@ fn are_one_name(first: Str, second: Str) -> Bool {
   unicode.name_key(first) == unicode.name_key(second)
 }
 
-pub fn as_rival(answer: ListedAnswer) -> Rival {
+pub fn as_rival(answer: ListedWrongAnswer) -> Rival {
   Rival { name: answer.misunderstanding_name, answer: answer.shown.attempt.answer }
 }
 
@@ -115,7 +115,7 @@ pub view Asked(wording: Wording) {
 }
 
 // Offers the misunderstandings, beginning with the question's own topic. `on.choose` gets the name.
-view MisunderstandingField(page: QuestionPage, recheck: ListedAnswer?, on.choose: Text) {
+view MisunderstandingField(page: QuestionPage, recheck: ListedWrongAnswer?, on.choose: Text) {
   var search = ""
   live catalog = Server.misunderstandings.list()
   live options = @catalog.map(rows => {
@@ -146,11 +146,11 @@ view MisunderstandingField(page: QuestionPage, recheck: ListedAnswer?, on.choose
 }
 
 // Whether an answer counts, or will once it's approved.
-pub fn is_in_play(answer: ListedAnswer) -> Bool {
+pub fn is_in_play(answer: ListedWrongAnswer) -> Bool {
   not answer.is_set_aside and answer.standing.status is not :sent_back
 }
 
-pub view EditAnswer(answer: ListedAnswer, on.close) {
+pub view EditAnswer(answer: ListedWrongAnswer, on.close) {
   var draft = Draft.of(answer.shown.attempt)
 
   <dialog.AlertDialog class="editor" aria-label="Edit wrong answer" on.close={on.close()}>

@@ -4,7 +4,7 @@ import icons { Icon }
 import widgets/dialog
 import ../../share/invisible { visible }
 import ../../src/questions { QuestionPage }
-import ../../src/wrong_answers { ListedAnswer }
+import ../../src/wrong_answers { ListedWrongAnswer }
 import ./answer_forms { EditAnswer, RecordAnswer, is_in_play }
 import ./concern { ConcernNote }
 import ./recheck { Progress, Recheck, WasFor }
@@ -14,7 +14,7 @@ import ./standing { Byline, StatusBadge }
 import ./typeset { AnswerChip, Math }
 
 pub view WrongAnswers(page: QuestionPage) {
-  live current = page.answers.filter(answer => not answer.is_set_aside)
+  live current = page.wrong_answers.filter(answer => not answer.is_set_aside)
   var is_recording = false
 
   // The dialog is drawn here and not in its row, which moves if the question is changed.
@@ -41,12 +41,12 @@ pub view WrongAnswers(page: QuestionPage) {
   if @is_recording {
     <RecordAnswer page={page} on.close={@is_recording = false}/>
   }
-  if page.answers.first_where(answer => answer.shown.id == @editing_id) is some(answer) {
+  if page.wrong_answers.first_where(answer => answer.shown.id == @editing_id) is some(answer) {
     <EditAnswer answer={answer} on.close={@editing_id = none}/>
   }
 }
 
-view CurrentRow(answer: ListedAnswer, on.edit) {
+view CurrentRow(answer: ListedWrongAnswer, on.edit) {
   live attempt = answer.shown.attempt
 
   <li>
@@ -75,9 +75,9 @@ view CurrentRow(answer: ListedAnswer, on.edit) {
 }
 
 pub view SetAsideAnswers(page: QuestionPage) {
-  live set_aside = page.answers.filter(answer => answer.is_set_aside).reversed()
+  live set_aside = page.wrong_answers.filter(answer => answer.is_set_aside).reversed()
   live set_aside_right = page.right_answers.filter(answer => answer.is_set_aside).reversed()
-  var rechecking: ListedAnswer? = none
+  var rechecking: ListedWrongAnswer? = none
   var rechecking_right: Text? = none
 
   if not @set_aside.is_empty() or not @set_aside_right.is_empty() {
@@ -112,8 +112,8 @@ pub view SetAsideAnswers(page: QuestionPage) {
   }
 }
 
-fn progress_of(page: QuestionPage, answer: ListedAnswer) -> Progress {
-  group = page.answers.filter(it => it.misunderstanding_id == answer.misunderstanding_id)
+fn progress_of(page: QuestionPage, answer: ListedWrongAnswer) -> Progress {
+  group = page.wrong_answers.filter(it => it.misunderstanding_id == answer.misunderstanding_id)
   recheck.progress(
     page.question.details.wording,
     answer.shown.attempt.answer,
@@ -122,7 +122,7 @@ fn progress_of(page: QuestionPage, answer: ListedAnswer) -> Progress {
   )
 }
 
-view SetAsideRow(answer: ListedAnswer, progress: Progress, on.recheck) {
+view SetAsideRow(answer: ListedWrongAnswer, progress: Progress, on.recheck) {
   <li>
     <AnswerChip text={answer.shown.attempt.answer}/>
     <div class="titled">
@@ -134,11 +134,11 @@ view SetAsideRow(answer: ListedAnswer, progress: Progress, on.recheck) {
   </li>
 }
 
-fn title_of(answer: ListedAnswer) -> Text {
+fn title_of(answer: ListedWrongAnswer) -> Text {
   visible("{answer.shown.attempt.answer} for {answer.misunderstanding_name}")
 }
 
-view DeleteButton(answer: ListedAnswer) {
+view DeleteButton(answer: ListedWrongAnswer) {
   live decision = calls.deciding_on(answer.shown)
 
   <button

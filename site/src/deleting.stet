@@ -12,8 +12,8 @@ pub fn counted_answers(wrong: Int, right: Int) -> Text {
 }
 
 // Asks before a question or a misunderstanding is deleted, and says what would go with it.
-pub fn confirm_delete(title: Str, answer_count: Int, right_answer_count: Int = 0) -> Bool {
-  answers = counted_answers(answer_count, right_answer_count)
+pub fn confirm_delete(title: Str, wrong_answer_count: Int, right_answer_count: Int = 0) -> Bool {
+  answers = counted_answers(wrong_answer_count, right_answer_count)
   detail = if answers.is_empty() { "" } else { "That also deletes the {answers} recorded for it." }
   await dialog.confirm(title, detail: detail, accept: "Delete it", is_destructive: true)
 }

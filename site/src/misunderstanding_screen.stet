@@ -50,7 +50,7 @@ view ChangeButtons(page: MisunderstandingPage) {
       class="ghost"
       on.click={
         question = "Delete “{page.misunderstanding.description.name}”?"
-        if await confirm_delete(question, page.misunderstanding.answer_count) {
+        if await confirm_delete(question, page.misunderstanding.wrong_answer_count) {
           await Server.misunderstandings.delete(@decision.seen)
           router.push("/misunderstandings")
         }

@@ -35,7 +35,7 @@ pub view EditQuestion(page: QuestionPage, on.close) {
   var draft = Draft.of(page.question.details)
   live is_reworded = @draft.wording.value() != page.question.details.wording
   live at_stake = counted_answers(
-    wrong: page.answers.count(answer => not answer.is_set_aside),
+    wrong: page.wrong_answers.count(answer => not answer.is_set_aside),
     right: page.right_answers.count(answer => not answer.is_set_aside),
   )
 

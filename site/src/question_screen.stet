@@ -45,7 +45,7 @@ view ChangeButtons(page: QuestionPage) {
     <button
       class="ghost"
       on.click={
-        (wrong, right) = (page.question.answer_count, page.question.right_answer_count)
+        (wrong, right) = (page.question.wrong_answer_count, page.question.right_answer_count)
         if await confirm_delete("Delete this question?", wrong, right_answer_count: right) {
           await Server.questions.delete(@decision.seen)
           router.push("/questions")

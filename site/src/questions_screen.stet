@@ -13,7 +13,7 @@ view QuestionsScreen() at "/questions" in Shell {
     data_table.column("prompt", "Question", cell_class: "wrap"),
     data_table.column("right_answer", "Right answer", sortable: false),
     data_table.column("topic", "Topic", filter: true),
-    data_table.column("answer_count", "Wrong answers"),
+    data_table.column("wrong_answer_count", "Wrong answers"),
     data_table.column("warning", "Warnings", searchable: false),
     data_table.column("status", "Status", options: status_options()),
   ]

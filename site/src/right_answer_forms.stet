@@ -83,7 +83,7 @@ pub view EditRightAnswer(page: QuestionPage, answer: ListedRightAnswer, on.close
 
 // Names the misunderstandings that give this answer to the question as it is now.
 pub view GivenBy(page: QuestionPage, answer: Str) {
-  live rivals = page.answers.filter(is_in_play).map(as_rival)
+  live rivals = page.wrong_answers.filter(is_in_play).map(as_rival)
 
   <ConcernNote concern={warnings.concern_if_right(page.question.details.wording, answer, @rivals)}/>
 }
