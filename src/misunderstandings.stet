@@ -5,10 +5,10 @@ import json { Json }
 import server/backend { Now, Tx, User }
 import ./access
 import ./entries { Description, Misunderstanding, Status }
+import ./recorded_answers
 import ./reviews { Standing }
 import ./state { State }
 import ./topics
-import ./wrong_answers
 
 pub data MisunderstandingRow { key id: Text, name: Text, topic: Text, method: Text, status: Status }
 
@@ -75,8 +75,8 @@ export mutation delete(user: User, edit db: State, seen: Seen<ShownMisunderstand
   id = seen.value.id
   saved = access.misunderstanding_to_change(db, user, id)
   seen.check_unchanged(shown(db, id, saved))
-  answer_ids = db.wrong_answers.all_with_key(it => it.misunderstanding, id).keys()
-  wrong_answers.delete_all(edit db, user, answer_ids)
+  wrong_answer_ids = db.wrong_answers.all_with_key(it => it.misunderstanding, id).keys()
+  recorded_answers.delete_all(edit db, user, :wrong, wrong_answer_ids)
   db.misunderstandings.remove(id)
   db.feedback.remove(id)
 }

@@ -9,6 +9,7 @@ import ./approved
 import ./concerns
 import ./entries { Question, Status, Topic, WrongAnswer }
 import ./quizzes
+import ./recorded_answers
 import ./reviews { Standing }
 import ./right_answers { ListedRightAnswer }
 import ./state { State }
@@ -183,9 +184,9 @@ export mutation delete(user: User, edit db: State, seen: Seen<ShownQuestion>) {
   seen.check_unchanged(shown(db, id, saved))
   quizzes.check_unused(db, id)
   wrong_answer_ids = db.wrong_answers.all_with_key(it => it.question, id).keys()
-  wrong_answers.delete_all(edit db, user, wrong_answer_ids)
+  recorded_answers.delete_all(edit db, user, :wrong, wrong_answer_ids)
   right_answer_ids = db.right_answers.all_with_key(it => it.question, id).keys()
-  right_answers.delete_all(edit db, user, right_answer_ids)
+  recorded_answers.delete_all(edit db, user, :right, right_answer_ids)
   db.questions.remove(id)
   db.feedback.remove(id)
 }

@@ -1,5 +1,5 @@
-// A question's other right answers. Like its wrong ones, each is an entry of its own, for one
-// version of the question.
+// A question's other right answers, each of which is an entry of its own. recorded_answers.stet has
+// what they share with the wrong answers.
 import calls { Edit, Seen }
 import server/backend { Now, Tx, User }
 import ../share/invisible { visible }
@@ -8,9 +8,9 @@ import ../share/wording { Answer, Wording }
 import ./access
 import ./account
 import ./entries { Question, RightAnswer, most_answers }
+import ./recorded_answers { Recorded }
 import ./reviews { Standing }
 import ./state { State }
-import ./wrong_answers { Recorded }
 
 // All that a decision to delete one depends on.
 pub data ShownRightAnswer { id: Text, answer: Answer }
@@ -30,7 +30,7 @@ pub fn for_question(db: State, user: User, question_id: Str) -> List<ListedRight
   rows.map(((id, saved)) => ListedRightAnswer {
     shown: ShownRightAnswer { id, answer: saved.answer },
     version: saved.version,
-    asked: question.earlier.get(saved.version - 1) else question.wording,
+    asked: question.wording_at(saved.version),
     is_set_aside: saved.is_set_aside(question),
     standing: reviews.standing(db, user, id, saved.review),
   })
@@ -76,12 +76,11 @@ export mutation add(
         and has_room(old db, question_id, current, answer, none)))
 
   question = access.question(db, user, question_id)
-  wrong_answers.check_version(question, version)
+  recorded_answers.check_version(question, version)
   added = RightAnswer { question_id, version, answer, review: reviews.of_addition(user, now) }
   if not added.is_set_aside(question) { check_room(db, question_id, question, answer, none) }
   db.right_answers.insert(tx.new_id(), added)
-  if added.is_set_aside(question) { return :set_aside }
-  if added.review.status is :approved { :approved } else { :waiting }
+  recorded_answers.outcome(question, version, added.review)
 }
 
 export mutation update(
@@ -102,7 +101,7 @@ export mutation update(
 
   saved = access.right_answer_to_change(db, user, id)
   question = access.question(db, user, saved.question_id)
-  wrong_answers.check_is_current(question, saved.version)
+  recorded_answers.check_is_current(question, saved.version)
   answer = change.over(saved.answer)
   if reviews.needs_saving(saved.review, is_changed: answer != saved.answer) {
     check_room(db, saved.question_id, question, answer, id)
@@ -119,26 +118,7 @@ export mutation delete(user: User, edit db: State, seen: Seen<ShownRightAnswer>)
   id = seen.value.id
   saved = access.right_answer_to_change(db, user, id)
   seen.check_unchanged(ShownRightAnswer { id, answer: saved.answer })
-  remove(edit db, id)
-}
-
-// For those of a question that's being deleted.
-pub fn delete_all(edit db: State, user: User, ids: [Text]) {
-  for id in ids {
-    saved = db.right_answers.get(id) else continue
-    if not access.may_change(user, saved.review.author_id) {
-      fail calls.forbidden(
-        "A colleague has added a right answer to this, so only a department head can delete it."
-      )
-    }
-
-    remove(edit db, id)
-  }
-}
-
-fn remove(edit db: State, id: Str) {
-  db.right_answers.remove(id)
-  db.feedback.remove(id)
+  recorded_answers.remove(edit db, :right, id)
 }
 
 // `own_id` is that of the answer that's being edited, which isn't in its own way.

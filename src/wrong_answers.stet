@@ -1,5 +1,5 @@
-// The answers that each misunderstanding gives to a question. Each is recorded for one version of
-// the question, so a change to that sets them all aside without touching them.
+// The answers that each misunderstanding gives to a question. recorded_answers.stet has what
+// they share with the other right answers.
 import calls { Edit, Seen }
 import server/backend { Now, Tx, User }
 import ../share/invisible { visible }
@@ -9,6 +9,7 @@ import ./access
 import ./account
 import ./concerns
 import ./entries { Attempt, Question, Slot, Status, WrongAnswer, most_answers }
+import ./recorded_answers { Recorded }
 import ./reviews { Standing }
 import ./state { State }
 
@@ -42,14 +43,12 @@ fn listed(db: State, user: User, id: Str, saved: WrongAnswer) -> ListedWrongAnsw
     misunderstanding_name: misunderstanding.description.name,
     misunderstanding_status: misunderstanding.review.status,
     version: saved.slot.version,
-    asked: question.earlier.get(saved.slot.version - 1) else question.wording,
+    asked: question.wording_at(saved.slot.version),
     is_set_aside: saved.slot.is_set_aside(question),
     concern: concerns.about(db, id),
     standing: reviews.standing(db, user, id, saved.review),
   }
 }
-
-pub type Recorded = approved | waiting | set_aside
 
 // `version` is the one that the teacher was looking at, which may no longer be the question's.
 export mutation record(
@@ -95,13 +94,12 @@ export mutation record(
 
   question = access.question(db, user, question_id)
   _ = access.misunderstanding(db, user, misunderstanding_id)
-  check_version(question, version)
+  recorded_answers.check_version(question, version)
   slot = Slot { question_id, version, misunderstanding_id }
   if not slot.is_set_aside(question) { check_room(db, question, slot, attempt.answer, none) }
   review = reviews.of_addition(user, now)
   db.wrong_answers.insert(tx.new_id(), WrongAnswer { slot, attempt, review })
-  if slot.is_set_aside(question) { return :set_aside }
-  if review.status is :approved { :approved } else { :waiting }
+  recorded_answers.outcome(question, version, review)
 }
 
 export mutation update(
@@ -120,7 +118,7 @@ export mutation update(
 
   saved = access.wrong_answer_to_change(db, user, id)
   question = access.question(db, user, saved.slot.question_id)
-  check_is_current(question, saved.slot.version)
+  recorded_answers.check_is_current(question, saved.slot.version)
   attempt = change.over(saved.attempt)
   if reviews.needs_saving(saved.review, is_changed: attempt != saved.attempt) {
     check_room(db, question, saved.slot, attempt.answer, id)
@@ -135,40 +133,7 @@ export mutation delete(user: User, edit db: State, seen: Seen<ShownWrongAnswer>)
   id = seen.value.id
   saved = access.wrong_answer_to_change(db, user, id)
   seen.check_unchanged(ShownWrongAnswer { id, attempt: saved.attempt })
-  remove(edit db, id)
-}
-
-// For the wrong answers of a question or a misunderstanding that's being deleted.
-pub fn delete_all(edit db: State, user: User, ids: [Text]) {
-  for id in ids {
-    saved = db.wrong_answers.get(id) else continue
-    if not access.may_change(user, saved.review.author_id) {
-      fail calls.forbidden(
-        "A colleague has recorded a wrong answer for this, so only a department head can delete it."
-      )
-    }
-
-    remove(edit db, id)
-  }
-}
-
-fn remove(edit db: State, id: Str) {
-  db.wrong_answers.remove(id)
-  db.feedback.remove(id)
-}
-
-pub fn check_version(question: Question, version: Int) {
-  if not 1 <= version <= question.version() {
-    fail calls.invalid("The question has no such version. Reload the page and try again.")
-  }
-}
-
-pub fn check_is_current(question: Question, version: Int) {
-  if version != question.version() {
-    fail calls.invalid(
-      "The question has changed, so this answer has been set aside. Check it against the new question."
-    )
-  }
+  recorded_answers.remove(edit db, :wrong, id)
 }
 
 // `own_id` is that of the answer that's being edited, which isn't in its own way.

@@ -10,7 +10,8 @@ import ../../share/warnings { Rival }
 import ../../share/wording { Wording }
 import ../../src/misunderstandings
 import ../../src/questions { QuestionPage }
-import ../../src/wrong_answers { ListedWrongAnswer, Recorded }
+import ../../src/recorded_answers { Recorded }
+import ../../src/wrong_answers { ListedWrongAnswer }
 import ./concern { ConcernNote }
 import ./layout { Field, LongField }
 import ./math_fields { AnswerField, WorkingField }
