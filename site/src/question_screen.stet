@@ -4,11 +4,10 @@ import icons { Icon }
 import router
 import ../../share/invisible { visible }
 import ../../src/questions { QuestionPage }
-import ./answer_lists { SetAsideAnswers, WrongAnswers }
+import ./answer_lists { RightAnswers, SetAsideAnswers, WrongAnswers }
 import ./deleting { confirm_delete }
 import ./layout { Shell }
 import ./question_forms { EditQuestion }
-import ./right_answer_lists { RightAnswers }
 import ./standing { Byline, StandingNotice }
 import ./typeset { KeyChips, Math }
 
