@@ -33,7 +33,9 @@ pub data Question { topic: Topic, wording: Wording, earlier: List<Wording> = [],
 // Versions count from 1. A number is never used again, even if a change is undone.
 pub fn Question.version(self) -> Int { @earlier.size + 1 }
 
-pub fn Question.wording_at(self, version: Int) -> Wording { @earlier.get(version - 1) else @wording }
+pub fn Question.wording_at(self, version: Int) -> Wording {
+  @earlier.get(version - 1) else @wording
+}
 
 pub fn Question.reword(edit self, take wording: Wording) {
   if wording != @wording { @earlier.push(replace(edit @wording, wording)) }

@@ -2,11 +2,11 @@
 // row moves if the question is changed.
 import icons { Icon }
 import ../../src/questions { QuestionPage }
-import ./answer_forms { EditAnswer, RecordAnswer }
 import ./answer_rows { AnyAnswer, CurrentRow, SetAsideRow, right_row, wrong_row }
 import ./concern { ConcernNote }
 import ./recheck { progress_of }
 import ./right_answer_forms { AddRightAnswer, EditRightAnswer, GivenBy }
+import ./wrong_answer_forms { EditWrongAnswer, RecordWrongAnswer }
 
 pub view RightAnswers(page: QuestionPage) {
   live current = page.right_answers.filter(answer => not answer.is_set_aside)
@@ -68,10 +68,10 @@ pub view WrongAnswers(page: QuestionPage) {
     </ul>
   </section>
   if @is_recording {
-    <RecordAnswer page={page} on.close={@is_recording = false}/>
+    <RecordWrongAnswer page={page} on.close={@is_recording = false}/>
   }
   if page.wrong_answers.first_where(answer => answer.shown.id == @editing_id) is some(answer) {
-    <EditAnswer answer={answer} on.close={@editing_id = none}/>
+    <EditWrongAnswer answer={answer} on.close={@editing_id = none}/>
   }
 }
 
@@ -99,7 +99,11 @@ pub view SetAsideAnswers(page: QuestionPage) {
     </section>
   }
   match @rechecking {
-    some(:wrong(answer)) => <RecordAnswer page={page} recheck={answer} on.close={@rechecking = none}/>
+    some(:wrong(answer)) => <RecordWrongAnswer
+      page={page}
+      recheck={answer}
+      on.close={@rechecking = none}
+    />
     some(:right(answer)) => <AddRightAnswer
       page={page}
       first_answer={answer.shown.answer}

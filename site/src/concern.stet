@@ -1,5 +1,6 @@
 import icons { Icon }
-import ../../share/warnings { Concern }
+import ../../share/warnings { Concern, Rival }
+import ../../src/questions { QuestionPage }
 
 // The warning beside one answer, if it has one.
 pub view ConcernNote(concern: Concern?) {
@@ -18,3 +19,10 @@ pub view ConcernNote(concern: Concern?) {
 }
 
 fn quoted(names: [Text], separator: Str) -> Text { names.map(name => "“{name}”").join(separator) }
+
+// What an answer is compared with: the wrong answers that count, or will once they're approved.
+pub fn rivals_on(page: QuestionPage) -> List<Rival> {
+  page.wrong_answers
+    .filter(it => not it.is_set_aside and it.standing.status is not :sent_back)
+    .map(it => Rival { name: it.misunderstanding_name, answer: it.shown.attempt.answer })
+}

@@ -3,57 +3,61 @@ import editing { Draft }
 import widgets/dialog
 import ../../share/invisible { visible }
 import ../../share/warnings
-import ../../src/questions { QuestionPage }
+import ../../src/questions { QuestionPage, ShownQuestion }
 import ../../src/right_answers { ListedRightAnswer }
-import ./answer_forms { Asked, ChangedNotice, announce, as_rival, is_in_play }
-import ./concern { ConcernNote }
+import ./answer_dialog { Asked, NewAnswerDialog, announce }
+import ./concern { ConcernNote, rivals_on }
 import ./layout { Field }
 import ./math_fields { AnswerField }
 import ./standing { ReapprovalHint }
 
 // `first_answer` is one that was set aside, if that's being checked again.
 pub view AddRightAnswer(page: QuestionPage, first_answer: Str = "", on.close) {
-  // The page follows other people's changes. This doesn't, so that an answer is added to the
-  // question that it was worked out from.
-  var asked = copy page.question
+  <NewAnswerDialog title="Another right answer" latest={page.question} on.close={on.close()}>
+    view answer_form(asked) {
+      <AddForm
+        key={asked.version}
+        page={page}
+        asked={asked}
+        first_answer={first_answer}
+        on.close={await on.close()}
+      />
+    }
+  </NewAnswerDialog>
+}
+
+view AddForm(page: QuestionPage, asked: ShownQuestion, first_answer: Str, on.close) {
   var typed: Text? = none
 
-  <dialog.AlertDialog class="editor" aria-label="Another right answer" on.close={on.close()}>
-    <h2>"Another right answer"</h2>
-    <Asked wording={@asked.details.wording}/>
-    if page.question.version != @asked.version {
-      <ChangedNotice on.move_on={(@asked, @typed) = (copy page.question, none)}/>
+  // allow(unchecked-edit): this adds an answer, and the one that it starts from stays as it is.
+  <form
+    id="add-right-answer"
+    key={asked.version}
+    on.submit={
+      announce(await Server.right_answers.add(asked.id, asked.version, form))
+      await on.close()
     }
-    // allow(unchecked-edit): this adds an answer, and the one that it starts from stays as it is.
-    <form
-      id="add-right-answer"
-      key={@asked.version}
-      on.submit={
-        announce(await Server.right_answers.add(@asked.id, @asked.version, form))
-        await on.close()
+  >
+    <Field
+      label="Also right"
+      name="answer"
+      value={visible(first_answer)}
+      required
+      autofocus
+      autocomplete="off"
+      on.input={
+        @typed = value
+        math_fields.keep_visible("add-right-answer", "answer", value)
       }
-    >
-      <Field
-        label="Also right"
-        name="answer"
-        value={visible(first_answer)}
-        required
-        autofocus
-        autocomplete="off"
-        on.input={
-          @typed = value
-          math_fields.keep_visible("add-right-answer", "answer", value)
-        }
-      />
-      if page.question.version == @asked.version {
-        <GivenBy page={page} answer={@typed else first_answer}/>
-      }
-      <footer>
-        <button type="button" on.click={on.close()}>"Cancel"</button>
-        <button class="primary">"Add"</button>
-      </footer>
-    </form>
-  </dialog.AlertDialog>
+    />
+    if page.question.version == asked.version {
+      <GivenBy page={page} answer={@typed else first_answer}/>
+    }
+    <footer>
+      <button type="button" on.click={on.close()}>"Cancel"</button>
+      <button class="primary">"Add"</button>
+    </footer>
+  </form>
 }
 
 pub view EditRightAnswer(page: QuestionPage, answer: ListedRightAnswer, on.close) {
@@ -83,7 +87,7 @@ pub view EditRightAnswer(page: QuestionPage, answer: ListedRightAnswer, on.close
 
 // Names the misunderstandings that give this answer to the question as it is now.
 pub view GivenBy(page: QuestionPage, answer: Str) {
-  live rivals = page.wrong_answers.filter(is_in_play).map(as_rival)
+  live rivals = rivals_on(page)
 
   <ConcernNote concern={warnings.concern_if_right(page.question.details.wording, answer, @rivals)}/>
 }

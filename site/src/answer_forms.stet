@@ -1,177 +1,0 @@
-// The dialogs that record a wrong answer and edit one.
-import editing { Draft }
-import text_search
-import unicode
-import widgets/combobox { Option, SearchableSelect }
-import widgets/dialog
-import widgets/toasts
-import ../../share/invisible { visible }
-import ../../share/warnings { Rival }
-import ../../share/wording { Wording }
-import ../../src/misunderstandings
-import ../../src/questions { QuestionPage }
-import ../../src/recorded_answers { Recorded }
-import ../../src/wrong_answers { ListedWrongAnswer }
-import ./concern { ConcernNote }
-import ./layout { Field, LongField }
-import ./math_fields { AnswerField, WorkingField }
-import ./standing { ReapprovalHint }
-import ./typeset { AnswerChip, Math }
-
-// `recheck` is an answer that was set aside, which the form then starts from.
-pub view RecordAnswer(page: QuestionPage, recheck: ListedWrongAnswer? = none, on.close) {
-  // The page follows other people's changes. This doesn't, so that an answer is recorded for the
-  // question that it was worked out from.
-  var asked = copy page.question
-  var typed: Text? = none
-  live answer = @typed else recheck?.shown.attempt.answer else ""
-
-  // A misunderstanding's other answers aren't its rivals. No two have the same name.
-  var chosen: Text? = none
-  live chosen_name = @chosen else recheck?.misunderstanding_name else ""
-  live rivals = page.wrong_answers
-    .filter(it => is_in_play(it) and not are_one_name(it.misunderstanding_name, @chosen_name))
-    .map(as_rival)
-
-  <dialog.AlertDialog class="editor" aria-label="Record a wrong answer" on.close={on.close()}>
-    <h2>"Record a wrong answer"</h2>
-    <Asked wording={@asked.details.wording}/>
-    if page.question.version != @asked.version {
-      <ChangedNotice on.move_on={(@asked, @typed, @chosen) = (copy page.question, none, none)}/>
-    }
-    // allow(unchecked-edit): this adds an answer, and the one that it starts from stays as it is.
-    <form
-      id="record-answer"
-      key={@asked.version}
-      on.submit={
-        announce(await Server.wrong_answers.record(@asked.id, @asked.version, form))
-        await on.close()
-      }
-    >
-      <MisunderstandingField page={page} recheck={recheck} on.choose={@chosen = value}/>
-      <Field
-        label="The answer that it gives"
-        name="answer"
-        value={visible(recheck?.shown.attempt.answer else "")}
-        required
-        autocomplete="off"
-        on.input={
-          @typed = value
-          math_fields.keep_visible("record-answer", "answer", value)
-        }
-      />
-      if page.question.version == @asked.version {
-        <ConcernNote
-          concern={warnings.concern(@asked.details.wording, page.also_right, @answer, @rivals)}
-        />
-      }
-      <LongField
-        label="How it gets there (optional)"
-        name="working"
-        value={visible(recheck?.shown.attempt.working else "")}
-        on.input={math_fields.keep_visible("record-answer", "working", value)}
-      />
-      <footer>
-        <button type="button" on.click={on.close()}>"Cancel"</button>
-        <button class="primary">"Record"</button>
-      </footer>
-    </form>
-  </dialog.AlertDialog>
-}
-
-// A name that's typed in full needn't have its capitals.
-fn are_one_name(first: Str, second: Str) -> Bool {
-  unicode.name_key(first) == unicode.name_key(second)
-}
-
-pub fn as_rival(answer: ListedWrongAnswer) -> Rival {
-  Rival { name: answer.misunderstanding_name, answer: answer.shown.attempt.answer }
-}
-
-pub view ChangedNotice(on.move_on) {
-  <div class="alert warning" role="alert">
-    <div class="stack">
-      <p>"This question has just been changed, so an answer to the one above will be set aside."</p>
-      <button class="small" on.click={on.move_on()}>"Show the new question"</button>
-    </div>
-  </div>
-}
-
-pub fn announce(outcome: Recorded) {
-  match outcome {
-    :approved => toasts.show("Recorded.", kind: :success)
-    :waiting => toasts.show("Recorded. It counts once a head approves it.", kind: :success)
-    :set_aside => toasts.show(
-      "The question changed while you were working, so your answer was set aside. Check it against the new question.",
-      kind: :warning,
-      duration: 0s,
-    )
-  }
-}
-
-pub view Asked(wording: Wording) {
-  <p class="asked">
-    <Math text={wording.prompt}/> <AnswerChip text={wording.right_answer} is_right={true}/>
-  </p>
-}
-
-// Offers the misunderstandings, beginning with the question's own topic. `on.choose` gets the name.
-view MisunderstandingField(page: QuestionPage, recheck: ListedWrongAnswer?, on.choose: Text) {
-  var search = ""
-  live catalog = Server.misunderstandings.list()
-  live options = @catalog.map(rows => {
-    rows
-      .filter(row => text_search.contains(row.name, @search))
-      .sorted_by(row => (row.topic != page.question.details.topic, row.name[..]))
-      .map(row => Option { value: row.id, label: row.name })
-  })
-
-  <div class="field">
-    <label for="misunderstanding">"Misunderstanding"</label>
-    <SearchableSelect
-      id="misunderstanding"
-      name="misunderstanding_id"
-      options={@options}
-      initial={recheck.map(it => Option {
-        value: it.misunderstanding_id,
-        label: it.misunderstanding_name,
-      })}
-      placeholder="Search the catalog"
-      no_options="No match. Add it to the catalog first."
-      required
-      autofocus={recheck is none}
-      on.search={@search = value}
-      on.change={on.choose(value)}
-    />
-  </div>
-}
-
-// Whether an answer counts, or will once it's approved.
-pub fn is_in_play(answer: ListedWrongAnswer) -> Bool {
-  not answer.is_set_aside and answer.standing.status is not :sent_back
-}
-
-pub view EditAnswer(answer: ListedWrongAnswer, on.close) {
-  var draft = Draft.of(answer.shown.attempt)
-
-  <dialog.AlertDialog class="editor" aria-label="Edit wrong answer" on.close={on.close()}>
-    <h2>{answer.misunderstanding_name}</h2>
-    <Asked wording={answer.asked}/>
-    <form
-      edits={edit @draft}
-      key={answer.shown.id}
-      on.submit={
-        await Server.wrong_answers.update(answer.shown.id, form)
-        on.close()
-      }
-    >
-      <AnswerField label="The answer that it gives" answer={edit @draft.answer} autofocus/>
-      <WorkingField working={edit @draft.working}/>
-      <ReapprovalHint standing={answer.standing}/>
-      <footer>
-        <button type="button" on.click={on.close()}>"Cancel"</button>
-        <button class="primary">"Save"</button>
-      </footer>
-    </form>
-  </dialog.AlertDialog>
-}
