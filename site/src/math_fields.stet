@@ -1,7 +1,7 @@
-// Fields for a question or an answer. Like Math, they leave out invisible characters, but a saved
-// text stays as it is until it's edited.
+// Every form takes a question, an answer or its working through these fields, whether it adds or
+// edits. Like Math, they leave out invisible characters, but a saved text stays as it is until it's
+// edited.
 import editing { Draft }
-import form_state
 import ../../share/invisible { visible }
 import ../../share/wording { Answer, Prompt }
 import ../../src/entries { Remark }
@@ -38,11 +38,4 @@ pub view WorkingField(edit working: Draft<Remark>) {
     value={visible(@working.text())}
     on.input={editing.enter(edit @working, visible(value))}
   />
-}
-
-// Does the same for a named field, which has just had this typed or pasted in it.
-pub action keep_visible(form_id: Text, name: Text, typed: Text) {
-  restart if running
-
-  if visible(typed) != typed { await form_state.enter(form_id, name, visible(typed)) }
 }

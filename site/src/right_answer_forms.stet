@@ -3,11 +3,11 @@ import editing { Draft }
 import widgets/dialog
 import ../../share/invisible { visible }
 import ../../share/warnings
+import ../../share/wording { Answer }
 import ../../src/questions { QuestionPage, ShownQuestion }
 import ../../src/right_answers { ListedRightAnswer }
 import ./answer_dialog { Asked, NewAnswerDialog, announce }
 import ./concern { ConcernNote, rivals_on }
-import ./layout { Field }
 import ./math_fields { AnswerField }
 import ./standing { ReapprovalHint }
 
@@ -27,31 +27,20 @@ pub view AddRightAnswer(page: QuestionPage, first_answer: Str = "", on.close) {
 }
 
 view AddForm(page: QuestionPage, asked: ShownQuestion, first_answer: Str, on.close) {
-  var typed: Text? = none
+  var draft =
+    Draft<Answer>.blank().preset((edit new) => editing.enter(edit new, visible(first_answer)))
 
-  // allow(unchecked-edit): this adds an answer, and the one that it starts from stays as it is.
   <form
-    id="add-right-answer"
+    edits={edit @draft}
     key={asked.version}
     on.submit={
       announce(await Server.right_answers.add(asked.id, asked.version, form))
       await on.close()
     }
   >
-    <Field
-      label="Also right"
-      name="answer"
-      value={visible(first_answer)}
-      required
-      autofocus
-      autocomplete="off"
-      on.input={
-        @typed = value
-        math_fields.keep_visible("add-right-answer", "answer", value)
-      }
-    />
+    <AnswerField label="Also right" answer={edit @draft} autofocus/>
     if page.question.version == asked.version {
-      <GivenBy page={page} answer={@typed else first_answer}/>
+      <GivenBy page={page} answer={@draft.text()}/>
     }
     <footer>
       <button type="button" on.click={on.close()}>"Cancel"</button>

@@ -6,12 +6,12 @@ import widgets/combobox { Option, SearchableSelect }
 import widgets/dialog
 import ../../share/invisible { visible }
 import ../../share/warnings
+import ../../src/entries { Attempt }
 import ../../src/misunderstandings
 import ../../src/questions { QuestionPage, ShownQuestion }
 import ../../src/wrong_answers { ListedWrongAnswer }
 import ./answer_dialog { Asked, NewAnswerDialog, announce }
 import ./concern { ConcernNote, rivals_on }
-import ./layout { Field, LongField }
 import ./math_fields { AnswerField, WorkingField }
 import ./standing { ReapprovalHint }
 
@@ -31,46 +31,44 @@ pub view RecordWrongAnswer(page: QuestionPage, recheck: ListedWrongAnswer? = non
 }
 
 view RecordForm(page: QuestionPage, asked: ShownQuestion, recheck: ListedWrongAnswer?, on.close) {
-  var typed: Text? = none
-  live answer = @typed else recheck?.shown.attempt.answer else ""
+  var draft = Draft<Attempt>.blank().preset((edit new) => {
+    if recheck?.shown.attempt is some(earlier) {
+      editing.enter(edit new.answer, visible(earlier.answer))
+      editing.enter(edit new.working, visible(earlier.working))
+    }
+  })
 
   // A misunderstanding's other answers aren't its rivals. No two have the same name.
   var chosen: Text? = none
   live chosen_name = @chosen else recheck?.misunderstanding_name else ""
   live rivals = rivals_on(page).filter(rival => not are_one_name(rival.name, @chosen_name))
 
-  // allow(unchecked-edit): this adds an answer, and the one that it starts from stays as it is.
   <form
-    id="record-answer"
+    edits={edit @draft}
     key={asked.version}
     on.submit={
       announce(await Server.wrong_answers.record(asked.id, asked.version, form))
       await on.close()
     }
   >
-    <MisunderstandingField page={page} recheck={recheck} on.choose={@chosen = value}/>
-    <Field
-      label="The answer that it gives"
-      name="answer"
-      value={visible(recheck?.shown.attempt.answer else "")}
-      required
-      autocomplete="off"
-      on.input={
-        @typed = value
-        math_fields.keep_visible("record-answer", "answer", value)
-      }
+    <MisunderstandingField
+      name="misunderstanding_id"
+      page={page}
+      recheck={recheck}
+      on.choose={@chosen = value}
     />
+    <AnswerField label="The answer that it gives" answer={edit @draft.answer}/>
     if page.question.version == asked.version {
       <ConcernNote
-        concern={warnings.concern(asked.details.wording, page.also_right, @answer, @rivals)}
+        concern={warnings.concern(
+          asked.details.wording,
+          page.also_right,
+          @draft.answer.text(),
+          @rivals,
+        )}
       />
     }
-    <LongField
-      label="How it gets there (optional)"
-      name="working"
-      value={visible(recheck?.shown.attempt.working else "")}
-      on.input={math_fields.keep_visible("record-answer", "working", value)}
-    />
+    <WorkingField working={edit @draft.working}/>
     <footer>
       <button type="button" on.click={on.close()}>"Cancel"</button>
       <button class="primary">"Record"</button>
@@ -84,7 +82,12 @@ fn are_one_name(first: Str, second: Str) -> Bool {
 }
 
 // Offers the misunderstandings, beginning with the question's own topic. `on.choose` gets the name.
-view MisunderstandingField(page: QuestionPage, recheck: ListedWrongAnswer?, on.choose: Text) {
+view MisunderstandingField(
+  name: HtmlName,
+  page: QuestionPage,
+  recheck: ListedWrongAnswer?,
+  on.choose: Text,
+) {
   var search = ""
   live catalog = Server.misunderstandings.list()
   live options = @catalog.map(rows => {
@@ -98,7 +101,7 @@ view MisunderstandingField(page: QuestionPage, recheck: ListedWrongAnswer?, on.c
     <label for="misunderstanding">"Misunderstanding"</label>
     <SearchableSelect
       id="misunderstanding"
-      name="misunderstanding_id"
+      name={name}
       options={@options}
       initial={recheck.map(it => Option {
         value: it.misunderstanding_id,
