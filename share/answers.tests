@@ -1,3 +1,5 @@
+import unicode
+
 test "spacing, capitals and the choice of symbol never matter" {
   (first, second) = each(
     (" 2X + 6 ", "2x+6"),

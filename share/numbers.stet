@@ -1,5 +1,5 @@
 // Reads the numbers that people write by hand, exactly.
-import ./worth { Ratio, has_minus, is_short, starts_number }
+import ./worth { Ratio, has_minus, is_bare, is_short, starts_number }
 
 part proofs/lowest_terms
 part proofs/reading
@@ -98,6 +98,22 @@ pub fn without_currency(text: Str) -> Str {
   }
 
   text
+}
+
+pub fn without_last_currency(text: Str) -> Str {
+  claim if is_bare(text) { result == text }
+
+  for currency in currencies {
+    if text.strip_suffix(currency) is some(amount) { return amount }
+  }
+
+  text
+}
+
+// Whether a number has to come next, so that a - there is its sign.
+pub fn awaits_number(text: Str) -> Bool {
+  before = without_last_currency(text)
+  before.bytes.last() is none | some('+' | '-' | '*' | '/' | '^' | '(') or before.ends_with("sqrt")
 }
 
 fn read_unsigned(text: Str) -> Fraction? {

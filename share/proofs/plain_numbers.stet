@@ -1,21 +1,6 @@
 // Follows a plain number to its key.
 part of answers
 
-spec fn is_plain(text: [u8]) -> Bool {
-  is_bare(text)
-    and (worth.starts_number(text) or (worth.has_minus(text) and worth.starts_number(text[1..])))
-}
-
-// One that's too long to read keeps its digits, so it's only the same as itself.
-spec fn term_of_number(text: Str) -> Term {
-  if numbers.read(text) is some(amount) { return Term { rest: none, amount } }
-  if text.strip_prefix("-") is some(digits) {
-    Term { rest: digits, amount: numbers.minus_one }
-  } else {
-    Term { rest: text }
-  }
-}
-
 proof fn compares_alike(a: numbers.Fraction, b: numbers.Fraction, x: worth.Ratio, y: worth.Ratio) {
   require numbers.is_true_to(a, x) and numbers.is_true_to(b, y)
 
