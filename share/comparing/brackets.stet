@@ -1,5 +1,6 @@
 // Drops the brackets that don't change a number, by value.
 import ../numbers { awaits_number }
+import ../powers
 
 // Turns (-3)/(4) into -3/4, and 10^(-2) into 10^-2.
 pub fn without_spare_brackets(term: Str) -> Text {
@@ -24,7 +25,7 @@ pub fn without_spare_brackets(term: Str) -> Text {
 // where they keep its minus under a power, as in (-3)^2.
 fn are_spare(before: Str, inside: Str, after: Str) -> Bool {
   number = numbers.read_signed_decimal(inside) else return false
-  if number.top < 0 and (after.starts_with("^") or after.starts_with("**")) { return false }
+  if number.top < 0 and powers.starts_with_sign(after) { return false }
   awaits_number(before)
     and after.get(0) is none | some('+' | '-' | '*' | '/' | '^' | '(' | ')' | 'a'..='z')
 }

@@ -1,6 +1,7 @@
 // Spells out each fraction that's one character, such as ½, so that it stays one number.
 import unicode
 import ../numbers
+import ../powers
 import ../proofs/ascii { is_ascii }
 import ./characters { without_spare_spaces }
 
@@ -30,17 +31,15 @@ fn with_fraction(before: Str, number: Str, after: Str) -> Text {
     return "{start}({whole} {number})"
   }
 
-  is_operand = ends_with_one_of(before, power_signs) or ends_with_one_of(before, roots_and_division)
+  is_operand =
+    ends_with_one_of(before, powers.signs) or ends_with_one_of(before, roots_and_division)
   if is_operand { "{before}({number})" } else { "{before} {number} " }
 }
 
-const power_signs: [Str] = ["^", "**"]
 const roots_and_division: [Str] = ["sqrt", "∛", "∜", "/"]
 
-// A raised letter such as ᵏ is a power, though it isn't read as one.
 fn starts_a_power(text: Str) -> Bool {
-  power_signs.any(sign => text.starts_with(sign))
-    or text.chars.first() is some('ⁱ' | '⁽' | 'ʰ'..='ʸ' | 'ˡ'..='ˢ' | 'ᴬ'..='ᵡ' | 'ᶛ'..='ᶿ')
+  powers.starts_with_sign(text) or (text.chars.first() is some(c) and powers.starts_unread_power(c))
 }
 
 // This looks past the next number's signs, as in x^-½. The slash in +/- is part of one.
@@ -54,7 +53,7 @@ fn ends_with_one_of(text: Str, operators: [Str]) -> Bool {
 fn without_whole_part(text: Str) -> (Str, Str) {
   (unspaced, _) = unicode.split_suffix_where(text, c => c.is_space())
   (start, whole) = unicode.split_suffix_where(unspaced, c => c is '0'..='9' | ',')
-  if numbers.read(whole) is none or ends_with_one_of(start, power_signs) { return (text, "") }
+  if numbers.read(whole) is none or ends_with_one_of(start, powers.signs) { return (text, "") }
   (start, whole)
 }
 

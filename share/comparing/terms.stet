@@ -4,6 +4,7 @@ import ../numbers { awaits_number, without_last_currency }
 import ../proofs/plain_terms { is_plain, term_of_number }
 import ../worth { is_bare }
 import ./brackets { without_spare_brackets }
+import ./repeating
 
 // One term of a sum. `rest` is what follows its number, such as x^2 or cm. Whatever can't be read
 // as a number is all `rest`, even if that's empty, so only a plain number has none.
@@ -12,7 +13,7 @@ pub data Term {
   amount: numbers.Fraction = numbers.one,
   has_both_signs: Bool = false,
 
-  // What follows the point of a decimal that repeats, since 0.9 and 0.90 then differ.
+  // What follows the point, if it's a decimal that repeats.
   repeating_places: Text? = none,
 }
 
@@ -46,8 +47,7 @@ fn read_with_sign(text: Str) -> Term {
   read_term(text)
 }
 
-// Cuts a sum before each + or - that's outside brackets and doesn't follow an operator. The dash in
-// 0.9-repeating isn't a minus.
+// Cuts a sum before each + or - that's outside brackets and starts a term.
 fn split_terms(text: Str) -> List<Str> {
   claim if is_bare(text) { result.size == 1 and result[0] == text }
 
@@ -57,8 +57,7 @@ fn split_terms(text: Str) -> List<Str> {
     match byte {
       '(' | '[' | '{' => depth += 1
       ')' | ']' | '}' => depth -= 1
-      '-' if repeating_words.any(word => text[at + 1..].starts_with(word)) => {}
-      '+' | '-' if depth == 0 and not awaits_number(text[..at]) => {
+      '+' | '-' if depth == 0 and starts_a_term(text, at) => {
         terms.push(text[start..at])
         start = at
       }
@@ -68,6 +67,10 @@ fn split_terms(text: Str) -> List<Str> {
 
   terms.push(text[start..])
   terms
+}
+
+fn starts_a_term(text: Str, sign_at: Int) -> Bool {
+  not awaits_number(text[..sign_at]) and not repeating.has_dash_at(text, sign_at)
 }
 
 // With one of these an answer is a ratio, a list or the like, whose order matters. That goes for
@@ -85,27 +88,28 @@ fn is_list(text: Str) -> Bool {
   runs.any(run => run.has(',') and numbers.read(run) is none)
 }
 
-const repeating_words: [Str] = ["repeating", "recurring"]
-
 fn read_term(text: Str) -> Term {
   claim if is_plain(text) { result == term_of_number(text) }
 
   term = without_spare_brackets(text)
+  read_multiple(term) else read_as_typed(term)
+}
 
-  // In 2.50x or 1/2x the number is a factor, but in 2^x or 2/x it isn't.
+// Reads a number and any letters after it. In 2.50x or 1/2x the number is a factor, but in 2^x or
+// 2/x it isn't.
+fn read_multiple(term: Str) -> Term? {
   (start, rest) = unicode.split_prefix_where(term, c => not is_letter(c))
   number = without_last_currency(start)
-  if numbers.read(number) is some(amount) {
-    if rest.is_empty() { return Term { rest: none, amount } }
-    places = number.cut('.').1
-    if places is none or not repeating_words.any(word => rest.contains(word)) {
-      return Term { rest, amount }
-    }
-
-    // If a fraction's top or bottom repeats, its value says nothing, so it's left as it was typed.
-    if not number.has('/') { return Term { rest, amount, repeating_places: places } }
+  amount = try numbers.read(number)
+  if rest.is_empty() { return Term { rest: none, amount } }
+  match repeating.find(number, rest) {
+    :absent => Term { rest, amount }
+    :of_places(places) => Term { rest, amount, repeating_places: places }
+    :in_fraction => none
   }
+}
 
+fn read_as_typed(term: Str) -> Term {
   (is_negative, unsigned) = without_signs(term)
   amount = if is_negative { numbers.minus_one } else { numbers.one }
   Term { rest: numbers.without_currency(unsigned), amount }

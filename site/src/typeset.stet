@@ -1,6 +1,7 @@
 // Sets math that was typed on one line, with 3/4 stacked and the 2 of x^2 raised.
 import unicode
 import ../../share/invisible { visible }
+import ../../share/powers { may_be_raised }
 
 type Piece = plain(Text) | fraction(top: Text, bottom: Text) | power(Text)
 
@@ -77,7 +78,7 @@ fn power_at(text: Str, at: Int) -> (Piece, Int)? {
   first_digit = if text.get(at + 1) == '-' { at + 2 } else { at + 1 }
   end = text.bytes.skip(first_digit, digits)
   if end == first_digit or goes_on(text, end) { return none }
-  if not unicode.split_suffix_where(text[..at].trim(), is_raised).1.is_empty() { return none }
+  if not unicode.split_suffix_where(text[..at].trim(), may_be_raised).1.is_empty() { return none }
   (:power(text[at + 1..end]), end)
 }
 
@@ -86,15 +87,13 @@ fn power_at(text: Str, at: Int) -> (Piece, Int)? {
 fn goes_on(text: Str, end: Int) -> Bool {
   rest = text[end..].trim()
   (text.get(end) is some('.' | ',') and text.get(end + 1) is some('0'..='9'))
-    or ["^", "**", "!"].any(sign => rest.starts_with(sign))
-    or not unicode.split_prefix_where(rest, is_raised).0.is_empty()
+    or powers.starts_with_sign(rest)
+    or rest.starts_with("!")
+    or not unicode.split_prefix_where(rest, may_be_raised).0.is_empty()
 }
 
 // A power or a root takes only the number after it, so 9^-1/2 has no fraction in it.
 fn takes_next_number(before: Str) -> Bool {
   operator = unicode.trim_where(before, c => c is ' ' | '+' | '-')
-  ["^", "**", "√"].any(sign => operator.ends_with(sign))
+  powers.ends_with_sign(operator) or operator.ends_with("√")
 }
-
-// Unicode's raised digits, signs and letters.
-fn is_raised(c: Char) -> Bool { c is '¹' | '²' | '³' | '⁰'..='ⁿ' | 'ʰ'..='ˤ' | 'ᴬ'..='ᶿ' }
