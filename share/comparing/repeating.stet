@@ -10,8 +10,8 @@ pub fn has_dash_at(text: Str, at: Int) -> Bool {
 
 pub type Repetition =
   | absent
-  | of_places(Text)  // What follows the decimal's point.
-  | in_fraction      // Its top or its bottom repeats, so the fraction's value says nothing.
+  | of_places(Str)  // What follows the decimal's point.
+  | in_fraction     // Its top or its bottom repeats, so the fraction's value says nothing.
 
 // `rest` is what follows the number in its term.
 pub fn find(number: Str, rest: Str) -> Repetition {

@@ -92,20 +92,16 @@ fn read_term(text: Str) -> Term {
   claim if is_plain(text) { result == term_of_number(text) }
 
   term = without_spare_brackets(text)
-  read_multiple(term) else read_as_typed(term)
-}
 
-// Reads a number and any letters after it. In 2.50x or 1/2x the number is a factor, but in 2^x or
-// 2/x it isn't.
-fn read_multiple(term: Str) -> Term? {
+  // In 2.50x or 1/2x the number is a factor, but in 2^x or 2/x it isn't.
   (start, rest) = unicode.split_prefix_where(term, c => not is_letter(c))
   number = without_last_currency(start)
-  amount = try numbers.read(number)
+  amount = numbers.read(number) else return read_as_typed(term)
   if rest.is_empty() { return Term { rest: none, amount } }
   match repeating.find(number, rest) {
     :absent => Term { rest, amount }
     :of_places(places) => Term { rest, amount, repeating_places: places }
-    :in_fraction => none
+    :in_fraction => read_as_typed(term)
   }
 }
 
