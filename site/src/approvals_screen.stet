@@ -9,17 +9,16 @@ import ../../src/entries { Feedback }
 import ../../src/submissions { Submission }
 import ./concern { ConcernNote }
 import ./layout { LongField, Shell }
-import ./noticed { Noticed, without_warnings }
+import ./noticed { Noticed, Press, is_offered }
 import ./standing { Byline }
 import ./submission { SubmissionBody, kind_of, link_to, title_of }
 
 view ApprovalsScreen() at "/approvals" in Shell {
   live queue = await Server.approvals.queue()
-  live unwarned = without_warnings(@queue.waiting)
+  live offered = @queue.waiting.filter(is_offered)
 
-  // A decision sends each entry as the head knows it, so the server refuses one that has changed,
-  // and that tells them. calls.deciding_on won't do, since it forgets a change that's ten minutes
-  // old, or that came with the answer to another decision.
+  // calls.deciding_on won't do, since it forgets a change that's ten minutes old, or that came with
+  // the answer to another decision.
   var noticed = Noticed()
 
   task follow_cards {
@@ -28,38 +27,36 @@ view ApprovalsScreen() at "/approvals" in Shell {
     @noticed.show(@queue.waiting)
   }
 
-  fn decide(shown: Submission, send: fn(Seen<Submission>) fails CallError) {
+  // Every decision goes through this, so that what the head knows keeps up with it.
+  fn decide(press: Press, send: fn() fails CallError) {
     before = copy @queue.waiting
-
-    // allow(unchecked-edit): a refresh doesn't change what's known.
-    await send(Seen.of(@noticed.as_known(shown))) catch e {
-      if is_a_change(e) { @noticed.tell(shown.id, @queue.waiting) }
+    await send() catch e {
+      if e.code == "changed_elsewhere" { @noticed.tell(press, @queue.waiting) }
       fail e
     }
 
-    @noticed.decide([shown.id], before, @queue.waiting)
+    @noticed.decide(press.ids(), before, @queue.waiting)
+  }
+
+  fn decide_card(shown: Submission, send: fn(Seen<Submission>) fails CallError) {
+    // allow(unchecked-edit): a refresh doesn't change what's known.
+    await decide(:on_card(shown.id), () => await send(Seen.of(@noticed.as_known(shown))))
   }
 
   fn approve_all() {
     // This is taken before asking, so that the head approves just the ones that were counted.
-    asked = @unwarned.map(shown => @noticed.as_known(shown))
+    asked = @offered.map(item => @noticed.as_known(item.submission))
+    press = Press.approve_all(asked.map(it => copy it.id))
     if not await confirm_all(asked.size, @queue.waiting.size - asked.size) { return }
     if @noticed.has_other_offer(@queue.waiting) {
-      @noticed.tell_all(@queue.waiting)
+      @noticed.tell(press, @queue.waiting)
       fail calls.invalid(
         "The queue has changed since you saw it, so none was approved. Look again."
       )
     }
 
-    before = copy @queue.waiting
-
     // allow(unchecked-edit): a refresh doesn't change what's known.
-    await Server.bulk_approval.approve(Seen.of(asked)) catch e {
-      if is_a_change(e) { @noticed.tell_all(@queue.waiting) }
-      fail e
-    }
-
-    @noticed.decide(asked.map(it => copy it.id), before, @queue.waiting)
+    await decide(press, () => await Server.bulk_approval.approve(Seen.of(asked)))
     toasts.show("Approved {counted(asked.size)}.", kind: :success)
   }
 
@@ -88,7 +85,7 @@ view ApprovalsScreen() at "/approvals" in Shell {
       <h2>
         if @queue.may_decide { "Waiting for you" } else { "Yours, waiting for a head" }
       </h2>
-      if @queue.may_decide and not @unwarned.is_empty() {
+      if @queue.may_decide and not @offered.is_empty() {
         <button class="primary" on.click={await approve_all()}>
           <Icon name={icons.check_check}/>"Approve all"
         </button>
@@ -102,10 +99,13 @@ view ApprovalsScreen() at "/approvals" in Shell {
             <Decision
               submission={item.submission}
               on.approve={
-                await decide(item.submission, seen => await Server.approvals.approve(seen))
+                await decide_card(item.submission, seen => await Server.approvals.approve(seen))
               }
               on.send_back={
-                await decide(item.submission, seen => await Server.approvals.send_back(seen, value))
+                await decide_card(
+                  item.submission,
+                  seen => await Server.approvals.send_back(seen, value),
+                )
               }
             />
           }
@@ -114,8 +114,6 @@ view ApprovalsScreen() at "/approvals" in Shell {
     </ul>
   </section>
 }
-
-fn is_a_change(refusal: CallError) -> Bool { refusal.code == "changed_elsewhere" }
 
 fn confirm_all(approving_count: Int, warned_count: Int) -> Bool {
   await dialog.confirm(
