@@ -21,7 +21,6 @@ import ./wrong_answers { recording }
 test "each route keeps users apart" with scenarios {
   set_time_limit(5m)
   access_test.run(play, set_up_users, [
-    :shared("/_calls/account/join"),
     :shared("/_calls/reset/*"),
     :shared("/_calls/approved/whole_guide"),
     :shared("/_calls/misunderstandings/*"),
@@ -70,7 +69,6 @@ test "a colleague can't tell why an entry was sent back" with scenarios {
 test "no request breaks a rule or gets a 500" (seed: request_search.Seed) with scenarios {
   set_time_limit(5m)
   request_search.run(play, seed, set_up_users, except: [
-    "POST /_calls/account/join",        // It's refused, since everyone is invited.
     "POST /_calls/reset/set_password",  // It needs a mailed code.
     "POST /_calls/starter_set/load",    // It needs an empty guide.
   ])
@@ -135,6 +133,5 @@ fn write_entries(name: Str, teacher: TestClient, head: TestClient) {
 }
 
 const only_for_the_department = """
-  /_calls/* except /_calls/account/join /_calls/account/sign_in /_calls/reset/* /_calls/session
-  /_calls/sign_out
+  /_calls/* except /_calls/account/sign_in /_calls/reset/* /_calls/session /_calls/sign_out
   """

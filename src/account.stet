@@ -1,8 +1,7 @@
-// Joining, signing in, and a user's own account.
+// Signing in, and a user's own account. Every account can read the right answers, so nobody can
+// make their own. A head invites each teacher, in people.stet.
 import calls { Edit }
 import server/backend { Password, Session, User }
-import ../share/joining { anyone_may_join }
-import ./account_mail
 import ./roles
 import ./state { database, State }
 
@@ -21,26 +20,6 @@ export mutation rename(user: User, edit db: State, change: Edit<UserName>) -> Us
   name = change.over(db.names.get(user.id) else fail calls.not_found())
   db.names.put(user.id, name)
   name
-}
-
-// The page calls this twice: the first call mails a code, and the second brings it. Without that, a
-// stranger could take someone's address, and be given their records by staff who go by it. The
-// function that's passed last runs in the transaction that adds the user. It can refuse them or
-// save rows.
-export mutation join(
-  edit session: Session,
-  name: UserName,
-  email: Text,
-  password: Password,
-  code: Text?,
-) by anyone {
-  safe to repeat
-
-  if not anyone_may_join { fail calls.forbidden("You need an invitation to join.") }
-  account_mail.check_can_send()
-  backend.sign_up_with_code(edit session, email, password, code, database, (draft, user) => {
-    draft.state.names.insert(user.id, name)
-  })
 }
 
 export mutation sign_in(edit session: Session, email: Text, password: Password) by anyone {

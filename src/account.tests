@@ -8,24 +8,14 @@ import ./people { invited }
 
 // `Server.FILE.NAME(…)` makes the call that the page would. A client's `send` sends it and returns
 // the result, or fails as it would on the page. `post_call` returns the whole reply.
-pub fn joined(name: Str) -> TestClient {
-  if not anyone_may_join { return invited(name).0 }
-  since = checkpoint()
-  _ = post_join(name, none)
-  as_user(name).with_login(post_join(name, mailed_code(name, since)))
-}
+pub fn joined(name: Str) -> TestClient { invited(name).0 }
 
-fn post_join(name: Str, code: Text?) -> Reply {
-  anonymous().post_call(Server.account.join(name, "{name}@example.com", "a-password", code))
-}
-
-// Returns the code in the newest mail to them, which starts with that or with a link that ends in
-// it.
+// Returns the code in the newest mail to them, which starts with a link that ends in it.
 pub fn mailed_code(name: Str, since: Checkpoint) -> Text {
   to_them: Text = "MAIL {name.lower_ascii()}@example.com"
   expect becomes_true(20s, () => not since.outgoing_calls(to_them).is_empty())
   line = copy last_as_reply(since.outgoing_calls(to_them)).body.lines()[0]
-  Text(line.cut('#').1 else line)
+  Text(line.cut('#').1 else panic("no link"))
 }
 
 // The settings in `play` add a head, who is `signed_in("admin")`.
@@ -54,24 +44,20 @@ test "signing in takes the right password, which its owner can change" with scen
   })
 }
 
-test "nobody joins without the code that was mailed to their address" with scenarios {
+test "a student can't sign up, even by a hand-made request" with scenarios {
   play(() => {
     since = checkpoint()
-    _ = post_join("ann", none)
-    code = if anyone_may_join { mailed_code("ann", since) } else { "" }
-    refusal = if anyone_may_join { "That code is wrong" } else { "You need an invitation" }
-    expect post_join("bo", code).contains(refusal)
-    expect anonymous().send(Server.account.sign_in("bo@example.com", "a-password")) fails _
-  })
-}
+    details = `"name": "Priya", "email": "priya@example.com", "password": "a-password"`
+    code = each("", `, "code": ""`, `, "code": "123456"`)
+    reply = anonymous().post("/_calls/account/join", "\{{details}{code}}")
 
-// The helpers and the test above follow `anyone_may_join`, so only this would notice it change.
-test "a student can't sign up" with scenarios {
-  play(() => {
-    since = checkpoint()
-    expect post_join("priya", each(none, some("123456"))).contains("You need an invitation")
+    // This is how Stet refuses a call that the server doesn't have.
+    expect reply.status() == 400 and reply.contains("out_of_date")
     wait(1m)
     expect since.outgoing_calls("MAIL priya@example.com").is_empty()
+    expect anonymous().send(Server.account.sign_in("priya@example.com", "a-password")) fails _
+    expect signed_in("admin").send(Server.people.list()).map(it => copy it.name)
+      == ["Department head"]
   })
 }
 

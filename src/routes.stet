@@ -42,7 +42,6 @@ pub fn add(edit router: backend.Router) {
   // This is sent the whole queue back, and 1,000 long entries would be over the usual 2 MB.
   router.with(http.Options { max_body: 64 << 20 }, group => bulk_approval.add_routes(edit group))
   backend.add_sign_out(edit router, database)
-  router.background(() => account_mail.send_codes(database))
   router.background(() => account_mail.send_links(database))
 }
 
