@@ -3,18 +3,19 @@ import server/access_test { Customer }
 import server/request_search
 import server/scenarios { TestClient, anonymous }
 import server/two_worlds
-import ./account { joined, signed_in }
-import ./approvals { sending_back, waiting }
-import ./bulk_approval { approving }
+import ./approvals
 import ./entries { Attempt }
 import ./main { play }
-import ./misunderstandings { add_misunderstanding }
-import ./people { invited }
-import ./questions { add_question, page_of }
-import ./quizzes { add_quiz }
-import ./right_answers { adding, change_right_answer, deleting }
+import ./people
+import ./questions
 import ./starter_set
-import ./wrong_answers { recording }
+import ./wrong_answers
+import ./helpers/decisions { approve_all_call, send_back_call, waiting }
+import ./helpers/users { invited, joined, signed_in }
+import ./helpers/writing {
+  add_misunderstanding, add_question, add_quiz, add_right_call, change_right_answer,
+  delete_right_call, page_of, record_call,
+}
 
 // This fails if a user can see or change what's another's, or use what's only for staff. It finds
 // each export by itself, and the list has those that the whole department shares.
@@ -59,8 +60,8 @@ test "a colleague can't tell why an entry was sent back" with scenarios {
     _ = worlds.secretly_either(
       owner: head,
       outsiders: [bo, anonymous()],
-      () => head.post_call(sending_back(submission, "It's upside down.")),
-      () => head.post_call(sending_back(submission, "We have this one.")),
+      () => head.post_call(send_back_call(submission, "It's upside down.")),
+      () => head.post_call(send_back_call(submission, "We have this one.")),
     )
     try_the_rest(head, bo)
   })
@@ -81,7 +82,7 @@ fn try_the_rest(head: TestClient, outsider: TestClient) {
   expect add_quiz(anonymous(), "Monday", [question_id]) fails e and e.kind is :signed_out
   for client in [copy outsider, anonymous()] {
     expect client.send(Server.starter_set.load()) fails _
-    expect client.send(approving(waiting(head))) fails _
+    expect client.send(approve_all_call(waiting(head))) fails _
   }
 }
 
@@ -106,11 +107,11 @@ fn set_up_users(name: Str) -> Customer {
 // Gives the tests a row of each kind, and an example of each call that they can't make up.
 fn write_entries(name: Str, teacher: TestClient, head: TestClient) {
   _ = add_question(teacher, "How tall is {name}?", "2 m")
-  head.send(sending_back(waiting(teacher)[0], "Ask {name}."))
+  head.send(send_back_call(waiting(teacher)[0], "Ask {name}."))
 
   question_id = add_question(head, "{name} + 1", "2")
   _ = add_quiz(teacher, "{name}'s quiz", [question_id])
-  _ = teacher.send(recording(question_id, add_misunderstanding(teacher, "{name}'s way"), "3"))
+  _ = teacher.send(record_call(question_id, add_misunderstanding(teacher, "{name}'s way"), "3"))
   shown = copy page_of(teacher, question_id).wrong_answers[0].shown
   change = Edit.of(shown.attempt, Attempt { answer: "4" })
   _ = teacher.send(Server.wrong_answers.update(shown.id, change))
@@ -118,15 +119,17 @@ fn write_entries(name: Str, teacher: TestClient, head: TestClient) {
   teacher.send(
     Server.wrong_answers.delete(Seen.of(page_of(teacher, question_id).wrong_answers[0].shown))
   )
-  _ = teacher.send(recording(question_id, add_misunderstanding(teacher, "{name}'s other way"), "5"))
+  _ = teacher.send(
+    record_call(question_id, add_misunderstanding(teacher, "{name}'s other way"), "5")
+  )
   head.send(Server.approvals.approve(Seen.of(waiting(teacher)[0])))
 
-  for answer in ["two", "II"] { _ = teacher.send(adding(question_id, answer)) }
+  for answer in ["two", "II"] { _ = teacher.send(add_right_call(question_id, answer)) }
   change_right_answer(teacher, question_id, 0, "deux")
-  teacher.send(deleting(teacher, question_id, 1))
+  teacher.send(delete_right_call(teacher, question_id, 1))
 
   extra_id = add_question(teacher, "{name} + 3", "4")
-  head.send(approving(waiting(teacher).filter(it => it.id == extra_id)))
+  head.send(approve_all_call(waiting(teacher).filter(it => it.id == extra_id)))
 
   spare = page_of(teacher, add_question(teacher, "{name} + 2", "3")).question
   teacher.send(Server.questions.delete(Seen.of(spare)))

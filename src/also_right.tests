@@ -1,40 +1,26 @@
 // Other right answers, through the page.
 import test_tabs { BrowserTab, css }
 import server/scenarios { becomes_true, wait }
-import ./account { joined, signed_in }
-import ./approvals { approve_all, sending_back, waiting }
-import ./comparing { ask }
 import ./main { play }
-import ./misunderstandings { add_misunderstanding }
-import ./questions { add_question, change_question, page_of }
-import ./quizzes { add_quiz }
-import ./recording { fill_in_answer }
-import ./right_answers { adding }
-import ./several_wrong { ranked, record, warning_counts }
-import ./wrong_answers
+import ./helpers/decisions { approve_each_singly, send_back_call, waiting }
+import ./helpers/guides { add_answered_question }
+import ./helpers/screens {
+  fill_in_right_answer, fill_in_wrong_answer, marks, ranked, warning_counts,
+}
+import ./helpers/users { joined, signed_in }
+import ./helpers/writing {
+  add_misunderstanding, add_question, add_quiz, add_right_call, change_question, record_answers,
+  record_call,
+}
 
 with scenarios, test_tabs
-
-fn fill_in_right_answer(tab: BrowserTab, answer: Str) {
-  tab.click("Add a right answer")
-  tab.type(css("dialog input"), answer)
-}
-
-// Returns the mark that each of these gets, as the answer to a topic's only question.
-pub fn marks(tab: BrowserTab, answers: [Str], topic: Str = "Fractions") -> List<Text> {
-  tab.visit("/grade?topic={topic}")
-  answers.map(answer => {
-    tab.type("Answer 1", answer)
-    tab.texts(css(".verdict")).join(" ")
-  })
-}
 
 test "another right answer gets a tick while it's approved, and is its author's" {
   play(() => {
     (head, ann, bo) = (signed_in("admin"), joined("ann"), joined("bo"))
     id = add_question(bo, "Factor x^2 + 3x + 2", "(x + 1)(x + 2)")
-    record(bo, id, add_misunderstanding(bo, "A"), ["(x + 3)(x + 2)"])
-    approve_all(head)
+    record_answers(bo, id, add_misunderstanding(bo, "A"), ["(x + 3)(x + 2)"])
+    approve_each_singly(head)
     (hers, paper) = (ann.open_tab("/questions/{id}"), bo.open_tab("/"))
     fill_in_right_answer(hers, "(x + 2)(x + 1)")
     hers.click("Add")
@@ -60,7 +46,7 @@ test "another right answer gets a tick while it's approved, and is its author's"
     hers.type(css("dialog input"), "(2 + x)(1 + x)")
     hers.click("Save")
     expect marks(paper, ["(x+2)(x+1)", "(2+x)(1+x)", "(x+1)(x+2)"]) == ["wrong", "wrong", "right"]
-    approve_all(head)
+    approve_each_singly(head)
     expect marks(paper, ["(x+2)(x+1)", "(2+x)(1+x)"]) == ["wrong", "right"]
   })
 }
@@ -69,10 +55,10 @@ test "the key has each right answer that counts, and the students' copy has none
   play(() => {
     (head, ann) = (signed_in("admin"), joined("ann"))
     id = add_question(head, "Factor", "(x + 1)(x + 2)")
-    _ = head.send(adding(id, "set aside"))
+    _ = head.send(add_right_call(id, "set aside"))
     change_question(head, id, details => details.wording.prompt = "Factor x^2 + 3x + 2")
-    _ = head.send(adding(id, "(x + 2)(x + 1)", version: 2))
-    _ = ann.send(adding(id, "waiting", version: 2))
+    _ = head.send(add_right_call(id, "(x + 2)(x + 1)", version: 2))
+    _ = ann.send(add_right_call(id, "waiting", version: 2))
     quiz_id = add_quiz(ann, "Monday", [id])
     both = "(x + 1)(x + 2) or (x + 2)(x + 1)"
     tab = ann.open_tab("/questions/{id}")
@@ -106,7 +92,7 @@ fn given_by(names: Str) -> List<Text> {
 test "a right answer that two methods give is warned of, and makes them lucky only while it counts" {
   play(() => {
     (head, ann) = (signed_in("admin"), joined("ann"))
-    id = ask(head, "Half of x", "x/2", [("A", "0.5x"), ("B", "1/2x")])
+    id = add_answered_question(head, "Half of x", "x/2", [("A", "0.5x"), ("B", "1/2x")])
     (tab, other) = (ann.open_tab("/questions/{id}"), ann.open_tab("/"))
     at_first: List<Text> = [
       "Same wrong answer",
@@ -123,7 +109,7 @@ test "a right answer that two methods give is warned of, and makes them lucky on
     expect head.open_tab("/approvals").texts(css(".caution")) == given_by("“A” and “B”")
     expect all_warnings(other, id) == at_first
 
-    approve_all(head)
+    approve_each_singly(head)
     expect all_warnings(other, id) == [
       "Right by luck",
       "0.5x",
@@ -145,19 +131,17 @@ test "a right answer that two methods give is warned of, and makes them lucky on
 test "the methods that are named are those whose answer is approved or waiting, on an edit too" {
   play(() => {
     (head, ann) = (signed_in("admin"), joined("ann"))
-    id = ask(head, "1 + 1", "2", [("Set aside", "7")])
+    id = add_answered_question(head, "1 + 1", "2", [("Set aside", "7")])
     change_question(head, id, details => details.wording.prompt = "1 plus 1")
     for (teacher, name) in [
       (copy ann, "Sent back"),
       (copy ann, "Waiting"),
       (copy head, "Approved"),
     ] {
-      _ = teacher.send(
-        wrong_answers.recording(id, add_misunderstanding(head, name), "7", version: 2)
-      )
+      _ = teacher.send(record_call(id, add_misunderstanding(head, name), "7", version: 2))
     }
 
-    head.send(sending_back(waiting(head)[0], "No."))
+    head.send(send_back_call(waiting(head)[0], "No."))
     tab = ann.open_tab("/questions/{id}")
     fill_in_right_answer(tab, "two")
     expect tab.count(css("dialog .caution")) == 0
@@ -176,17 +160,17 @@ test "a method's answer that's also right is lucky as it's typed, in the queue a
   play(() => {
     (head, ann) = (signed_in("admin"), joined("ann"))
     (id, method) = (add_question(head, "1 + 1", "2"), add_misunderstanding(head, "A"))
-    _ = head.send(adding(id, "two"))
-    _ = ann.send(adding(id, "II"))
+    _ = head.send(add_right_call(id, "two"))
+    _ = ann.send(add_right_call(id, "II"))
     tab = ann.open_tab("/questions/{id}")
-    fill_in_answer(tab, "A", "II")
+    fill_in_wrong_answer(tab, "A", "II")
     expect tab.count(css("dialog .caution")) == 0
     tab.type("The answer that it gives", "Two")
     expect tab.texts(css("dialog .caution")) == [lucky]
     tab.click("Record")
     queue = head.open_tab("/approvals")
     expect queue.texts(css("li:has(.caution) :is(.right, .caution)")) == ["2", "Two", lucky]
-    approve_all(head)
+    approve_each_singly(head)
     tab.visit("/misunderstandings/{method}")
     expect tab.texts(css(".right, .caution")) == ["Two", lucky]
   })
@@ -196,7 +180,7 @@ test "rewording a question sets aside its other right answers, and any that's se
   play(() => {
     (head, ann, bo) = (signed_in("admin"), joined("ann"), joined("bo"))
     (id, paper) = (add_question(head, "Solve 2y + 3 = 15", "6"), ann.open_tab("/"))
-    _ = head.send(adding(id, "y = 6"))
+    _ = head.send(add_right_call(id, "y = 6"))
     change_question(head, id, details => details.topic = "Algebra")
     expect marks(paper, ["y = 6"], topic: "Algebra") == ["right"]
 
@@ -227,7 +211,7 @@ test "rewording a question sets aside its other right answers, and any that's se
     expect hers.texts(css(".set-aside li:has(.badge) .answer")) == ["y = 6"]
     expect hers.is_visible("Check six as also right again")
     expect marks(paper, ["y = 6"], topic: "Algebra") == ["wrong"]
-    approve_all(head)
+    approve_each_singly(head)
     expect marks(paper, ["y = 6", "six"], topic: "Algebra") == ["right", "wrong"]
   })
 }
@@ -245,7 +229,7 @@ test "a teacher reads why a right answer is refused or sent back, and hands it i
     wait(45s)
     expect tab.texts(css(".also-right .answer")) == ["a quarter"] and tab.count(css("dialog")) == 0
 
-    head.send(sending_back(waiting(head)[0], "Use digits."))
+    head.send(send_back_call(waiting(head)[0], "Use digits."))
     tab.visit("/approvals")
     tab.click("Open it to edit")
     expect tab.is_visible("Sent back: Use digits.")

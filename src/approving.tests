@@ -1,14 +1,14 @@
 // Approving and sending back through the page.
 import test_tabs { css }
 import server/scenarios { becomes_true }
-import ./account { joined, signed_in }
-import ./approvals { approve_all }
 import ./entries { Attempt, Description }
 import ./main { play }
-import ./questions { add_question, change_question, page_of }
-import ./right_answers { adding }
-import ./wrong_answers { add_sum_and_across, recording }
 import ./misunderstandings
+import ./wrong_answers
+import ./helpers/decisions { approve_each_singly }
+import ./helpers/guides { add_sum_and_across }
+import ./helpers/users { joined, signed_in }
+import ./helpers/writing { add_question, add_right_call, change_question, page_of, record_call }
 
 with scenarios, test_tabs
 
@@ -16,7 +16,7 @@ test "a head sees each addition in full, and works through the queue" {
   play(() => {
     ann = joined("ann")
     (sum, across) = add_sum_and_across(ann)
-    _ = ann.send(recording(sum, across, "2/5"))
+    _ = ann.send(record_call(sum, across, "2/5"))
     (hers, queue) = (ann.open_tab("/approvals"), signed_in("admin").open_tab("/approvals"))
     expect hers.count(css(".waiting li")) == 3 and hers.count(css(".waiting button")) == 0
     expect hers.count(css("nav .count")) == 0 and queue.texts(css("nav .count")) == ["3"]
@@ -50,7 +50,7 @@ test "every part of an entry is on the head's screen" {
       working: "1 + 1 over 2 + 3",
     }))
 
-    _ = ann.send(adding(sum, "10/12", version: 2))
+    _ = ann.send(add_right_call(sum, "10/12", version: 2))
     queue = signed_in("admin").open_tab("/approvals")
     expect queue.texts(css(".waiting h3")) == ["1/2 + 1/3", "Adds across", "1/2 + 1/3", "1/2 + 1/3"]
     facts = [1, 2, 3, 4].map(card => queue.texts(css(".waiting li:nth-child({card}) dd")))
@@ -99,7 +99,7 @@ test "a teacher is told that a change will need approval again, and a head isn't
   play(() => {
     (head, ann) = (signed_in("admin"), joined("ann"))
     sum = add_question(ann, "1/2 + 1/3", "5/6")
-    approve_all(head)
+    approve_each_singly(head)
     for (editor, is_told) in [(ann, true), (head, false)] {
       tab = editor.open_tab("/questions/{sum}")
       tab.click("Edit")

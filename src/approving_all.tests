@@ -1,24 +1,17 @@
 // "Approve all", through the page.
 import test_tabs { BrowserTab, css }
 import server/scenarios { becomes_true, wait }
-import ./account { joined, signed_in }
-import ./also_right { marks }
-import ./approvals { sending_back, waiting }
-import ./bulk_approval { hand_in_four }
-import ./main { play }
-import ./misunderstandings { add_misunderstanding }
-import ./questions { add_question, change_question, page_of }
-import ./right_answers { adding }
-import ./several_wrong { record }
 import ./approved
+import ./main { play }
+import ./helpers/decisions { send_back_call, waiting }
+import ./helpers/guides { hand_in_four }
+import ./helpers/screens { marks, press_approve_all }
+import ./helpers/users { joined, signed_in }
+import ./helpers/writing {
+  add_misunderstanding, add_question, add_right_call, change_question, page_of, record_answers,
+}
 
 with scenarios, test_tabs
-
-// Presses "Approve all", and returns what it asks.
-fn ask(queue: BrowserTab) -> List<Text> {
-  queue.click("Approve all")
-  queue.texts(css("dialog h2, dialog p"))
-}
 
 fn explaining(tab: BrowserTab, answer: Str) -> List<Text> {
   _ = marks(tab, [answer])
@@ -32,7 +25,7 @@ test "a head cancels, and then approves an entry of each kind at once" {
     (queue, hers) = (head.open_tab("/approvals"), ann.open_tab("/approvals"))
     expect hers.count(css(".waiting li")) == 4 and not hers.is_visible("Approve all")
 
-    expect ask(queue) == ["Approve 4 entries?", "That will leave none waiting."]
+    expect press_approve_all(queue) == ["Approve 4 entries?", "That will leave none waiting."]
     queue.click("Cancel")
     expect waiting(head).size == 4 and queue.count(css(".waiting li")) == 4
     expect not queue.has_text(css("body"), "Approved")
@@ -49,13 +42,13 @@ test "wrong answers that are shared or right are left for the head to decide sin
   play(() => {
     (head, ann, bo) = (signed_in("admin"), joined("ann"), joined("bo"))
     id = add_question(head, "Solve 2x = 10", "5")
-    record(ann, id, add_misunderstanding(head, "A"), ["8"])
+    record_answers(ann, id, add_misunderstanding(head, "A"), ["8"])
     for (name, answer) in [("B", "8"), ("C", "5"), ("D", "20")] {
-      record(bo, id, add_misunderstanding(head, name), [answer])
+      record_answers(bo, id, add_misunderstanding(head, name), [answer])
     }
 
     (queue, paper) = (head.open_tab("/approvals"), ann.open_tab("/"))
-    expect ask(queue)
+    expect press_approve_all(queue)
       == ["Approve 1 entry?", "That will leave 3 entries with a warning, for you to decide singly."]
     queue.click("Approve 1 entry")
     expect queue.is_visible("Approved 1 entry.") and not queue.is_visible("Approve all")
@@ -72,11 +65,11 @@ test "another right answer that a misunderstanding gives is left waiting" {
   play(() => {
     (head, ann, bo) = (signed_in("admin"), joined("ann"), joined("bo"))
     id = add_question(head, "Halve x", "x/2")
-    record(head, id, add_misunderstanding(head, "A"), ["0.5x"])
-    _ = ann.send(adding(id, "0.5x"))
-    _ = bo.send(adding(id, "half of x"))
+    record_answers(head, id, add_misunderstanding(head, "A"), ["0.5x"])
+    _ = ann.send(add_right_call(id, "0.5x"))
+    _ = bo.send(add_right_call(id, "half of x"))
     tab = head.open_tab("/approvals")
-    expect ask(tab)
+    expect press_approve_all(tab)
       == ["Approve 1 entry?", "That will leave 1 entry with a warning, for you to decide singly."]
     tab.click("Approve 1 entry")
     expect marks(tab, ["half of x", "0.5x"]) == ["right", "wrong"]
@@ -88,10 +81,10 @@ test "a misunderstanding that was sent back stays so, though its answer is appro
   play(() => {
     (head, ann) = (signed_in("admin"), joined("ann"))
     id = add_question(head, "Solve 2x = 10", "5")
-    record(ann, id, add_misunderstanding(ann, "A"), ["8"])
-    head.send(sending_back(waiting(head)[0], "Say more."))
+    record_answers(ann, id, add_misunderstanding(ann, "A"), ["8"])
+    head.send(send_back_call(waiting(head)[0], "Say more."))
     queue = head.open_tab("/approvals")
-    expect ask(queue) == ["Approve 1 entry?", "That will leave none waiting."]
+    expect press_approve_all(queue) == ["Approve 1 entry?", "That will leave none waiting."]
     queue.click("Approve 1 entry")
     expect page_of(ann, id).wrong_answers[0].standing.status is :approved
 
@@ -108,7 +101,7 @@ test "one confirmation approves 300 entries" {
     methods = ["A", "B", "C", "D", "E"].map(name => add_misunderstanding(head, name))
     for number in 1..=50 {
       id = add_question(ann, "{number} - {number}", "0")
-      for i, method in methods { record(ann, id, method, ["{i + 1}"]) }
+      for i, method in methods { record_answers(ann, id, method, ["{i + 1}"]) }
     }
 
     queue = head.open_tab("/approvals")
@@ -123,7 +116,7 @@ test "one confirmation approves 300 entries" {
 test "the head's own single decisions don't stop it, and can clear a warning" {
   play(() => {
     (head, ann) = (signed_in("admin"), joined("ann"))
-    record(ann, hand_in_four(ann), add_misunderstanding(head, "B"), ["8"])
+    record_answers(ann, hand_in_four(ann), add_misunderstanding(head, "B"), ["8"])
     queue = head.open_tab("/approvals")
     queue.click("Approve A")
     queue.click("Send back 8 for B")
@@ -166,7 +159,7 @@ test "an entry that comes in while the head is asked isn't approved unseen" {
     wait(15s)
     queue.click("Approve 4 entries")
     expect queue.has_text(css("body"), "changed since") and waiting(head).size == 5
-    expect ask(queue)[0] == "Approve 5 entries?"
+    expect press_approve_all(queue)[0] == "Approve 5 entries?"
   })
 }
 

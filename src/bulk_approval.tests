@@ -1,28 +1,17 @@
-import calls { ExportCall }
+import calls
 import tasks
-import server/scenarios { TestClient }
-import ./account { joined, signed_in }
-import ./approvals { approval, sending_back, waiting }
+import server/scenarios
 import ./main { play }
-import ./misunderstandings { add_misunderstanding }
-import ./people { invited }
-import ./questions { add_question, change_question, page_of }
-import ./right_answers { adding, deleting }
-import ./wrong_answers { change_answer, recording }
+import ./misunderstandings
+import ./helpers/decisions { approve_all_call, approve_call, send_back_call, waiting }
+import ./helpers/guides { hand_in_four }
+import ./helpers/users { invited, joined, signed_in }
+import ./helpers/writing {
+  add_misunderstanding, add_question, add_right_call, change_question, change_wrong_answer,
+  delete_right_call, page_of, record_call,
+}
 
 with scenarios
-
-pub fn approving(shown: List<Submission>) -> ExportCall<()> {
-  Server.bulk_approval.approve(Seen.of(shown))
-}
-
-// Hands in an entry of each kind, and returns the question's id.
-pub fn hand_in_four(teacher: TestClient) -> Text {
-  id = add_question(teacher, "Solve 2x = 10", "5")
-  _ = teacher.send(recording(id, add_misunderstanding(teacher, "A"), "8"))
-  _ = teacher.send(adding(id, "five"))
-  id
-}
 
 test "only a head can approve all, and each entry stays its author's" {
   play(() => {
@@ -30,11 +19,11 @@ test "only a head can approve all, and each entry stays its author's" {
     id = hand_in_four(ann)
     shown = waiting(head)
     for teacher in [copy ann, copy bo] {
-      expect teacher.send(approving(shown)) fails e and e.kind is :forbidden
+      expect teacher.send(approve_all_call(shown)) fails e and e.kind is :forbidden
     }
 
     expect shown.size == 4 and waiting(head) == shown
-    head.send(approving(shown))
+    head.send(approve_all_call(shown))
     page = page_of(ann, id)
     method = ann.send(Server.misunderstandings.page(page.wrong_answers[0].misunderstanding_id))
     standings = [
@@ -53,7 +42,7 @@ test "an entry that came in after the head looked stays waiting" {
     _ = hand_in_four(ann)
     shown = waiting(head)
     late = add_question(ann, "1 + 1", "3")
-    head.send(approving(shown))
+    head.send(approve_all_call(shown))
     expect waiting(head).map(it => copy it.id) == [late]
   })
 }
@@ -75,18 +64,18 @@ test "none is approved if one has changed or gained a warning since the head loo
     id = hand_in_four(ann)
     shown = waiting(head)
     match meanwhile {
-      :edited => change_answer(ann, id, 0, "9")
+      :edited => change_wrong_answer(ann, id, 0, "9")
       :reworded => change_question(ann, id, details => details.wording.prompt = "Solve 3x = 15")
-      :deleted => ann.send(deleting(ann, id, 0))
-      :approved => head.send(approval(shown[3]))
-      :sent_back => head.send(sending_back(shown[3], "No words."))
-      :wrong_answer_shared => _ = bo.send(recording(id, add_misunderstanding(bo, "B"), "8.0"))
-      :wrong_answer_made_right => _ = head.send(adding(id, "8"))
-      :right_answer_given => _ = bo.send(recording(id, add_misunderstanding(bo, "B"), "Five"))
+      :deleted => ann.send(delete_right_call(ann, id, 0))
+      :approved => head.send(approve_call(shown[3]))
+      :sent_back => head.send(send_back_call(shown[3], "No words."))
+      :wrong_answer_shared => _ = bo.send(record_call(id, add_misunderstanding(bo, "B"), "8.0"))
+      :wrong_answer_made_right => _ = head.send(add_right_call(id, "8"))
+      :right_answer_given => _ = bo.send(record_call(id, add_misunderstanding(bo, "B"), "Five"))
     }
 
     before = waiting(head)
-    expect head.send(approving(shown)) fails e and e.code == "changed_elsewhere"
+    expect head.send(approve_all_call(shown)) fails e and e.code == "changed_elsewhere"
     expect waiting(head) == before
   })
 }
@@ -99,9 +88,9 @@ test "if a head approves all while another sends one back, just one of them succ
     simulate(only: [], () => {
       saved = tasks.map_index(2, i => {
         if i == 0 {
-          first.post_call(approving(shown)).status() == 200
+          first.post_call(approve_all_call(shown)).status() == 200
         } else {
-          second.post_call(sending_back(shown[0], "No.")).status() == 200
+          second.post_call(send_back_call(shown[0], "No.")).status() == 200
         }
       })
 

@@ -1,46 +1,18 @@
 // Answers that are written in other ways, on each screen that compares them.
 import test_tabs { BrowserTab, css }
 import server/scenarios { TestClient }
-import ./account { joined, signed_in }
-import ./approvals { approve_all }
 import ./main { play }
-import ./misunderstandings { add_misunderstanding }
-import ./questions { add_question }
-import ./quizzes { add_quiz }
-import ./recording { fill_in_answer }
-import ./wrong_answers
+import ./helpers/decisions { approve_each_singly }
+import ./helpers/guides { add_answered_question }
+import ./helpers/screens { fill_in_wrong_answer }
+import ./helpers/users { joined, signed_in }
+import ./helpers/writing { add_misunderstanding, add_question, add_quiz, record_call }
 
 with scenarios, test_tabs
 
-// Adds a question, and a new misunderstanding for each name and answer. Returns the question's id.
-pub fn ask(head: TestClient, prompt: Str, right_answer: Str, gives: [(Str, Str)]) -> Text {
-  id = add_question(head, prompt, right_answer)
-  for (name, answer) in gives {
-    _ = head.send(wrong_answers.recording(id, add_misunderstanding(head, name), answer))
-  }
-
-  id
-}
-
-pub const methods: [Str] = ["A", "B", "C", "D", "E", "F", "G"]
-
-// Adds a question for each pattern, and returns their ids. For "120" that's Q120, whose right
-// answer is 0, and to which A gives 1, B gives 2 and C gives 0.
-pub fn ask_each(head: TestClient, patterns: [Text]) -> List<Text> {
-  method_ids = methods.map(name => add_misunderstanding(head, name))
-  patterns.map(pattern => {
-    id = add_question(head, "Q{pattern}", "0")
-    for at, answer in pattern.bytes {
-      _ = head.send(wrong_answers.recording(id, method_ids[at], "{Char(answer)}"))
-    }
-
-    id
-  })
-}
-
-fn ask_slope(head: TestClient) -> Text {
+fn add_slope_question(head: TestClient) -> Text {
   gives: [(Str, Str)] = [("Run over rise", "-4/3"), ("Mixes the order", "3/4")]
-  ask(head, "Slope through (1, 5) and (5, 2)", "-3/4", gives)
+  add_answered_question(head, "Slope through (1, 5) and (5, 2)", "-3/4", gives)
 }
 
 fn open_paper(teacher: TestClient) -> BrowserTab { teacher.open_tab("/grade?topic=Fractions") }
@@ -54,7 +26,7 @@ fn graded(tab: BrowserTab, answer: Str) -> List<Text> {
 test "a slope is marked and explained by its value, wherever its minus is" {
   play(() => {
     head = signed_in("admin")
-    _ = ask_slope(head)
+    _ = add_slope_question(head)
     tab = open_paper(head)
     for answer in ["3/-4", "6/−8", "-(3/4)", "(-3)/4", "3/(-4)", "(-0.75)"] {
       expect graded(tab, answer) == ["right"] and tab.has_text(css("aside"), "Nothing to explain.")
@@ -70,16 +42,16 @@ test "a slope is marked and explained by its value, wherever its minus is" {
 test "a method that gives the right slope in another form is lucky, and is never ranked" {
   play(() => {
     (head, ann) = (signed_in("admin"), joined("ann"))
-    slope = ask_slope(head)
+    slope = add_slope_question(head)
     _ = add_misunderstanding(head, "Takes the smaller y from the larger")
     tab = ann.open_tab("/questions/{slope}")
-    fill_in_answer(tab, "Takes the smaller y from the larger", "3/-4")
+    fill_in_wrong_answer(tab, "Takes the smaller y from the larger", "3/-4")
     lucky = "This method gives the right answer, so the question can't catch it."
     expect tab.texts(css(".caution")) == [lucky]
     tab.click("Record")
     expect head.open_tab("/approvals").texts(css(".caution")) == [lucky]
 
-    approve_all(head)
+    approve_each_singly(head)
     tab.visit("/warnings")
     expect tab.texts(css("[role=tab]")) == ["Same wrong answer (0)", "Right by luck (1)"]
     expect graded(open_paper(ann), "3/-4") == ["right"]
@@ -94,10 +66,8 @@ test "a method that gives the right slope in another form is lucky, and is never
 test "methods that give one wrong slope in two forms are warned of, and tied" {
   play(() => {
     head = signed_in("admin")
-    slope = ask_slope(head)
-    _ = head.send(
-      wrong_answers.recording(slope, add_misunderstanding(head, "Counts backwards"), "-3/-4")
-    )
+    slope = add_slope_question(head)
+    _ = head.send(record_call(slope, add_misunderstanding(head, "Counts backwards"), "-3/-4"))
     tab = head.open_tab("/warnings")
     expect tab.texts(css("[role=tab]")) == ["Same wrong answer (1)", "Right by luck (0)"]
     expect tab.texts(css(".gives a")).sorted() == ["Counts backwards", "Mixes the order"]
@@ -112,7 +82,7 @@ test "methods that give one wrong slope in two forms are warned of, and tied" {
 test "a quantity is marked and explained by its value" {
   play(() => {
     head = signed_in("admin")
-    _ = ask(head, "Double 3/4 cup", "1.5 cups", [("Doubles both", "6/8 cups")])
+    _ = add_answered_question(head, "Double 3/4 cup", "1.5 cups", [("Doubles both", "6/8 cups")])
     tab = open_paper(head)
     for answer in ["1 1/2 cups", "1½ cups", "3/2 cups"] { expect graded(tab, answer) == ["right"] }
     for answer in ["11/2 cups", "1 1/2 pints"] { expect graded(tab, answer) == ["wrong"] }
@@ -123,7 +93,7 @@ test "a quantity is marked and explained by its value" {
 test "a dash isn't right for -1, and an empty form doesn't warn that it gives 1" {
   play(() => {
     head = signed_in("admin")
-    _ = ask(head, "2 - 3", "-1", [("Takes the smaller from the larger", "1")])
+    _ = add_answered_question(head, "2 - 3", "-1", [("Takes the smaller from the larger", "1")])
     tab = open_paper(head)
     expect graded(tab, "-") == ["wrong"]
     tab.visit("/questions/{add_question(head, "3 - 2", "1")}")
@@ -136,7 +106,7 @@ test "a line's equation is marked and explained side by side" {
   play(() => {
     head = signed_in("admin")
     gives: [(Str, Str)] = [("Swaps slope and intercept", "y = 1/2 + 3x")]
-    _ = ask(head, "The line through (0, 3) and (2, 4)", "y = 0.5x + 3", gives)
+    _ = add_answered_question(head, "The line through (0, 3) and (2, 4)", "y = 0.5x + 3", gives)
     tab = open_paper(head)
     for answer in ["y = 3 + 0.5x", "y = 1/2x + 3", "y = 3 + (1/2)x"] {
       expect graded(tab, answer) == ["right"]
@@ -150,7 +120,7 @@ test "a line's equation is marked and explained side by side" {
 test "an inequality is marked by its sign and its value" {
   play(() => {
     head = signed_in("admin")
-    _ = ask(head, "Solve -2x < 1", "x > -1/2", [("Keeps the sign", "x < 1/-2")])
+    _ = add_answered_question(head, "Solve -2x < 1", "x > -1/2", [("Keeps the sign", "x < 1/-2")])
     tab = open_paper(head)
     for answer in ["x > -0.5", "x > 1/-2"] { expect graded(tab, answer) == ["right"] }
     expect graded(tab, "x < -0.5") == ["wrong", "Keeps the sign"]
@@ -161,8 +131,10 @@ test "an inequality is marked by its sign and its value" {
 test "both roots, typed without ±, aren't held against the student" {
   play(() => {
     head = signed_in("admin")
-    _ = ask(head, "Solve x^2 - 2x = 11", "1 ± 2√3", [("Keeps one root", "1 - 2√3")])
-    _ = ask(head, "Solve 4x^2 = 1", "x = ±1/2", [])
+    _ = add_answered_question(head, "Solve x^2 - 2x = 11", "1 ± 2√3", [
+      ("Keeps one root", "1 - 2√3"),
+    ])
+    _ = add_answered_question(head, "Solve 4x^2 = 1", "x = ±1/2", [])
     tab = open_paper(head)
     expect graded(tab, "1 +- 2√3") == ["right", "blank"]
     expect graded(tab, "1 + -2√3") == ["wrong", "blank", "Keeps one root"]
@@ -171,14 +143,14 @@ test "both roots, typed without ±, aren't held against the student" {
   })
 }
 
-fn ask_roots(head: TestClient) -> Text {
-  ask(head, "Solve x^2 - 4x + 13 = 0", "2 ± 3i", [("Keeps one root", "2 - 3i")])
+fn add_roots_question(head: TestClient) -> Text {
+  add_answered_question(head, "Solve x^2 - 4x + 13 = 0", "2 ± 3i", [("Keeps one root", "2 - 3i")])
 }
 
 test "+- is marked as both roots, and + - as one" {
   play(() => {
     head = signed_in("admin")
-    _ = ask_roots(head)
+    _ = add_roots_question(head)
     tab = open_paper(head)
     for answer in ["2 +- 3i", "2+-3i", "2 +− 3i", "2 +/- 3i", "x = 2 +- 3i"] {
       expect graded(tab, answer) == ["right"] and tab.has_text(css("aside"), "Nothing to explain.")
@@ -193,16 +165,16 @@ test "+- is marked as both roots, and + - as one" {
 test "a method that gives both roots with +- is lucky, and isn't confused with keeping one" {
   play(() => {
     (head, ann) = (signed_in("admin"), joined("ann"))
-    roots = ask_roots(head)
+    roots = add_roots_question(head)
     _ = add_misunderstanding(head, "Swaps the signs")
     tab = ann.open_tab("/questions/{roots}")
-    fill_in_answer(tab, "Swaps the signs", "2 +- 3i")
+    fill_in_wrong_answer(tab, "Swaps the signs", "2 +- 3i")
     lucky = "This method gives the right answer, so the question can't catch it."
     expect tab.texts(css(".caution")) == [lucky]
     tab.click("Record")
     expect head.open_tab("/approvals").texts(css(".caution")) == [lucky]
 
-    approve_all(head)
+    approve_each_singly(head)
     tab.visit("/warnings")
     expect tab.texts(css("[role=tab]")) == ["Same wrong answer (0)", "Right by luck (1)"]
   })
@@ -212,7 +184,7 @@ test "a right answer that was pasted from a document is the same as one that's t
   play(() => {
     head = signed_in("admin")
     pasted = each("2𝑥 − 6", "2x \u{2011} 6", "2x - 6\u{200b}")
-    _ = ask(head, "Expand 2(x - 3)", pasted, [("Doubles each digit", "2x - 6")])
+    _ = add_answered_question(head, "Expand 2(x - 3)", pasted, [("Doubles each digit", "2x - 6")])
     expect graded(open_paper(head), "2x - 6") == ["right"]
     expect head.open_tab("/warnings").is_visible("Right by luck (1)")
   })
@@ -221,7 +193,7 @@ test "a right answer that was pasted from a document is the same as one that's t
 test "a decimal that repeats too few digits is wrong, and its method isn't lucky" {
   play(() => {
     head = signed_in("admin")
-    id = ask(head, "Work out 10 ÷ 11", "0.90 repeating", [("A", "0.9 repeating")])
+    id = add_answered_question(head, "Work out 10 ÷ 11", "0.90 repeating", [("A", "0.9 repeating")])
     tab = open_paper(head)
     expect graded(tab, "0.9 repeating") == ["wrong", "A"]
     expect graded(tab, ".90 Repeating") == ["right"]
@@ -235,7 +207,7 @@ test "a right answer in a math font fits in the box whole, and gets a tick" {
   play(() => {
     head = signed_in("admin")
     key = each("𝑥² + 2𝑥𝑦 + 𝑦² + 2𝑥𝑧 + 2𝑦𝑧 + 𝑧² + 2𝑥𝑤 + 2𝑦𝑤 + 2𝑧𝑤 + 𝑤²", "𝑥".repeat(60))
-    _ = ask(head, "Expand (x + y + z + w)^2", key, [])
+    _ = add_answered_question(head, "Expand (x + y + z + w)^2", key, [])
     tab = open_paper(head)
     tab.paste("Answer 1", key)
     expect tab.value("Answer 1") == key and tab.texts(css(".verdict")) == ["right"]
@@ -252,7 +224,7 @@ test "any answer that a question can have fits in the box whole, and gets a tick
   key = (drawn + List.filled(60, "𝑥"[..]))[..60].join("")
   play(() => {
     head = signed_in("admin")
-    _ = ask(head, "Why?", key, [])
+    _ = add_answered_question(head, "Why?", key, [])
     tab = open_paper(head)
     tab.paste("Answer 1", key)
     expect tab.value("Answer 1") == key and tab.texts(css(".verdict")) == ["right"]

@@ -2,15 +2,16 @@
 // succeed, since it can't replay the time that's in a Submission.
 import calls { Edit, Seen }
 import server/scenarios { TestClient }
-import ./account { joined, signed_in }
-import ./approvals { approval, sending_back, waiting }
-import ./bulk_approval { approving }
+import ./approvals
 import ./entries { Attempt }
 import ./main { play }
-import ./misunderstandings { add_misunderstanding }
-import ./questions { add_question, change_question, page_of }
-import ./right_answers { adding }
-import ./wrong_answers { recording }
+import ./right_answers
+import ./wrong_answers
+import ./helpers/decisions { approve_all_call, approve_call, send_back_call, waiting }
+import ./helpers/users { joined, signed_in }
+import ./helpers/writing {
+  add_misunderstanding, add_question, add_right_call, change_question, page_of, record_call,
+}
 
 with scenarios
 
@@ -35,16 +36,16 @@ fn take_step(head: TestClient, ann: TestClient, id: Str, method: Str, step: Step
   page = page_of(ann, id)
   version = page.question.version
   reply = match step {
-    :approve(at) => head.post_call(approval(try picked(waiting(head), at)))
-    :send_back(at) => head.post_call(sending_back(try picked(waiting(head), at), "No."))
+    :approve(at) => head.post_call(approve_call(try picked(waiting(head), at)))
+    :send_back(at) => head.post_call(send_back_call(try picked(waiting(head), at), "No."))
     :approve_all => {
       cards = head.send(Server.approvals.queue()).waiting
       head.post_call(
-        approving(cards.filter(it => it.concern is none).map(it => copy it.submission))
+        approve_all_call(cards.filter(it => it.concern is none).map(it => copy it.submission))
       )
     }
-    :record(answer) => ann.post_call(recording(id, method, "{answer % 24}", version: version))
-    :add_right(answer) => ann.post_call(adding(id, "{answer % 24}", version: version))
+    :record(answer) => ann.post_call(record_call(id, method, "{answer % 24}", version: version))
+    :add_right(answer) => ann.post_call(add_right_call(id, "{answer % 24}", version: version))
     :edit_wrong(at, to) => {
       shown = (try picked(page.wrong_answers, at)).shown
       change = Edit.of(shown.attempt, Attempt { answer: "{to % 24}" })
@@ -76,8 +77,8 @@ test "a fair decision is always accepted, and nothing that follows breaks a rule
 
     // Both groups start full.
     for answer in 1..=10 {
-      _ = ann.send(recording(id, method, "{answer}"))
-      _ = ann.send(adding(id, "{answer + 9}"))
+      _ = ann.send(record_call(id, method, "{answer}"))
+      _ = ann.send(add_right_call(id, "{answer + 9}"))
     }
 
     for step in steps {

@@ -3,21 +3,19 @@
 import calls { Edit, Seen }
 import test_tabs { BrowserTab, css }
 import server/scenarios { becomes_true, checkpoint, wait }
-import ./account { signed_in }
 import ./main { play }
-import ./misunderstandings { add_misunderstanding, description }
-import ./questions { add_question, change_question }
-import ./quizzes { add_quiz }
-import ./starter_set { id_of, stocked }
-import ./wrong_answers { add_sum_and_across, recording }
+import ./misunderstandings
+import ./helpers/guides { add_sum_and_across, head_with_starter_set }
+import ./helpers/screens { type_paper }
+import ./helpers/users { signed_in }
+import ./helpers/writing {
+  add_misunderstanding, add_question, add_quiz, change_question, description, question_id_of,
+  record_call,
+}
 
 with scenarios, test_tabs
 
 const fractions = "/grade?topic=Fractions"
-
-pub fn type_paper(tab: BrowserTab, answers: [Str]) {
-  for i, answer in answers { tab.type("Answer {i + 1}", answer) }
-}
 
 test "README.md's example runs as it's shown" {
   play(() => {
@@ -42,7 +40,7 @@ test "README.md's example runs as it's shown" {
 
 test "the misunderstandings are ranked by how many answers they explain" {
   play(() => {
-    tab = stocked().open_tab("/")
+    tab = head_with_starter_set().open_tab("/")
     tab.click("Grade Fractions")
     type_paper(tab, ["1/3", "3/9", "5/7", "3/8", "1/4", "2/5", "7"])
     expect tab.texts(css(".verdict"))
@@ -62,7 +60,7 @@ test "the misunderstandings are ranked by how many answers they explain" {
 
 test "right answers that faulty methods also give are no evidence" {
   play(() => {
-    tab = stocked().open_tab(fractions)
+    tab = head_with_starter_set().open_tab(fractions)
     type_paper(tab, ["", "", "10/14", "", "1/4"])
     expect tab.count(css(".findings li")) == 0 and tab.has_text(css("aside"), "Nothing to explain.")
   })
@@ -70,7 +68,7 @@ test "right answers that faulty methods also give are no evidence" {
 
 test "a tie is shown as one, with a question that then breaks it" {
   play(() => {
-    tab = stocked().open_tab(fractions)
+    tab = head_with_starter_set().open_tab(fractions)
     type_paper(tab, ["0.5", "1/2", "5/7"])
     expect tab.texts(css(".findings h3"))
       == ["Changes only the denominators", "Keeps the larger denominator"]
@@ -88,7 +86,7 @@ test "a tie is shown as one, with a question that then breaks it" {
 
 test "those that explain equally many share a place, and the next place isn't skipped" {
   play(() => {
-    tab = stocked().open_tab(fractions)
+    tab = head_with_starter_set().open_tab(fractions)
     type_paper(tab, ["2/4", "3/6", "5/14", "3/8", "", "2/5"])
     expect tab.texts(css(".place")) == ["1", "1", "2"]
     expect tab.texts(css(".leading h3"))
@@ -115,7 +113,7 @@ test "a tie of three is shown in full, even below the first place" {
     ]
     for (name, answers) in gives {
       id = add_misunderstanding(head, name)
-      for i, answer in answers { _ = head.send(recording(questions[i], id, answer)) }
+      for i, answer in answers { _ = head.send(record_call(questions[i], id, answer)) }
     }
 
     tab = head.open_tab(fractions)
@@ -131,7 +129,7 @@ test "a tie of three is shown in full, even below the first place" {
 
 test "a misunderstanding is ranked with what the student does, and how to help" {
   play(() => {
-    tab = stocked().open_tab(fractions)
+    tab = head_with_starter_set().open_tab(fractions)
     type_paper(tab, ["2/6"])
     expect tab.texts(css(".suspect > p:not(.fit)"))
       == ["Adds the numerators, and then adds the denominators."]
@@ -142,7 +140,7 @@ test "a misunderstanding is ranked with what the student does, and how to help" 
 
 test "Enter goes down the paper, and on to a blank one" {
   play(() => {
-    tab = stocked().open_tab("/grade?topic=Powers")
+    tab = head_with_starter_set().open_tab("/grade?topic=Powers")
     expect tab.is_focused("Answer 1")
     tab.type("Answer 1", "8")
     tab.press("enter")
@@ -156,7 +154,7 @@ test "Enter goes down the paper, and on to a blank one" {
 
 test "a paper is graded without the server, and nothing of it is left on the device" {
   play(() => {
-    tab = stocked().open_tab(fractions)
+    tab = head_with_starter_set().open_tab(fractions)
     tab.set_network(:offline)
     type_paper(tab, ["2/6", "Priya"])
     expect tab.texts(css(".findings h3")) == ["Adds across"]
@@ -172,8 +170,8 @@ test "a paper is graded without the server, and nothing of it is left on the dev
 // go. But it would as soon as they were put in a form.
 test "each field of a paper is marked never to be stored" {
   play(() => {
-    head = stocked()
-    quiz_id = add_quiz(head, "Monday", [id_of(head, "2^4"), id_of(head, "3^2")])
+    head = head_with_starter_set()
+    quiz_id = add_quiz(head, "Monday", [question_id_of(head, "2^4"), question_id_of(head, "3^2")])
     tab = head.open_tab(each("/grade?topic=Powers", "/grade/{quiz_id}"))
     expect tab.count(css("input, textarea, select")) == 2
     expect tab.count(css("[data-never-store] input[autocomplete=off][spellcheck=false]")) == 2
@@ -182,7 +180,7 @@ test "each field of a paper is marked never to be stored" {
 
 test "typing that isn't marked does show up on the device" {
   play(() => {
-    tab = stocked().open_tab("/quizzes/new")
+    tab = head_with_starter_set().open_tab("/quizzes/new")
     tab.type("Title", "Priya")
     expect left_on_device(tab).any(stored => stored.contains("Priya"))
   })
@@ -199,10 +197,14 @@ fn left_on_device(tab: BrowserTab) -> List<Text> {
 
 test "if a question is changed during grading, its old answers stop counting at once" {
   play(() => {
-    head = stocked()
+    head = head_with_starter_set()
     tab = head.open_tab(fractions)
     type_paper(tab, ["2/6", "3/9"])
-    change_question(head, id_of(head, "1/2 + 1/4"), details => details.wording.prompt = "1/4 + 1/2")
+    change_question(
+      head,
+      question_id_of(head, "1/2 + 1/4"),
+      details => details.wording.prompt = "1/4 + 1/2",
+    )
     expect becomes_true(15s, () => tab.value("Answer 1") == "")
     tab.type("Answer 1", "2/6")
     expect tab.texts(css(".fit")) == ["Fits answer 2."]
@@ -211,7 +213,7 @@ test "if a question is changed during grading, its old answers stop counting at 
 
 test "the pile's count has what came first on each paper, and a tie stays a tie" {
   play(() => {
-    tab = stocked().open_tab(fractions)
+    tab = head_with_starter_set().open_tab(fractions)
     papers: [[Str]] = [["2/4"], ["2/6", "3/9", "", "3/8"], ["3/4"], [], ["1/3"]]
     for paper in papers {
       type_paper(tab, paper)
@@ -231,7 +233,7 @@ test "a misunderstanding that's renamed or deleted partway through a pile keeps 
   play(() => {
     head = signed_in("admin")
     (sum, across) = add_sum_and_across(head)
-    _ = head.send(recording(sum, across, "2/5"))
+    _ = head.send(record_call(sum, across, "2/5"))
     tab = head.open_tab(fractions)
     type_paper(tab, ["2/5"])
     tab.click("Next paper")
@@ -252,7 +254,7 @@ test "a misunderstanding that's renamed or deleted partway through a pile keeps 
 
 test "a teacher can look something up and come back to the paper" {
   play(() => {
-    tab = stocked().open_tab(fractions)
+    tab = head_with_starter_set().open_tab(fractions)
     type_paper(tab, ["2/6"])
     tab.click("Adds across")
     expect tab.texts(css("h1")) == ["Adds across"]
@@ -278,7 +280,7 @@ test "one quiz's papers aren't counted under another that has the same question"
   play(() => {
     head = signed_in("admin")
     (sum, across) = add_sum_and_across(head)
-    _ = head.send(recording(sum, across, "2/5"))
+    _ = head.send(record_call(sum, across, "2/5"))
     (monday, tuesday) = (add_quiz(head, "Monday", [sum]), add_quiz(head, "Tuesday", [sum]))
     tab = head.open_tab("/grade/{monday}")
     type_paper(tab, ["2/5"])
@@ -299,7 +301,7 @@ test "each quiz and each topic has its own open paper and its own count, however
     (sum, across) = add_sum_and_across(head)
     other = add_question(head, "1/3 + 1/2", "5/6")
     change_question(head, other, details => details.topic = "Sums")
-    for id in [sum, other] { _ = head.send(recording(id, across, "2/5")) }
+    for id in [sum, other] { _ = head.send(record_call(id, across, "2/5")) }
 
     // Two quizzes differ only in their ids, and a third is named after its question's topic.
     titles: [Str] = ["Monday", "Monday", "Fractions"]
@@ -333,7 +335,7 @@ test "each quiz and each topic has its own open paper and its own count, however
 
 test "grading a pile of papers changes nothing on the server" {
   play(() => {
-    tab = stocked().open_tab(fractions)
+    tab = head_with_starter_set().open_tab(fractions)
     wait(1m)  // The log is written a little late, and still has the set-up to come.
     since = checkpoint()
     type_paper(tab, ["2/6", "Priya"])

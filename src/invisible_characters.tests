@@ -2,17 +2,16 @@
 // sent, as it always has, so these are also entries that are already in a guide.
 import test_tabs { BrowserTab, css }
 import server/scenarios
-import ./account { joined, signed_in }
-import ./also_right { marks }
-import ./approvals { approve_all }
 import ./entries { Attempt }
 import ./main { play }
-import ./misunderstandings { add_misunderstanding }
-import ./questions { add_question, change_question, page_of }
-import ./quizzes { add_quiz }
-import ./right_answers { adding }
-import ./several_wrong { record }
 import ./wrong_answers
+import ./helpers/decisions { approve_each_singly }
+import ./helpers/screens { marks }
+import ./helpers/users { joined, signed_in }
+import ./helpers/writing {
+  add_misunderstanding, add_question, add_quiz, add_right_call, change_question, page_of,
+  record_answers,
+}
 
 with scenarios, test_tabs
 
@@ -36,8 +35,8 @@ test "so is a wrong answer, and one that's also right" {
   play(() => {
     (head, ann) = (signed_in("admin"), joined("ann"))
     id = add_question(head, "Half of 24", "12")
-    record(ann, id, add_misunderstanding(head, "A"), ["\u{202e}21"])
-    _ = ann.send(adding(id, "\u{200f}13 - 1"))
+    record_answers(ann, id, add_misunderstanding(head, "A"), ["\u{202e}21"])
+    _ = ann.send(add_right_call(id, "\u{200f}13 - 1"))
     expect head.open_tab("/approvals").texts(css(".answer")) == ["12", "21", "12", "13 - 1"]
     expect head.open_tab("/questions/{id}").texts(css(".answer")) == ["12", "13 - 1", "21"]
   })
@@ -63,8 +62,8 @@ fn fill_guide() -> (Text, Text) {
   (head, ann) = (signed_in("admin"), joined("ann"))
   methods = ["A", "B", "C"].map(name => add_misunderstanding(head, name))
   id = add_question(ann, turned("Halve 22"), turned("11"))
-  record(ann, id, methods[0], [turned("44")])
-  _ = ann.send(adding(id, turned("eleven")))
+  record_answers(ann, id, methods[0], [turned("44")])
+  _ = ann.send(add_right_call(id, turned("eleven")))
   change_question(ann, id, details => {
     details.wording.prompt = turned("Halve 24")
     details.wording.right_answer = turned("12")
@@ -74,13 +73,13 @@ fn fill_guide() -> (Text, Text) {
   for i, method in methods {
     attempt = Attempt { answer: turned(if i < 2 { "48" } else { "12" }), working: turned("2 × 24") }
     _ = ann.send(Server.wrong_answers.record(id, 2, method, attempt))
-    record(ann, other, method, [turned("{50 + i}")])
+    record_answers(ann, other, method, [turned("{50 + i}")])
   }
 
-  _ = ann.send(adding(id, turned("twelve"), version: 2))
-  approve_all(head)
+  _ = ann.send(add_right_call(id, turned("twelve"), version: 2))
+  approve_each_singly(head)
   _ = ann.send(Server.wrong_answers.record(id, 2, methods[0], Attempt { answer: turned("22") }))
-  _ = ann.send(adding(id, turned("a dozen"), version: 2))
+  _ = ann.send(add_right_call(id, turned("a dozen"), version: 2))
   _ = add_question(ann, turned("Halve 28"), turned("14"))
   (id, methods[0])
 }
@@ -200,7 +199,7 @@ test "an answer that's checked again is saved without them, even if nothing is t
     id = add_question(head, "Solve 2x = 10", "5")
     was = Attempt { answer: turned("20"), working: turned("10 * 2") }
     _ = head.send(Server.wrong_answers.record(id, 1, add_misunderstanding(head, "A"), was))
-    _ = head.send(adding(id, turned("five")))
+    _ = head.send(add_right_call(id, turned("five")))
     change_question(head, id, details => details.wording.prompt = "Solve 10 = 2x")
     tab = head.open_tab("/questions/{id}")
     tab.click("Check 20 for A again")

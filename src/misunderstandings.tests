@@ -1,16 +1,9 @@
 import test_tabs { css }
-import server/scenarios { TestClient, anonymous, kill, start }
-import ./account { joined, signed_in }
-import ./approvals { approve_all }
+import server/scenarios { anonymous, kill, start }
 import ./main { play }
-
-pub fn description(name: Str) -> Description {
-  Description { name, topic: "Fractions", method: "How a student works it out." }
-}
-
-pub fn add_misunderstanding(teacher: TestClient, name: Str) -> Text {
-  teacher.send(Server.misunderstandings.add(description(name)))
-}
+import ./helpers/decisions { approve_each_singly }
+import ./helpers/users { joined, signed_in }
+import ./helpers/writing { add_misunderstanding, description }
 
 test "a teacher adds a misunderstanding, and a colleague sees it" with scenarios, test_tabs {
   play(() => {
@@ -78,7 +71,7 @@ test "a teacher's change to any part of a misunderstanding is saved, and waits f
   play(() => {
     ann = joined("ann")
     id = add_misunderstanding(ann, "Adds across")
-    approve_all(signed_in("admin"))
+    approve_each_singly(signed_in("admin"))
     was = description("Adds across")
     now = each(
       Description { ..was, name: "Adds straight across" },

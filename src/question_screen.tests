@@ -2,14 +2,13 @@
 // buttons, Delete, a question that changes under a form, and the list of those that are set aside.
 import test_tabs { BrowserTab, css }
 import server/scenarios { TestClient, becomes_true, wait }
-import ./account { joined, signed_in }
-import ./approvals { sending_back, waiting }
 import ./main { play }
-import ./misunderstandings { add_misunderstanding }
-import ./questions { add_question, change_question }
-import ./right_answers { adding, change_right_answer }
-import ./several_wrong { record }
-import ./wrong_answers { change_answer }
+import ./helpers/decisions { send_back_call, waiting }
+import ./helpers/users { joined, signed_in }
+import ./helpers/writing {
+  add_misunderstanding, add_question, add_right_call, change_question, change_right_answer,
+  change_wrong_answer, record_answers,
+}
 
 with scenarios, test_tabs
 
@@ -29,10 +28,10 @@ test "Delete is stopped once by a change to the answer, of either kind" {
   play(() => {
     (head, ann) = (signed_in("admin"), joined("ann"))
     (id, a) = add_equation_and_a(head)
-    record(ann, id, a, ["8"])
-    _ = ann.send(adding(id, "five"))
+    record_answers(ann, id, a, ["8"])
+    _ = ann.send(add_right_call(id, "five"))
     tab = head.open_tab("/questions/{id}")
-    change_answer(ann, id, 0, "20")
+    change_wrong_answer(ann, id, 0, "20")
     change_right_answer(ann, id, 0, "V")
     wait(15s)
     for (list, title, asks) in [
@@ -73,9 +72,9 @@ test "everyone sees why an answer doesn't count, but only its author has the rea
   play(() => {
     (head, ann, bo) = (signed_in("admin"), joined("ann"), joined("bo"))
     (id, a) = add_equation_and_a(head)
-    record(head, id, add_misunderstanding(ann, "B"), ["20"])
-    record(ann, id, a, ["8"])
-    head.send(sending_back(waiting(head)[1], "Show the working."))
+    record_answers(head, id, add_misunderstanding(ann, "B"), ["20"])
+    record_answers(ann, id, a, ["8"])
+    head.send(send_back_call(waiting(head)[1], "Show the working."))
 
     (hers, his) = (ann.open_tab("/questions/{id}"), bo.open_tab("/questions/{id}"))
     marked: List<Text> = ["20", "Its misunderstanding isn't approved", "8", "Sent back"]
@@ -99,8 +98,8 @@ test "answers of both kinds are set aside in one list, and each is replaced with
     head = signed_in("admin")
     (id, a) = add_equation_and_a(head)
     for (wrong, right) in [("8", "five"), ("20", "V")] {
-      record(head, id, a, [wrong])
-      _ = head.send(adding(id, right))
+      record_answers(head, id, a, [wrong])
+      _ = head.send(add_right_call(id, right))
     }
 
     change_equation(head, id)

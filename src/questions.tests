@@ -1,23 +1,8 @@
 import test_tabs { css }
-import server/scenarios { TestClient }
-import ./account { joined, signed_in }
+import server/scenarios
 import ./main { play }
-
-pub fn add_question(teacher: TestClient, prompt: Str, right_answer: Str) -> Text {
-  wording = Wording { prompt, right_answer }
-  teacher.send(Server.questions.add(QuestionDetails { topic: "Fractions", wording }))
-}
-
-pub fn change_question(teacher: TestClient, id: Str, change: fn(edit QuestionDetails)) {
-  was = page_of(teacher, id).question.details
-  var now = copy was
-  change(edit now)
-  _ = teacher.send(Server.questions.update(id, Edit.of(was, now)))
-}
-
-pub fn page_of(teacher: TestClient, id: Str) -> QuestionPage {
-  teacher.send(Server.questions.page(id))
-}
+import ./helpers/users { joined, signed_in }
+import ./helpers/writing { add_question, change_question, page_of }
 
 test "a teacher adds a question, under a topic that's in use" with scenarios, test_tabs {
   play(() => {

@@ -1,14 +1,11 @@
-import server/scenarios { TestClient }
-import ./account { joined, signed_in }
-import ./approvals { approve_all }
+import server/scenarios
 import ./main { play }
-import ./questions { add_question, change_question, page_of }
+import ./questions
+import ./helpers/decisions { approve_each_singly }
+import ./helpers/users { joined, signed_in }
+import ./helpers/writing { add_question, add_quiz, change_question, page_of }
 
 with scenarios
-
-pub fn add_quiz(teacher: TestClient, title: Str, question_ids: List<Text>) -> Text {
-  teacher.send(Server.quizzes.add(QuizDetails { title, question_ids }))
-}
 
 test "a quiz has from 1 to 40 approved questions, each only once" {
   play(() => {
@@ -50,7 +47,7 @@ test "a question stays on a quiz while it waits for approval, and can't be delet
   play(() => {
     (head, ann, bo) = (signed_in("admin"), joined("ann"), joined("bo"))
     sum = add_question(ann, "1/2 + 1/3", "5/6")
-    approve_all(head)
+    approve_each_singly(head)
     id = add_quiz(bo, "Monday", [sum])
     change_question(ann, sum, details => details.wording.prompt = "1/3 + 1/2")
     was = bo.send(Server.quizzes.one(id)).quiz.details

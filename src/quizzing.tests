@@ -1,24 +1,22 @@
 // Quizzes through the page, with the starter set.
 import test_tabs { BrowserTab, css }
 import server/scenarios { TestClient }
-import ./account { joined, signed_in }
-import ./approvals { approve_all }
-import ./comparing { ask, ask_each }
-import ./grading { type_paper }
 import ./main { play }
-import ./questions { add_question, change_question }
-import ./quizzes { add_quiz }
-import ./starter_set { id_of, stocked }
+import ./helpers/decisions { approve_each_singly }
+import ./helpers/guides { add_answered_question, add_question_per_pattern, head_with_starter_set }
+import ./helpers/screens { type_paper }
+import ./helpers/users { joined, signed_in }
+import ./helpers/writing { add_question, add_quiz, change_question, question_id_of }
 
 with scenarios, test_tabs
 
 fn quiz_of(teacher: TestClient, prompts: [Str]) -> Text {
-  add_quiz(teacher, "Monday", prompts.map(prompt => id_of(teacher, prompt)))
+  add_quiz(teacher, "Monday", prompts.map(prompt => question_id_of(teacher, prompt)))
 }
 
 test "a quiz says what it misses and confuses, and which questions would fix that" {
   play(() => {
-    (_, ann) = (stocked(), joined("ann"))
+    (_, ann) = (head_with_starter_set(), joined("ann"))
     _ = quiz_of(ann, ["2^4", "1/2 + 1/4", "2 + 3 × 4", "2/7 + 3/7"])
     tab = ann.open_tab("/")
     expect tab.texts(css(".quizzes > li:first-child small")) == ["4 questions · ann"]
@@ -43,7 +41,10 @@ const sound = "No recorded mistake slips through it, and it can tell them all ap
 test "a quiz that misses a method isn't called sound, though it confuses none" {
   play(() => {
     head = signed_in("admin")
-    power = ask(head, "2^2", "4", [("Multiplies base by exponent", "4"), ("Keeps the base", "2")])
+    power = add_answered_question(head, "2^2", "4", [
+      ("Multiplies base by exponent", "4"),
+      ("Keeps the base", "2"),
+    ])
     tab = head.open_tab("/quizzes/{add_quiz(head, "Monday", [power])}")
     expect tab.is_visible("It catches 1 misunderstanding.") and not tab.is_visible(sound)
     expect tab.texts(css(".problem .caution"))
@@ -73,7 +74,7 @@ test "a quiz is called sound just if it catches something, and misses and confus
   play(() => {
     head = signed_in("admin")
     patterns: List<Text> = ["", "01", "12", "110", "001"]
-    ids = ask_each(head, patterns)
+    ids = add_question_per_pattern(head, patterns)
     tab = head.open_tab("/")
 
     // Each bit of `picks` says whether one of the questions is on the quiz.
@@ -93,7 +94,7 @@ test "a quiz is called sound just if it catches something, and misses and confus
 
 test "the students' copy has the questions, and none of the answers" {
   play(() => {
-    head = stocked()
+    head = head_with_starter_set()
     tab = head.open_tab("/quizzes/{quiz_of(head, ["2^4", "0.7 + 0.5"])}")
     expect tab.texts(css(".quiz .answer")) == ["16", "8", "16", "1.2", "0.12"]
     tab.set_printing(true)
@@ -103,9 +104,9 @@ test "the students' copy has the questions, and none of the answers" {
 
 test "a question that's waiting again keeps its number on the paper, and doesn't count" {
   play(() => {
-    (head, ann) = (stocked(), joined("ann"))
+    (head, ann) = (head_with_starter_set(), joined("ann"))
     hers = add_question(ann, "1 + 1", "2")
-    approve_all(head)
+    approve_each_singly(head)
     tab = ann.open_tab("/quizzes/{quiz_of(ann, ["3^2", "1 + 1", "2^4"])}")
     change_question(ann, hers, details => details.wording.right_answer = "3")
     tab.click("Grade papers")
@@ -119,7 +120,7 @@ test "a question that's waiting again keeps its number on the paper, and doesn't
 
 test "only its author is offered a quiz's Edit and Delete" {
   play(() => {
-    (_, ann) = (stocked(), joined("ann"))
+    (_, ann) = (head_with_starter_set(), joined("ann"))
     address = "/quizzes/{quiz_of(ann, ["2^4"])}"
     other = joined("bo").open_tab(address)
     expect not other.is_visible("Edit") and not other.is_visible("Delete")
@@ -137,7 +138,7 @@ fn pick(tab: BrowserTab, search: Str) {
 
 test "a teacher builds a quiz, and fixes it with the question that's suggested" {
   play(() => {
-    (_, tab) = (stocked(), joined("ann").open_tab("/"))
+    (_, tab) = (head_with_starter_set(), joined("ann").open_tab("/"))
     tab.click("New quiz")
     tab.type("Title", "Monday")
     tab.click("Save quiz")
@@ -158,7 +159,7 @@ test "a teacher builds a quiz, and fixes it with the question that's suggested" 
 
 test "a teacher takes a question off a quiz, and reorders the rest" {
   play(() => {
-    head = stocked()
+    head = head_with_starter_set()
     tab = head.open_tab("/quizzes/{quiz_of(head, ["2^4", "3^2", "0.7 + 0.5"])}")
     tab.click("Edit")
     tab.click("Remove 3^2")
@@ -172,7 +173,7 @@ test "a teacher takes a question off a quiz, and reorders the rest" {
 
 test "a teacher looks up a misunderstanding that the check names, and her quiz is still there" {
   play(() => {
-    (_, tab) = (stocked(), joined("ann").open_tab("/quizzes/new"))
+    (_, tab) = (head_with_starter_set(), joined("ann").open_tab("/quizzes/new"))
     tab.type("Title", "Monday")
     pick(tab, "1/2 + 1/4")
     pick(tab, "decimals")
@@ -207,7 +208,7 @@ test "only Cancel throws away what has been done in the quiz editor" {
   set_time_limit(2m)
   (is_new, change, leaving) = (each(true, false), each(Change.all), each(Leaving.all))
   play(() => {
-    head = stocked()
+    head = head_with_starter_set()
     address = if is_new { "/quizzes/new" } else { "/quizzes/{quiz_of(head, ["2^4", "3^2"])}/edit" }
     tab = head.open_tab(address)
     at_first = in_editor(tab)

@@ -1,25 +1,19 @@
 // Recording wrong answers through the page.
-import test_tabs { BrowserTab, css }
+import test_tabs { css }
 import server/scenarios { becomes_true, wait }
-import ./account { joined, signed_in }
 import ./main { play }
-import ./misunderstandings { add_misunderstanding }
-import ./questions { change_question, page_of }
-import ./wrong_answers { add_sum_and_across, recording }
+import ./helpers/guides { add_sum_and_across }
+import ./helpers/screens { fill_in_wrong_answer }
+import ./helpers/users { joined, signed_in }
+import ./helpers/writing { add_misunderstanding, change_question, page_of, record_call }
 
 with scenarios, test_tabs
-
-pub fn fill_in_answer(tab: BrowserTab, misunderstanding: Str, answer: Str) {
-  tab.click("Record a wrong answer")
-  tab.type(css("#misunderstanding"), misunderstanding)
-  tab.type("The answer that it gives", answer)
-}
 
 test "a teacher records a wrong answer, corrects it and deletes it" {
   play(() => {
     (sum, _) = add_sum_and_across(signed_in("admin"))
     tab = joined("ann").open_tab("/questions/{sum}")
-    fill_in_answer(tab, "Adds across", "2/6")
+    fill_in_wrong_answer(tab, "Adds across", "2/6")
     tab.click("Record")
     expect tab.is_visible("Recorded. It counts once a head approves it.")
     expect tab.texts(css(".current .badge")) == ["Waiting"]
@@ -40,7 +34,7 @@ test "a wrong answer is recorded once, whatever the network does" {
     head = signed_in("admin")
     (sum, _) = add_sum_and_across(head)
     tab = head.open_tab("/questions/{sum}")
-    fill_in_answer(tab, "Adds across", "2/5")
+    fill_in_wrong_answer(tab, "Adds across", "2/5")
     tab.set_network(each(:lost_request(1), :lost_reply(1), :repeat(5s)))
     tab.click("Record")
     wait(45s)
@@ -52,7 +46,7 @@ test "an editor is told what a change sets aside, and can then check each answer
   play(() => {
     head = signed_in("admin")
     (sum, across) = add_sum_and_across(head)
-    _ = head.send(recording(sum, across, "2/5"))
+    _ = head.send(record_call(sum, across, "2/5"))
     tab = head.open_tab("/questions/{sum}")
     tab.click("Edit")
     expect not tab.has_text(css("dialog"), "sets aside")
@@ -81,7 +75,7 @@ test "each of a misunderstanding's answers can be checked again, after another h
   play(() => {
     head = signed_in("admin")
     (sum, across) = add_sum_and_across(head)
-    for answer in ["1", "2", "3"] { _ = head.send(recording(sum, across, answer)) }
+    for answer in ["1", "2", "3"] { _ = head.send(record_call(sum, across, answer)) }
     change_question(head, sum, details => details.wording.prompt = "1/3 + 1/2")
     tab = head.open_tab("/questions/{sum}")
     tab.click("Check 1 for Adds across again")
@@ -105,8 +99,8 @@ test "a teacher who types a repeat is told that it's there, and not that it clas
   play(() => {
     head = signed_in("admin")
     (sum, across) = add_sum_and_across(head)
-    _ = head.send(recording(sum, across, "2/5"))
-    _ = head.send(recording(sum, add_misunderstanding(head, "Guesses"), "2/5"))
+    _ = head.send(record_call(sum, across, "2/5"))
+    _ = head.send(record_call(sum, add_misunderstanding(head, "Guesses"), "2/5"))
     tab = joined("ann").open_tab("/questions/{sum}")
     tab.click("Record a wrong answer")
     for (name, other) in [("Guesses", "Adds across"), ("Adds across", "Guesses")] {
@@ -131,7 +125,7 @@ test "an answer from a form that shows the old question is set aside, and its se
     head = signed_in("admin")
     (sum, _) = add_sum_and_across(head)
     tab = joined("ann").open_tab("/questions/{sum}")
-    fill_in_answer(tab, "Adds across", "2/5")
+    fill_in_wrong_answer(tab, "Adds across", "2/5")
 
     // Either her request is overtaken, or her page hears of the change and she sends it anyway.
     is_overtaken = each(true, false)
@@ -158,8 +152,8 @@ test "a late answer is set aside even if a colleague had answered the old questi
     head = signed_in("admin")
     (sum, across) = add_sum_and_across(head)
     tab = joined("ann").open_tab("/questions/{sum}")
-    fill_in_answer(tab, "Adds across", "2/6")
-    _ = head.send(recording(sum, across, "2/5"))
+    fill_in_wrong_answer(tab, "Adds across", "2/6")
+    _ = head.send(record_call(sum, across, "2/5"))
     change_question(head, sum, details => details.wording.prompt = "1/2 + 1/4")
     expect becomes_true(15s, () => tab.is_visible("Show the new question"))
     tab.click("Record")
@@ -174,7 +168,7 @@ test "a teacher who moves on to the new question starts with a blank answer" {
     head = signed_in("admin")
     (sum, _) = add_sum_and_across(head)
     tab = joined("ann").open_tab("/questions/{sum}")
-    fill_in_answer(tab, "Adds across", "2/5")
+    fill_in_wrong_answer(tab, "Adds across", "2/5")
     change_question(head, sum, details => details.wording.prompt = "1/2 + 1/4")
     expect becomes_true(15s, () => tab.is_visible("Show the new question"))
     tab.click("Show the new question")

@@ -1,15 +1,13 @@
 // That there's room to grade and to read a warning, measured in a real browser.
 import test_tabs { BrowserTab, css }
 import server/scenarios
-import ./account { joined, signed_in }
-import ./grading { type_paper }
 import ./main { play }
-import ./misunderstandings { add_misunderstanding }
-import ./questions { add_question }
-import ./quizzes { add_quiz }
-import ./right_answers { adding }
-import ./several_wrong { record }
-import ./starter_set { stocked }
+import ./helpers/guides { head_with_starter_set }
+import ./helpers/screens { type_paper }
+import ./helpers/users { joined, signed_in }
+import ./helpers/writing {
+  add_misunderstanding, add_question, add_quiz, add_right_call, record_answers,
+}
 
 with scenarios, test_tabs
 
@@ -22,7 +20,7 @@ test "at 1280 wide, an answer of 24 characters shows whole, in its box and as a 
     long: [Str] = ["2x^3 + 5x^2 - 22x + 15", "(x + 10)(x + 20)(x + 30)", "WWWWWWWWWWWWMMMMMMMMMMMM"]
     _ = add_question(head, "x", "x")
     for answer in long {
-      _ = head.send(adding(add_question(head, word_problem, answer), "{answer[1..]}y"))
+      _ = head.send(add_right_call(add_question(head, word_problem, answer), "{answer[1..]}y"))
     }
 
     tab = head.open_tab("/grade?topic=Fractions")
@@ -55,7 +53,7 @@ fn expect_keys_in_line(tab: BrowserTab, row_count: Int) {
 test "at 1280 wide, the key is in one place on every row, and never under what they wrote" {
   set_time_limit(2m)
   play(() => {
-    head = stocked()
+    head = head_with_starter_set()
     tab = head.open_tab("/grade?topic=Fractions")
     tab.resize(1280, 800)
     expect tab.count(css(".key small")) == 2
@@ -63,7 +61,7 @@ test "at 1280 wide, the key is in one place on every row, and never under what t
 
     cubic = "2x^3 + 5x^2 - 22x + 15"
     factor = add_question(head, "Factor x^2 + 3x + 2", "(x + 1)(x + 2)")
-    _ = head.send(adding(factor, "(x + 2)(x + 1)"))
+    _ = head.send(add_right_call(factor, "(x + 2)(x + 1)"))
     story = add_question(head, "{word_problem} Give km/h.", "80")
     ids = [factor, story, add_question(head, "Expand (x - 1)(2x - 3)(x + 5)", cubic)]
     tab.visit("/grade/{add_quiz(head, "Mixed", ids)}")
@@ -99,7 +97,7 @@ fn is_in_sight(tab: BrowserTab, target: Str) -> Bool {
 test "on a phone, a teacher sees her answer and the tie for it, without scrolling" {
   set_time_limit(2m)
   play(() => {
-    tab = stocked().open_tab("/")
+    tab = head_with_starter_set().open_tab("/")
     tab.resize(390, 800)
     tab.click("Grade Fractions")
     tab.type("Answer 1", "2/4")
@@ -115,7 +113,7 @@ test "on a phone, a teacher sees her answer and the tie for it, without scrollin
 test "what comes first stays in sight down a paper and back, even with little room" {
   set_time_limit(2m)
   play(() => {
-    tab = stocked().open_tab("/grade?topic=Fractions")
+    tab = head_with_starter_set().open_tab("/grade?topic=Fractions")
     tab.type("Answer 1", "2/4")
     expect not tab.is_visible(css(".leaders"))  // There, the whole ranking is beside the paper.
     tab.resize(390, 420)
@@ -144,9 +142,9 @@ test "on a phone, the warning on a waiting answer runs across its row, under its
   play(() => {
     (head, ann) = (signed_in("admin"), joined("ann"))
     id = add_question(head, "Halve x", "x/2")
-    record(head, id, add_misunderstanding(head, "A"), [answer])
-    _ = ann.send(adding(id, answer))
-    record(ann, id, add_misunderstanding(head, "B"), [answer])
+    record_answers(head, id, add_misunderstanding(head, "A"), [answer])
+    _ = ann.send(add_right_call(id, answer))
+    record_answers(ann, id, add_misunderstanding(head, "B"), [answer])
     tab = head.open_tab("/questions/{id}")
     tab.resize(390, 800)
     rows = [(".also-right li", "as also right"), (".current li:last-child", "for B")]

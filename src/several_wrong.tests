@@ -1,37 +1,15 @@
 // A misunderstanding that has several answers to a question, on each screen that uses them.
 import test_tabs { BrowserTab, css }
 import server/scenarios { TestClient }
-import ./account { joined, signed_in }
-import ./approvals { approve_all }
-import ./grading { type_paper }
 import ./main { play }
-import ./misunderstandings { add_misunderstanding }
-import ./questions { add_question }
-import ./quizzes { add_quiz }
-import ./recording { fill_in_answer }
-import ./right_answers { adding }
-import ./wrong_answers
+import ./helpers/decisions { approve_each_singly }
+import ./helpers/screens { fill_in_wrong_answer, ranked, warning_counts }
+import ./helpers/users { joined, signed_in }
+import ./helpers/writing {
+  add_misunderstanding, add_question, add_quiz, add_right_call, record_answers,
+}
 
 with scenarios, test_tabs
-
-pub fn record(teacher: TestClient, question_id: Str, misunderstanding_id: Str, answers: [Str]) {
-  for answer in answers {
-    _ = teacher.send(wrong_answers.recording(question_id, misunderstanding_id, answer))
-  }
-}
-
-// Types a paper on a fresh screen, and returns the misunderstandings that are ranked and what's
-// said of them.
-pub fn ranked(tab: BrowserTab, answers: [Str]) -> List<Text> {
-  tab.visit("/grade?topic=Fractions")
-  type_paper(tab, answers)
-  tab.texts(css(".score, .findings h3, .fit"))
-}
-
-pub fn warning_counts(tab: BrowserTab) -> List<Text> {
-  tab.visit("/warnings")
-  tab.texts(css("[role=tab]"))
-}
 
 fn report(tab: BrowserTab, quiz_id: Str) -> List<Text> {
   tab.visit("/quizzes/{quiz_id}")
@@ -44,15 +22,15 @@ test "a colleague's second form of a wrong answer is explained too, once it's ap
     name = "Reads roots off the brackets"
     (id, reads) =
       (add_question(head, "Solve x^2 - x - 6 = 0", "3, -2"), add_misunderstanding(head, name))
-    record(ann, id, reads, ["-3, 2"])
-    approve_all(head)
+    record_answers(ann, id, reads, ["-3, 2"])
+    approve_each_singly(head)
     (tab, paper) = (bo.open_tab("/questions/{id}"), ann.open_tab("/"))
-    fill_in_answer(tab, name, "2, -3")
+    fill_in_wrong_answer(tab, name, "2, -3")
     tab.click("Record")
     explained: List<Text> = ["1 Explains 1 of 1 wrong answer", name, "Fits answer 1."]
     expect ranked(paper, ["-3, 2"]) == explained and ranked(paper, ["2, -3"]).is_empty()
 
-    approve_all(head)
+    approve_each_singly(head)
     expect ranked(paper, ["-3, 2"]) == explained and ranked(paper, ["2, -3"]) == explained
     expect warning_counts(paper) == ["Same wrong answer (0)", "Right by luck (0)"]
     tab.reload()
@@ -60,7 +38,7 @@ test "a colleague's second form of a wrong answer is explained too, once it's ap
       and tab.count(css(".caution")) == 0
 
     refusal = "ann has already recorded -3, 2 for that misunderstanding."
-    fill_in_answer(tab, name, "−3,2")
+    fill_in_wrong_answer(tab, name, "−3,2")
     tab.click("Record")
     expect tab.has_text(css("dialog"), refusal)
     tab.click("Cancel")
@@ -74,13 +52,13 @@ test "a colleague's second form of a wrong answer is explained too, once it's ap
 data Pair { first: Text, second: Text, a: Text }
 
 // Both have the right answer 0.
-fn ask_two(head: TestClient) -> Pair {
+fn add_pair(head: TestClient) -> Pair {
   (first, second) = (add_question(head, "First", "0"), add_question(head, "Second", "0"))
   (a, b) = (add_misunderstanding(head, "A"), add_misunderstanding(head, "B"))
-  record(head, first, a, ["1", "2", "3"])
-  record(head, first, b, ["3"])
-  record(head, second, a, ["8", "9"])
-  record(head, second, b, ["7"])
+  record_answers(head, first, a, ["1", "2", "3"])
+  record_answers(head, first, b, ["3"])
+  record_answers(head, second, a, ["8", "9"])
+  record_answers(head, second, b, ["7"])
   Pair { first, second, a }
 }
 
@@ -95,7 +73,7 @@ const tie: List<Text> = [
 test "any of a misunderstanding's answers explains, and any that's shared is a clash" {
   play(() => {
     head = signed_in("admin")
-    Pair { first, second, a } = ask_two(head)
+    Pair { first, second, a } = add_pair(head)
     tab = head.open_tab("/")
     expect ranked(tab, ["3", "7"]) == [
       "1 Explains 2 of 2 wrong answers", "B", "Fits answers 1 and 2.",
@@ -127,8 +105,8 @@ test "any of a misunderstanding's answers explains, and any that's shared is a c
 test "one right answer makes a misunderstanding lucky, though its wrong ones still explain" {
   play(() => {
     head = signed_in("admin")
-    Pair { first, second, a } = ask_two(head)
-    record(head, second, a, ["0"])
+    Pair { first, second, a } = add_pair(head)
+    record_answers(head, second, a, ["0"])
     tab = head.open_tab("/")
     expect ranked(tab, ["", "9"]) == ["1 Explains 1 of 1 wrong answer", "A", "Fits answer 2."]
     expect ranked(tab, ["", "0"]).is_empty()
@@ -150,7 +128,7 @@ test "one right answer makes a misunderstanding lucky, though its wrong ones sti
     ]
     expect tab.texts(css(".answer.right")) == ["0"]
 
-    _ = head.send(adding(second, "8"))
+    _ = head.send(add_right_call(second, "8"))
     expect warning_counts(tab) == ["Same wrong answer (1)", "Right by luck (1)"]
     tab.click("Right by luck (1)")
     expect tab.texts(css(".answer.right")) == ["8", "0"]
@@ -161,8 +139,8 @@ test "one right answer makes a misunderstanding lucky, though its wrong ones sti
 test "a question isn't suggested, and doesn't catch, once a method's answer to it is also right" {
   play(() => {
     head = signed_in("admin")
-    Pair { first, second, .. } = ask_two(head)
-    _ = head.send(adding(second, "7"))
+    Pair { first, second, .. } = add_pair(head)
+    _ = head.send(add_right_call(second, "7"))
     tab = head.open_tab("/")
     expect ranked(tab, ["3", "7"])[0] == tie[0] and ranked(tab, ["3", ""]) == tie
     expect tab.has_text(css(".suggestion"), "No other question")
@@ -176,10 +154,10 @@ test "a question isn't suggested, and doesn't catch, once a method's answer to i
 test "two methods that share two wrong answers get a card for each" {
   play(() => {
     head = signed_in("admin")
-    Pair { second, a, .. } = ask_two(head)
+    Pair { second, a, .. } = add_pair(head)
     other = add_misunderstanding(head, "C")
-    record(head, second, other, ["9.0", "0", "16/2"])
-    record(head, second, a, ["0"])
+    record_answers(head, second, other, ["9.0", "0", "16/2"])
+    record_answers(head, second, a, ["0"])
     tab = head.open_tab("/")
     expect warning_counts(tab) == ["Same wrong answer (3)", "Right by luck (2)"]
     expect tab.texts(css(".card > .gives")) == ["3 A 3 B", "8 A 16/2 C", "9 A 9.0 C"]

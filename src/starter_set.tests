@@ -1,21 +1,7 @@
 import test_tabs { css }
-import server/scenarios { TestClient }
-import ./account { joined, signed_in }
+import server/scenarios
 import ./main { play }
-import ./approved
-
-// Signs the head in, and loads the starter set.
-pub fn stocked() -> TestClient {
-  head = signed_in("admin")
-  head.send(Server.starter_set.load())
-  head
-}
-
-// Returns the id of an approved question.
-pub fn id_of(teacher: TestClient, prompt: Str) -> Text {
-  questions = teacher.send(Server.approved.whole_guide()).questions
-  questions.first_where(question => question.wording.prompt == prompt)?.id else panic("not listed")
-}
+import ./helpers/users { joined, signed_in }
 
 test "only a head can load the starter set, and only once" with scenarios, test_tabs {
   play(() => {

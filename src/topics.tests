@@ -1,8 +1,8 @@
 import server/scenarios
-import ./account { joined }
 import ./main { play }
-import ./misunderstandings { description }
-import ./questions { add_question, change_question, page_of }
+import ./misunderstandings
+import ./helpers/users { joined }
+import ./helpers/writing { add_question, change_question, description, page_of }
 
 test "a topic that's typed in another way is filed with the rest" with scenarios {
   play(() => {

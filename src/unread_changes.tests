@@ -3,36 +3,34 @@ import calls { Edit }
 import test_server { NetworkMode }
 import test_tabs { BrowserTab, css }
 import server/scenarios { TestClient, becomes_true, wait }
-import ./account { joined, signed_in }
-import ./approvals { sending_back, waiting }
 import ./entries { Description }
 import ./main { play }
-import ./misunderstandings { add_misunderstanding }
-import ./people { invited }
-import ./questions { add_question, change_question, page_of }
-import ./right_answers { adding, change_right_answer }
-import ./several_wrong { record }
-import ./wrong_answers { change_answer }
+import ./misunderstandings
+import ./wrong_answers
+import ./helpers/decisions { send_back_call, waiting }
+import ./helpers/screens { confirm_approve_all }
+import ./helpers/users { invited, joined, signed_in }
+import ./helpers/writing {
+  add_misunderstanding, add_question, add_right_call, change_question, change_right_answer,
+  change_wrong_answer, page_of, record_answers,
+}
 
 with scenarios, test_tabs
 
 // Hands in 5 for C, which has a warning, and then a question. Returns that question's id.
 fn hand_in_two(head: TestClient, ann: TestClient) -> Text {
-  record(ann, add_question(head, "Solve 2x = 10", "5"), add_misunderstanding(head, "C"), ["5"])
+  record_answers(ann, add_question(head, "Solve 2x = 10", "5"), add_misunderstanding(head, "C"), [
+    "5",
+  ])
   add_question(ann, "1/2 + 1/3", "5/6")
 }
 
-fn change_answer_to(teacher: TestClient, id: Str, answer: Str) {
+fn change_key(teacher: TestClient, id: Str, answer: Str) {
   change_question(teacher, id, details => details.wording.right_answer = answer)
 }
 
-fn approve_all(queue: BrowserTab) {
-  queue.click("Approve all")
-  queue.click(css("dialog button.primary"))
-}
-
 fn approve_the_sum(queue: BrowserTab, is_singly: Bool) {
-  if is_singly { queue.click("Approve 1/2 + 1/3") } else { approve_all(queue) }
+  if is_singly { queue.click("Approve 1/2 + 1/3") } else { confirm_approve_all(queue) }
 }
 
 fn is_told(queue: BrowserTab) -> Bool { queue.has_text(css("body"), "changed since") }
@@ -43,7 +41,7 @@ test "a change stops the first press, however old it is and whatever was decided
     (head, ann) = (signed_in("admin"), joined("ann"))
     sum = hand_in_two(head, ann)
     queue = head.open_tab("/approvals")
-    change_answer_to(ann, sum, "7")
+    change_key(ann, sum, "7")
     if delay > 0s { wait(delay) }
     queue.click("Approve 5 for C")
     expect waiting(head).size == 1 and not is_told(queue)
@@ -65,7 +63,7 @@ test "the first press works if nothing has changed since Approvals was opened" {
     sum = hand_in_two(head, ann)
     queue = head.open_tab("/approvals")
     queue.click("Questions")
-    if is_changed_first { change_answer_to(ann, sum, "7") }
+    if is_changed_first { change_key(ann, sum, "7") }
     queue.click(css("nav a[href='/approvals']"))
     wait(11m)
     queue.click("Approve 5 for C")
@@ -79,7 +77,7 @@ test "a double click on Approve is one press" {
     (head, ann) = (signed_in("admin"), joined("ann"))
     sum = add_question(ann, "1/2 + 1/3", "5/6")
     queue = head.open_tab("/approvals")
-    change_answer_to(ann, sum, "7")
+    change_key(ann, sum, "7")
     wait(15s)
     queue.double_click("Approve 1/2 + 1/3")
     expect waiting(head).size == 1 and is_told(queue)
@@ -93,7 +91,7 @@ test "Send back is stopped once too, and its dialog keeps the reason" {
     queue = head.open_tab("/approvals")
     queue.click("Send back 1/2 + 1/3")
     queue.type("What should be fixed?", "Upside down.")
-    change_answer_to(ann, sum, "7")
+    change_key(ann, sum, "7")
     if each(true, false) { wait(15s) }
     queue.click("Send it back")
     expect is_told(queue) and waiting(head).size == 1
@@ -127,23 +125,23 @@ type Rounds = List<Round> where it.size <= 5
 // The id that each card is changed by, in the order of `Card.all`.
 fn hand_in_each(head: TestClient, ann: TestClient) -> List<Text> {
   (half, double) = (add_question(head, "Halve 10", "5"), add_question(head, "Double 1", "2"))
-  record(ann, half, add_misunderstanding(head, "A"), ["20"])
-  _ = ann.send(adding(half, "five"))
-  record(ann, double, add_misunderstanding(head, "C"), ["2"])
+  record_answers(ann, half, add_misunderstanding(head, "A"), ["20"])
+  _ = ann.send(add_right_call(half, "five"))
+  record_answers(ann, double, add_misunderstanding(head, "C"), ["2"])
   [add_question(ann, "1/2 + 1/3", "5/6"), add_misunderstanding(ann, "Guesses"), half, half, double]
 }
 
 fn change_card(ann: TestClient, card: Card, id: Str, is_back: Bool) {
   match card {
-    :question => change_answer_to(ann, id, if is_back { "5/6" } else { "7" })
+    :question => change_key(ann, id, if is_back { "5/6" } else { "7" })
     :misunderstanding => {
       was = ann.send(Server.misunderstandings.page(id)).misunderstanding.description
       now = Description { ..was, advice: if is_back { "" } else { "Ask why." } }
       _ = ann.send(Server.misunderstandings.update(id, Edit.of(was, now)))
     }
-    :wrong_answer => change_answer(ann, id, 0, if is_back { "20" } else { "8" })
+    :wrong_answer => change_wrong_answer(ann, id, 0, if is_back { "20" } else { "8" })
     :also_right => change_right_answer(ann, id, 0, if is_back { "five" } else { "V" })
-    :warned => change_answer(ann, id, 0, if is_back { "2" } else { "2.0" })
+    :warned => change_wrong_answer(ann, id, 0, if is_back { "2" } else { "2.0" })
   }
 }
 
@@ -159,7 +157,7 @@ fn press(queue: BrowserTab, pressed: Press) {
       queue.type("What should be fixed?", "All of it.")
       queue.click("Send it back")
     }
-    :approve_all => approve_all(queue)
+    :approve_all => confirm_approve_all(queue)
   }
 }
 
@@ -219,24 +217,24 @@ test "Approve all is stopped once by a colleague's change to what it would appro
     _ = hand_in_two(head, ann)
     id = add_question(head, "Halve 10", "5")
     (first, second) = (add_misunderstanding(head, "A"), add_misunderstanding(head, "B"))
-    record(head, id, first, ["8"])
-    record(ann, id, second, [if news is :lost_warning { "8" } else { "20" }])
+    record_answers(head, id, first, ["8"])
+    record_answers(ann, id, second, [if news is :lost_warning { "8" } else { "20" }])
     queue = head.open_tab("/approvals")
     match news {
       :arrival => _ = add_question(ann, "1 + 1", "3")
       :deletion => ann.send(
         Server.wrong_answers.delete(calls.Seen.of(page_of(ann, id).wrong_answers[1].shown))
       )
-      :new_warning | :lost_warning => change_answer(head, id, 0, "20")
+      :new_warning | :lost_warning => change_wrong_answer(head, id, 0, "20")
     }
 
     wait(delay)
     queue.click("Approve 5 for C")
     count = waiting(head).size
-    approve_all(queue)
+    confirm_approve_all(queue)
     expect is_told(queue) and waiting(head).size == count
 
-    approve_all(queue)
+    confirm_approve_all(queue)
     expect not is_told(queue) and waiting(head).size == if news is :new_warning { 1 } else { 0 }
   })
 }
@@ -252,9 +250,9 @@ test "a card that's new, or that this head sent back, isn't stopped until it cha
     wait(5s)
     press(queue, :send_back(:question))
     expect waiting(head).is_empty()
-    change_answer_to(ann, sum, "5/6")
+    change_key(ann, sum, "5/6")
     wait(5s)
-    if is_changed { change_answer_to(ann, sum, "7") }
+    if is_changed { change_key(ann, sum, "7") }
     wait(5s)
     approve_the_sum(queue, is_singly)
     expect is_told(queue) == is_changed and waiting(head).is_empty() == not is_changed
@@ -266,8 +264,8 @@ test "a change isn't forgotten while another head has its card sent back" {
     (head, (other, _), ann) = (signed_in("admin"), invited("cy", :head), joined("ann"))
     sum = add_question(ann, "1/2 + 1/3", "5/6")
     queue = head.open_tab("/approvals")
-    change_answer_to(ann, sum, "7")
-    other.send(sending_back(waiting(other)[0], "Are you sure?"))
+    change_key(ann, sum, "7")
+    other.send(send_back_call(waiting(other)[0], "Are you sure?"))
     expect becomes_true(15s, () => queue.is_visible("Nothing is waiting."))
     change_question(ann, sum, _ => {})
     wait(5s)
@@ -284,11 +282,11 @@ test "a change or a new entry that lands while another decision is on its way is
     queue = head.open_tab("/approvals")
     queue.set_network(network)
     queue.click("Approve 5 for C")
-    if is_new { _ = add_question(ann, "1 + 1", "3") } else { change_answer_to(ann, sum, "7") }
+    if is_new { _ = add_question(ann, "1 + 1", "3") } else { change_key(ann, sum, "7") }
     wait(15s)
-    approve_all(queue)
+    confirm_approve_all(queue)
     expect is_told(queue) and waiting(head).size == if is_new { 2 } else { 1 }
-    approve_all(queue)
+    confirm_approve_all(queue)
     expect waiting(head).is_empty()
   })
 }
@@ -298,7 +296,7 @@ test "a press that never reaches the server doesn't count as telling the head" {
     (head, ann) = (signed_in("admin"), joined("ann"))
     sum = add_question(ann, "1/2 + 1/3", "5/6")
     queue = head.open_tab("/approvals")
-    change_answer_to(ann, sum, "7")
+    change_key(ann, sum, "7")
     wait(5s)
     queue.set_network(:offline)
     is_singly = each(false, true)

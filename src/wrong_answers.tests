@@ -1,24 +1,14 @@
-import calls { ExportCall }
+import calls
 import tasks
 import server/scenarios { TestClient, kill, start }
-import ./account { joined, signed_in }
-import ./approvals { sending_back, waiting }
 import ./main { play }
-import ./misunderstandings { add_misunderstanding }
-import ./questions { add_question, change_question, page_of }
-
-pub fn recording(
-  question_id: Str,
-  misunderstanding_id: Str,
-  answer: Str,
-  version: Int = 1,
-) -> ExportCall<Recorded> {
-  Server.wrong_answers.record(question_id, version, misunderstanding_id, Attempt { answer })
-}
-
-// Adds 1/2 + 1/3 and "Adds across", and returns their ids.
-pub fn add_sum_and_across(teacher: TestClient) -> (Text, Text) {
-  (add_question(teacher, "1/2 + 1/3", "5/6"), add_misunderstanding(teacher, "Adds across"))
+import ./misunderstandings
+import ./questions
+import ./helpers/decisions { send_back_call, waiting }
+import ./helpers/guides { add_sum_and_across }
+import ./helpers/users { joined, signed_in }
+import ./helpers/writing {
+  add_misunderstanding, change_question, change_wrong_answer, page_of, record_call,
 }
 
 // Gives each of a question's wrong answers, and whether it has been set aside.
@@ -32,7 +22,7 @@ test "changing a question sets aside its wrong answers, and undoing that doesn't
   play(() => {
     head = signed_in("admin")
     (sum, across) = add_sum_and_across(head)
-    expect head.send(recording(sum, across, "2/5")) == :approved
+    expect head.send(record_call(sum, across, "2/5")) == :approved
     change_question(head, sum, details => details.topic = "Number")
     expect answers_to(head, sum) == [("2/5", false)]
 
@@ -53,8 +43,8 @@ test "a wrong answer for the old question is set aside, and leaves room for the 
     (head, ann) = (signed_in("admin"), joined("ann"))
     (sum, across) = add_sum_and_across(head)
     change_question(head, sum, details => details.wording.prompt = "1/2 + 1/4")
-    expect each(copy ann, copy head).send(recording(sum, across, "2/5", version: 1)) == :set_aside
-    expect ann.send(recording(sum, across, "2/6", version: 2)) == :waiting
+    expect each(copy ann, copy head).send(record_call(sum, across, "2/5", version: 1)) == :set_aside
+    expect ann.send(record_call(sum, across, "2/6", version: 2)) == :waiting
     expect answers_to(ann, sum) == [("2/5", true), ("2/6", false)]
   })
 }
@@ -65,7 +55,7 @@ test "each answer that's set aside is shown with the question that it was record
     head = signed_in("admin")
     (sum, across) = add_sum_and_across(head)
     for i, next in ["1/2 + 1/4", "1/2 + 1/5", "1/2 + 1/6"] {
-      _ = head.send(recording(sum, across, "{i}", version: i + 1))
+      _ = head.send(record_call(sum, across, "{i}", version: i + 1))
       change_question(head, sum, details => {
         details.wording.prompt = next
         details.topic = "Topic {i}"
@@ -83,24 +73,16 @@ test "a misunderstanding gets no answer twice, unless that's late and so is set 
   play(() => {
     (head, ann) = (signed_in("admin"), joined("ann"))
     (sum, across) = add_sum_and_across(head)
-    _ = each(copy ann, copy head).send(recording(sum, across, "2/5"))
-    expect head.send(recording(sum, across, "0.4")) fails e
+    _ = each(copy ann, copy head).send(record_call(sum, across, "2/5"))
+    expect head.send(record_call(sum, across, "0.4")) fails e
       and e.message.contains("has already recorded 2/5")
 
     change_question(head, sum, details => details.wording.prompt = "1/2 + 1/4")
-    expect head.send(recording(sum, across, "0.4")) == :set_aside
+    expect head.send(record_call(sum, across, "0.4")) == :set_aside
     kill()
     start([])
     expect answers_to(ann, sum) == [("2/5", true), ("0.4", true)]
   })
-}
-
-// Changes the answer at this position on a question's screen.
-pub fn change_answer(teacher: TestClient, question_id: Str, at: Int, answer: Str) {
-  shown = copy page_of(teacher, question_id).wrong_answers[at].shown
-  _ = teacher.send(Server.wrong_answers.update(shown.id, Edit.of(shown.attempt, Attempt {
-    answer,
-  })))
 }
 
 test "a repeat goes by how its question compares answers, and by its own misunderstanding's"
@@ -108,13 +90,13 @@ test "a repeat goes by how its question compares answers, and by its own misunde
   play(() => {
     head = signed_in("admin")
     (sum, across) = add_sum_and_across(head)
-    _ = head.send(recording(sum, across, "2/5"))
-    _ = head.send(recording(sum, add_misunderstanding(head, "Guesses"), "2/5"))
-    change_answer(head, sum, 0, "4/10")
+    _ = head.send(record_call(sum, across, "2/5"))
+    _ = head.send(record_call(sum, add_misunderstanding(head, "Guesses"), "2/5"))
+    change_wrong_answer(head, sum, 0, "4/10")
 
     change_question(head, sum, details => details.wording.matching = :as_written)
-    for answer in ["2/5", "4/10"] { _ = head.send(recording(sum, across, answer, version: 2)) }
-    expect head.send(recording(sum, across, "2 / 5", version: 2)) fails e and e.kind is :invalid
+    for answer in ["2/5", "4/10"] { _ = head.send(record_call(sum, across, answer, version: 2)) }
+    expect head.send(record_call(sum, across, "2 / 5", version: 2)) fails e and e.kind is :invalid
   })
 }
 
@@ -125,23 +107,23 @@ test "a misunderstanding has room for 10 answers, besides those that are sent ba
   play(() => {
     (head, ann) = (signed_in("admin"), joined("ann"))
     (sum, across) = add_sum_and_across(head)
-    for n in 1..=10 { _ = ann.send(recording(sum, across, "{n}")) }
-    expect head.send(recording(sum, across, "11")) fails e and e.message == is_full
-    change_answer(ann, sum, 9, "100")
-    _ = ann.send(recording(sum, add_misunderstanding(head, "Guesses"), "11"))
+    for n in 1..=10 { _ = ann.send(record_call(sum, across, "{n}")) }
+    expect head.send(record_call(sum, across, "11")) fails e and e.message == is_full
+    change_wrong_answer(ann, sum, 9, "100")
+    _ = ann.send(record_call(sum, add_misunderstanding(head, "Guesses"), "11"))
 
-    head.send(sending_back(waiting(head)[0], "No."))
-    expect ann.send(recording(sum, across, "11")) == :waiting
+    head.send(send_back_call(waiting(head)[0], "No."))
+    expect ann.send(record_call(sum, across, "11")) == :waiting
     for answer in ["1", "12"] {
-      expect change_answer(ann, sum, 0, answer) fails e and e.message == is_full
+      expect change_wrong_answer(ann, sum, 0, answer) fails e and e.message == is_full
     }
 
     change_question(head, sum, details => details.wording.prompt = "1/2 + 1/4")
     for answer in ["12", "2"] {
-      expect ann.send(recording(sum, across, answer)) == :set_aside
+      expect ann.send(record_call(sum, across, answer)) == :set_aside
     }
 
-    expect ann.send(recording(sum, across, "2", version: 2)) == :waiting
+    expect ann.send(record_call(sum, across, "2", version: 2)) == :waiting
   })
 }
 
@@ -149,10 +131,10 @@ test "of three teachers who record a tenth answer at once, two are refused" with
   play(() => {
     head = signed_in("admin")
     (sum, across) = add_sum_and_across(head)
-    for n in 1..=9 { _ = head.send(recording(sum, across, "{n}")) }
+    for n in 1..=9 { _ = head.send(record_call(sum, across, "{n}")) }
     teachers = ["ann", "bo", "cy"].map(name => joined(name))
     simulate(only: [], () => {
-      replies = tasks.map_index(3, i => teachers[i].post_call(recording(sum, across, "1{i}")))
+      replies = tasks.map_index(3, i => teachers[i].post_call(record_call(sum, across, "1{i}")))
       expect replies.count(reply => reply.contains(is_full)) == 2
       expect answers_to(head, sum).size == 10
     })
@@ -164,7 +146,7 @@ test "nothing can be recorded ahead of time, for a version that doesn't exist" w
     head = signed_in("admin")
     (sum, across) = add_sum_and_across(head)
     for version in [0, 2] {
-      expect head.send(recording(sum, across, "2/5", version: version)) fails e
+      expect head.send(record_call(sum, across, "2/5", version: version)) fails e
         and e.kind is :invalid
     }
   })
@@ -174,7 +156,7 @@ test "an edit from a screen that shows the old question is refused" with scenari
   play(() => {
     head = signed_in("admin")
     (sum, across) = add_sum_and_across(head)
-    _ = head.send(recording(sum, across, "2/5"))
+    _ = head.send(record_call(sum, across, "2/5"))
     shown = copy page_of(head, sum).wrong_answers[0].shown
     change_question(head, sum, details => details.wording.prompt = "1/2 + 1/4")
     change = Edit.of(shown.attempt, Attempt { answer: "2/6" })
@@ -190,7 +172,7 @@ test "a wrong answer that races a change to its question ends up set aside" with
     simulate(only: [], () => {
       _ = tasks.map_index(2, i => {
         if i == 0 {
-          _ = ann.send(recording(sum, across, "2/5"))
+          _ = ann.send(record_call(sum, across, "2/5"))
         } else {
           change_question(head, sum, details => details.wording.prompt = "1/2 + 1/4")
         }
@@ -207,7 +189,7 @@ test "of three teachers who record the same thing at once, two are told that it'
     (sum, across) = add_sum_and_across(signed_in("admin"))
     teachers = ["ann", "bo", "cy"].map(name => joined(name))
     simulate(only: [], () => {
-      replies = tasks.map_index(3, i => teachers[i].post_call(recording(sum, across, "2/5")))
+      replies = tasks.map_index(3, i => teachers[i].post_call(record_call(sum, across, "2/5")))
       expect replies.count(reply => reply.status() == 200) == 1
       expect replies.count(reply => reply.contains("has already recorded 2/5")) == 2
     })
@@ -218,7 +200,7 @@ test "only its author or a head can change or delete a wrong answer" with scenar
   play(() => {
     (ann, bo) = (joined("ann"), joined("bo"))
     (sum, across) = add_sum_and_across(bo)
-    _ = ann.send(recording(sum, across, "2/5"))
+    _ = ann.send(record_call(sum, across, "2/5"))
     shown = copy page_of(bo, sum).wrong_answers[0].shown
     change = Edit.of(shown.attempt, Attempt { answer: "2/6" })
     expect bo.send(Server.wrong_answers.update(shown.id, change)) fails e and e.kind is :forbidden
@@ -233,7 +215,7 @@ test "only a head can delete what a colleague's wrong answers would go with" wit
     (head, ann, bo) = (signed_in("admin"), joined("ann"), joined("bo"))
     (sum, across) = add_sum_and_across(ann)
     unaware = Server.questions.delete(Seen.of(page_of(head, sum).question))
-    _ = bo.send(recording(sum, across, "2/5"))
+    _ = bo.send(record_call(sum, across, "2/5"))
     expect head.send(unaware) fails e and e.code == "changed_elsewhere"
 
     shown = ann.send(Server.misunderstandings.page(across)).misunderstanding
@@ -244,6 +226,6 @@ test "only a head can delete what a colleague's wrong answers would go with" wit
 
     head.send(deleting)
     expect answers_to(ann, sum).is_empty()
-    expect bo.send(recording(sum, across, "2/5")) fails e and e.kind is :not_found
+    expect bo.send(record_call(sum, across, "2/5")) fails e and e.kind is :not_found
   })
 }
