@@ -5,7 +5,7 @@ import ./main { play }
 import ./helpers/decisions { approve_each_singly, send_back_call, waiting }
 import ./helpers/guides { add_answered_question }
 import ./helpers/screens {
-  fill_in_right_answer, fill_in_wrong_answer, marks, ranked, warning_counts,
+  fill_in_right_answer, fill_in_wrong_answer, grade_afresh, mark_each, warning_counts,
 }
 import ./helpers/users { joined, signed_in }
 import ./helpers/writing {
@@ -26,10 +26,11 @@ test "another right answer gets a tick while it's approved, and is its author's"
     hers.click("Add")
     expect hers.texts(css(".also-right .badge")) == ["Waiting"]
     expect hers.texts(css(".answer.right")) == ["(x + 1)(x + 2)"]
-    expect marks(paper, ["(x+2)(x+1)"]) == ["wrong"] and ranked(paper, ["(x+3)(x+2)"]).has("A")
+    expect mark_each(paper, ["(x+2)(x+1)"]) == ["wrong"]
+      and grade_afresh(paper, ["(x+3)(x+2)"]).ranking.has("A")
 
     head.open_tab("/approvals").click("Approve (x + 2)(x + 1) as also right")
-    expect marks(paper, ["(x+2)(x+1)", "(x+1)(x+2)"]) == ["right", "right"]
+    expect mark_each(paper, ["(x+2)(x+1)", "(x+1)(x+2)"]) == ["right", "right"]
     his = bo.open_tab("/questions/{id}")
     expect his.texts(css(".answer-key .answer")) == ["(x + 1)(x + 2)", "(x + 2)(x + 1)"]
     expect his.count(css(".also-right li")) == 1 and his.count(css(".also-right li button")) == 0
@@ -45,9 +46,10 @@ test "another right answer gets a tick while it's approved, and is its author's"
     expect hers.has_text(css("dialog"), "until a head approves it again")
     hers.type(css("dialog input"), "(2 + x)(1 + x)")
     hers.click("Save")
-    expect marks(paper, ["(x+2)(x+1)", "(2+x)(1+x)", "(x+1)(x+2)"]) == ["wrong", "wrong", "right"]
+    expect mark_each(paper, ["(x+2)(x+1)", "(2+x)(1+x)", "(x+1)(x+2)"])
+      == ["wrong", "wrong", "right"]
     approve_each_singly(head)
-    expect marks(paper, ["(x+2)(x+1)", "(2+x)(1+x)"]) == ["wrong", "right"]
+    expect mark_each(paper, ["(x+2)(x+1)", "(2+x)(1+x)"]) == ["wrong", "right"]
   })
 }
 
@@ -119,12 +121,12 @@ test "a right answer that two methods give is warned of, and makes them lucky on
       "Same wrong answer (0)",
       "Right by luck (2)",
     ]
-    expect marks(other, ["1/2x"]) == ["right"]
+    expect mark_each(other, ["1/2x"]) == ["right"]
       and other.has_text(css("aside"), "Nothing to explain.")
 
     tab.click("Delete 0.5x as also right")
     tab.click("Delete it")
-    expect all_warnings(other, id) == at_first and marks(other, ["1/2x"]) == ["wrong"]
+    expect all_warnings(other, id) == at_first and mark_each(other, ["1/2x"]) == ["wrong"]
   })
 }
 
@@ -182,7 +184,7 @@ test "rewording a question sets aside its other right answers, and any that's se
     (id, paper) = (add_question(head, "Solve 2y + 3 = 15", "6"), ann.open_tab("/"))
     _ = head.send(add_right_call(id, "y = 6"))
     change_question(head, id, details => details.topic = "Algebra")
-    expect marks(paper, ["y = 6"], topic: "Algebra") == ["right"]
+    expect mark_each(paper, ["y = 6"], topic: "Algebra") == ["right"]
 
     (his, heads) = (bo.open_tab("/questions/{id}"), head.open_tab("/questions/{id}"))
     fill_in_right_answer(his, "six")
@@ -191,7 +193,7 @@ test "rewording a question sets aside its other right answers, and any that's se
     heads.type("Right answer", "7")
     expect heads.has_text(css("dialog"), "Saving this sets aside its 1 other right answer.")
     heads.click("Save")
-    expect marks(paper, ["y = 6"], topic: "Algebra") == ["wrong"]
+    expect mark_each(paper, ["y = 6"], topic: "Algebra") == ["wrong"]
 
     expect becomes_true(15s, () => his.is_visible("Show the new question"))
     his.click("Add")
@@ -204,15 +206,15 @@ test "rewording a question sets aside its other right answers, and any that's se
       details.wording.right_answer = "6"
     })
 
-    expect marks(paper, ["y = 6", "six", "6"], topic: "Algebra") == ["wrong", "wrong", "right"]
+    expect mark_each(paper, ["y = 6", "six", "6"], topic: "Algebra") == ["wrong", "wrong", "right"]
     hers = ann.open_tab("/questions/{id}")
     hers.click("Check y = 6 as also right again")
     hers.click("Add")
     expect hers.texts(css(".set-aside li:has(.badge) .answer")) == ["y = 6"]
     expect hers.is_visible("Check six as also right again")
-    expect marks(paper, ["y = 6"], topic: "Algebra") == ["wrong"]
+    expect mark_each(paper, ["y = 6"], topic: "Algebra") == ["wrong"]
     approve_each_singly(head)
-    expect marks(paper, ["y = 6", "six"], topic: "Algebra") == ["right", "wrong"]
+    expect mark_each(paper, ["y = 6", "six"], topic: "Algebra") == ["right", "wrong"]
   })
 }
 

@@ -1,22 +1,17 @@
 // "Approve all", through the page.
-import test_tabs { BrowserTab, css }
+import test_tabs { css }
 import server/scenarios { becomes_true, wait }
 import ./approved
 import ./main { play }
 import ./helpers/decisions { send_back_call, waiting }
 import ./helpers/guides { hand_in_four }
-import ./helpers/screens { marks, press_approve_all }
+import ./helpers/screens { grade_afresh, mark_each, press_approve_all }
 import ./helpers/users { joined, signed_in }
 import ./helpers/writing {
   add_misunderstanding, add_question, add_right_call, change_question, page_of, record_answers,
 }
 
 with scenarios, test_tabs
-
-fn explaining(tab: BrowserTab, answer: Str) -> List<Text> {
-  _ = marks(tab, [answer])
-  tab.texts(css(".findings h3"))
-}
 
 test "a head cancels, and then approves an entry of each kind at once" {
   play(() => {
@@ -34,7 +29,7 @@ test "a head cancels, and then approves an entry of each kind at once" {
     queue.click("Approve 4 entries")
     expect queue.is_visible("Approved 4 entries.") and queue.is_visible("Nothing is waiting.")
     expect not queue.is_visible("Approve all") and queue.count(css("nav .count")) == 0
-    expect marks(hers, ["five"]) == ["right"] and explaining(hers, "8") == ["A"]
+    expect mark_each(hers, ["five"]) == ["right"] and grade_afresh(hers, ["8"]).names == ["A"]
   })
 }
 
@@ -53,10 +48,11 @@ test "wrong answers that are shared or right are left for the head to decide sin
     queue.click("Approve 1 entry")
     expect queue.is_visible("Approved 1 entry.") and not queue.is_visible("Approve all")
     expect queue.count(css(".waiting li")) == 3 and queue.count(css(".waiting .caution")) == 3
-    expect explaining(paper, "20") == ["D"] and explaining(paper, "8").is_empty()
+    expect grade_afresh(paper, ["20"]).names == ["D"]
+      and grade_afresh(paper, ["8"]).names.is_empty()
 
     queue.click("Approve 8 for A")
-    expect explaining(paper, "8") == ["A"] and not queue.is_visible("Approve all")
+    expect grade_afresh(paper, ["8"]).names == ["A"] and not queue.is_visible("Approve all")
     expect queue.texts(css(".waiting .caution"))[0] == "The question can't tell this from “A”."
   })
 }
@@ -72,8 +68,8 @@ test "another right answer that a misunderstanding gives is left waiting" {
     expect press_approve_all(tab)
       == ["Approve 1 entry?", "That will leave 1 entry with a warning, for you to decide singly."]
     tab.click("Approve 1 entry")
-    expect marks(tab, ["half of x", "0.5x"]) == ["right", "wrong"]
-    expect explaining(tab, "0.5x") == ["A"]
+    expect mark_each(tab, ["half of x", "0.5x"]) == ["right", "wrong"]
+    expect grade_afresh(tab, ["0.5x"]).names == ["A"]
   })
 }
 
@@ -90,7 +86,7 @@ test "a misunderstanding that was sent back stays so, though its answer is appro
 
     hers = ann.open_tab("/approvals")
     expect hers.texts(css(".sent-back h3, .sent-back .alert")) == ["A", "Say more."]
-    expect explaining(hers, "8").is_empty()
+    expect grade_afresh(hers, ["8"]).names.is_empty()
   })
 }
 

@@ -4,7 +4,7 @@ import server/scenarios { TestClient }
 import ./main { play }
 import ./helpers/decisions { approve_each_singly }
 import ./helpers/guides { add_answered_question }
-import ./helpers/screens { fill_in_wrong_answer }
+import ./helpers/screens { fill_in_wrong_answer, grade }
 import ./helpers/users { joined, signed_in }
 import ./helpers/writing { add_misunderstanding, add_question, add_quiz, record_call }
 
@@ -17,24 +17,19 @@ fn add_slope_question(head: TestClient) -> Text {
 
 fn open_paper(teacher: TestClient) -> BrowserTab { teacher.open_tab("/grade?topic=Fractions") }
 
-// Types the first answer, and returns its mark and then the misunderstandings that are ranked.
-fn graded(tab: BrowserTab, answer: Str) -> List<Text> {
-  tab.type("Answer 1", answer)
-  tab.texts(css(".verdict")) + tab.texts(css(".findings h3"))
-}
-
 test "a slope is marked and explained by its value, wherever its minus is" {
   play(() => {
     head = signed_in("admin")
     _ = add_slope_question(head)
     tab = open_paper(head)
     for answer in ["3/-4", "6/−8", "-(3/4)", "(-3)/4", "3/(-4)", "(-0.75)"] {
-      expect graded(tab, answer) == ["right"] and tab.has_text(css("aside"), "Nothing to explain.")
+      expect grade(tab, [answer]).marks_and_names == ["right"]
+        and tab.has_text(css("aside"), "Nothing to explain.")
     }
 
-    expect graded(tab, "4/-3") == ["wrong", "Run over rise"]
-    expect graded(tab, "-3/-4") == ["wrong", "Mixes the order"]
-    expect graded(tab, "3/-0") == ["wrong"]
+    expect grade(tab, ["4/-3"]).marks_and_names == ["wrong", "Run over rise"]
+    expect grade(tab, ["-3/-4"]).marks_and_names == ["wrong", "Mixes the order"]
+    expect grade(tab, ["3/-0"]).marks_and_names == ["wrong"]
     expect tab.has_text(css(".unexplained"), "Nothing in the guide explains answer 1.")
   })
 }
@@ -54,7 +49,7 @@ test "a method that gives the right slope in another form is lucky, and is never
     approve_each_singly(head)
     tab.visit("/warnings")
     expect tab.texts(css("[role=tab]")) == ["Same wrong answer (0)", "Right by luck (1)"]
-    expect graded(open_paper(ann), "3/-4") == ["right"]
+    expect grade(open_paper(ann), ["3/-4"]).marks_and_names == ["right"]
     tab.visit("/quizzes/{add_quiz(ann, "Monday", [slope])}")
     expect tab.texts(css(".problem p")) == [
       "It misses Takes the smaller y from the larger, which gives the right answer here.",
@@ -74,7 +69,8 @@ test "methods that give one wrong slope in two forms are warned of, and tied" {
     expect tab.has_text(css(".suggestion"), "No other question")
 
     paper = open_paper(head)
-    expect graded(paper, "0.75") == ["wrong", "Counts backwards", "Mixes the order"]
+    expect grade(paper, ["0.75"]).marks_and_names
+      == ["wrong", "Counts backwards", "Mixes the order"]
     expect paper.texts(css(".place")) == ["1"] and paper.is_visible("Tied")
   })
 }
@@ -84,9 +80,15 @@ test "a quantity is marked and explained by its value" {
     head = signed_in("admin")
     _ = add_answered_question(head, "Double 3/4 cup", "1.5 cups", [("Doubles both", "6/8 cups")])
     tab = open_paper(head)
-    for answer in ["1 1/2 cups", "1½ cups", "3/2 cups"] { expect graded(tab, answer) == ["right"] }
-    for answer in ["11/2 cups", "1 1/2 pints"] { expect graded(tab, answer) == ["wrong"] }
-    expect graded(tab, "0.75 cups") == ["wrong", "Doubles both"]
+    for answer in ["1 1/2 cups", "1½ cups", "3/2 cups"] {
+      expect grade(tab, [answer]).marks_and_names == ["right"]
+    }
+
+    for answer in ["11/2 cups", "1 1/2 pints"] {
+      expect grade(tab, [answer]).marks_and_names == ["wrong"]
+    }
+
+    expect grade(tab, ["0.75 cups"]).marks_and_names == ["wrong", "Doubles both"]
   })
 }
 
@@ -95,7 +97,7 @@ test "a dash isn't right for -1, and an empty form doesn't warn that it gives 1"
     head = signed_in("admin")
     _ = add_answered_question(head, "2 - 3", "-1", [("Takes the smaller from the larger", "1")])
     tab = open_paper(head)
-    expect graded(tab, "-") == ["wrong"]
+    expect grade(tab, ["-"]).marks_and_names == ["wrong"]
     tab.visit("/questions/{add_question(head, "3 - 2", "1")}")
     tab.click("Record a wrong answer")
     expect tab.is_visible("The answer that it gives") and tab.count(css(".caution")) == 0
@@ -109,11 +111,13 @@ test "a line's equation is marked and explained side by side" {
     _ = add_answered_question(head, "The line through (0, 3) and (2, 4)", "y = 0.5x + 3", gives)
     tab = open_paper(head)
     for answer in ["y = 3 + 0.5x", "y = 1/2x + 3", "y = 3 + (1/2)x"] {
-      expect graded(tab, answer) == ["right"]
+      expect grade(tab, [answer]).marks_and_names == ["right"]
     }
 
-    expect graded(tab, "y = 3x + 0.5") == ["wrong", "Swaps slope and intercept"]
-    for answer in ["y = 1/(2x) + 3", "x = 0.5y + 3"] { expect graded(tab, answer) == ["wrong"] }
+    expect grade(tab, ["y = 3x + 0.5"]).marks_and_names == ["wrong", "Swaps slope and intercept"]
+    for answer in ["y = 1/(2x) + 3", "x = 0.5y + 3"] {
+      expect grade(tab, [answer]).marks_and_names == ["wrong"]
+    }
   })
 }
 
@@ -122,9 +126,12 @@ test "an inequality is marked by its sign and its value" {
     head = signed_in("admin")
     _ = add_answered_question(head, "Solve -2x < 1", "x > -1/2", [("Keeps the sign", "x < 1/-2")])
     tab = open_paper(head)
-    for answer in ["x > -0.5", "x > 1/-2"] { expect graded(tab, answer) == ["right"] }
-    expect graded(tab, "x < -0.5") == ["wrong", "Keeps the sign"]
-    expect graded(tab, "x ≥ -0.5") == ["wrong"]
+    for answer in ["x > -0.5", "x > 1/-2"] {
+      expect grade(tab, [answer]).marks_and_names == ["right"]
+    }
+
+    expect grade(tab, ["x < -0.5"]).marks_and_names == ["wrong", "Keeps the sign"]
+    expect grade(tab, ["x ≥ -0.5"]).marks_and_names == ["wrong"]
   })
 }
 
@@ -136,10 +143,10 @@ test "both roots, typed without ±, aren't held against the student" {
     ])
     _ = add_answered_question(head, "Solve 4x^2 = 1", "x = ±1/2", [])
     tab = open_paper(head)
-    expect graded(tab, "1 +- 2√3") == ["right", "blank"]
-    expect graded(tab, "1 + -2√3") == ["wrong", "blank", "Keeps one root"]
+    expect grade(tab, ["1 +- 2√3"]).marks_and_names == ["right", "blank"]
+    expect grade(tab, ["1 + -2√3"]).marks_and_names == ["wrong", "blank", "Keeps one root"]
     tab.type("Answer 2", each("+-1/2", "+/-1/2", "±0.5"))
-    expect graded(tab, "1 +/- 2sqrt3") == ["right", "right"]
+    expect grade(tab, ["1 +/- 2sqrt3"]).marks_and_names == ["right", "right"]
   })
 }
 
@@ -153,11 +160,12 @@ test "+- is marked as both roots, and + - as one" {
     _ = add_roots_question(head)
     tab = open_paper(head)
     for answer in ["2 +- 3i", "2+-3i", "2 +− 3i", "2 +/- 3i", "x = 2 +- 3i"] {
-      expect graded(tab, answer) == ["right"] and tab.has_text(css("aside"), "Nothing to explain.")
+      expect grade(tab, [answer]).marks_and_names == ["right"]
+        and tab.has_text(css("aside"), "Nothing to explain.")
     }
 
     for answer in ["2 + -3i", "2 - 3i"] {
-      expect graded(tab, answer) == ["wrong", "Keeps one root"]
+      expect grade(tab, [answer]).marks_and_names == ["wrong", "Keeps one root"]
     }
   })
 }
@@ -185,7 +193,7 @@ test "a right answer that was pasted from a document is the same as one that's t
     head = signed_in("admin")
     pasted = each("2𝑥 − 6", "2x \u{2011} 6", "2x - 6\u{200b}")
     _ = add_answered_question(head, "Expand 2(x - 3)", pasted, [("Doubles each digit", "2x - 6")])
-    expect graded(open_paper(head), "2x - 6") == ["right"]
+    expect grade(open_paper(head), ["2x - 6"]).marks_and_names == ["right"]
     expect head.open_tab("/warnings").is_visible("Right by luck (1)")
   })
 }
@@ -195,8 +203,8 @@ test "a decimal that repeats too few digits is wrong, and its method isn't lucky
     head = signed_in("admin")
     id = add_answered_question(head, "Work out 10 ÷ 11", "0.90 repeating", [("A", "0.9 repeating")])
     tab = open_paper(head)
-    expect graded(tab, "0.9 repeating") == ["wrong", "A"]
-    expect graded(tab, ".90 Repeating") == ["right"]
+    expect grade(tab, ["0.9 repeating"]).marks_and_names == ["wrong", "A"]
+    expect grade(tab, [".90 Repeating"]).marks_and_names == ["right"]
     tab.visit("/questions/{id}")
     expect tab.texts(css(".current .answer")) == ["0.9 repeating"]
       and tab.count(css(".caution")) == 0

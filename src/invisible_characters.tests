@@ -6,7 +6,7 @@ import ./entries { Attempt }
 import ./main { play }
 import ./wrong_answers
 import ./helpers/decisions { approve_each_singly }
-import ./helpers/screens { marks }
+import ./helpers/screens { mark_each }
 import ./helpers/users { joined, signed_in }
 import ./helpers/writing {
   add_misunderstanding, add_question, add_quiz, add_right_call, change_question, page_of,
@@ -27,7 +27,8 @@ test "a key that's graded as 21 is shown as 21" {
       expect tab.texts(css(".answer")) == ["21"]
     }
 
-    expect marks(tab, ["21", "12"]) == ["right", "wrong"] and tab.texts(css(".key .math")) == ["21"]
+    expect mark_each(tab, ["21", "12"]) == ["right", "wrong"]
+      and tab.texts(css(".key .math")) == ["21"]
   })
 }
 

@@ -3,7 +3,7 @@ import test_tabs { BrowserTab, css }
 import server/scenarios { TestClient }
 import ./main { play }
 import ./helpers/decisions { approve_each_singly }
-import ./helpers/screens { fill_in_wrong_answer, ranked, warning_counts }
+import ./helpers/screens { fill_in_wrong_answer, grade_afresh, warning_counts }
 import ./helpers/users { joined, signed_in }
 import ./helpers/writing {
   add_misunderstanding, add_question, add_quiz, add_right_call, record_answers,
@@ -28,10 +28,12 @@ test "a colleague's second form of a wrong answer is explained too, once it's ap
     fill_in_wrong_answer(tab, name, "2, -3")
     tab.click("Record")
     explained: List<Text> = ["1 Explains 1 of 1 wrong answer", name, "Fits answer 1."]
-    expect ranked(paper, ["-3, 2"]) == explained and ranked(paper, ["2, -3"]).is_empty()
+    expect grade_afresh(paper, ["-3, 2"]).ranking == explained
+      and grade_afresh(paper, ["2, -3"]).ranking.is_empty()
 
     approve_each_singly(head)
-    expect ranked(paper, ["-3, 2"]) == explained and ranked(paper, ["2, -3"]) == explained
+    expect grade_afresh(paper, ["-3, 2"]).ranking == explained
+      and grade_afresh(paper, ["2, -3"]).ranking == explained
     expect warning_counts(paper) == ["Same wrong answer (0)", "Right by luck (0)"]
     tab.reload()
     expect tab.texts(css(".current .answer")) == ["-3, 2", "2, -3"]
@@ -75,13 +77,13 @@ test "any of a misunderstanding's answers explains, and any that's shared is a c
     head = signed_in("admin")
     Pair { first, second, a } = add_pair(head)
     tab = head.open_tab("/")
-    expect ranked(tab, ["3", "7"]) == [
+    expect grade_afresh(tab, ["3", "7"]).ranking == [
       "1 Explains 2 of 2 wrong answers", "B", "Fits answers 1 and 2.",
       "2 Explains 1 of 2 wrong answers", "A", "Fits answer 1, but not answer 2.",
     ]
-    expect ranked(tab, ["2", "9"])
+    expect grade_afresh(tab, ["2", "9"]).ranking
       == ["1 Explains 2 of 2 wrong answers", "A", "Fits answers 1 and 2."]
-    expect ranked(tab, ["3", ""]) == tie
+    expect grade_afresh(tab, ["3", ""]).ranking == tie
     expect tab.texts(css(".suggestion p")) == ["To tell them apart, ask Second"]
     expect tab.texts(css(".suggestion li")) == ["8 9 A", "7 B"]
 
@@ -108,9 +110,10 @@ test "one right answer makes a misunderstanding lucky, though its wrong ones sti
     Pair { first, second, a } = add_pair(head)
     record_answers(head, second, a, ["0"])
     tab = head.open_tab("/")
-    expect ranked(tab, ["", "9"]) == ["1 Explains 1 of 1 wrong answer", "A", "Fits answer 2."]
-    expect ranked(tab, ["", "0"]).is_empty()
-    expect ranked(tab, ["3", ""]) == tie
+    expect grade_afresh(tab, ["", "9"]).ranking
+      == ["1 Explains 1 of 1 wrong answer", "A", "Fits answer 2."]
+    expect grade_afresh(tab, ["", "0"]).ranking.is_empty()
+    expect grade_afresh(tab, ["3", ""]).ranking == tie
     expect tab.texts(css(".suggestion"))
       == ["No other question in the guide is sure to tell them apart yet."]
     expect report(tab, add_quiz(head, "Both", [first, second]))
@@ -132,7 +135,8 @@ test "one right answer makes a misunderstanding lucky, though its wrong ones sti
     expect warning_counts(tab) == ["Same wrong answer (1)", "Right by luck (1)"]
     tab.click("Right by luck (1)")
     expect tab.texts(css(".answer.right")) == ["8", "0"]
-    expect ranked(tab, ["", "8"]).is_empty() and not ranked(tab, ["", "9"]).is_empty()
+    expect grade_afresh(tab, ["", "8"]).ranking.is_empty()
+      and not grade_afresh(tab, ["", "9"]).ranking.is_empty()
   })
 }
 
@@ -142,7 +146,8 @@ test "a question isn't suggested, and doesn't catch, once a method's answer to i
     Pair { first, second, .. } = add_pair(head)
     _ = head.send(add_right_call(second, "7"))
     tab = head.open_tab("/")
-    expect ranked(tab, ["3", "7"])[0] == tie[0] and ranked(tab, ["3", ""]) == tie
+    expect grade_afresh(tab, ["3", "7"]).ranking[0] == tie[0]
+      and grade_afresh(tab, ["3", ""]).ranking == tie
     expect tab.has_text(css(".suggestion"), "No other question")
     expect report(tab, add_quiz(head, "Both", [first, second]))
       == ["It catches 2 misunderstandings.", "It can't tell A from B."]

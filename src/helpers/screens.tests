@@ -34,23 +34,36 @@ pub fn warning_counts(tab: BrowserTab) -> List<Text> {
   tab.texts(css("[role=tab]"))
 }
 
+// ## Grading
+
 pub fn type_paper(tab: BrowserTab, answers: [Str]) {
   for i, answer in answers { tab.type("Answer {i + 1}", answer) }
 }
 
-// Returns the mark that each of these gets, as the answer to a topic's only question.
-pub fn marks(tab: BrowserTab, answers: [Str], topic: Str = "Fractions") -> List<Text> {
-  tab.visit("/grade?topic={topic}")
-  answers.map(answer => {
-    tab.type("Answer 1", answer)
-    tab.texts(css(".verdict")).join(" ")
-  })
+// What the grading screen makes of a paper.
+pub data Graded {
+  marks: List<Text>,  // "right", "wrong" or "blank", for each of its questions.
+  names: List<Text>,  // The misunderstandings that are ranked, in order.
+  marks_and_names: List<Text>,
+  ranking: List<Text>,  // The names, with their places and the answers that they fit.
 }
 
-// Types a paper on a fresh screen, and returns the misunderstandings that are ranked and what's
-// said of them.
-pub fn ranked(tab: BrowserTab, answers: [Str]) -> List<Text> {
-  tab.visit("/grade?topic=Fractions")
+// Types these over the first answers of the paper that's open.
+pub fn grade(tab: BrowserTab, answers: [Str]) -> Graded {
   type_paper(tab, answers)
-  tab.texts(css(".score, .findings h3, .fit"))
+  (marks, names) = (tab.texts(css(".verdict")), tab.texts(css(".findings h3")))
+  ranking = tab.texts(css(".score, .findings h3, .fit"))
+  Graded { marks, names, marks_and_names: marks + names, ranking }
+}
+
+// Loads a blank paper first, with the guide as it is now.
+pub fn grade_afresh(tab: BrowserTab, answers: [Str], topic: Str = "Fractions") -> Graded {
+  tab.visit("/grade?topic={topic}")
+  grade(tab, answers)
+}
+
+// Returns the mark that each of these gets in turn, as the answer to a topic's only question.
+pub fn mark_each(tab: BrowserTab, tries: [Str], topic: Str = "Fractions") -> List<Text> {
+  _ = grade_afresh(tab, [], topic: topic)
+  tries.map(answer => grade(tab, [answer]).marks.join(" "))
 }
