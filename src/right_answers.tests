@@ -153,24 +153,6 @@ test "a right answer needs approval again after a teacher's change, and only the
   })
 }
 
-test "a head can't approve a right answer that has been changed or set aside since they saw it" {
-  play(() => {
-    (head, ann) = (signed_in("admin"), joined("ann"))
-    id = add_question(head, "1 + 1", "2")
-    _ = ann.send(add_right_call(id, "two"))
-    first = approve_call(waiting(head)[0])
-    change_right_answer(ann, id, 0, "three")
-    expect head.send(first) fails e and e.code == "changed_elsewhere"
-
-    second = approve_call(waiting(head)[0])
-    for prompt in ["1 + 2", "1 + 1"] {
-      change_question(head, id, details => details.wording.prompt = prompt)
-      expect head.send(second) fails e and e.message.contains("set aside")
-      expect waiting(head).is_empty()
-    }
-  })
-}
-
 test "of three teachers who add the same right answer at once, or a tenth, two are refused" {
   play(() => {
     head = signed_in("admin")

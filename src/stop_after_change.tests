@@ -1,4 +1,5 @@
-// An entry that changes while a head has Approvals open.
+// A head never decides a change that they haven't been told of. This has all of that rule, for
+// Approve, Send back and "Approve all".
 import calls { Edit }
 import test_server { NetworkMode }
 import test_tabs { BrowserTab, css }
@@ -7,12 +8,13 @@ import ./entries { Description }
 import ./main { play }
 import ./misunderstandings
 import ./wrong_answers
-import ./helpers/decisions { send_back_call, waiting }
-import ./helpers/screens { confirm_approve_all }
+import ./helpers/decisions { approve_all_call, approve_call, send_back_call, waiting }
+import ./helpers/guides { add_sum_and_across, hand_in_four }
+import ./helpers/screens { confirm_approve_all, press_approve_all }
 import ./helpers/users { invited, joined, signed_in }
 import ./helpers/writing {
   add_misunderstanding, add_question, add_right_call, change_question, change_right_answer,
-  change_wrong_answer, page_of, record_answers,
+  change_wrong_answer, delete_right_call, page_of, record_answers, record_call,
 }
 
 with scenarios, test_tabs
@@ -34,6 +36,98 @@ fn approve_the_sum(queue: BrowserTab, is_singly: Bool) {
 }
 
 fn is_told(queue: BrowserTab) -> Bool { queue.has_text(css("body"), "changed since") }
+
+// ## On the server
+
+test "a head can't approve what has changed since they saw it" {
+  play(() => {
+    (head, ann) = (signed_in("admin"), joined("ann"))
+    (sum, across) = add_sum_and_across(ann)
+    _ = ann.send(record_call(sum, across, "2/5"))
+    seen = waiting(head)
+    change_question(ann, sum, details => details.wording.prompt = "1/2 + 1/4")
+    expect head.send(approve_call(seen[0])) fails e and e.code == "changed_elsewhere"
+    expect head.send(approve_call(seen[2])) fails e and e.message.contains("set aside")
+    expect waiting(head).map(it => copy it.id) == [across, sum]
+  })
+}
+
+test "a head can't approve a right answer that has been changed or set aside since they saw it" {
+  play(() => {
+    (head, ann) = (signed_in("admin"), joined("ann"))
+    id = add_question(head, "1 + 1", "2")
+    _ = ann.send(add_right_call(id, "two"))
+    first = approve_call(waiting(head)[0])
+    change_right_answer(ann, id, 0, "three")
+    expect head.send(first) fails e and e.code == "changed_elsewhere"
+
+    second = approve_call(waiting(head)[0])
+    for prompt in ["1 + 2", "1 + 1"] {
+      change_question(head, id, details => details.wording.prompt = prompt)
+      expect head.send(second) fails e and e.message.contains("set aside")
+      expect waiting(head).is_empty()
+    }
+  })
+}
+
+test "an entry that came in after the head looked stays waiting" {
+  play(() => {
+    (head, ann) = (signed_in("admin"), joined("ann"))
+    _ = hand_in_four(ann)
+    shown = waiting(head)
+    late = add_question(ann, "1 + 1", "3")
+    head.send(approve_all_call(shown))
+    expect waiting(head).map(it => copy it.id) == [late]
+  })
+}
+
+type Meanwhile =
+  | edited
+  | reworded
+  | deleted
+  | approved
+  | sent_back
+  | wrong_answer_shared
+  | wrong_answer_made_right
+  | right_answer_given
+
+test "none is approved if one has changed or gained a warning since the head looked" {
+  meanwhile = each(Meanwhile.all)
+  play(() => {
+    (head, ann, bo) = (signed_in("admin"), joined("ann"), joined("bo"))
+    id = hand_in_four(ann)
+    shown = waiting(head)
+    match meanwhile {
+      :edited => change_wrong_answer(ann, id, 0, "9")
+      :reworded => change_question(ann, id, details => details.wording.prompt = "Solve 3x = 15")
+      :deleted => ann.send(delete_right_call(ann, id, 0))
+      :approved => head.send(approve_call(shown[3]))
+      :sent_back => head.send(send_back_call(shown[3], "No words."))
+      :wrong_answer_shared => _ = bo.send(record_call(id, add_misunderstanding(bo, "B"), "8.0"))
+      :wrong_answer_made_right => _ = head.send(add_right_call(id, "8"))
+      :right_answer_given => _ = bo.send(record_call(id, add_misunderstanding(bo, "B"), "Five"))
+    }
+
+    before = waiting(head)
+    expect head.send(approve_all_call(shown)) fails e and e.code == "changed_elsewhere"
+    expect waiting(head) == before
+  })
+}
+
+// ## On the Approvals screen
+
+test "Approve is stopped once if the entry changes while the head is looking at it" {
+  play(() => {
+    ann = joined("ann")
+    sum = add_question(ann, "1/2 + 1/3", "5/6")
+    queue = signed_in("admin").open_tab("/approvals")
+    change_question(ann, sum, details => details.wording.right_answer = "7")
+    expect becomes_true(15s, () => queue.texts(css(".waiting .answer")) == ["7"])
+    queue.click("Approve 1/2 + 1/3")
+    expect queue.has_text(css("body"), "has changed since")
+    expect page_of(ann, sum).standing.status is :waiting
+  })
+}
 
 test "a change stops the first press, however old it is and whatever was decided since" {
   (delay, is_singly) = (each(0s, 11m, 1h), each(false, true))
@@ -207,6 +301,56 @@ test "a press is stopped just if it would decide a change that the head hasn't b
 }
 
 // ## What "Approve all" would approve
+
+test "the head's own single decisions don't stop Approve all, and can clear a warning" {
+  play(() => {
+    (head, ann) = (signed_in("admin"), joined("ann"))
+    record_answers(ann, hand_in_four(ann), add_misunderstanding(head, "B"), ["8"])
+    queue = head.open_tab("/approvals")
+    queue.click("Approve A")
+    queue.click("Send back 8 for B")
+    queue.type("What should be fixed?", "B gives 12.")
+    queue.click("Send it back")
+    queue.click("Approve all")
+    queue.click("Approve 3 entries")
+    expect queue.is_visible("Approved 3 entries.") and waiting(head).is_empty()
+  })
+}
+
+test "Approve all is stopped once if an entry changes, before or while the head is asked" {
+  is_asked_first = each(false, true)
+  play(() => {
+    (head, ann) = (signed_in("admin"), joined("ann"))
+    id = add_question(ann, "1/2 + 1/3", "5/6")
+    _ = add_misunderstanding(ann, "A")
+    queue = head.open_tab("/approvals")
+    if is_asked_first { queue.click("Approve all") }
+    change_question(ann, id, details => details.wording.right_answer = "7")
+    wait(15s)
+    if not is_asked_first { queue.click("Approve all") }
+    queue.click("Approve 2 entries")
+    expect queue.has_text(css("body"), "changed since") and waiting(head).size == 2
+    expect not queue.has_text(css("body"), "Approved")
+
+    queue.click("Approve all")
+    queue.click("Approve 2 entries")
+    expect queue.is_visible("Approved 2 entries.") and waiting(head).is_empty()
+  })
+}
+
+test "an entry that comes in while the head is asked isn't approved unseen" {
+  play(() => {
+    (head, ann) = (signed_in("admin"), joined("ann"))
+    _ = hand_in_four(ann)
+    queue = head.open_tab("/approvals")
+    queue.click("Approve all")
+    _ = add_question(ann, "1 + 1", "3")
+    wait(15s)
+    queue.click("Approve 4 entries")
+    expect queue.has_text(css("body"), "changed since") and waiting(head).size == 5
+    expect press_approve_all(queue)[0] == "Approve 5 entries?"
+  })
+}
 
 type News = arrival | deletion | new_warning | lost_warning
 
