@@ -67,6 +67,7 @@ test "a colleague can't tell why an entry was sent back" with scenarios {
   })
 }
 
+// This can't make a head's decision succeed, so mixed_changes.tests mixes those with other changes.
 test "no request breaks a rule or gets a 500" (seed: request_search.Seed) with scenarios {
   set_time_limit(5m)
   request_search.run(play, seed, set_up_users, except: [
