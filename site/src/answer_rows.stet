@@ -62,7 +62,7 @@ pub view CurrentRow(row: AnswerRow, is_right: Bool, children: view(), on.edit) {
     <AnswerChip text={row.text} is_right={is_right}/>
     <div class="titled">
       if row.answer is :wrong(answer) {
-        <MisunderstandingLink answer={answer}/>
+        <ItsMisunderstanding answer={answer}/>
         if not answer.shown.attempt.working.is_blank() {
           <Math text={answer.shown.attempt.working}/>
         }
@@ -92,7 +92,7 @@ pub view SetAsideRow(row: AnswerRow, progress: Progress, on.recheck) {
     <AnswerChip text={row.text}/>
     <div class="titled">
       match row.answer {
-        :wrong(answer) => <MisunderstandingLink answer={answer}/>
+        :wrong(answer) => <ItsMisunderstanding answer={answer}/>
         :right(_) => <strong>"Also right"</strong>
       }
       <WasFor asked={row.asked}/>
@@ -102,7 +102,7 @@ pub view SetAsideRow(row: AnswerRow, progress: Progress, on.recheck) {
   </li>
 }
 
-view MisunderstandingLink(answer: ListedWrongAnswer) {
+view ItsMisunderstanding(answer: ListedWrongAnswer) {
   <a href="/misunderstandings/{answer.misunderstanding_id}">{answer.misunderstanding_name}</a>
 }
 
