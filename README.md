@@ -1,82 +1,75 @@
 # The Wrong Answer Guide
 
-A math department's catalog of common misunderstandings. Teachers share short questions, and record the wrong answers that each misunderstanding would give, and any other answers that are also right. A department head approves what they add, singly or with **Approve all**, which leaves any entry that has a warning.
-
-- **Grade.** Type one paper's answers, and see the misunderstandings ranked by how many they explain. A tie comes with the question that tells the most of them apart, if the guide has one. On a phone, what comes first is shown under the answer that's being typed. This happens in the browser, and nothing about a student is saved.
-- **Warnings.** See where a faulty method gives a right answer, or two give the same wrong one, and which question to ask instead.
-- **Quizzes.** Put questions together, see what the set misses or confuses, and print it for students.
+This is a web app for a math department. It keeps a catalog of common misunderstandings, and uses it to explain a student's wrong answers. Teachers share short questions, and record the wrong answer that each misunderstanding would give. A teacher who is grading types one paper's answers, and sees which misunderstandings explain the most of them. The app also warns of a question that can't catch a mistake, or can't tell two apart. Nothing about a student is saved.
 
 ## Starting it
+Run this in the project's folder:
+
     ADMIN_EMAIL=you@example.com ADMIN_PASSWORD=a-long-password stet run --watch
 
-Open http://127.0.0.1:8081 and sign in with those, as the department head. The first screen offers a starter set. Invite teachers under People: until mail is set up, each invitation's link is printed in the terminal. Any head can demote or disable another. The server also starts with no settings, but then nobody can sign in.
+Open http://127.0.0.1:8081 and sign in with that address and password. You're now the department head. The server also starts without those two settings, but then nobody can sign in.
 
-`stet test` runs the tests, which need Node 22.15 or later and Chromium, and `stet prove` checks the proofs.
+## Grading a paper
+1. On the first screen, press **Load the starter set**, and then open the topic **Fractions**.
+2. Type a student's answers to the first three questions. Enter moves to the next one.
+
+   | | Question | They wrote | It gets |
+   |-|-|-|-|
+   | 1 | 1/2 + 1/4 | `2/4` | a cross |
+   | 2 | 2/3 + 1/6 | `3/6` | a cross |
+   | 3 | 2/7 + 3/7 | `5/7` | a tick |
+
+3. Look beside the paper. "Changes only the denominators" and "Keeps the larger denominator" both explain the two wrong answers, so they're tied. The guide says "To tell them apart, ask 1/2 + 1/3".
+4. That's question 6, so type `2/3` there. "Keeps the larger denominator" is now first alone, and the other "Fits answers 1 and 2, but not answer 6."
+5. Press **Next paper**. That clears the answers, and keeps a count of what came first.
+
+A tie comes with the question that tells the most of its misunderstandings apart, if the guide has one.
+
+## Building your own guide
+- **Invite teachers** under People. Until mail is set up, each invitation's link is printed in the terminal. Any head can demote or disable another.
+- **Add questions and misunderstandings** under Questions and Catalog. On a question's screen, record the wrong answers that each misunderstanding gives, and add any other answers that are **Also right**. Each of these four kinds of thing is an *entry*.
+- **Approve what teachers add** under Approvals, singly or with **Approve all**, which leaves any entry that has a warning. An answer *counts* in grading while it's for the question as it is now, and it, its question and any misunderstanding that it's for are all approved.
+- **Read the Warnings.** They show where a faulty method gives a right answer, or two give the same wrong one, and which question to ask instead. A question *catches* a misunderstanding if that has an answer there, and none is right. It *tells two apart* if it catches both, and they share no answer.
+- **Make a quiz** to see what a set of questions misses or confuses, and to print it for students.
+
+A question's "Also right" answers are one *group*, and so are each misunderstanding's answers to it. A group has room for 10, not counting any that's sent back or set aside. It refuses an answer that it already has, as its question compares them, and an "Also right" can't repeat the question's own answer.
 
 ## What's proved and what's tested
-### Proved
-**Comparing answers.** A *plain number* is one such as 12, 1,200, 0.75, 3/4, 3/-4, 1 3/4 or 75%, with or without a minus. It's typed in ASCII, with no brackets, currency or spare spaces.
-- Two plain numbers of different value are never the same answer, however long they are. By value, two of equal value always are, if each has up to 16 characters and no comma. As written, two are the same just if they're typed exactly alike.
-- As written, two answers in ASCII are never the same if they differ in more than capitals and spaces. An answer in ASCII is skipped as blank just if it's all spaces.
-- Answers that are the same as one answer are the same as each other. No text makes the comparison panic or run forever.
+`stet prove` checks the proofs, which hold for every input. `stet test` runs the tests, which need Node 22.15 or later and Chromium.
 
-The rest of the comparison is only tested: brackets, currency, units, sums, equations and symbols such as ½ and ±. The proofs of grading and the warnings take its word for which answers are the same.
+### The three promises in SPEC.md
+**A correct answer never counts as evidence of a misunderstanding.** It's proved that the ranking leaves out every answer that matches the question's own, or an "Also right" that counts. The proof takes the comparison's word for which answers match. That's proved only for plain numbers, within the bounds in the next section, and is tested for formulas, units and symbols. A right answer in a form that the comparison doesn't recognize gets a cross, so read its [limits](#limits).
 
-**Grading**
-- A wrong answer or an "Also right" *counts* if it's for the question's current version, and it, its question and any misunderstanding that it's for are all approved. Grading is sent every approved question and misunderstanding, every answer that counts, and nothing else.
-- The paper that's ranked has each of its approved questions, under its own number, with the text from its answer box. That the box keeps all that's put in it is only tested.
-- An answer that's exactly its question's own is marked right, whatever is in it.
-- The ranking never counts an answer as evidence if it matches the question's own, or an "Also right" that counts. It lists each misunderstanding that explains anything once, with just the wrong answers that match any of its own, and ties those that explain the same ones.
-- Places count from 1 with no gaps, and go only by how many answers are explained.
+**Misunderstandings that explain the same answers are shown as tied.** It's proved that the ranking puts those together. It lists each misunderstanding that explains anything once, with just the wrong answers that it explains. Its places count from 1 with no gaps, and go only by how many those are. That the screen then says "Tied" is only tested.
 
-**Warnings.** A *method* is a misunderstanding. A *right* answer is the question's own, or an "Also right" that counts, so one that's still waiting isn't right yet.
-- A method is warned of as right by luck, once for a question, just if any of its answers there is right. A wrong answer is warned of as shared, once, just if two or more different methods give it, and the warning names those and no others.
-- The server's warnings, for a recorded answer and in the list of questions, go by the wrong answers that are approved or waiting, and by none that's set aside or was sent back. They take an "Also right" as right if it's approved and not set aside, even while its question is waiting.
-- The server's warning for an "Also right" names just the methods that give it, by an answer that's approved or waiting.
-- If a student writes any of a method's answers that count, and it isn't blank, grading credits that method or the question has a warning of it. If grading can put one answer down to two methods, a warning names both.
-- A question is said to catch a method just if that has an answer there, and none is right. It's said to tell two apart just if it catches both, and they share no answer. Then whichever of their answers a student writes, unless it's blank, it's wrong and just one of the two explains it.
+**Changing a question sets aside its wrong answers, including any that's sent later from a screen with the old question.** This is proved on the server, for "Also right" answers too. Any change to a question's words, its right answer or how it's compared makes a new version. Answers to earlier versions never count again, and can't be edited or approved. A late answer is kept under the version that it's sent with, unless its question or misunderstanding has been deleted, and the reply says that it's set aside. A question's screen is sent the current version with its wording, but it's only tested that the form sends back the version that it shows.
 
-**Changing a question.** These cover wrong answers and "Also right" alike.
-- Any change to a question's words, its right answer or how answers are compared makes a new version. That sets aside all its earlier answers for good, and nobody can edit or approve one of those, or move it to another version.
-- A new answer is saved under the version that it's sent with, and the reply says that it's set aside just if that isn't the latest. Such a late answer is always kept, unless its question or misunderstanding has been deleted. A late *edit* is refused.
-- A question's "Also right" answers are one *group*, and so are each misunderstanding's answers to it. Unless what it's for has been deleted, a new answer for the latest version is refused just if its group is full at 10 or already has that answer, or if it's an "Also right" that repeats the question's own. An edit, or handing in again, never gets past those refusals. That the 10 leave out those that were sent back, and that a fair edit is accepted, are only tested.
-- Adding, editing or deleting an "Also right" changes no question and no wrong answer.
-- A question's screen is sent the current version with that version's wording. That its form sends back the version that it shows is only tested.
+### What else is proved
+**Comparing.** Two plain numbers of different value are never the same answer. A *plain number* is one such as 12, 1,200, 0.75, 3/-4, 1 3/4 or 75%, typed in ASCII with no brackets, currency or spare spaces. By value, two of equal value always match if each has up to 16 characters and no comma. As written, they match just if they're typed alike, and no two answers in ASCII match if they differ in more than capitals and spaces. No text makes the comparison panic or run forever.
 
-**Approval**
-- Only a head can approve an entry or send one back. Whatever a teacher adds or changes is left waiting.
-- Only its author or a head can change or delete an entry or a quiz.
-- Approve, Send back and "Approve all" work only if each entry that they're sent is waiting, and says just what the head's page sent. They then decide all of those, and change no other entry.
-- Whatever it's sent, "Approve all" never approves an entry that has one of the server's warnings. That's a wrong answer that's right or that another method gives, or an "Also right" that a method gives. A single Approve doesn't look at warnings, even one that has only just arisen.
-- The reason for sending an entry back is addressed to its author, and only they and the heads can read it.
+**Grading.** It's given every approved question and misunderstanding and every answer that counts, and nothing else. Each of a paper's approved questions is ranked under its own number, with the text from its box. An answer that's exactly its question's own is always marked right.
 
-It's only tested that a fair decision is accepted, that a card shows all of its entry, and that "Approve all" sends and counts the right entries. The page follows colleagues' changes, so it keeps each entry as the head knows it, and sends that. It's proved that neither redrawing the cards nor deciding another entry changes what's kept. That the first press after a change is then stopped, and the next isn't, is only tested, on drawn changes, waits and presses.
+**Warnings.** A misunderstanding is warned of as right by luck just if one of its answers is right, and a wrong answer as shared just if two or more misunderstandings give it. So if a student writes a misunderstanding's answer that counts and isn't blank, grading credits that misunderstanding or the question has a warning of it. If grading can put one answer down to two, a warning names both. A question that's said to catch one, or to tell two apart, does so whichever of their answers is written. The server's warnings follow the same rules, with the wrong answers that are approved or waiting, and each "Also right" that's approved and not set aside. Its warning for an "Also right" names just the misunderstandings that give it.
+
+**Approval.** Any entry that a teacher adds or changes is left waiting, and only a head can decide it. Only its author or a head can change or delete an entry or a quiz, or read why an entry was sent back. A decision works only if each entry is waiting and says just what the head's page sent, and it changes no other entry. "Approve all" never approves an entry that has one of the server's warnings, though a single Approve doesn't look at them. The page keeps each entry as the head knows it, and neither redrawing the cards nor deciding another entry changes that.
+
+**Recording.** A new answer to a question as it is now is refused just if it's a repeat, its group is full, or what it's for has been deleted. An edit, or handing in again, never gets past those refusals. Adding, editing or deleting an "Also right" changes no question and no wrong answer.
 
 The server's proofs take Stet's store at its word. Those about changes don't cover what another release of the app saved.
 
-### Checked
-- The compiler refuses any call from the grading form or its ranking to the server, the device's storage or the address. What a page stores by itself is turned off by a mark, `data-never-store`, which is only tested.
-- The compiler refuses any comparing of answers in the count beside Approvals, which every screen waits for.
-- The server checks on every change that no answer or quiz refers to something that has been deleted, and that a question as it is now has at most 10 other right answers, and 10 answers for each misunderstanding, not counting any that was sent back.
+### What's checked in other ways
+The compiler refuses any call from the grading form or its ranking to the server, the device's storage or the address. It also refuses any comparing of answers in the count beside Approvals, which every screen waits for. The server checks on every change that no answer or quiz refers to something that has been deleted, and that no group is over its 10.
 
-### Only tested
-- The rest of the comparison: on drawn numbers, quantities and equations whose values are known, and against a calculator on every short formula from a small set of symbols.
-- That decimals which repeat are never the same answer unless they're equal: with up to three places, from a small set of digits.
-- That each Latin letter in a math font is that letter: for all that Unicode has.
-- That ±, +/- and +- are one sign by value, and are never taken for just a plus or a minus: with up to two of a small set of symbols on each side.
-- That stacking fractions and raising powers doesn't change what a formula is worth, against the same calculator.
-- That no invisible character changes how a formula is set, and that no screen, dialog or field has one that could turn a question or an answer round. That leaves out Stet's own notice of a colleague's edit, which quotes what they saved. The app's fields save no such character in what's typed.
-- All that the screens show, and the lines that join the proved parts: which questions a screen grades or lists, which warning goes beside which answer, and which other answers are compared as a teacher types one, or on a misunderstanding's screen.
-- Which question is suggested, the check of a quiz, the count of papers, and the answers that are said not to fit or not to be explained.
-- That Warnings has a card for every shared wrong answer, that a quiz is called sound only if it misses and confuses nothing, and that each quiz and each topic has its own open paper and count.
-- That an answer of 24 characters shows whole at 1280 wide, where the key is in one place on every row, and that at 390 wide what comes first stays in sight and a warning has the width of its row. Those are measured in Chromium, with a short window in place of a phone's keyboard.
-- That students can't sign up, and that visitors and people who have left are refused.
-
-Every grading screen loads all of the approved guide. With 1,000 questions and 5,000 wrong answers that was 700 KB before compression, and the ranking followed a keystroke in about 20 ms. With a quiz of 40 questions, each with 10 other right answers and 100 wrong ones of nearly 60 characters, that took 0.1 s, and no screen took much over 2 s to open.
-
-A question has no limit on how many misunderstandings answer it, and the time to compare its wrong answers grows as the square of their number, even while they're waiting. With answers of nearly 60 characters, its screen, the list of questions and the head's queue each waited for the server under 0.01 s for 10, 0.2 s for 200, and about 25 s for 2,000.
-
-"Approve all" took the server 0.02 s for 300 entries, and 1.5 s for 27,000 with every field at its longest, which is near the 64 MB that its request may have. It compares the answers again, and other saves wait meanwhile. With 1,000 long answers to one question that took 7 s, and with 2,000 it gave up after 10 s and approved nothing.
+### What's only tested
+- **The rest of the comparison is tested** on drawn numbers, quantities and equations whose values are known, and against a calculator on every short formula from a small set of symbols. That takes in ½, ±, short decimals that repeat, and every Latin letter in a math font.
+- **All that the screens show is tested,** as is the code that joins the proved parts. That includes which questions a screen grades or lists, which warning goes beside which answer, and that Warnings has a card for every shared answer.
+- **The smaller calculations are tested:** which question is suggested, the check of a quiz, the count of papers, and the answers that are said not to fit or not to be explained.
+- **The stop after a change is tested** on drawn changes, waits and presses: the head's first press is stopped, and the next isn't. Tests also show that a card has all of its entry, and that "Approve all" sends and counts the right ones.
+- **That a fair decision or edit is accepted is tested,** among drawn changes of every kind by two teachers. So is the room that an answer leaves when it's sent back.
+- **Privacy in the browser is tested.** The page doesn't store a paper by itself, and each quiz and topic has its own open paper and count.
+- **Signing in is tested.** Students can't sign up, and visitors and people who have left are refused.
+- **The display of math is tested.** Stacking fractions and raising powers doesn't change what a formula is worth, and the answer box keeps all that's put in it. No screen or field has an invisible character that could turn a question or an answer round, apart from Stet's own notice of a colleague's edit, which quotes what they saved.
+- **The layout is measured in Chromium,** for grading at 1280 and 390 wide and for a warning at 390, with a short window in place of a phone's keyboard.
 
 ## Comparing answers
 A question's author chooses whether its answers are compared "As written" or "By value". As written, 2/4 is wrong if the right answer is 1/2. By value, it's right.
@@ -116,11 +109,19 @@ By value, these may not be read as they're meant:
 - **A comma before three digits marks thousands,** so the list 30, 150 is the number 30,150. But (1,200) is a point, the same as (1, 200).
 - **6÷2x is 3x, √2x is √(2)x, and 2 -+ 3i is 2 - 3i.**
 
+## How fast it is
+Every grading screen loads all of the approved guide. With 1,000 questions and 5,000 wrong answers that was 700 KB before compression, and the ranking followed a keystroke in about 20 ms. With a quiz of 40 questions, each with 10 other right answers and 100 wrong ones of nearly 60 characters, that took 0.1 s, and no screen took much over 2 s to open.
+
+A question has no limit on how many misunderstandings answer it, and the time to compare its wrong answers grows as the square of their number, even while they're waiting. With answers of nearly 60 characters, its screen, the list of questions and the head's queue each waited for the server under 0.01 s for 10, 0.2 s for 200, and about 25 s for 2,000.
+
+"Approve all" took the server 0.02 s for 300 entries, and 1.5 s for 27,000 with every field at its longest, which is near the 64 MB that its request may have. It compares the answers again, and other saves wait meanwhile. With 1,000 long answers to one question that took 7 s, and with 2,000 it gave up after 10 s and approved nothing.
+
 ## Finding your way
 SPEC.md is the owner's brief, and NOTES.md has the rules that the program has to keep.
-- share/ has the pure logic: comparing answers, the ranking and the warnings. Start with share/diagnosis.stet. share/worth.stet says what a plain number is worth, share/harms.stet has the proofs that set the warnings beside grading, and share/proofs/ has lemmas.
-- src/ is the server. src/entries.stet has what's saved, src/state.stet the rules for changing it, and src/access.stet who may do what.
-- site/ is the page, which starts in site/src/app.stet.
+- share/ has the pure logic. Start with the ranking, in diagnosis.stet. answers.stet says when two answers are the same, by the steps in comparing/. worth.stet says what a plain number is worth, harms.stet sets the warnings beside grading, and proofs/ has the proofs about comparing.
+- src/ is the server. entries.stet has what's saved, state.stet the rules for changing it, and access.stet who may do what. recorded_answers.stet has what wrong answers and "Also right" share.
+- site/ is the page, which starts in site/src/app.stet. There, the files whose names begin with answer_ serve both kinds of answer, and noticed.stet explains the stop after a change.
+- Tests are beside the code, and those that open the page are in src/, with their shared helpers in src/helpers/. For approval, approvals.tests has Approve and Send back, bulk_approval.tests has "Approve all", stop_after_change.tests has the stop, and mixed_changes.tests has decisions among other changes.
 
 The page uses Stet's look, data table, sortable list, dialogs, toasts, tabs, menus and comboboxes. It leaves three parts that might have fitted. The paper isn't a data table or its grid, since it's a form whose rows mustn't be sorted or filtered. A quiz's questions aren't a MultiSelect, since their order matters. And there are no shortcuts, since Enter is the only key that grading needs.
 
